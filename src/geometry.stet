@@ -1,0 +1,15 @@
+// Sizes and positions, in pixels. x grows to the right, and y grows downward.
+
+// Anything smaller leaves too little to align once the filters have trimmed its edges.
+pub const min_side = 64
+pub const max_side = 65_535
+
+pub type Side = Int where min_side <= it <= max_side
+
+// How far the sample has moved across the camera. What was at (0, 0) is now at (x, y).
+pub data Shift { x: Int = 0, y: Int = 0 }
+
+// Returns the larger of the distances along x and along y.
+pub fn Shift.distance_to(self, other: Shift) -> Int {
+  max((@x - other.x).abs(), (@y - other.y).abs())
+}

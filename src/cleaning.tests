@@ -1,0 +1,41 @@
+import random
+
+const side = 64
+
+fn frame_of(pixel: fn(Int, Int) -> Int) -> List<u16> {
+  List.filled_by(side * side, at => u16(pixel(at % side, at / side)))
+}
+
+fn is_flat(plane: Plane) -> Bool { plane.values.all(value => value.abs() < 0.01) }
+
+test "the medians are those of a sort" (rows: [u16; 15]) {
+  var medians = [u16(0); 3]
+  find_medians(rows, edit medians)
+  for x in 0..3 {
+    block = List.filled_by(9, i => rows[i / 3 * 5 + x + i % 3])
+    expect medians[x] == block.sorted()[4]
+  }
+}
+
+test "hot and dead pixels, small clumps and part of a column all vanish" {
+  stuck = each(0, 65_535)
+  pixels = frame_of((x, y) => {
+    is_stuck = (x, y) == (9, 9) or (x / 2, y / 2) == (10, 15) or (x == 50 and y > 20)
+    if is_stuck { stuck } else { 1000 }
+  })
+
+  expect is_flat(clean(pixels, side))
+}
+
+test "offsets of rows and columns vanish" {
+  expect is_flat(clean(frame_of((x, y) => 1000 + x * 7 % 5 + y * 5 % 3), side))
+}
+
+test "sparse photons aren't taken for specks" {
+  var rng = random.new(1)
+  pixels = List.filled_by(side * side, _ => u16(Int(rng.chance(0.05))))
+  plane = despeckled(pixels, side)
+  for y in 0..plane.height {
+    expect plane.row(y) == inner_row(pixels, side, y).map(pixel => F32(pixel))
+  }
+}

@@ -1,0 +1,25 @@
+fn counting(width: Int, height: Int) -> Plane {
+  Plane { width, height, values: List.filled_by(width * height, at => F32(at)) }
+}
+
+test "halving averages blocks of four" {
+  half = counting(5, 3).halved()
+  expect half == Plane { width: 2, height: 1, values: [3.0, 5.0] }
+}
+
+test "a filter keeps only the pixels that it fully covers" {
+  var dot = Plane.new(5, 4)
+  dot.row(1)[2] = 16.0
+  blurred = dot.filtered([F32(0.25), 0.5, 0.25])
+  expect blurred == Plane { width: 3, height: 2, values: [2.0, 4.0, 2.0, 1.0, 2.0, 1.0] }
+}
+
+test "an overlap and its moved copy both lie in the plane" {
+  plane = counting(5, 4)
+  shift = Shift { x: 2, y: -1 }
+  area = plane.overlap(shift)
+  expect area.size() == 9
+  expect plane.row_in(area, 0) == [5.0, 6.0, 7.0]
+  expect plane.row_in(area.moved(shift), 0) == [2.0, 3.0, 4.0]
+  expect plane.overlap(Shift { x: 9 }).size() == 0
+}

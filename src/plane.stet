@@ -17,6 +17,8 @@ pub fn Plane.new(width: Int, height: Int) -> Plane {
   Plane { width, height, values: List.filled(width * height, F32(0)) }
 }
 
+pub fn Plane.whole(self) -> Area { Area { left: 0, top: 0, width: @width, height: @height } }
+
 pub fn Plane.row(self, y: Int) -> edit [F32] { @values[y * @width..(y + 1) * @width] }
 
 // Returns row `y` of an area, counted from the area's top.
@@ -69,4 +71,32 @@ simd fn weigh<n>(values: [F32], step: Int, taps: [F32; n], edit out: [F32]) {
     source = values[k * step..k * step + out.size]
     for x in 0..out.size { out[x] += taps[k] * source[x] }
   }
+}
+
+const lanes = 16
+
+// Adds up several series at once, for each index below `size`. Floats are added in the order
+// written, so each lane has sums of its own to let the loop be vectorized.
+pub inline fn lane_sums<n>(size: Int, terms: fn(Int) -> [F32; n]) -> [F32; n] {
+  var partial = [[F32(0); lanes]; n], at = 0
+  while at + lanes <= size {
+    for lane in 0..lanes {
+      values = terms(at + lane)
+      for i in 0..n { partial[i][lane] += values[i] }
+    }
+
+    at += lanes
+  }
+
+  var sums = [F32(0); n]
+  for i in 0..n {
+    for lane in 0..lanes { sums[i] += partial[i][lane] }
+  }
+
+  for rest in at..size {
+    values = terms(rest)
+    for i in 0..n { sums[i] += values[i] }
+  }
+
+  sums
 }

@@ -1,0 +1,189 @@
+// Splits a frame into bands from fine to coarse, and measures how much of each is more than noise.
+
+import arrays
+import ./geometry { Shift }
+import ./plane { Area, Plane, lane_sums }
+
+// A frame's features of one size, which is about 4 to 9 cells across.
+pub data Band { plane: Plane, detail: Detail }
+
+fn Band.of(binned: Plane, cell: Int, pixel_noise: F64) -> Band {
+  plane = band_pass(binned)
+  detail = Detail.of(plane, plane.whole(), cell, pixel_noise / F64(cell * cell))
+  Band { plane, detail }
+}
+
+// Measures one part of the band.
+pub fn Band.detail_in(self, area: Area) -> Detail {
+  Detail.of(@plane, area, @detail.cell, @detail.noise)
+}
+
+// The finest band is first, and each has cells twice as large as the one before.
+pub data Pyramid { bands: List<Band> }
+
+const max_bands = 4
+
+// A band with fewer cells on a side has too few features to tell one view from another.
+const min_cells = 32
+
+pub fn Pyramid.of(cleaned: Plane) -> Pyramid {
+  noise = noise_variance(cleaned)
+  var bands: List<Band> = [Band.of(cleaned, 1, noise)]
+  var binned = cleaned.halved(), cell = 2
+  while bands.size < max_bands and min(binned.width, binned.height) - 2 * margin >= min_cells {
+    bands.push(Band.of(binned, cell, noise))
+    (binned, cell) = (binned.halved(), cell * 2)
+  }
+
+  Pyramid { bands }
+}
+
+pub fn Pyramid.has_detail(self) -> Bool { @bands.any(band => band.detail.can_align()) }
+
+// Estimates the noise from the frame's checkerboard pattern, which is too fine for optics to draw.
+fn noise_variance(plane: Plane) -> F64 {
+  var sum = 0.0
+  for y in 0..plane.height / 2 {
+    (upper, lower) = (plane.row(2 * y), plane.row(2 * y + 1))
+    for x in 0..plane.width / 2 {
+      checker = F64(upper[2 * x] - upper[2 * x + 1] - lower[2 * x] + lower[2 * x + 1])
+      sum += checker * checker
+    }
+  }
+
+  sum / F64(4 * (plane.width / 2) * (plane.height / 2))
+}
+
+const smoothing = [F32(0.25), 0.5, 0.25]
+
+// Twice a box of seven, less that box applied twice. Unlike a plain blur it follows a curved
+// background exactly, up to a cubic, so uneven lighting doesn't leak into the bands.
+const background = arrays.map([-1, -2, -3, 10, 9, 8, 7, 8, 9, 10, -3, -2, -1], n => F32(n) / 49.0)
+
+// The cells that the two filters trim from each edge.
+const margin = smoothing.size / 2 + background.size / 2
+
+fn band_pass(plane: Plane) -> Plane {
+  smooth = plane.filtered(smoothing)
+  var band = smooth.filtered(background)
+  inner = band.whole().moved(Shift { x: background.size / 2, y: background.size / 2 })
+  for y in 0..band.height { subtract_from(smooth.row_in(inner, y), edit band.row(y)) }
+  band
+}
+
+simd fn subtract_from(values: [F32], edit out: [F32]) {
+  require values.size == out.size
+
+  for x in 0..out.size { out[x] = values[x] - out[x] }
+}
+
+// The mean square of a band's values, and the mean products of its slopes along the diagonals u
+// and v. Those say how much the band changes when it's moved in any direction.
+pub data Moments { power: F64, uu: F64, vv: F64, uv: F64 }
+
+fn Moments.of(plane: Plane, area: Area) -> Moments {
+  var sums = [0.0; 4]
+  for y in 0..area.height - 1 {
+    for i, sum in row_moments(plane.row_in(area, y), plane.row_in(area, y + 1)) { sums[i] += sum }
+  }
+
+  count = F64((area.width - 1) * (area.height - 1))
+  [power, uu, vv, uv] = arrays.map(sums, sum => sum / count)
+  Moments { power, uu: uu / 2.0, vv: vv / 2.0, uv: uv / 2.0 }
+}
+
+simd fn row_moments(upper: [F32], lower: [F32]) -> [F32; 4] {
+  require lower.size == upper.size
+
+  lane_sums(upper.size - 1, x => {
+    (u, v) = (lower[x + 1] - upper[x], upper[x + 1] - lower[x])
+    [upper[x] * upper[x], u * u, v * v, u * v]
+  })
+}
+
+// What noise with a variance of 1 adds to a band's moments. It's the filter's energy.
+const unit_noise = filter_moments()
+
+fn filter_moments() -> Moments {
+  side = 4 * margin + 3
+  var impulse = Plane.new(side, side)
+  impulse.row(side / 2)[side / 2] = F32(side - 2 * margin - 1)
+  response = band_pass(impulse)
+  Moments.of(response, response.whole())
+}
+
+// Filtering makes neighboring cells alike, so that about this many count as one independent sample.
+const cells_per_sample = 6.0
+
+// How many standard deviations a measurement must be above what noise gives by chance.
+pub const significance = 6.0
+
+// Real noise is never quite independent from pixel to pixel, and in a large frame a slight excess
+// would be significant. So detail must also be this large a part of the noise.
+const min_signal_to_noise = 0.3
+
+// Stripes can't fix a shift along their length. However bright they are, the weakest direction
+// must have this much of the strongest one's detail.
+const min_evenness = 0.05
+
+// Rounding to whole counts adds this variance, even to a frame with no other noise.
+const rounding_noise = 1.0 / 12.0
+
+// The largest standard error of a shift that we'd call confident, in camera pixels.
+const max_error = 0.35
+
+// Locating a peak between cells is off by about this part of a cell, even without noise.
+const interpolation_error = 0.05
+
+// What an area of a band holds.
+pub data Detail {
+  // The moments, less the share that noise accounts for.
+  signal: Moments,
+
+  // The variance of one cell's noise, before filtering.
+  noise: F64,
+
+  // How many independent samples the area has.
+  samples: F64,
+
+  // The side of one cell, in camera pixels.
+  cell: Int,
+}
+
+fn Detail.of(plane: Plane, area: Area, cell: Int, noise: F64) -> Detail {
+  all = Moments.of(plane, area)
+  signal = Moments {
+    power: all.power - noise * unit_noise.power,
+    uu: all.uu - noise * unit_noise.uu,
+    vv: all.vv - noise * unit_noise.vv,
+    uv: all.uv,
+  }
+
+  Detail { signal, noise, samples: F64(area.size()) / cells_per_sample, cell }
+}
+
+// Returns the mean square slope in the weakest direction and in the strongest.
+fn Moments.slopes(self) -> (F64, F64) {
+  (middle, spread) = ((@uu + @vv) / 2.0, ((@uu - @vv) / 2.0).hypot(@uv))
+  (middle - spread, middle + spread)
+}
+
+// Returns whether there's clearly more than noise here, in every direction.
+pub fn Detail.is_clear(self) -> Bool {
+  (weakest, strongest) = @signal.slopes()
+  needed = max(min_signal_to_noise, significance * (2.0 / @samples).sqrt())
+  weakest > needed * max(@noise, rounding_noise) * unit_noise.uu
+    and weakest > min_evenness * strongest
+}
+
+// Predicts the standard error, in camera pixels, of a shift between two frames like this one.
+pub fn Detail.shift_error(self) -> F64 {
+  if not @is_clear() { return F64.infinity() }
+
+  (slope, _) = @signal.slopes()
+  from_noise =
+    @noise * unit_noise.power * (2.0 * slope + @noise * unit_noise.uu) / (@samples * slope * slope)
+  F64(@cell) * (from_noise + interpolation_error * interpolation_error).sqrt()
+}
+
+pub fn Detail.can_align(self) -> Bool { @shift_error() <= max_error }

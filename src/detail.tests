@@ -1,0 +1,51 @@
+import random
+import ./microscope { expose, light, pattern, pyramid, sample }
+
+type Noise = Int where 0 <= it <= 400
+
+test "a sample has detail, even when it's as faint as the noise" (seed: u16) {
+  expect pyramid(expose(light(sample(seed)), each(0.0, 10.0, 60.0), seed)).has_detail()
+}
+
+test "a sample that's lost in noise has none" (seed: u16) {
+  expect not pyramid(expose(light(sample(seed)), 500.0, seed)).has_detail()
+}
+
+test "the noise is measured, and taken out of every band" {
+  for band in pyramid(expose(light([]), 50.0, 1)).bands {
+    variance = band.detail.noise * F64(band.detail.cell * band.detail.cell)
+    expect variance.sqrt().is_near(50.0, 2.0)
+    expect band.detail.signal.power.abs() < 0.2 * band.detail.noise * unit_noise.power
+  }
+}
+
+test "an empty view has no detail, however it's lit" (seed: u16, noise: Noise) {
+  lighting = each(
+    light([]),
+    pattern((x, y) => 90.0 * x + 40.0 * y),
+    pattern((x, y) => 9000.0 * (-((x - 50.0).powi(2) + (y - 45.0).powi(2)) / 9000.0).exp()),
+  )
+
+  expect not pyramid(expose(lighting, F64(noise + 2), seed)).has_detail()
+}
+
+test "stuck pixels and camera stripes aren't detail" (seed: u16, noise: Noise) {
+  var rng = random.new(seed)
+  offsets = List.filled_by(300, _ => 100.0 * rng.normal())
+  stripes = pattern((x, y) => offsets[x.to_int_clamped()] + offsets[150 + y.to_int_clamped()])
+  var pixels = expose(stripes, F64(noise), seed)
+  for _ in 0..40 {
+    pixels[rng.below(pixels.size)] = if rng.chance(0.5) { 0 } else { 65_535 }
+  }
+
+  expect not pyramid(pixels).has_detail()
+}
+
+type Degrees = Int where 0 <= it < 180
+
+test "stripes and a straight edge can't fix a shift along themselves" (angle: Degrees) {
+  (sin, cos) = (F64(angle).to_radians().sin(), F64(angle).to_radians().cos())
+  stripes = pattern((x, y) => 900.0 * ((x * cos + y * sin) / 2.0).sin())
+  edge = pattern((x, y) => 900.0 * (((x - 56.0) * cos + (y - 50.0) * sin) / 2.0).tanh())
+  expect not pyramid(expose(each(stripes, edge), 5.0, angle)).has_detail()
+}

@@ -1,0 +1,56 @@
+// A simulated microscope, for the other tests.
+
+import random
+import ./cleaning
+import ./detail { Pyramid }
+
+pub const width = 112
+pub const height = 100
+
+// A soft spot of light.
+pub data Spot { x: F64, y: F64, radius: F64 = 2.0, brightness: F64 = 200.0 }
+
+// Returns spots that are scattered over the view and well beyond it. Each seed is another sample.
+pub fn sample(seed: Int) -> List<Spot> {
+  var rng = random.new(seed)
+  List.filled_by(300, _ => Spot {
+    x: rng.float() * F64(2 * width) - F64(width / 2),
+    y: rng.float() * F64(2 * height) - F64(height / 2),
+    radius: 1.3 + 1.2 * rng.float(),
+    brightness: 100.0 + 200.0 * rng.float(),
+  })
+}
+
+// The light that falls on each pixel when the spots have moved by (x, y).
+pub fn light(spots: [Spot], x: F64 = 0.0, y: F64 = 0.0) -> List<F64> {
+  var levels = List.filled(width * height, 0.0)
+  for spot in spots {
+    for (row, down) in profile(spot.y + y, spot.radius, height) {
+      for (column, across) in profile(spot.x + x, spot.radius, width) {
+        levels[row * width + column] += spot.brightness * down * across
+      }
+    }
+  }
+
+  levels
+}
+
+fn profile(center: F64, radius: F64, size: Int) -> List<(Int, F64)> {
+  first = (center - 4.0 * radius).to_int_clamped(0, size)
+  end = (center + 4.0 * radius + 1.0).to_int_clamped(0, size)
+  List.filled_by(end - first, i => {
+    (first + i, (-0.5 * ((F64(first + i) - center) / radius).powi(2)).exp())
+  })
+}
+
+pub fn pattern(level: fn(F64, F64) -> F64) -> List<F64> {
+  List.filled_by(width * height, at => level(F64(at % width), F64(at / width)))
+}
+
+// Reads the light out, with a camera's offset and its noise.
+pub fn expose(levels: [F64], noise: F64, seed: Int) -> List<u16> {
+  var rng = random.stream(seed, 1)
+  levels.map(level => u16((2000.5 + level + noise * rng.normal()).to_int_clamped(0, 65_535)))
+}
+
+pub fn pyramid(pixels: [u16]) -> Pyramid { Pyramid.of(cleaning.clean(pixels, width)) }

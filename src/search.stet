@@ -1,0 +1,173 @@
+// Finds the shifts at which a frame looks most like a reference, from coarse bands to fine ones.
+
+import ./detail { Pyramid }
+import ./geometry { Shift }
+import ./plane { Plane, lane_sums }
+
+// A shift that fits better than the eight around it.
+pub data Peak {
+  // The shift in whole cells, and then as closely as it can be told, in cells.
+  cell: Shift,
+  x: F64,
+  y: F64,
+
+  // The correlation at (x, y). A perfect fit is 1.
+  score: F64,
+}
+
+// The coarsest band is searched at least this many cells each way.
+const min_reach = 12
+
+// A coarse band can favor the wrong peak, so several are followed down. Two that are still close
+// at the end show that the sample repeats itself.
+const max_peaks = 4
+const rival_share = 0.7
+
+// Returns the best peaks in band `finest`, best first. It looks at least `reach` camera pixels
+// from `expected`, as long as half of the frame still overlaps the reference each way.
+pub fn find_peaks(
+  frame: Pyramid,
+  reference: Pyramid,
+  finest: Int,
+  expected: Shift,
+  reach: Int,
+) -> List<Peak> {
+  var coarsest = finest
+  for level in finest..frame.bands.size {
+    if frame.bands[level].detail.is_clear() and reference.bands[level].detail.is_clear() {
+      coarsest = level
+    }
+  }
+
+  cell = frame.bands[coarsest].detail.cell
+  var peaks = scan(
+    frame.bands[coarsest].plane,
+    reference.bands[coarsest].plane,
+    Shift { x: expected.x / cell, y: expected.y / cell },
+    max(min_reach, reach / cell + 2),
+  )
+
+  for level in reverse finest..coarsest {
+    peaks = refine(frame.bands[level].plane, reference.bands[level].plane, peaks)
+  }
+
+  peaks
+}
+
+// The correlations that have been worked out so far, for one pair of planes.
+type Surface { frame: read Plane, reference: read Plane, scores: Map<Shift, F64> = Map() }
+
+fn Surface.score(edit self, shift: Shift) -> F64 {
+  @scores.get_or_insert_by(shift, () => correlation(@frame, @reference, shift))
+}
+
+// A small overlap can fit well by chance.
+fn Surface.allows(self, shift: Shift) -> Bool {
+  shift.x.abs() <= @frame.width / 2 and shift.y.abs() <= @frame.height / 2
+}
+
+// Tries every shift within `reach` of `center`.
+fn scan(frame: Plane, reference: Plane, center: Shift, reach: Int) -> List<Peak> {
+  var surface = Surface { frame, reference }, peaks = List<Peak>()
+  (across, down) = (min(reach, frame.width), min(reach, frame.height))
+  for y in center.y - down..=center.y + down {
+    for x in center.x - across..=center.x + across {
+      shift = Shift { x, y }
+      if surface.allows(shift) and surface.best_around(shift) == shift {
+        peaks.push(surface.peak_at(shift))
+      }
+    }
+  }
+
+  strongest(peaks)
+}
+
+// Climbs to the top from where each peak of the next coarser band falls.
+fn refine(frame: Plane, reference: Plane, coarse: [Peak]) -> List<Peak> {
+  var surface = Surface { frame, reference }, peaks = List<Peak>()
+  for start in coarse {
+    var shift = start.scaled(2)
+    while surface.allows(shift) {
+      next = surface.best_around(shift)
+      if next == shift {
+        if not peaks.any(peak => peak.cell == shift) { peaks.push(surface.peak_at(shift)) }
+        break
+      }
+
+      shift = next
+    }
+  }
+
+  strongest(peaks)
+}
+
+fn strongest(peaks: [Peak]) -> List<Peak> {
+  ranked = peaks.filter(peak => peak.score > 0.0).sorted_by(peak => -peak.score)
+  ranked.first_items(max_peaks).filter(peak => peak.score >= rival_share * ranked[0].score)
+}
+
+// Returns the best of a shift and its eight neighbors. The shift itself wins a tie.
+fn Surface.best_around(edit self, center: Shift) -> Shift {
+  var best = center
+  for y in center.y - 1..=center.y + 1 {
+    for x in center.x - 1..=center.x + 1 {
+      if @score(Shift { x, y }) > @score(best) { best = Shift { x, y } }
+    }
+  }
+
+  best
+}
+
+// Fits a quadratic to the nine scores around a cell, and returns its top.
+fn Surface.peak_at(edit self, cell: Shift) -> Peak {
+  var around = [0.0; 9]
+  for i in 0..9 {
+    around[i] = @score(Shift { x: cell.x + i % 3 - 1, y: cell.y + i / 3 - 1 })
+  }
+
+  [up_left, up, up_right, left, middle, right, down_left, down, down_right] = around
+
+  (slope_x, slope_y) = ((right - left) / 2.0, (down - up) / 2.0)
+  (bend_x, bend_y) = (2.0 * middle - left - right, 2.0 * middle - up - down)
+  twist = (up_right + down_left - up_left - down_right) / 4.0
+  determinant = bend_x * bend_y - twist * twist
+  x = (bend_y * slope_x - twist * slope_y) / determinant
+  y = (bend_x * slope_y - twist * slope_x) / determinant
+
+  // On a ridge, the quadratic has no top among the scores that it was fitted to.
+  if not (determinant > 0.0 and x.abs() <= 1.0 and y.abs() <= 1.0) {
+    return Peak { cell, x: F64(cell.x), y: F64(cell.y), score: middle }
+  }
+
+  score = middle + (slope_x * x + slope_y * y) / 2.0
+  Peak { cell, x: F64(cell.x) + x, y: F64(cell.y) + y, score }
+}
+
+// Returns the nearest whole shift in cells that are `factor` times smaller.
+pub fn Peak.scaled(self, factor: Int) -> Shift {
+  Shift { x: nearest(@x * F64(factor)), y: nearest(@y * F64(factor)) }
+}
+
+fn nearest(x: F64) -> Int {
+  x.round().to_int() else panic("a peak is within a cell of a shift")
+}
+
+// Returns how alike the two planes are where they overlap, from -1 to 1. A blank is like nothing.
+fn correlation(frame: Plane, reference: Plane, shift: Shift) -> F64 {
+  area = reference.overlap(shift)
+  var sums = [0.0; 3]
+  for y in 0..area.height {
+    row = row_products(frame.row_in(area.moved(shift), y), reference.row_in(area, y))
+    for i, sum in row { sums[i] += sum }
+  }
+
+  [product, frame_energy, reference_energy] = sums
+  scale = (frame_energy * reference_energy).sqrt()
+  if scale == 0.0 { 0.0 } else { product / scale }
+}
+
+simd fn row_products(a: [F32], b: [F32]) -> [F32; 3] {
+  require a.size == b.size
+
+  lane_sums(a.size, x => [a[x] * b[x], a[x] * a[x], b[x] * b[x]])
+}

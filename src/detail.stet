@@ -187,3 +187,25 @@ pub fn Detail.shift_error(self) -> F64 {
 }
 
 pub fn Detail.can_align(self) -> Bool { @shift_error() <= max_error }
+
+// Returns the part of the band's power that isn't noise, from 0 to 1.
+pub fn Detail.signal_share(self) -> F64 {
+  if @signal.power <= 0.0 { return 0.0 }
+  @signal.power / (@signal.power + @noise * unit_noise.power)
+}
+
+// Returns the least and the greatest ratio of this detail to a clear one, over all directions.
+pub fn Detail.contrast_against(self, clear: Detail) -> (F64, F64) {
+  (a, b) = (@signal, clear.signal)
+  middle = (a.uu * b.vv + a.vv * b.uu - 2.0 * a.uv * b.uv) / (2.0 * b.determinant())
+
+  // When the two ratios are equal, rounding can take this just below zero.
+  spread = max(0.0, middle * middle - a.determinant() / b.determinant()).sqrt()
+  (middle - spread, middle + spread)
+}
+
+fn Moments.determinant(self) -> F64 { @uu * @vv - @uv * @uv }
+
+pub fn Moments.scaled(self, factor: F64) -> Moments {
+  Moments { power: factor * @power, uu: factor * @uu, vv: factor * @vv, uv: factor * @uv }
+}

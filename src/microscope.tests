@@ -54,3 +54,9 @@ pub fn expose(levels: [F64], noise: F64, seed: Int) -> List<u16> {
 }
 
 pub fn pyramid(pixels: [u16]) -> Pyramid { Pyramid.of(cleaning.clean(pixels, width)) }
+
+// The light of spots that slid by (x, y) during the exposure, and were in place halfway through.
+pub fn smeared(spots: [Spot], x: F64, y: F64) -> List<F64> {
+  steps = List.filled_by(8, i => light(spots, x * (F64(i) - 3.5) / 8.0, y * (F64(i) - 3.5) / 8.0))
+  List.filled_by(width * height, at => steps.sum(step => step[at]) / 8.0)
+}

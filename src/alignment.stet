@@ -1,0 +1,81 @@
+// Decides whether the best shift that the search found can be trusted.
+
+import ./detail { Detail, Pyramid, significance }
+import ./geometry { Shift }
+import ./search
+
+// Why a frame was left out.
+pub type Rejection =
+  // It's blank, too noisy, or has only stripes, so its shift can't be told to about a pixel.
+  | too_little_detail
+  // Several shifts fit it about equally well, as they do for a lattice.
+  | ambiguous
+  // It's further from the last accepted frame than the sample can creep.
+  | jolted(Shift)
+  // It has suddenly lost contrast, as when it's jolted during the exposure or goes out of focus.
+  | blurred
+  // It doesn't show what the stack does.
+  | different_view
+
+// Where a frame lies, and how strong its detail is compared with the reference's.
+pub data Fit { shift: Shift, contrast: F64 = 1.0 }
+
+// Likeness is the correlation that two images would have without noise. Below the first of these
+// they're unrelated. Below the second, either the frame is blurred or the view has partly changed.
+const related_likeness = 0.4
+const same_likeness = 0.75
+
+// How far the contrast may fall or rise from one frame to the next. Bleaching is far slower.
+const max_fall = 0.5
+const max_rise = 2.5
+
+// Finds where a frame lies in the reference. `recent` is how the last accepted frames fitted it.
+pub fn align(frame: Pyramid, reference: Pyramid, recent: Fit, reach: Int) -> Fit fails Rejection {
+  claim if not frame.has_detail() { fails :too_little_detail }
+
+  if not frame.has_detail() { fail :too_little_detail }
+  level = most_precise_level(frame, reference, recent.contrast) else fail :different_view
+  peaks = search.find_peaks(frame, reference, level, recent.shift, reach)
+  best = peaks.first() else fail :different_view
+
+  // Only what both images show can support the shift.
+  area = reference.bands[level].plane.overlap(best.cell)
+  known = reference.bands[level].detail_in(area)
+  seen = frame.bands[level].detail_in(area.moved(best.cell))
+
+  is_related = best.score * seen.samples.sqrt() >= significance
+    and likeness(best.score, seen, known) >= related_likeness
+  if not is_related { fail :different_view }
+  if not known.is_clear() { fail :too_little_detail }
+
+  (weakest, strongest) = seen.contrast_against(known)
+  if weakest < max_fall * recent.contrast { fail :blurred }
+  if not seen.can_align() { fail :too_little_detail }
+  if strongest > max_rise * recent.contrast or likeness(best.score, seen, known) < same_likeness {
+    fail :different_view
+  }
+
+  if peaks.size > 1 { fail :ambiguous }
+  Fit { shift: best.scaled(seen.cell), contrast: (weakest + strongest) / 2.0 }
+}
+
+// Returns the band that would place a good frame best, given this frame's noise. Going by the
+// frame's own detail would let a blurred one choose a band that's too coarse to show the blur.
+fn most_precise_level(frame: Pyramid, reference: Pyramid, contrast: F64) -> Int? {
+  // A band that barely clears the noise would reject good frames, so prefer one with a margin.
+  for share in [max_fall, 1.0] {
+    errors = List.filled_by(frame.bands.size, level => {
+      signal = reference.bands[level].detail.signal.scaled(share * contrast)
+      Detail { ..frame.bands[level].detail, signal }.shift_error()
+    })
+
+    if errors.find_min_by(error => error) is some(best) and errors[best].is_finite() { return best }
+  }
+
+  none
+}
+
+fn likeness(score: F64, a: Detail, b: Detail) -> F64 {
+  share = a.signal_share() * b.signal_share()
+  if share > 0.0 { score / share.sqrt() } else { 0.0 }
+}

@@ -1,0 +1,115 @@
+// Follows the sample from frame to frame, and decides what becomes of each one.
+
+import ./alignment { Fit, Rejection, align }
+import ./detail { Pyramid }
+import ./geometry { Shift }
+import ./plane { Plane }
+
+// What became of a frame.
+pub type Outcome =
+  // It's the first frame of a new stack.
+  | started
+  // It was added to the stack at this shift.
+  | added(Shift)
+  | rejected(Rejection)
+
+// The mean of a stack's cleaned frames. It never forgets the early ones: a mean of recent frames
+// would follow a slow creep, and the shift would never reach a whole pixel.
+type Reference { mean: Plane, counts: Plane, pyramid: Pyramid, recent: Fit }
+
+fn Reference.new(take cleaned: Plane, take pyramid: Pyramid) -> Reference {
+  counts = Plane { ..cleaned, values: List.filled(cleaned.values.size, F32(1)) }
+  Reference { mean: cleaned, counts, pyramid, recent: Fit { shift: Shift {} } }
+}
+
+fn Reference.add(edit self, cleaned: Plane, fit: Fit) {
+  area = @mean.overlap(fit.shift)
+  for y in 0..area.height {
+    row = cleaned.row_in(area.moved(fit.shift), y)
+    blend(row, edit @mean.row_in(area, y), edit @counts.row_in(area, y))
+  }
+
+  @pyramid = Pyramid.of(@mean)
+
+  // One frame's contrast is noisy, so this is an average of the last few.
+  @recent = Fit { shift: fit.shift, contrast: 0.75 * @recent.contrast + 0.25 * fit.contrast }
+}
+
+simd fn blend(values: [F32], edit means: [F32], edit counts: [F32]) {
+  require means.size == values.size, counts.size == values.size
+
+  for x in 0..values.size {
+    counts[x] += 1.0
+    means[x] += (values[x] - means[x]) / counts[x]
+  }
+}
+
+// Returns whether so little of the first frame's view is left that it's time for a new stack.
+fn Reference.is_left_behind(self, shift: Shift) -> Bool {
+  // A cleaned frame has lost a pixel at each edge.
+  4 * shift.x.abs() > @mean.width + 2 or 4 * shift.y.abs() > @mean.height + 2
+}
+
+// The latest of a run of frames that agree with each other, and not with the stack.
+type Challenger { pyramid: Pyramid, frames: Int }
+
+pub type Tracker {
+  max_step: Int,
+  settle_frames: Int,
+  reference: Reference? = none,
+  challenger: Challenger? = none,
+}
+
+pub fn Tracker.new(max_step: Int, settle_frames: Int) -> Tracker {
+  Tracker { max_step, settle_frames }
+}
+
+pub fn Tracker.follow(edit self, take cleaned: Plane) -> Outcome {
+  claim if not Pyramid.of(cleaned).has_detail() { result == :rejected(:too_little_detail) }
+
+  // A blank frame says nothing about the view, so it neither extends nor ends a challenger's run.
+  frame = Pyramid.of(cleaned)
+  if not frame.has_detail() { return :rejected(:too_little_detail) }
+
+  reference = @reference else return @start(cleaned, frame)
+  fit = align(frame, reference.pyramid, reference.recent, 2 * @max_step) catch reason {
+    return if @has_settled(frame) { @start(cleaned, frame) } else { :rejected(reason) }
+  }
+
+  is_jolted = fit.shift.distance_to(reference.recent.shift) > @max_step
+  is_left_behind = reference.is_left_behind(fit.shift)
+  if is_jolted and not @has_settled(frame) { return :rejected(:jolted(fit.shift)) }
+  if is_left_behind { return @start(cleaned, frame) }
+
+  if edit @reference is some(kept) { kept.add(cleaned, fit) }
+  @challenger = none
+  :added(fit.shift)
+}
+
+// Makes a frame the new reference, unless it can't even be aligned with itself.
+fn Tracker.start(edit self, take cleaned: Plane, take frame: Pyramid) -> Outcome {
+  _ = align(frame, frame, Fit { shift: Shift {} }, 2 * @max_step) catch reason {
+    return :rejected(reason)
+  }
+
+  @reference = Reference.new(cleaned, frame)
+  @challenger = none
+  :started
+}
+
+// Notes a frame that doesn't suit the stack, and returns whether enough in a row have agreed.
+fn Tracker.has_settled(edit self, frame: Pyramid) -> Bool {
+  frames = if @challenger is some(last) and @is_steady(frame, last.pyramid) {
+    last.frames + 1
+  } else {
+    1
+  }
+
+  @challenger = Challenger { pyramid: frame, frames }
+  frames >= @settle_frames
+}
+
+fn Tracker.is_steady(self, frame: Pyramid, previous: Pyramid) -> Bool {
+  fit = align(frame, previous, Fit { shift: Shift {} }, 2 * @max_step) catch _ { return false }
+  fit.shift.distance_to(Shift {}) <= @max_step
+}

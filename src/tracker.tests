@@ -1,0 +1,77 @@
+import ./cleaning
+import ./microscope { Spot, expose, light, pattern, sample, smeared, width }
+
+// Returns what becomes of each exposure, in a new tracker.
+fn outcomes(exposures: [List<F64>], noise: F64 = 20.0) -> List<Outcome> {
+  var tracker = Tracker.new(4, 3), all = List<Outcome>()
+  for seed, levels in exposures {
+    all.push(tracker.follow(cleaning.clean(expose(levels, noise, seed), width)))
+  }
+
+  all
+}
+
+fn view(seed: Int, x: Int = 0) -> List<F64> { light(sample(seed), F64(x)) }
+
+fn added(x: Int) -> Outcome { :added(Shift { x }) }
+
+fn jolted(x: Int) -> Outcome { :rejected(:jolted(Shift { x })) }
+
+const blank = Outcome.rejected(:too_little_detail)
+const different = Outcome.rejected(:different_view)
+const blurred = Outcome.rejected(:blurred)
+
+test "a stack begins with the first frame that can be aligned" {
+  lattice = pattern((x, y) => 300.0 * (x / 1.5).sin() * (y / 1.5).sin())
+  expect outcomes([light([]), lattice, view(1)]) == [blank, :rejected(:ambiguous), :started]
+}
+
+test "a step of the limit is drift, and one more pixel is a jolt" {
+  expect outcomes([view(1), view(1, 4), view(1, 9), view(1, 5)])
+    == [:started, added(4), jolted(9), added(5)]
+}
+
+test "a sample that stays where it was jolted to goes on in the same stack" {
+  expect outcomes([view(1), view(1, 12), view(1, 12), view(1, 13), view(1, 13)])
+    == [:started, jolted(12), jolted(12), added(13), added(13)]
+}
+
+test "shaking never settles" {
+  expect outcomes([view(1), view(1, 9), view(1, -9), view(1, 9), view(1, -9), view(1, 1)])
+    == [:started, jolted(9), jolted(-9), jolted(9), jolted(-9), added(1)]
+}
+
+test "a new view starts afresh at its third frame, even with a blank among them" {
+  expect outcomes([view(1), view(2), light([]), view(2, 1), view(2, 2), view(2, 3)])
+    == [:started, different, blank, different, :started, added(1)]
+}
+
+test "views that pass by, or don't stay, leave the stack open" {
+  expect outcomes([view(1), view(2), view(3), view(4), view(4), view(1, 1), view(4), view(1, 2)])
+    == [:started, different, different, different, different, added(1), different, added(2)]
+}
+
+test "a smeared frame is rejected" {
+  expect outcomes([view(1), smeared(sample(1), 0.0, 8.0), view(1)]) == [:started, blurred, added(0)]
+}
+
+test "sharp frames aren't added to a first frame that was smeared" {
+  expect outcomes([smeared(sample(1), 8.0, 0.0), view(1), view(1), view(1)])
+    == [:started, different, different, :started]
+}
+
+test "drifting past a quarter of the frame starts afresh, and loses no frame" {
+  all = outcomes(List.filled_by(10, i => view(1, 4 * i)))
+  expect all[6..] == [added(24), added(28), :started, added(4)]
+}
+
+test "a creep of a fiftieth of a pixel per frame is followed" {
+  for i, outcome in outcomes(List.filled_by(150, i => light(sample(1), F64(i) / 50.0)))[1..] {
+    expect outcome is :added(shift) and (F64(shift.x) - F64(i + 1) / 50.0).abs() <= 1.05
+  }
+}
+
+test "a sample that bleaches to a fifth stays in one stack" {
+  exposures = List.filled_by(40, i => view(1, i / 4).map(level => level * (0.96).powi(i)))
+  expect outcomes(exposures, 10.0)[1..] == List.filled_by(39, i => added((i + 1) / 4))
+}

@@ -1,0 +1,119 @@
+import random
+import ./src/microscope { expose, height, light, sample, smeared, width }
+
+const settings = Settings { width, height }
+
+fn frame_of(view: Int, x: Int, y: Int, seed: Int) -> List<u16> {
+  expose(light(sample(view), F64(x), F64(y)), 30.0, seed)
+}
+
+test "settings are checked" {
+  expect Stacker(Settings { width: 63, height: 64 }, []) fails :frame_size
+  expect Stacker(Settings { width: 64, height: 65_536 }, []) fails :frame_size
+  expect Stacker(Settings { ..settings, max_step: each(0, 65_536) }, []) fails :max_step
+  expect Stacker(Settings { ..settings, settle_frames: 1 }, []) fails :settle_frames
+  outside = each(Pixel { x: width, y: 0 }, Pixel { x: 0, y: height }, Pixel { x: -1, y: 1 })
+  expect Stacker(settings, [outside]) fails :stuck_pixel_outside_frame
+}
+
+test "a frame of the wrong size is refused, and isn't given a number" {
+  var stacker = Stacker(settings, [])
+  expect stacker.push([1, 2, 3]) fails WrongSize { given: 3, .. }
+  expect stacker.picture() is none
+  expect stacker.push(frame_of(1, 0, 0, 0)) == :started
+  expect stacker.picture()?.drift == [DriftPoint { frame: 0, shift: Shift {} }]
+}
+
+test "sixteen drifting frames have a quarter of the noise of one" {
+  var stacker = Stacker(settings, [])
+  for i in 0..16 { _ = stacker.push(frame_of(1, i, -i / 2, i)) }
+  picture = stacker.picture() else panic("frames were accepted")
+  truth = light(sample(1))
+  errors = fully_covered(picture, 16).map(at => F64(picture.mean[at]) - 2000.0 - truth[at])
+  expect errors.size == (width - 15) * (height - 7)
+  expect (errors.sum(error => error * error) / F64(errors.size)).sqrt().is_near(7.5, 0.3)
+}
+
+fn fully_covered(picture: Picture, frames: Int) -> List<Int> {
+  List.filled_by(picture.counts.size, at => at).filter(at => picture.counts[at] == frames)
+}
+
+test "a listed block of stuck pixels isn't detail, and doesn't pin the sample" (seed: u8) {
+  block = List.filled_by(100, i => Pixel { x: 40 + i % 10, y: 30 + i / 10 })
+  var stacker = Stacker(settings, block)
+  frames = [expose(light([]), 30.0, seed), frame_of(seed, 0, 0, 1), frame_of(seed, 3, -2, 2)]
+  expected: [Outcome] = [:rejected(:too_little_detail), :started, :added(Shift { x: 3, y: -2 })]
+  for i, frame in frames {
+    var pixels = copy frame
+    for pixel in block { pixels[pixel.y * width + pixel.x] = 65_535 }
+    expect stacker.push(pixels) == expected[i]
+  }
+}
+
+// What happens at the microscope.
+type Creep = Int where -2 <= it <= 2
+type Event = creep(Creep, Creep) | jolt | smear | shutter | move_stage
+type Session = List<Event> where it.size <= 10
+
+// The plain model keeps each accepted frame, with where the sample really was.
+data Shot { frame: Int, pixels: List<u16>, x: Int, y: Int }
+
+fn expect_average_of(picture: Picture, shots: [Shot], stuck: Set<Pixel>) {
+  shifts = shots.map(shot => Shift { x: shot.x - shots[0].x, y: shot.y - shots[0].y })
+  expect picture.drift.map(point => point.shift) == shifts
+  expect picture.drift.map(point => point.frame) == shots.map(shot => shot.frame)
+  for at in 0..width * height {
+    var sum = 0, count = 0
+    for i, shot in shots {
+      (x, y) = (at % width + shifts[i].x, at / width + shifts[i].y)
+      if 0 <= x < width and 0 <= y < height and not stuck.has(Pixel { x, y }) {
+        (sum, count) = (sum + shot.pixels[y * width + x], count + 1)
+      }
+    }
+
+    expect picture.counts[at] == count
+    expect picture.mean[at].bits() == F32(F64(sum) / F64(count)).bits()
+  }
+}
+
+test "a session's pictures are those of a model that knows the truth" (seed: u8, events: Session) {
+  set_time_limit(120s)
+  var rng = random.new(seed)
+  stuck = List.filled_by(20, _ => Pixel { x: rng.below(width), y: rng.below(height) })
+  var stacker = Stacker(settings, stuck), stacks = List<List<Shot>>(), rejected = List<Int>()
+  var view = Int(seed), x = 0, y = 0, frame = 0
+
+  // Each event gives some frames that must be rejected, and then one that must be accepted.
+  for index, event in [Event.creep(0, 0)] + events {
+    spoiled: List<List<F64>> = match event {
+      :creep(right, down) => {
+        (x, y) = (x + right, y + down)
+        []
+      }
+      :jolt => [light(sample(view), F64(x + 7), F64(y - 5))]
+      :smear => [smeared(sample(view), 0.0, 9.0)]
+      :shutter => [light([])]
+      :move_stage => {
+        (view, x, y) = (view + 1, 0, 0)
+        [light(sample(view)), light(sample(view))]
+      }
+    }
+
+    for levels in spoiled {
+      expect stacker.push(expose(levels, 30.0, frame)) is :rejected(_)
+      rejected.push(frame)
+      frame += 1
+    }
+
+    pixels = frame_of(view, x, y, frame)
+    _ = stacker.push(pixels)
+    if index == 0 or event is :move_stage { stacks.push([]) }
+    stacks[stacks.size - 1].push(Shot { frame, pixels, x, y })
+    frame += 1
+  }
+
+  pictures = stacker.take_finished() + [stacker.picture() else panic("frames were accepted")]
+  expect pictures.size == stacks.size and stacker.take_finished().is_empty()
+  for i, picture in pictures { expect_average_of(picture, stacks[i], Set.of(stuck)) }
+  expect stacker.rejections().map(rejection => rejection.frame) == rejected
+}

@@ -1,0 +1,14 @@
+# Builds the C++ programs into dist/, against the library in dist/c.
+dist := ../../dist
+flags := -O2 -DSTET_HIDES_NOTHING -I$(dist)/c
+library := $(dist)/stacker_rt.o $(dist)/stacker_try.o $(dist)/c/libstacker.a
+
+all: $(dist)/acquire
+
+.SECONDARY:
+
+$(dist)/%.o: $(dist)/c/%.c $(dist)/c/libstacker.a
+	$(CC) $(flags) -c $< -o $@
+
+$(dist)/%: %.cpp stacker.hpp camera.hpp $(library)
+	$(CXX) -std=c++17 -Wall -Wextra $(flags) $< $(library) -pthread -o $@

@@ -1,0 +1,17 @@
+#!/bin/sh
+# Builds the library for C++, and runs the demo. It runs in the package's folder.
+set -eu
+
+stet build --lib c stacker.stet -o dist/c
+make -s -C hosts/cpp
+
+dist/acquire dist > dist/acquire.txt
+diff - dist/acquire.txt <<END
+frame 20 rejected: jolted
+frame 35 rejected: too little detail
+frame 50 rejected: too little detail
+frame 81 rejected: different view
+frame 82 rejected: different view
+stack-0.pgm: 78 frames, which drifted by (20, -8)
+stack-83.pgm: 41 frames, which drifted by (10, -4)
+END

@@ -23,14 +23,20 @@ pub data Pyramid { bands: List<Band> }
 
 const max_bands = 4
 
-// A band with fewer cells on a side has too few features to tell one view from another.
-const min_cells = 32
+// A smaller band has too few features to tell one view from another. It may be a thin strip.
+const min_cells = 32 * 32
+const min_cells_across = 16
+
+fn makes_a_band(binned: Plane) -> Bool {
+  (width, height) = (binned.width - 2 * margin, binned.height - 2 * margin)
+  min(width, height) >= min_cells_across and width * height >= min_cells
+}
 
 pub fn Pyramid.of(cleaned: Plane) -> Pyramid {
   noise = noise_variance(cleaned)
   var bands: List<Band> = [Band.of(cleaned, 1, noise)]
   var binned = cleaned.halved(), cell = 2
-  while bands.size < max_bands and min(binned.width, binned.height) - 2 * margin >= min_cells {
+  while bands.size < max_bands and makes_a_band(binned) {
     bands.push(Band.of(binned, cell, noise))
     (binned, cell) = (binned.halved(), cell * 2)
   }

@@ -1,9 +1,10 @@
 #!/bin/sh
-# Builds the library for C++, and runs the demo. It runs in the package's folder.
+# Builds the library for C++, and runs the C++ tests and the demo. It runs in the package's folder.
 set -eu
 
 stet build --lib c stacker.stet -o dist/c
 make -s -C hosts/cpp
+dist/tests
 
 dist/acquire dist > dist/acquire.txt
 diff - dist/acquire.txt <<END

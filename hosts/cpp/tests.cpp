@@ -1,0 +1,135 @@
+// Tests the built library through its C++ wrapper, on frames of a real camera's size.
+#include <chrono>
+#include <cstdio>
+#include <thread>
+
+#include "camera.hpp"
+#include "stacker.hpp"
+
+#define EXPECT(condition) expect(condition, #condition, __LINE__)
+
+void expect(bool is_true, const char *text, int line) {
+  if (is_true) return;
+  std::printf("tests.cpp:%d: failed: %s\n", line, text);
+  std::exit(1);
+}
+
+template <typename Call>
+bool is_refused(Call call) try {
+  call();
+  return false;
+} catch (const std::invalid_argument &) {
+  return true;
+}
+
+bool is_rejected(const stacker::Outcome &outcome, int reason) {
+  return outcome.kind == stacker_Outcome_rejected && outcome.rejected.kind == reason;
+}
+
+bool is_added(const stacker::Outcome &outcome, int x, int y) {
+  return outcome.kind == stacker_Outcome_added && outcome.added.x == x && outcome.added.y == y;
+}
+
+void bad_arguments_throw() {
+  EXPECT(is_refused([] { stacker::Stacker({10, 100}); }));
+  EXPECT(is_refused([] { stacker::Stacker({100, 100, 0}); }));
+  EXPECT(is_refused([] { stacker::Stacker({100, 100, 4, 1}); }));
+  EXPECT(is_refused([] { stacker::Stacker({100, 100}, {{100, 0}}); }));
+
+  stacker::Stacker stacker({100, 100});
+  EXPECT(is_refused([&] { stacker.push(nullptr, 0); }));
+  EXPECT(!stacker.picture() && stacker.take_finished().empty() && stacker.rejections().empty());
+  EXPECT(is_rejected(stacker.push(std::vector<uint16_t>(10000)), stacker_Rejection_too_little_detail));
+}
+
+void rejected_frames_change_nothing() {
+  const int width = 320, height = 240;
+  Sample sample(width, height, 20, 1), other(width, height, 20, 2), dark(width, height, 0, 3);
+  Camera camera(width, height, 1);
+  stacker::Stacker stacker({width, height});
+  auto push = [&](const std::vector<float> &light) { return stacker.push(camera.expose(light)); };
+  EXPECT(push(sample.light(0, 0)).kind == stacker_Outcome_started);
+  EXPECT(is_added(push(sample.light(2, -1)), 2, -1));
+  stacker::Picture before = *stacker.picture();
+
+  stacker::Outcome jolt = push(sample.light(-30, 17));
+  EXPECT(is_rejected(jolt, stacker_Rejection_jolted));
+  EXPECT(jolt.rejected.jolted.x == -30 && jolt.rejected.jolted.y == 17);
+  EXPECT(is_rejected(push(sample.light(2, -1, 8)), stacker_Rejection_blurred));
+  EXPECT(is_rejected(push(dark.light(0, 0)), stacker_Rejection_too_little_detail));
+  EXPECT(is_rejected(push(other.light(0, 0)), stacker_Rejection_different_view));
+
+  stacker::Picture after = *stacker.picture();
+  EXPECT(after.mean == before.mean && after.counts == before.counts && after.drift.size() == 2);
+  std::vector<stacker::RejectedFrame> rejections = stacker.rejections();
+  EXPECT(rejections.size() == 4 && rejections[1].frame == 3);
+  EXPECT(rejections[1].reason.kind == stacker_Rejection_blurred);
+
+  push(other.light(0, 0));
+  EXPECT(push(other.light(0, 0)).kind == stacker_Outcome_started);
+  std::vector<stacker::Picture> finished = stacker.take_finished();
+  EXPECT(finished.size() == 1 && finished[0].mean == before.mean);
+}
+
+// Stacks a drifting sample, checks every pixel against plain sums, and returns the milliseconds
+// that each frame took.
+double stack_exactly(int width, int height, int frames, unsigned seed) {
+  Sample sample(width, height, 6, seed);
+  Camera camera(width, height, seed);
+  stacker::Stacker stacker({width, height}, camera.stuck());
+  std::vector<double> sums(size_t(width) * height);
+  std::vector<uint32_t> counts(sums.size());
+  std::chrono::duration<double, std::milli> spent{};
+
+  for (int frame = 0; frame < frames; frame++) {
+    int right = -frame, down = frame / 2;
+    std::vector<uint16_t> pixels = camera.expose(sample.light(right, down));
+    auto start = std::chrono::steady_clock::now();
+    stacker::Outcome outcome = stacker.push(pixels);
+    spent += std::chrono::steady_clock::now() - start;
+    EXPECT(frame == 0 ? outcome.kind == stacker_Outcome_started : is_added(outcome, right, down));
+
+    for (int y = down; y < height; y++) {
+      for (int x = 0; x < width + right; x++) {
+        uint16_t pixel = pixels[size_t(y) * width + x];
+        if (pixel == 65535) continue;  // Only a stuck pixel is this bright.
+        size_t at = size_t(y - down) * width + x - right;
+        sums[at] += pixel;
+        counts[at]++;
+      }
+    }
+  }
+
+  stacker::Picture picture = *stacker.picture();
+  EXPECT(picture.width == width && picture.height == height && picture.counts == counts);
+  for (size_t at = 0; at < sums.size(); at++) {
+    float mean = picture.mean[at];
+    EXPECT(counts[at] == 0 ? std::isnan(mean) : mean == float(sums[at] / counts[at]));
+  }
+  return spent.count() / frames;
+}
+
+void each_camera_can_have_a_thread() {
+  std::vector<std::thread> threads;
+  for (unsigned seed = 1; seed <= 3; seed++) threads.emplace_back(stack_exactly, 301, 257, 20, seed);
+  for (std::thread &thread : threads) thread.join();
+}
+
+// In a large frame, even a tiny excess over the noise is statistically significant.
+void a_large_blank_frame_has_no_detail() {
+  const int side = 2048;
+  Camera camera(side, side, 1);
+  stacker::Stacker stacker({side, side}, camera.stuck());
+  stacker::Outcome outcome = stacker.push(camera.expose(std::vector<float>(side * side)));
+  EXPECT(is_rejected(outcome, stacker_Rejection_too_little_detail));
+}
+
+int main() {
+  bad_arguments_throw();
+  rejected_frames_change_nothing();
+  each_camera_can_have_a_thread();
+  a_large_blank_frame_has_no_detail();
+  std::printf("512 x 512: %.1f ms a frame\n", stack_exactly(512, 512, 30, 1));
+  std::printf("2048 x 2048: %.1f ms a frame\n", stack_exactly(2048, 2048, 6, 1));
+  std::printf("65535 x 64: %.1f ms a frame\n", stack_exactly(65535, 64, 3, 1));
+}

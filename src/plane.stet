@@ -64,12 +64,27 @@ pub fn Plane.filtered<n>(self, taps: [F32; n]) -> Plane {
   out
 }
 
+// This many sums stay in registers while all of the taps are added to them.
+const block = 32
+
 // Sets each item of `out` to a weighted sum of values that are `step` apart.
 simd fn weigh<n>(values: [F32], step: Int, taps: [F32; n], edit out: [F32]) {
-  out.fill(0.0)
-  for k in 0..n {
-    source = values[k * step..k * step + out.size]
-    for x in 0..out.size { out[x] += taps[k] * source[x] }
+  var at = 0
+  while at + block <= out.size {
+    var sums = [F32(0); block]
+    for k in 0..n {
+      source = values[k * step + at..k * step + at + block]
+      for x in 0..block { sums[x] += taps[k] * source[x] }
+    }
+
+    out[at..at + block].copy_from(sums)
+    at += block
+  }
+
+  for x in at..out.size {
+    var sum = F32(0)
+    for k in 0..n { sum += taps[k] * values[k * step + x] }
+    out[x] = sum
   }
 }
 

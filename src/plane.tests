@@ -23,3 +23,19 @@ test "an overlap and its moved copy both lie in the plane" {
   expect plane.row_in(area.moved(shift), 0) == [2.0, 3.0, 4.0]
   expect plane.overlap(Shift { x: 9 }).size() == 0
 }
+
+type Width = Int where 3 <= it <= 100
+
+test "a filter matches a plain sum over each block, at any width" (width: Width) {
+  plane = Plane { width, height: 4, values: List.filled_by(4 * width, at => F32(at * at % 17)) }
+  taps = [F32(1), 2.0, 5.0]
+  for at, value in plane.filtered(taps).values {
+    (x, y) = (at % (width - 2), at / (width - 2))
+    var sum = F32(0)
+    for i in 0..9 {
+      sum += taps[i / 3] * taps[i % 3] * plane.row(y + i / 3)[x + i % 3]
+    }
+
+    expect value == sum
+  }
+}

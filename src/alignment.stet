@@ -1,7 +1,7 @@
 // Decides whether the best shift that the search found can be trusted.
 
 import ./detail { Detail, Pyramid, significance }
-import ./geometry { Shift }
+import ./geometry { Offset, Shift }
 import ./search
 
 // Why a frame was left out.
@@ -18,7 +18,9 @@ pub type Rejection =
   | different_view
 
 // Where a frame lies, and how strong its detail is compared with the reference's.
-pub data Fit { shift: Shift, contrast: F64 = 1.0 }
+pub data Fit { offset: Offset = Offset {}, contrast: F64 = 1.0 }
+
+pub fn Fit.shift(self) -> Shift { @offset.rounded() }
 
 // Likeness is the correlation that two images would have without noise. Below the first of these
 // they're unrelated. Below the second, either the frame is blurred or the view has partly changed.
@@ -35,7 +37,7 @@ pub fn align(frame: Pyramid, reference: Pyramid, recent: Fit, reach: Int) -> Fit
 
   if not frame.has_detail() { fail :too_little_detail }
   level = most_precise_level(frame, reference, recent.contrast) else fail :different_view
-  peaks = search.find_peaks(frame, reference, level, recent.shift, reach)
+  peaks = search.find_peaks(frame, reference, level, recent.shift(), reach)
   best = peaks.first() else fail :different_view
 
   // Only what both images show can support the shift.
@@ -56,7 +58,7 @@ pub fn align(frame: Pyramid, reference: Pyramid, recent: Fit, reach: Int) -> Fit
   }
 
   if peaks.size > 1 { fail :ambiguous }
-  Fit { shift: best.scaled(seen.cell), contrast: (weakest + strongest) / 2.0 }
+  Fit { offset: best.top.times(F64(seen.cell)), contrast: (weakest + strongest) / 2.0 }
 }
 
 // Returns the band that would place a good frame best, given this frame's noise. Going by the

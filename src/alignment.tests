@@ -1,29 +1,33 @@
 import random
 import ./microscope { Spot, expose, light, pattern, pyramid, sample, smeared, width }
 
-type Offset = Int where -15 <= it <= 15
+type Distance = Int where -15 <= it <= 15
 
 fn fit_of(frame: [u16], reference: [u16]) -> Fit fails Rejection {
-  align(pyramid(frame), pyramid(reference), Fit { shift: Shift {} }, 0)
+  align(pyramid(frame), pyramid(reference), Fit {}, 0)
 }
 
 fn fit_to_sample(levels: [F64], seed: Int, noise: F64 = 10.0) -> Fit fails Rejection {
   fit_of(expose(levels, noise, seed + 1), expose(light(sample(seed)), noise, seed))
 }
 
-test "a noisy frame is placed exactly" (seed: u16, x: Offset, y: Offset) {
+test "a noisy frame is placed exactly" (seed: u16, x: Distance, y: Distance) {
   fit = fit_to_sample(light(sample(seed), F64(x), F64(y)), seed, each(0.0, 10.0, 60.0))
-  expect fit.shift == Shift { x, y }
+  expect fit.shift() == Shift { x, y }
 }
 
 test "a frame is placed by a coarse band when the fine one barely clears the noise" {
-  expect fit_to_sample(light(sample(17)), 17, 60.0).shift == Shift {}
+  expect fit_to_sample(light(sample(17)), 17, 60.0).shift() == Shift {}
 }
 
-test "at any noise, a shift is right to a pixel or isn't given" (seed: u16, x: Offset, y: Offset) {
+test "at any noise, a shift is right to a pixel or isn't given" (
+  seed: u16,
+  x: Distance,
+  y: Distance,
+) {
   noise = each(90.0, 120.0, 150.0, 200.0, 400.0)
   fit = fit_to_sample(light(sample(seed), F64(x), F64(y)), seed, noise) catch _ { return }
-  expect fit.shift.distance_to(Shift { x, y }) <= 1
+  expect fit.shift().distance_to(Shift { x, y }) <= 1
 }
 
 test "hot pixels that outshine the sample don't pin it in place" (seed: u16) {
@@ -35,7 +39,7 @@ test "hot pixels that outshine the sample don't pin it in place" (seed: u16) {
     (frame[at], reference[at]) = (65_535, 65_535)
   }
 
-  expect fit_of(frame, reference).shift == Shift { x: 2, y: -1 }
+  expect fit_of(frame, reference).shift() == Shift { x: 2, y: -1 }
 }
 
 test "another sample is a different view" (seed: u16) {
@@ -58,12 +62,12 @@ test "a frame that was smeared or went out of focus is blurred" (seed: u16) {
 }
 
 test "a pixel of creep during the exposure isn't blur" (seed: u16) {
-  expect fit_to_sample(smeared(sample(seed), 1.0, 1.0), seed).shift == Shift {}
+  expect fit_to_sample(smeared(sample(seed), 1.0, 1.0), seed).shift() == Shift {}
 }
 
 type Period = Int where 4 <= it <= 20
 
-test "a lattice is never given a shift" (period: Period, slide: Offset) {
+test "a lattice is never given a shift" (period: Period, slide: Distance) {
   lattice = List.filled_by(2, i => pattern((x, y) => {
     turns = 6.2832 / F64(period)
     400.0 * ((x + F64(i * slide)) * turns).sin() * (y * turns).sin()
@@ -81,5 +85,5 @@ test "a lattice is never given a shift" (period: Period, slide: Offset) {
 test "one bright bead is enough" {
   bead = [Spot { x: F64(width / 2), y: 40.0, brightness: 1000.0 }]
   fit = fit_of(expose(light(bead, -7.0, 4.0), 10.0, 1), expose(light(bead), 10.0, 2))
-  expect fit.shift == Shift { x: -7, y: 4 }
+  expect fit.shift() == Shift { x: -7, y: 4 }
 }

@@ -13,3 +13,20 @@ pub data Shift { x: Int = 0, y: Int = 0 }
 pub fn Shift.distance_to(self, other: Shift) -> Int {
   max((@x - other.x).abs(), (@y - other.y).abs())
 }
+
+// A shift that needn't be whole.
+pub data Offset { x: F64 = 0.0, y: F64 = 0.0 }
+
+pub fn Offset.of(shift: Shift) -> Offset { Offset { x: F64(shift.x), y: F64(shift.y) } }
+
+pub fn Offset.plus(self, other: Offset) -> Offset { Offset { x: @x + other.x, y: @y + other.y } }
+
+pub fn Offset.minus(self, other: Offset) -> Offset { Offset { x: @x - other.x, y: @y - other.y } }
+
+pub fn Offset.times(self, factor: F64) -> Offset { Offset { x: factor * @x, y: factor * @y } }
+
+pub fn Offset.rounded(self) -> Shift { Shift { x: nearest(@x), y: nearest(@y) } }
+
+fn nearest(x: F64) -> Int {
+  x.round().to_int() else panic("an offset is smaller than a frame")
+}

@@ -1,17 +1,16 @@
 // Finds the shifts at which a frame looks most like a reference, from coarse bands to fine ones.
 
 import ./detail { Pyramid }
-import ./geometry { Shift }
+import ./geometry { Offset, Shift }
 import ./plane { Plane, lane_sums }
 
 // A shift that fits better than the eight around it.
 pub data Peak {
   // The shift in whole cells, and then as closely as it can be told, in cells.
   cell: Shift,
-  x: F64,
-  y: F64,
+  top: Offset,
 
-  // The correlation at (x, y). A perfect fit is 1.
+  // The correlation at the top. A perfect fit is 1.
   score: F64,
 }
 
@@ -86,7 +85,7 @@ fn scan(frame: Plane, reference: Plane, center: Shift, reach: Int) -> List<Peak>
 fn refine(frame: Plane, reference: Plane, coarse: [Peak]) -> List<Peak> {
   var surface = Surface { frame, reference }, peaks = List<Peak>()
   for start in coarse {
-    var shift = start.scaled(2)
+    var shift = start.top.times(2.0).rounded()
     while surface.allows(shift) {
       next = surface.best_around(shift)
       if next == shift {
@@ -136,20 +135,11 @@ fn Surface.peak_at(edit self, cell: Shift) -> Peak {
 
   // On a ridge, the quadratic has no top among the scores that it was fitted to.
   if not (determinant > 0.0 and x.abs() <= 1.0 and y.abs() <= 1.0) {
-    return Peak { cell, x: F64(cell.x), y: F64(cell.y), score: middle }
+    return Peak { cell, top: Offset.of(cell), score: middle }
   }
 
   score = middle + (slope_x * x + slope_y * y) / 2.0
-  Peak { cell, x: F64(cell.x) + x, y: F64(cell.y) + y, score }
-}
-
-// Returns the nearest whole shift in cells that are `factor` times smaller.
-pub fn Peak.scaled(self, factor: Int) -> Shift {
-  Shift { x: nearest(@x * F64(factor)), y: nearest(@y * F64(factor)) }
-}
-
-fn nearest(x: F64) -> Int {
-  x.round().to_int() else panic("a peak is within a cell of a shift")
+  Peak { cell, top: Offset.of(cell).plus(Offset { x, y }), score }
 }
 
 // Returns how alike the two planes are where they overlap, from -1 to 1. A blank is like nothing.

@@ -1,6 +1,6 @@
 import ./microscope { expose, light, pattern, pyramid, sample }
 
-type Offset = Int where -20 <= it <= 20
+type Distance = Int where -20 <= it <= 20
 
 fn view(seed: Int, x: F64, y: F64) -> Pyramid {
   pyramid(expose(light(sample(seed), x, y), 10.0, seed + (100.0 * x + y).to_int_clamped()))
@@ -34,12 +34,17 @@ test "coarse to fine finds what trying every shift does" (seed: u8) {
   expect peaks[0].cell == plain_best_shift(frame.bands[0].plane, reference.bands[0].plane, 6)
 }
 
-test "a shift is found to a fraction of a pixel, in either band" (seed: u8, x: Offset, y: Offset) {
+test "a shift is found to a fraction of a pixel, in either band" (
+  seed: u8,
+  x: Distance,
+  y: Distance,
+) {
   (true_x, true_y) = (F64(x) + 0.3, F64(y) - 0.4)
   (level, cell) = each((0, 1.0), (1, 2.0))
   peaks = find_peaks(view(seed, true_x, true_y), view(seed, 0.0, 0.0), level, Shift {}, 0)
   expect peaks.size == 1
-  expect (peaks[0].x * cell).is_near(true_x, 0.2) and (peaks[0].y * cell).is_near(true_y, 0.2)
+  found = peaks[0].top.times(cell)
+  expect found.x.is_near(true_x, 0.2) and found.y.is_near(true_y, 0.2)
 }
 
 test "a longer reach finds a farther shift" {

@@ -2,7 +2,7 @@
 
 import ./alignment { Fit, Rejection, align }
 import ./detail { Pyramid }
-import ./geometry { Shift }
+import ./geometry { Offset, Shift }
 import ./plane { Plane }
 
 // What became of a frame.
@@ -13,26 +13,44 @@ pub type Outcome =
   | added(Shift)
   | rejected(Rejection)
 
-// The mean of a stack's cleaned frames. It never forgets the early ones: a mean of recent frames
-// would follow a slow creep, and the shift would never reach a whole pixel.
-type Reference { mean: Plane, counts: Plane, pyramid: Pyramid, recent: Fit }
+// The mean of a stack's cleaned frames. It never forgets the early ones, since with a mean of
+// only recent frames, small errors would add up without limit.
+type Reference {
+  mean: Plane,
+  counts: Plane,
+  pyramid: Pyramid,
+  frames: Int = 1,
+  recent: Fit = Fit {},
+
+  // How far the mean lies from the first frame, because each frame's shift was rounded.
+  bias: Offset = Offset {},
+}
 
 fn Reference.new(take cleaned: Plane, take pyramid: Pyramid) -> Reference {
   counts = Plane { ..cleaned, values: List.filled(cleaned.values.size, F32(1)) }
-  Reference { mean: cleaned, counts, pyramid, recent: Fit { shift: Shift {} } }
+  Reference { mean: cleaned, counts, pyramid }
+}
+
+// Finds where a frame lies compared with the stack's first frame.
+fn Reference.locate(self, frame: Pyramid, reach: Int) -> Fit fails Rejection {
+  fit = align(frame, @pyramid, @recent, reach)
+  Fit { ..fit, offset: fit.offset.plus(@bias) }
 }
 
 fn Reference.add(edit self, cleaned: Plane, fit: Fit) {
-  area = @mean.overlap(fit.shift)
+  area = @mean.overlap(fit.shift())
   for y in 0..area.height {
-    row = cleaned.row_in(area.moved(fit.shift), y)
+    row = cleaned.row_in(area.moved(fit.shift()), y)
     blend(row, edit @mean.row_in(area, y), edit @counts.row_in(area, y))
   }
 
   @pyramid = Pyramid.of(@mean)
+  @frames += 1
+  rounding = fit.offset.minus(Offset.of(fit.shift()))
+  @bias = @bias.plus(rounding.minus(@bias).times(1.0 / F64(@frames)))
 
   // One frame's contrast is noisy, so this is an average of the last few.
-  @recent = Fit { shift: fit.shift, contrast: 0.75 * @recent.contrast + 0.25 * fit.contrast }
+  @recent = Fit { ..fit, contrast: 0.75 * @recent.contrast + 0.25 * fit.contrast }
 }
 
 simd fn blend(values: [F32], edit means: [F32], edit counts: [F32]) {
@@ -72,25 +90,23 @@ pub fn Tracker.follow(edit self, take cleaned: Plane) -> Outcome {
   if not frame.has_detail() { return :rejected(:too_little_detail) }
 
   reference = @reference else return @start(cleaned, frame)
-  fit = align(frame, reference.pyramid, reference.recent, 2 * @max_step) catch reason {
+  fit = reference.locate(frame, 2 * @max_step) catch reason {
     return if @has_settled(frame) { @start(cleaned, frame) } else { :rejected(reason) }
   }
 
-  is_jolted = fit.shift.distance_to(reference.recent.shift) > @max_step
-  is_left_behind = reference.is_left_behind(fit.shift)
-  if is_jolted and not @has_settled(frame) { return :rejected(:jolted(fit.shift)) }
+  is_jolted = fit.shift().distance_to(reference.recent.shift()) > @max_step
+  is_left_behind = reference.is_left_behind(fit.shift())
+  if is_jolted and not @has_settled(frame) { return :rejected(:jolted(fit.shift())) }
   if is_left_behind { return @start(cleaned, frame) }
 
   if edit @reference is some(kept) { kept.add(cleaned, fit) }
   @challenger = none
-  :added(fit.shift)
+  :added(fit.shift())
 }
 
 // Makes a frame the new reference, unless it can't even be aligned with itself.
 fn Tracker.start(edit self, take cleaned: Plane, take frame: Pyramid) -> Outcome {
-  _ = align(frame, frame, Fit { shift: Shift {} }, 2 * @max_step) catch reason {
-    return :rejected(reason)
-  }
+  _ = align(frame, frame, Fit {}, 2 * @max_step) catch reason { return :rejected(reason) }
 
   @reference = Reference.new(cleaned, frame)
   @challenger = none
@@ -110,6 +126,6 @@ fn Tracker.has_settled(edit self, frame: Pyramid) -> Bool {
 }
 
 fn Tracker.is_steady(self, frame: Pyramid, previous: Pyramid) -> Bool {
-  fit = align(frame, previous, Fit { shift: Shift {} }, 2 * @max_step) catch _ { return false }
-  fit.shift.distance_to(Shift {}) <= @max_step
+  fit = align(frame, previous, Fit {}, 2 * @max_step) catch _ { return false }
+  fit.shift().distance_to(Shift {}) <= @max_step
 }

@@ -65,9 +65,9 @@ test "drifting past a quarter of the frame starts afresh, and loses no frame" {
   expect all[6..] == [added(24), added(28), :started, added(4)]
 }
 
-test "a creep of a fiftieth of a pixel per frame is followed" {
+test "a creep of a fiftieth of a pixel per frame is followed to the nearest pixel" {
   for i, outcome in outcomes(List.filled_by(150, i => light(sample(1), F64(i) / 50.0)))[1..] {
-    expect outcome is :added(shift) and (F64(shift.x) - F64(i + 1) / 50.0).abs() <= 1.05
+    expect outcome is :added(shift) and (F64(shift.x) - F64(i + 1) / 50.0).abs() <= 0.6
   }
 }
 

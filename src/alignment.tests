@@ -42,6 +42,15 @@ test "hot pixels that outshine the sample don't pin it in place" (seed: u16) {
   expect fit_of(frame, reference).shift() == Shift { x: 2, y: -1 }
 }
 
+test "a hot clump that nobody listed doesn't either" {
+  var frames = [expose(light(sample(1), 2.0, -1.0), 40.0, 1), expose(light(sample(1)), 40.0, 2)]
+  for edit frame in frames {
+    for i in 0..9 { frame[(50 + i / 3) * width + 40 + i % 3] = 65_535 }
+  }
+
+  expect fit_of(frames[0], frames[1]).shift() == Shift { x: 2, y: -1 }
+}
+
 test "another sample is a different view" (seed: u16) {
   expect fit_to_sample(light(sample(seed + 1)), seed, each(0.0, 60.0)) fails :different_view
 }

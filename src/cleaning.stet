@@ -5,21 +5,62 @@ import math
 import ./plane { Plane }
 
 // Returns the frame without specks or stripes, and without its outermost pixels.
-pub fn clean(pixels: [u16], width: Int) -> Plane {
-  var plane = despeckled(pixels, width)
+pub fn clean(take pixels: List<u16>, width: Int) -> Plane {
+  limit = speck_limit(pixels, width)
+  var flattened = pixels
+  for y in 0..flattened.size / width {
+    flatten_clumps(edit flattened[y * width..(y + 1) * width], 1, limit)
+  }
+
+  flatten_clumps(edit flattened, width, limit)
+  var plane = despeckled(flattened, width, limit)
   remove_stripes(edit plane)
   plane
 }
 
+// A wider patch of stuck pixels has to be on the caller's list.
+const max_clump = 4
+
+// A clump stands this many times higher than the steps within it and beside it. Optics can't draw
+// an edge so sharp, so even a small bead doesn't.
+const clump_steepness = 8
+
+// Levels the clumps that are too large for a median to remove. It looks along rows if `step` is 1,
+// and along columns if it's the frame's width.
+fn flatten_clumps(edit pixels: [u16], step: Int, limit: Int) {
+  for at in 2 * step..pixels.size - 2 * step {
+    if (Int(pixels[at]) - pixels[at - step]).abs() > limit {
+      flatten_clump_at(edit pixels, at, step, limit)
+    }
+  }
+}
+
+fn flatten_clump_at(edit pixels: [u16], start: Int, step: Int, limit: Int) {
+  (first, before) = (Int(pixels[start]), Int(pixels[start - step]))
+  tolerance = ((first - before).abs() - limit) / clump_steepness
+  if (before - pixels[start - 2 * step]).abs() > tolerance { return }
+
+  for size in 1..=max_clump {
+    end = start + size * step
+    beyond = pixels.get(end + step) else return
+    after = Int(pixels[end])
+    if (after - first).abs() <= tolerance { continue }
+    if (after - before).abs() <= tolerance and (after - beyond).abs() <= tolerance {
+      for i in 0..size { pixels[start + i * step] = u16((before + after) / 2) }
+    }
+
+    return
+  }
+}
+
 // Replaces each pixel that's far from the median of the nine around it. The others are kept,
 // since in a faint frame a median would lose most of the photons.
-fn despeckled(pixels: [u16], width: Int) -> Plane {
+fn despeckled(pixels: [u16], width: Int, limit: Int) -> Plane {
   var plane = Plane.new(width - 2, pixels.size / width - 2)
   var medians = List.filled(plane.width, u16(0))
-  limit = speck_limit(pixels, width)
   for y in 0..plane.height {
     find_medians(pixels[y * width..(y + 3) * width], edit medians)
-    replace_specks(inner_row(pixels, width, y), medians, limit, edit plane.row(y))
+    replace_specks(inner_row(pixels, width, y), medians, F32(limit), edit plane.row(y))
   }
 
   plane
@@ -31,7 +72,7 @@ fn inner_row(pixels: [u16], width: Int, y: Int) -> [u16] {
 
 // Returns how far from its median a pixel may be, which is about five times the noise. It's taken
 // from a percentile of some rows, so that the specks themselves can't raise it.
-fn speck_limit(pixels: [u16], width: Int) -> F32 {
+fn speck_limit(pixels: [u16], width: Int) -> Int {
   rows = pixels.size / width - 2
   var medians = List.filled(width - 2, u16(0)), distances = List<Int>()
   for y in 0..rows by rows / 16 {
@@ -40,7 +81,7 @@ fn speck_limit(pixels: [u16], width: Int) -> F32 {
   }
 
   distances.sort_by_int(distance => distance)
-  F32(3 * (distances[distances.size * 9 / 10] + 1))
+  3 * (distances[distances.size * 9 / 10] + 1)
 }
 
 // Finds the median of each 3 by 3 block in three rows.

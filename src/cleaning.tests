@@ -27,6 +27,28 @@ test "hot and dead pixels, small clumps and part of a column all vanish" {
   expect is_flat(clean(pixels, side))
 }
 
+type Across = Int where 1 <= it <= 4
+type Along = Int where 1 <= it <= 40
+
+test "a clump vanishes if it's narrow either way" (across: Across, along: Along) {
+  (wide, tall) = each((across, along), (along, across))
+  stuck = each(0, 4095)
+  pixels = frame_of((x, y) => if 9 <= x < 9 + wide and 7 <= y < 7 + tall { stuck } else { 1000 })
+  expect is_flat(clean(pixels, side))
+}
+
+test "a small bright bead isn't taken for a clump" {
+  (center, radius) = (each(30.0, 30.25, 30.5), each(0.8, 1.0, 2.0))
+  bead = frame_of((x, y) => {
+    distance = (F64(x) - center).hypot(F64(y) - center) / radius
+    (50_000.0 * (-0.5 * distance * distance).exp()).to_int_clamped()
+  })
+
+  var pixels = copy bead
+  flatten_clumps(edit pixels, each(1, side), 3)
+  expect pixels == bead
+}
+
 test "offsets of rows and columns vanish" {
   expect is_flat(clean(frame_of((x, y) => 1000 + x * 7 % 5 + y * 5 % 3), side))
 }
@@ -34,7 +56,7 @@ test "offsets of rows and columns vanish" {
 test "sparse photons aren't taken for specks" {
   var rng = random.new(1)
   pixels = List.filled_by(side * side, _ => u16(Int(rng.chance(0.05))))
-  plane = despeckled(pixels, side)
+  plane = despeckled(pixels, side, speck_limit(pixels, side))
   for y in 0..plane.height {
     expect plane.row(y) == inner_row(pixels, side, y).map(pixel => F32(pixel))
   }

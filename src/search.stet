@@ -22,6 +22,9 @@ const min_reach = 12
 const max_peaks = 4
 const rival_share = 0.7
 
+// Until then a rival needs less, since a band that's too coarse for a lattice scores it unevenly.
+const early_rival_share = 0.35
+
 // Returns the best peaks in band `finest`, best first. It looks at least `reach` camera pixels
 // from `expected`, as long as half of the frame still overlaps the reference each way.
 pub fn find_peaks(
@@ -47,10 +50,13 @@ pub fn find_peaks(
   )
 
   for level in reverse finest..coarsest {
-    peaks = refine(frame.bands[level].plane, reference.bands[level].plane, peaks)
+    // Coarse bands can miss the peak where the sample is expected, so each band tries there too.
+    resting = Offset.of(expected).times(1.0 / F64(frame.bands[level].detail.cell))
+    starts = peaks.map(peak => peak.top.times(2.0).rounded()) + [resting.rounded()]
+    peaks = climb(frame.bands[level].plane, reference.bands[level].plane, starts)
   }
 
-  peaks
+  peaks.filter(peak => peak.score >= rival_share * peaks[0].score)
 }
 
 // The correlations that have been worked out so far, for one pair of planes.
@@ -81,11 +87,11 @@ fn scan(frame: Plane, reference: Plane, center: Shift, reach: Int) -> List<Peak>
   strongest(peaks)
 }
 
-// Climbs to the top from where each peak of the next coarser band falls.
-fn refine(frame: Plane, reference: Plane, coarse: [Peak]) -> List<Peak> {
+// Goes uphill from each start. That ends, since each step scores higher and shifts are limited.
+fn climb(frame: Plane, reference: Plane, starts: [Shift]) -> List<Peak> {
   var surface = Surface { frame, reference }, peaks = List<Peak>()
-  for start in coarse {
-    var shift = start.top.times(2.0).rounded()
+  for start in starts {
+    var shift = start
     while surface.allows(shift) {
       next = surface.best_around(shift)
       if next == shift {
@@ -102,7 +108,7 @@ fn refine(frame: Plane, reference: Plane, coarse: [Peak]) -> List<Peak> {
 
 fn strongest(peaks: [Peak]) -> List<Peak> {
   ranked = peaks.filter(peak => peak.score > 0.0).sorted_by(peak => -peak.score)
-  ranked.first_items(max_peaks).filter(peak => peak.score >= rival_share * ranked[0].score)
+  ranked.first_items(max_peaks).filter(peak => peak.score >= early_rival_share * ranked[0].score)
 }
 
 // Returns the best of a shift and its eight neighbors. The shift itself wins a tie.

@@ -124,11 +124,35 @@ void a_large_blank_frame_has_no_detail() {
   EXPECT(is_rejected(outcome, stacker_Rejection_too_little_detail));
 }
 
+// A coarse band sees a fine lattice as a moire pattern, whose best peak may be a whole period off.
+void a_lattice_is_never_misplaced() {
+  const int side = 300;
+  for (double period = 5; period < 24; period *= 1.02) {
+    stacker::Stacker stacker({side, side});
+    for (int frame = 0; frame < 4; frame++) {
+      double right = 1.31 * frame, down = -0.77 * frame, turn = 6.283 / period;
+      std::vector<uint16_t> pixels(side * side);
+      for (int at = 0; at < side * side; at++) {
+        double x = at % side - right, y = at / side - down;
+        pixels[at] = 40 * std::exp(std::cos(turn * x) + std::cos(turn * y));
+      }
+
+      stacker::Outcome outcome = stacker.push(pixels);
+      EXPECT(!is_rejected(outcome, stacker_Rejection_jolted));
+      if (outcome.kind != stacker_Outcome_added) continue;
+      int first = stacker.picture()->drift[0].frame;
+      EXPECT(std::abs(outcome.added.x - 1.31 * (frame - first)) < 1);
+      EXPECT(std::abs(outcome.added.y + 0.77 * (frame - first)) < 1);
+    }
+  }
+}
+
 int main() {
   bad_arguments_throw();
   rejected_frames_change_nothing();
   each_camera_can_have_a_thread();
   a_large_blank_frame_has_no_detail();
+  a_lattice_is_never_misplaced();
   std::printf("512 x 512: %.1f ms a frame\n", stack_exactly(512, 512, 30, 1));
   std::printf("2048 x 2048: %.1f ms a frame\n", stack_exactly(2048, 2048, 6, 1));
   std::printf("65535 x 64: %.1f ms a frame\n", stack_exactly(65535, 64, 3, 1));

@@ -50,6 +50,33 @@ test "a listed block of stuck pixels isn't detail, and doesn't pin the sample" (
   }
 }
 
+// Frames that no microscope gives: hard edges, black and white, and no noise at all.
+type Place = Int where 0 <= it < 64
+type Tile = Int where 1 <= it <= 12
+data Patch { left: Place, top: Place, right: Place, bottom: Place, tile: Tile, level: u16 }
+type Patches = List<Patch> where it.size <= 5
+type Slides = List<(Place, Place)> where it.size <= 5
+
+test "any frame is either rejected without a trace or stacked" (patches: Patches, slides: Slides) {
+  var stacker = Stacker(Settings { width: 64, height: 64, max_step: 64, settle_frames: 2 }, [])
+  for (right, down) in [(0, 0)] + slides {
+    pixels = List.filled_by(64 * 64, at => {
+      (x, y) = ((at + right) % 64, (at / 64 + down) % 64)
+      top = patches.last_where(patch => {
+        patch.left <= x <= patch.right
+          and patch.top <= y <= patch.bottom
+          and (x / patch.tile + y / patch.tile) % 2 == 0
+      })
+
+      top?.level else 65_535
+    })
+
+    before = stacker.picture()
+    outcome = stacker.push(pixels)
+    expect (outcome is :rejected(_)) == (stacker.picture() == before)
+  }
+}
+
 // What happens at the microscope.
 type Creep = Int where -2 <= it <= 2
 type Event = creep(Creep, Creep) | jolt | smear | shutter | move_stage

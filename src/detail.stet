@@ -1,6 +1,5 @@
 // Splits a frame into bands from fine to coarse, and measures how much of each is more than noise.
 
-import arrays
 import ./geometry { Shift }
 import ./plane { Area, Plane, lane_sums }
 
@@ -64,7 +63,13 @@ const smoothing = [F32(0.25), 0.5, 0.25]
 
 // Twice a box of seven, less that box applied twice. Unlike a plain blur it follows a curved
 // background exactly, up to a cubic, so uneven lighting doesn't leak into the bands.
-const background = arrays.map([-1, -2, -3, 10, 9, 8, 7, 8, 9, 10, -3, -2, -1], n => F32(n) / 49.0)
+const background = in_49ths([-1, -2, -3, 10, 9, 8, 7, 8, 9, 10, -3, -2, -1])
+
+fn in_49ths(numerators: [Int; 13]) -> [F32; 13] {
+  var taps = [F32(0); 13]
+  for i, numerator in numerators { taps[i] = F32(numerator) / 49.0 }
+  taps
+}
 
 // The cells that the two filters trim from each edge.
 const margin = smoothing.size / 2 + background.size / 2
@@ -94,8 +99,10 @@ fn Moments.of(plane: Plane, area: Area) -> Moments {
   }
 
   count = F64((area.width - 1) * (area.height - 1))
-  [power, uu, vv, uv] = arrays.map(sums, sum => sum / count)
-  Moments { power, uu: uu / 2.0, vv: vv / 2.0, uv: uv / 2.0 }
+  [power, uu, vv, uv] = sums
+
+  // A diagonal step is the square root of two cells long.
+  Moments { power, uu: uu / 2.0, vv: vv / 2.0, uv: uv / 2.0 }.scaled(1.0 / count)
 }
 
 simd fn row_moments(upper: [F32], lower: [F32]) -> [F32; 4] {

@@ -61,6 +61,21 @@ export fn Stacker.new(settings: Settings, stuck: [Pixel]) -> Stacker fails BadSe
     result.stack.exposures.size == 0 and result.stack.drift.is_empty()
   }
 
+  claim if succeeds {
+    result.stack.width == settings.width
+      and result.stack.height == settings.height
+      and result.finished.is_empty()
+      and result.rejections.is_empty()
+      and result.frames == 0
+  }
+
+  // Only the listed pixels are left out of the pictures.
+  claim if succeeds {
+    every at, works in result.stack.usable {
+      works == not stuck.any(pixel => pixel.y * settings.width + pixel.x == at)
+    }
+  }
+
   width = geometry.Side.of(settings.width) else fail :frame_size
   height = geometry.Side.of(settings.height) else fail :frame_size
   if not 1 <= settings.max_step <= geometry.max_side { fail :max_step }

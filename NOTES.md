@@ -8,6 +8,10 @@
   pixel is an exact average of camera readings. That costs about half a pixel of blur each way.
 - **How large is a picture?** We keep the view of the stack's first frame. What later frames see
   outside that view isn't kept.
+- **Is there a flat field?** The spec gives none, so dust and a field stop can pass for a sample that
+  doesn't move. The caller has to remove them.
+- **How fast, and how large?** The spec gives no frame size or rate. We use one core, so a camera
+  that's faster than the times in README.md needs a queue or a smaller region.
 
 ## Rules that must always hold
 1. Each pixel of my picture is the average of exactly the accepted frames that covered it, and its
@@ -17,3 +21,26 @@
 4. Stuck camera pixels never decide where a frame goes.
 5. A jolted frame, or a frame of another view, is never mixed into my picture.
 6. When the view changes I get a fresh stack, and the picture that I had isn't lost.
+
+## Other rules
+- A frame is from 64 to 65,535 pixels each way. One of the wrong size is an error, and gets no number.
+- Frames are numbered from 0 across all stacks. A shift is counted from its stack's first frame, and
+  is positive when the sample has moved right or down.
+- A pixel that no frame covered, because only listed stuck pixels saw it, is NaN with a count of 0.
+- Stuck pixels that aren't listed are ignored if they stand well out from the noise, alone or in a
+  level patch up to 4 pixels across. A larger patch has to be listed.
+- When the sample has drifted more than a quarter of the frame's width or height, that frame starts
+  a new stack.
+- A rejection is final. The frames that led up to a new stack aren't added to it afterward.
+- A frame with no detail doesn't count toward `settle_frames`, and doesn't reset the count.
+- A lasting change of focus or brightness starts a new stack, like a new view. So can
+  `settle_frames` frames in a row that are smeared alike. Gradual bleaching doesn't.
+- A frame is blurred if its detail, in any direction, has under half the power of recent frames'.
+  Over 2.5 times the power is a different view.
+- The search reaches about a fifth of the frame, up to about 96 pixels, or twice `max_step` if that's
+  more. A longer jump is a different view, and a pattern that repeats beyond it isn't ambiguous.
+- Detail is judged over the whole frame, and doubt means rejection. So one faint bead in a large
+  empty frame is rejected, where a crop around it would be accepted. So is a frame in which one
+  straight line outshines all the rest, or whose only texture is as fine as the pixels.
+- A lattice, or noise that's smooth across pixels, can pass for detail in one frame and start the
+  first stack. Later frames are still judged against it.

@@ -79,7 +79,6 @@ pub fn Stack.add(edit self, frame: Int, pixels: [u16], shift: Shift) {
   spec exposure = Exposure { pixels, shift }
   (left, right) = (max(0, -shift.x), min(@width, @width - shift.x))
   for y in 0..@height {
-    invariant @sums.size == @usable.size and @counts.size == @usable.size
     invariant every at in 0..@sums.size {
       seen = if at < y * @width { reading(exposure, @width, @usable, at) } else { none }
       @sums[at] == (old @sums)[at] + Int(seen else 0)

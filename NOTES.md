@@ -41,6 +41,7 @@
   more. A longer jump is a different view, and a pattern that repeats beyond it isn't ambiguous.
 - Detail is judged over the whole frame, and doubt means rejection. So one faint bead in a large
   empty frame is rejected, where a crop around it would be accepted. So is a frame in which one
-  straight line outshines all the rest, or whose only texture is as fine as the pixels.
+  straight line outshines all the rest, or a faint one under camera stripes that are many times its
+  noise, or one whose only texture is as fine as the pixels.
 - A lattice, or noise that's smooth across pixels, can pass for detail in one frame and start the
   first stack. Later frames are still judged against it.

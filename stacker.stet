@@ -4,9 +4,7 @@ pub module
 
 import ./src/alignment
 import ./src/cleaning
-import ./src/detail { Pyramid }
 import ./src/geometry
-import ./src/plane { Plane }
 import ./src/stack { Exposure, Stack }
 import ./src/stuck { Repairs }
 import ./src/tracker { Tracker }
@@ -128,7 +126,7 @@ export fn Stacker.push(edit self, pixels: [u16]) -> Outcome fails WrongSize {
     identical(@finished, old @finished + kept)
   }
 
-  claim if succeeds and not Pyramid.of((old self).cleaned(pixels)).has_detail() {
+  claim if succeeds and not (old self).cleaned(pixels).pyramid().has_detail() {
     result == :rejected(:too_little_detail)
   }
 
@@ -150,7 +148,7 @@ export fn Stacker.push(edit self, pixels: [u16]) -> Outcome fails WrongSize {
   outcome
 }
 
-fn Stacker.cleaned(self, pixels: [u16]) -> Plane {
+fn Stacker.cleaned(self, pixels: [u16]) -> cleaning.Cleaned {
   cleaning.clean(@repairs.apply(pixels), @stack.width)
 }
 

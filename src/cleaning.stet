@@ -2,10 +2,21 @@
 // would pull every shift toward zero. Only alignment uses a cleaned frame.
 
 import math
+import ./detail { Pyramid }
 import ./plane { Plane }
 
+pub data Cleaned {
+  plane: Plane,
+
+  // What cleaning has left behind could pass for noise with this variance. It only matters if the
+  // stripes were far stronger than the noise, since a median then mixes them into what it repairs.
+  residue: F64,
+}
+
+pub fn Cleaned.pyramid(self) -> Pyramid { Pyramid.of(@plane, @residue) }
+
 // Returns the frame without specks or stripes, and without its outermost pixels.
-pub fn clean(take pixels: List<u16>, width: Int) -> Plane {
+pub fn clean(take pixels: List<u16>, width: Int) -> Cleaned {
   limit = speck_limit(pixels, width)
   var flattened = pixels
   for y in 0..flattened.size / width {
@@ -15,7 +26,7 @@ pub fn clean(take pixels: List<u16>, width: Int) -> Plane {
   flatten_clumps(edit flattened, width, limit)
   var plane = despeckled(flattened, width, limit)
   remove_stripes(edit plane)
-  plane
+  Cleaned { plane, residue: (F64(limit) / 8.0).powi(2) }
 }
 
 // A wider patch of stuck pixels has to be on the caller's list.

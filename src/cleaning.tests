@@ -6,7 +6,7 @@ fn frame_of(pixel: fn(Int, Int) -> Int) -> List<u16> {
   List.filled_by(side * side, at => u16(pixel(at % side, at / side)))
 }
 
-fn is_flat(plane: Plane) -> Bool { plane.values.all(value => value.abs() < 0.01) }
+fn is_flat(cleaned: Cleaned) -> Bool { cleaned.plane.values.all(value => value.abs() < 0.01) }
 
 test "the medians are those of a sort" (rows: [u16; 15]) {
   var medians = [u16(0); 3]

@@ -6,15 +6,17 @@ import ./plane { Area, Plane, lane_sums }
 // A frame's features of one size, which is about 4 to 9 cells across.
 pub data Band { plane: Plane, detail: Detail }
 
-fn Band.of(binned: Plane, cell: Int, pixel_noise: F64) -> Band {
+fn Band.of(binned: Plane, cell: Int, pixel_noise: F64, residue: F64) -> Band {
   plane = band_pass(binned)
-  detail = Detail.of(plane, plane.whole(), cell, pixel_noise / F64(cell * cell))
+  pixels = F64(cell * cell)
+  floor = max(residue / pixels, rounding_noise)
+  detail = Detail.of(plane, plane.whole(), cell, pixel_noise / pixels, floor)
   Band { plane, detail }
 }
 
 // Measures one part of the band.
 pub fn Band.detail_in(self, area: Area) -> Detail {
-  Detail.of(@plane, area, @detail.cell, @detail.noise)
+  Detail.of(@plane, area, @detail.cell, @detail.noise, @detail.floor)
 }
 
 // The finest band is first, and each has cells twice as large as the one before.
@@ -31,12 +33,13 @@ fn makes_a_band(binned: Plane) -> Bool {
   min(width, height) >= min_cells_across and width * height >= min_cells
 }
 
-pub fn Pyramid.of(cleaned: Plane) -> Pyramid {
-  noise = noise_variance(cleaned)
-  var bands: List<Band> = [Band.of(cleaned, 1, noise)]
-  var binned = cleaned.halved(), cell = 2
+// `residue` is what cleaning may have left in the plane, as a variance.
+pub fn Pyramid.of(plane: Plane, residue: F64 = 0.0) -> Pyramid {
+  noise = noise_variance(plane)
+  var bands: List<Band> = [Band.of(plane, 1, noise, residue)]
+  var binned = plane.halved(), cell = 2
   while bands.size < max_bands and makes_a_band(binned) {
-    bands.push(Band.of(binned, cell, noise))
+    bands.push(Band.of(binned, cell, noise, residue))
     (binned, cell) = (binned.halved(), cell * 2)
   }
 
@@ -156,6 +159,9 @@ pub data Detail {
   // The variance of one cell's noise, before filtering.
   noise: F64,
 
+  // Detail has to clear this variance too, however little noise there is.
+  floor: F64,
+
   // How many independent samples the area has.
   samples: F64,
 
@@ -163,7 +169,7 @@ pub data Detail {
   cell: Int,
 }
 
-fn Detail.of(plane: Plane, area: Area, cell: Int, noise: F64) -> Detail {
+fn Detail.of(plane: Plane, area: Area, cell: Int, noise: F64, floor: F64) -> Detail {
   all = Moments.of(plane, area)
   signal = Moments {
     power: all.power - noise * unit_noise.power,
@@ -172,7 +178,7 @@ fn Detail.of(plane: Plane, area: Area, cell: Int, noise: F64) -> Detail {
     uv: all.uv,
   }
 
-  Detail { signal, noise, samples: F64(area.size()) / cells_per_sample, cell }
+  Detail { signal, noise, floor, samples: F64(area.size()) / cells_per_sample, cell }
 }
 
 // Returns the mean square slope in the weakest direction and in the strongest.
@@ -185,8 +191,7 @@ fn Moments.slopes(self) -> (F64, F64) {
 pub fn Detail.is_clear(self) -> Bool {
   (weakest, strongest) = @signal.slopes()
   needed = max(min_signal_to_noise, significance * (2.0 / @samples).sqrt())
-  weakest > needed * max(@noise, rounding_noise) * unit_noise.uu
-    and weakest > min_evenness * strongest
+  weakest > needed * max(@noise, @floor) * unit_noise.uu and weakest > min_evenness * strongest
 }
 
 // Predicts the standard error, in camera pixels, of a shift between two frames like this one.

@@ -29,7 +29,7 @@ test "an empty view has no detail, however it's lit" (seed: u16, noise: Noise) {
   expect not pyramid(expose(lighting, F64(noise + 2), seed)).has_detail()
 }
 
-test "stuck pixels and camera stripes aren't detail" (seed: u16, noise: Noise) {
+fn stuck_pixels_on_stripes(seed: Int, noise: Int) -> Pyramid {
   var rng = random.new(seed)
   offsets = List.filled_by(300, _ => 100.0 * rng.normal())
   stripes = pattern((x, y) => offsets[x.to_int_clamped()] + offsets[150 + y.to_int_clamped()])
@@ -38,7 +38,16 @@ test "stuck pixels and camera stripes aren't detail" (seed: u16, noise: Noise) {
     pixels[rng.below(pixels.size)] = if rng.chance(0.5) { 0 } else { 65_535 }
   }
 
-  expect not pyramid(pixels).has_detail()
+  pyramid(pixels)
+}
+
+test "stuck pixels and camera stripes aren't detail" (seed: u16, noise: Noise) {
+  expect not stuck_pixels_on_stripes(seed, noise).has_detail()
+}
+
+test "nor is what's left where a stuck pixel was filled in across the stripes" {
+  seed = each(455, 706, 43_548, 50_122, 50_234, 50_367, 55_596)
+  expect not stuck_pixels_on_stripes(seed, each(0, 2, 10)).has_detail()
 }
 
 type Degrees = Int where 0 <= it < 180

@@ -53,7 +53,7 @@ pub fn expose(levels: [F64], noise: F64, seed: Int) -> List<u16> {
   levels.map(level => u16((2000.5 + level + noise * rng.normal()).to_int_clamped(0, 65_535)))
 }
 
-pub fn pyramid(pixels: [u16]) -> Pyramid { Pyramid.of(cleaning.clean(pixels, width)) }
+pub fn pyramid(pixels: [u16]) -> Pyramid { cleaning.clean(pixels, width).pyramid() }
 
 // The light of spots that slid by (x, y) during the exposure, and were in place halfway through.
 pub fn smeared(spots: [Spot], x: F64, y: F64) -> List<F64> {

@@ -1,6 +1,7 @@
 // Follows the sample from frame to frame, and decides what becomes of each one.
 
 import ./alignment { Fit, Rejection, align }
+import ./cleaning { Cleaned }
 import ./detail { Pyramid }
 import ./geometry { Offset, Shift }
 import ./plane { Plane }
@@ -82,24 +83,24 @@ pub fn Tracker.new(max_step: Int, settle_frames: Int) -> Tracker {
   Tracker { max_step, settle_frames }
 }
 
-pub fn Tracker.follow(edit self, take cleaned: Plane) -> Outcome {
-  claim if not Pyramid.of(cleaned).has_detail() { result == :rejected(:too_little_detail) }
+pub fn Tracker.follow(edit self, take cleaned: Cleaned) -> Outcome {
+  claim if not cleaned.pyramid().has_detail() { result == :rejected(:too_little_detail) }
 
   // A blank frame says nothing about the view, so it neither extends nor ends a challenger's run.
-  frame = Pyramid.of(cleaned)
+  frame = cleaned.pyramid()
   if not frame.has_detail() { return :rejected(:too_little_detail) }
 
-  reference = @reference else return @start(cleaned, frame)
+  reference = @reference else return @start(cleaned.plane, frame)
   fit = reference.locate(frame, 2 * @max_step) catch reason {
-    return if @has_settled(frame) { @start(cleaned, frame) } else { :rejected(reason) }
+    return if @has_settled(frame) { @start(cleaned.plane, frame) } else { :rejected(reason) }
   }
 
   is_jolted = fit.shift().distance_to(reference.recent.shift()) > @max_step
   is_left_behind = reference.is_left_behind(fit.shift())
   if is_jolted and not @has_settled(frame) { return :rejected(:jolted(fit.shift())) }
-  if is_left_behind { return @start(cleaned, frame) }
+  if is_left_behind { return @start(cleaned.plane, frame) }
 
-  if edit @reference is some(kept) { kept.add(cleaned, fit) }
+  if edit @reference is some(kept) { kept.add(cleaned.plane, fit) }
   @challenger = none
   :added(fit.shift())
 }

@@ -1,4 +1,3 @@
-import ./cleaning
 import ./microscope { Spot, expose, light, pattern, sample, smeared, width }
 
 // Returns what becomes of each exposure, in a new tracker.

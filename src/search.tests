@@ -40,11 +40,19 @@ test "a shift is found to a fraction of a pixel, in either band" (
   y: Distance,
 ) {
   (true_x, true_y) = (F64(x) + 0.3, F64(y) - 0.4)
-  (level, cell) = each((0, 1.0), (1, 2.0))
+
+  // Removing stripes takes a little of the sample too, and not the same part in both views. That
+  // shows in the coarse band of a small frame, which is held to the error that we call confident.
+  (level, cell, error) = each((0, 1.0, 0.2), (1, 2.0, 0.35))
   peaks = find_peaks(view(seed, true_x, true_y), view(seed, 0.0, 0.0), level, Shift {}, 0)
   expect peaks.size == 1
   found = peaks[0].top.times(cell)
-  expect found.x.is_near(true_x, 0.2) and found.y.is_near(true_y, 0.2)
+  expect found.x.is_near(true_x, error) and found.y.is_near(true_y, error)
+}
+
+test "a shift that stripe removal skews still rounds to the right pixel" {
+  peaks = find_peaks(view(243, -17.7, -2.4), view(243, 0.0, 0.0), 1, Shift {}, 0)
+  expect peaks[0].top.times(2.0).rounded() == Shift { x: -18, y: -2 }
 }
 
 test "a longer reach finds a farther shift" {

@@ -1,17 +1,7 @@
 # Notes
 
 ## Open questions about the spec
-- **Does a stuck pixel "cover" the sample?** We say that one on the caller's list doesn't, since it
-  sees nothing. It's left out of the average and the count. One that isn't listed is ignored while
-  aligning, but is averaged like any other, so that no real reading is dropped on a guess.
-- **Should frames be shifted by fractions of a pixel?** We shift by whole pixels, so that an output
-  pixel is an exact average of camera readings. That costs about half a pixel of blur each way.
-- **How large is a picture?** We keep the view of the stack's first frame. What later frames see
-  outside that view isn't kept.
-- **Is there a flat field?** The spec gives none, so dust and a field stop can pass for a sample that
-  doesn't move. The caller has to remove them.
-- **How fast, and how large?** The spec gives no frame size or rate. We use one core, so a camera
-  that's faster than the times in README.md needs a queue or a smaller region.
+None.
 
 ## Rules that must always hold
 1. Each pixel of my picture is the average of exactly the accepted frames that covered it, and its
@@ -26,6 +16,9 @@
 - A frame is from 64 to 65,535 pixels each way. One of the wrong size is an error, and gets no number.
 - Frames are numbered from 0 across all stacks. A shift is counted from its stack's first frame, and
   is positive when the sample has moved right or down.
+- Shifts are whole pixels. A picture keeps the view of its first frame, and nothing outside it.
+- A listed stuck pixel covers nothing, so it's left out of the average and the count. One that isn't
+  listed is ignored while aligning, but is averaged like any other.
 - A pixel that no frame covered, because only listed stuck pixels saw it, is NaN with a count of 0.
 - Stuck pixels that aren't listed are ignored if they stand well out from the noise, alone or in a
   level patch up to 4 pixels across. A larger patch has to be listed.

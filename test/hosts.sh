@@ -5,6 +5,7 @@ set -eu
 stet build --lib c stacker.stet -o dist/c
 make -s -C hosts/cpp
 dist/tests
+dist/cases
 
 dist/acquire dist > dist/acquire.txt
 diff - dist/acquire.txt <<END

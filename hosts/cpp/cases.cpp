@@ -1,0 +1,184 @@
+// Tests the built library on hard sessions of 256 by 256 frames, each with 20 drawn samples.
+#include <algorithm>
+#include <atomic>
+#include <cmath>
+#include <cstdio>
+#include <future>
+#include <random>
+
+#include "stacker.hpp"
+
+constexpr int side = 256, samples = 20;
+
+using Random = std::mt19937;
+using Light = std::vector<double>;
+
+bool has_failed = false;
+
+void expect(bool is_true, const std::string &what) {
+  if (is_true) return;
+  std::printf("failed: %s\n", what.c_str());
+  has_failed = true;
+}
+
+// Runs a trial for each sample, and returns the sum of what they give.
+template <typename Trial>
+int sum_over_samples(Trial trial) {
+  std::vector<std::future<int>> results;
+  for (int seed = 0; seed < samples; seed++) {
+    results.push_back(std::async(std::launch::async, [=]() -> int {
+      Random random(seed);
+      return trial(random);
+    }));
+  }
+  int sum = 0;
+  for (auto &result : results) sum += result.get();
+  return sum;
+}
+
+struct Spot {
+  double x, y, peak;
+};
+
+std::vector<Spot> scatter(int in_view, double peak, Random &random) {
+  std::uniform_real_distribution<double> place(-side / 4, side + side / 4);
+  std::vector<Spot> spots(in_view * 9 / 4);
+  for (Spot &spot : spots) spot = {place(random), place(random), peak};
+  return spots;
+}
+
+// A share of the exposure, and where the sample was during it.
+struct Stay {
+  double share, x, y;
+};
+
+Light light_of(const std::vector<Spot> &spots, double background, const std::vector<Stay> &stays) {
+  Light light(side * side, background);
+  for (Stay stay : stays) {
+    for (Spot spot : spots) {
+      double middle_x = spot.x + stay.x, middle_y = spot.y + stay.y;
+      for (int y = std::max(0.0, middle_y - 10); y < std::min<double>(side, middle_y + 10); y++) {
+        for (int x = std::max(0.0, middle_x - 10); x < std::min<double>(side, middle_x + 10); x++) {
+          double squared = (x - middle_x) * (x - middle_x) + (y - middle_y) * (y - middle_y);
+          light[y * side + x] += stay.share * spot.peak * std::exp(-squared / 8);
+        }
+      }
+    }
+  }
+  return light;
+}
+
+struct Sensor {
+  double gain, offset = 0, read_noise = 0;
+
+  // If so, each photon's reading is drawn from an exponential distribution whose mean is the gain.
+  bool multiplies = false;
+  std::vector<int> stuck = {};
+
+  Sensor with_stuck_pixels(int count, Random &random) const {
+    Sensor sensor = *this;
+    for (int i = 0; i < count; i++) sensor.stuck.push_back(random() % (side * side));
+    return sensor;
+  }
+
+  std::vector<uint16_t> expose(const Light &light, Random &random) const {
+    std::exponential_distribution<double> multiplied(1 / gain);
+    std::normal_distribution<double> noise;
+    std::vector<uint16_t> pixels(light.size());
+    for (size_t at = 0; at < light.size(); at++) {
+      double level = offset + (read_noise > 0 ? read_noise * noise(random) : 0);
+      for (int left = photons(light[at], random); left > 0; left--) {
+        level += multiplies ? multiplied(random) : gain;
+      }
+      pixels[at] = std::clamp(std::round(level), 0.0, 65535.0);
+    }
+    for (int at : stuck) pixels[at] = 65535;
+    return pixels;
+  }
+
+  // Draws from a Poisson distribution. The standard one writes to a global, which threads share.
+  static int photons(double mean, Random &random) {
+    int count = 0;
+    double chance = std::exp(-mean), rest = random() / 4294967296.0;
+    while ((rest -= chance) >= 0) chance *= mean / ++count;
+    return count;
+  }
+};
+
+const Sensor multiplying{60, 500, 10, true};
+
+constexpr int session_frames = 30;
+
+Light creeping(const std::vector<Spot> &spots, int frame) {
+  return light_of(spots, 0.01, {{1, 0.3 * frame, -0.2 * frame}});
+}
+
+void a_dark_session_stacks_well(const std::string &name, Sensor sensor, double peak, int stuck = 0) {
+  std::atomic<int> split{0}, misplaced{0};
+  int accepted = sum_over_samples([&](Random &random) {
+    std::vector<Spot> spots = scatter(40, peak, random);
+    Sensor camera = sensor.with_stuck_pixels(stuck, random);
+    stacker::Stacker stacker({side, side});
+    for (int frame = 0; frame < session_frames; frame++) {
+      stacker.push(camera.expose(creeping(spots, frame), random));
+    }
+
+    auto picture = stacker.picture();
+    if (!picture || !stacker.take_finished().empty()) split++;
+    if (!picture) return 0;
+    for (stacker::DriftPoint point : picture->drift) {
+      int frames = point.frame - picture->drift[0].frame;
+      if (std::abs(point.shift.x - 0.3 * frames) > 1) misplaced++;
+      if (std::abs(point.shift.y + 0.2 * frames) > 1) misplaced++;
+    }
+    return int(picture->drift.size());
+  });
+
+  expect(split == 0, name + ": each sample gives one stack");
+  expect(misplaced == 0, name + ": every shift is within a pixel");
+  expect(accepted >= 0.9 * samples * session_frames,
+         name + ": 90% of frames are accepted, and not just " + std::to_string(accepted));
+}
+
+void an_empty_dark_view_has_no_detail(const std::string &name, Sensor sensor) {
+  int passed = sum_over_samples([&](Random &random) {
+    Sensor camera = sensor.with_stuck_pixels(100, random);
+    stacker::Stacker stacker({side, side});
+    for (int frame = 0; frame < session_frames; frame++) {
+      stacker::Outcome outcome = stacker.push(camera.expose(Light(side * side, 0.05), random));
+      if (outcome.kind != stacker_Outcome_rejected) return false;
+      if (outcome.rejected.kind != stacker_Rejection_too_little_detail) return false;
+    }
+    return !stacker.picture();
+  });
+
+  expect(passed == samples, name + ": an empty view has too little detail");
+}
+
+void another_dark_sample_gets_its_own_picture() {
+  int passed = sum_over_samples([](Random &random) {
+    std::vector<Spot> first = scatter(40, 2, random), second = scatter(40, 2, random);
+    stacker::Stacker stacker({side, side});
+    for (int frame = 0; frame < session_frames; frame++) {
+      stacker.push(Sensor{16}.expose(creeping(frame < 15 ? first : second, frame), random));
+    }
+
+    std::vector<stacker::Picture> finished = stacker.take_finished();
+    return finished.size() == 1 && finished[0].drift.back().frame < 15 &&
+           stacker.picture()->drift[0].frame >= 15;
+  });
+
+  expect(passed == samples, "another dark sample gets its own picture");
+}
+
+int main() {
+  a_dark_session_stacks_well("gain 1", {1}, 2);
+  a_dark_session_stacks_well("gain 16", {16}, 2);
+  a_dark_session_stacks_well("gain 100", {100}, 2);
+  a_dark_session_stacks_well("multiplying", multiplying, 4);
+  a_dark_session_stacks_well("gain 16 with stuck pixels", {16}, 2, 100);
+  an_empty_dark_view_has_no_detail("gain 16", {16});
+  an_empty_dark_view_has_no_detail("multiplying", multiplying);
+  another_dark_sample_gets_its_own_picture();
+  return has_failed;
+}

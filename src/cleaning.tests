@@ -1,4 +1,5 @@
 import random
+import ./microscope { Sensor, dark_sample, light }
 
 const side = 64
 
@@ -60,4 +61,48 @@ test "sparse photons aren't taken for specks" {
   for y in 0..plane.height {
     expect plane.row(y) == inner_row(pixels, side, y).map(pixel => F32(pixel))
   }
+}
+
+type Gain = Int where 2 <= it <= 2500
+type Halvings = Int where 0 <= it <= 10
+
+test "gain only scales a cleaned frame, and loses no detail" (
+  seed: u16,
+  gain: Gain,
+  halvings: Halvings,
+) {
+  (levels, background) = (light(dark_sample(seed)), 1.0 / (2.0).powi(halvings))
+  plain = clean(Sensor.counting.expose(levels, background, 1.0, seed), microscope.width)
+  scaled = clean(Sensor.counting.expose(levels, background, F64(gain), seed), microscope.width)
+  for at, value in plain.plane.values {
+    expect F64(scaled.plane.values[at] / F32(gain)).is_near(F64(value), 1.0)
+  }
+
+  if plain.pyramid().has_detail() { expect scaled.pyramid().has_detail() }
+}
+
+type HighGain = Int where 10 <= it <= 1000
+
+test "a dark frame keeps its photons, and loses the stuck pixels that are far above one" (
+  seed: u16,
+  sensor: Sensor,
+  gain: HighGain,
+) {
+  photons = sensor.expose(light(dark_sample(seed)), 0.01, F64(gain), seed)
+  var pixels = copy photons, rng = random.new(seed)
+  for _ in 0..60 {
+    pixels[rng.below(pixels.size)] = u16(rng.between(600 + 30 * gain, 65_535))
+  }
+
+  plane = clean(pixels, microscope.width).plane
+  var truth = despeckled(photons, microscope.width, 65_535)
+  remove_stripes(edit truth)
+  expect plane.values.all(value => F64(value) < 100.0 + 20.0 * F64(gain))
+
+  // Nearly every pixel of about one photon should read what it did.
+  errors = List
+    .filled_by(truth.values.size, at => at)
+    .filter(at => 0.7 <= F64(truth.values[at]) / F64(gain) <= 1.5)
+    .map(at => F64(plane.values[at] - truth.values[at]).abs() / F64(gain))
+  expect errors.count(error => error < 0.5) >= errors.size * 9 / 10
 }

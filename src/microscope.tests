@@ -53,6 +53,32 @@ pub fn expose(levels: [F64], noise: F64, seed: Int) -> List<u16> {
   levels.map(level => u16((2000.5 + level + noise * rng.normal()).to_int_clamped(0, 65_535)))
 }
 
+// A sparse sample whose spots peak at a few photons.
+pub fn dark_sample(seed: Int) -> List<Spot> {
+  sample(seed).first_items(80).map(spot => Spot { ..spot, brightness: spot.brightness / 50.0 })
+}
+
+// A camera with no noise that reads each photon as `gain` counts, or one that multiplies electrons,
+// so that a photon reads that many on average.
+pub type Sensor = counting | multiplying
+
+// Reads out light that's measured in photons. A seed gives the same photons on any camera.
+pub fn Sensor.expose(self, levels: [F64], background: F64, gain: F64, seed: Int) -> List<u16> {
+  var arrivals = random.stream(seed, 2), rng = random.stream(seed, 3)
+  levels.map(level => {
+    var reading = if self is :counting { 0.0 } else { 500.0 + 10.0 * rng.normal() }
+    var time = exponential(edit arrivals)
+    while time < level + background {
+      reading += if self is :counting { gain } else { gain * exponential(edit rng) }
+      time += exponential(edit arrivals)
+    }
+
+    u16(reading.round().to_int_clamped(0, 65_535))
+  })
+}
+
+fn exponential(edit rng: random.Rng) -> F64 { -(1.0 - rng.float()).ln() }
+
 pub fn pyramid(pixels: [u16]) -> Pyramid { cleaning.clean(pixels, width).pyramid() }
 
 // The light of spots that slid by (x, y) during the exposure, and were in place halfway through.

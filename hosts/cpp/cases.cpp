@@ -109,35 +109,60 @@ const Sensor multiplying{60, 500, 10, true};
 
 constexpr int session_frames = 30;
 
-Light creeping(const std::vector<Spot> &spots, int frame) {
-  return light_of(spots, 0.01, {{1, 0.3 * frame, -0.2 * frame}});
+Light creeping(const std::vector<Spot> &spots, double background, int frame) {
+  return light_of(spots, background, {{1, 0.3 * frame, -0.2 * frame}});
+}
+
+// Returns how many frames are accepted, or 0 unless they form one stack with every shift right.
+int frames_stacked(const std::vector<Spot> &spots, double background, const Sensor &camera,
+                   Random random) {
+  stacker::Stacker stacker({side, side});
+  for (int frame = 0; frame < session_frames; frame++) {
+    stacker.push(camera.expose(creeping(spots, background, frame), random));
+  }
+
+  auto picture = stacker.picture();
+  if (!picture || !stacker.take_finished().empty()) return 0;
+  for (stacker::DriftPoint point : picture->drift) {
+    int frames = point.frame - picture->drift[0].frame;
+    if (std::abs(point.shift.x - 0.3 * frames) > 1) return 0;
+    if (std::abs(point.shift.y + 0.2 * frames) > 1) return 0;
+  }
+  return picture->drift.size();
 }
 
 void a_dark_session_stacks_well(const std::string &name, Sensor sensor, double peak, int stuck = 0) {
-  std::atomic<int> split{0}, misplaced{0};
+  std::atomic<int> spoiled{0};
   int accepted = sum_over_samples([&](Random &random) {
     std::vector<Spot> spots = scatter(40, peak, random);
     Sensor camera = sensor.with_stuck_pixels(stuck, random);
-    stacker::Stacker stacker({side, side});
-    for (int frame = 0; frame < session_frames; frame++) {
-      stacker.push(camera.expose(creeping(spots, frame), random));
-    }
-
-    auto picture = stacker.picture();
-    if (!picture || !stacker.take_finished().empty()) split++;
-    if (!picture) return 0;
-    for (stacker::DriftPoint point : picture->drift) {
-      int frames = point.frame - picture->drift[0].frame;
-      if (std::abs(point.shift.x - 0.3 * frames) > 1) misplaced++;
-      if (std::abs(point.shift.y + 0.2 * frames) > 1) misplaced++;
-    }
-    return int(picture->drift.size());
+    int frames = frames_stacked(spots, 0.01, camera, random);
+    if (frames == 0) spoiled++;
+    return frames;
   });
 
-  expect(split == 0, name + ": each sample gives one stack");
-  expect(misplaced == 0, name + ": every shift is within a pixel");
+  expect(spoiled == 0, name + ": each sample gives one stack, with every shift within a pixel");
   expect(accepted >= 0.9 * samples * session_frames,
          name + ": 90% of frames are accepted, and not just " + std::to_string(accepted));
+}
+
+// Draws the sample, the background and the gain, which needn't be whole.
+void what_stacks_at_a_gain_of_one_stacks_at_any() {
+  std::atomic<int> tried{0};
+  int lost = sum_over_samples([&](Random &random) {
+    auto between = [&](double least, double most) {
+      return least * std::pow(most / least, random() / 4294967296.0);
+    };
+    int in_view = between(10, 100);
+    std::vector<Spot> spots = scatter(in_view, between(2, 6), random);
+    double background = between(0.001, 0.3), gain = between(1.5, 2500);
+    if (frames_stacked(spots, background, {1}, random) < 0.9 * session_frames) return false;
+    tried++;
+    return frames_stacked(spots, background, {gain}, random) < 0.9 * session_frames;
+  });
+
+  expect(tried >= samples / 2, "most of the drawn samples stack at a gain of one");
+  expect(lost == 0, "no gain loses a sample, but " + std::to_string(lost) + " were lost");
 }
 
 void an_empty_dark_view_has_no_detail(const std::string &name, Sensor sensor) {
@@ -160,7 +185,7 @@ void another_dark_sample_gets_its_own_picture() {
     std::vector<Spot> first = scatter(40, 2, random), second = scatter(40, 2, random);
     stacker::Stacker stacker({side, side});
     for (int frame = 0; frame < session_frames; frame++) {
-      stacker.push(Sensor{16}.expose(creeping(frame < 15 ? first : second, frame), random));
+      stacker.push(Sensor{16}.expose(creeping(frame < 15 ? first : second, 0.01, frame), random));
     }
 
     std::vector<stacker::Picture> finished = stacker.take_finished();
@@ -177,6 +202,7 @@ int main() {
   a_dark_session_stacks_well("gain 100", {100}, 2);
   a_dark_session_stacks_well("multiplying", multiplying, 4);
   a_dark_session_stacks_well("gain 16 with stuck pixels", {16}, 2, 100);
+  what_stacks_at_a_gain_of_one_stacks_at_any();
   an_empty_dark_view_has_no_detail("gain 16", {16});
   an_empty_dark_view_has_no_detail("multiplying", multiplying);
   another_dark_sample_gets_its_own_picture();

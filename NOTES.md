@@ -7,10 +7,12 @@ None.
 1. Each pixel of my picture is the average of exactly the accepted frames that covered it, and its
    count says how many those were. So the edges never darken.
 2. A rejected frame leaves my stack as it was, and I'm told why it was rejected.
-3. A frame with too little detail to align is never given a shift.
+3. A frame with too little detail to align is never given a shift, on any camera and at any gain.
 4. Stuck camera pixels never decide where a frame goes.
 5. A jolted frame, or a frame of another view, is never mixed into my picture.
 6. When the view changes I get a fresh stack, and the picture that I had isn't lost.
+7. A sample that can be stacked at one count per photon can be stacked at any higher gain that
+   doesn't saturate the camera, with no setting.
 
 ## Other rules
 - A frame is from 64 to 65,535 pixels each way. One of the wrong size is an error, and gets no number.
@@ -20,8 +22,9 @@ None.
 - A listed stuck pixel covers nothing, so it's left out of the average and the count. One that isn't
   listed is ignored while aligning, but is averaged like any other.
 - A pixel that no frame covered, because only listed stuck pixels saw it, is NaN with a count of 0.
-- Stuck pixels that aren't listed are ignored if they stand well out from the noise, alone or in a
-  level patch up to 4 pixels across. A larger patch has to be listed.
+- Stuck pixels that aren't listed are ignored if they stand well out from the noise and from a
+  photon's reading, alone or in a level patch up to 4 pixels across. A larger patch has to be listed.
+- Detail is measured against a photon's reading, so gain doesn't make a handful of photons enough.
 - When the sample has drifted more than a quarter of the frame's width or height, that frame starts
   a new stack.
 - A rejection is final. The frames that led up to a new stack aren't added to it afterward.

@@ -57,6 +57,9 @@ Once `settle_frames` such frames in a row (3 by default) agree with each other, 
 If the sample only moved, the stack goes on, and otherwise a new one starts. NOTES.md has the finer
 rules, and dist/c/stacker.h describes every call and field.
 
+Photon-counting and electron-multiplying cameras need no setting, since what a photon reads is
+measured in each frame.
+
 **Crop off a field stop, and correct for dust, before you push a frame.** Anything sharp that's fixed
 to the camera, other than stuck pixels and row or column offsets, looks like a sample that stays put.
 
@@ -66,7 +69,7 @@ On one core of a 2.1 GHz Xeon, a frame takes about 8 ms at 512 × 512, 130 ms at
 ## How it works
 | In src/ | Its job |
 |-|-|
-| stuck, cleaning | Hide stuck pixels and camera stripes from the alignment |
+| stuck, cleaning | Hide stuck pixels and camera stripes from the alignment, and keep the photons |
 | detail | Split a frame into bands from fine to coarse, and tell detail from noise |
 | search | Follow the best correlation peaks from the coarse bands to the fine ones |
 | alignment | Decide whether to trust the best peak |

@@ -11,13 +11,16 @@ pub data Cleaned {
   // What cleaning has left behind could pass for noise with this variance. It only matters if the
   // stripes were far stronger than the noise, since a median then mixes them into what it repairs.
   residue: F64,
+
+  // About how many counts a photon reads, if single ones stand out from the dark, and otherwise 1.
+  photon: Int,
 }
 
-pub fn Cleaned.pyramid(self) -> Pyramid { Pyramid.of(@plane, @residue) }
+pub fn Cleaned.pyramid(self) -> Pyramid { Pyramid.of(@plane, @residue, @photon) }
 
 // Returns the frame without specks or stripes, and without its outermost pixels.
 pub fn clean(take pixels: List<u16>, width: Int) -> Cleaned {
-  limit = speck_limit(pixels, width)
+  Grain { limit, photon } = Grain.of(pixels, width)
   var flattened = pixels
   for y in 0..flattened.size / width {
     flatten_clumps(edit flattened[y * width..(y + 1) * width], 1, limit)
@@ -26,7 +29,7 @@ pub fn clean(take pixels: List<u16>, width: Int) -> Cleaned {
   flatten_clumps(edit flattened, width, limit)
   var plane = despeckled(flattened, width, limit)
   remove_stripes(edit plane)
-  Cleaned { plane, residue: (F64(limit) / 8.0).powi(2) }
+  Cleaned { plane, residue: (F64(limit) / 8.0).powi(2), photon }
 }
 
 // A wider patch of stuck pixels has to be on the caller's list.
@@ -81,9 +84,39 @@ fn inner_row(pixels: [u16], width: Int, y: Int) -> [u16] {
   pixels[(y + 1) * width + 1..(y + 2) * width - 1]
 }
 
-// Returns how far from its median a pixel may be, which is about five times the noise. It's taken
-// from a percentile of some rows, so that the specks themselves can't raise it.
-fn speck_limit(pixels: [u16], width: Int) -> Int {
+// How a frame's pixels scatter about their medians. It's measured afresh, since we aren't told the
+// camera's gain.
+data Grain {
+  // How far from its median a pixel may be. That's about five times the noise of the frame as a
+  // whole, and two or three photons at least, if there's enough light to tell them by.
+  limit: Int,
+  photon: Int,
+}
+
+fn Grain.of(pixels: [u16], width: Int) -> Grain {
+  // It's a percentile, so that the specks themselves can't raise it.
+  distances = sorted_distances(pixels, width)
+  spread = distances[distances.size * 9 / 10]
+
+  // A camera that counts photons reads in steps of its gain.
+  step = distances.first_where(distance => 0 < distance <= spread) else 1
+
+  // In a dark frame the spread is only the camera's own noise, and the dips show the light's.
+  dips = sorted_dips(pixels, width, 3 * spread)
+  strays = if spread == 0 { 0 } else { stray_dips + pixels.size / pixels_per_stray_dip }
+  deep_dip = dips.get(max(strays, dips.size / 3)) else 0
+  limit = 3 * max(spread + step, deep_dip)
+
+  // A photon errs low, so that no gain asks more of a sample than one count per photon does. The
+  // dips already do, unless the camera has no noise.
+  shallow_dip = dips.get(max(strays, dips.size * 2 / 3)) else 0
+  estimate = if spread == 0 { shallow_dip * 3 / 4 } else { shallow_dip }
+  photon = if estimate > spread { estimate } else { 1 }
+  Grain { limit, photon }
+}
+
+// Returns how far the pixels of some rows are from their medians, least first.
+fn sorted_distances(pixels: [u16], width: Int) -> List<Int> {
   rows = pixels.size / width - 2
   var medians = List.filled(width - 2, u16(0)), distances = List<Int>()
   for y in 0..rows by rows / 16 {
@@ -92,7 +125,74 @@ fn speck_limit(pixels: [u16], width: Int) -> Int {
   }
 
   distances.sort_by_int(distance => distance)
-  3 * (distances[distances.size * 9 / 10] + 1)
+  distances
+}
+
+// Stuck pixels can surround a working one by chance, so a few dips show nothing. That matters when
+// a sample can hide in the camera's noise, and has no dips of its own to outnumber them.
+const stray_dips = 5
+const pixels_per_stray_dip = 200_000
+
+const enough_dips = 500
+
+// A row is taken in runs of this many pixels, and the lowest median in each counts as dark.
+const run_size = 32
+
+// Returns how far pixels dip below their neighbors where the sample shines, deepest first. One
+// bright pixel could be a photon or be stuck, but only photons leave gaps in a patch of light.
+// `noise` is how far the camera's own noise reaches.
+fn sorted_dips(pixels: [u16], width: Int, noise: Int) -> List<Int> {
+  var medians = List.filled(width - 2, u16(0)), dips = List<Int>()
+  dead_below = low_reading(pixels) - noise
+
+  // Each pass takes every 16th row, so that stopping early still covers the whole view.
+  for first in 0..16 {
+    for y in first..pixels.size / width - 2 by 16 {
+      rows = pixels[y * width..(y + 3) * width]
+      find_medians(rows, edit medians)
+      add_dips(rows, medians, noise, dead_below, edit dips)
+    }
+
+    if dips.size >= enough_dips { break }
+  }
+
+  dips.sort_by_int(dip => -dip)
+  dips
+}
+
+// Returns a reading that about a tenth of the pixels are below.
+fn low_reading(pixels: [u16]) -> Int {
+  step = pixels.size / 1000
+  List.filled_by(1000, i => pixels[i * step + i % step]).sorted()[100]
+}
+
+// Adds the dips in the middle one of three rows.
+fn add_dips(rows: [u16], medians: [u16], noise: Int, dead_below: Int, edit dips: List<Int>) {
+  width = medians.size + 2
+  for start in 0..medians.size by run_size {
+    run = medians[start..min(start + run_size, medians.size)]
+    (dark, brightest) = extremes(run)
+    if brightest - dark <= noise { continue }
+
+    for i, usual in run {
+      at = width + 1 + start + i
+      if usual - dark <= noise or rows[at] < dead_below { continue }
+
+      // The gap between two stuck lines is only a dip in one direction.
+      (across, down) = (max(rows[at - 1], rows[at + 1]), max(rows[at - width], rows[at + width]))
+      dip = Int(min(usual, min(across, down))) - rows[at]
+      if dip > 0 { dips.push(dip) }
+    }
+  }
+}
+
+simd fn extremes(values: [u16]) -> (Int, Int) {
+  var least = u16.max_value(), greatest = u16(0)
+  for value in values {
+    (least, greatest) = (min(least, value), max(greatest, value))
+  }
+
+  (least, greatest)
 }
 
 // Finds the median of each 3 by 3 block in three rows.

@@ -57,7 +57,7 @@ test "offsets of rows and columns vanish" {
 test "sparse photons aren't taken for specks" {
   var rng = random.new(1)
   pixels = List.filled_by(side * side, _ => u16(Int(rng.chance(0.05))))
-  plane = despeckled(pixels, side, speck_limit(pixels, side))
+  plane = despeckled(pixels, side, Grain.of(pixels, side).limit)
   for y in 0..plane.height {
     expect plane.row(y) == inner_row(pixels, side, y).map(pixel => F32(pixel))
   }

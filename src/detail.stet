@@ -6,10 +6,10 @@ import ./plane { Area, Plane, lane_sums }
 // A frame's features of one size, which is about 4 to 9 cells across.
 pub data Band { plane: Plane, detail: Detail }
 
-fn Band.of(binned: Plane, cell: Int, pixel_noise: F64, residue: F64) -> Band {
+fn Band.of(binned: Plane, cell: Int, pixel_noise: F64, residue: F64, photon: Int) -> Band {
   plane = band_pass(binned)
   pixels = F64(cell * cell)
-  floor = max(residue / pixels, rounding_noise)
+  floor = max(residue / pixels, rounding_noise * F64(photon * photon))
   detail = Detail.of(plane, plane.whole(), cell, pixel_noise / pixels, floor)
   Band { plane, detail }
 }
@@ -33,13 +33,14 @@ fn makes_a_band(binned: Plane) -> Bool {
   min(width, height) >= min_cells_across and width * height >= min_cells
 }
 
-// `residue` is what cleaning may have left in the plane, as a variance.
-pub fn Pyramid.of(plane: Plane, residue: F64 = 0.0) -> Pyramid {
+// `residue` is what cleaning may have left in the plane, as a variance. `photon` is how many counts
+// a photon reads, so that a camera's gain can't make a handful of them pass for detail.
+pub fn Pyramid.of(plane: Plane, residue: F64 = 0.0, photon: Int = 1) -> Pyramid {
   noise = noise_variance(plane)
-  var bands: List<Band> = [Band.of(plane, 1, noise, residue)]
+  var bands: List<Band> = [Band.of(plane, 1, noise, residue, photon)]
   var binned = plane.halved(), cell = 2
   while bands.size < max_bands and makes_a_band(binned) {
-    bands.push(Band.of(binned, cell, noise, residue))
+    bands.push(Band.of(binned, cell, noise, residue, photon))
     (binned, cell) = (binned.halved(), cell * 2)
   }
 
@@ -142,7 +143,7 @@ const min_signal_to_noise = 0.3
 // must have this much of the strongest one's detail.
 const min_evenness = 0.05
 
-// Rounding to whole counts adds this variance, even to a frame with no other noise.
+// Rounding to whole counts or photons adds this variance, even to a frame with no other noise.
 const rounding_noise = 1.0 / 12.0
 
 // The largest standard error of a shift that we'd call confident, in camera pixels.

@@ -1,5 +1,6 @@
 import random
-import ./microscope { expose, light, pattern, pyramid, sample }
+import ./microscope { Sensor, expose, height, light, pattern, pyramid, sample, width }
+import ./stuck { Repairs }
 
 type Noise = Int where 0 <= it <= 400
 
@@ -48,6 +49,33 @@ test "stuck pixels and camera stripes aren't detail" (seed: u16, noise: Noise) {
 test "nor is what's left where a stuck pixel was filled in across the stripes" {
   seed = each(455, 706, 43_548, 50_122, 50_234, 50_367, 55_596)
   expect not stuck_pixels_on_stripes(seed, each(0, 2, 10)).has_detail()
+}
+
+type Flaw = flawless | clumps | listed_block
+
+// A view with no sample, only stray photons that land on `percent` of the pixels.
+fn stray_photons(sensor: Sensor, gain: Int, percent: Int, flaw: Flaw, seed: Int) -> Pyramid {
+  var pixels = sensor.expose(light([]), F64(percent) / 100.0, F64(gain), seed)
+  var usable = List.filled(width * height, true)
+  for at in 0..pixels.size {
+    (x, y) = (at % width, at / width)
+    match flaw {
+      :flawless => {}
+      :clumps => if 8 <= x % 16 < 12 and 8 <= y % 16 < 12 { pixels[at] = 65_535 }
+      :listed_block => if 40 <= x < 52 and 30 <= y < 42 { usable[at] = false }
+    }
+  }
+
+  pyramid(Repairs.new(width, usable).apply(pixels))
+}
+
+test "photons that meet by chance aren't detail" {
+  expect not stray_photons(:multiplying, 1000, 8, :flawless, each(227, 247)).has_detail()
+}
+
+test "nor is a photon beside stuck pixels, once they've been filled in" {
+  expect not stray_photons(each(Sensor.all), 1000, 2, :clumps, 5).has_detail()
+  expect not stray_photons(each(Sensor.all), 1000, 2, :listed_block, 13).has_detail()
 }
 
 type Degrees = Int where 0 <= it < 180

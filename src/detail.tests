@@ -78,6 +78,18 @@ test "nor is a photon beside stuck pixels, once they've been filled in" {
   expect not stray_photons(each(Sensor.all), 1000, 2, :listed_block, 13).has_detail()
 }
 
+type Gain = Int where 1 <= it <= 1000
+type Percent = Int where 0 <= it <= 15
+
+test "an empty dark view has no detail, on any camera" (
+  seed: u16,
+  sensor: Sensor,
+  gain: Gain,
+  percent: Percent,
+) {
+  expect not stray_photons(sensor, gain, percent, each(Flaw.all), seed).has_detail()
+}
+
 type Degrees = Int where 0 <= it < 180
 
 test "stripes and a straight edge can't fix a shift along themselves" (angle: Degrees) {

@@ -20,13 +20,14 @@ pub fn Cleaned.pyramid(self) -> Pyramid { Pyramid.of(@plane, @residue, @photon) 
 
 // Returns the frame without specks or stripes, and without its outermost pixels.
 pub fn clean(take pixels: List<u16>, width: Int) -> Cleaned {
-  Grain { limit, photon } = Grain.of(pixels, width)
+  Grain { limit, photon, is_crowded } = Grain.of(pixels, width)
   var flattened = pixels
   for y in 0..flattened.size / width {
     flatten_clumps(edit flattened[y * width..(y + 1) * width], 1, limit)
   }
 
   flatten_clumps(edit flattened, width, limit)
+  if is_crowded { thin_out_specks(edit flattened, width, limit) }
   var plane = despeckled(flattened, width, limit)
   remove_stripes(edit plane)
   Cleaned { plane, residue: (F64(limit) / 8.0).powi(2), photon }
@@ -52,7 +53,8 @@ fn flatten_clumps(edit pixels: [u16], step: Int, limit: Int) {
 fn flatten_clump_at(edit pixels: [u16], start: Int, step: Int, limit: Int) {
   (first, before) = (Int(pixels[start]), Int(pixels[start - step]))
   tolerance = ((first - before).abs() - limit) / clump_steepness
-  if (before - pixels[start - 2 * step]).abs() > tolerance { return }
+  earlier = Int(pixels[start - 2 * step])
+  if (before - earlier).abs() > tolerance { return }
 
   for size in 1..=max_clump {
     end = start + size * step
@@ -60,10 +62,27 @@ fn flatten_clump_at(edit pixels: [u16], start: Int, step: Int, limit: Int) {
     after = Int(pixels[end])
     if (after - first).abs() <= tolerance { continue }
     if (after - before).abs() <= tolerance and (after - beyond).abs() <= tolerance {
-      for i in 0..size { pixels[start + i * step] = u16((before + after) / 2) }
+      // The middle two of the four, so that a photon beside the clump isn't spread across it.
+      ground = [earlier, before, after, Int(beyond)].sorted()
+      for i in 0..size { pixels[start + i * step] = u16((ground[1] + ground[2]) / 2) }
     }
 
     return
+  }
+}
+
+// Where specks are common, a few meet by chance and outvote a median, and what's left of them
+// looks like a bead. This first takes away those that lie on flat ground, as a bead's top doesn't.
+fn thin_out_specks(edit pixels: [u16], width: Int, limit: Int) {
+  var medians = List.filled(width - 2, u16(0))
+  for y in 0..pixels.size / width - 2 {
+    find_medians(pixels[y * width..(y + 3) * width], edit medians)
+    for x, usual in medians {
+      at = (y + 1) * width + x + 1
+      if Int(pixels[at]) - usual <= limit { continue }
+      corners = [at - width - 1, at - width + 1, at + width - 1, at + width + 1]
+      if corners.all(corner => Int(usual) - pixels[corner] <= limit) { pixels[at] = usual }
+    }
   }
 }
 
@@ -91,6 +110,9 @@ data Grain {
   // whole, and two or three photons at least, if there's enough light to tell them by.
   limit: Int,
   photon: Int,
+
+  // Whether more than one pixel in fifty is beyond the limit.
+  is_crowded: Bool,
 }
 
 fn Grain.of(pixels: [u16], width: Int) -> Grain {
@@ -112,7 +134,7 @@ fn Grain.of(pixels: [u16], width: Int) -> Grain {
   shallow_dip = dips.get(max(strays, dips.size * 2 / 3)) else 0
   estimate = if spread == 0 { shallow_dip * 3 / 4 } else { shallow_dip }
   photon = if estimate > spread { estimate } else { 1 }
-  Grain { limit, photon }
+  Grain { limit, photon, is_crowded: distances[distances.size * 49 / 50] > limit }
 }
 
 // Returns how far the pixels of some rows are from their medians, least first.

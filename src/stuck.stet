@@ -1,8 +1,35 @@
 // Hides the stuck pixels that the caller has listed, by drawing straight lines across them.
 
 // Says how to replace the pixel `at`. It lies `before` steps after `from`, and `after` steps short
-// of `to`. At the edge of the frame, `from` and `to` are the same pixel.
-type Bridge { at: Int, from: Int, to: Int, before: Int, after: Int }
+// of `to`. At the edge of the frame, `from` and `to` are the same.
+type Bridge { at: Int, from: Footing, to: Footing, before: Int, after: Int }
+
+// One end of a bridge. It rests on the pixel `at`, and on `reach` more each way, `step` apart. A
+// long bridge that rested on one pixel would stretch a stray photon into a streak, which looks like
+// detail.
+type Footing { at: Int, step: Int, reach: Int }
+
+const max_reach = 2
+
+// Makes the footing for a gap of `gap` pixels, from the pixel `edge` beside it. The line goes on
+// from there for `room` more pixels, `step` apart.
+fn Footing.new(known: [Bool], edge: Int, step: Int, room: Int, gap: Int) -> Footing {
+  var reach = 0
+  while reach < min(max_reach, min(gap, room) / 2) {
+    if not (known[edge + (2 * reach + 1) * step] and known[edge + (2 * reach + 2) * step]) { break }
+    reach += 1
+  }
+
+  Footing { at: edge + reach * step, step, reach }
+}
+
+// Returns the median of the footing's pixels.
+fn Footing.level(self, pixels: [u16]) -> Int {
+  var levels = [u16(0); 2 * max_reach + 1]
+  for i in 0..=2 * @reach { levels[i] = pixels[@at + (i - @reach) * @step] }
+  levels[..2 * @reach + 1].sort()
+  levels[@reach]
+}
 
 pub type Repairs { bridges: List<Bridge>, is_all_stuck: Bool }
 
@@ -32,13 +59,19 @@ fn bridge_line(known: [Bool], start: Int, step: Int, size: Int, edit best: Map<I
     if gap_end < size and not known[start + gap_end * step] { continue }
     if gap_start == 0 and gap_end == size { return }
 
-    from = start + step * if gap_start > 0 { gap_start - 1 } else { gap_end }
-    to = start + step * if gap_end < size { gap_end } else { gap_start - 1 }
-    for i in gap_start..gap_end {
-      at = start + i * step
-      bridge = Bridge { at, from, to, before: i - gap_start + 1, after: gap_end - i }
-      edit chosen = best.get_or_insert(at, bridge)
-      if bridge.cost() < chosen.cost() { chosen = bridge }
+    gap = gap_end - gap_start
+    if gap > 0 {
+      first = Footing(known, start + (gap_start - 1) * step, -step, gap_start - 1, gap)
+      last = Footing(known, start + gap_end * step, step, size - gap_end - 1, gap)
+      from = if gap_start > 0 { first } else { last }
+      to = if gap_end < size { last } else { first }
+      for i in gap_start..gap_end {
+        at = start + i * step
+        (before, after) = (i - gap_start + 1 + from.reach, gap_end - i + to.reach)
+        bridge = Bridge { at, from, to, before, after }
+        edit chosen = best.get_or_insert(at, bridge)
+        if bridge.cost() < chosen.cost() { chosen = bridge }
+      }
     }
 
     gap_start = gap_end + 1
@@ -55,7 +88,8 @@ pub fn Repairs.apply(self, pixels: [u16]) -> List<u16> {
   var repaired = copy pixels
   for bridge in @bridges {
     span = bridge.before + bridge.after
-    weighted = bridge.after * repaired[bridge.from] + bridge.before * repaired[bridge.to]
+    (from, to) = (bridge.from.level(repaired), bridge.to.level(repaired))
+    weighted = bridge.after * from + bridge.before * to
     repaired[bridge.at] = u16((weighted + span / 2) / span)
   }
 

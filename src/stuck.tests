@@ -14,6 +14,13 @@ test "a slope is restored under a stuck row, a stuck column and a block" {
   expect Repairs.new(width, usable).apply(damaged) == slope
 }
 
+test "a photon beside a stuck block isn't drawn across it" {
+  usable = usable_except((x, y) => 4 <= x < 7 and 3 <= y < 6)
+  photon = each(0..width * height)
+  pixels = List.filled_by(usable.size, at => u16(if at == photon and usable[at] { 900 } else { 0 }))
+  expect Repairs.new(width, usable).apply(pixels) == pixels
+}
+
 test "one working pixel fills the frame" {
   usable = usable_except((x, y) => (x, y) != (4, 3))
   pixels = usable.map(works => if works { u16(9) } else { 500 })

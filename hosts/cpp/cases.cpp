@@ -196,6 +196,76 @@ void another_dark_sample_gets_its_own_picture() {
   expect(passed == samples, "another dark sample gets its own picture");
 }
 
+const Sensor ordinary{1, 100, 3};
+const std::vector<Stay> still{{1, 0, 0}};
+
+bool is_added_in_place(const stacker::Outcome &outcome) {
+  return outcome.kind == stacker_Outcome_added && outcome.added.x == 0 && outcome.added.y == 0;
+}
+
+// A stack of five good frames of a clear, still sample.
+struct ClearSession {
+  std::vector<Spot> spots;
+  Random &random;
+  stacker::Stacker stacker{{side, side}};
+
+  ClearSession(const std::vector<Spot> &spots, Random &random) : spots(spots), random(random) {
+    for (int frame = 0; frame < 5; frame++) push(still);
+  }
+
+  stacker::Outcome push(const std::vector<Stay> &stays) {
+    return stacker.push(ordinary.expose(light_of(spots, 2, stays), random));
+  }
+
+  bool rejects_as_jolted(const std::vector<Stay> &stays) {
+    stacker::Picture before = *stacker.picture();
+    stacker::Outcome outcome = push(stays);
+    stacker::Picture after = *stacker.picture();
+    return outcome.kind == stacker_Outcome_rejected &&
+           (outcome.rejected.kind == stacker_Rejection_blurred ||
+            outcome.rejected.kind == stacker_Rejection_jolted) &&
+           after.mean == before.mean && after.counts == before.counts &&
+           is_added_in_place(push(still));
+  }
+};
+
+void a_double_image_is_rejected(const std::string &name, Stay twin) {
+  int passed = sum_over_samples([&](Random &random) {
+    ClearSession session(scatter(100, 100, random), random);
+    return session.rejects_as_jolted({{1 - twin.share, 0, 0}, twin});
+  });
+
+  expect(passed == samples, name + " is rejected, and not just " + std::to_string(passed) + " times");
+}
+
+void a_single_image_is_added(const std::string &name, const std::vector<Stay> &stays) {
+  int passed = sum_over_samples([&](Random &random) {
+    ClearSession session(scatter(100, 100, random), random);
+    return session.push(stays).kind == stacker_Outcome_added;
+  });
+
+  expect(passed == samples, name + " is added");
+}
+
+std::vector<Spot> in_pairs(const std::vector<Spot> &spots) {
+  std::vector<Spot> pairs = spots;
+  for (Spot spot : spots) pairs.push_back({spot.x + 12, spot.y, spot.peak * 2 / 3});
+  return pairs;
+}
+
+void a_sample_of_pairs_isnt_jolted() {
+  int passed = sum_over_samples([](Random &random) {
+    ClearSession session(in_pairs(scatter(100, 100, random)), random);
+    for (int frame = 5; frame < 7; frame++) session.push(still);
+    std::vector<stacker::DriftPoint> drift = session.stacker.picture()->drift;
+    return drift.size() == 7 && std::all_of(drift.begin(), drift.end(), [](auto point) {
+             return point.shift.x == 0 && point.shift.y == 0;
+           });
+  });
+
+  expect(passed == samples, "a sample of pairs forms one stack");
+}
+
 int main() {
   a_dark_session_stacks_well("gain 1", {1}, 2);
   a_dark_session_stacks_well("gain 16", {16}, 2);
@@ -206,5 +276,13 @@ int main() {
   an_empty_dark_view_has_no_detail("gain 16", {16});
   an_empty_dark_view_has_no_detail("multiplying", multiplying);
   another_dark_sample_gets_its_own_picture();
+
+  a_double_image_is_rejected("40% at (12, 0)", {0.4, 12, 0});
+  a_double_image_is_rejected("30% at (12, 0)", {0.3, 12, 0});
+  a_double_image_is_rejected("30% at (-8, 8)", {0.3, -8, 8});
+  a_double_image_is_rejected("50% at (12, 0)", {0.5, 12, 0});
+  a_single_image_is_added("a frame that's 15% dimmer", {{0.85, 0, 0}});
+  a_single_image_is_added("a frame that crept a pixel", {{0.5, 0, 0}, {0.5, 1, 0}});
+  a_sample_of_pairs_isnt_jolted();
   return has_failed;
 }

@@ -1,5 +1,5 @@
 import random
-import ./microscope { Spot, expose, light, pattern, pyramid, sample, smeared, width }
+import ./microscope { Spot, doubled, expose, light, pattern, pyramid, sample, smeared, width }
 
 type Distance = Int where -15 <= it <= 15
 
@@ -72,6 +72,53 @@ test "a frame that was smeared or went out of focus is blurred" (seed: u16) {
 
 test "a pixel of creep during the exposure isn't blur" (seed: u16) {
   expect fit_to_sample(smeared(sample(seed), 1.0, 1.0), seed).shift() == Shift {}
+}
+
+// These frames are too small to show a twin that's much further away.
+type Along = Int where 8 <= it <= 24
+type Aside = Int where -24 <= it <= 24
+type Percent = Int where 30 <= it <= 70
+
+test "a double image never fits a single one, whichever came first" (
+  seed: u16,
+  percent: Percent,
+  along: Along,
+  aside: Aside,
+) {
+  (x, y) = each((along, aside), (aside, -along))
+  double = expose(doubled(sample(seed), F64(percent) / 100.0, F64(x), F64(y)), 10.0, seed + 1)
+  single = expose(light(sample(seed)), 10.0, seed)
+  expect fit_of(double, single) fails :blurred
+  expect fit_of(single, double) fails _
+}
+
+type Brightness = Int where 80 <= it <= 130
+
+test "features in pairs aren't a double image, even if the lamp flickers" (
+  seed: u16,
+  along: Along,
+  aside: Aside,
+  brightness: Brightness,
+) {
+  spots = sample(seed)
+  pairs = spots + spots.map(spot => {
+    Spot {
+      ..spot,
+      x: spot.x + F64(along),
+      y: spot.y + F64(aside),
+      brightness: spot.brightness / 2.0,
+    }
+  })
+
+  levels = light(pairs, 1.3, -0.3).map(level => level * F64(brightness) / 100.0)
+  fit = fit_of(expose(levels, 10.0, seed + 1), expose(light(pairs), 10.0, seed))
+  expect fit.shift() == Shift { x: 1 }
+}
+
+test "a few spots that blink aren't a double image" (seed: u16) {
+  spots = sample(seed)
+  fit = fit_of(expose(light(spots[20..]), 10.0, seed + 1), expose(light(spots[..280]), 10.0, seed))
+  expect fit.shift() == Shift {}
 }
 
 type Period = Int where 4 <= it <= 20

@@ -86,3 +86,9 @@ pub fn smeared(spots: [Spot], x: F64, y: F64) -> List<F64> {
   steps = List.filled_by(8, i => light(spots, x * (F64(i) - 3.5) / 8.0, y * (F64(i) - 3.5) / 8.0))
   List.filled_by(width * height, at => steps.sum(step => step[at]) / 8.0)
 }
+
+// The light of spots that spent `share` of the exposure (x, y) away from their place.
+pub fn doubled(spots: [Spot], share: F64, x: F64, y: F64) -> List<F64> {
+  (first, second) = (light(spots), light(spots, x, y))
+  List.filled_by(width * height, at => (1.0 - share) * first[at] + share * second[at])
+}

@@ -266,6 +266,49 @@ void a_sample_of_pairs_isnt_jolted() {
   expect(passed == samples, "a sample of pairs forms one stack");
 }
 
+// Draws an exposure in which 30% to 70% of the light is 8 to 40 pixels from the rest.
+std::vector<Stay> knocked(Random &random) {
+  auto between = [&](double least, double most) {
+    return std::uniform_real_distribution<double>(least, most)(random);
+  };
+  double share = random() % 2 ? 0.3 : between(0.3, 0.7);
+  double distance = std::clamp(between(0, 48), 8.0, 40.0);
+  double along = random() % 2 ? distance : -distance, aside = between(-distance, distance);
+  Stay twin = random() % 2 ? Stay{share, along, aside} : Stay{share, aside, along};
+  return {{1 - share, 0, 0}, twin};
+}
+
+void every_knock_within_the_limit_is_rejected() {
+  int missed = sum_over_samples([](Random &random) {
+    std::vector<Spot> spots = scatter(100, 100, random);
+    int count = 0;
+    for (bool is_paired : {false, true}) {
+      ClearSession session(is_paired ? in_pairs(spots) : spots, random);
+      for (int knock = 0; knock < 6; knock++) count += !session.rejects_as_jolted(knocked(random));
+      count += !session.rejects_as_jolted({{0.7, 0, 0}, {0.3, 12, 0}});
+    }
+    return count;
+  });
+
+  expect(missed == 0, "every knock is rejected, but " + std::to_string(missed) + " weren't");
+}
+
+// Nothing shows that it was knocked until a good frame comes.
+void a_knocked_first_frame_is_left_by_itself() {
+  int passed = sum_over_samples([](Random &random) {
+    std::vector<Spot> spots = scatter(100, 100, random);
+    stacker::Stacker stacker({side, side});
+    for (int frame = 0; frame < 5; frame++) {
+      stacker.push(ordinary.expose(light_of(spots, 2, frame ? still : knocked(random)), random));
+    }
+
+    std::vector<stacker::Picture> finished = stacker.take_finished();
+    return stacker.picture()->drift[0].frame > 0 && (finished.empty() || finished[0].drift.size() == 1);
+  });
+
+  expect(passed == samples, "good frames aren't mixed with a knocked first one");
+}
+
 int main() {
   a_dark_session_stacks_well("gain 1", {1}, 2);
   a_dark_session_stacks_well("gain 16", {16}, 2);
@@ -284,5 +327,7 @@ int main() {
   a_single_image_is_added("a frame that's 15% dimmer", {{0.85, 0, 0}});
   a_single_image_is_added("a frame that crept a pixel", {{0.5, 0, 0}, {0.5, 1, 0}});
   a_sample_of_pairs_isnt_jolted();
+  every_knock_within_the_limit_is_rejected();
+  a_knocked_first_frame_is_left_by_itself();
   return has_failed;
 }

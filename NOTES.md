@@ -1,7 +1,10 @@
 # Notes
 
 ## Open questions about the spec
-None.
+- **How few photons are too little detail?** We take the noise to be even across a frame, but a dark
+  sample's is all on its spots. So with only a few faint spots, or a few broad soft ones, a shift can
+  be between one and two pixels out, most often on an electron-multiplying camera. The stricter
+  tests that we tried also threw away samples that are placed well, so we accept these frames.
 
 ## Rules that must always hold
 1. Each pixel of my picture is the average of exactly the accepted frames that covered it, and its
@@ -9,7 +12,8 @@ None.
 2. A rejected frame leaves my stack as it was, and I'm told why it was rejected.
 3. A frame with too little detail to align is never given a shift, on any camera and at any gain.
 4. Stuck camera pixels never decide where a frame goes.
-5. A jolted frame, or a frame of another view, is never mixed into my picture.
+5. A jolted frame, or a frame of another view, is never mixed into my picture. That includes one
+   that was jolted during its exposure, within the limit that README.md gives.
 6. When the view changes I get a fresh stack, and the picture that I had isn't lost.
 7. A sample that can be stacked at one count per photon can be stacked at any higher gain that
    doesn't saturate the camera, with no setting.
@@ -30,9 +34,13 @@ None.
 - A rejection is final. The frames that led up to a new stack aren't added to it afterward.
 - A frame with no detail doesn't count toward `settle_frames`, and doesn't reset the count.
 - A lasting change of focus or brightness starts a new stack, like a new view. So can
-  `settle_frames` frames in a row that are smeared alike. Gradual bleaching doesn't.
+  `settle_frames` frames in a row that are smeared or doubled alike. Gradual bleaching doesn't.
 - A frame is blurred if its detail, in any direction, has under half the power of recent frames'.
   Over 2.5 times the power is a different view.
+- A double image is blurred too. Features that are in pairs in every frame aren't one, but in a
+  sample of only a few spots, one spot that moves or appears can be taken for a twin.
+- A double image that comes first looks like a sample of pairs, and starts a stack. The good frames
+  after it are a different view, so it ends up alone in a picture of its own.
 - The search reaches about a fifth of the frame, up to about 96 pixels, or twice `max_step` if that's
   more. A longer jump is a different view, and a pattern that repeats beyond it isn't ambiguous.
 - Detail is judged over the whole frame, and doubt means rejection. So one faint bead in a large

@@ -8,7 +8,7 @@ and it aligns and averages them. It rejects jolted frames, and starts afresh whe
     dist/acquire dist
 
 The demo stacks a simulated session, and says which frames it rejected and why. Compare
-dist/frame-0.pgm with dist/stack-0.pgm. `dist/tests` runs the C++ tests.
+dist/frame-0.pgm with dist/stack-0.pgm. `dist/tests` and `dist/cases` run the C++ tests.
 
 ## Use it
 ```cpp
@@ -50,12 +50,18 @@ pixels. `rejections()` lists the other frames, each with one of these reasons:
 | `too_little_detail` | is blank, too noisy or only striped, so it can't be placed to about a pixel |
 | `ambiguous` | fits in several places, as a lattice does |
 | `jolted` | is more than `max_step` pixels (4 by default) from the last accepted one |
-| `blurred` | has suddenly lost contrast, from a jolt during the exposure or a change of focus |
+| `blurred` | has suddenly lost contrast or shows everything twice, from a jolt during the exposure or a change of focus |
 | `different_view` | doesn't show what the stack does |
 
 Once `settle_frames` such frames in a row (3 by default) agree with each other, the last is accepted.
 If the sample only moved, the stack goes on, and otherwise a new one starts. NOTES.md has the finer
 rules, and dist/c/stacker.h describes every call and field.
+
+A double image is rejected when at least 30% of its light lies 8 to 40 pixels from the rest, along x
+or y, in a frame at least 160 pixels each way and a clear sample. By clear we mean one like 100 spots
+in 256 × 256 pixels, each with a standard deviation of 2 pixels and a peak of 100 photons, on a
+background of 2. **A weaker, nearer or further twin, or one in a smaller or noisier frame, may be
+accepted.**
 
 Photon-counting and electron-multiplying cameras need no setting, since what a photon reads is
 measured in each frame.
@@ -63,8 +69,8 @@ measured in each frame.
 **Crop off a field stop, and correct for dust, before you push a frame.** Anything sharp that's fixed
 to the camera, other than stuck pixels and row or column offsets, looks like a sample that stays put.
 
-On one core of a 2.1 GHz Xeon, a frame takes about 8 ms at 512 × 512, 130 ms at 2048 × 2048 and
-2.6 s at 8192 × 8192. Memory peaks at about 45 bytes a pixel, however many frames are stacked.
+On one core of an AMD EPYC, a frame takes about 3 ms at 512 × 512, 70 ms at 2048 × 2048 and 2 s at
+8192 × 8192. Memory peaks at about 50 bytes a pixel, however many frames are stacked.
 
 ## How it works
 | In src/ | Its job |
@@ -72,6 +78,7 @@ On one core of a 2.1 GHz Xeon, a frame takes about 8 ms at 512 × 512, 130 ms at
 | stuck, cleaning | Hide stuck pixels and camera stripes from the alignment, and keep the photons |
 | detail | Split a frame into bands from fine to coarse, and tell detail from noise |
 | search | Follow the best correlation peaks from the coarse bands to the fine ones |
+| twins | Take the reference out of a frame, and look for a second image in what's left |
 | alignment | Decide whether to trust the best peak |
 | tracker | Keep the running reference, and tell drift from a jolt or a new view |
 | stack | Add up the frames as they came from the camera |
@@ -90,9 +97,9 @@ For every call that returns:
 
 ## What's only tested
 Everything about alignment: that good frames are accepted, that their shifts are right, that stuck
-pixels don't sway them, and that jolts, blur, lattices and new views are noticed. Those are
-statistical judgments, and have been tried on simulated frames only, not on a real microscope's. The
-C++ wrapper is only tested too.
+pixels don't sway them, that a camera's gain loses no sample, and that jolts, double images, blur,
+lattices and new views are noticed. Those are statistical judgments, and have been tried on
+simulated frames only, not on a real microscope's. The C++ wrapper is only tested too.
 
 Indexes and overflow are checked at run time. If such a check fails or memory runs out, the wrapper
 throws, and if that was in `push`, the stacker is lost.

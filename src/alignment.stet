@@ -3,6 +3,7 @@
 import ./detail { Detail, Pyramid, significance }
 import ./geometry { Offset, Shift }
 import ./search
+import ./twins
 
 // Why a frame was left out.
 pub type Rejection =
@@ -12,7 +13,8 @@ pub type Rejection =
   | ambiguous
   // It's further from the last accepted frame than the sample can creep.
   | jolted(Shift)
-  // It has suddenly lost contrast, as when it's jolted during the exposure or goes out of focus.
+  // It has suddenly lost contrast or shows everything twice, as when it's jolted during the
+  // exposure or goes out of focus.
   | blurred
   // It doesn't show what the stack does.
   | different_view
@@ -53,12 +55,22 @@ pub fn align(frame: Pyramid, reference: Pyramid, recent: Fit, reach: Int) -> Fit
   (weakest, strongest) = seen.contrast_against(known)
   if weakest < max_fall * recent.contrast { fail :blurred }
   if not seen.can_align() { fail :too_little_detail }
+
+  offset = best.top.times(F64(seen.cell))
+  match twins.which_is_doubled(frame, reference, level, offset, recent.contrast) {
+    :frame => fail :blurred
+
+    // The stack began with a jolted frame, so good ones need a stack of their own.
+    :reference => fail :different_view
+    :neither => {}
+  }
+
   if strongest > max_rise * recent.contrast or likeness(best.score, seen, known) < same_likeness {
     fail :different_view
   }
 
   if peaks.size > 1 { fail :ambiguous }
-  Fit { offset: best.top.times(F64(seen.cell)), contrast: (weakest + strongest) / 2.0 }
+  Fit { offset, contrast: (weakest + strongest) / 2.0 }
 }
 
 // Returns the band that would place a good frame best, given this frame's noise. Going by the

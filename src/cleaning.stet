@@ -3,7 +3,7 @@
 
 import math
 import ./detail { Pyramid }
-import ./plane { Plane }
+import ./plane { Plane, add_scaled }
 
 pub data Cleaned {
   plane: Plane,
@@ -259,10 +259,4 @@ simd fn remove_stripes(edit plane: Plane) {
   for y in 0..plane.height {
     add_scaled(columns, -1.0 / F32(plane.height), edit plane.row(y))
   }
-}
-
-inline fn add_scaled(values: [F32], scale: F32, edit out: [F32]) {
-  require values.size == out.size
-
-  for x in 0..out.size { out[x] += scale * values[x] }
 }

@@ -132,6 +132,8 @@ fn filter_moments() -> Moments {
 // Filtering makes neighboring cells alike, so that about this many count as one independent sample.
 const cells_per_sample = 6.0
 
+pub fn samples_in(area: Area) -> F64 { F64(area.size()) / cells_per_sample }
+
 // How many standard deviations a measurement must be above what noise gives by chance.
 pub const significance = 6.0
 
@@ -179,7 +181,7 @@ fn Detail.of(plane: Plane, area: Area, cell: Int, noise: F64, floor: F64) -> Det
     uv: all.uv,
   }
 
-  Detail { signal, noise, floor, samples: F64(area.size()) / cells_per_sample, cell }
+  Detail { signal, noise, floor, samples: samples_in(area), cell }
 }
 
 // Returns the mean square slope in the weakest direction and in the strongest.

@@ -88,6 +88,12 @@ simd fn weigh<n>(values: [F32], step: Int, taps: [F32; n], edit out: [F32]) {
   }
 }
 
+pub inline fn add_scaled(values: [F32], scale: F32, edit out: [F32]) {
+  require values.size == out.size
+
+  for x in 0..out.size { out[x] += scale * values[x] }
+}
+
 const lanes = 16
 
 // Adds up several series at once, for each index below `size`. Floats are added in the order

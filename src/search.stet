@@ -88,7 +88,7 @@ fn scan(frame: Plane, reference: Plane, center: Shift, reach: Int) -> List<Peak>
 }
 
 // Goes uphill from each start. That ends, since each step scores higher and shifts are limited.
-fn climb(frame: Plane, reference: Plane, starts: [Shift]) -> List<Peak> {
+pub fn climb(frame: Plane, reference: Plane, starts: [Shift]) -> List<Peak> {
   var surface = Surface { frame, reference }, peaks = List<Peak>()
   for start in starts {
     var shift = start
@@ -162,7 +162,7 @@ fn correlation(frame: Plane, reference: Plane, shift: Shift) -> F64 {
   if scale == 0.0 { 0.0 } else { product / scale }
 }
 
-simd fn row_products(a: [F32], b: [F32]) -> [F32; 3] {
+pub simd fn row_products(a: [F32], b: [F32]) -> [F32; 3] {
   require a.size == b.size
 
   lane_sums(a.size, x => [a[x] * b[x], a[x] * a[x], b[x] * b[x]])

@@ -1,4 +1,4 @@
-import ./microscope { Spot, expose, light, pattern, sample, smeared, width }
+import ./microscope { Spot, doubled, expose, light, pattern, sample, smeared, width }
 
 // Returns what becomes of each exposure, in a new tracker.
 fn outcomes(exposures: [List<F64>], noise: F64 = 20.0) -> List<Outcome> {
@@ -56,6 +56,14 @@ test "a smeared frame is rejected" {
 
 test "sharp frames aren't added to a first frame that was smeared" {
   expect outcomes([smeared(sample(1), 8.0, 0.0), view(1), view(1), view(1)])
+    == [:started, different, different, :started]
+}
+
+test "in a clear sample, knocks in a row don't settle, and one that's first is left alone" {
+  knocks = [(12.0, 0.0), (0.0, 15.0), (-9.0, 9.0)].map(((x, y)) => doubled(sample(1), 0.3, x, y))
+  expect outcomes([view(1)] + knocks + [view(1)], 5.0)
+    == [:started, blurred, blurred, blurred, added(0)]
+  expect outcomes([knocks[0], view(1), view(1), view(1)], 5.0)
     == [:started, different, different, :started]
 }
 

@@ -293,6 +293,19 @@ void every_knock_within_the_limit_is_rejected() {
   expect(missed == 0, "every knock is rejected, but " + std::to_string(missed) + " weren't");
 }
 
+// Frames that were doubled in different ways don't agree, so they aren't taken for a new view.
+void a_ringing_bench_doesnt_end_the_stack() {
+  int passed = sum_over_samples([](Random &random) {
+    ClearSession session(scatter(100, 100, random), random);
+    for (Stay twin : {Stay{0.3, 30, 4}, {0.3, -22, -3}, {0.3, 15, 2}, {0.3, -9, 0}}) {
+      if (session.push({{0.7, 0, 0}, twin}).kind != stacker_Outcome_rejected) return false;
+    }
+    return is_added_in_place(session.push(still));
+  });
+
+  expect(passed == samples, "a ringing bench doesn't end the stack");
+}
+
 // Nothing shows that it was knocked until a good frame comes.
 void a_knocked_first_frame_is_left_by_itself() {
   int passed = sum_over_samples([](Random &random) {
@@ -328,6 +341,7 @@ int main() {
   a_single_image_is_added("a frame that crept a pixel", {{0.5, 0, 0}, {0.5, 1, 0}});
   a_sample_of_pairs_isnt_jolted();
   every_knock_within_the_limit_is_rejected();
+  a_ringing_bench_doesnt_end_the_stack();
   a_knocked_first_frame_is_left_by_itself();
   return has_failed;
 }

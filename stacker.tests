@@ -50,6 +50,25 @@ test "a listed block of stuck pixels isn't detail, and doesn't pin the sample" (
   }
 }
 
+// Expects a good sample to be followed although these pixels are stuck, and nobody has listed them.
+fn expect_ignored(stuck: [(Pixel, u16)], seed: Int) {
+  var stacker = Stacker(settings, [])
+  frames = [expose(light([]), 30.0, seed), frame_of(seed, 0, 0, 1), frame_of(seed, 3, -2, 2)]
+  expected: [Outcome] = [:rejected(:too_little_detail), :started, :added(Shift { x: 3, y: -2 })]
+  for i, frame in frames {
+    var pixels = copy frame
+    for (pixel, reading) in stuck { pixels[pixel.y * width + pixel.x] = reading }
+    expect stacker.push(pixels) == expected[i]
+  }
+}
+
+test "an unlisted patch in a corner isn't detail, and doesn't hide or pin the sample" {
+  size = each(3, 4)
+  (left, top) = (each(0, 1, width - size), each(0, 1, height - size))
+  patch = List.filled_by(size * size, i => Pixel { x: left + i % size, y: top + i / size })
+  expect_ignored(patch.map(pixel => (pixel, u16(65_535))), 1)
+}
+
 // Frames that no microscope gives: hard edges, black and white, and no noise at all.
 type Place = Int where 0 <= it < 64
 type Tile = Int where 1 <= it <= 12

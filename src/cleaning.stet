@@ -43,31 +43,34 @@ const clump_steepness = 8
 // Levels the clumps that are too large for a median to remove. It looks along rows if `step` is 1,
 // and along columns if it's the frame's width.
 fn flatten_clumps(edit pixels: [u16], step: Int, limit: Int) {
-  for at in 2 * step..pixels.size - 2 * step {
+  for at in step..pixels.size {
     if (Int(pixels[at]) - pixels[at - step]).abs() > limit {
+      // A clump at the edge of the frame can only be seen from its other side.
       flatten_clump_at(edit pixels, at, step, limit)
+      flatten_clump_at(edit pixels, at - step, -step, limit)
     }
   }
 }
 
 fn flatten_clump_at(edit pixels: [u16], start: Int, step: Int, limit: Int) {
+  earlier = Int(pixels.get(start - 2 * step) else return)
   (first, before) = (Int(pixels[start]), Int(pixels[start - step]))
   tolerance = ((first - before).abs() - limit) / clump_steepness
-  earlier = Int(pixels[start - 2 * step])
   if (before - earlier).abs() > tolerance { return }
 
   for size in 1..=max_clump {
-    end = start + size * step
-    beyond = pixels.get(end + step) else return
-    after = Int(pixels[end])
-    if (after - first).abs() <= tolerance { continue }
+    // Past the edge of the frame, ground that's too far back to be another clump stands in.
+    (end, back) = (start + size * step, start - (max_clump + 1) * step)
+    after = Int(pixels.get(end) else pixels[back])
+    beyond = Int(pixels.get(end + step) else pixels[back - step])
     if (after - before).abs() <= tolerance and (after - beyond).abs() <= tolerance {
       // The middle two of the four, so that a photon beside the clump isn't spread across it.
-      ground = [earlier, before, after, Int(beyond)].sorted()
+      ground = [earlier, before, after, beyond].sorted()
       for i in 0..size { pixels[start + i * step] = u16((ground[1] + ground[2]) / 2) }
+      return
     }
 
-    return
+    if pixels.get(end) is none or (after - first).abs() > tolerance { return }
   }
 }
 

@@ -38,8 +38,25 @@ test "a clump vanishes if it's narrow either way" (across: Across, along: Along)
   expect is_flat(clean(pixels, side))
 }
 
+// How far a clump is from the nearest edge.
+type Inset = Int where 0 <= it <= 6
+
+test "a clump vanishes in and near every corner" (
+  wide: Across,
+  tall: Across,
+  inset: (Inset, Inset),
+) {
+  (left, top) = (each(inset.0, side - wide - inset.0), each(inset.1, side - tall - inset.1))
+  stuck = each(0, 65_535)
+  pixels = frame_of((x, y) => {
+    if left <= x < left + wide and top <= y < top + tall { stuck } else { 1000 }
+  })
+
+  expect is_flat(clean(pixels, side))
+}
+
 test "a small bright bead isn't taken for a clump" {
-  (center, radius) = (each(30.0, 30.25, 30.5), each(0.8, 1.0, 2.0))
+  (center, radius) = (each(30.0, 30.25, 30.5, 0.0, 1.25, 62.5), each(0.8, 1.0, 2.0))
   bead = frame_of((x, y) => {
     distance = (F64(x) - center).hypot(F64(y) - center) / radius
     (50_000.0 * (-0.5 * distance * distance).exp()).to_int_clamped()

@@ -27,7 +27,8 @@
   listed is ignored while aligning, but is averaged like any other.
 - A pixel that no frame covered, because only listed stuck pixels saw it, is NaN with a count of 0.
 - Stuck pixels that aren't listed are ignored if they stand well out from the noise and from a
-  photon's reading, alone or in a level patch up to 4 pixels across. A larger patch has to be listed.
+  photon's reading, alone or in a patch up to 4 pixels across, anywhere in the frame. A patch may be
+  uneven, and needs to stand about 50 times the noise out. A larger or fainter one has to be listed.
 - Detail is measured against a photon's reading, so gain doesn't make a handful of photons enough.
 - When the sample has drifted more than a quarter of the frame's width or height, that frame starts
   a new stack.

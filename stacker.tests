@@ -69,6 +69,27 @@ test "an unlisted patch in a corner isn't detail, and doesn't hide or pin the sa
   expect_ignored(patch.map(pixel => (pixel, u16(65_535))), 1)
 }
 
+type Left = Int where 0 <= it <= width - 4
+type Top = Int where 0 <= it <= height - 4
+
+// The least of these readings is 50 times the noise above the background.
+test "nor does an uneven one, wherever it is" (seed: u8, left: Left, top: Top) {
+  var rng = random.new(seed)
+  greatest = each(7000, 65_535)
+  patch = List.filled_by(16, i => Pixel { x: left + i % 4, y: top + i / 4 })
+  expect_ignored(patch.map(pixel => (pixel, u16(rng.between(3500, greatest)))), seed)
+}
+
+test "nor do several, though their low pixels look like the gaps between photons" (seed: u8) {
+  var rng = random.new(seed)
+  patches = List.filled_by(12 * 16, i => {
+    (patch, inside) = (i / 16, i % 16)
+    Pixel { x: 10 + 28 * (patch % 4) + inside % 4, y: 12 + 35 * (patch / 4) + inside / 4 }
+  })
+
+  expect_ignored(patches.map(pixel => (pixel, u16(rng.between(5000, 65_535)))), seed)
+}
+
 // Frames that no microscope gives: hard edges, black and white, and no noise at all.
 type Place = Int where 0 <= it < 64
 type Tile = Int where 1 <= it <= 12

@@ -1,5 +1,7 @@
 import random
-import ./microscope { Spot, doubled, expose, light, pattern, pyramid, sample, smeared, width }
+import ./microscope {
+  Sensor, Spot, doubled, expose, light, pattern, pyramid, sample, smeared, width,
+}
 
 type Distance = Int where -15 <= it <= 15
 
@@ -142,4 +144,12 @@ test "one bright bead is enough" {
   bead = [Spot { x: F64(width / 2), y: 40.0, brightness: 1000.0 }]
   fit = fit_of(expose(light(bead, -7.0, 4.0), 10.0, 1), expose(light(bead), 10.0, 2))
   expect fit.shift() == Shift { x: -7, y: 4 }
+}
+
+test "beads that are hardly wider than a pixel aren't taken for stuck patches" (seed: u16) {
+  brightness = each(300.0, 3000.0)
+  beads = sample(seed).first_items(60).map(spot => Spot { ..spot, radius: 0.8, brightness })
+  frame = Sensor.counting.expose(light(beads, 2.2, -0.9), 2.0, 1.0, seed + 1)
+  reference = Sensor.counting.expose(light(beads), 2.0, 1.0, seed)
+  expect fit_of(frame, reference).shift() == Shift { x: 2, y: -1 }
 }

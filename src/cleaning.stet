@@ -58,20 +58,37 @@ fn flatten_clump_at(edit pixels: [u16], start: Int, step: Int, limit: Int) {
   tolerance = ((first - before).abs() - limit) / clump_steepness
   if (before - earlier).abs() > tolerance { return }
 
+  var is_level = true
   for size in 1..=max_clump {
     // Past the edge of the frame, ground that's too far back to be another clump stands in.
     (end, back) = (start + size * step, start - (max_clump + 1) * step)
     after = Int(pixels.get(end) else pixels[back])
     beyond = Int(pixels.get(end + step) else pixels[back - step])
     if (after - before).abs() <= tolerance and (after - beyond).abs() <= tolerance {
+      is_stuck = is_level
+        or (is_cliff(earlier, before, first, pixels[start + step], limit)
+          and is_cliff(beyond, after, pixels[end - step], pixels[end - 2 * step], limit))
+      if not is_stuck { return }
+
       // The middle two of the four, so that a photon beside the clump isn't spread across it.
       ground = [earlier, before, after, beyond].sorted()
       for i in 0..size { pixels[start + i * step] = u16((ground[1] + ground[2]) / 2) }
       return
     }
 
-    if pixels.get(end) is none or (after - first).abs() > tolerance { return }
+    if pixels.get(end) is none { return }
+    if (after - first).abs() > tolerance { is_level = false }
   }
+}
+
+// A clump that isn't level could be a small bead, so its edges have to be steeper still.
+const cliff_steepness = 12
+
+// Takes four pixels in a line, and returns whether the step up to `edge` is too sudden for optics.
+// A bead's flank rises from flat ground too, but then `inner` is many times higher again.
+fn is_cliff(ground: Int, foot: Int, edge: Int, inner: Int, limit: Int) -> Bool {
+  (slope, rise) = ((foot - ground).abs(), (edge - foot).abs())
+  (cliff_steepness * slope + limit) * max(rise, (inner - foot).abs()) < rise * rise
 }
 
 // Where specks are common, a few meet by chance and outvote a median, and what's left of them
@@ -206,9 +223,21 @@ fn add_dips(rows: [u16], medians: [u16], noise: Int, dead_below: Int, edit dips:
       // The gap between two stuck lines is only a dip in one direction.
       (across, down) = (max(rows[at - 1], rows[at + 1]), max(rows[at - width], rows[at + width]))
       dip = Int(min(usual, min(across, down))) - rows[at]
-      if dip > 0 { dips.push(dip) }
+      if dip > 0 and not is_in_clump(rows[width..2 * width], at - width, dark, noise) {
+        dips.push(dip)
+      }
     }
   }
+}
+
+// Returns whether a pixel is one of a few bright ones with darkness on both sides. They may be
+// stuck at different levels, and then the lowest isn't a gap between photons.
+fn is_in_clump(row: [u16], x: Int, dark: Int, noise: Int) -> Bool {
+  lit_above = dark + max(noise, (row[x] - dark) / clump_steepness)
+  var left = x, right = x + 1
+  while left > 0 and row[left - 1] > lit_above and right - left <= max_clump { left -= 1 }
+  while right < row.size and row[right] > lit_above and right - left <= max_clump { right += 1 }
+  row[x] > lit_above and right - left <= max_clump
 }
 
 simd fn extremes(values: [u16]) -> (Int, Int) {

@@ -55,6 +55,24 @@ test "a clump vanishes in and near every corner" (
   expect is_flat(clean(pixels, side))
 }
 
+type Corner = Int where 0 <= it <= 60
+
+test "a clump vanishes though its pixels are stuck at different levels" (
+  seed: u16,
+  wide: Across,
+  tall: Across,
+  left: Corner,
+  top: Corner,
+) {
+  var rng = random.new(seed)
+  pixels = frame_of((x, y) => {
+    stuck = if rng.chance(0.2) { 0 } else { rng.between(2000, 65_535) }
+    if left <= x < left + wide and top <= y < top + tall { stuck } else { 1000 }
+  })
+
+  expect is_flat(clean(pixels, side))
+}
+
 test "a small bright bead isn't taken for a clump" {
   (center, radius) = (each(30.0, 30.25, 30.5, 0.0, 1.25, 62.5), each(0.8, 1.0, 2.0))
   bead = frame_of((x, y) => {

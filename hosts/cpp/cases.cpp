@@ -3,38 +3,12 @@
 #include <atomic>
 #include <cmath>
 #include <cstdio>
-#include <future>
 #include <random>
 
 #include "stacker.hpp"
+#include "trials.hpp"
 
-constexpr int side = 256, samples = 20;
-
-using Random = std::mt19937;
-using Light = std::vector<double>;
-
-bool has_failed = false;
-
-void expect(bool is_true, const std::string &what) {
-  if (is_true) return;
-  std::printf("failed: %s\n", what.c_str());
-  has_failed = true;
-}
-
-// Runs a trial for each sample, and returns the sum of what they give.
-template <typename Trial>
-int sum_over_samples(Trial trial) {
-  std::vector<std::future<int>> results;
-  for (int seed = 0; seed < samples; seed++) {
-    results.push_back(std::async(std::launch::async, [=]() -> int {
-      Random random(seed);
-      return trial(random);
-    }));
-  }
-  int sum = 0;
-  for (auto &result : results) sum += result.get();
-  return sum;
-}
+constexpr int side = 256;
 
 struct Spot {
   double x, y, peak;
@@ -68,43 +42,6 @@ Light light_of(const std::vector<Spot> &spots, double background, const std::vec
   return light;
 }
 
-struct Sensor {
-  double gain, offset = 0, read_noise = 0;
-
-  // If so, each photon's reading is drawn from an exponential distribution whose mean is the gain.
-  bool multiplies = false;
-  std::vector<int> stuck = {};
-
-  Sensor with_stuck_pixels(int count, Random &random) const {
-    Sensor sensor = *this;
-    for (int i = 0; i < count; i++) sensor.stuck.push_back(random() % (side * side));
-    return sensor;
-  }
-
-  std::vector<uint16_t> expose(const Light &light, Random &random) const {
-    std::exponential_distribution<double> multiplied(1 / gain);
-    std::normal_distribution<double> noise;
-    std::vector<uint16_t> pixels(light.size());
-    for (size_t at = 0; at < light.size(); at++) {
-      double level = offset + (read_noise > 0 ? read_noise * noise(random) : 0);
-      for (int left = photons(light[at], random); left > 0; left--) {
-        level += multiplies ? multiplied(random) : gain;
-      }
-      pixels[at] = std::clamp(std::round(level), 0.0, 65535.0);
-    }
-    for (int at : stuck) pixels[at] = 65535;
-    return pixels;
-  }
-
-  // Draws from a Poisson distribution. The standard one writes to a global, which threads share.
-  static int photons(double mean, Random &random) {
-    int count = 0;
-    double chance = std::exp(-mean), rest = random() / 4294967296.0;
-    while ((rest -= chance) >= 0) chance *= mean / ++count;
-    return count;
-  }
-};
-
 const Sensor multiplying{60, 500, 10, true};
 
 constexpr int session_frames = 30;
@@ -135,7 +72,7 @@ void a_dark_session_stacks_well(const std::string &name, Sensor sensor, double p
   std::atomic<int> spoiled{0};
   int accepted = sum_over_samples([&](Random &random) {
     std::vector<Spot> spots = scatter(40, peak, random);
-    Sensor camera = sensor.with_stuck_pixels(stuck, random);
+    Sensor camera = sensor.with_stuck_pixels(stuck, side, random);
     int frames = frames_stacked(spots, 0.01, camera, random);
     if (frames == 0) spoiled++;
     return frames;
@@ -167,7 +104,7 @@ void what_stacks_at_a_gain_of_one_stacks_at_any() {
 
 void an_empty_dark_view_has_no_detail(const std::string &name, Sensor sensor) {
   int passed = sum_over_samples([&](Random &random) {
-    Sensor camera = sensor.with_stuck_pixels(100, random);
+    Sensor camera = sensor.with_stuck_pixels(100, side, random);
     stacker::Stacker stacker({side, side});
     for (int frame = 0; frame < session_frames; frame++) {
       stacker::Outcome outcome = stacker.push(camera.expose(Light(side * side, 0.05), random));

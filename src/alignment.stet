@@ -38,7 +38,7 @@ pub fn align(frame: Pyramid, reference: Pyramid, recent: Fit, reach: Int) -> Fit
   claim if not frame.has_detail() { fails :too_little_detail }
 
   if not frame.has_detail() { fail :too_little_detail }
-  level = most_precise_level(frame, reference, recent.contrast) else fail :different_view
+  level = most_precise_level(frame, reference, recent.contrast)
   peaks = search.find_peaks(frame, reference, level, recent.shift(), reach)
   best = peaks.first() else fail :different_view
 
@@ -75,18 +75,26 @@ pub fn align(frame: Pyramid, reference: Pyramid, recent: Fit, reach: Int) -> Fit
 
 // Returns the band that would place a good frame best, given this frame's noise. Going by the
 // frame's own detail would let a blurred one choose a band that's too coarse to show the blur.
-fn most_precise_level(frame: Pyramid, reference: Pyramid, contrast: F64) -> Int? {
+fn most_precise_level(frame: Pyramid, reference: Pyramid, contrast: F64) -> Int {
   // A band that barely clears the noise would reject good frames, so prefer one with a margin.
   for share in [max_fall, 1.0] {
     errors = List.filled_by(frame.bands.size, level => {
-      signal = reference.bands[level].detail.signal.scaled(share * contrast)
-      Detail { ..frame.bands[level].detail, signal }.shift_error()
+      signal = reference.bands[level].detail.signal.scaled(contrast)
+      good = Detail { ..frame.bands[level].detail, signal }
+
+      // A coarse band may have a margin, and yet be unable to place even a good frame.
+      if not good.can_align() {
+        F64.infinity()
+      } else {
+        Detail { ..good, signal: signal.scaled(share) }.shift_error()
+      }
     })
 
     if errors.find_min_by(error => error) is some(best) and errors[best].is_finite() { return best }
   }
 
-  none
+  // This frame has more detail than a good one. At the limit, noise alone can do that.
+  frame.bands.find_min_by(band => band.detail.shift_error()) else panic("a pyramid has a band")
 }
 
 fn likeness(score: F64, a: Detail, b: Detail) -> F64 {

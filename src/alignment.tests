@@ -153,3 +153,12 @@ test "beads that are hardly wider than a pixel aren't taken for stuck patches" (
   reference = Sensor.counting.expose(light(beads), 2.0, 1.0, seed)
   expect fit_of(frame, reference).shift() == Shift { x: 2, y: -1 }
 }
+
+test "a frame with more detail than the reference is still compared with it" (seed: u16) {
+  reference = pyramid(expose(light(sample(seed)), 10.0, seed))
+  frame = pyramid(expose(light(sample(seed), 2.0, -1.0), 60.0, seed + 1))
+
+  // Recent frames have had far too little for any band.
+  level = most_precise_level(frame, reference, 0.01)
+  expect frame.bands[level].detail.can_align()
+}

@@ -6,6 +6,7 @@ stet build --lib c stacker.stet -o dist/c
 make -s -C hosts/cpp
 dist/tests
 dist/cases
+dist/faint
 
 dist/acquire dist > dist/acquire.txt
 diff - dist/acquire.txt <<END

@@ -52,12 +52,22 @@ struct Sensor {
   }
 
   std::vector<uint16_t> expose(const Light &light, Random &random) const {
+    return read_out(light.size(), [&](size_t at) { return photons(light[at], random); }, random);
+  }
+
+  // Reads photons that have already been counted, so that several cameras can see the same ones.
+  std::vector<uint16_t> read(const std::vector<uint16_t> &counts, Random &random) const {
+    return read_out(counts.size(), [&](size_t at) { return counts[at]; }, random);
+  }
+
+  template <typename Count>
+  std::vector<uint16_t> read_out(size_t size, Count photons_at, Random &random) const {
     std::exponential_distribution<double> multiplied(1 / gain);
     std::normal_distribution<double> noise;
-    std::vector<uint16_t> pixels(light.size());
-    for (size_t at = 0; at < light.size(); at++) {
+    std::vector<uint16_t> pixels(size);
+    for (size_t at = 0; at < size; at++) {
       double level = offset + (read_noise > 0 ? read_noise * noise(random) : 0);
-      for (int left = photons(light[at], random); left > 0; left--) {
+      for (int left = photons_at(at); left > 0; left--) {
         level += multiplies ? multiplied(random) : gain;
       }
       pixels[at] = std::clamp(std::round(level), 0.0, 65535.0);

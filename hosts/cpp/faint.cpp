@@ -1,0 +1,112 @@
+// Tests the built library on samples that are near the limit of what it can stack.
+#include <atomic>
+#include <memory>
+
+#include "stacker.hpp"
+#include "trials.hpp"
+
+constexpr int session_frames = 20;
+
+struct Spot {
+  double x, y, radius, brightness;
+};
+
+// A view in which a spot of brightness 1 peaks at `peak` photons.
+struct Scene {
+  int side;
+  std::vector<Spot> spots;
+  double peak, background;
+
+  Light light(double right, double down) const {
+    Light levels(side * side, background);
+    for (Spot spot : spots) {
+      auto [left, across] = profile(spot.x + right, spot.radius);
+      auto [top, along] = profile(spot.y + down, spot.radius);
+      for (size_t y = 0; y < along.size(); y++) {
+        for (size_t x = 0; x < across.size(); x++) {
+          levels[(top + y) * side + left + x] += peak * spot.brightness * along[y] * across[x];
+        }
+      }
+    }
+    return levels;
+  }
+
+  // Returns the first row or column that a spot lights, and how brightly from there on.
+  std::pair<int, std::vector<double>> profile(double middle, double radius) const {
+    int first = std::max(0.0, middle - 4 * radius);
+    std::vector<double> levels;
+    for (int at = first; at < side && at <= middle + 4 * radius; at++) {
+      levels.push_back(std::exp(-0.5 * std::pow((at - middle) / radius, 2)));
+    }
+    return {first, levels};
+  }
+};
+
+double between(double least, double most, Random &random) {
+  return least + (most - least) * (random() / 4294967296.0);
+}
+
+// Eight soft bodies, each with spots and filaments, in 512 by 512 pixels.
+Scene cells(double peak, double background, Random &random) {
+  auto near = [&](double middle, double reach) { return middle + between(-reach, reach, random); };
+  std::vector<Spot> spots;
+  for (int cell = 0; cell < 8; cell++) {
+    Spot body{near(256, 200), near(256, 200), near(24, 6), 0.5};
+    spots.push_back(body);
+    for (int i = 0; i < 12; i++) {
+      spots.push_back({near(body.x, 30), near(body.y, 30), near(2.25, 0.75), near(1, 0.3)});
+    }
+    for (int filament = 0; filament < 4; filament++) {
+      double x = near(body.x, 24), y = near(body.y, 24), heading = near(0, 3.14), turn = near(0, 0.03);
+      for (int step = 0; step < 50; step++, heading += turn) {
+        spots.push_back({x += std::cos(heading), y += std::sin(heading), 1.5, 0.19});
+      }
+    }
+  }
+  return {512, spots, peak, background};
+}
+
+// Shows the same photons of a creeping sample to each camera. For each, it returns how many frames
+// were added to the last stack, with a shift that's right to a pixel.
+std::vector<int> frames_stacked(const Scene &scene, const std::vector<Sensor> &cameras, Random &random) {
+  std::vector<std::unique_ptr<stacker::Stacker>> stackers(cameras.size());
+  for (auto &each : stackers) each.reset(new stacker::Stacker({scene.side, scene.side}));
+  for (int frame = 0; frame < session_frames; frame++) {
+    std::vector<uint16_t> photons = Sensor{1}.expose(scene.light(0.3 * frame, -0.2 * frame), random);
+    for (size_t i = 0; i < cameras.size(); i++) stackers[i]->push(cameras[i].read(photons, random));
+  }
+
+  std::vector<int> counts;
+  for (auto &each : stackers) {
+    auto drift = each->picture().value_or(stacker::Picture{}).drift;
+    counts.push_back(std::count_if(drift.begin(), drift.end(), [&](stacker::DriftPoint point) {
+      int frames = point.frame - drift[0].frame;
+      return std::abs(point.shift.x - 0.3 * frames) <= 1 && std::abs(point.shift.y + 0.2 * frames) <= 1;
+    }));
+  }
+  return counts;
+}
+
+// Draws the brightness from both sides of the limit, since only there can the gain tip the balance.
+void gain_loses_no_cells(double background, double dimmest, double brightest) {
+  std::vector<Sensor> cameras{{1}, {16}, {2.7}, {1000}};
+  std::atomic<int> lost{0};
+  int stacked = sum_over_samples([&](Random &random) {
+    Scene scene = cells(between(dimmest, brightest, random), background, random);
+    std::vector<int> counts = frames_stacked(scene, cameras, random);
+    if (counts[0] < 0.9 * session_frames) return false;
+    for (int count : counts) lost += count < counts[0] - 2;
+    return true;
+  });
+
+  std::string name = "cells on a background of " + std::to_string(background);
+  expect(lost == 0, name + ": no gain loses them, but that happened " + std::to_string(lost) + " times");
+  expect(stacked >= samples / 4 && stacked < samples,
+         name + ": some stack and some are too faint, but " + std::to_string(stacked) + " stack");
+}
+
+int main() {
+  gain_loses_no_cells(1, 1.2, 1.55);
+  gain_loses_no_cells(3, 2, 2.6);
+  return has_failed;
+}

@@ -8,7 +8,7 @@ and it aligns and averages them. It rejects jolted frames, and starts afresh whe
     dist/acquire dist
 
 The demo stacks a simulated session, and says which frames it rejected and why. Compare
-dist/frame-0.pgm with dist/stack-0.pgm. `dist/tests` and `dist/cases` run the C++ tests.
+dist/frame-0.pgm with dist/stack-0.pgm. `dist/tests`, `dist/cases` and `dist/faint` run the C++ tests.
 
 ## Use it
 ```cpp
@@ -64,7 +64,15 @@ background of 2. **A weaker, nearer or further twin, or one in a smaller or nois
 accepted.**
 
 Photon-counting and electron-multiplying cameras need no setting, since what a photon reads is
-measured in each frame.
+measured in each frame. These are about the faintest samples that stack well, by the photons at the
+peak of a spot. The tests hold each to 97% of its frames, at gains of 1, 16 and 100. Just below these
+limits more frames are rejected, and a session may be split into several stacks.
+
+| Background, in photons a pixel | 0.01 | 0.1 | 1 | 10 |
+|-|-|-|-|-|
+| 8 cells with spots and filaments, in 512 × 512 pixels | 1.3 | 1.2 | 1.4 | |
+| 40 spots with a standard deviation of 2 pixels, in 256 × 256 | 1.4 | 1.8 | 3.5 | 11 |
+| The same spots, on an electron-multiplying camera at 60 and 1,000 | 1.6 | | | |
 
 **Crop off a field stop, and correct for dust, before you push a frame.** Anything sharp that's fixed
 to the camera, other than stuck pixels and row or column offsets, looks like a sample that stays put.

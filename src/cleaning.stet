@@ -12,15 +12,19 @@ pub data Cleaned {
   // stripes were far stronger than the noise, since a median then mixes them into what it repairs.
   residue: F64,
 
+  // The same, for where a median has smoothed the sample's own light. That only shows as the finest
+  // detail. It grows with the light, so in other bands it would lose a sample for being brighter.
+  fine_residue: F64,
+
   // About how many counts a photon reads, if single ones stand out from the dark, and otherwise 1.
   photon: Int,
 }
 
-pub fn Cleaned.pyramid(self) -> Pyramid { Pyramid.of(@plane, @residue, @photon) }
+pub fn Cleaned.pyramid(self) -> Pyramid { Pyramid.of(@plane, @residue, @fine_residue, @photon) }
 
 // Returns the frame without specks or stripes, and without its outermost pixels.
 pub fn clean(take pixels: List<u16>, width: Int) -> Cleaned {
-  Grain { limit, photon, is_crowded } = Grain.of(pixels, width)
+  Grain { limit, background_limit, photon, is_crowded } = Grain.of(pixels, width)
   var flattened = pixels
   for y in 0..flattened.size / width {
     flatten_clumps(edit flattened[y * width..(y + 1) * width], 1, limit)
@@ -30,8 +34,10 @@ pub fn clean(take pixels: List<u16>, width: Int) -> Cleaned {
   if is_crowded { thin_out_specks(edit flattened, width, limit) }
   var plane = despeckled(flattened, width, limit)
   remove_stripes(edit plane)
-  Cleaned { plane, residue: (F64(limit) / 8.0).powi(2), photon }
+  Cleaned { plane, residue: residue_of(background_limit), fine_residue: residue_of(limit), photon }
 }
+
+fn residue_of(limit: Int) -> F64 { (F64(limit) / 8.0).powi(2) }
 
 // A wider patch of stuck pixels has to be on the caller's list.
 const max_clump = 4
@@ -129,6 +135,9 @@ data Grain {
   // How far from its median a pixel may be. That's about five times the noise of the frame as a
   // whole, and two or three photons at least, if there's enough light to tell them by.
   limit: Int,
+
+  // What the limit would be if the sample's own light didn't raise it.
+  background_limit: Int,
   photon: Int,
 
   // Whether more than one pixel in fifty is beyond the limit.
@@ -144,17 +153,31 @@ fn Grain.of(pixels: [u16], width: Int) -> Grain {
   step = distances.first_where(distance => 0 < distance <= spread) else 1
 
   // In a dark frame the spread is only the camera's own noise, and the dips show the light's.
-  dips = sorted_dips(pixels, width, 3 * spread)
+  dips = find_dips(pixels, width, 3 * spread)
   strays = if spread == 0 { 0 } else { stray_dips + pixels.size / pixels_per_stray_dip }
-  deep_dip = dips.get(max(strays, dips.size / 3)) else 0
+  depths = largest_first(dips.map(dip => dip.depth))
+  deep_dip = depths.get(max(strays, dips.size / 3)) else 0
+  shallow_dip = depths.get(max(strays, dips.size * 3 / 4)) else 0
   limit = 3 * max(spread + step, deep_dip)
+
+  // Dips deepen as a sample brightens, and this allows for that.
+  gain = largest_first(dips.map(dip => dip.gain())).get(max(strays, dips.size / 3)) else 0
+  background_limit = 3 * max(spread + step, gain)
 
   // A photon errs low, so that no gain asks more of a sample than one count per photon does. The
   // dips already do, unless the camera has no noise.
-  shallow_dip = dips.get(max(strays, dips.size * 2 / 3)) else 0
-  estimate = if spread == 0 { shallow_dip * 3 / 4 } else { shallow_dip }
-  photon = if estimate > spread { estimate } else { 1 }
-  Grain { limit, photon, is_crowded: distances[distances.size * 49 / 50] > limit }
+  reading = min(shallow_dip, gain)
+  estimate = if spread == 0 { reading * 3 / 4 } else { reading }
+
+  // If photons make the spread, only the deepest dips are seen, and they're two or three photons.
+  photon = if estimate > 2 * spread { estimate } else { 1 }
+  Grain { limit, background_limit, photon, is_crowded: distances[distances.size * 49 / 50] > limit }
+}
+
+fn largest_first(take values: List<Int>) -> List<Int> {
+  var sorted = values
+  sorted.sort_by_int(value => -value)
+  sorted
 }
 
 // Returns how far the pixels of some rows are from their medians, least first.
@@ -180,11 +203,17 @@ const enough_dips = 500
 // A row is taken in runs of this many pixels, and the lowest median in each counts as dark.
 const run_size = 32
 
-// Returns how far pixels dip below their neighbors where the sample shines, deepest first. One
-// bright pixel could be a photon or be stuck, but only photons leave gaps in a patch of light.
-// `noise` is how far the camera's own noise reaches.
-fn sorted_dips(pixels: [u16], width: Int, noise: Int) -> List<Int> {
-  var medians = List.filled(width - 2, u16(0)), dips = List<Int>()
+// A pixel that's `depth` below its neighbors, where they're `light` above the dark.
+data Dip { depth: Int, light: Int }
+
+// Returns roughly what a photon reads. The variance of light is its level times that.
+fn Dip.gain(self) -> Int { @depth * min(@depth, @light) / @light }
+
+// Returns the pixels that dip below their neighbors where the sample shines. One bright pixel could
+// be a photon or be stuck, but only photons leave gaps in a patch of light. `noise` is how far the
+// camera's own noise reaches.
+fn find_dips(pixels: [u16], width: Int, noise: Int) -> List<Dip> {
+  var medians = List.filled(width - 2, u16(0)), dips = List<Dip>()
   dead_below = low_reading(pixels) - noise
 
   // Each pass takes every 16th row, so that stopping early still covers the whole view.
@@ -198,7 +227,6 @@ fn sorted_dips(pixels: [u16], width: Int, noise: Int) -> List<Int> {
     if dips.size >= enough_dips { break }
   }
 
-  dips.sort_by_int(dip => -dip)
   dips
 }
 
@@ -209,7 +237,7 @@ fn low_reading(pixels: [u16]) -> Int {
 }
 
 // Adds the dips in the middle one of three rows.
-fn add_dips(rows: [u16], medians: [u16], noise: Int, dead_below: Int, edit dips: List<Int>) {
+fn add_dips(rows: [u16], medians: [u16], noise: Int, dead_below: Int, edit dips: List<Dip>) {
   width = medians.size + 2
   for start in 0..medians.size by run_size {
     run = medians[start..min(start + run_size, medians.size)]
@@ -222,9 +250,9 @@ fn add_dips(rows: [u16], medians: [u16], noise: Int, dead_below: Int, edit dips:
 
       // The gap between two stuck lines is only a dip in one direction.
       (across, down) = (max(rows[at - 1], rows[at + 1]), max(rows[at - width], rows[at + width]))
-      dip = Int(min(usual, min(across, down))) - rows[at]
-      if dip > 0 and not is_in_clump(rows[width..2 * width], at - width, dark, noise) {
-        dips.push(dip)
+      depth = Int(min(usual, min(across, down))) - rows[at]
+      if depth > 0 and not is_in_clump(rows[width..2 * width], at - width, dark, noise) {
+        dips.push(Dip { depth, light: usual - dark })
       }
     }
   }

@@ -1,5 +1,5 @@
 import random
-import ./microscope { Sensor, dark_sample, light }
+import ./microscope { Sensor, Spot, dark_sample, light }
 
 const side = 64
 
@@ -140,4 +140,17 @@ test "a dark frame keeps its photons, and loses the stuck pixels that are far ab
     .filter(at => 0.7 <= F64(truth.values[at]) / F64(gain) <= 1.5)
     .map(at => F64(plane.values[at] - truth.values[at]).abs() / F64(gain))
   expect errors.count(error => error < 0.5) >= errors.size * 9 / 10
+}
+
+type Tenths = Int where 10 <= it <= 60
+
+test "a brighter sample doesn't make a photon seem larger than the gain" (
+  seed: u16,
+  gain: Gain,
+  peak: Tenths,
+) {
+  spots = microscope.sample(seed).map(spot => Spot { ..spot, brightness: F64(peak) / 10.0 })
+  background = each(0.01, 0.1, 0.3)
+  pixels = Sensor.counting.expose(light(spots), background, F64(gain), seed)
+  expect clean(pixels, microscope.width).photon <= gain
 }

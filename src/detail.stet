@@ -33,11 +33,17 @@ fn makes_a_band(binned: Plane) -> Bool {
   min(width, height) >= min_cells_across and width * height >= min_cells
 }
 
-// `residue` is what cleaning may have left in the plane, as a variance. `photon` is how many counts
-// a photon reads, so that a camera's gain can't make a handful of them pass for detail.
-pub fn Pyramid.of(plane: Plane, residue: F64 = 0.0, photon: Int = 1) -> Pyramid {
+// `residue` is what cleaning may have left in the plane, as a variance, and `fine_residue` is that
+// for the finest band. `photon` is how many counts a photon reads, so that a camera's gain can't
+// make a handful of them pass for detail.
+pub fn Pyramid.of(
+  plane: Plane,
+  residue: F64 = 0.0,
+  fine_residue: F64 = 0.0,
+  photon: Int = 1,
+) -> Pyramid {
   noise = noise_variance(plane)
-  var bands: List<Band> = [Band.of(plane, 1, noise, residue, photon)]
+  var bands: List<Band> = [Band.of(plane, 1, noise, fine_residue, photon)]
   var binned = plane.halved(), cell = 2
   while bands.size < max_bands and makes_a_band(binned) {
     bands.push(Band.of(binned, cell, noise, residue, photon))

@@ -3,7 +3,7 @@
 set -eu
 
 stet build --lib c stacker.stet -o dist/c
-make -s -C hosts/cpp
+make -s -j4 -C hosts/cpp
 dist/tests
 dist/cases
 dist/faint

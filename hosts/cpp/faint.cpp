@@ -1,5 +1,6 @@
 // Tests the built library on samples that are near the limit of what it can stack.
 #include <atomic>
+#include <functional>
 #include <memory>
 
 #include "stacker.hpp"
@@ -66,6 +67,13 @@ Scene cells(double peak, double background, Random &random) {
   return {512, spots, peak, background};
 }
 
+// Forty round spots, in 256 by 256 pixels.
+Scene beads(double peak, double background, Random &random) {
+  std::vector<Spot> spots(40);
+  for (Spot &spot : spots) spot = {between(20, 236, random), between(20, 236, random), 2, 1};
+  return {256, spots, peak, background};
+}
+
 // Shows the same photons of a creeping sample to each camera. For each, it returns how many frames
 // were added to the last stack, with a shift that's right to a pixel.
 std::vector<int> frames_stacked(const Scene &scene, const std::vector<Sensor> &cameras, Random &random) {
@@ -105,8 +113,51 @@ void gain_loses_no_cells(double background, double dimmest, double brightest) {
          name + ": some stack and some are too faint, but " + std::to_string(stacked) + " stack");
 }
 
+// The faintest samples that are stacked. README.md gives these limits, so change both or neither.
+struct Limit {
+  const char *name;
+  std::function<Scene(double peak, double background, Random &)> draw;
+  double background, peak;
+  std::vector<Sensor> cameras;
+};
+
+// Half of the samples are at the limit. The rest are up to twice as bright, since a brighter one
+// can be lost where a dimmer one isn't.
+void samples_stack_down_to(const Limit &limit) {
+  std::vector<std::atomic<int>> totals(limit.cameras.size());
+  int lost = sum_over_samples([&](Random &random) {
+    double peak = limit.peak * std::max(1.0, between(0, 2, random));
+    std::vector<int> counts = frames_stacked(limit.draw(peak, limit.background, random), limit.cameras, random);
+    for (size_t i = 0; i < counts.size(); i++) totals[i] += counts[i];
+    return *std::min_element(counts.begin(), counts.end()) < 0.75 * session_frames;
+  });
+
+  std::string name = limit.name + (" on a background of " + std::to_string(limit.background));
+  expect(lost == 0, name + ": none is lost, but " + std::to_string(lost) + " were");
+  for (size_t i = 0; i < totals.size(); i++) {
+    expect(totals[i] >= 0.97 * samples * session_frames,
+           name + ": camera " + std::to_string(i) + " stacks 97% of the frames, and not just " +
+               std::to_string(totals[i]));
+  }
+}
+
 int main() {
   gain_loses_no_cells(1, 1.2, 1.55);
   gain_loses_no_cells(3, 2, 2.6);
+
+  std::vector<Sensor> counting{{1}, {16}, {100, 300, 3}};
+  std::vector<Sensor> multiplying{{60, 500, 10, true}, {1000, 500, 10, true}};
+  samples_stack_down_to({"cells", cells, 0.01, 1.3, counting});
+  samples_stack_down_to({"cells", cells, 0.1, 1.2, counting});
+  samples_stack_down_to({"cells", cells, 0.3, 1.2, counting});
+  samples_stack_down_to({"cells", cells, 1, 1.4, counting});
+  samples_stack_down_to({"beads", beads, 0.01, 1.4, counting});
+  samples_stack_down_to({"beads", beads, 0.1, 1.8, counting});
+  samples_stack_down_to({"beads", beads, 1, 3.5, counting});
+  samples_stack_down_to({"beads", beads, 10, 11, counting});
+  samples_stack_down_to({"multiplied beads", beads, 0.01, 1.6, multiplying});
+
+  // These are bright enough for cleaning to smooth them, and its traces mustn't be aligned by.
+  samples_stack_down_to({"brighter multiplied beads", beads, 0.01, 3, multiplying});
   return has_failed;
 }

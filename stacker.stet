@@ -4,6 +4,7 @@ pub module
 
 import ./src/alignment
 import ./src/cleaning
+import ./src/detail
 import ./src/geometry
 import ./src/stack { Exposure, Stack }
 import ./src/stuck { Repairs }
@@ -51,7 +52,10 @@ pub type Stacker {
   rejections: List<RejectedFrame> = [],
   frames: Size = 0,
 }
-  claim every method except [push] { identical(@stack, old @stack) }
+  claim @tracker.position() == @stack.drift.last()?.shift
+  claim every method except [push] {
+    identical(@stack, old @stack) and identical(@tracker, old @tracker)
+  }
 
 // Makes a stacker for one camera. `stuck` lists the pixels that are known not to work, if any.
 export fn Stacker.new(settings: Settings, stuck: [Pixel]) -> Stacker fails BadSettings {
@@ -65,6 +69,9 @@ export fn Stacker.new(settings: Settings, stuck: [Pixel]) -> Stacker fails BadSe
       and result.finished.is_empty()
       and result.rejections.is_empty()
       and result.frames == 0
+      and result.tracker.max_step == settings.max_step
+      and result.tracker.settle_frames == settings.settle_frames
+      and result.tracker.misfits.size == 0
   }
 
   // Only the listed pixels are left out of the pictures.
@@ -120,6 +127,25 @@ export fn Stacker.push(edit self, pixels: [u16]) -> Outcome fails WrongSize {
       and @stack.drift == [DriftPoint { frame: old @frames, shift: Shift {} }]
   }
 
+  // A jolted frame isn't added. A frame is within `max_step` of the last one in the picture, unless
+  // it's the last of `settle_frames` in a row that agree.
+  claim if succeeds and result is :added(shift) {
+    (old @stack).drift.last() is some(last)
+      and (tracker.is_within(shift, last.shift, @tracker.max_step)
+        or (old @tracker).is_convinced_by((old self).cleaned(pixels).pyramid()))
+  }
+
+  // Each frame counts once toward such a run, and only a blank one can come between.
+  claim if succeeds and not @stack.drift.is_empty() {
+    seen = (old self).cleaned(pixels).pyramid()
+    counted = if seen.has_detail() { [seen] } else { List<detail.Pyramid>() }
+    @tracker.misfits.size == 0
+      or (result is :rejected(_) and identical(@tracker.misfits, old @tracker.misfits + counted))
+  }
+
+  claim @tracker.max_step == old @tracker.max_step
+    and @tracker.settle_frames == old @tracker.settle_frames
+
   // Starting afresh loses no picture.
   claim if succeeds and result is :started {
     kept = if (old @stack).drift.is_empty() { List<Picture>() } else { [(old @stack).picture()] }
@@ -138,7 +164,7 @@ export fn Stacker.push(edit self, pixels: [u16]) -> Outcome fails WrongSize {
     :rejected(reason) => @rejections.push(RejectedFrame { frame: @frames, reason })
     :added(shift) => @stack.add(@frames, pixels, shift)
     :started => {
-      if @picture() is some(picture) { @finished.push(picture) }
+      if not @stack.drift.is_empty() { @finished.push(@stack.picture()) }
       @stack = Stack.new(@stack.width, @stack.height, @stack.usable)
       @stack.add(@frames, pixels, Shift {})
     }

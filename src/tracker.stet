@@ -23,6 +23,9 @@ type Reference {
   frames: Int = 1,
   recent: Fit = Fit {},
 
+  // The shift that was reported for the last frame.
+  shift: Shift = Shift {},
+
   // How far the mean lies from the first frame, because each frame's shift was rounded.
   bias: Offset = Offset {},
 }
@@ -39,15 +42,18 @@ fn Reference.locate(self, frame: Pyramid, reach: Int) -> Fit fails Rejection {
 }
 
 fn Reference.add(edit self, cleaned: Plane, fit: Fit) {
-  area = @mean.overlap(fit.shift())
+  claim @shift == fit.shift()
+
+  @shift = fit.shift()
+  area = @mean.overlap(@shift)
   for y in 0..area.height {
-    row = cleaned.row_in(area.moved(fit.shift()), y)
+    row = cleaned.row_in(area.moved(@shift), y)
     blend(row, edit @mean.row_in(area, y), edit @counts.row_in(area, y))
   }
 
   @pyramid = Pyramid.of(@mean)
   @frames += 1
-  rounding = fit.offset.minus(Offset.of(fit.shift()))
+  rounding = fit.offset.minus(Offset.of(@shift))
   @bias = @bias.plus(rounding.minus(@bias).times(1.0 / F64(@frames)))
 
   // One frame's contrast is noisy, so this is an average of the last few.
@@ -73,10 +79,48 @@ fn Reference.is_left_behind(self, shift: Shift) -> Bool {
 type Challenger { pyramid: Pyramid, frames: Int }
 
 pub type Tracker {
-  max_step: Int,
-  settle_frames: Int,
+  pub readonly max_step: Int,
+  pub readonly settle_frames: Int,
   reference: Reference? = none,
   challenger: Challenger? = none,
+
+  // The frames with detail that haven't suited the stack since one last did, oldest first.
+  pub readonly misfits: ProofOnly<List<Pyramid>> = proof_only([]),
+}
+  claim if @challenger is some(last) {
+    last.frames >= 1
+      and ends_steadily(@misfits, last.frames, @max_step)
+      and identical(last.pyramid, @misfits[@misfits.size - 1])
+  }
+
+  claim every method {
+    @max_step == old @max_step and @settle_frames == old @settle_frames
+  }
+
+pub spec fn is_within(shift: Shift, other: Shift, step: Int) -> Bool {
+  -step <= shift.x - other.x <= step and -step <= shift.y - other.y <= step
+}
+
+// Says that a frame can be aligned with the one before it, and has only crept since then.
+pub spec fn agrees(frame: Pyramid, previous: Pyramid, max_step: Int) -> Bool {
+  drift_between(frame, previous, max_step) is some(shift) and is_within(shift, Shift {}, max_step)
+}
+
+// Says that the last `count` frames agree, each with the one before.
+pub spec fn ends_steadily(frames: [Pyramid], count: Int, max_step: Int) -> Bool {
+  count <= frames.size and every i in frames.size - count + 1..frames.size {
+    agrees(frames[i], frames[i - 1], max_step)
+  }
+}
+
+// Says that this frame would be the last of enough in a row that agree with each other.
+pub spec fn Tracker.is_convinced_by(self, frame: Pyramid) -> Bool {
+  ends_steadily(@misfits + [frame], @settle_frames, @max_step)
+}
+
+// Returns the shift of the last accepted frame.
+pub spec fn Tracker.position(self) -> Shift? {
+  if @reference is some(reference) { reference.shift } else { none }
 }
 
 pub fn Tracker.new(max_step: Int, settle_frames: Int) -> Tracker {
@@ -84,7 +128,47 @@ pub fn Tracker.new(max_step: Int, settle_frames: Int) -> Tracker {
 }
 
 pub fn Tracker.follow(edit self, take cleaned: Cleaned) -> Outcome {
-  claim if not cleaned.pyramid().has_detail() { result == :rejected(:too_little_detail) }
+  spec seen = (old cleaned).pyramid()
+
+  claim if not seen.has_detail() {
+    result == :rejected(:too_little_detail) and identical(self, old self)
+  }
+
+  // A jump is only believed once enough frames in a row have agreed on it.
+  claim if result is :added(shift) {
+    (old self).position() is some(last)
+      and (is_within(shift, last, @max_step) or (old self).is_convinced_by(seen))
+  }
+
+  // A frame that can't be aligned is never added, and one that has only crept always is, unless
+  // it has left the first frame's view behind. Nothing else ends a stack until it has settled.
+  claim if seen.has_detail() and old @reference is some(reference) {
+    if reference.locate(seen, 2 * @max_step) returns fit {
+      if not is_within(fit.shift(), reference.shift, @max_step)
+          and not (old self).is_convinced_by(seen) {
+        result == :rejected(:jolted(fit.shift()))
+      } else if result is :added(shift) {
+        shift == fit.shift()
+      } else {
+        reference.is_left_behind(fit.shift())
+          or not is_within(fit.shift(), reference.shift, @max_step)
+      }
+    } else {
+      result is :rejected(_) or (result is :started and (old self).is_convinced_by(seen))
+    }
+  }
+
+  // A rejected frame isn't blended into what later ones are aligned with.
+  claim match result {
+    :started => @position() == Shift {} and @misfits.size == 0
+    :added(shift) => @position() == shift and @misfits.size == 0
+    :rejected(_) => identical(@reference, old @reference)
+  }
+
+  // Only a blank frame can come between those of a run.
+  claim if result is :rejected(_) and seen.has_detail() and @position() is not none {
+    identical(@misfits, old @misfits + [seen]) or @misfits.size == 0
+  }
 
   // A blank frame says nothing about the view, so it neither extends nor ends a challenger's run.
   frame = cleaned.pyramid()
@@ -95,13 +179,14 @@ pub fn Tracker.follow(edit self, take cleaned: Cleaned) -> Outcome {
     return if @has_settled(frame) { @start(cleaned.plane, frame) } else { :rejected(reason) }
   }
 
-  is_jolted = fit.shift().distance_to(reference.recent.shift()) > @max_step
+  is_jolted = fit.shift().distance_to(reference.shift) > @max_step
   is_left_behind = reference.is_left_behind(fit.shift())
   if is_jolted and not @has_settled(frame) { return :rejected(:jolted(fit.shift())) }
+
+  @forget_misfits()
   if is_left_behind { return @start(cleaned.plane, frame) }
 
   if edit @reference is some(kept) { kept.add(cleaned.plane, fit) }
-  @challenger = none
   :added(fit.shift())
 }
 
@@ -110,12 +195,20 @@ fn Tracker.start(edit self, take cleaned: Plane, take frame: Pyramid) -> Outcome
   _ = align(frame, frame, Fit {}, 2 * @max_step) catch reason { return :rejected(reason) }
 
   @reference = Reference.new(cleaned, frame)
-  @challenger = none
+  @forget_misfits()
   :started
+}
+
+fn Tracker.forget_misfits(edit self) {
+  @challenger = none
+  @misfits = proof_only([])
 }
 
 // Notes a frame that doesn't suit the stack, and returns whether enough in a row have agreed.
 fn Tracker.has_settled(edit self, frame: Pyramid) -> Bool {
+  claim if result { (old self).is_convinced_by(frame) }
+  claim identical(@misfits, old @misfits + [frame]) and identical(@reference, old @reference)
+
   frames = if @challenger is some(last) and @is_steady(frame, last.pyramid) {
     last.frames + 1
   } else {
@@ -123,10 +216,16 @@ fn Tracker.has_settled(edit self, frame: Pyramid) -> Bool {
   }
 
   @challenger = Challenger { pyramid: frame, frames }
+  @misfits = proof_only(@misfits + [frame])
   frames >= @settle_frames
 }
 
 fn Tracker.is_steady(self, frame: Pyramid, previous: Pyramid) -> Bool {
-  fit = align(frame, previous, Fit {}, 2 * @max_step) catch _ { return false }
-  fit.shift().distance_to(Shift {}) <= @max_step
+  drift_between(frame, previous, @max_step) is some(shift)
+    and shift.distance_to(Shift {}) <= @max_step
+}
+
+fn drift_between(frame: Pyramid, previous: Pyramid, max_step: Int) -> Shift? {
+  fit = align(frame, previous, Fit {}, 2 * max_step) catch _ { return none }
+  fit.shift()
 }

@@ -1,8 +1,13 @@
 import ./microscope { Spot, doubled, expose, light, pattern, sample, smeared, width }
 
 // Returns what becomes of each exposure, in a new tracker.
-fn outcomes(exposures: [List<F64>], noise: F64 = 20.0) -> List<Outcome> {
-  var tracker = Tracker.new(4, 3), all = List<Outcome>()
+fn outcomes(
+  exposures: [List<F64>],
+  noise: F64 = 20.0,
+  max_step: Int = 4,
+  settle_frames: Int = 3,
+) -> List<Outcome> {
+  var tracker = Tracker.new(max_step, settle_frames), all = List<Outcome>()
   for seed, levels in exposures {
     all.push(tracker.follow(cleaning.clean(expose(levels, noise, seed), width)))
   }
@@ -33,6 +38,21 @@ test "a step of the limit is drift, and one more pixel is a jolt" {
 test "a sample that stays where it was jolted to goes on in the same stack" {
   expect outcomes([view(1), view(1, 12), view(1, 12), view(1, 13), view(1, 13)])
     == [:started, jolted(12), jolted(12), added(13), added(13)]
+}
+
+test "other settings move the limit, and how long a jump takes to be believed" {
+  (max_step, settle_frames) = each((1, 2), (2, 5), (9, 4))
+  jump = 2 * max_step + 1
+  exposures = [view(1), view(1, max_step)] + List.filled(settle_frames, view(1, jump))
+  expect outcomes(exposures, max_step: max_step, settle_frames: settle_frames)
+    == [Outcome.started, added(max_step)]
+      + List.filled(settle_frames - 1, jolted(jump))
+      + [added(jump)]
+}
+
+test "a jolt along y is one too" {
+  expect outcomes([view(1), light(sample(1), 0.0, -5.0)])
+    == [:started, :rejected(:jolted(Shift { y: -5 }))]
 }
 
 test "shaking never settles" {

@@ -52,6 +52,7 @@ pub type Stacker {
   rejections: List<RejectedFrame> = [],
   frames: Size = 0,
 }
+  claim @repairs.usable == @stack.usable
   claim @tracker.position() == @stack.drift.last()?.shift
   claim every method except [push] {
     identical(@stack, old @stack) and identical(@tracker, old @tracker)
@@ -175,6 +176,8 @@ export fn Stacker.push(edit self, pixels: [u16]) -> Outcome fails WrongSize {
 }
 
 fn Stacker.cleaned(self, pixels: [u16]) -> cleaning.Cleaned {
+  proved require pixels.size == @stack.usable.size
+
   cleaning.clean(@repairs.apply(pixels), @stack.width)
 }
 
@@ -199,4 +202,25 @@ export fn Stacker.rejections(self) -> List<RejectedFrame> {
   claim result == @rejections
 
   @rejections
+}
+
+// What a listed stuck pixel reads can't change a frame's outcome, the pictures, or anything that
+// later frames are judged by. This is only here to be proved, on two copies of any stacker.
+fn ignores_listed_pixels(stacker: Stacker, a: [u16], b: [u16]) -> ProofOnly<Bool> fails WrongSize {
+  proved require stuck.read_alike(a, b, stacker.stack.usable)
+  claim succeeds and result
+
+  proof stuck.repairs_alike(stacker.repairs, a, b)
+  var first = copy stacker, second = copy stacker
+  (one, other) = (first.push(a), second.push(b))
+  prove identical(stacker.cleaned(a), stacker.cleaned(b))
+  prove one == other
+  prove identical(first.tracker, second.tracker)
+  prove identical(first.finished, second.finished)
+  proof_only(
+    one == other
+      and identical(first.tracker, second.tracker)
+      and identical(first.finished, second.finished)
+      and identical(first.stack.picture(), second.stack.picture()),
+  )
 }

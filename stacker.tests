@@ -50,6 +50,27 @@ test "a listed block of stuck pixels isn't detail, and doesn't pin the sample" (
   }
 }
 
+test "a listed pixel that flickers changes neither an outcome nor the picture" (seed: u8) {
+  var rng = random.new(seed)
+  column = rng.below(width)
+  stuck = List.filled_by(height, y => Pixel { x: column, y })
+    + List.filled_by(200, _ => Pixel { x: rng.below(width), y: rng.below(height) })
+  var steady = Stacker(settings, stuck), flickering = Stacker(settings, stuck)
+  for i in 0..3 {
+    var pixels = frame_of(seed, i, -i, i)
+    outcome = steady.push(pixels)
+    expect outcome == if i == 0 { :started } else { :added(Shift { x: i, y: -i }) }
+    for pixel in stuck { pixels[pixel.y * width + pixel.x] = u16(rng.below(65_536)) }
+    expect flickering.push(pixels) == outcome
+  }
+
+  [one, other] = [steady, flickering].filter_map(stacker => stacker.picture()) else {
+    panic("frames were accepted")
+  }
+
+  expect one.mean.map(value => value.bits()) == other.mean.map(value => value.bits())
+}
+
 // Expects a good sample to be followed although these pixels are stuck, and nobody has listed them.
 fn expect_ignored(stuck: [(Pixel, u16)], seed: Int) {
   var stacker = Stacker(settings, [])

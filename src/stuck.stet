@@ -31,10 +31,23 @@ fn Footing.level(self, pixels: [u16]) -> Int {
   levels[@reach]
 }
 
-pub type Repairs { bridges: List<Bridge>, is_all_stuck: Bool }
+pub type Repairs {
+  stuck: List<Int>,
+  bridges: List<Bridge>,
+  pub readonly usable: ProofOnly<List<Bool>>,
+}
+  claim every at in @stuck { 0 <= at < @usable.size and not @usable[at] }
+  claim every at, works in @usable { works or @stuck.has(at) }
 
 // Chooses a bridge for each stuck pixel, along its row or its column.
 pub fn Repairs.new(width: Int, usable: [Bool]) -> Repairs {
+  claim result.usable == usable
+
+  var stuck = List<Int>()
+  for at, works in usable {
+    if not works { stuck.push(at) }
+  }
+
   var known = copy usable, bridges = List<Bridge>()
 
   // A pixel whose whole row and column are stuck has to wait until its neighbors are repaired.
@@ -49,7 +62,7 @@ pub fn Repairs.new(width: Int, usable: [Bool]) -> Repairs {
     }
   }
 
-  Repairs { bridges, is_all_stuck: not usable.has(true) }
+  Repairs { stuck, bridges, usable: proof_only(usable) }
 }
 
 // Offers a bridge for each unknown pixel in one row or column.
@@ -83,10 +96,34 @@ fn Bridge.cost(self) -> (Bool, Int) { (@from == @to, @before + @after) }
 
 // Returns a copy of a frame in which nothing depends on what the stuck pixels read.
 pub fn Repairs.apply(self, pixels: [u16]) -> List<u16> {
-  if @is_all_stuck { return List.filled(pixels.size, u16(0)) }
+  proved require pixels.size == @usable.size
 
-  var repaired = copy pixels
-  for bridge in @bridges {
+  bridged(@blanked(pixels), @bridges)
+}
+
+// The stuck readings are wiped first, so they can't get through even if a bridge is misplaced.
+fn Repairs.blanked(self, pixels: [u16]) -> List<u16> {
+  proved require pixels.size == @usable.size
+  claim result.size == pixels.size
+  claim every at, pixel in pixels {
+    result[at] == if @usable[at] { pixel } else { 0 }
+  }
+
+  var blank = copy pixels
+  for done, stuck_at in @stuck {
+    invariant every at, pixel in pixels {
+      blank[at] == if @stuck[..done].has(at) { 0 } else { pixel }
+    }
+
+    blank[stuck_at] = 0
+  }
+
+  blank
+}
+
+fn bridged(take pixels: List<u16>, bridges: [Bridge]) -> List<u16> {
+  var repaired = pixels
+  for bridge in bridges {
     span = bridge.before + bridge.after
     (from, to) = (bridge.from.level(repaired), bridge.to.level(repaired))
     weighted = bridge.after * from + bridge.before * to
@@ -94,4 +131,16 @@ pub fn Repairs.apply(self, pixels: [u16]) -> List<u16> {
   }
 
   repaired
+}
+
+// Says that two frames differ only in what the stuck pixels read.
+pub spec fn read_alike(a: [u16], b: [u16], usable: [Bool]) -> Bool {
+  a.size == usable.size and b.size == usable.size and every at, works in usable {
+    if works { a[at] == b[at] }
+  }
+}
+
+pub proof fn repairs_alike(repairs: Repairs, a: [u16], b: [u16]) {
+  require read_alike(a, b, repairs.usable), a.size <= Size.max_items()
+  claim repairs.apply(a) == repairs.apply(b) by { prove repairs.blanked(a) == repairs.blanked(b) }
 }

@@ -142,5 +142,5 @@ pub spec fn read_alike(a: [u16], b: [u16], usable: [Bool]) -> Bool {
 
 pub proof fn repairs_alike(repairs: Repairs, a: [u16], b: [u16]) {
   require read_alike(a, b, repairs.usable), a.size <= Size.max_items()
-  claim repairs.apply(a) == repairs.apply(b) by { prove repairs.blanked(a) == repairs.blanked(b) }
+  claim repairs.apply(a) == repairs.apply(b)
 }

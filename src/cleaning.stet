@@ -251,7 +251,10 @@ fn add_dips(rows: [u16], medians: [u16], noise: Int, dead_below: Int, edit dips:
       // The gap between two stuck lines is only a dip in one direction.
       (across, down) = (max(rows[at - 1], rows[at + 1]), max(rows[at - width], rows[at + width]))
       depth = Int(min(usual, min(across, down))) - rows[at]
-      if depth > 0 and not is_in_clump(rows[width..2 * width], at - width, dark, noise) {
+
+      // A clump's dead pixels can make the darkest median, and the ground isn't lit for that.
+      ground = max(dark, dead_below)
+      if depth > 0 and not is_in_clump(rows[width..2 * width], at - width, ground, noise) {
         dips.push(Dip { depth, light: usual - dark })
       }
     }

@@ -73,6 +73,15 @@ test "a clump vanishes though its pixels are stuck at different levels" (
   expect is_flat(clean(pixels, side))
 }
 
+test "so does one whose dead pixels are darker than the ground" {
+  clump = [0, 36_630, 0, 8981, 0, 0, 3265, 34_146, 45_927, 0, 17_836, 14_605]
+  pixels = frame_of((x, y) => {
+    if 34 <= x < 38 and 33 <= y < 36 { clump[(y - 33) * 4 + x - 34] } else { 1000 }
+  })
+
+  expect is_flat(clean(pixels, side))
+}
+
 test "a small bright bead isn't taken for a clump" {
   (center, radius) = (each(30.0, 30.25, 30.5, 0.0, 1.25, 62.5), each(0.8, 1.0, 2.0))
   bead = frame_of((x, y) => {

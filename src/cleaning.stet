@@ -61,8 +61,9 @@ fn flatten_clumps(edit pixels: [u16], step: Int, limit: Int) {
 fn flatten_clump_at(edit pixels: [u16], start: Int, step: Int, limit: Int) {
   earlier = Int(pixels.get(start - 2 * step) else return)
   (first, before) = (Int(pixels[start]), Int(pixels[start - step]))
-  tolerance = ((first - before).abs() - limit) / clump_steepness
-  if (before - earlier).abs() > tolerance { return }
+  excess = (first - before).abs() - limit
+  tolerance = excess / clump_steepness
+  if excess <= 0 or (before - earlier).abs() > tolerance { return }
 
   var is_level = true
   for size in 1..=max_clump {
@@ -76,9 +77,10 @@ fn flatten_clump_at(edit pixels: [u16], start: Int, step: Int, limit: Int) {
           and is_cliff(beyond, after, pixels[end - step], pixels[end - 2 * step], limit))
       if not is_stuck { return }
 
-      // The middle two of the four, so that a photon beside the clump isn't spread across it.
-      ground = [earlier, before, after, beyond].sorted()
-      for i in 0..size { pixels[start + i * step] = u16((ground[1] + ground[2]) / 2) }
+      // A middle one of the four, so that a photon beside the clump isn't spread across it. An
+      // average could be half a photon, which only some gains can hold.
+      ground = [earlier, before, after, beyond].sorted()[1]
+      for i in 0..size { pixels[start + i * step] = u16(ground) }
       return
     }
 

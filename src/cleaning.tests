@@ -110,11 +110,7 @@ test "sparse photons aren't taken for specks" {
 type Gain = Int where 2 <= it <= 2500
 type Halvings = Int where 0 <= it <= 10
 
-test "gain only scales a cleaned frame, and loses no detail" (
-  seed: u16,
-  gain: Gain,
-  halvings: Halvings,
-) {
+fn expect_only_scaled(seed: Int, gain: Int, halvings: Int) {
   (levels, background) = (light(dark_sample(seed)), 1.0 / (2.0).powi(halvings))
   plain = clean(Sensor.counting.expose(levels, background, 1.0, seed), microscope.width)
   scaled = clean(Sensor.counting.expose(levels, background, F64(gain), seed), microscope.width)
@@ -123,6 +119,19 @@ test "gain only scales a cleaned frame, and loses no detail" (
   }
 
   if plain.pyramid().has_detail() { expect scaled.pyramid().has_detail() }
+}
+
+test "gain only scales a cleaned frame, and loses no detail" (
+  seed: u16,
+  gain: Gain,
+  halvings: Halvings,
+) {
+  expect_only_scaled(seed, gain, halvings)
+}
+
+test "even where a clump is filled in between one photon and none" {
+  (seed, halvings) = each((604, 7), (16_292, 8))
+  expect_only_scaled(seed, 2, halvings)
 }
 
 type HighGain = Int where 10 <= it <= 1000

@@ -5,6 +5,13 @@
   sample's is all on its spots. So with only a few faint spots, or a few broad soft ones, a shift can
   be between one and two pixels out, most often on an electron-multiplying camera. The stricter
   tests that we tried also threw away samples that are placed well, so we accept these frames.
+- **Does rule 7 hold frame for frame?** We read it as being about samples. Within a hair of the limit
+  of detail, a fractional gain or a little read noise can still cost a few frames in twenty. And at an
+  electron-multiplying gain of hundreds, spots of 6 to 10 photons lose up to one frame in twenty as a
+  different view, which now and then splits a stack.
+- **Can rule 4 cover a faint unlisted patch?** One that's 3 or 4 pixels each way and only 10 to 40
+  times the noise looks like a small bead, and can now and then pin a faint sample. We keep the beads,
+  and ask for such a patch to be listed.
 
 ## Rules that must always hold
 1. Each pixel of my picture is the average of exactly the accepted frames that covered it, and its
@@ -28,7 +35,7 @@
 - A pixel that no frame covered, because only listed stuck pixels saw it, is NaN with a count of 0.
 - Stuck pixels that aren't listed are ignored if they stand well out from the noise and from a
   photon's reading, alone or in a patch up to 4 pixels across, anywhere in the frame. A patch may be
-  uneven, and needs to stand about 50 times the noise out. A larger or fainter one has to be listed.
+  uneven, but has to stand out by about 50 times the noise. A larger or fainter one has to be listed.
 - Detail is measured against a photon's reading, so gain doesn't make a handful of photons enough.
 - When the sample has drifted more than a quarter of the frame's width or height, that frame starts
   a new stack.

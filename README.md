@@ -97,17 +97,33 @@ For every call that returns:
   shifts, divided by their number and rounded to a float. Its count is that number. Only listed stuck
   pixels are left out.
 - So the edges never darken: before rounding, an average is no less than the least of its readings.
-- A rejected frame changes neither the stack nor the finished pictures, and its reason is recorded.
-  A frame of the wrong size changes nothing at all.
+- A rejected frame changes neither the stack, the finished pictures nor the reference that later
+  frames are aligned with, and its reason is recorded. A frame of the wrong size changes nothing.
 - When a new stack starts, the old one's picture is kept until it's taken.
-- A frame that fails the test for detail is rejected, and gets no shift. That this test tells detail
-  from noise is only tested.
+- What a listed stuck pixel reads can't change a frame's outcome, any picture, or anything that later
+  frames are judged by.
+- An added frame's shift is within `max_step` of the last accepted frame's, along x and y, unless
+  it's the last of `settle_frames` in a row that agree. They agree if each aligns with the one before
+  it, within `max_step`. Only frames that fail the test for detail can come between them.
+- A frame that can't be aligned with the stack is never added to it, and only starts a new one at
+  the end of such a run. One that aligns within `max_step` is always added, unless the sample has
+  left the first frame's view behind.
+- A frame that fails the test for detail is rejected, and gets no shift.
+
+The last three take the test for detail, the alignment, and the test for a view that's left behind
+as they are. Whether those judge rightly is only tested. What's said of the reference, and of frames
+that do or don't align, is proved of the tracker. That `push` passes its verdict on is only tested.
 
 ## What's only tested
-Everything about alignment: that good frames are accepted, that their shifts are right, that stuck
-pixels don't sway them, that a camera's gain loses no sample, and that jolts, double images, blur,
-lattices and new views are noticed. Those are statistical judgments, and have been tried on
-simulated frames only, not on a real microscope's. The C++ wrapper is only tested too.
+- That good frames are accepted with the right shifts, and that empty ones have too little detail.
+- That jolts, double images, blur, lattices and new views are noticed, and that a lasting change is
+  accepted as soon as `settle_frames` frames have agreed on it.
+- That unlisted stuck pixels and patches don't sway a shift, and that filling in listed ones doesn't.
+- That a camera's gain loses no sample, and how faint a sample can be.
+- The C++ wrapper.
+
+The judgments are statistical, and have been tried on simulated frames only, not on a real
+microscope's.
 
 Indexes and overflow are checked at run time. If such a check fails or memory runs out, the wrapper
 throws, and if that was in `push`, the stacker is lost.

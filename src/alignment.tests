@@ -1,6 +1,6 @@
 import random
 import ./microscope {
-  Sensor, Spot, doubled, expose, light, pattern, pyramid, sample, smeared, width,
+  Sensor, Spot, doubled, expose, fibers, light, pattern, pyramid, sample, smeared, width,
 }
 
 type Distance = Int where -15 <= it <= 15
@@ -30,6 +30,14 @@ test "at any noise, a shift is right to a pixel or isn't given" (
   noise = each(90.0, 120.0, 150.0, 200.0, 400.0)
   fit = fit_to_sample(light(sample(seed), F64(x), F64(y)), seed, noise) catch _ { return }
   expect fit.shift().distance_to(Shift { x, y }) <= 1
+}
+
+test "fibers that lie side by side are placed along their length too" {
+  spots = fibers(each(5, 8, 3), 35.0)
+  reference = expose(light(spots), 10.0, 1)
+  (x, y) = (F64(each(0..5)) / 5.0, F64(each(0..5)) / 5.0)
+  offset = fit_of(expose(light(spots, x, y), 10.0, 2), reference).offset
+  expect offset.x.is_near(x, 0.5) and offset.y.is_near(y, 0.5)
 }
 
 test "hot pixels that outshine the sample don't pin it in place" (seed: u16) {

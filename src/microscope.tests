@@ -21,6 +21,21 @@ pub fn sample(seed: Int) -> List<Spot> {
   })
 }
 
+// Returns straight fibers that cross the view, each within 25 degrees of one heading.
+pub fn fibers(seed: Int, degrees: F64) -> List<Spot> {
+  var rng = random.new(seed), spots = List<Spot>()
+  for _ in 0..12 {
+    (x, y) = (rng.float() * F64(width), rng.float() * F64(height))
+    heading = (degrees + 50.0 * rng.float() - 25.0).to_radians()
+    for step in -150..150 {
+      along = F64(step)
+      spots.push(Spot { x: x + along * heading.cos(), y: y + along * heading.sin(), radius: 1.0 })
+    }
+  }
+
+  spots
+}
+
 // The light that falls on each pixel when the spots have moved by (x, y).
 pub fn light(spots: [Spot], x: F64 = 0.0, y: F64 = 0.0) -> List<F64> {
   var levels = List.filled(width * height, 0.0)

@@ -134,6 +134,50 @@ void another_dark_sample_gets_its_own_picture() {
 }
 
 const Sensor ordinary{1, 100, 3};
+
+// Draws strokes, from round spots to fibers that cross the view, which lie more or less side by side.
+std::vector<Spot> strokes(Random &random) {
+  auto between = [&](double least, double most) {
+    return std::uniform_real_distribution<double>(least, most)(random);
+  };
+  double heading = between(0, 3.14), spread = between(0.3, 0.6), peak = between(15, 40);
+  double length = std::min(between(-20, 400), 200.0);
+  std::vector<Spot> spots;
+  for (Spot middle : scatter(20, peak, random)) {
+    double turned = heading + between(-spread, spread);
+    spots.push_back(middle);
+    for (double along = 2; along < length / 2; along += 2) {
+      for (double to : {along, -along}) {
+        spots.push_back({middle.x + to * std::cos(turned), middle.y + to * std::sin(turned), peak});
+      }
+    }
+  }
+  return spots;
+}
+
+void a_clear_sample_of_any_shape_is_placed_to_a_pixel() {
+  std::atomic<int> misplaced{0};
+  int added = sum_over_samples([&](Random &random) {
+    int count = 0;
+    for (int sample = 0; sample < 4; sample++) {
+      std::vector<Spot> spots = strokes(random);
+      stacker::Stacker stacker({side, side});
+      for (int frame = 0, first = 0; frame < 10; frame++) {
+        stacker::Outcome outcome = stacker.push(ordinary.expose(creeping(spots, 2, frame), random));
+        if (outcome.kind == stacker_Outcome_started) first = frame;
+        if (outcome.kind != stacker_Outcome_added) continue;
+        count++;
+        misplaced += std::abs(outcome.added.x - 0.3 * (frame - first)) > 1 ||
+                     std::abs(outcome.added.y + 0.2 * (frame - first)) > 1;
+      }
+    }
+    return count;
+  });
+
+  expect(misplaced == 0, "strokes are placed to a pixel, but " + std::to_string(misplaced) + " weren't");
+  expect(added >= 0.8 * samples * 4 * 9, "80% of their frames are added, and not just " + std::to_string(added));
+}
+
 const std::vector<Stay> still{{1, 0, 0}};
 
 bool is_added_in_place(const stacker::Outcome &outcome) {
@@ -269,6 +313,7 @@ int main() {
   an_empty_dark_view_has_no_detail("gain 16", {16});
   an_empty_dark_view_has_no_detail("multiplying", multiplying);
   another_dark_sample_gets_its_own_picture();
+  a_clear_sample_of_any_shape_is_placed_to_a_pixel();
 
   a_double_image_is_rejected("40% at (12, 0)", {0.4, 12, 0});
   a_double_image_is_rejected("30% at (12, 0)", {0.3, 12, 0});

@@ -203,6 +203,12 @@ pub fn Detail.is_clear(self) -> Bool {
   weakest > needed * max(@noise, @floor) * unit_noise.uu and weakest > min_evenness * strongest
 }
 
+// Returns whether the detail mostly runs one way, as fibers that lie side by side do.
+pub fn Detail.runs_one_way(self) -> Bool {
+  (weakest, strongest) = @signal.slopes()
+  weakest < strongest / 3.0
+}
+
 // Predicts the standard error, in camera pixels, of a shift between two frames like this one.
 pub fn Detail.shift_error(self) -> F64 {
   if not @is_clear() { return F64.infinity() }

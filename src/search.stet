@@ -56,7 +56,9 @@ pub fn find_peaks(
     peaks = climb(frame.bands[level].plane, reference.bands[level].plane, starts)
   }
 
-  peaks.filter(peak => peak.score >= rival_share * peaks[0].score)
+  rivals = peaks.filter(peak => peak.score >= rival_share * peaks[0].score)
+  (seen, known) = (frame.bands[finest], reference.bands[finest])
+  if known.detail.runs_one_way() { along_ridges(seen.plane, known.plane, rivals) } else { rivals }
 }
 
 // The correlations that have been worked out so far, for one pair of planes.
@@ -146,6 +148,59 @@ fn Surface.peak_at(edit self, cell: Shift) -> Peak {
 
   score = middle + (slope_x * x + slope_y * y) / 2.0
   Peak { cell, top: Offset.of(cell).plus(Offset { x, y }), score }
+}
+
+// Detail that mostly runs one way makes a peak into a long ridge. The best cell is then just the
+// nearest to its crest, and may be several cells from its top. This moves each peak to its top, and
+// drops those that share one.
+fn along_ridges(frame: Plane, reference: Plane, peaks: [Peak]) -> List<Peak> {
+  var surface = Surface { frame, reference }, tops = List<Peak>()
+  for peak in peaks {
+    top = surface.smooth_top(peak.top)
+    if not tops.any(other => other.top.minus(top).rounded() == Shift {}) {
+      tops.push(Peak { ..peak, cell: top.rounded(), top })
+    }
+  }
+
+  tops
+}
+
+// Goes uphill between the cells, in ever smaller steps.
+fn Surface.smooth_top(edit self, start: Offset) -> Offset {
+  var top = start, height = @smooth_score(start)
+  for step in [1.0 / 4.0, 1.0 / 16.0, 1.0 / 64.0] {
+    loop {
+      center = top
+      for i in 0..9 {
+        next = center.plus(Offset.of(Shift { x: i % 3 - 1, y: i / 3 - 1 }).times(step))
+        if not @allows(next.rounded()) { continue }
+        score = @smooth_score(next)
+        if score > height { (top, height) = (next, score) }
+      }
+
+      if top == center { break }
+    }
+  }
+
+  top
+}
+
+// A narrower blur would leave ripples from cell to cell, which are steeper than a ridge's crest.
+const blur = 0.75
+const blur_reach = 3
+
+// Returns a Gaussian average of the scores around a point. Blurring a peak doesn't move it.
+fn Surface.smooth_score(edit self, at: Offset) -> F64 {
+  center = at.rounded()
+  var sum = 0.0
+  for y in center.y - blur_reach..=center.y + blur_reach {
+    for x in center.x - blur_reach..=center.x + blur_reach {
+      squared = (F64(x) - at.x).powi(2) + (F64(y) - at.y).powi(2)
+      sum += @score(Shift { x, y }) * (-squared / (2.0 * blur * blur)).exp()
+    }
+  }
+
+  sum
 }
 
 // Returns how alike the two planes are where they overlap, from -1 to 1. A blank is like nothing.

@@ -65,6 +65,13 @@ test "a new view starts afresh at its third frame, even with a blank among them"
     == [:started, different, blank, different, :started, added(1)]
 }
 
+test "a bright speck in each of two views doesn't make them one that moved" {
+  speck = Spot { x: 50.0, y: 50.0, brightness: 6000.0 }
+  (here, there) = (sample(1) + [speck], sample(2) + [speck])
+  expect outcomes([light(here)] + List.filled(3, light(here, 12.0)))[3] == added(12)
+  expect outcomes([light(here)] + List.filled(3, light(there, 12.0)))[3] == :started
+}
+
 test "views that pass by, or don't stay, leave the stack open" {
   expect outcomes([view(1), view(2), view(3), view(4), view(4), view(1, 1), view(4), view(1, 2)])
     == [:started, different, different, different, different, added(1), different, added(2)]

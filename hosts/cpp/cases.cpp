@@ -178,6 +178,47 @@ void a_clear_sample_of_any_shape_is_placed_to_a_pixel() {
   expect(added >= 0.8 * samples * 4 * 9, "80% of their frames are added, and not just " + std::to_string(added));
 }
 
+// The stage jumps, and stays. Each view has dim or clear spots of uneven brightness, and up to three
+// specks that are up to 100 times as bright. The specks line up, whether or not the rest does.
+void a_jump_only_goes_on_in_the_same_view() {
+  std::atomic<int> split{0};
+  int mixed = sum_over_samples([&](Random &random) {
+    auto between = [&](double least, double most) {
+      return least * std::pow(most / least, random() / 4294967296.0);
+    };
+    int count = 0;
+    for (int trial = 0; trial < 4; trial++) {
+      double peak = between(20, 100);
+      std::vector<Spot> specks(random() % 4);
+      for (Spot &speck : specks) speck = {between(60, 190), between(60, 190), peak * between(5, 100)};
+      auto draw_view = [&, in_view = between(20, 200)] {
+        std::vector<Spot> spots = scatter(in_view, peak, random);
+        for (Spot &spot : spots) spot.peak *= between(0.5, 2);
+        spots.insert(spots.end(), specks.begin(), specks.end());
+        return spots;
+      };
+
+      std::vector<Spot> first = draw_view(), second = draw_view();
+      Stay jumped{1, between(6, 40), 20 - between(1, 40)};
+      auto goes_on_with = [&](const std::vector<Spot> &spots) {
+        stacker::Stacker stacker({side, side});
+        for (int frame = 0; frame < 5; frame++) {
+          Light light = frame < 2 ? light_of(first, 2, {{1, 0, 0}}) : light_of(spots, 2, {jumped});
+          stacker.push(ordinary.expose(light, random));
+        }
+        std::vector<stacker::DriftPoint> drift = stacker.picture()->drift;
+        return drift.front().frame < 2 && drift.back().frame >= 2;
+      };
+      split += !goes_on_with(first);
+      count += goes_on_with(second);
+    }
+    return count;
+  });
+
+  expect(mixed == 0, "no picture mixes two views, but " + std::to_string(mixed) + " did");
+  expect(split == 0, "a view that jumped goes on, but " + std::to_string(split) + " didn't");
+}
+
 const std::vector<Stay> still{{1, 0, 0}};
 
 bool is_added_in_place(const stacker::Outcome &outcome) {
@@ -314,6 +355,7 @@ int main() {
   an_empty_dark_view_has_no_detail("multiplying", multiplying);
   another_dark_sample_gets_its_own_picture();
   a_clear_sample_of_any_shape_is_placed_to_a_pixel();
+  a_jump_only_goes_on_in_the_same_view();
 
   a_double_image_is_rejected("40% at (12, 0)", {0.4, 12, 0});
   a_double_image_is_rejected("30% at (12, 0)", {0.3, 12, 0});

@@ -78,6 +78,7 @@ struct Sensor {
 
   // Draws from a Poisson distribution. The standard one writes to a global, which threads share.
   static int photons(double mean, Random &random) {
+    if (mean > 500) return photons(mean / 2, random) + photons(mean / 2, random);  // exp underflows.
     int count = 0;
     double chance = std::exp(-mean), rest = random() / 4294967296.0;
     while ((rest -= chance) >= 0) chance *= mean / ++count;

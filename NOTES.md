@@ -39,6 +39,8 @@
 - Detail is measured against a photon's reading, so gain doesn't make a handful of photons enough.
 - When the sample has drifted more than a quarter of the frame's width or height, that frame starts
   a new stack.
+- After a lasting jump, the stack only goes on if its dimmer features agree too, and doubt starts a
+  new one. The frames that led up to it are still listed as jolted.
 - A rejection is final. The frames that led up to a new stack aren't added to it afterward.
 - A frame with no detail doesn't count toward `settle_frames`, and doesn't reset the count.
 - A lasting change of focus or brightness starts a new stack, like a new view. So can

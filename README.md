@@ -88,6 +88,7 @@ On one core of an AMD EPYC, a frame takes about 3 ms at 512 × 512, 70 ms at 204
 | search | Follow the best correlation peaks from the coarse bands to the fine ones |
 | twins | Take the reference out of a frame, and look for a second image in what's left |
 | alignment | Decide whether to trust the best peak |
+| scenery | After a jump, check that the dimmer features agree too |
 | tracker | Keep the running reference, and tell drift from a jolt or a new view |
 | stack | Add up the frames as they came from the camera |
 

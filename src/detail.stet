@@ -199,8 +199,8 @@ fn Moments.slopes(self) -> (F64, F64) {
 // Returns whether there's clearly more than noise here, in every direction.
 pub fn Detail.is_clear(self) -> Bool {
   (weakest, strongest) = @signal.slopes()
-  needed = max(min_signal_to_noise, significance * (2.0 / @samples).sqrt())
-  weakest > needed * max(@noise, @floor) * unit_noise.uu and weakest > min_evenness * strongest
+  weakest > least_signal(@samples) * max(@noise, @floor) * unit_noise.uu
+    and weakest > min_evenness * strongest
 }
 
 // Returns whether the detail mostly runs one way, as fibers that lie side by side do.
@@ -208,6 +208,14 @@ pub fn Detail.runs_one_way(self) -> Bool {
   (weakest, strongest) = @signal.slopes()
   weakest < strongest / 3.0
 }
+
+// Returns how large a part of the noise detail must be, to be clear in this many samples.
+pub fn least_signal(samples: F64) -> F64 {
+  max(min_signal_to_noise, significance * (2.0 / samples).sqrt())
+}
+
+// Returns the most of the band's power that noise may account for.
+pub fn Detail.noise_power(self) -> F64 { max(@noise, @floor) * unit_noise.power }
 
 // Predicts the standard error, in camera pixels, of a shift between two frames like this one.
 pub fn Detail.shift_error(self) -> F64 {

@@ -5,6 +5,7 @@ import ./cleaning { Cleaned }
 import ./detail { Pyramid }
 import ./geometry { Offset, Shift }
 import ./plane { Plane }
+import ./scenery
 
 // What became of a frame.
 pub type Outcome =
@@ -73,6 +74,13 @@ simd fn blend(values: [F32], edit means: [F32], edit counts: [F32]) {
 fn Reference.is_left_behind(self, shift: Shift) -> Bool {
   // A cleaned frame has lost a pixel at each edge.
   4 * shift.x.abs() > @mean.width + 2 or 4 * shift.y.abs() > @mean.height + 2
+}
+
+// Returns whether a frame that fits belongs in this stack. A jump may have been a move to another
+// view, so then more than the brightest features have to agree.
+fn Reference.can_go_on(self, frame: Pyramid, fit: Fit, has_jumped: Bool) -> Bool {
+  if @is_left_behind(fit.shift()) { return false }
+  not (has_jumped and scenery.differs(frame, @pyramid, fit.offset.minus(@bias), fit.contrast))
 }
 
 // The latest of a run of frames that agree with each other, and not with the stack.
@@ -180,14 +188,15 @@ pub fn Tracker.follow(edit self, take cleaned: Cleaned) -> Outcome {
   }
 
   is_jolted = fit.shift().distance_to(reference.shift) > @max_step
-  is_left_behind = reference.is_left_behind(fit.shift())
   if is_jolted and not @has_settled(frame) { return :rejected(:jolted(fit.shift())) }
 
   @forget_misfits()
-  if is_left_behind { return @start(cleaned.plane, frame) }
+  if edit @reference is some(kept) and kept.can_go_on(frame, fit, is_jolted) {
+    kept.add(cleaned.plane, fit)
+    return :added(fit.shift())
+  }
 
-  if edit @reference is some(kept) { kept.add(cleaned.plane, fit) }
-  :added(fit.shift())
+  @start(cleaned.plane, frame)
 }
 
 // Makes a frame the new reference, unless it can't even be aligned with itself.

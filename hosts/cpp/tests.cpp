@@ -188,11 +188,23 @@ std::pair<stacker::Outcome, double> timed_step(Texture texture, int max_step, in
   return result;
 }
 
+double fine_patch(int x, int y) {
+  return std::hypot(x - 300, y - 700) < 150 ? 4 * fine_texture(x, y) - 600 : 200;
+}
+
+double fine_lattice(int x, int y) { return 50 + 40 * std::sin(1.1 * x) * std::sin(1.1 * y); }
+
+// Whatever the sample, a wide search gets the right answer, and costs little more than a narrow one.
 // Trying each shift on the whole frame would take over 150 times as long.
-void a_wide_search_of_a_fine_texture_is_quick() {
-  auto [outcome, time] = timed_step(fine_texture, 100, 90, -71);
-  EXPECT(is_added(outcome, 90, -71));
-  EXPECT(time < 40 * timed_step(fine_texture, 4, 1, 0).second);
+void a_wide_search_is_quick() {
+  std::mt19937 random(1);
+  for (auto texture : {fine_texture, fine_patch, fine_lattice}) {
+    int right = int(random() % 201) - 100, down = int(random() % 201) - 100;
+    auto [outcome, time] = timed_step(texture, 100, right, down);
+    EXPECT(texture == fine_lattice ? is_rejected(outcome, stacker_Rejection_ambiguous)
+                                   : is_added(outcome, right, down));
+    EXPECT(time < 40 * timed_step(fine_texture, 4, 1, 0).second);
+  }
 }
 
 int main() {
@@ -201,7 +213,7 @@ int main() {
   each_camera_can_have_a_thread();
   a_large_blank_frame_has_no_detail();
   a_lattice_is_never_misplaced();
-  a_wide_search_of_a_fine_texture_is_quick();
+  a_wide_search_is_quick();
   std::printf("512 x 512: %.1f ms a frame\n", stack_exactly(512, 512, 30, 1));
   std::printf("2048 x 2048: %.1f ms a frame\n", stack_exactly(2048, 2048, 6, 1));
   std::printf("65535 x 64: %.1f ms a frame\n", stack_exactly(65535, 64, 3, 1));

@@ -61,11 +61,17 @@ pub fn find_peaks(
   if known.detail.runs_one_way() { along_ridges(seen.plane, known.plane, rivals) } else { rivals }
 }
 
-// The correlations that have been worked out so far, for one pair of planes.
-type Surface { frame: read Plane, reference: read Plane, scores: Map<Shift, F64> = Map() }
+// The correlations that have been worked out so far, for one pair of planes. They're of one row in
+// every `row_step`.
+type Surface {
+  frame: read Plane,
+  reference: read Plane,
+  row_step: Int = 1,
+  scores: Map<Shift, F64> = Map(),
+}
 
 fn Surface.score(edit self, shift: Shift) -> F64 {
-  @scores.get_or_insert_by(shift, () => correlation(@frame, @reference, shift))
+  @scores.get_or_insert_by(shift, () => correlation(@frame, @reference, shift, @row_step))
 }
 
 // A small overlap can fit well by chance.
@@ -73,9 +79,16 @@ fn Surface.allows(self, shift: Shift) -> Bool {
   shift.x.abs() <= @frame.width / 2 and shift.y.abs() <= @frame.height / 2
 }
 
+// A scan that skips rows still looks at this many cells, and at one row in this many.
+const min_scanned_cells = 32_768
+const max_row_step = 32
+
 // Tries every shift within `reach` of `center`.
 fn scan(frame: Plane, reference: Plane, center: Shift, reach: Int) -> List<Peak> {
-  var surface = Surface { frame, reference }, peaks = List<Peak>()
+  // A wide scan of a large band could take minutes, so it skips rows and then checks what it found.
+  row_step =
+    min((reach / min_reach).pow(2), frame.values.size / min_scanned_cells).clamp(1, max_row_step)
+  var surface = Surface { frame, reference, row_step }, peaks = List<Peak>()
   (across, down) = (min(reach, frame.width), min(reach, frame.height))
   for y in center.y - down..=center.y + down {
     for x in center.x - across..=center.x + across {
@@ -86,7 +99,12 @@ fn scan(frame: Plane, reference: Plane, center: Shift, reach: Int) -> List<Peak>
     }
   }
 
-  strongest(peaks)
+  best = strongest(peaks)
+  if row_step == 1 {
+    best
+  } else {
+    climb(frame, reference, best.map(peak => peak.cell) + [center])
+  }
 }
 
 // Goes uphill from each start. That ends, since each step scores higher and shifts are limited.
@@ -204,10 +222,10 @@ fn Surface.smooth_score(edit self, at: Offset) -> F64 {
 }
 
 // Returns how alike the two planes are where they overlap, from -1 to 1. A blank is like nothing.
-fn correlation(frame: Plane, reference: Plane, shift: Shift) -> F64 {
+fn correlation(frame: Plane, reference: Plane, shift: Shift, row_step: Int) -> F64 {
   area = reference.overlap(shift)
   var sums = [0.0; 3]
-  for y in 0..area.height {
+  for y in 0..area.height by row_step {
     row = row_products(frame.row_in(area.moved(shift), y), reference.row_in(area, y))
     for i, sum in row { sums[i] += sum }
   }

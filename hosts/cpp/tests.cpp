@@ -72,6 +72,44 @@ void rejected_frames_change_nothing() {
   EXPECT(finished.size() == 1 && finished[0].mean == before.mean);
 }
 
+// How many more times `new` works before it fails once. If it's negative, it always works.
+thread_local int allocations_left = -1;
+
+// These aren't inlined, or g++ would take them for a mismatched pair.
+[[gnu::noinline]] void *operator new(size_t size) {
+  bool fails = allocations_left >= 0 && allocations_left-- == 0;
+  if (void *block = fails ? nullptr : std::malloc(size + 1)) return block;
+  throw std::bad_alloc();
+}
+
+[[gnu::noinline]] void operator delete(void *block) noexcept { std::free(block); }
+[[gnu::noinline]] void operator delete(void *block, size_t) noexcept { std::free(block); }
+
+// Returns whether a call throws for lack of memory, if only `allowed` allocations work.
+template <typename Call>
+bool runs_out(int allowed, Call call) try {
+  allocations_left = allowed;
+  call();
+  allocations_left = -1;
+  return false;
+} catch (const std::bad_alloc &) {
+  return true;
+}
+
+void running_out_of_memory_loses_no_picture() {
+  const int side = 128;
+  Camera camera(side, side, 1);
+  stacker::Stacker stacker({side, side});
+  auto show = [&](unsigned view) {
+    for (int i = 0; i < 3; i++) stacker.push(camera.expose(Sample(side, side, 50, view).light(0, 0)));
+  };
+
+  show(1);
+  show(2);
+  EXPECT(runs_out(1, [&] { stacker.take_finished(); }));
+  EXPECT(stacker.take_finished().size() == 1);
+}
+
 // Stacks a drifting sample, checks every pixel against plain sums, and returns the milliseconds
 // that each frame took.
 double stack_exactly(int width, int height, int frames, unsigned seed) {
@@ -210,6 +248,7 @@ void a_wide_search_is_quick() {
 int main() {
   bad_arguments_throw();
   rejected_frames_change_nothing();
+  running_out_of_memory_loses_no_picture();
   each_camera_can_have_a_thread();
   a_large_blank_frame_has_no_detail();
   a_lattice_is_never_misplaced();

@@ -96,18 +96,32 @@ bool runs_out(int allowed, Call call) try {
   return true;
 }
 
+// Each allocation of each call that copies a result fails in turn, and the session then goes on.
 void running_out_of_memory_loses_no_picture() {
   const int side = 128;
-  Camera camera(side, side, 1);
-  stacker::Stacker stacker({side, side});
-  auto show = [&](unsigned view) {
-    for (int i = 0; i < 3; i++) stacker.push(camera.expose(Sample(side, side, 50, view).light(0, 0)));
-  };
+  bool ran_out = true;
+  for (int allowed = 0; ran_out; allowed++) {
+    Camera camera(side, side, 1);
+    stacker::Stacker stacker({side, side});
+    std::vector<stacker::Picture> shown, taken;
+    auto show = [&](unsigned view) {
+      for (int i = 0; i < 3; i++) stacker.push(camera.expose(Sample(side, side, 50, view).light(0, 0)));
+      shown.push_back(*stacker.picture());
+    };
 
-  show(1);
-  show(2);
-  EXPECT(runs_out(1, [&] { stacker.take_finished(); }));
-  EXPECT(stacker.take_finished().size() == 1);
+    for (unsigned view = 1; view <= 3; view++) show(view);
+    ran_out = runs_out(allowed, [&] {
+      stacker.picture();
+      stacker.rejections();
+      taken = stacker.take_finished();
+    });
+
+    show(4);
+    for (const stacker::Picture &picture : stacker.take_finished()) taken.push_back(picture);
+    taken.push_back(*stacker.picture());
+    EXPECT(taken.size() == 4 && stacker.rejections().size() == 6);
+    for (size_t i = 0; i < taken.size(); i++) EXPECT(taken[i].mean == shown[i].mean);
+  }
 }
 
 // Stacks a drifting sample, checks every pixel against plain sums, and returns the milliseconds

@@ -48,7 +48,8 @@ inline const char *describe(const stacker_Rejection &reason) {
 
 // Like a standard container, it needs a lock if one thread changes it while another uses it.
 // Bad arguments throw std::invalid_argument and change nothing. If the library runs out of memory
-// it throws std::runtime_error, and when that happens in push, the stacker is lost.
+// it throws std::runtime_error, and when that happens in push, the stacker is lost. If a result
+// can't be copied it throws std::bad_alloc, and the call can be tried again.
 class Stacker {
  public:
   explicit Stacker(const Settings &settings, const std::vector<Pixel> &stuck = {}) {
@@ -68,6 +69,7 @@ class Stacker {
   Stacker &operator=(const Stacker &) = delete;
 
   ~Stacker() {
+    drop_untaken();
     if (!is_lost_) stacker_drop_Stacker(&handle_);
   }
 
@@ -96,10 +98,13 @@ class Stacker {
 
   std::vector<Picture> take_finished() {
     check_not_lost();
-    stacker_PictureList result = stacker_Stacker_take_finished(&handle_);
-    Dropper dropper{&result, stacker_drop_PictureList};
+    untaken_.reserve(untaken_.size() + 1);
+    untaken_.push_back(stacker_Stacker_take_finished(&handle_));
     std::vector<Picture> pictures;
-    for (size_t i = 0; i < result.size; i++) pictures.push_back(copy_of(result.data[i]));
+    for (const stacker_PictureList &list : untaken_) {
+      for (size_t i = 0; i < list.size; i++) pictures.push_back(copy_of(list.data[i]));
+    }
+    drop_untaken();
     return pictures;
   }
 
@@ -147,7 +152,15 @@ class Stacker {
     if (is_lost_) throw std::runtime_error("an earlier push stopped, so this stacker is lost");
   }
 
+  void drop_untaken() {
+    for (stacker_PictureList &list : untaken_) stacker_drop_PictureList(&list);
+    untaken_.clear();
+  }
+
   stacker_Stacker handle_;
+
+  // Pictures that the library has handed over. They wait here if copying them throws.
+  std::vector<stacker_PictureList> untaken_;
   bool is_lost_ = false;
 };
 

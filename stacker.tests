@@ -50,6 +50,24 @@ test "a listed block of stuck pixels isn't detail, and doesn't pin the sample" (
   }
 }
 
+test "nor does one on a camera whose rows and columns have offsets" {
+  block = List.filled_by(30 * 30, i => Pixel { x: 40 + i % 30, y: 30 + i / 30 })
+  var stacker = Stacker(settings, block), rng = random.new(each(1..4))
+  offsets = List.filled_by(width + height, _ => 90.0 * rng.normal())
+  views = [light([])]
+    + List.filled_by(3, i => light(sample(1), F64(i), F64(-i)).map(level => level / 2.0))
+  for i, view in views {
+    levels =
+      List.filled_by(view.size, at => view[at] + offsets[at % width] + offsets[width + at / width])
+    outcome = stacker.push(expose(levels, 30.0, i))
+    expect outcome == match i {
+      0 => :rejected(:too_little_detail)
+      1 => :started
+      else => :added(Shift { x: i - 1, y: 1 - i })
+    }
+  }
+}
+
 test "a listed pixel that flickers changes neither an outcome nor the picture" (seed: u8) {
   var rng = random.new(seed)
   column = rng.below(width)

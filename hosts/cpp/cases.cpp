@@ -178,6 +178,43 @@ void a_clear_sample_of_any_shape_is_placed_to_a_pixel() {
   expect(added >= 0.8 * samples * 4 * 9, "80% of their frames are added, and not just " + std::to_string(added));
 }
 
+// Draws the listed blocks and lines, and the strength of the camera's stripes, up to three times the
+// noise. An empty view comes first, and then a faint sample.
+void listed_pixels_dont_sway_a_striped_camera() {
+  int wrong = sum_over_samples([](Random &random) {
+    int count = 0;
+    for (int trial = 0; trial < 3; trial++) {
+      std::vector<stacker::Pixel> listed;
+      for (int blocks = 1 + random() % 4; blocks > 0; blocks--) {
+        int wide = 1 + random() % 50, tall = 1 + random() % 50;
+        int left = random() % (side - wide), top = random() % (side - tall);
+        for (int i = 0; i < wide * tall; i++) listed.push_back({left + i % wide, top + i / wide});
+      }
+
+      std::normal_distribution<double> stripe(0, 1 + random() % 16);
+      std::vector<int> offsets(2 * side);
+      for (int &offset : offsets) offset = stripe(random);
+      auto expose = [&](const Light &light) {
+        std::vector<uint16_t> pixels = Sensor{1, 500, 3}.expose(light, random);
+        for (int at = 0; at < side * side; at++) pixels[at] += offsets[at % side] + offsets[side + at / side];
+        return pixels;
+      };
+
+      std::vector<Spot> spots = scatter(100, 30, random);
+      stacker::Stacker stacker({side, side}, listed);
+      count += stacker.push(expose(Light(side * side, 20))).kind != stacker_Outcome_rejected;
+      stacker.push(expose(light_of(spots, 20, {{1, 0, 0}})));
+      for (int frame = 1; frame < 6; frame++) {
+        stacker::Outcome outcome = stacker.push(expose(light_of(spots, 20, {{1, 1.0 * frame, -1.0 * frame}})));
+        count += outcome.kind != stacker_Outcome_added || outcome.added.x != frame || outcome.added.y != -frame;
+      }
+    }
+    return count;
+  });
+
+  expect(wrong == 0, "listed pixels sway no frame, but " + std::to_string(wrong) + " went wrong");
+}
+
 // The stage jumps, and stays. Each view has dim or clear spots of uneven brightness, and up to three
 // specks that are up to 100 times as bright. The specks line up, whether or not the rest does.
 void a_jump_only_goes_on_in_the_same_view() {
@@ -355,6 +392,7 @@ int main() {
   an_empty_dark_view_has_no_detail("multiplying", multiplying);
   another_dark_sample_gets_its_own_picture();
   a_clear_sample_of_any_shape_is_placed_to_a_pixel();
+  listed_pixels_dont_sway_a_striped_camera();
   a_jump_only_goes_on_in_the_same_view();
 
   a_double_image_is_rejected("40% at (12, 0)", {0.4, 12, 0});

@@ -312,7 +312,7 @@ simd fn replace_specks(pixels: [u16], medians: [u16], limit: F32, edit out: [F32
 }
 
 // Subtracts each row's mean and each column's, since a camera gives every one its own offset.
-simd fn remove_stripes(edit plane: Plane) {
+pub simd fn remove_stripes(edit plane: Plane) {
   var columns = List.filled(plane.width, F32(0))
   for y in 0..plane.height {
     edit row = plane.row(y)

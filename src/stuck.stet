@@ -1,5 +1,8 @@
 // Hides the stuck pixels that the caller has listed, by drawing straight lines across them.
 
+import ./cleaning
+import ./plane { Plane }
+
 // Says how to replace the pixel `at`. It lies `before` steps after `from`, and `after` steps short
 // of `to`. At the edge of the frame, `from` and `to` are the same.
 type Bridge { at: Int, from: Footing, to: Footing, before: Int, after: Int }
@@ -24,22 +27,30 @@ fn Footing.new(known: [Bool], edge: Int, step: Int, room: Int, gap: Int) -> Foot
 }
 
 // Returns the median of the footing's pixels.
-fn Footing.level(self, pixels: [u16]) -> Int {
-  var levels = [u16(0); 2 * max_reach + 1]
-  for i in 0..=2 * @reach { levels[i] = pixels[@at + (i - @reach) * @step] }
-  levels[..2 * @reach + 1].sort()
+fn Footing.level(self, reading: fn(Int) -> F64) -> F64 {
+  var levels = [0.0; 2 * max_reach + 1]
+  for i in 0..=2 * @reach { levels[i] = reading(@at + (i - @reach) * @step) }
+  levels[..2 * @reach + 1].sort_by(level => level)
   levels[@reach]
+}
+
+// Returns the level of the bridge's pixel.
+fn Bridge.level(self, reading: fn(Int) -> F64) -> F64 {
+  weighted = F64(@after) * @from.level(reading) + F64(@before) * @to.level(reading)
+  weighted / F64(@before + @after)
 }
 
 pub type Repairs {
   stuck: List<Int>,
   bridges: List<Bridge>,
+
+  // The long bridges of a cleaned plane, which has lost its outermost pixels.
+  long_bridges: List<Bridge>,
   pub readonly usable: ProofOnly<List<Bool>>,
 }
   claim every at in @stuck { 0 <= at < @usable.size and not @usable[at] }
   claim every at, works in @usable { works or @stuck.has(at) }
 
-// Chooses a bridge for each stuck pixel, along its row or its column.
 pub fn Repairs.new(width: Int, usable: [Bool]) -> Repairs {
   claim result.usable == usable
 
@@ -48,6 +59,20 @@ pub fn Repairs.new(width: Int, usable: [Bool]) -> Repairs {
     if not works { stuck.push(at) }
   }
 
+  inner = List.filled_by((width - 2) * (usable.size / width - 2), at => {
+    usable[(at / (width - 2) + 1) * width + at % (width - 2) + 1]
+  })
+
+  Repairs {
+    stuck,
+    bridges: choose_bridges(width, usable),
+    long_bridges: choose_bridges(width - 2, inner).filter(bridge => bridge.is_long()),
+    usable: proof_only(usable),
+  }
+}
+
+// Chooses a bridge for each stuck pixel, along its row or its column.
+fn choose_bridges(width: Int, usable: [Bool]) -> List<Bridge> {
   var known = copy usable, bridges = List<Bridge>()
 
   // A pixel whose whole row and column are stuck has to wait until its neighbors are repaired.
@@ -62,7 +87,7 @@ pub fn Repairs.new(width: Int, usable: [Bool]) -> Repairs {
     }
   }
 
-  Repairs { stuck, bridges, usable: proof_only(usable) }
+  bridges
 }
 
 // Offers a bridge for each unknown pixel in one row or column.
@@ -124,13 +149,31 @@ fn Repairs.blanked(self, pixels: [u16]) -> List<u16> {
 fn bridged(take pixels: List<u16>, bridges: [Bridge]) -> List<u16> {
   var repaired = pixels
   for bridge in bridges {
-    span = bridge.before + bridge.after
-    (from, to) = (bridge.from.level(repaired), bridge.to.level(repaired))
-    weighted = bridge.after * from + bridge.before * to
-    repaired[bridge.at] = u16((weighted + span / 2) / span)
+    level = bridge.level(at => F64(repaired[at])).round()
+    repaired[bridge.at] = u16(level.to_int() else panic("it's between two readings"))
   }
 
   repaired
+}
+
+// A gap of up to three pixels is too short to disturb the stripes.
+fn Bridge.is_long(self) -> Bool { @before + @after > 6 }
+
+// Each round shrinks what's left of a stripe, by the share of its line that's stuck.
+const mending_rounds = 3
+
+// A bridge along a row lacks the offsets of the columns that it crosses, so removing those leaves
+// stripes in the gap and beyond it, which stay put. This redraws the bridges from pixels that have
+// lost their stripes, and removes what's left.
+pub fn Repairs.mend_stripes(self, edit plane: Plane) {
+  if @long_bridges.is_empty() { return }
+
+  for round in 0..mending_rounds {
+    if round > 0 { cleaning.remove_stripes(edit plane) }
+    for bridge in @long_bridges {
+      plane.values[bridge.at] = F32(bridge.level(at => F64(plane.values[at])))
+    }
+  }
 }
 
 // Says that two frames differ only in what the stuck pixels read.

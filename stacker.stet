@@ -54,12 +54,17 @@ pub type Stacker {
 }
   claim @repairs.usable == @stack.usable
   claim @tracker.position() == @stack.drift.last()?.shift
-  claim every method except [push] {
-    identical(@stack, old @stack) and identical(@tracker, old @tracker)
-  }
+  claim every method except [push] { identical(self, Stacker { ..old self, finished: @finished }) }
 
 // Makes a stacker for one camera. `stuck` lists the pixels that are known not to work, if any.
 export fn Stacker.new(settings: Settings, stuck: [Pixel]) -> Stacker fails BadSettings {
+  claim succeeds
+    == (64 <= settings.width <= 65_535
+      and 64 <= settings.height <= 65_535
+      and 1 <= settings.max_step <= 65_535
+      and settings.settle_frames >= 2
+      and stuck.all(pixel => 0 <= pixel.x < settings.width and 0 <= pixel.y < settings.height))
+
   claim if succeeds {
     result.stack.exposures.size == 0 and result.stack.drift.is_empty()
   }
@@ -106,6 +111,11 @@ export fn Stacker.push(edit self, pixels: [u16]) -> Outcome fails WrongSize {
   claim fails == (pixels.size != old @stack.width * old @stack.height)
   claim if fails { identical(self, old self) } else { @frames == old @frames + 1 }
   claim @stack.usable == old @stack.usable and @stack.width == old @stack.width
+
+  // The outcome is the tracker's, so all that's proved of that holds here.
+  claim if succeeds {
+    identical((result, @tracker), (old @tracker).after((old self).cleaned(pixels)))
+  }
 
   // A rejected frame changes nothing but the list of rejections.
   claim if succeeds and result is :rejected(reason) {

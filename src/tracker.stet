@@ -131,6 +131,13 @@ pub spec fn Tracker.position(self) -> Shift? {
   if @reference is some(reference) { reference.shift } else { none }
 }
 
+// Returns what `follow` would, and the tracker that it would leave.
+pub spec fn Tracker.after(self, cleaned: Cleaned) -> (Outcome, Tracker) {
+  var tracker = copy self
+  outcome = tracker.follow(cleaned)
+  (outcome, tracker)
+}
+
 pub fn Tracker.new(max_step: Int, settle_frames: Int) -> Tracker {
   Tracker { max_step, settle_frames }
 }

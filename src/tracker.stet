@@ -76,11 +76,9 @@ fn Reference.is_left_behind(self, shift: Shift) -> Bool {
   4 * shift.x.abs() > @mean.width + 2 or 4 * shift.y.abs() > @mean.height + 2
 }
 
-// Returns whether a frame that fits belongs in this stack. A jump may have been a move to another
-// view, so then more than the brightest features have to agree.
-fn Reference.can_go_on(self, frame: Pyramid, fit: Fit, has_jumped: Bool) -> Bool {
-  if @is_left_behind(fit.shift()) { return false }
-  not (has_jumped and scenery.differs(frame, @pyramid, fit.offset.minus(@bias), fit.contrast))
+// Returns whether a frame only fits because of its brightest features.
+fn Reference.has_other_scenery(self, frame: Pyramid, fit: Fit) -> Bool {
+  scenery.differs(frame, @pyramid, fit.offset.minus(@bias), fit.contrast)
 }
 
 // The latest of a run of frames that agree with each other, and not with the stack.
@@ -98,7 +96,10 @@ pub type Tracker {
   claim if @challenger is some(last) {
     last.frames >= 1
       and ends_steadily(@misfits, last.frames, @max_step)
+      and not ends_steadily(@misfits, last.frames + 1, @max_step)
       and identical(last.pyramid, @misfits[@misfits.size - 1])
+  } else {
+    @misfits.size == 0
   }
 
   claim every method {
@@ -131,6 +132,12 @@ pub spec fn Tracker.position(self) -> Shift? {
   if @reference is some(reference) { reference.shift } else { none }
 }
 
+// Returns what becomes of a frame that's to start a stack.
+spec fn fresh_start(frame: Pyramid, max_step: Int) -> Outcome {
+  _ = align(frame, frame, Fit {}, 2 * max_step) catch reason { return :rejected(reason) }
+  :started
+}
+
 // Returns what `follow` would, and the tracker that it would leave.
 pub spec fn Tracker.after(self, cleaned: Cleaned) -> (Outcome, Tracker) {
   var tracker = copy self
@@ -155,21 +162,28 @@ pub fn Tracker.follow(edit self, take cleaned: Cleaned) -> Outcome {
       and (is_within(shift, last, @max_step) or (old self).is_convinced_by(seen))
   }
 
-  // A frame that can't be aligned is never added, and one that has only crept always is, unless
-  // it has left the first frame's view behind. Nothing else ends a stack until it has settled.
+  // The first frame that can be aligned with itself starts a stack.
+  spec afresh = fresh_start(seen, old @max_step)
+  claim if seen.has_detail() and old @reference is none { result == afresh }
+
+  // Until a change has settled, a frame that has jumped or can't be aligned is rejected. Any other
+  // is added, unless it has left the first frame's view behind or jumped to other scenery.
   claim if seen.has_detail() and old @reference is some(reference) {
+    is_settled = (old self).is_convinced_by(seen)
     if reference.locate(seen, 2 * @max_step) returns fit {
-      if not is_within(fit.shift(), reference.shift, @max_step)
-          and not (old self).is_convinced_by(seen) {
+      has_jumped = not is_within(fit.shift(), reference.shift, @max_step)
+      if has_jumped and not is_settled {
         result == :rejected(:jolted(fit.shift()))
-      } else if result is :added(shift) {
-        shift == fit.shift()
+      } else if reference.is_left_behind(fit.shift())
+          or (has_jumped and reference.has_other_scenery(seen, fit)) {
+        result == afresh
       } else {
-        reference.is_left_behind(fit.shift())
-          or not is_within(fit.shift(), reference.shift, @max_step)
+        result == :added(fit.shift())
       }
+    } else if is_settled {
+      result == afresh
     } else {
-      result is :rejected(_) or (result is :started and (old self).is_convinced_by(seen))
+      result is :rejected(reason) and reference.locate(seen, 2 * @max_step) fails reason
     }
   }
 
@@ -180,9 +194,10 @@ pub fn Tracker.follow(edit self, take cleaned: Cleaned) -> Outcome {
     :rejected(_) => identical(@reference, old @reference)
   }
 
-  // Only a blank frame can come between those of a run.
+  // Only a blank frame can come between those of a run. A rejected one always counts toward it,
+  // unless it was to start a stack and couldn't.
   claim if result is :rejected(_) and seen.has_detail() and @position() is not none {
-    identical(@misfits, old @misfits + [seen]) or @misfits.size == 0
+    identical(@misfits, old @misfits + [seen]) or (@misfits.size == 0 and result == afresh)
   }
 
   // A blank frame says nothing about the view, so it neither extends nor ends a challenger's run.
@@ -197,8 +212,11 @@ pub fn Tracker.follow(edit self, take cleaned: Cleaned) -> Outcome {
   is_jolted = fit.shift().distance_to(reference.shift) > @max_step
   if is_jolted and not @has_settled(frame) { return :rejected(:jolted(fit.shift())) }
 
+  // A jump may have been a move to another view, so then the dimmer features have to agree too.
   @forget_misfits()
-  if edit @reference is some(kept) and kept.can_go_on(frame, fit, is_jolted) {
+  if edit @reference is some(kept)
+      and not kept.is_left_behind(fit.shift())
+      and not (is_jolted and kept.has_other_scenery(frame, fit)) {
     kept.add(cleaned.plane, fit)
     return :added(fit.shift())
   }
@@ -222,7 +240,7 @@ fn Tracker.forget_misfits(edit self) {
 
 // Notes a frame that doesn't suit the stack, and returns whether enough in a row have agreed.
 fn Tracker.has_settled(edit self, frame: Pyramid) -> Bool {
-  claim if result { (old self).is_convinced_by(frame) }
+  claim result == (old self).is_convinced_by(frame)
   claim identical(@misfits, old @misfits + [frame]) and identical(@reference, old @reference)
 
   frames = if @challenger is some(last) and @is_steady(frame, last.pyramid) {

@@ -1,10 +1,27 @@
 # Notes
 
 ## Open questions about the spec
+- **Should one bright feature outvote the rest?** We align by the brightest detail. So a particle 10
+  to 100 times as bright as the sample that moves by itself drags the stack along, and smears the
+  rest. And a new view is added if a speck 20 times as bright stays within `max_step` of where one
+  was. Rejecting those frames would also reject a sample that blinks around a fixed marker bead.
+- **Is a jump the same view, if only a bead or two show in both?** We say so when nothing contradicts
+  it, so about 1 change of view in 50 between samples of 2 or 3 beads is mixed in. The alternative is
+  that such samples start a new stack after every lasting jolt.
+- **Should a slow loss of focus end a stack?** We compare a frame's contrast with recent frames', so
+  that bleaching doesn't. Focus that drifts slowly passes too, until spots are nearly three times as
+  wide. The alternative is a limit on width, which would split long sessions.
+- **Must we handle noise that's smooth across pixels?** We take each pixel's noise to be its own. If
+  a fifth of a reading bleeds into the next, or over a tenth of the pixels are listed as stuck, an
+  empty frame can start the first stack, and a faint sample's frames are rejected as different views.
+  A listed field stop or wide border can do the first of these. The cure would need a dark frame.
+- **Does rule 5 cover a torn frame?** On a rolling shutter a jolt moves only some rows. A frame with
+  15% of its rows moved is added, and one with 30% nearly always isn't. We only compare whole frames.
 - **How few photons are too little detail?** We take the noise to be even across a frame, but a dark
   sample's is all on its spots. So with only a few faint spots, or a few broad soft ones, a shift can
   be between one and two pixels out, most often on an electron-multiplying camera. The stricter
-  tests that we tried also threw away samples that are placed well, so we accept these frames.
+  tests that we tried also threw away samples that are placed well, so we accept these frames. A shift
+  can also be up to three pixels out if the only feature is within about 20 pixels of the edge.
 - **Does rule 7 hold frame for frame?** We read it as being about samples. Within a hair of the limit
   of detail, a fractional gain or a little read noise can still cost a few frames in twenty. And at an
   electron-multiplying gain of hundreds, spots of 6 to 10 photons lose up to one frame in twenty as a
@@ -42,20 +59,23 @@
 - After a lasting jump, the stack only goes on if its dimmer features agree too, and doubt starts a
   new one. The frames that led up to it are still listed as jolted.
 - A rejection is final. The frames that led up to a new stack aren't added to it afterward.
-- A frame with no detail doesn't count toward `settle_frames`, and doesn't reset the count.
-- A lasting change of focus or brightness starts a new stack, like a new view. So can
-  `settle_frames` frames in a row that are smeared or doubled alike. Gradual bleaching doesn't.
+- A frame with no detail doesn't count toward `settle_frames`, and doesn't reset the count. One that
+  has too little only where it overlaps the stack does count.
+- A sudden, lasting change of focus or contrast starts a new stack, like a new view. So can
+  `settle_frames` frames in a row that are smeared or doubled alike. Gradual bleaching doesn't, and
+  nor does a change in an even background.
 - A frame is blurred if its detail, in any direction, has under half the power of recent frames'.
   Over 2.5 times the power is a different view.
 - A double image is blurred too. Features that are in pairs in every frame aren't one, but in a
   sample of only a few spots, one spot that moves or appears can be taken for a twin.
 - A double image that comes first looks like a sample of pairs, and starts a stack. The good frames
   after it are a different view, so it ends up alone in a picture of its own.
-- The search reaches about a fifth of the frame, up to about 96 pixels, or twice `max_step` if that's
-  more. A longer jump is a different view, and a pattern that repeats beyond it isn't ambiguous.
+- The search reaches about a fifth of the frame, up to about 96 pixels, or as few as 12 if the sample
+  has only fine detail. It always reaches twice `max_step`. A longer jump is a different view, and a
+  pattern that repeats beyond it isn't ambiguous.
 - Detail is judged over the whole frame, and doubt means rejection. So one faint bead in a large
   empty frame is rejected, where a crop around it would be accepted. So is a frame in which one
   straight line outshines all the rest, or a faint one under camera stripes that are many times its
   noise, or one whose only texture is as fine as the pixels.
-- A lattice, or noise that's smooth across pixels, can pass for detail in one frame and start the
-  first stack. Later frames are still judged against it.
+- A lattice can pass for detail in one frame and start the first stack. Later frames are still judged
+  against it.

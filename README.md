@@ -61,7 +61,7 @@ A double image is rejected when at least 30% of its light lies 8 to 40 pixels fr
 or y, in a frame at least 160 pixels each way and a clear sample. By clear we mean one like 100 spots
 in 256 × 256 pixels, each with a standard deviation of 2 pixels and a peak of 100 photons, on a
 background of 2. **A weaker, nearer or further twin, or one in a smaller or noisier frame, may be
-accepted.**
+accepted. So may a faint trail, or a frame in which only some rows moved.**
 
 Photon-counting and electron-multiplying cameras need no setting, since what a photon reads is
 measured in each frame. These are about the faintest samples that stack well, by the photons at the
@@ -76,9 +76,14 @@ limits more frames are rejected, and a session may be split into several stacks.
 
 **Crop off a field stop, and correct for dust, before you push a frame.** Anything sharp that's fixed
 to the camera, other than stuck pixels and row or column offsets, looks like a sample that stays put.
+That includes offsets that differ from pixel to pixel by as much as the noise. Don't smooth or
+resample a frame, since its noise would pass for detail. And the stack follows the brightest detail,
+so crop off a bright particle that moves by itself.
 
 On one core of an AMD EPYC, a frame takes about 3 ms at 512 × 512, 70 ms at 2048 × 2048 and 2 s at
-8192 × 8192. Memory peaks at about 50 bytes a pixel, however many frames are stacked.
+8192 × 8192. A sample with only fine detail takes several times as long, and more with a large
+`max_step`: 0.5 s at 1024 × 1024 if that's 100. Memory peaks at about 50 bytes a pixel, however many
+frames are stacked.
 
 ## How it works
 | In src/ | Its job |
@@ -106,19 +111,18 @@ For every call that returns:
 - An added frame's shift is within `max_step` of the last accepted frame's, along x and y, unless
   it's the last of `settle_frames` in a row that agree. They agree if each aligns with the one before
   it, within `max_step`. Only frames that fail the test for detail can come between them.
-- A frame that can't be aligned with the stack is never added to it, and only starts a new one at
-  the end of such a run. One that aligns within `max_step` is always added, unless the sample has
-  left the first frame's view behind.
+- A frame that aligns within `max_step` is always added, and so is the last of such a run if it
+  aligns and its dimmer features agree, unless the sample has left the first frame's view behind.
+- A frame that can't be aligned with the stack is never added to it. At the end of such a run it
+  starts a new one, if it can be aligned with itself. So does the first frame that has detail.
 - A frame that fails the test for detail is rejected, and gets no shift.
 
-The last three take the test for detail, the alignment, and the test for a view that's left behind
-as they are. Whether those judge rightly is only tested. What's said of the reference, and of frames
-that do or don't align, is proved of the tracker. That `push` passes its verdict on is only tested.
+The last four take the alignment, and the tests for detail, for dimmer features and for a view that's
+left behind, as they are. Whether those judge rightly is only tested.
 
 ## What's only tested
 - That good frames are accepted with the right shifts, and that empty ones have too little detail.
-- That jolts, double images, blur, lattices and new views are noticed, and that a lasting change is
-  accepted as soon as `settle_frames` frames have agreed on it.
+- That jolts, double images, blur, lattices and new views are noticed.
 - That unlisted stuck pixels and patches don't sway a shift, and that filling in listed ones doesn't.
 - That a camera's gain loses no sample, and how faint a sample can be.
 - The C++ wrapper.

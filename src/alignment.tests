@@ -154,12 +154,19 @@ test "one bright bead is enough" {
   expect fit.shift() == Shift { x: -7, y: 4 }
 }
 
-test "beads that are hardly wider than a pixel aren't taken for stuck patches" (seed: u16) {
-  brightness = each(300.0, 3000.0)
+fn expect_sharp_beads_placed(seed: Int, brightness: F64) {
   beads = sample(seed).first_items(60).map(spot => Spot { ..spot, radius: 0.8, brightness })
   frame = Sensor.counting.expose(light(beads, 2.2, -0.9), 2.0, 1.0, seed + 1)
   reference = Sensor.counting.expose(light(beads), 2.0, 1.0, seed)
   expect fit_of(frame, reference).shift() == Shift { x: 2, y: -1 }
+}
+
+test "beads that are hardly wider than a pixel aren't taken for stuck patches" (seed: u16) {
+  expect_sharp_beads_placed(seed, each(300.0, 3000.0))
+}
+
+test "even where noise makes the ground beside one look flat" {
+  expect_sharp_beads_placed(each(425, 790, 895, 1764, 2419), 300.0)
 }
 
 test "a frame with more detail than the reference is still compared with it" (seed: u16) {

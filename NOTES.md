@@ -77,5 +77,7 @@
   empty frame is rejected, where a crop around it would be accepted. So is a frame in which one
   straight line outshines all the rest, or a faint one under camera stripes that are many times its
   noise, or one whose only texture is as fine as the pixels.
+- Two or three beads that look alike can be ambiguous, if they lie far apart. And a few beads with a
+  standard deviation under a pixel lose some frames, since they're so like stuck pixels.
 - A lattice can pass for detail in one frame and start the first stack. Later frames are still judged
   against it.

@@ -73,8 +73,16 @@ fn flatten_clump_at(edit pixels: [u16], start: Int, step: Int, limit: Int) {
     beyond = Int(pixels.get(end + step) else pixels[back - step])
     if (after - before).abs() <= tolerance and (after - beyond).abs() <= tolerance {
       is_stuck = is_level
-        or (is_cliff(earlier, before, first, pixels[start + step], limit)
-          and is_cliff(beyond, after, pixels[end - step], pixels[end - 2 * step], limit))
+        or are_cliffs(
+          Edge { ground: earlier, foot: before, top: first, inner: pixels[start + step] },
+          Edge {
+            ground: beyond,
+            foot: after,
+            top: pixels[end - step],
+            inner: pixels[end - 2 * step],
+          },
+          limit,
+        )
       if not is_stuck { return }
 
       // A middle one of the four, so that a photon beside the clump isn't spread across it. An
@@ -89,14 +97,25 @@ fn flatten_clump_at(edit pixels: [u16], start: Int, step: Int, limit: Int) {
   }
 }
 
+// Four pixels in a line, from the ground into a clump. The step is from `foot` to `top`.
+data Edge { ground: Int, foot: Int, top: Int, inner: Int }
+
+// Returns whether both edges of a clump are too sudden for optics.
+fn are_cliffs(first: Edge, last: Edge, limit: Int) -> Bool {
+  // Noise can hide the slope at a bead's foot, so a clump that's shaped like one needs more margin.
+  margin = if first.keeps_rising() and last.keeps_rising() { 3 * limit } else { limit }
+  first.is_cliff(margin) and last.is_cliff(margin)
+}
+
+fn Edge.keeps_rising(self) -> Bool { @foot < @top < @inner }
+
 // A clump that isn't level could be a small bead, so its edges have to be steeper still.
 const cliff_steepness = 12
 
-// Takes four pixels in a line, and returns whether the step up to `edge` is too sudden for optics.
 // A bead's flank rises from flat ground too, but then `inner` is many times higher again.
-fn is_cliff(ground: Int, foot: Int, edge: Int, inner: Int, limit: Int) -> Bool {
-  (slope, rise) = ((foot - ground).abs(), (edge - foot).abs())
-  (cliff_steepness * slope + limit) * max(rise, (inner - foot).abs()) < rise * rise
+fn Edge.is_cliff(self, margin: Int) -> Bool {
+  (slope, rise) = ((@foot - @ground).abs(), (@top - @foot).abs())
+  (cliff_steepness * slope + margin) * max(rise, (@inner - @foot).abs()) < rise * rise
 }
 
 // Where specks are common, a few meet by chance and outvote a median, and what's left of them

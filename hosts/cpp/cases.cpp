@@ -175,7 +175,8 @@ void a_clear_sample_of_any_shape_is_placed_to_a_pixel() {
   });
 
   expect(misplaced == 0, "strokes are placed to a pixel, but " + std::to_string(misplaced) + " weren't");
-  expect(added >= 0.8 * samples * 4 * 9, "80% of their frames are added, and not just " + std::to_string(added));
+  expect(added >= 0.8 * samples * 4 * 9,
+         "80% of their frames are added, and not just " + std::to_string(added));
 }
 
 // Draws the listed blocks and lines, and the strength of the camera's stripes, up to three times the
@@ -196,7 +197,9 @@ void listed_pixels_dont_sway_a_striped_camera() {
       for (int &offset : offsets) offset = stripe(random);
       auto expose = [&](const Light &light) {
         std::vector<uint16_t> pixels = Sensor{1, 500, 3}.expose(light, random);
-        for (int at = 0; at < side * side; at++) pixels[at] += offsets[at % side] + offsets[side + at / side];
+        for (int at = 0; at < side * side; at++) {
+          pixels[at] += offsets[at % side] + offsets[side + at / side];
+        }
         return pixels;
       };
 
@@ -205,8 +208,10 @@ void listed_pixels_dont_sway_a_striped_camera() {
       count += stacker.push(expose(Light(side * side, 20))).kind != stacker_Outcome_rejected;
       stacker.push(expose(light_of(spots, 20, {{1, 0, 0}})));
       for (int frame = 1; frame < 6; frame++) {
-        stacker::Outcome outcome = stacker.push(expose(light_of(spots, 20, {{1, 1.0 * frame, -1.0 * frame}})));
-        count += outcome.kind != stacker_Outcome_added || outcome.added.x != frame || outcome.added.y != -frame;
+        Stay crept{1, 1.0 * frame, -1.0 * frame};
+        stacker::Outcome outcome = stacker.push(expose(light_of(spots, 20, {crept})));
+        count += outcome.kind != stacker_Outcome_added || outcome.added.x != frame ||
+                 outcome.added.y != -frame;
       }
     }
     return count;

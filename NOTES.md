@@ -28,7 +28,8 @@
   different view, which now and then splits a stack.
 - **Can rule 4 cover a faint unlisted patch?** One that's 3 or 4 pixels each way and only 10 to 40
   times the noise looks like a small bead, and can now and then pin a faint sample. We keep the beads,
-  and ask for such a patch to be listed.
+  and ask for such a patch to be listed. The two overlap at the margin: a brighter patch, or a bead
+  with a standard deviation of 0.8 pixels, still costs about 1 frame in 4,000.
 
 ## Rules that must always hold
 1. Each pixel of my picture is the average of exactly the accepted frames that covered it, and its

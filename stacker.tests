@@ -119,6 +119,12 @@ test "nor does an uneven one, wherever it is" (seed: u8, left: Left, top: Top) {
   expect_ignored(patch.map(pixel => (pixel, u16(rng.between(3500, greatest)))), seed)
 }
 
+test "even if it rises toward its middle, as a bead does" {
+  var rng = random.new(208)
+  patch = List.filled_by(16, i => Pixel { x: 65 + i % 4, y: 16 + i / 4 })
+  expect_ignored(patch.map(pixel => (pixel, u16(rng.between(3500, 7000)))), 208)
+}
+
 test "nor do several, though their low pixels look like the gaps between photons" (seed: u8) {
   var rng = random.new(seed)
   patches = List.filled_by(12 * 16, i => {

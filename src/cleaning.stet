@@ -102,9 +102,9 @@ data Edge { ground: Int, foot: Int, top: Int, inner: Int }
 
 // Returns whether both edges of a clump are too sudden for optics.
 fn are_cliffs(first: Edge, last: Edge, limit: Int) -> Bool {
-  // Noise can hide the slope at a bead's foot, so a clump that's shaped like one needs more margin.
-  margin = if first.keeps_rising() and last.keeps_rising() { 3 * limit } else { limit }
-  first.is_cliff(margin) and last.is_cliff(margin)
+  // Noise can hide the slope at a bead's foot, so we assume one if the clump is shaped like a bead.
+  least_slope = if first.keeps_rising() and last.keeps_rising() { limit / 3 } else { 0 }
+  first.is_cliff(least_slope, limit) and last.is_cliff(least_slope, limit)
 }
 
 fn Edge.keeps_rising(self) -> Bool { @foot < @top < @inner }
@@ -113,9 +113,9 @@ fn Edge.keeps_rising(self) -> Bool { @foot < @top < @inner }
 const cliff_steepness = 12
 
 // A bead's flank rises from flat ground too, but then `inner` is many times higher again.
-fn Edge.is_cliff(self, margin: Int) -> Bool {
-  (slope, rise) = ((@foot - @ground).abs(), (@top - @foot).abs())
-  (cliff_steepness * slope + margin) * max(rise, (@inner - @foot).abs()) < rise * rise
+fn Edge.is_cliff(self, least_slope: Int, limit: Int) -> Bool {
+  (slope, rise) = (max(least_slope, (@foot - @ground).abs()), (@top - @foot).abs())
+  (cliff_steepness * slope + limit) * max(rise, (@inner - @foot).abs()) < rise * rise
 }
 
 // Where specks are common, a few meet by chance and outvote a median, and what's left of them

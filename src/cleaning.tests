@@ -197,3 +197,8 @@ test "a brighter sample doesn't make a photon seem larger than the gain" (
   pixels = Sensor.counting.expose(light(spots), background, F64(gain), seed)
   expect clean(pixels, microscope.width).photon <= gain
 }
+
+test "nor do the few deepest dips, where photons make the spread" {
+  spots = microscope.sample(255).map(spot => Spot { ..spot, brightness: 2.5 })
+  expect clean(Sensor.counting.expose(light(spots), 0.1, 4.0, 255), microscope.width).photon <= 4
+}

@@ -191,7 +191,7 @@ fn Grain.of(pixels: [u16], width: Int) -> Grain {
   estimate = if spread == 0 { reading * 3 / 4 } else { reading }
 
   // If photons make the spread, only the deepest dips are seen, and they're two or three photons.
-  photon = if estimate > 2 * spread { estimate } else { 1 }
+  photon = if estimate > 2 * spread + step { estimate } else { 1 }
   Grain { limit, background_limit, photon, is_crowded: distances[distances.size * 49 / 50] > limit }
 }
 

@@ -1,14 +1,10 @@
 #!/bin/sh
-# Builds the library for C++, and runs the C++ tests and the demo. It runs in the package's folder.
+# Runs the tests of the C++ wrapper, and the demo.
 set -eu
 
-stet build --lib c stacker.stet -o dist/c
-make -s -j4 -C hosts/cpp
-dist/tests
-dist/cases
-dist/faint
+hosts/cpp/run.sh tests
 
-dist/acquire dist > dist/acquire.txt
+hosts/cpp/run.sh acquire dist > dist/acquire.txt
 diff - dist/acquire.txt <<END
 frame 20 rejected: jolted
 frame 35 rejected: too little detail

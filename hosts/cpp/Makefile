@@ -10,5 +10,5 @@ all: $(dist)/acquire $(dist)/tests $(dist)/cases $(dist)/faint
 $(dist)/%.o: $(dist)/c/%.c $(dist)/c/libstacker.a
 	$(CC) $(flags) -c $< -o $@
 
-$(dist)/%: %.cpp stacker.hpp camera.hpp trials.hpp $(library)
+$(dist)/%: %.cpp $(wildcard *.hpp) $(library)
 	$(CXX) -std=c++17 -Wall -Wextra $(flags) $< $(library) -pthread -o $@

@@ -5,50 +5,9 @@
 #include <cstdio>
 #include <random>
 
-#include "stacker.hpp"
-#include "trials.hpp"
-
-constexpr int side = 256;
-
-struct Spot {
-  double x, y, peak;
-};
-
-std::vector<Spot> scatter(int in_view, double peak, Random &random) {
-  std::uniform_real_distribution<double> place(-side / 4, side + side / 4);
-  std::vector<Spot> spots(in_view * 9 / 4);
-  for (Spot &spot : spots) spot = {place(random), place(random), peak};
-  return spots;
-}
-
-// A share of the exposure, and where the sample was during it.
-struct Stay {
-  double share, x, y;
-};
-
-Light light_of(const std::vector<Spot> &spots, double background, const std::vector<Stay> &stays) {
-  Light light(side * side, background);
-  for (Stay stay : stays) {
-    for (Spot spot : spots) {
-      double middle_x = spot.x + stay.x, middle_y = spot.y + stay.y;
-      for (int y = std::max(0.0, middle_y - 10); y < std::min<double>(side, middle_y + 10); y++) {
-        for (int x = std::max(0.0, middle_x - 10); x < std::min<double>(side, middle_x + 10); x++) {
-          double squared = (x - middle_x) * (x - middle_x) + (y - middle_y) * (y - middle_y);
-          light[y * side + x] += stay.share * spot.peak * std::exp(-squared / 8);
-        }
-      }
-    }
-  }
-  return light;
-}
-
-const Sensor multiplying{60, 500, 10, true};
+#include "spots.hpp"
 
 constexpr int session_frames = 30;
-
-Light creeping(const std::vector<Spot> &spots, double background, int frame) {
-  return light_of(spots, background, {{1, 0.3 * frame, -0.2 * frame}});
-}
 
 // Returns how many frames are accepted, or 0 unless they form one stack with every shift right.
 int frames_stacked(const std::vector<Spot> &spots, double background, const Sensor &camera,
@@ -132,8 +91,6 @@ void another_dark_sample_gets_its_own_picture() {
 
   expect(passed == samples, "another dark sample gets its own picture");
 }
-
-const Sensor ordinary{1, 100, 3};
 
 // Draws strokes, from round spots to fibers that cross the view, which lie more or less side by side.
 std::vector<Spot> strokes(Random &random) {
@@ -260,8 +217,6 @@ void a_jump_only_goes_on_in_the_same_view() {
   expect(mixed == 0, "no picture mixes two views, but " + std::to_string(mixed) + " did");
   expect(split == 0, "a view that jumped goes on, but " + std::to_string(split) + " didn't");
 }
-
-const std::vector<Stay> still{{1, 0, 0}};
 
 bool is_added_in_place(const stacker::Outcome &outcome) {
   return outcome.kind == stacker_Outcome_added && outcome.added.x == 0 && outcome.added.y == 0;

@@ -1,0 +1,49 @@
+// Samples of round spots in frames of 256 by 256 pixels, for the tests of whole sessions.
+#pragma once
+
+#include "stacker.hpp"
+#include "trials.hpp"
+
+constexpr int side = 256;
+
+struct Spot {
+  double x, y, peak;
+};
+
+inline std::vector<Spot> scatter(int in_view, double peak, Random &random) {
+  std::uniform_real_distribution<double> place(-side / 4, side + side / 4);
+  std::vector<Spot> spots(in_view * 9 / 4);
+  for (Spot &spot : spots) spot = {place(random), place(random), peak};
+  return spots;
+}
+
+// A share of the exposure, and where the sample was during it.
+struct Stay {
+  double share, x, y;
+};
+
+inline Light light_of(const std::vector<Spot> &spots, double background,
+                      const std::vector<Stay> &stays) {
+  Light light(side * side, background);
+  for (Stay stay : stays) {
+    for (Spot spot : spots) {
+      double middle_x = spot.x + stay.x, middle_y = spot.y + stay.y;
+      for (int y = std::max(0.0, middle_y - 10); y < std::min<double>(side, middle_y + 10); y++) {
+        for (int x = std::max(0.0, middle_x - 10); x < std::min<double>(side, middle_x + 10); x++) {
+          double squared = (x - middle_x) * (x - middle_x) + (y - middle_y) * (y - middle_y);
+          light[y * side + x] += stay.share * spot.peak * std::exp(-squared / 8);
+        }
+      }
+    }
+  }
+  return light;
+}
+
+const std::vector<Stay> still{{1, 0, 0}};
+
+inline Light creeping(const std::vector<Spot> &spots, double background, int frame) {
+  return light_of(spots, background, {{1, 0.3 * frame, -0.2 * frame}});
+}
+
+const Sensor ordinary{1, 100, 3};
+const Sensor multiplying{60, 500, 10, true};

@@ -9,37 +9,21 @@
 
 constexpr int session_frames = 30;
 
-// Returns how many frames are accepted, or 0 unless they form one stack with every shift right.
 int frames_stacked(const std::vector<Spot> &spots, double background, const Sensor &camera,
                    Random random) {
   stacker::Stacker stacker({side, side});
   for (int frame = 0; frame < session_frames; frame++) {
     stacker.push(camera.expose(creeping(spots, background, frame), random));
   }
-
-  auto picture = stacker.picture();
-  if (!picture || !stacker.take_finished().empty()) return 0;
-  for (stacker::DriftPoint point : picture->drift) {
-    int frames = point.frame - picture->drift[0].frame;
-    if (std::abs(point.shift.x - 0.3 * frames) > 1) return 0;
-    if (std::abs(point.shift.y + 0.2 * frames) > 1) return 0;
-  }
-  return picture->drift.size();
+  return frames_followed(stacker);
 }
 
 void a_dark_session_stacks_well(const std::string &name, Sensor sensor, double peak, int stuck = 0) {
-  std::atomic<int> spoiled{0};
-  int accepted = sum_over_samples([&](Random &random) {
+  expect_to_stack_well(name, session_frames, [&](Random &random) {
     std::vector<Spot> spots = scatter(40, peak, random);
     Sensor camera = sensor.with_stuck_pixels(stuck, side, random);
-    int frames = frames_stacked(spots, 0.01, camera, random);
-    if (frames == 0) spoiled++;
-    return frames;
+    return frames_stacked(spots, 0.01, camera, random);
   });
-
-  expect(spoiled == 0, name + ": each sample gives one stack, with every shift within a pixel");
-  expect(accepted >= 0.9 * samples * session_frames,
-         name + ": 90% of frames are accepted, and not just " + std::to_string(accepted));
 }
 
 // Draws the sample, the background and the gain, which needn't be whole.

@@ -1,6 +1,8 @@
 // Samples of round spots in frames of 256 by 256 pixels, for the tests of whole sessions.
 #pragma once
 
+#include <atomic>
+
 #include "stacker.hpp"
 #include "trials.hpp"
 
@@ -47,3 +49,32 @@ inline Light creeping(const std::vector<Spot> &spots, double background, int fra
 
 const Sensor ordinary{1, 100, 3};
 const Sensor multiplying{60, 500, 10, true};
+
+// Returns how many frames of a creeping sample were accepted, or 0 unless they form one stack with
+// every shift right.
+inline int frames_followed(stacker::Stacker &stacker) {
+  auto picture = stacker.picture();
+  if (!picture || !stacker.take_finished().empty()) return 0;
+  for (stacker::DriftPoint point : picture->drift) {
+    int frames = point.frame - picture->drift[0].frame;
+    if (std::abs(point.shift.x - 0.3 * frames) > 1) return 0;
+    if (std::abs(point.shift.y + 0.2 * frames) > 1) return 0;
+  }
+  return picture->drift.size();
+}
+
+// `session` draws a sample, pushes that many frames of it, and returns their `frames_followed`.
+template <typename Session>
+void expect_to_stack_well(const std::string &name, int frames, Session session) {
+  std::atomic<int> spoiled{0};
+  int accepted = sum_over_samples([&](Random &random) {
+    int followed = session(random);
+    if (followed == 0) spoiled++;
+    return followed;
+  });
+
+  expect(spoiled == 0, name + ": each sample gives one stack, with every shift within a pixel, but " +
+                           std::to_string(spoiled) + " didn't");
+  expect(accepted >= 0.9 * samples * frames,
+         name + ": 90% of frames are accepted, and not just " + std::to_string(accepted));
+}

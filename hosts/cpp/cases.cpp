@@ -30,9 +30,7 @@ void a_dark_session_stacks_well(const std::string &name, Sensor sensor, double p
 void what_stacks_at_a_gain_of_one_stacks_at_any() {
   std::atomic<int> tried{0};
   int lost = sum_over_samples([&](Random &random) {
-    auto between = [&](double least, double most) {
-      return least * std::pow(most / least, random() / 4294967296.0);
-    };
+    auto between = [&](double least, double most) { return log_between(least, most, random); };
     int in_view = between(10, 100);
     std::vector<Spot> spots = scatter(in_view, between(2, 6), random);
     double background = between(0.001, 0.3), gain = between(1.5, 2500);
@@ -166,9 +164,7 @@ void listed_pixels_dont_sway_a_striped_camera() {
 void a_jump_only_goes_on_in_the_same_view() {
   std::atomic<int> split{0};
   int mixed = sum_over_samples([&](Random &random) {
-    auto between = [&](double least, double most) {
-      return least * std::pow(most / least, random() / 4294967296.0);
-    };
+    auto between = [&](double least, double most) { return log_between(least, most, random); };
     int count = 0;
     for (int trial = 0; trial < 4; trial++) {
       double peak = between(20, 100);

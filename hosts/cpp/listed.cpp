@@ -58,11 +58,123 @@ void a_faint_sample_stacks_well(const std::string &name, const List &list) {
   });
 }
 
+// Draws pixels of some kind to list, which may be a few of them or nearly all.
+List any_list(Random &random) {
+  auto upto = [&](int most) { return 1 + int(random() % most); };
+  int period = 1 + upto(upto(60)), across = upto(period - 1), down = upto(period) - 1;
+  int near = upto(120), far = near + upto(60), x = upto(side), y = upto(side);
+  switch (random() % 9) {
+    case 0: return border(near);
+    case 1: return field_stop(far, 64 + x / 2, 64 + y / 2);
+    case 2: return scattered(upto(100) / 100.0, random);
+    case 3: return list_of([&](int x, int y) { return x % period < across || y % period < down; });
+    case 4: return list_of([&](int x, int y) { return x % period < across && y % period <= down; });
+    case 5: return list_of([&](int x, int y) { return (x / across + y / across) % 2 == 0; });
+    case 6: return list_of([&](int x, int y) { return (x + y) % period < across; });
+    case 7: return list_of([&](int i, int j) { return std::abs(i - x) < near && std::abs(j - y) < far; });
+    default:
+      return list_of([&](int x, int y) {
+        double radius = std::hypot(x - 128, y - 128);
+        return near < radius && radius < far;
+      });
+  }
+}
+
+// Draws one list or two, the camera, its stripes, and how much light there is and how even.
+void an_empty_frame_is_rejected_whatever_is_listed() {
+  int passed = sum_over_samples([](Random &random) {
+    int count = 0;
+    for (int trial = 0; trial < 12; trial++) {
+      List list = any_list(random), more = random() % 3 ? List{} : any_list(random);
+      list.insert(list.end(), more.begin(), more.end());
+
+      bool is_dark = random() % 2;
+      Sensor camera = !is_dark ? Sensor{1, 500, 3} : random() % 2 ? Sensor{16} : multiplying;
+      double background = is_dark ? log_between(0.001, 3, random) : log_between(1, 1000, random);
+      double falloff = random() % 2 * log_between(1e-6, 1e-4, random);
+      Light light(side * side);
+      for (int at = 0; at < side * side; at++) {
+        double x = at % side - 110, y = at / side - 140;
+        light[at] = background * std::exp(-falloff * (x * x + y * y));
+      }
+
+      std::vector<int> offsets(2 * side);
+      int stripes = is_dark || random() % 2 ? 1 : 1 + random() % 30;
+      for (int &offset : offsets) offset = random() % stripes;
+
+      stacker::Stacker stacker({side, side}, list);
+      for (int frame = 0; frame < 4; frame++) {
+        std::vector<uint16_t> pixels = camera.expose(light, random);
+        for (int at = 0; at < side * side; at++) {
+          pixels[at] += offsets[at % side] + offsets[side + at / side];
+        }
+        count += !has_too_little_detail(stacker.push(pixels));
+      }
+    }
+    return count;
+  });
+
+  expect(passed == 0, "no empty frame has detail, but " + std::to_string(passed) + " had");
+}
+
+// Each sample is shown to a camera with a drawn border or field stop, and to one that's cropped to
+// the square inside it. The brightness is drawn from both sides of what can be stacked.
+void listing_an_edge_is_as_good_as_cropping_it() {
+  std::atomic<int> when_cropped{0};
+  int when_listed = sum_over_samples([&](Random &random) {
+    int count = 0;
+    for (bool is_round : {false, true}) {
+      int inset = 30 + random() % 40, inside = side - 2 * inset;
+      List list = is_round ? field_stop(inside / std::sqrt(2)) : border(inset);
+      std::vector<Spot> spots = scatter(100, log_between(5, 12, random), random);
+      stacker::Stacker listed({side, side}, list), cropped({inside, inside});
+      for (int frame = 0; frame < 20; frame++) {
+        std::vector<uint16_t> pixels = ordinary.expose(creeping(spots, 2, frame), random), crop;
+        for (int y = inset; y < side - inset; y++) {
+          crop.insert(crop.end(), &pixels[y * side + inset], &pixels[y * side + side - inset]);
+        }
+        listed.push(pixels);
+        cropped.push(crop);
+      }
+      count += frames_followed(listed);
+      when_cropped += frames_followed(cropped);
+    }
+    return count;
+  });
+
+  expect(when_cropped >= samples * 20, "half of the cropped frames are stacked");
+  expect(when_listed >= 0.97 * when_cropped, "cropping stacks " + std::to_string(when_cropped) +
+                                                 " frames, but listing " + std::to_string(when_listed));
+}
+
+// Refusing every frame would pass the tests of empty ones.
+void a_clear_sample_is_followed_past_what_is_listed() {
+  int wrong = sum_over_samples([](Random &random) {
+    int count = 0;
+    for (int trial = 0; trial < 4; trial++) {
+      List list = any_list(random);
+      while (list.size() > side * side / 3) list = any_list(random);
+      std::vector<Spot> spots = scatter(100, 100, random);
+      stacker::Stacker stacker({side, side}, list);
+      for (int frame = 0; frame < 8; frame++) {
+        stacker.push(ordinary.expose(creeping(spots, 2, frame), random));
+      }
+      count += frames_followed(stacker) != 8;
+    }
+    return count;
+  });
+
+  expect(wrong == 0, "a clear sample is followed, but " + std::to_string(wrong) + " weren't");
+}
+
 int main() {
   empty_frames_are_rejected("a border", [](Random &) { return border(24); });
   empty_frames_are_rejected("a field stop", [](Random &) { return field_stop(124); });
   empty_frames_are_rejected("a fifth", [](Random &random) { return scattered(0.2, random); });
   a_faint_sample_stacks_well("a border", border(24));
   a_faint_sample_stacks_well("a field stop", field_stop(124));
+  an_empty_frame_is_rejected_whatever_is_listed();
+  listing_an_edge_is_as_good_as_cropping_it();
+  a_clear_sample_is_followed_past_what_is_listed();
   return has_failed;
 }

@@ -38,6 +38,11 @@ int sum_over_samples(Trial trial) {
   return sum;
 }
 
+// Draws a number that's as likely to be in one doubling as in another.
+inline double log_between(double least, double most, Random &random) {
+  return least * std::pow(most / least, random() / 4294967296.0);
+}
+
 struct Sensor {
   double gain, offset = 0, read_noise = 0;
 

@@ -1,6 +1,10 @@
 # Notes
 
 ## Open questions about the spec
+- **Must rule 4 cover a dense grid of listed pixels?** Gaps of a few pixels are filled in,
+  and the filling stays put. If a regular grid of them takes an eighth of the frame or more, or over
+  four fifths of the pixels are listed, shifts can lag by a pixel or two, and the stack can split.
+  Rejecting such a list would lose sessions that stack well.
 - **Should one bright feature outvote the rest?** We align by the brightest detail. So a particle 10
   to 100 times as bright as the sample that moves by itself drags the stack along, and smears the
   rest. And a new view is added if a speck 20 times as bright stays within `max_step` of where one
@@ -12,9 +16,8 @@
   that bleaching doesn't. Focus that drifts slowly passes too, until spots are nearly three times as
   wide. The alternative is a limit on width, which would split long sessions.
 - **Must we handle noise that's smooth across pixels?** We take each pixel's noise to be its own. If
-  a fifth of a reading bleeds into the next, or over a tenth of the pixels are listed as stuck, an
-  empty frame can start the first stack, and a faint sample's frames are rejected as different views.
-  A listed field stop or wide border can do the first of these. The cure would need a dark frame.
+  a fifth of a reading bleeds into the next, an empty frame can start the first stack, and a faint
+  sample's frames are rejected as different views. The cure would need a dark frame.
 - **Does rule 5 cover a torn frame?** On a rolling shutter a jolt moves only some rows. A frame with
   15% of its rows moved is added, and one with 30% nearly always isn't. We only compare whole frames.
 - **How few photons are too little detail?** We take the noise to be even across a frame, but a dark
@@ -36,6 +39,7 @@
    count says how many those were. So the edges never darken.
 2. A rejected frame leaves my stack as it was, and I'm told why it was rejected.
 3. A frame with too little detail to align is never given a shift, on any camera and at any gain.
+   An empty frame is never accepted, whichever pixels I list as stuck.
 4. Stuck camera pixels never decide where a frame goes.
 5. A jolted frame, or a frame of another view, is never mixed into my picture. That includes one
    that was jolted during its exposure, within the limit that README.md gives.
@@ -50,6 +54,10 @@
 - Shifts are whole pixels. A picture keeps the view of its first frame, and nothing outside it.
 - A listed stuck pixel covers nothing, so it's left out of the average and the count. One that isn't
   listed is ignored while aligning, but is averaged like any other.
+- A listed border is aligned as if it had been cropped off, so the limits on drift and on the search
+  go by what's inside it. The picture keeps its full size.
+- Nothing within 7 pixels of a listed field stop, or of a gap over about 55 pixels each way, is used
+  for aligning, as at the frame's edge. With fewer than 1,024 working pixels, no frame has detail.
 - A pixel that no frame covered, because only listed stuck pixels saw it, is NaN with a count of 0.
 - Stuck pixels that aren't listed are ignored if they stand well out from the noise and from a
   photon's reading, alone or in a patch up to 4 pixels across, anywhere in the frame. A patch may be

@@ -74,7 +74,8 @@ limits more frames are rejected, and a session may be split into several stacks.
 | 40 spots with a standard deviation of 2 pixels, in 256 × 256 | 1.4 | 1.8 | 3.5 | 11 |
 | The same spots, on an electron-multiplying camera at 60 and 1,000 | 1.6 | | | |
 
-**Crop off a field stop, and correct for dust, before you push a frame.** Anything sharp that's fixed
+**List a field stop as stuck or crop it off, and correct for dust before you push a frame.** A sample
+inside a listed border or stop stacks about as well as a cropped one. Anything sharp that's fixed
 to the camera, other than stuck pixels and row or column offsets, looks like a sample that stays put.
 That includes offsets that differ from pixel to pixel by as much as the noise. Don't smooth or
 resample a frame, since its noise would pass for detail. And the stack follows the brightest detail,
@@ -89,6 +90,7 @@ frames are stacked.
 | In src/ | Its job |
 |-|-|
 | stuck, cleaning | Hide stuck pixels and camera stripes from the alignment, and keep the photons |
+| mask | Say which pixels of a frame are left out of the alignment |
 | detail | Split a frame into bands from fine to coarse, and tell detail from noise |
 | search | Follow the best correlation peaks from the coarse bands to the fine ones |
 | twins | Take the reference out of a frame, and look for a second image in what's left |

@@ -188,9 +188,7 @@ export fn Stacker.push(edit self, pixels: [u16]) -> Outcome fails WrongSize {
 fn Stacker.cleaned(self, pixels: [u16]) -> cleaning.Cleaned {
   proved require pixels.size == @stack.usable.size
 
-  var cleaned = cleaning.clean(@repairs.apply(pixels), @stack.width)
-  @repairs.mend_stripes(edit cleaned.plane)
-  cleaned
+  @repairs.cleaned(@repairs.apply(pixels))
 }
 
 // Returns the average of the stack that's being built, or none if no frame has been accepted.

@@ -68,12 +68,45 @@ test "nor does one on a camera whose rows and columns have offsets" {
   }
 }
 
+fn pixels_where(is_listed: fn(Int, Int) -> Bool) -> List<Pixel> {
+  all = List.filled_by(width * height, at => Pixel { x: at % width, y: at / width })
+  all.filter(pixel => is_listed(pixel.x, pixel.y))
+}
+
+type Inset = Int where 0 <= it <= 18
+
+test "a listed border gives the outcomes that cropping it does" (
+  seed: u8,
+  left: Inset,
+  top: Inset,
+) {
+  border = pixels_where((x, y) => not (left <= x < left + 80 and top <= y < top + 70))
+  var listed = Stacker(settings, border), cropped = Stacker(Settings { width: 80, height: 70 }, [])
+  for i in 0..8 {
+    pixels = expose(light(sample(seed), F64(3 * i)), 90.0, i)
+    crop = List.filled_by(80 * 70, at => pixels[(top + at / 80) * width + left + at % 80])
+    expect listed.push(pixels) == cropped.push(crop)
+  }
+}
+
+test "an empty frame has no detail if next to nothing works" (seed: u8) {
+  listed = each(
+    pixels_where((_, _) => true),
+    pixels_where((x, y) => (x, y) != (30, 40)),
+    pixels_where((x, y) => 0 < x < width - 1 and 0 < y < height - 1),
+    pixels_where((x, y) => x % 9 != 0 or y % 9 != 0),
+  )
+
+  var stacker = Stacker(settings, listed)
+  expect stacker.push(expose(light([]), 30.0, seed)) == :rejected(:too_little_detail)
+}
+
 test "a listed pixel that flickers changes neither an outcome nor the picture" (seed: u8) {
   var rng = random.new(seed)
   column = rng.below(width)
   stuck = List.filled_by(height, y => Pixel { x: column, y })
     + List.filled_by(200, _ => Pixel { x: rng.below(width), y: rng.below(height) })
-  var steady = Stacker(settings, stuck), flickering = Stacker(settings, stuck)
+  var steady = Stacker(settings, stuck), flickering = copy steady
   for i in 0..3 {
     var pixels = frame_of(seed, i, -i, i)
     outcome = steady.push(pixels)

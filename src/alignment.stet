@@ -43,9 +43,7 @@ pub fn align(frame: Pyramid, reference: Pyramid, recent: Fit, reach: Int) -> Fit
   best = peaks.first() else fail :different_view
 
   // Only what both images show can support the shift.
-  area = reference.bands[level].plane.overlap(best.cell)
-  known = reference.bands[level].detail_in(area)
-  seen = frame.bands[level].detail_in(area.moved(best.cell))
+  (seen, known) = detail.in_overlap(frame.bands[level], reference.bands[level], best.cell)
 
   is_related = best.score * seen.samples.sqrt() >= significance
     and likeness(best.score, seen, known) >= related_likeness

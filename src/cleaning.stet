@@ -2,7 +2,7 @@
 // would pull every shift toward zero. Only alignment uses a cleaned frame.
 
 import math
-import ./detail { Pyramid }
+import ./detail { Filling, Pyramid }
 import ./plane { Plane, add_scaled }
 
 pub data Cleaned {
@@ -18,13 +18,17 @@ pub data Cleaned {
 
   // About how many counts a photon reads, if single ones stand out from the dark, and otherwise 1.
   photon: Int,
+  filling: Filling = Filling {},
 }
 
-pub fn Cleaned.pyramid(self) -> Pyramid { Pyramid.of(@plane, @residue, @fine_residue, @photon) }
+pub fn Cleaned.pyramid(self) -> Pyramid {
+  Pyramid.of(@plane, @filling, @residue, @fine_residue, @photon)
+}
 
-// Returns the frame without specks or stripes, and without its outermost pixels.
-pub fn clean(take pixels: List<u16>, width: Int) -> Cleaned {
-  Grain { limit, background_limit, photon, is_crowded } = Grain.of(pixels, width)
+// Returns the frame without specks or stripes, and without its outermost pixels. If any pixels have
+// been filled in, `working` says which haven't.
+pub fn clean(take pixels: List<u16>, width: Int, working: [Bool] = []) -> Cleaned {
+  Grain { limit, background_limit, photon, is_crowded } = Grain.of(pixels, width, working)
   var flattened = pixels
   for y in 0..flattened.size / width {
     flatten_clumps(edit flattened[y * width..(y + 1) * width], 1, limit)
@@ -165,9 +169,9 @@ data Grain {
   is_crowded: Bool,
 }
 
-fn Grain.of(pixels: [u16], width: Int) -> Grain {
+fn Grain.of(pixels: [u16], width: Int, working: [Bool] = []) -> Grain {
   // It's a percentile, so that the specks themselves can't raise it.
-  distances = sorted_distances(pixels, width)
+  distances = sorted_distances(pixels, width, working)
   spread = distances[distances.size * 9 / 10]
 
   // A camera that counts photons reads in steps of its gain.
@@ -201,15 +205,25 @@ fn largest_first(take values: List<Int>) -> List<Int> {
   sorted
 }
 
-// Returns how far the pixels of some rows are from their medians, least first.
-fn sorted_distances(pixels: [u16], width: Int) -> List<Int> {
+// Returns how far the working pixels of some rows are from their medians, least first.
+fn sorted_distances(pixels: [u16], width: Int, working: [Bool]) -> List<Int> {
   rows = pixels.size / width - 2
   var medians = List.filled(width - 2, u16(0)), distances = List<Int>()
-  for y in 0..rows by rows / 16 {
-    find_medians(pixels[y * width..(y + 3) * width], edit medians)
-    for x, pixel in inner_row(pixels, width, y) { distances.push((Int(pixel) - medians[x]).abs()) }
+  for first in 0..rows / 16 {
+    for y in first..rows by rows / 16 {
+      find_medians(pixels[y * width..(y + 3) * width], edit medians)
+      for x, pixel in inner_row(pixels, width, y) {
+        if working.is_empty() or working[(y + 1) * width + x + 1] {
+          distances.push((Int(pixel) - medians[x]).abs())
+        }
+      }
+    }
+
+    if distances.size >= 8 * width { break }
   }
 
+  // A camera with no working pixel has no noise.
+  if distances.is_empty() { return [0] }
   distances.sort_by_int(distance => distance)
   distances
 }

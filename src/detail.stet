@@ -1,31 +1,66 @@
 // Splits a frame into bands from fine to coarse, and measures how much of each is more than noise.
 
+import math
 import ./geometry { Shift }
-import ./plane { Area, Plane, lane_sums }
+import ./mask { Mask }
+import ./plane { Area, Plane, in_common, lane_sums }
 
-// A frame's features of one size, which is about 4 to 9 cells across.
+// A frame's features of one size, which is about 4 to 9 cells across. Its hidden cells are zero.
 pub data Band { plane: Plane, detail: Detail }
 
-fn Band.of(binned: Plane, cell: Int, pixel_noise: F64, residue: F64, photon: Int) -> Band {
-  plane = band_pass(binned)
+fn Band.of(
+  take plane: Plane,
+  cell: Int,
+  noise: Variances,
+  texture: Texture,
+  residue: F64,
+  photon: Int,
+) -> Band {
   pixels = F64(cell * cell)
   floor = max(residue / pixels, rounding_noise * F64(photon * photon))
-  detail = Detail.of(plane, plane.whole(), cell, pixel_noise / pixels, floor)
+  detail = Detail.of(plane, plane.whole(), cell, noise.under(plane, cell) / pixels, texture, floor)
   Band { plane, detail }
 }
 
-// Measures one part of the band.
-pub fn Band.detail_in(self, area: Area) -> Detail {
-  Detail.of(@plane, area, @detail.cell, @detail.noise, @detail.floor)
+// Measures a frame's band and a reference's, where both show the same part of the sample.
+pub fn in_overlap(seen: Band, known: Band, shift: Shift) -> (Detail, Detail) {
+  area = known.plane.overlap(shift)
+  if not seen.plane.has_gaps() and not known.plane.has_gaps() {
+    return (
+      seen.detail.for_area(seen.plane, area.moved(shift)),
+      known.detail.for_area(known.plane, area),
+    )
+  }
+
+  (a, b) = in_common(seen.plane, area.moved(shift), known.plane, area)
+  (seen.detail.for_area(a, a.whole()), known.detail.for_area(b, b.whole()))
+}
+
+// What a camera's noise looks like in one band. Filling in listed pixels makes it smoother.
+pub data Texture {
+  // What the noise adds to the band's moments, if it's measured as a variance of 1 in each cell.
+  unit: Moments = unit_noise,
+
+  // The part of the pixels that work, and so have noise of their own.
+  working: F64 = 1.0,
+}
+
+// How filling in a camera's listed pixels affects its bands.
+pub data Filling {
+  textures: [Texture; max_bands] = [Texture {}; max_bands],
+
+  // This hides the broad gaps. What's drawn there is streaked with noise, but it carries the light
+  // across, so the cells beside it can be used.
+  narrow: Frozen<Mask>? = none,
 }
 
 // The finest band is first, and each has cells twice as large as the one before.
-pub data Pyramid { bands: List<Band> }
+pub data Pyramid { bands: List<Band>, filling: Filling }
 
 const max_bands = 4
 
 // A smaller band has too few features to tell one view from another. It may be a thin strip.
-const min_cells = 32 * 32
+pub const min_cells = 32 * 32
 const min_cells_across = 16
 
 fn makes_a_band(binned: Plane) -> Bool {
@@ -38,35 +73,84 @@ fn makes_a_band(binned: Plane) -> Bool {
 // make a handful of them pass for detail.
 pub fn Pyramid.of(
   plane: Plane,
+  filling: Filling,
   residue: F64 = 0.0,
   fine_residue: F64 = 0.0,
   photon: Int = 1,
 ) -> Pyramid {
-  noise = noise_variance(plane)
-  var bands: List<Band> = [Band.of(plane, 1, noise, fine_residue, photon)]
+  noise = Variances.of(plane)
+  var narrow = filling.narrow.map(shown => shown.value)
+  finest = band_pass(plane, narrow)
+  var bands: List<Band> = [Band.of(finest, 1, noise, filling.textures[0], fine_residue, photon)]
   var binned = plane.halved(), cell = 2
   while bands.size < max_bands and makes_a_band(binned) {
-    bands.push(Band.of(binned, cell, noise, residue, photon))
+    narrow = narrow.map(shown => shown.halved())
+    texture = filling.textures[bands.size]
+    bands.push(Band.of(band_pass(binned, narrow), cell, noise, texture, residue, photon))
     (binned, cell) = (binned.halved(), cell * 2)
   }
 
-  Pyramid { bands }
+  Pyramid { bands, filling }
+}
+
+// Measures one band's texture from frames that hold nothing but noise.
+pub fn Texture.of(empty: [Detail], working: F64) -> Texture {
+  noise = empty.sum(detail => detail.noise)
+  if noise == 0.0 { return Texture {} }
+
+  unit = Moments {
+    power: unit_noise.power + empty.sum(detail => detail.signal.power) / noise,
+    uu: unit_noise.uu + empty.sum(detail => detail.signal.uu) / noise,
+    vv: unit_noise.vv + empty.sum(detail => detail.signal.vv) / noise,
+    uv: empty.sum(detail => detail.signal.uv) / noise,
+  }
+
+  Texture { unit, working }
 }
 
 pub fn Pyramid.has_detail(self) -> Bool { @bands.any(band => band.detail.can_align()) }
 
-// Estimates the noise from the frame's checkerboard pattern, which is too fine for optics to draw.
-fn noise_variance(plane: Plane) -> F64 {
-  var sum = 0.0
-  for y in 0..plane.height / 2 {
-    (upper, lower) = (plane.row(2 * y), plane.row(2 * y + 1))
-    for x in 0..plane.width / 2 {
-      checker = F64(upper[2 * x] - upper[2 * x + 1] - lower[2 * x] + lower[2 * x + 1])
-      sum += checker * checker
+// Estimates of a pixel's variance, from each 2 by 2 block of a frame and from them all.
+data Variances { blocks: Plane, overall: F64 }
+
+// It goes by the frame's checkerboard pattern, which is too fine for optics to draw.
+simd fn Variances.of(plane: Plane) -> Variances {
+  var blocks = Plane.new(plane.width / 2, plane.height / 2), sum = 0.0
+  for y in 0..blocks.height {
+    edit row = blocks.row(y)
+    (upper, lower) = (plane.row(2 * y)[..2 * row.size], plane.row(2 * y + 1)[..2 * row.size])
+    for x in 0..row.size {
+      checker = upper[2 * x] - upper[2 * x + 1] - lower[2 * x] + lower[2 * x + 1]
+      row[x] = checker * checker / 4.0
     }
+
+    sum += math.sum(row)
   }
 
-  sum / F64(4 * (plane.width / 2) * (plane.height / 2))
+  Variances { overall: sum / F64(blocks.values.size), blocks }
+}
+
+// Returns the variance of the pixels that a band shows. If it has gaps, those may be the brightest
+// and noisiest part of the frame.
+fn Variances.under(self, band: Plane, cell: Int) -> F64 {
+  shown = band.mask else return @overall
+  if cell == 1 { return mean_under(@blocks, shown.halved(), margin / 2) }
+  if cell == 2 { return mean_under(@blocks, shown, margin) }
+
+  var binned = @blocks.halved()
+  for _ in 2..cell.trailing_zeros() { binned = binned.halved() }
+  mean_under(binned, shown, margin)
+}
+
+// Returns the mean of the values that a mask shows, when it's laid `inset` from the plane's corner.
+simd fn mean_under(plane: Plane, shown: Mask, inset: Int) -> F64 {
+  var sum = 0.0
+  for y in 0..shown.height {
+    (values, weights) = (plane.row(inset + y)[inset..inset + shown.width], shown.row(y))
+    sum += lane_sums(values.size, x => [F32(weights[x]) * values[x]])[0]
+  }
+
+  sum / F64(max(1, shown.shown()))
 }
 
 const smoothing = [F32(0.25), 0.5, 0.25]
@@ -84,11 +168,24 @@ fn in_49ths(numerators: [Int; 13]) -> [F32; 13] {
 // The cells that the two filters trim from each edge.
 const margin = smoothing.size / 2 + background.size / 2
 
-fn band_pass(plane: Plane) -> Plane {
+fn band_pass(plane: Plane, narrow: Mask? = none) -> Plane {
   smooth = plane.filtered(smoothing)
   var band = smooth.filtered(background)
   inner = band.whole().moved(Shift { x: background.size / 2, y: background.size / 2 })
   for y in 0..band.height { subtract_from(smooth.row_in(inner, y), edit band.row(y)) }
+
+  if not plane.has_gaps() and narrow is none { return band }
+
+  // A hidden pixel spoils every cell that the filters reach from it, as the frame's edge does.
+  var shown =
+    plane.mask.map(it => it.squares(2 * margin + 1)) else Mask.new(band.width, band.height)
+  if narrow is some(more) {
+    shown.hide_as(more, band.whole().moved(Shift { x: margin, y: margin }))
+  }
+
+  // Too few cells tell nothing, and nor do lanes that are too thin to measure a slope in.
+  if 4 * shown.halved().shown() < min_cells_across * min_cells_across { shown.values.fill(0) }
+  band.hide_and_level(shown)
   band
 }
 
@@ -168,6 +265,8 @@ pub data Detail {
   // The variance of one cell's noise, before filtering.
   noise: F64,
 
+  texture: Texture,
+
   // Detail has to clear this variance too, however little noise there is.
   floor: F64,
 
@@ -178,16 +277,39 @@ pub data Detail {
   cell: Int,
 }
 
-fn Detail.of(plane: Plane, area: Area, cell: Int, noise: F64, floor: F64) -> Detail {
-  all = Moments.of(plane, area)
+// If the plane has gaps, the area has to be all of it.
+fn Detail.of(
+  plane: Plane,
+  area: Area,
+  cell: Int,
+  noise: F64,
+  texture: Texture,
+  floor: F64,
+) -> Detail {
+  require not plane.has_gaps() or area == plane.whole()
+
+  shown = plane.shown_share()
+  all = Moments.of(plane, area).scaled(if shown > 0.0 { 1.0 / shown } else { 0.0 })
   signal = Moments {
-    power: all.power - noise * unit_noise.power,
-    uu: all.uu - noise * unit_noise.uu,
-    vv: all.vv - noise * unit_noise.vv,
-    uv: all.uv,
+    power: all.power - noise * texture.unit.power,
+    uu: all.uu - noise * texture.unit.uu,
+    vv: all.vv - noise * texture.unit.vv,
+    uv: all.uv - noise * texture.unit.uv,
   }
 
-  Detail { signal, noise, floor, samples: samples_in(area), cell }
+  Detail {
+    signal,
+    noise,
+    texture,
+    floor,
+    samples: shown * texture.working * samples_in(area),
+    cell,
+  }
+}
+
+// Measures an area that has the same noise.
+fn Detail.for_area(self, plane: Plane, area: Area) -> Detail {
+  Detail.of(plane, area, @cell, @noise, @texture, @floor)
 }
 
 // Returns the mean square slope in the weakest direction and in the strongest.
@@ -196,11 +318,16 @@ fn Moments.slopes(self) -> (F64, F64) {
   (middle - spread, middle + spread)
 }
 
+// Returns the mean square slope that a unit of noise has, in the direction where that's most.
+fn Texture.slope(self) -> F64 { @unit.slopes().1 }
+
 // Returns whether there's clearly more than noise here, in every direction.
 pub fn Detail.is_clear(self) -> Bool {
   (weakest, strongest) = @signal.slopes()
-  weakest > least_signal(@samples) * max(@noise, @floor) * unit_noise.uu
-    and weakest > min_evenness * strongest
+
+  // A texture is only right for Gaussian noise, so the more that's filled in, the more we ask.
+  least = least_signal(@samples) / @texture.working
+  weakest > least * max(@noise, @floor) * @texture.slope() and weakest > min_evenness * strongest
 }
 
 // Returns whether the detail mostly runs one way, as fibers that lie side by side do.
@@ -215,15 +342,15 @@ pub fn least_signal(samples: F64) -> F64 {
 }
 
 // Returns the most of the band's power that noise may account for.
-pub fn Detail.noise_power(self) -> F64 { max(@noise, @floor) * unit_noise.power }
+pub fn Detail.noise_power(self) -> F64 { max(@noise, @floor) * @texture.unit.power }
 
 // Predicts the standard error, in camera pixels, of a shift between two frames like this one.
 pub fn Detail.shift_error(self) -> F64 {
   if not @is_clear() { return F64.infinity() }
 
   (slope, _) = @signal.slopes()
-  from_noise =
-    @noise * unit_noise.power * (2.0 * slope + @noise * unit_noise.uu) / (@samples * slope * slope)
+  from_noise = @noise * @texture.unit.power * (2.0 * slope + @noise * @texture.slope())
+    / (@samples * slope * slope)
   F64(@cell) * (from_noise + interpolation_error * interpolation_error).sqrt()
 }
 
@@ -232,7 +359,7 @@ pub fn Detail.can_align(self) -> Bool { @shift_error() <= max_error }
 // Returns the part of the band's power that isn't noise, from 0 to 1.
 pub fn Detail.signal_share(self) -> F64 {
   if @signal.power <= 0.0 { return 0.0 }
-  @signal.power / (@signal.power + @noise * unit_noise.power)
+  @signal.power / (@signal.power + @noise * @texture.unit.power)
 }
 
 // Returns the least and the greatest ratio of this detail to a clear one, over all directions.

@@ -1,8 +1,11 @@
 // A grayscale image of floats, and the filters that alignment is built from.
 
+import math
 import ./geometry { Shift }
+import ./mask { Mask, count_shown }
 
-pub data Plane { width: Int, height: Int, values: List<F32> }
+// Without a mask, every pixel is shown.
+pub data Plane { width: Int, height: Int, values: List<F32>, mask: Mask? = none }
 
 // A rectangle of a plane.
 pub data Area { left: Int, top: Int, width: Int, height: Int }
@@ -37,10 +40,93 @@ pub fn Plane.overlap(self, shift: Shift) -> Area {
   }
 }
 
+pub fn Plane.has_gaps(self) -> Bool { @mask is not none }
+
+pub fn Plane.shows(self, area: Area) -> Bool {
+  shown = @mask else return true
+  for y in 0..area.height {
+    if shown.row_in(area, y).has(0) { return false }
+  }
+
+  true
+}
+
+// Returns the part of the plane that's shown, from 0 to 1.
+pub fn Plane.shown_share(self) -> F64 {
+  if @mask is some(shown) { F64(shown.shown()) / F64(@values.size) } else { 1.0 }
+}
+
+// Returns a copy of two areas of one size, in which each hides what either of them does.
+pub fn in_common(a: Plane, a_area: Area, b: Plane, b_area: Area) -> (Plane, Plane) {
+  var first = a.pixels_in(a_area), second = b.pixels_in(b_area)
+  if common_mask(a, a_area, b, b_area) is some(common) {
+    first.hide(common)
+    second.hide(common)
+  }
+
+  (first, second)
+}
+
+// Returns what two areas of one size both show, or none if neither plane has a mask.
+pub fn common_mask(a: Plane, a_area: Area, b: Plane, b_area: Area) -> Mask? {
+  if not a.has_gaps() and not b.has_gaps() { return none }
+
+  var common = Mask.new(a_area.width, a_area.height)
+  if a.mask is some(shown) { common.hide_as(shown, a_area) }
+  if b.mask is some(shown) { common.hide_as(shown, b_area) }
+  common
+}
+
+fn Plane.pixels_in(self, area: Area) -> Plane {
+  var values = List<F32>()
+  values.reserve(area.size())
+  for y in 0..area.height { values.extend(@row_in(area, y)) }
+  Plane { width: area.width, height: area.height, values }
+}
+
+// Gives the plane a mask, and sets the pixels that it hides to zero.
+pub fn Plane.hide(edit self, take shown: Mask) {
+  weigh_by(shown.values, edit @values)
+  @mask = shown
+}
+
+simd fn weigh_by(weights: [u8], edit values: [F32]) {
+  require weights.size == values.size
+
+  for x in 0..values.size { values[x] *= F32(weights[x]) }
+}
+
+// Hides pixels as `hide` does, and subtracts the mean of what's left of each row and each column.
+// That removes stripes, such as those that a mean over the hidden pixels has drawn.
+pub simd fn Plane.hide_and_level(edit self, take shown: Mask) {
+  var columns = List.filled(@width, F32(0)), counts = List.filled(@width, F32(0))
+  for y in 0..@height {
+    edit row = @row(y)
+    weights = shown.row(y)
+    weigh_by(weights, edit row)
+    mean = math.sum(row) / F32(max(1, count_shown(weights)))
+    for x in 0..row.size {
+      row[x] -= mean * F32(weights[x])
+      columns[x] += row[x]
+      counts[x] += F32(weights[x])
+    }
+  }
+
+  for x in 0..columns.size { columns[x] /= max(1.0, counts[x]) }
+  for y in 0..@height {
+    edit row = @row(y)
+    weights = shown.row(y)
+    for x in 0..row.size { row[x] -= columns[x] * F32(weights[x]) }
+  }
+
+  @mask = shown
+}
+
 // Averages each 2 by 2 block. An odd row or column at the end is dropped.
 pub fn Plane.halved(self) -> Plane {
   var half = Plane.new(@width / 2, @height / 2)
   for y in 0..half.height { halve_rows(@row(2 * y), @row(2 * y + 1), edit half.row(y)) }
+  half.mask = @mask.map(shown => shown.halved())
   half
 }
 

@@ -39,3 +39,19 @@ test "a filter matches a plain sum over each block, at any width" (width: Width)
     expect value == sum
   }
 }
+
+test "leveling removes stripes whatever the hidden pixels held" {
+  var plane = Plane.new(6, 5), shown = Mask.new(6, 5)
+  for at, edit value in plane.values { value = F32(7 * (at % 6) + (at / 6).pow(2)) }
+  for y in 0..5 { (plane.row(y)[2], shown.row(y)[2]) = (F32(1000 * y), 0) }
+  plane.hide_and_level(shown)
+  expect plane.values.all(value => value.abs() < 0.001)
+}
+
+test "two planes have in common what neither hides" {
+  var holed = counting(3, 1)
+  holed.hide(Mask.of(3, [true, true, false]))
+  area = Area { left: 1, top: 0, width: 2, height: 1 }
+  (a, b) = in_common(holed, area, counting(3, 1), area.moved(Shift { x: -1 }))
+  expect a.values == [1.0, 0.0] and b.values == [0.0, 0.0] and a.mask == b.mask
+}

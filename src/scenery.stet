@@ -3,7 +3,7 @@
 
 import ./detail { Band, Pyramid, samples_in }
 import ./geometry { Offset, Shift }
-import ./plane { Area, Plane, add_scaled }
+import ./plane { Area, Plane, add_scaled, in_common }
 import ./search
 
 // Returns whether either image has detail that the other lacks, once its brightest features are
@@ -22,7 +22,8 @@ const min_shared = 0.4
 fn differs_in(seen: Band, known: Band, offset: Offset, contrast: F64) -> Bool {
   shift = offset.times(1.0 / F64(seen.detail.cell)).rounded()
   area = known.plane.overlap(shift)
-  tiles = tiles_of(unstreaked(seen.plane, area.moved(shift)), unstreaked(known.plane, area))
+  (here, there) = in_common(seen.plane, area.moved(shift), known.plane, area)
+  tiles = tiles_of(unstreaked(here), unstreaked(there))
   (seen_noise, known_noise) = (seen.detail.noise_power(), known.detail.noise_power())
 
   // We can't tell how many features are too bright, so we try leaving out every number of tiles.
@@ -51,10 +52,14 @@ const whole_tile = Area { left: 0, top: 0, width: tile_side, height: tile_side }
 // The means, over one tile, of the two images' product and of their squares.
 data Tile { product: F64 = 0.0, seen: F64 = 0.0, known: F64 = 0.0 }
 
+// Returns the tiles that are wholly shown. The two planes have the same mask.
 fn tiles_of(seen: Plane, known: Plane) -> List<Tile> {
   across = seen.width / tile_side
-  List.filled_by(across * (seen.height / tile_side), i => {
-    area = whole_tile.moved(Shift { x: i % across * tile_side, y: i / across * tile_side })
+  areas = List.filled_by(across * (seen.height / tile_side), i => {
+    whole_tile.moved(Shift { x: i % across * tile_side, y: i / across * tile_side })
+  })
+
+  areas.filter(area => seen.shows(area)).map(area => {
     var sums = [0.0; 3]
     for y in 0..tile_side {
       for k, sum in search.row_products(seen.row_in(area, y), known.row_in(area, y)) {
@@ -67,20 +72,24 @@ fn tiles_of(seen: Plane, known: Plane) -> List<Tile> {
 }
 
 // Removing stripes leaves a dark cross through each bright feature, which would match wherever the
-// feature does. This returns an area without them.
-fn unstreaked(plane: Plane, area: Area) -> Plane {
-  var out = Plane.new(area.width, area.height)
-  for y in 0..area.height {
-    row = plane.row_in(area, y)
-    usual = rough_median(area.width, x => row[x])
-    for x, edit value in out.row(y) { value = row[x] - usual }
+// feature does. This returns a plane without them.
+fn unstreaked(take plane: Plane) -> Plane {
+  var out = plane
+  for y in 0..out.height {
+    usual = rough_median(out, y * out.width, 1, out.width)
+    for edit value in out.row(y) { value -= usual }
   }
 
-  columns = List.filled_by(area.width, x => rough_median(area.height, y => out.row(y)[x]))
-  for y in 0..area.height { add_scaled(columns, -1.0, edit out.row(y)) }
+  columns = List.filled_by(out.width, x => rough_median(out, x, out.width, out.height))
+  for y in 0..out.height { add_scaled(columns, -1.0, edit out.row(y)) }
   out
 }
 
-fn rough_median(size: Int, value: fn(Int) -> F32) -> F32 {
-  List.filled_by(63, i => value(i * size / 63)).sorted_by(it => it)[31]
+// Samples the shown cells of one row or column, which has `size` cells that are `step` apart.
+fn rough_median(plane: Plane, start: Int, step: Int, size: Int) -> F32 {
+  values = List
+    .filled_by(63, i => start + i * size / 63 * step)
+    .filter(at => plane.mask?.values[at] != 0)
+    .map(at => plane.values[at])
+  if values.is_empty() { 0.0 } else { values.sorted_by(it => it)[values.size / 2] }
 }

@@ -224,15 +224,30 @@ fn Surface.smooth_score(edit self, at: Offset) -> F64 {
 // Returns how alike the two planes are where they overlap, from -1 to 1. A blank is like nothing.
 fn correlation(frame: Plane, reference: Plane, shift: Shift, row_step: Int) -> F64 {
   area = reference.overlap(shift)
+  has_gaps = frame.has_gaps() or reference.has_gaps()
   var sums = [0.0; 3]
   for y in 0..area.height by row_step {
-    row = row_products(frame.row_in(area.moved(shift), y), reference.row_in(area, y))
+    (a, b) = (frame.row_in(area.moved(shift), y), reference.row_in(area, y))
+    row = if has_gaps { shown_products(a, b) } else { row_products(a, b) }
     for i, sum in row { sums[i] += sum }
   }
 
   [product, frame_energy, reference_energy] = sums
   scale = (frame_energy * reference_energy).sqrt()
   if scale == 0.0 { 0.0 } else { product / scale }
+}
+
+// Leaves out the cells that either row hides, which are zero. Otherwise the shift that lines up the
+// gaps would have an advantage.
+simd fn shown_products(a: [F32], b: [F32]) -> [F32; 3] {
+  require a.size == b.size
+
+  lane_sums(a.size, x => {
+    (first, second) = (a[x], b[x])
+    (in_first, in_second) =
+      (if second == 0.0 { second } else { first }, if first == 0.0 { first } else { second })
+    [first * second, in_first * in_first, in_second * in_second]
+  })
 }
 
 pub simd fn row_products(a: [F32], b: [F32]) -> [F32; 3] {

@@ -1,7 +1,12 @@
-// Hides the stuck pixels that the caller has listed, by drawing straight lines across them.
+// Keeps the stuck pixels that the caller has listed out of the alignment. A listed border is
+// cropped off, a wide gap is hidden, and straight lines are drawn across the rest.
 
-import ./cleaning
-import ./plane { Plane }
+import random
+import ./cleaning { Cleaned }
+import ./detail { Filling, Texture }
+import ./geometry { min_side }
+import ./mask { Mask }
+import ./plane { Area, Plane }
 
 // Says how to replace the pixel `at`. It lies `before` steps after `from`, and `after` steps short
 // of `to`. At the edge of the frame, `from` and `to` are the same.
@@ -28,6 +33,8 @@ fn Footing.new(known: [Bool], edge: Int, step: Int, room: Int, gap: Int) -> Foot
 
 // Returns the median of the footing's pixels.
 fn Footing.level(self, reading: fn(Int) -> F64) -> F64 {
+  if @reach == 0 { return reading(@at) }
+
   var levels = [0.0; 2 * max_reach + 1]
   for i in 0..=2 * @reach { levels[i] = reading(@at + (i - @reach) * @step) }
   levels[..2 * @reach + 1].sort_by(level => level)
@@ -42,10 +49,9 @@ fn Bridge.level(self, reading: fn(Int) -> F64) -> F64 {
 
 pub type Repairs {
   stuck: List<Int>,
-  bridges: List<Bridge>,
-
-  // The long bridges of a cleaned plane, which has lost its outermost pixels.
-  long_bridges: List<Bridge>,
+  width: Int,
+  window: Window,
+  filling: Filling,
   pub readonly usable: ProofOnly<List<Bool>>,
 }
   claim every at in @stuck { 0 <= at < @usable.size and not @usable[at] }
@@ -59,16 +65,106 @@ pub fn Repairs.new(width: Int, usable: [Bool]) -> Repairs {
     if not works { stuck.push(at) }
   }
 
-  inner = List.filled_by((width - 2) * (usable.size / width - 2), at => {
-    usable[(at / (width - 2) + 1) * width + at % (width - 2) + 1]
+  window = Window.new(width, usable)
+  Repairs { stuck, width, filling: window.measure_filling(), window, usable: proof_only(usable) }
+}
+
+// The part of a frame that's aligned. Its pixels are counted from its own corner.
+type Window {
+  area: Area,
+  working: List<Bool>,
+  bridges: List<Bridge>,
+
+  // The rest are for a cleaned plane, which has lost its outermost pixels.
+  mask: Mask?,
+  redrawn: List<Bridge>,
+
+  // Whether over one shown pixel in a hundred is filled in. Fewer hardly change the noise.
+  is_crowded: Bool,
+}
+
+fn Window.new(width: Int, usable: [Bool]) -> Window {
+  area = working_area(width, usable)
+  working = cropped(usable, width, area)
+  inner = Area { left: 1, top: 1, width: area.width - 2, height: area.height - 2 }
+
+  works = cropped(working, area.width, inner)
+  var shown = Mask.of(inner.width, works), redrawn = List<Bridge>()
+  if shown.shown() < detail.min_cells {
+    // Among so few pixels, one stray photon would be drawn out into a feature.
+    shown.values.fill(0)
+  } else {
+    redrawn = choose_bridges(inner.width, works).filter(bridge => not bridge.is_too_long())
+    for bridge in redrawn { shown.values[bridge.at] = 1 }
+  }
+
+  is_crowded = redrawn.size > shown.shown() / 100
+  if not is_crowded { redrawn.retain(bridge => bridge.is_long()) }
+
+  mask = if shown.values.has(0) { some(shown) } else { none }
+  Window { area, bridges: choose_bridges(area.width, working), working, mask, redrawn, is_crowded }
+}
+
+// Returns the least area that holds every working pixel, and is large enough to be a frame.
+fn working_area(width: Int, usable: [Bool]) -> Area {
+  rows = usable.chunks(width).map(row => row.has(true))
+  var columns = List.filled(width, false)
+  for row in usable.chunks(width) {
+    for x, works in row { columns[x] = columns[x] or works }
+  }
+
+  ((left, across), (top, down)) = (working_span(columns), working_span(rows))
+  Area { left, top, width: across, height: down }
+}
+
+// Returns the first line to keep, and how many.
+fn working_span(has_working: [Bool]) -> (Int, Int) {
+  first = has_working.find(true) else 0
+  last = has_working.find_last_where(works => works) else 0
+  size = min(max(last + 1 - first, min_side), has_working.size)
+  (min(first, has_working.size - size), size)
+}
+
+fn cropped<T: Copy + Owned>(pixels: [T], width: Int, area: Area) -> List<T> {
+  var kept = List<T>()
+  kept.reserve(area.size())
+  for y in area.top..area.top + area.height {
+    kept.extend(pixels[y * width + area.left..y * width + area.left + area.width])
+  }
+
+  kept
+}
+
+// This many pixels of noise give a texture far more closely than one frame's detail is known.
+const texture_pixels = 1_000_000
+const max_texture_frames = 16
+
+// A filled pixel repeats its neighbors' noise, which would pass for detail. How much so depends on
+// the whole list, so this cleans some made-up empty frames to see.
+fn Window.measure_filling(self) -> Filling {
+  if not @is_crowded { return Filling {} }
+
+  var narrow = Mask.new(@area.width - 2, @area.height - 2)
+  for bridge in @redrawn {
+    if bridge.is_broad() { narrow.values[bridge.at] = 0 }
+  }
+
+  broad = narrow.values.size - narrow.shown()
+  shown = @mask.map(it => it.shown()) else narrow.values.size
+  working = F64(shown - @redrawn.size) / F64(shown - broad)
+  var filling = Filling { narrow: if broad > 0 { Frozen.of(narrow) } else { none } }
+
+  var rng = random.new(0)
+  frames = List.filled_by(min(texture_pixels.ceil_div(@area.size()), max_texture_frames), _ => {
+    noise = @working.map(_ => u16((30_000.0 + 100.0 * rng.normal()).to_int_clamped(0, 65_535)))
+    @cleaned(bridged(noise, @bridges), filling).pyramid().bands.map(band => band.detail)
   })
 
-  Repairs {
-    stuck,
-    bridges: choose_bridges(width, usable),
-    long_bridges: choose_bridges(width - 2, inner).filter(bridge => bridge.is_long()),
-    usable: proof_only(usable),
+  for level in 0..frames[0].size {
+    filling.textures[level] = Texture.of(frames.map(bands => bands[level]), working)
   }
+
+  filling
 }
 
 // Chooses a bridge for each stuck pixel, along its row or its column.
@@ -119,11 +215,24 @@ fn bridge_line(known: [Bool], start: Int, step: Int, size: Int, edit best: Map<I
 // Only a bridge with two ends can follow a slope. After that, the shorter one is better.
 fn Bridge.cost(self) -> (Bool, Int) { (@from == @to, @before + @after) }
 
-// Returns a copy of a frame in which nothing depends on what the stuck pixels read.
+// Returns the part of a frame that's aligned, in which nothing depends on what stuck pixels read.
 pub fn Repairs.apply(self, pixels: [u16]) -> List<u16> {
   proved require pixels.size == @usable.size
 
-  bridged(@blanked(pixels), @bridges)
+  var kept = @blanked(pixels)
+  if @window.working.size < kept.size { kept = cropped(kept, @width, @window.area) }
+  bridged(kept, @window.bridges)
+}
+
+// Cleans what `apply` returned.
+pub fn Repairs.cleaned(self, take repaired: List<u16>) -> Cleaned {
+  @window.cleaned(repaired, @filling)
+}
+
+fn Window.cleaned(self, take repaired: List<u16>, filling: Filling) -> Cleaned {
+  var cleaned = cleaning.clean(repaired, @area.width, @working)
+  @mend_stripes(edit cleaned.plane)
+  Cleaned { ..cleaned, filling }
 }
 
 // The stuck readings are wiped first, so they can't get through even if a bridge is misplaced.
@@ -156,8 +265,14 @@ fn bridged(take pixels: List<u16>, bridges: [Bridge]) -> List<u16> {
   repaired
 }
 
-// A gap of up to three pixels is too short to disturb the stripes.
+// A gap of up to three pixels is too short to disturb the stripes, unless there are many.
 fn Bridge.is_long(self) -> Bool { @before + @after > 6 }
+
+// A gap of eight pixels or more could hold a whole feature.
+fn Bridge.is_broad(self) -> Bool { @before + @after > 12 }
+
+// A bridge this long leaves an edge where the light is uneven, as does one with only one end.
+fn Bridge.is_too_long(self) -> Bool { @before + @after > 60 or (@from == @to and @is_long()) }
 
 // Each round shrinks what's left of a stripe, by the share of its line that's stuck.
 const mending_rounds = 3
@@ -165,12 +280,15 @@ const mending_rounds = 3
 // A bridge along a row lacks the offsets of the columns that it crosses, so removing those leaves
 // stripes in the gap and beyond it, which stay put. This redraws the bridges from pixels that have
 // lost their stripes, and removes what's left.
-pub fn Repairs.mend_stripes(self, edit plane: Plane) {
-  if @long_bridges.is_empty() { return }
+fn Window.mend_stripes(self, edit plane: Plane) {
+  for round in 0..if @redrawn.is_empty() { 1 } else { mending_rounds } {
+    if @mask is some(shown) {
+      plane.hide_and_level(shown)
+    } else if round > 0 {
+      cleaning.remove_stripes(edit plane)
+    }
 
-  for round in 0..mending_rounds {
-    if round > 0 { cleaning.remove_stripes(edit plane) }
-    for bridge in @long_bridges {
+    for bridge in @redrawn {
       plane.values[bridge.at] = F32(bridge.level(at => F64(plane.values[at])))
     }
   }

@@ -16,7 +16,7 @@ pub type Outcome =
   | rejected(Rejection)
 
 // The mean of a stack's cleaned frames. It never forgets the early ones, since with a mean of
-// only recent frames, small errors would add up without limit.
+// only recent frames, small errors would add up without limit. It hides what the first frame does.
 type Reference {
   mean: Plane,
   counts: Plane,
@@ -32,7 +32,7 @@ type Reference {
 }
 
 fn Reference.new(take cleaned: Plane, take pyramid: Pyramid) -> Reference {
-  counts = Plane { ..cleaned, values: List.filled(cleaned.values.size, F32(1)) }
+  counts = Plane { ..cleaned, values: List.filled(cleaned.values.size, F32(1)), mask: none }
   Reference { mean: cleaned, counts, pyramid }
 }
 
@@ -47,12 +47,19 @@ fn Reference.add(edit self, cleaned: Plane, fit: Fit) {
 
   @shift = fit.shift()
   area = @mean.overlap(@shift)
+  all = List.filled(area.width, u8(1))
   for y in 0..area.height {
     row = cleaned.row_in(area.moved(@shift), y)
-    blend(row, edit @mean.row_in(area, y), edit @counts.row_in(area, y))
+    weights = if cleaned.mask is some(shown) {
+      shown.row_in(area.moved(@shift), y)
+    } else {
+      all[..]
+    }
+
+    blend(row, weights, edit @mean.row_in(area, y), edit @counts.row_in(area, y))
   }
 
-  @pyramid = Pyramid.of(@mean)
+  @pyramid = Pyramid.of(@mean, @pyramid.filling)
   @frames += 1
   rounding = fit.offset.minus(Offset.of(@shift))
   @bias = @bias.plus(rounding.minus(@bias).times(1.0 / F64(@frames)))
@@ -61,12 +68,12 @@ fn Reference.add(edit self, cleaned: Plane, fit: Fit) {
   @recent = Fit { ..fit, contrast: 0.75 * @recent.contrast + 0.25 * fit.contrast }
 }
 
-simd fn blend(values: [F32], edit means: [F32], edit counts: [F32]) {
-  require means.size == values.size, counts.size == values.size
+simd fn blend(values: [F32], weights: [u8], edit means: [F32], edit counts: [F32]) {
+  require weights.size == values.size, means.size == values.size, counts.size == values.size
 
   for x in 0..values.size {
-    counts[x] += 1.0
-    means[x] += (values[x] - means[x]) / counts[x]
+    counts[x] += F32(weights[x])
+    means[x] += F32(weights[x]) * (values[x] - means[x]) / counts[x]
   }
 }
 

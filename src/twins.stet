@@ -3,7 +3,7 @@
 
 import ./detail { Band, Pyramid, samples_in, significance }
 import ./geometry { Offset, Shift }
-import ./plane { Area, Plane, add_scaled }
+import ./plane { Area, Plane, add_scaled, common_mask }
 import ./search
 
 // Which of two images has a twin that the other lacks.
@@ -65,8 +65,13 @@ fn Rest.of(image: Band, original: Band, offset: Offset) -> Rest {
 
   // Each is moved half of the last fraction of a cell, so that both are distorted alike.
   half = in_cells.minus(Offset.of(shift)).times(0.5)
-  known = nudged(original.plane, area, half.times(-1.0))
+  var known = nudged(original.plane, area, half.times(-1.0))
   var plane = nudged(image.plane, area.moved(shift), half)
+  if common_mask(original.plane, area, image.plane, area.moved(shift)) is some(common) {
+    known.hide(common.squares(3))
+    plane.hide(common.squares(3))
+  }
+
   best_fit = product(plane, known) / product(known, known)
   add_scaled(known.values, F32(-best_fit), edit plane.values)
 

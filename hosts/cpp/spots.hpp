@@ -9,7 +9,7 @@
 constexpr int side = 256;
 
 struct Spot {
-  double x, y, peak;
+  double x, y, peak, radius = 2;
 };
 
 inline std::vector<Spot> scatter(int in_view, double peak, Random &random) {
@@ -30,10 +30,11 @@ inline Light light_of(const std::vector<Spot> &spots, double background,
   for (Stay stay : stays) {
     for (Spot spot : spots) {
       double middle_x = spot.x + stay.x, middle_y = spot.y + stay.y;
-      for (int y = std::max(0.0, middle_y - 10); y < std::min<double>(side, middle_y + 10); y++) {
-        for (int x = std::max(0.0, middle_x - 10); x < std::min<double>(side, middle_x + 10); x++) {
+      double reach = 5 * spot.radius, spread = 2 * spot.radius * spot.radius;
+      for (int y = std::max(0.0, middle_y - reach); y < std::min<double>(side, middle_y + reach); y++) {
+        for (int x = std::max(0.0, middle_x - reach); x < std::min<double>(side, middle_x + reach); x++) {
           double squared = (x - middle_x) * (x - middle_x) + (y - middle_y) * (y - middle_y);
-          light[y * side + x] += stay.share * spot.peak * std::exp(-squared / 8);
+          light[y * side + x] += stay.share * spot.peak * std::exp(-squared / spread);
         }
       }
     }

@@ -5,10 +5,6 @@
   and the filling stays put. If a regular grid of them takes an eighth of the frame or more, or over
   four fifths of the pixels are listed, shifts can lag by a pixel or two, and the stack can split.
   Rejecting such a list would lose sessions that stack well.
-- **Should one bright feature outvote the rest?** We align by the brightest detail. So a particle 10
-  to 100 times as bright as the sample that moves by itself drags the stack along, and smears the
-  rest. And a new view is added if a speck 20 times as bright stays within `max_step` of where one
-  was. Rejecting those frames would also reject a sample that blinks around a fixed marker bead.
 - **Is a jump the same view, if only a bead or two show in both?** We say so when nothing contradicts
   it, so about 1 change of view in 50 between samples of 2 or 3 beads is mixed in. The alternative is
   that such samples start a new stack after every lasting jolt.
@@ -46,6 +42,8 @@
 6. When the view changes I get a fresh stack, and the picture that I had isn't lost.
 7. A sample that can be stacked at one count per photon can be stacked at any higher gain that
    doesn't saturate the camera, with no setting.
+8. One bright feature never outvotes a clear sample, on where a frame goes or on whether the view
+   has changed, within the limits that README.md gives.
 
 ## Other rules
 - A frame is from 64 to 65,535 pixels each way. One of the wrong size is an error, and gets no number.
@@ -67,6 +65,11 @@
   a new stack.
 - After a lasting jump, the stack only goes on if its dimmer features agree too, and doubt starts a
   new one. The frames that led up to it are still listed as jolted.
+- A speck is a feature that's over about three times as bright as the eighth brightest. If a dozen or
+  so dimmer ones stand well out from the noise and match the stack, they alone place the frame, and
+  a speck may move, come or go. Otherwise the whole frame does, which means the speck.
+- If only some of the dimmer features have changed, or they've faded, the frame is still added so
+  long as the speck puts it within a pixel of where they do.
 - A rejection is final. The frames that led up to a new stack aren't added to it afterward.
 - A frame with no detail doesn't count toward `settle_frames`, and doesn't reset the count. One that
   has too little only where it overlaps the stack does count.

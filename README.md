@@ -78,8 +78,12 @@ limits more frames are rejected, and a session may be split into several stacks.
 inside a listed border or stop stacks about as well as a cropped one. Anything sharp that's fixed
 to the camera, other than stuck pixels and row or column offsets, looks like a sample that stays put.
 That includes offsets that differ from pixel to pixel by as much as the noise. Don't smooth or
-resample a frame, since its noise would pass for detail. And the stack follows the brightest detail,
-so crop off a bright particle that moves by itself.
+resample a frame, since its noise would pass for detail.
+
+**The shifts follow a clear sample, and not a particle in it,** if that's up to 100 times as bright as
+its spots and has a standard deviation of 1 to 5 pixels. The particle is averaged like anything else.
+With fewer than about 40 other spots, or spots that peak at under about 30 photons, or a bright
+fiber, the brightest thing may still place the frame. So does a bead that's the only steady thing.
 
 On one core of an AMD EPYC, a frame takes about 3 ms at 512 × 512, 70 ms at 2048 × 2048 and 2 s at
 8192 × 8192. A sample with only fine detail takes several times as long, and more with a large
@@ -96,7 +100,9 @@ frames are stacked.
 | twins | Take the reference out of a frame, and look for a second image in what's left |
 | alignment | Decide whether to trust the best peak |
 | scenery | After a jump, check that the dimmer features agree too |
-| tracker | Keep the running reference, and tell drift from a jolt or a new view |
+| specks | Find and hide the few features that are far brighter than the rest |
+| reference | Keep running means with and without the specks, and choose which places a frame |
+| tracker | Tell drift from a jolt or a new view |
 | stack | Add up the frames as they came from the camera |
 
 ## What's proved

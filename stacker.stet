@@ -4,8 +4,8 @@ pub module
 
 import ./src/alignment
 import ./src/cleaning
-import ./src/detail
 import ./src/geometry
+import ./src/specks { Frame }
 import ./src/stack { Exposure, Stack }
 import ./src/stuck { Repairs }
 import ./src/tracker { Tracker }
@@ -143,13 +143,13 @@ export fn Stacker.push(edit self, pixels: [u16]) -> Outcome fails WrongSize {
   claim if succeeds and result is :added(shift) {
     (old @stack).drift.last() is some(last)
       and (tracker.is_within(shift, last.shift, @tracker.max_step)
-        or (old @tracker).is_convinced_by((old self).cleaned(pixels).pyramid()))
+        or (old @tracker).is_convinced_by(Frame.of((old self).cleaned(pixels))))
   }
 
   // Each frame counts once toward such a run, and only a blank one can come between.
   claim if succeeds and not @stack.drift.is_empty() {
-    seen = (old self).cleaned(pixels).pyramid()
-    counted = if seen.has_detail() { [seen] } else { List<detail.Pyramid>() }
+    seen = Frame.of((old self).cleaned(pixels))
+    counted = if seen.has_detail() { [seen] } else { List<Frame>() }
     @tracker.misfits.size == 0
       or (result is :rejected(_) and identical(@tracker.misfits, old @tracker.misfits + counted))
   }
@@ -163,7 +163,7 @@ export fn Stacker.push(edit self, pixels: [u16]) -> Outcome fails WrongSize {
     identical(@finished, old @finished + kept)
   }
 
-  claim if succeeds and not (old self).cleaned(pixels).pyramid().has_detail() {
+  claim if succeeds and not Frame.of((old self).cleaned(pixels)).has_detail() {
     result == :rejected(:too_little_detail)
   }
 

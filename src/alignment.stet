@@ -2,7 +2,7 @@
 
 import ./detail { Detail, Pyramid, significance }
 import ./geometry { Offset, Shift }
-import ./search
+import ./search { Peak }
 import ./twins
 
 // Why a frame was left out.
@@ -37,6 +37,16 @@ const max_rise = 2.5
 pub fn align(frame: Pyramid, reference: Pyramid, recent: Fit, reach: Int) -> Fit fails Rejection {
   claim if not frame.has_detail() { fails :too_little_detail }
 
+  best_match(frame, reference, recent, reach).judged(frame, reference, recent)
+}
+
+// The shift at which two related images fit best, and what each shows there, in band `level`.
+pub type Match { level: Int, best: Peak, has_rival: Bool, seen: Detail, known: Detail }
+
+pub fn best_match(frame: Pyramid, reference: Pyramid, recent: Fit, reach: Int) -> Match
+    fails Rejection {
+  claim if not frame.has_detail() { fails :too_little_detail }
+
   if not frame.has_detail() { fail :too_little_detail }
   level = most_precise_level(frame, reference, recent.contrast)
   peaks = search.find_peaks(frame, reference, level, recent.shift(), reach)
@@ -44,18 +54,29 @@ pub fn align(frame: Pyramid, reference: Pyramid, recent: Fit, reach: Int) -> Fit
 
   // Only what both images show can support the shift.
   (seen, known) = detail.in_overlap(frame.bands[level], reference.bands[level], best.cell)
-
-  is_related = best.score * seen.samples.sqrt() >= significance
-    and likeness(best.score, seen, known) >= related_likeness
+  found = Match { level, best, has_rival: peaks.size > 1, seen, known }
+  is_related =
+    best.score * seen.samples.sqrt() >= significance and found.likeness() >= related_likeness
   if not is_related { fail :different_view }
-  if not known.is_clear() { fail :too_little_detail }
+  found
+}
 
-  (weakest, strongest) = seen.contrast_against(known)
+pub fn Match.offset(self) -> Offset { @best.top.times(F64(@seen.cell)) }
+
+pub fn Match.likeness(self) -> F64 {
+  share = @seen.signal_share() * @known.signal_share()
+  if share > 0.0 { @best.score / share.sqrt() } else { 0.0 }
+}
+
+// Decides whether a match of these two images can be trusted.
+pub fn Match.judged(self, frame: Pyramid, reference: Pyramid, recent: Fit) -> Fit fails Rejection {
+  if not @known.is_clear() { fail :too_little_detail }
+
+  (weakest, strongest) = @seen.contrast_against(@known)
   if weakest < max_fall * recent.contrast { fail :blurred }
-  if not seen.can_align() { fail :too_little_detail }
+  if not @seen.can_align() { fail :too_little_detail }
 
-  offset = best.top.times(F64(seen.cell))
-  match twins.which_is_doubled(frame, reference, level, offset, recent.contrast) {
+  match twins.which_is_doubled(frame, reference, @level, @offset(), recent.contrast) {
     :frame => fail :blurred
 
     // The stack began with a jolted frame, so good ones need a stack of their own.
@@ -63,12 +84,20 @@ pub fn align(frame: Pyramid, reference: Pyramid, recent: Fit, reach: Int) -> Fit
     :neither => {}
   }
 
-  if strongest > max_rise * recent.contrast or likeness(best.score, seen, known) < same_likeness {
-    fail :different_view
-  }
+  if strongest > max_rise * recent.contrast or @likeness() < same_likeness { fail :different_view }
 
-  if peaks.size > 1 { fail :ambiguous }
-  Fit { offset, contrast: (weakest + strongest) / 2.0 }
+  if @has_rival { fail :ambiguous }
+  Fit { offset: @offset(), contrast: (weakest + strongest) / 2.0 }
+}
+
+// Returns about the contrast that `align` would, without finding where the frame lies.
+pub fn rough_contrast(frame: Pyramid, reference: Pyramid, recent: Fit) -> F64 {
+  level = most_precise_level(frame, reference, recent.contrast)
+  (seen, known) = (frame.bands[level].detail, reference.bands[level].detail)
+  if not seen.is_clear() or not known.is_clear() { return recent.contrast }
+
+  (weakest, strongest) = seen.contrast_against(known)
+  (weakest + strongest) / 2.0
 }
 
 // Returns the band that would place a good frame best, given this frame's noise. Going by the
@@ -93,9 +122,4 @@ fn most_precise_level(frame: Pyramid, reference: Pyramid, contrast: F64) -> Int 
 
   // This frame has more detail than a good one. At the limit, noise alone can do that.
   frame.bands.find_min_by(band => band.detail.shift_error()) else panic("a pyramid has a band")
-}
-
-fn likeness(score: F64, a: Detail, b: Detail) -> F64 {
-  share = a.signal_share() * b.signal_share()
-  if share > 0.0 { score / share.sqrt() } else { 0.0 }
 }

@@ -8,9 +8,16 @@ import ./search
 
 // Returns whether either image has detail that the other lacks, once its brightest features are
 // left out. The frame fits at `offset`, and `contrast` is how strong its detail is there.
-pub fn differs(frame: Pyramid, reference: Pyramid, offset: Offset, contrast: F64) -> Bool {
+// `many_fit` says that it has many features, which were heard when it was placed.
+pub fn differs(
+  frame: Pyramid,
+  reference: Pyramid,
+  offset: Offset,
+  contrast: F64,
+  many_fit: Bool,
+) -> Bool {
   for level, band in frame.bands {
-    if differs_in(band, reference.bands[level], offset, contrast) { return true }
+    if differs_in(band, reference.bands[level], offset, contrast, many_fit) { return true }
   }
 
   false
@@ -19,7 +26,7 @@ pub fn differs(frame: Pyramid, reference: Pyramid, offset: Offset, contrast: F64
 // Two images have to share this much of their detail.
 const min_shared = 0.4
 
-fn differs_in(seen: Band, known: Band, offset: Offset, contrast: F64) -> Bool {
+fn differs_in(seen: Band, known: Band, offset: Offset, contrast: F64, many_fit: Bool) -> Bool {
   shift = offset.times(1.0 / F64(seen.detail.cell)).rounded()
   area = known.plane.overlap(shift)
   (here, there) = in_common(seen.plane, area.moved(shift), known.plane, area)
@@ -36,6 +43,11 @@ fn differs_in(seen: Band, known: Band, offset: Offset, contrast: F64) -> Bool {
     }
 
     count += 1.0
+
+    // Then neither a few odd tiles nor a stray particle may speak for the rest.
+    quarter = F64(tiles.size) / 4.0
+    if many_fit and not max(6.0, quarter) <= count <= 3.0 * quarter { continue }
+
     signal = max(sum.seen / count - seen_noise, contrast * (sum.known / count - known_noise))
     noise = max(seen_noise, contrast * known_noise)
     is_clear = signal > noise * detail.least_signal(count * samples_in(whole_tile))

@@ -1,11 +1,10 @@
 // Follows the sample from frame to frame, and decides what becomes of each one.
 
-import ./alignment { Fit, Rejection, align }
+import ./alignment { Rejection }
 import ./cleaning { Cleaned }
-import ./detail { Pyramid }
-import ./geometry { Offset, Shift }
-import ./plane { Plane }
-import ./scenery
+import ./geometry { Shift }
+import ./reference { Reference }
+import ./specks { Frame }
 
 // What became of a frame.
 pub type Outcome =
@@ -15,81 +14,8 @@ pub type Outcome =
   | added(Shift)
   | rejected(Rejection)
 
-// The mean of a stack's cleaned frames. It never forgets the early ones, since with a mean of
-// only recent frames, small errors would add up without limit. It hides what the first frame does.
-type Reference {
-  mean: Plane,
-  counts: Plane,
-  pyramid: Pyramid,
-  frames: Int = 1,
-  recent: Fit = Fit {},
-
-  // The shift that was reported for the last frame.
-  shift: Shift = Shift {},
-
-  // How far the mean lies from the first frame, because each frame's shift was rounded.
-  bias: Offset = Offset {},
-}
-
-fn Reference.new(take cleaned: Plane, take pyramid: Pyramid) -> Reference {
-  counts = Plane { ..cleaned, values: List.filled(cleaned.values.size, F32(1)), mask: none }
-  Reference { mean: cleaned, counts, pyramid }
-}
-
-// Finds where a frame lies compared with the stack's first frame.
-fn Reference.locate(self, frame: Pyramid, reach: Int) -> Fit fails Rejection {
-  fit = align(frame, @pyramid, @recent, reach)
-  Fit { ..fit, offset: fit.offset.plus(@bias) }
-}
-
-fn Reference.add(edit self, cleaned: Plane, fit: Fit) {
-  claim @shift == fit.shift()
-
-  @shift = fit.shift()
-  area = @mean.overlap(@shift)
-  all = List.filled(area.width, u8(1))
-  for y in 0..area.height {
-    row = cleaned.row_in(area.moved(@shift), y)
-    weights = if cleaned.mask is some(shown) {
-      shown.row_in(area.moved(@shift), y)
-    } else {
-      all[..]
-    }
-
-    blend(row, weights, edit @mean.row_in(area, y), edit @counts.row_in(area, y))
-  }
-
-  @pyramid = Pyramid.of(@mean, @pyramid.filling)
-  @frames += 1
-  rounding = fit.offset.minus(Offset.of(@shift))
-  @bias = @bias.plus(rounding.minus(@bias).times(1.0 / F64(@frames)))
-
-  // One frame's contrast is noisy, so this is an average of the last few.
-  @recent = Fit { ..fit, contrast: 0.75 * @recent.contrast + 0.25 * fit.contrast }
-}
-
-simd fn blend(values: [F32], weights: [u8], edit means: [F32], edit counts: [F32]) {
-  require weights.size == values.size, means.size == values.size, counts.size == values.size
-
-  for x in 0..values.size {
-    counts[x] += F32(weights[x])
-    means[x] += F32(weights[x]) * (values[x] - means[x]) / counts[x]
-  }
-}
-
-// Returns whether so little of the first frame's view is left that it's time for a new stack.
-fn Reference.is_left_behind(self, shift: Shift) -> Bool {
-  // A cleaned frame has lost a pixel at each edge.
-  4 * shift.x.abs() > @mean.width + 2 or 4 * shift.y.abs() > @mean.height + 2
-}
-
-// Returns whether a frame only fits because of its brightest features.
-fn Reference.has_other_scenery(self, frame: Pyramid, fit: Fit) -> Bool {
-  scenery.differs(frame, @pyramid, fit.offset.minus(@bias), fit.contrast)
-}
-
 // The latest of a run of frames that agree with each other, and not with the stack.
-type Challenger { pyramid: Pyramid, frames: Int }
+type Challenger { frame: Frame, frames: Int }
 
 pub type Tracker {
   pub readonly max_step: Int,
@@ -98,13 +24,13 @@ pub type Tracker {
   challenger: Challenger? = none,
 
   // The frames with detail that haven't suited the stack since one last did, oldest first.
-  pub readonly misfits: ProofOnly<List<Pyramid>> = proof_only([]),
+  pub readonly misfits: ProofOnly<List<Frame>> = proof_only([]),
 }
   claim if @challenger is some(last) {
     last.frames >= 1
       and ends_steadily(@misfits, last.frames, @max_step)
       and not ends_steadily(@misfits, last.frames + 1, @max_step)
-      and identical(last.pyramid, @misfits[@misfits.size - 1])
+      and identical(last.frame, @misfits[@misfits.size - 1])
   } else {
     @misfits.size == 0
   }
@@ -118,19 +44,19 @@ pub spec fn is_within(shift: Shift, other: Shift, step: Int) -> Bool {
 }
 
 // Says that a frame can be aligned with the one before it, and has only crept since then.
-pub spec fn agrees(frame: Pyramid, previous: Pyramid, max_step: Int) -> Bool {
+pub spec fn agrees(frame: Frame, previous: Frame, max_step: Int) -> Bool {
   drift_between(frame, previous, max_step) is some(shift) and is_within(shift, Shift {}, max_step)
 }
 
 // Says that the last `count` frames agree, each with the one before.
-pub spec fn ends_steadily(frames: [Pyramid], count: Int, max_step: Int) -> Bool {
+pub spec fn ends_steadily(frames: [Frame], count: Int, max_step: Int) -> Bool {
   count <= frames.size and every i in frames.size - count + 1..frames.size {
     agrees(frames[i], frames[i - 1], max_step)
   }
 }
 
 // Says that this frame would be the last of enough in a row that agree with each other.
-pub spec fn Tracker.is_convinced_by(self, frame: Pyramid) -> Bool {
+pub spec fn Tracker.is_convinced_by(self, frame: Frame) -> Bool {
   ends_steadily(@misfits + [frame], @settle_frames, @max_step)
 }
 
@@ -140,8 +66,8 @@ pub spec fn Tracker.position(self) -> Shift? {
 }
 
 // Returns what becomes of a frame that's to start a stack.
-spec fn fresh_start(frame: Pyramid, max_step: Int) -> Outcome {
-  _ = align(frame, frame, Fit {}, 2 * max_step) catch reason { return :rejected(reason) }
+spec fn fresh_start(frame: Frame, max_step: Int) -> Outcome {
+  _ = Reference.new(frame).locate(frame, 2 * max_step) catch reason { return :rejected(reason) }
   :started
 }
 
@@ -157,7 +83,7 @@ pub fn Tracker.new(max_step: Int, settle_frames: Int) -> Tracker {
 }
 
 pub fn Tracker.follow(edit self, take cleaned: Cleaned) -> Outcome {
-  spec seen = (old cleaned).pyramid()
+  spec seen = Frame.of(old cleaned)
 
   claim if not seen.has_detail() {
     result == :rejected(:too_little_detail) and identical(self, old self)
@@ -208,12 +134,12 @@ pub fn Tracker.follow(edit self, take cleaned: Cleaned) -> Outcome {
   }
 
   // A blank frame says nothing about the view, so it neither extends nor ends a challenger's run.
-  frame = cleaned.pyramid()
+  frame = Frame.of(cleaned)
   if not frame.has_detail() { return :rejected(:too_little_detail) }
 
-  reference = @reference else return @start(cleaned.plane, frame)
+  reference = @reference else return @start(frame)
   fit = reference.locate(frame, 2 * @max_step) catch reason {
-    return if @has_settled(frame) { @start(cleaned.plane, frame) } else { :rejected(reason) }
+    return if @has_settled(frame) { @start(frame) } else { :rejected(reason) }
   }
 
   is_jolted = fit.shift().distance_to(reference.shift) > @max_step
@@ -224,18 +150,19 @@ pub fn Tracker.follow(edit self, take cleaned: Cleaned) -> Outcome {
   if edit @reference is some(kept)
       and not kept.is_left_behind(fit.shift())
       and not (is_jolted and kept.has_other_scenery(frame, fit)) {
-    kept.add(cleaned.plane, fit)
+    kept.add(frame, fit)
     return :added(fit.shift())
   }
 
-  @start(cleaned.plane, frame)
+  @start(frame)
 }
 
 // Makes a frame the new reference, unless it can't even be aligned with itself.
-fn Tracker.start(edit self, take cleaned: Plane, take frame: Pyramid) -> Outcome {
-  _ = align(frame, frame, Fit {}, 2 * @max_step) catch reason { return :rejected(reason) }
+fn Tracker.start(edit self, frame: Frame) -> Outcome {
+  fresh = Reference.new(frame)
+  _ = fresh.locate(frame, 2 * @max_step) catch reason { return :rejected(reason) }
 
-  @reference = Reference.new(cleaned, frame)
+  @reference = fresh
   @forget_misfits()
   :started
 }
@@ -246,27 +173,27 @@ fn Tracker.forget_misfits(edit self) {
 }
 
 // Notes a frame that doesn't suit the stack, and returns whether enough in a row have agreed.
-fn Tracker.has_settled(edit self, frame: Pyramid) -> Bool {
+fn Tracker.has_settled(edit self, frame: Frame) -> Bool {
   claim result == (old self).is_convinced_by(frame)
   claim identical(@misfits, old @misfits + [frame]) and identical(@reference, old @reference)
 
-  frames = if @challenger is some(last) and @is_steady(frame, last.pyramid) {
+  frames = if @challenger is some(last) and @is_steady(frame, last.frame) {
     last.frames + 1
   } else {
     1
   }
 
-  @challenger = Challenger { pyramid: frame, frames }
+  @challenger = Challenger { frame, frames }
   @misfits = proof_only(@misfits + [frame])
   frames >= @settle_frames
 }
 
-fn Tracker.is_steady(self, frame: Pyramid, previous: Pyramid) -> Bool {
+fn Tracker.is_steady(self, frame: Frame, previous: Frame) -> Bool {
   drift_between(frame, previous, @max_step) is some(shift)
     and shift.distance_to(Shift {}) <= @max_step
 }
 
-fn drift_between(frame: Pyramid, previous: Pyramid, max_step: Int) -> Shift? {
-  fit = align(frame, previous, Fit {}, 2 * max_step) catch _ { return none }
+fn drift_between(frame: Frame, previous: Frame, max_step: Int) -> Shift? {
+  fit = Reference.new(previous).locate(frame, 2 * max_step) catch _ { return none }
   fit.shift()
 }

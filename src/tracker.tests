@@ -72,6 +72,23 @@ test "a bright speck in each of two views doesn't make them one that moved" {
   expect outcomes([light(here)] + List.filled(3, light(there, 12.0)))[3] == :started
 }
 
+test "a marker that has bleached along with the sample can take over from it" {
+  marker = [Spot { x: 50.0, y: 50.0, brightness: 20_000.0 }]
+  exposures = List.filled_by(70, i => {
+    rest = sample(1).map(spot => Spot { ..spot, brightness: spot.brightness * (0.96).powi(i) })
+    light(rest + marker).map(level => level * (0.97).powi(i))
+  })
+
+  expect outcomes(exposures, 5.0)[1..] == List.filled(69, added(0))
+}
+
+test "a marker places a lattice" {
+  marker = Spot { x: 50.0, y: 50.0, brightness: 20_000.0 }
+  lattice = List.filled_by(100, i => Spot { x: F64(12 * (i % 10)), y: F64(12 * (i / 10)) })
+  expect outcomes(List.filled_by(8, x => light(lattice + [marker], F64(x))), 5.0)
+    == [Outcome.started] + List.filled_by(7, i => added(i + 1))
+}
+
 test "views that pass by, or don't stay, leave the stack open" {
   expect outcomes([view(1), view(2), view(3), view(4), view(4), view(1, 1), view(4), view(1, 2)])
     == [:started, different, different, different, different, added(1), different, added(2)]

@@ -1,0 +1,203 @@
+// What a stack's frames are aligned with. If they have specks, the dimmer features get the first
+// say.
+
+import ./alignment { Fit, Match, Rejection }
+import ./detail { Pyramid }
+import ./geometry { Offset, Shift }
+import ./plane { Plane }
+import ./scenery
+import ./specks { Frame, Image }
+
+// The mean of some cleaned frames. It never forgets the early ones, since with a mean of only
+// recent frames, small errors would add up without limit. It hides what the first of them does.
+type Mean {
+  image: Image,
+  counts: Plane,
+  frames: Int = 1,
+
+  // How the last frames fitted it.
+  recent: Fit = Fit {},
+  last_contrast: F64 = 1.0,
+
+  // The shift of its first frame in the stack.
+  origin: Shift,
+
+  // How far it lies from there, because each frame's shift was rounded.
+  bias: Offset,
+}
+
+// Begins with an image that lies at `offset` in the stack.
+fn Mean.new(take image: Image, offset: Offset) -> Mean {
+  (width, height, origin) = (image.plane.width, image.plane.height, offset.rounded())
+  counts = Plane { width, height, values: List.filled(width * height, F32(1)) }
+  Mean { image, counts, origin, bias: offset.minus(Offset.of(origin)) }
+}
+
+// Returns where the mean lies in the stack.
+fn Mean.offset(self) -> Offset { Offset.of(@origin).plus(@bias) }
+
+fn Mean.in_stack(self, fit: Fit) -> Fit { Fit { ..fit, offset: fit.offset.plus(@offset()) } }
+
+fn Mean.locate(self, frame: Pyramid, reach: Int) -> Fit fails Rejection {
+  @in_stack(alignment.align(frame, @image.pyramid, @recent, reach))
+}
+
+fn Mean.add(edit self, cleaned: Plane, fit: Fit) {
+  shift = Shift { x: fit.shift().x - @origin.x, y: fit.shift().y - @origin.y }
+  area = @image.plane.overlap(shift)
+  all = List.filled(area.width, u8(1))
+  for y in 0..area.height {
+    row = cleaned.row_in(area.moved(shift), y)
+    weights = if cleaned.mask is some(shown) { shown.row_in(area.moved(shift), y) } else { all[..] }
+    blend(row, weights, edit @image.plane.row_in(area, y), edit @counts.row_in(area, y))
+  }
+
+  @image.pyramid = Pyramid.of(@image.plane, @image.pyramid.filling)
+  @frames += 1
+  rounding = fit.offset.minus(Offset.of(fit.shift()))
+  @bias = @bias.plus(rounding.minus(@bias).times(1.0 / F64(@frames)))
+
+  // One frame's contrast is noisy, so this is an average of the last few.
+  contrast = 0.75 * @recent.contrast + 0.25 * fit.contrast
+  @recent = Fit { offset: fit.offset.minus(Offset.of(@origin)), contrast }
+  @last_contrast = fit.contrast
+}
+
+simd fn blend(values: [F32], weights: [u8], edit means: [F32], edit counts: [F32]) {
+  require weights.size == values.size, means.size == values.size, counts.size == values.size
+
+  for x in 0..values.size {
+    counts[x] += F32(weights[x])
+    means[x] += F32(weights[x]) * (values[x] - means[x]) / counts[x]
+  }
+}
+
+pub type Reference {
+  whole: Mean,
+
+  // The mean without specks, since the dimmer features last changed. It's none if no speck has come
+  // to set it apart from the whole, or if `steady` is 0.
+  without_specks: Mean?,
+
+  // How many accepted frames in a row have been rich, with the same dimmer features.
+  steady: Int,
+
+  // The shift that was reported for the last frame.
+  pub readonly shift: Shift,
+}
+
+// Where a frame lies compared with the stack's first frame, and which of its features say so.
+pub data Placement { fit: Fit, by: Voters }
+pub type Voters = whole | dim
+
+pub fn Placement.shift(self) -> Shift { @fit.shift() }
+
+pub fn Reference.new(take frame: Frame) -> Reference {
+  claim result.shift == Shift {}
+
+  is_rich = frame.is_rich()
+  Frame { whole, without_specks, .. } = take frame
+  Reference {
+    whole: Mean.new(whole, Offset {}),
+    without_specks: if is_rich {
+      without_specks.map(rest => Mean.new(rest, Offset {}))
+    } else {
+      none
+    },
+    steady: if is_rich { 1 } else { 0 },
+    shift: Shift {},
+  }
+}
+
+fn Reference.dim(self) -> read Mean {
+  if @without_specks is some(rest) { rest } else { @whole }
+}
+
+// Without specks in either, a frame's dimmer features are the whole of it.
+fn Reference.has_specks(self, frame: Frame) -> Bool {
+  @without_specks is not none or frame.without_specks is not none
+}
+
+pub fn Reference.locate(self, frame: Frame, reach: Int) -> Placement fails Rejection {
+  if @steady == 0 or not @has_specks(frame) { return @locate_whole(frame, reach) }
+
+  (seen, known) = (frame.dim().pyramid, @dim())
+  found = alignment.best_match(seen, known.image.pyramid, known.recent, reach) catch _ {
+    return @locate_whole(frame, reach)
+  }
+
+  fit = found.judged(seen, known.image.pyramid, known.recent) catch reason {
+    // A speck can place a lattice, a sample that's too faint, or one that only matched by chance.
+    is_real = found.likeness() >= if frame.is_crowded() { 0.55 } else { 0.75 }
+    if not is_real or reason is (:ambiguous | :too_little_detail) {
+      return @locate_whole(frame, reach)
+    }
+
+    // Among a few features, one that blinks can pass for a double image.
+    if frame.is_crowded() and known.is_suddenly_blurred(seen, found) { fail :blurred }
+
+    // Features may blink or bleach. So a speck can vouch for the frame, though it can't move it.
+    placement = @locate_whole(frame, reach) catch _ { fail reason }
+    apart = placement.fit.offset.minus(found.offset().plus(known.offset()))
+    if apart.x.hypot(apart.y) > 1.0 { fail reason }
+    return placement
+  }
+
+  Placement { fit: known.in_stack(fit), by: :dim }
+}
+
+// Compares the frame's contrast with the very last one's, so that quick bleaching doesn't count.
+fn Mean.is_suddenly_blurred(self, frame: Pyramid, found: Match) -> Bool {
+  last = Fit { ..@recent, contrast: @last_contrast }
+  _ = found.judged(frame, @image.pyramid, last) catch reason { return reason is :blurred }
+  false
+}
+
+fn Reference.locate_whole(self, frame: Frame, reach: Int) -> Placement fails Rejection {
+  Placement { fit: @whole.locate(frame.whole.pyramid, reach), by: :whole }
+}
+
+pub fn Reference.add(edit self, take frame: Frame, placement: Placement) {
+  claim @shift == placement.shift()
+
+  var fit = placement.fit
+  if not frame.is_rich() {
+    (@without_specks, @steady) = (none, 0)
+  } else if not @has_specks(frame) {
+    @steady += 1
+  } else if placement.by is :dim {
+    var rest = @without_specks.take() else copy @whole
+    rest.add(frame.dim().plane, fit)
+    (@without_specks, @steady) = (rest, @steady + 1)
+  } else {
+    (@without_specks, @steady) = (Mean.new(frame.dim(), fit.offset), 1)
+  }
+
+  // The specks may have to place a later frame, by which time they may have bleached.
+  if placement.by is :dim {
+    fit.contrast =
+      alignment.rough_contrast(frame.whole.pyramid, @whole.image.pyramid, @whole.recent)
+  }
+
+  @whole.add(frame.whole.plane, fit)
+  @shift = placement.shift()
+}
+
+// Returns whether so little of the first frame's view is left that it's time for a new stack.
+pub fn Reference.is_left_behind(self, shift: Shift) -> Bool {
+  // A cleaned frame has lost a pixel at each edge.
+  plane = @whole.image.plane
+  4 * shift.x.abs() > plane.width + 2 or 4 * shift.y.abs() > plane.height + 2
+}
+
+// Returns whether a frame only fits because of its brightest features.
+pub fn Reference.has_other_scenery(self, frame: Frame, placement: Placement) -> Bool {
+  match placement.by {
+    :whole => @whole.has_other_scenery(frame.whole.pyramid, placement.fit, frame.is_crowded())
+    :dim => @dim().has_other_scenery(frame.dim().pyramid, placement.fit, true)
+  }
+}
+
+fn Mean.has_other_scenery(self, frame: Pyramid, fit: Fit, many_fit: Bool) -> Bool {
+  scenery.differs(frame, @image.pyramid, fit.offset.minus(@offset()), fit.contrast, many_fit)
+}

@@ -34,6 +34,32 @@ void a_wandering_particle_isnt_followed(int peak) {
   });
 }
 
+// Writes a letter for each outcome: started, added, or rejected as jolted, a different view or other.
+char letter_of(const stacker::Outcome &outcome) {
+  if (outcome.kind != stacker_Outcome_rejected) return outcome.kind == stacker_Outcome_added ? 'a' : 's';
+  if (outcome.rejected.kind == stacker_Rejection_jolted) return 'j';
+  return outcome.rejected.kind == stacker_Rejection_different_view ? 'd' : 'o';
+}
+
+void a_marker_hides_no_change_of_view(int peak) {
+  int passed = sum_over_samples([&](Random &random) {
+    Spots views[] = {clear_sample(random), clear_sample(random)};
+    stacker::Stacker stacker({side, side});
+    std::string outcomes;
+    for (int frame = 0; frame < 12; frame++) {
+      Light light = light_of(with(views[frame / 6], {100, 140, 1.0 * peak}), 2, still);
+      outcomes += letter_of(stacker.push(ordinary.expose(light, random)));
+    }
+
+    std::vector<stacker::Picture> finished = stacker.take_finished();
+    return outcomes == "saaaaaddsaaa" && finished.size() == 1 && finished[0].drift.size() == 6 &&
+           stacker.picture()->drift.size() == 4;
+  });
+
+  expect(passed == samples, "a new view behind a marker of " + std::to_string(peak) +
+                                " starts a stack, and not just " + std::to_string(passed) + " times");
+}
+
 // The rest of the sample is clear, or missing, or new in every frame.
 void a_marker_that_creeps_with_the_sample_is_followed(int peak) {
   for (std::string rest : {"clear", "missing", "new"}) {
@@ -148,6 +174,7 @@ void a_marker_holds_an_unsteady_sample_together() {
 
 int main() {
   for (int peak : {1000, 2000, 10000}) a_wandering_particle_isnt_followed(peak);
+  for (int peak : {2000, 10000}) a_marker_hides_no_change_of_view(peak);
   for (int peak : {2000, 10000}) a_marker_that_creeps_with_the_sample_is_followed(peak);
   no_particle_changes_what_becomes_of_a_frame();
   a_marker_holds_an_unsteady_sample_together();

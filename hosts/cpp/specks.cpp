@@ -141,6 +141,38 @@ void no_particle_changes_what_becomes_of_a_frame() {
   expect(wrong == 0, "no particle sways a frame, but " + std::to_string(wrong) + " went wrong");
 }
 
+// A clear sample holds for five frames or more, and may have blinked or been missing before that.
+// Then it's replaced by a sample of any kind, or by nothing, for a frame or for good.
+void no_speck_hides_a_change_of_view() {
+  int wrong = sum_over_samples([](Random &random) {
+    int count = 0;
+    for (int trial = 0; trial < 5; trial++) {
+      Spot marker{between(30, 226, random), between(30, 226, random), log_between(3000, 10000, random),
+                  log_between(2, 4, random)};
+      stacker::Stacker stacker({side, side});
+      int frame = 0;
+      auto show = [&](const Spots &spots, int frames) {
+        std::string outcomes;
+        for (int i = 0; i < frames; i++) {
+          Light light = creeping(with(spots, marker), 2, frame++);
+          outcomes += letter_of(stacker.push(ordinary.expose(light, random)));
+        }
+        return outcomes;
+      };
+
+      for (int before = random() % 4; before > 0; before--) show(scatter(random() % 2 * 100, 100, random), 1);
+      Spots first = clear_sample(random);
+      Spots second = scatter(random() % 4 ? log_between(3, 300, random) : 0, log_between(10, 200, random), random);
+      show(first, 5 + random() % 2 * 3);
+      if (random() % 2) count += show(second, 1) + show(first, 1) != "da";
+      count += show(second, 4) != "ddsa";
+    }
+    return count;
+  });
+
+  expect(wrong == 0, "no speck hides a change of view, but " + std::to_string(wrong) + " did");
+}
+
 // The dimmer spots are few or many and of uneven brightness. Any part of them is replaced in each
 // frame, or they fade away. None of that is a reason to lose the marker.
 void a_marker_holds_an_unsteady_sample_together() {
@@ -177,6 +209,7 @@ int main() {
   for (int peak : {2000, 10000}) a_marker_hides_no_change_of_view(peak);
   for (int peak : {2000, 10000}) a_marker_that_creeps_with_the_sample_is_followed(peak);
   no_particle_changes_what_becomes_of_a_frame();
+  no_speck_hides_a_change_of_view();
   a_marker_holds_an_unsteady_sample_together();
   return has_failed;
 }

@@ -68,6 +68,9 @@
 - A speck is a feature that's over about three times as bright as the eighth brightest. If a dozen or
   so dimmer ones stand well out from the noise and match the stack, they alone place the frame, and
   a speck may move, come or go. Otherwise the whole frame does, which means the speck.
+- Once such dimmer features have held for five accepted frames in a row, a frame that has none of
+  them is a different view, even if it shows only the speck. Features that appear around a lone speck
+  aren't a new view.
 - If only some of the dimmer features have changed, or they've faded, the frame is still added so
   long as the speck puts it within a pixel of where they do.
 - A rejection is final. The frames that led up to a new stack aren't added to it afterward.

@@ -85,6 +85,10 @@ its spots and has a standard deviation of 1 to 5 pixels. The particle is average
 With fewer than about 40 other spots, or spots that peak at under about 30 photons, or a bright
 fiber, the brightest thing may still place the frame. So does a bead that's the only steady thing.
 
+**A marker that stays put doesn't hide a change of view,** once a clear sample has held steady for five
+accepted frames and is then all replaced. A change that comes sooner, or replaces only some of the
+spots, can't be told from blinking, and is averaged in.
+
 On one core of an AMD EPYC, a frame takes about 3 ms at 512 × 512, 70 ms at 2048 × 2048 and 2 s at
 8192 × 8192. A sample with only fine detail takes several times as long, and more with a large
 `max_step`: 0.5 s at 1024 × 1024 if that's 100. Memory peaks at about 50 bytes a pixel, however many

@@ -90,6 +90,20 @@ pub fn Match.judged(self, frame: Pyramid, reference: Pyramid, recent: Fit) -> Fi
   Fit { offset: @offset(), contrast: (weakest + strongest) / 2.0 }
 }
 
+// Returns whether the reference's detail would be plain to see in this frame, if it were still
+// there.
+pub fn would_show(frame: Pyramid, reference: Pyramid, recent: Fit) -> Bool {
+  for level, band in frame.bands {
+    shift = recent.offset.times(1.0 / F64(band.detail.cell)).rounded()
+    (seen, known) = detail.in_overlap(band, reference.bands[level], shift)
+    signal = known.signal.scaled(max_fall * max_fall * recent.contrast)
+    faded = Detail { ..seen, signal }
+    if faded.can_align() { return true }
+  }
+
+  false
+}
+
 // Returns about the contrast that `align` would, without finding where the frame lies.
 pub fn rough_contrast(frame: Pyramid, reference: Pyramid, recent: Fit) -> F64 {
   level = most_precise_level(frame, reference, recent.contrast)

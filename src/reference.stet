@@ -118,17 +118,27 @@ fn Reference.has_specks(self, frame: Frame) -> Bool {
   @without_specks is not none or frame.without_specks is not none
 }
 
+// Dimmer features that have been steady for this many frames are the view, and aren't just
+// blinking.
+const held_frames = 5
+
 pub fn Reference.locate(self, frame: Frame, reach: Int) -> Placement fails Rejection {
   if @steady == 0 or not @has_specks(frame) { return @locate_whole(frame, reach) }
 
   (seen, known) = (frame.dim().pyramid, @dim())
+  has_held = @steady >= held_frames
   found = alignment.best_match(seen, known.image.pyramid, known.recent, reach) catch _ {
+    // If the frame's specks are all that there ever was, nothing has been replaced.
+    if has_held and alignment.would_show(seen, known.image.pyramid, known.recent) {
+      fail :different_view
+    }
+
     return @locate_whole(frame, reach)
   }
 
   fit = found.judged(seen, known.image.pyramid, known.recent) catch reason {
     // A speck can place a lattice, a sample that's too faint, or one that only matched by chance.
-    is_real = found.likeness() >= if frame.is_crowded() { 0.55 } else { 0.75 }
+    is_real = has_held or found.likeness() >= if frame.is_crowded() { 0.55 } else { 0.75 }
     if not is_real or reason is (:ambiguous | :too_little_detail) {
       return @locate_whole(frame, reach)
     }

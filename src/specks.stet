@@ -15,7 +15,7 @@ pub data Frame {
   // The frame with its specks hidden, if it has any.
   without_specks: Image?,
 
-  // About how many features stand well out from the noise.
+  // About how many features stand well out from the noise, besides the specks.
   features: Int,
 }
 
@@ -133,7 +133,8 @@ fn is_summit(tiles: Plane, x: Int, y: Int) -> Bool {
 // `noise` is the variance of one pixel.
 fn Survey.clear_features(self, noise: F64) -> Int {
   least = detail.significance * 2.0 * noise.sqrt() / F64(@cell)
-  @features.count(strength => F64(strength) > least)
+  most = @speck_limit() else F32.infinity()
+  @features.count(strength => F64(strength) > least and strength <= most)
 }
 
 // Returns the strength beyond which a tile is part of a speck, or none if there are no specks.

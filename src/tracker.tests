@@ -82,6 +82,13 @@ test "a marker that has bleached along with the sample can take over from it" {
   expect outcomes(exposures, 5.0)[1..] == List.filled(69, added(0))
 }
 
+test "behind a marker, a sample that's replaced is a new view once it has held for five frames" {
+  marker = [Spot { x: 50.0, y: 50.0, brightness: 20_000.0 }]
+  (first, second) = (light(sample(1) + marker), light(sample(2) + marker))
+  expect outcomes(List.filled(4, first) + [second], 5.0)[4] == added(0)
+  expect outcomes(List.filled(5, first) + [second], 5.0)[5] == different
+}
+
 test "a marker places a lattice" {
   marker = Spot { x: 50.0, y: 50.0, brightness: 20_000.0 }
   lattice = List.filled_by(100, i => Spot { x: F64(12 * (i % 10)), y: F64(12 * (i / 10)) })

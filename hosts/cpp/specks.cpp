@@ -163,8 +163,16 @@ void no_speck_hides_a_change_of_view() {
       for (int before = random() % 4; before > 0; before--) show(scatter(random() % 2 * 100, 100, random), 1);
       Spots first = clear_sample(random);
       Spots second = scatter(random() % 4 ? log_between(3, 300, random) : 0, log_between(10, 200, random), random);
-      show(first, 5 + random() % 2 * 3);
-      if (random() % 2) count += show(second, 1) + show(first, 1) != "da";
+
+      // A broad marker may not outweigh a sample that appears, which then has to settle first.
+      int lost = 0;
+      for (char letter : show(first, 5 + random() % 2 * 3)) lost += letter != 'a' && letter != 's';
+      show(first, lost);
+
+      if (random() % 2) {
+        count += show(second, 1) != "d";
+        count += show(first, 1) != "a";
+      }
       count += show(second, 4) != "ddsa";
     }
     return count;

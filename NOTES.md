@@ -5,9 +5,6 @@
   and the filling stays put. If a regular grid of them takes an eighth of the frame or more, or over
   four fifths of the pixels are listed, shifts can lag by a pixel or two, and the stack can split.
   Rejecting such a list would lose sessions that stack well.
-- **Is a jump the same view, if only a bead or two show in both?** We say so when nothing contradicts
-  it, so about 1 change of view in 50 between samples of 2 or 3 beads is mixed in. The alternative is
-  that such samples start a new stack after every lasting jolt.
 - **Should a slow loss of focus end a stack?** We compare a frame's contrast with recent frames', so
   that bleaching doesn't. Focus that drifts slowly passes too, until spots are nearly three times as
   wide. The alternative is a limit on width, which would split long sessions.
@@ -65,6 +62,8 @@
   a new stack.
 - After a lasting jump, the stack only goes on if its dimmer features agree too, and doubt starts a
   new one. The frames that led up to it are still listed as jolted.
+- It also takes three spots or more that show in both views. Spots within about 20 pixels of each
+  other count as one, and one that's faint or at the very edge may not count.
 - A speck is a feature that's over about three times as bright as the eighth brightest. If a dozen or
   so dimmer ones stand well out from the noise and match the stack, they alone place the frame, and
   a speck may move, come or go. Otherwise the whole frame does, which means the speck.

@@ -54,8 +54,10 @@ pixels. `rejections()` lists the other frames, each with one of these reasons:
 | `different_view` | doesn't show what the stack does |
 
 Once `settle_frames` such frames in a row (3 by default) agree with each other, the last is accepted.
-If the sample only moved, the stack goes on, and otherwise a new one starts. NOTES.md has the finer
-rules, and dist/c/stacker.h describes every call and field.
+If the sample only moved, the stack goes on, and otherwise a new one starts. So it does after a jump
+with only one or two spots in both views, since that may be the next bead. **A bead that lands within
+`max_step` of the last can't be told from it, and is averaged with it.** NOTES.md has the finer rules,
+and dist/c/stacker.h describes every call and field.
 
 A double image is rejected when at least 30% of its light lies 8 to 40 pixels from the rest, along x
 or y, in a frame at least 160 pixels each way and a clear sample. By clear we mean one like 100 spots
@@ -103,7 +105,7 @@ frames are stacked.
 | search | Follow the best correlation peaks from the coarse bands to the fine ones |
 | twins | Take the reference out of a frame, and look for a second image in what's left |
 | alignment | Decide whether to trust the best peak |
-| scenery | After a jump, check that the dimmer features agree too |
+| scenery | After a jump, check that the dimmer features agree too, and that there are enough |
 | specks | Find and hide the few features that are far brighter than the rest |
 | reference | Keep running means with and without the specks, and choose which places a frame |
 | tracker | Tell drift from a jolt or a new view |

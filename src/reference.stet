@@ -200,14 +200,23 @@ pub fn Reference.is_left_behind(self, shift: Shift) -> Bool {
   4 * shift.x.abs() > plane.width + 2 or 4 * shift.y.abs() > plane.height + 2
 }
 
-// Returns whether a frame only fits because of its brightest features.
-pub fn Reference.has_other_scenery(self, frame: Frame, placement: Placement) -> Bool {
+// Returns whether a frame only fits because of its brightest features, or of a spot or two.
+pub fn Reference.may_be_another_view(self, frame: Frame, placement: Placement) -> Bool {
+  fit = placement.fit
+  (whole, dim) = (frame.whole.pyramid, frame.dim().pyramid)
   match placement.by {
-    :whole => @whole.has_other_scenery(frame.whole.pyramid, placement.fit, frame.is_crowded())
-    :dim => @dim().has_other_scenery(frame.dim().pyramid, placement.fit, true)
+    :whole => @whole.differs(whole, fit, frame.is_crowded()) or @whole.shares_little(whole, fit)
+
+    // Specks that moved with the rest count as spots, and those that didn't mustn't drown it.
+    :dim => @dim().differs(dim, fit, true)
+      or (@dim().shares_little(dim, fit) and @whole.shares_little(whole, fit))
   }
 }
 
-fn Mean.has_other_scenery(self, frame: Pyramid, fit: Fit, many_fit: Bool) -> Bool {
+fn Mean.differs(self, frame: Pyramid, fit: Fit, many_fit: Bool) -> Bool {
   scenery.differs(frame, @image.pyramid, fit.offset.minus(@offset()), fit.contrast, many_fit)
+}
+
+fn Mean.shares_little(self, frame: Pyramid, fit: Fit) -> Bool {
+  not scenery.shares_three_spots(frame, @image.pyramid, fit.offset.minus(@offset()))
 }

@@ -1,5 +1,6 @@
-// Compares the dimmer parts of two images. A correlation hears little but the brightest feature, so
-// any two views that each have a bright speck fit well where the specks meet.
+// Compares what two images have besides their brightest features. A correlation hears little but
+// the brightest feature, so any two views that each have a bright speck fit well where the specks
+// meet.
 
 import ./detail { Band, Pyramid, samples_in }
 import ./geometry { Offset, Shift }
@@ -27,59 +28,121 @@ pub fn differs(
 const min_shared = 0.4
 
 fn differs_in(seen: Band, known: Band, offset: Offset, contrast: F64, many_fit: Bool) -> Bool {
-  shift = offset.times(1.0 / F64(seen.detail.cell)).rounded()
-  area = known.plane.overlap(shift)
-  (here, there) = in_common(seen.plane, area.moved(shift), known.plane, area)
-  tiles = tiles_of(unstreaked(here), unstreaked(there))
+  (here, there) = lined_up(seen, known, offset)
+  tiles = tiles_of(unstreaked(here), unstreaked(there), tile_side)
   (seen_noise, known_noise) = (seen.detail.noise_power(), known.detail.noise_power())
 
   // We can't tell how many features are too bright, so we try leaving out every number of tiles.
-  var sum = Tile {}, count = 0.0
+  var product = 0.0, seen_power = 0.0, known_power = 0.0, count = 0.0
   for tile in tiles.sorted_by(tile => tile.seen + contrast * tile.known) {
-    sum = Tile {
-      product: sum.product + tile.product,
-      seen: sum.seen + tile.seen,
-      known: sum.known + tile.known,
-    }
-
+    product += tile.product
+    seen_power += tile.seen
+    known_power += tile.known
     count += 1.0
 
     // Then neither a few odd tiles nor a stray particle may speak for the rest.
     quarter = F64(tiles.size) / 4.0
     if many_fit and not max(6.0, quarter) <= count <= 3.0 * quarter { continue }
 
-    signal = max(sum.seen / count - seen_noise, contrast * (sum.known / count - known_noise))
+    signal = max(seen_power / count - seen_noise, contrast * (known_power / count - known_noise))
     noise = max(seen_noise, contrast * known_noise)
-    is_clear = signal > noise * detail.least_signal(count * samples_in(whole_tile))
-    if is_clear and contrast.sqrt() * sum.product / count < min_shared * signal { return true }
+    is_clear = signal > noise * detail.least_signal(count * samples_in(square(tile_side)))
+    if is_clear and contrast.sqrt() * product / count < min_shared * signal { return true }
   }
 
   false
 }
 
-// About the size of one feature, in cells.
+// Returns whether more than two spots show in both images, when the frame lies at `offset`.
+pub fn shares_three_spots(frame: Pyramid, reference: Pyramid, offset: Offset) -> Bool {
+  for level, band in frame.bands {
+    if shares_three_spots_in(band, reference.bands[level], offset) { return true }
+  }
+
+  false
+}
+
+// The shift is known, so this needs less than a peak that was searched for.
+const shared_significance = 4.5
+
+// Takes out the two strongest spots, and asks whether what's left still correlates. The others
+// needn't stand out one by one, as in a faint sample they don't.
+fn shares_three_spots_in(seen: Band, known: Band, offset: Offset) -> Bool {
+  (here, there) = lined_up(seen, known, offset)
+  var tiles = tiles_of(corners(here), corners(there), small_tile_side)
+  for _ in 0..2 {
+    spot = tiles.max_by(tile => tile.product) else return false
+    tiles.retain(tile => not tile.may_be_part_of(spot, seen.detail.cell))
+  }
+
+  // A corner has the noise of four cells.
+  count = F64(tiles.size)
+  seen_power = max(tiles.sum(tile => tile.seen), 4.0 * count * seen.detail.noise_power())
+  known_power = max(tiles.sum(tile => tile.known), 4.0 * count * known.detail.noise_power())
+  samples = count * samples_in(square(small_tile_side))
+  tiles.sum(tile => tile.product) * samples.sqrt()
+    > shared_significance * (seen_power * known_power).sqrt()
+}
+
+// A spot has a core, in which it may be as strong as anywhere, and beyond that its power falls
+// tenfold with each step. That allows for a standard deviation of 6 pixels, and for the filters.
+fn Tile.may_be_part_of(self, spot: Tile, cell: Int) -> Bool {
+  (core, step) = (F64(8 + 9 * cell), F64(2 + 2 * cell))
+  distance = F64(cell) * F64(@area.left - spot.area.left).hypot(F64(@area.top - spot.area.top))
+  distance <= core
+    or @seen + @known <= (spot.seen + spot.known) * (0.1).pow((distance - core) / step)
+}
+
+// About half the width of a feature, in cells.
+const corner_side = 3
+
+// Returns the difference between the diagonals of each small square. The dark cross through a very
+// bright spot has none, where even the little that `unstreaked` leaves would pass for more spots.
+fn corners(plane: Plane) -> Plane {
+  var out = Plane.new(plane.width - corner_side, plane.height - corner_side)
+  for y in 0..out.height {
+    (upper, lower) = (plane.row(y), plane.row(y + corner_side))
+    for x, edit value in out.row(y) {
+      value = upper[x] - upper[x + corner_side] - lower[x] + lower[x + corner_side]
+    }
+  }
+
+  out.mask = plane.mask.map(shown => shown.squares(corner_side + 1))
+  out
+}
+
+// Returns the parts of two bands that show the same part of the sample.
+fn lined_up(seen: Band, known: Band, offset: Offset) -> (Plane, Plane) {
+  shift = offset.times(1.0 / F64(seen.detail.cell)).rounded()
+  area = known.plane.overlap(shift)
+  in_common(seen.plane, area.moved(shift), known.plane, area)
+}
+
+// In cells. The first is about the size of one feature.
 const tile_side = 8
-const whole_tile = Area { left: 0, top: 0, width: tile_side, height: tile_side }
+const small_tile_side = 4
+
+fn square(side: Int) -> Area { Area { left: 0, top: 0, width: side, height: side } }
 
 // The means, over one tile, of the two images' product and of their squares.
-data Tile { product: F64 = 0.0, seen: F64 = 0.0, known: F64 = 0.0 }
+data Tile { area: Area, product: F64, seen: F64, known: F64 }
 
 // Returns the tiles that are wholly shown. The two planes have the same mask.
-fn tiles_of(seen: Plane, known: Plane) -> List<Tile> {
-  across = seen.width / tile_side
-  areas = List.filled_by(across * (seen.height / tile_side), i => {
-    whole_tile.moved(Shift { x: i % across * tile_side, y: i / across * tile_side })
+fn tiles_of(seen: Plane, known: Plane, side: Int) -> List<Tile> {
+  across = seen.width / side
+  areas = List.filled_by(across * (seen.height / side), i => {
+    square(side).moved(Shift { x: i % across * side, y: i / across * side })
   })
 
   areas.filter(area => seen.shows(area)).map(area => {
     var sums = [0.0; 3]
-    for y in 0..tile_side {
+    for y in 0..side {
       for k, sum in search.row_products(seen.row_in(area, y), known.row_in(area, y)) {
         sums[k] += F64(sum) / F64(area.size())
       }
     }
 
-    Tile { product: sums[0], seen: sums[1], known: sums[2] }
+    Tile { area, product: sums[0], seen: sums[1], known: sums[2] }
   })
 }
 

@@ -100,7 +100,7 @@ pub fn Tracker.follow(edit self, take cleaned: Cleaned) -> Outcome {
   claim if seen.has_detail() and old @reference is none { result == afresh }
 
   // Until a change has settled, a frame that has jumped or can't be aligned is rejected. Any other
-  // is added, unless it has left the first frame's view behind or jumped to other scenery.
+  // is added, unless it has left the first frame's view behind or may have jumped to another.
   claim if seen.has_detail() and old @reference is some(reference) {
     is_settled = (old self).is_convinced_by(seen)
     if reference.locate(seen, 2 * @max_step) returns fit {
@@ -108,7 +108,7 @@ pub fn Tracker.follow(edit self, take cleaned: Cleaned) -> Outcome {
       if has_jumped and not is_settled {
         result == :rejected(:jolted(fit.shift()))
       } else if reference.is_left_behind(fit.shift())
-          or (has_jumped and reference.has_other_scenery(seen, fit)) {
+          or (has_jumped and reference.may_be_another_view(seen, fit)) {
         result == afresh
       } else {
         result == :added(fit.shift())
@@ -145,11 +145,11 @@ pub fn Tracker.follow(edit self, take cleaned: Cleaned) -> Outcome {
   is_jolted = fit.shift().distance_to(reference.shift) > @max_step
   if is_jolted and not @has_settled(frame) { return :rejected(:jolted(fit.shift())) }
 
-  // A jump may have been a move to another view, so then the dimmer features have to agree too.
+  // A jump may have been a move to another view, so then enough features have to agree.
   @forget_misfits()
   if edit @reference is some(kept)
       and not kept.is_left_behind(fit.shift())
-      and not (is_jolted and kept.has_other_scenery(frame, fit)) {
+      and not (is_jolted and kept.may_be_another_view(frame, fit)) {
     kept.add(frame, fit)
     return :added(fit.shift())
   }

@@ -65,6 +65,14 @@ test "a new view starts afresh at its third frame, even with a blank among them"
     == [:started, different, blank, different, :started, added(1)]
 }
 
+test "a jump starts afresh unless three spots show in both views" {
+  beads = [Spot { x: 20.0, y: 25.0 }, Spot { x: 75.0, y: 40.0 }, Spot { x: 35.0, y: 75.0 }]
+  shown = beads[..each(1, 2, 3)]
+  all = outcomes([light(shown)] + List.filled(3, light(shown, 12.0)), 5.0)
+  expect all
+    == [:started, jolted(12), jolted(12), if shown.size < 3 { :started } else { added(12) }]
+}
+
 test "a bright speck in each of two views doesn't make them one that moved" {
   speck = Spot { x: 50.0, y: 50.0, brightness: 6000.0 }
   (here, there) = (sample(1) + [speck], sample(2) + [speck])

@@ -195,14 +195,18 @@ pub inline fn lane_sums<n>(size: Int, terms: fn(Int) -> [F32; n]) -> [F32; n] {
     at += lanes
   }
 
-  var sums = [F32(0); n]
-  for i in 0..n {
-    for lane in 0..lanes { sums[i] += partial[i][lane] }
-  }
-
+  // Adding these in one long chain would take a short row longer than all the rest.
+  var sums = [F32(0); n], last = [F32(0); n]
   for rest in at..size {
     values = terms(rest)
-    for i in 0..n { sums[i] += values[i] }
+    for i in 0..n { last[i] += values[i] }
+  }
+
+  for i in 0..n {
+    var half = [F32(0); 8], quarter = [F32(0); 4]
+    for lane in 0..8 { half[lane] = partial[i][lane] + partial[i][lane + 8] }
+    for lane in 0..4 { quarter[lane] = half[lane] + half[lane + 4] }
+    sums[i] = (quarter[0] + quarter[2]) + (quarter[1] + quarter[3]) + last[i]
   }
 
   sums

@@ -56,7 +56,11 @@ fn Mean.add(edit self, cleaned: Plane, fit: Fit) {
   @frames += 1
   rounding = fit.offset.minus(Offset.of(fit.shift()))
   @bias = @bias.plus(rounding.minus(@bias).times(1.0 / F64(@frames)))
+  @note(fit)
+}
 
+// Remembers how the latest frame fitted.
+fn Mean.note(edit self, fit: Fit) {
   // One frame's contrast is noisy, so this is an average of the last few.
   contrast = 0.75 * @recent.contrast + 0.25 * fit.contrast
   @recent = Fit { offset: fit.offset.minus(Offset.of(@origin)), contrast }
@@ -73,6 +77,7 @@ simd fn blend(values: [F32], weights: [u8], edit means: [F32], edit counts: [F32
 }
 
 pub type Reference {
+  // The mean of the first frame, and of those that were placed as a whole.
   whole: Mean,
 
   // The mean without specks, since the dimmer features last changed. It's none if no speck has come
@@ -170,7 +175,7 @@ fn Reference.locate_whole(self, frame: Frame, reach: Int) -> Placement fails Rej
 pub fn Reference.add(edit self, take frame: Frame, placement: Placement) {
   claim @shift == placement.shift()
 
-  var fit = placement.fit
+  fit = placement.fit
   if not frame.is_rich() {
     (@without_specks, @steady) = (none, 0)
   } else if not @has_specks(frame) {
@@ -183,13 +188,17 @@ pub fn Reference.add(edit self, take frame: Frame, placement: Placement) {
     (@without_specks, @steady) = (Mean.new(frame.dim(), fit.offset), 1)
   }
 
-  // The specks may have to place a later frame, by which time they may have bleached.
-  if placement.by is :dim {
-    fit.contrast =
-      alignment.rough_contrast(frame.whole.pyramid, @whole.image.pyramid, @whole.recent)
+  match placement.by {
+    :whole => @whole.add(frame.whole.plane, fit)
+
+    // A speck may have moved, so it isn't blended in. But it may have to place a later frame, by
+    // which time it may have bleached.
+    :dim => {
+      contrast = alignment.rough_contrast(frame.whole.pyramid, @whole.image.pyramid, @whole.recent)
+      @whole.note(Fit { ..fit, contrast })
+    }
   }
 
-  @whole.add(frame.whole.plane, fit)
   @shift = placement.shift()
 }
 

@@ -11,7 +11,9 @@ import ./specks { Frame, Image }
 // The mean of some cleaned frames. It never forgets the early ones, since with a mean of only
 // recent frames, small errors would add up without limit. It hides what the first of them does.
 type Mean {
-  image: Image,
+  image: Frozen<Image>,
+
+  // It has no values until there's a second frame, which there often never is.
   counts: Plane,
   frames: Int = 1,
 
@@ -27,9 +29,9 @@ type Mean {
 }
 
 // Begins with an image that lies at `offset` in the stack.
-fn Mean.new(take image: Image, offset: Offset) -> Mean {
+fn Mean.new(take image: Frozen<Image>, offset: Offset) -> Mean {
   (width, height, origin) = (image.plane.width, image.plane.height, offset.rounded())
-  counts = Plane { width, height, values: List.filled(width * height, F32(1)) }
+  counts = Plane { width, height, values: [] }
   Mean { image, counts, origin, bias: offset.minus(Offset.of(origin)) }
 }
 
@@ -44,15 +46,15 @@ fn Mean.locate(self, frame: Pyramid, reach: Int) -> Fit fails Rejection {
 
 fn Mean.add(edit self, cleaned: Plane, fit: Fit) {
   shift = Shift { x: fit.shift().x - @origin.x, y: fit.shift().y - @origin.y }
-  area = @image.plane.overlap(shift)
-  all = List.filled(area.width, u8(1))
-  for y in 0..area.height {
-    row = cleaned.row_in(area.moved(shift), y)
-    weights = if cleaned.mask is some(shown) { shown.row_in(area.moved(shift), y) } else { all[..] }
-    blend(row, weights, edit @image.plane.row_in(area, y), edit @counts.row_in(area, y))
+  if @frames == 1 {
+    @counts.values = List.filled(@image.plane.values.size, F32(1))
   }
 
-  @image.pyramid = Pyramid.of(@image.plane, @image.pyramid.filling)
+  @image.edit_value(image => {
+    blend_in(cleaned, shift, edit image.plane, edit @counts)
+    image.pyramid = Pyramid.of(image.plane, image.pyramid.filling)
+  })
+
   @frames += 1
   rounding = fit.offset.minus(Offset.of(fit.shift()))
   @bias = @bias.plus(rounding.minus(@bias).times(1.0 / F64(@frames)))
@@ -65,6 +67,16 @@ fn Mean.note(edit self, fit: Fit) {
   contrast = 0.75 * @recent.contrast + 0.25 * fit.contrast
   @recent = Fit { offset: fit.offset.minus(Offset.of(@origin)), contrast }
   @last_contrast = fit.contrast
+}
+
+fn blend_in(cleaned: Plane, shift: Shift, edit mean: Plane, edit counts: Plane) {
+  area = mean.overlap(shift)
+  all = List.filled(area.width, u8(1))
+  for y in 0..area.height {
+    row = cleaned.row_in(area.moved(shift), y)
+    weights = if cleaned.mask is some(shown) { shown.row_in(area.moved(shift), y) } else { all[..] }
+    blend(row, weights, edit mean.row_in(area, y), edit counts.row_in(area, y))
+  }
 }
 
 simd fn blend(values: [F32], weights: [u8], edit means: [F32], edit counts: [F32]) {

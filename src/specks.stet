@@ -9,11 +9,12 @@ import ./plane { Plane }
 // A cleaned plane, and its bands.
 pub data Image { plane: Plane, pyramid: Pyramid }
 
+// Its images are shared with the reference that it starts, or the run that it extends.
 pub data Frame {
-  whole: Image,
+  whole: Frozen<Image>,
 
   // The frame with its specks hidden, if it has any.
-  without_specks: Image?,
+  without_specks: Frozen<Image>?,
 
   // About how many features stand well out from the noise, besides the specks.
   features: Int,
@@ -26,10 +27,10 @@ pub fn Frame.of(take cleaned: Cleaned) -> Frame {
   without_specks = hiding_specks(cleaned.plane, surveys).map(shown => {
     var rest = copy cleaned
     rest.plane.hide_and_level(shown)
-    Image.of(rest)
+    image_of(rest)
   })
 
-  var frame = Frame { whole: Image.of(cleaned), without_specks, features: 0 }
+  var frame = Frame { whole: image_of(cleaned), without_specks, features: 0 }
   noise = frame.dim().pyramid.bands[0].detail.noise
 
   // In the coarsest survey a feature's four corners are in tiles apart, and would each count.
@@ -40,12 +41,12 @@ pub fn Frame.of(take cleaned: Cleaned) -> Frame {
   frame
 }
 
-fn Image.of(take cleaned: Cleaned) -> Image {
-  Image { pyramid: cleaned.pyramid(), plane: take cleaned.plane }
+fn image_of(take cleaned: Cleaned) -> Frozen<Image> {
+  Frozen.of(Image { pyramid: cleaned.pyramid(), plane: take cleaned.plane })
 }
 
 // Returns all of the frame but its specks.
-pub fn Frame.dim(self) -> read Image {
+pub fn Frame.dim(self) -> read Frozen<Image> {
   if @without_specks is some(rest) { rest } else { @whole }
 }
 

@@ -25,6 +25,9 @@ const rival_share = 0.7
 // Until then a rival needs less, since a band that's too coarse for a lattice scores it unevenly.
 const early_rival_share = 0.35
 
+// A peak isn't followed down if it would score less than this even without noise.
+const min_likeness = 0.1
+
 // Returns the best peaks in band `finest`, best first. It looks at least `reach` camera pixels
 // from `expected`, as long as half of the frame still overlaps the reference each way.
 pub fn find_peaks(
@@ -50,6 +53,10 @@ pub fn find_peaks(
   )
 
   for level in reverse finest..coarsest {
+    (seen, known) = (frame.bands[level + 1].detail, reference.bands[level + 1].detail)
+    least = min_likeness * (seen.signal_share() * known.signal_share()).sqrt()
+    peaks.retain(peak => peak.score >= least)
+
     // Coarse bands can miss the peak where the sample is expected, so each band tries there too.
     resting = Offset.of(expected).times(1.0 / F64(frame.bands[level].detail.cell))
     starts = peaks.map(peak => peak.top.times(2.0).rounded()) + [resting.rounded()]

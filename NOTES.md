@@ -1,31 +1,10 @@
 # Notes
 
 ## Open questions about the spec
-- **Must rule 4 cover a dense grid of listed pixels?** Gaps of a few pixels are filled in,
-  and the filling stays put. If a regular grid of them takes an eighth of the frame or more, or over
-  four fifths of the pixels are listed, shifts can lag by a pixel or two, and the stack can split.
+- **Must rule 4 cover a dense grid of listed pixels?** Gaps of a few pixels are filled in, and the
+  filling stays put. If a regular grid of them takes an eighth of the frame or more, or over four
+  fifths of the pixels are listed, shifts can lag by a pixel or two, and the stack can split.
   Rejecting such a list would lose sessions that stack well.
-- **Should a slow loss of focus end a stack?** We compare a frame's contrast with recent frames', so
-  that bleaching doesn't. Focus that drifts slowly passes too, until spots are nearly three times as
-  wide. The alternative is a limit on width, which would split long sessions.
-- **Must we handle noise that's smooth across pixels?** We take each pixel's noise to be its own. If
-  a fifth of a reading bleeds into the next, an empty frame can start the first stack, and a faint
-  sample's frames are rejected as different views. The cure would need a dark frame.
-- **Does rule 5 cover a torn frame?** On a rolling shutter a jolt moves only some rows. A frame with
-  15% of its rows moved is added, and one with 30% nearly always isn't. We only compare whole frames.
-- **How few photons are too little detail?** We take the noise to be even across a frame, but a dark
-  sample's is all on its spots. So with only a few faint spots, or a few broad soft ones, a shift can
-  be between one and two pixels out, most often on an electron-multiplying camera. The stricter
-  tests that we tried also threw away samples that are placed well, so we accept these frames. A shift
-  can also be up to three pixels out if the only feature is within about 20 pixels of the edge.
-- **Does rule 7 hold frame for frame?** We read it as being about samples. Within a hair of the limit
-  of detail, a fractional gain or a little read noise can still cost a few frames in twenty. And at an
-  electron-multiplying gain of hundreds, spots of 6 to 10 photons lose up to one frame in twenty as a
-  different view, which now and then splits a stack.
-- **Can rule 4 cover a faint unlisted patch?** One that's 3 or 4 pixels each way and only 10 to 40
-  times the noise looks like a small bead, and can now and then pin a faint sample. We keep the beads,
-  and ask for such a patch to be listed. The two overlap at the margin: a brighter patch, or a bead
-  with a standard deviation of 0.8 pixels, still costs about 1 frame in 4,000.
 
 ## Rules that must always hold
 1. Each pixel of my picture is the average of exactly the accepted frames that covered it, and its
@@ -35,12 +14,14 @@
    An empty frame is never accepted, whichever pixels I list as stuck.
 4. Stuck camera pixels never decide where a frame goes.
 5. A jolted frame, or a frame of another view, is never mixed into my picture. That includes one
-   that was jolted during its exposure, within the limit that README.md gives.
+   that was jolted during its exposure.
 6. When the view changes I get a fresh stack, and the picture that I had isn't lost.
 7. A sample that can be stacked at one count per photon can be stacked at any higher gain that
    doesn't saturate the camera, with no setting.
 8. One bright feature never outvotes a clear sample, on where a frame goes or on whether the view
-   has changed, within the limits that README.md gives.
+   has changed.
+
+Rules 3 to 8 hold within the limits that README.md gives.
 
 ## Other rules
 - A frame is from 64 to 65,535 pixels each way. One of the wrong size is an error, and gets no number.
@@ -71,7 +52,8 @@
   them is a different view, even if it shows only the speck. Features that appear around a lone speck
   aren't a new view.
 - If only some of the dimmer features have changed, or they've faded, the frame is still added so
-  long as the speck puts it within a pixel of where they do.
+  long as the speck puts it within a pixel of where they do. Among only 10 to 30 spots, the blinking
+  of the brightest can now and then cost a frame or start a new stack.
 - A rejection is final. The frames that led up to a new stack aren't added to it afterward.
 - A frame with no detail doesn't count toward `settle_frames`, and doesn't reset the count. One that
   has too little only where it overlaps the stack does count.

@@ -8,7 +8,7 @@ and it aligns and averages them. It rejects jolted frames, and starts afresh whe
     dist/acquire dist
 
 The demo stacks a simulated session, and says which frames it rejected and why. Compare
-dist/frame-0.pgm with dist/stack-0.pgm. `dist/tests`, `dist/cases` and `dist/faint` run the C++ tests.
+dist/frame-0.pgm with dist/stack-0.pgm. The other programs in dist/ are the C++ tests.
 
 ## Use it
 ```cpp
@@ -82,19 +82,37 @@ to the camera, other than stuck pixels and row or column offsets, looks like a s
 That includes offsets that differ from pixel to pixel by as much as the noise. Don't smooth or
 resample a frame, since its noise would pass for detail.
 
-**The shifts follow a clear sample, and not a particle in it,** if that's up to 100 times as bright as
-its spots and has a standard deviation of 1 to 5 pixels. The particle is averaged like anything else.
-With fewer than about 40 other spots, or spots that peak at under about 30 photons, or a bright
-fiber, the brightest thing may still place the frame. So does a bead that's the only steady thing.
-
-**A marker that stays put doesn't hide a change of view,** once a clear sample has held steady for five
-accepted frames and is then all replaced. A change that comes sooner, or replaces only some of the
-spots, can't be told from blinking, and is averaged in.
+The shifts follow a clear sample, and not a bright particle that moves by itself, which is averaged
+like anything else. Nor does a marker that stays put hide a change of view. A bead that's the only
+steady thing in view still places the frame.
 
 On one core of an AMD EPYC, a frame takes about 3 ms at 512 × 512, 70 ms at 2048 × 2048 and 2 s at
-8192 × 8192. A sample with only fine detail takes several times as long, and more with a large
-`max_step`: 0.5 s at 1024 × 1024 if that's 100. Memory peaks at about 50 bytes a pixel, however many
-frames are stacked.
+8192 × 8192, and up to half as long again if it has a bright speck. A sample with only fine detail
+takes several times as long, and more with a large `max_step`: 0.5 s at 1024 × 1024 if that's 100.
+Memory peaks at about 50 bytes a pixel, or 100 with a speck or a field stop, however many frames are
+stacked.
+
+## Limits
+- **A particle** is ignored if it's up to 100 times as bright as a clear sample's spots and has a
+  standard deviation of 1 to 5 pixels, but a bright fiber, or a particle among fewer than about 40
+  spots or spots of under about 30 photons, may still drag the stack.
+- **A change of view behind a marker** is noticed if a clear sample has held steady for five accepted
+  frames and is then all replaced, but one that comes sooner or keeps many spots may be averaged in.
+- **Focus that drifts slowly** is accepted until spots are nearly three times as wide.
+- **Noise that's smooth across pixels,** as when a fifth of a reading bleeds into the next, can let an
+  empty frame start a stack, and have a faint sample's frames rejected as different views.
+- **A frame that's torn** by a rolling shutter is added if 15% of its rows moved, and nearly never if
+  30% did.
+- **With only a few faint or broad spots** a shift can be one or two pixels out, most often on an
+  electron-multiplying camera, and three if the only feature is within about 20 pixels of the edge.
+- **Gain** loses no sample, but can lose frames: a few in twenty at the very limit of detail, and up to
+  one in twenty of spots of 6 to 10 photons at a multiplying gain of hundreds, which can split a stack.
+- **An unlisted patch** of 3 or 4 pixels each way and only 10 to 40 times the noise looks like a small
+  bead, and can now and then pin a faint sample, so list it.
+- **Sharp beads and brighter patches** still overlap, so that such a patch, or a bead with a standard
+  deviation of 0.8 pixels, costs about 1 frame in 4,000.
+- **A dense grid of listed pixels,** or a list of over four fifths of them, can hold shifts back by a
+  pixel or two.
 
 ## How it works
 | In src/ | Its job |
@@ -126,17 +144,19 @@ For every call that returns:
   it's the last of `settle_frames` in a row that agree. They agree if each aligns with the one before
   it, within `max_step`. Only frames that fail the test for detail can come between them.
 - A frame that aligns within `max_step` is always added, and so is the last of such a run if it
-  aligns and its dimmer features agree, unless the sample has left the first frame's view behind.
+  aligns and enough of its features agree, unless the sample has left the first frame's view behind.
 - A frame that can't be aligned with the stack is never added to it. At the end of such a run it
   starts a new one, if it can be aligned with itself. So does the first frame that has detail.
 - A frame that fails the test for detail is rejected, and gets no shift.
 
-The last four take the alignment, and the tests for detail, for dimmer features and for a view that's
-left behind, as they are. Whether those judge rightly is only tested.
+The last four take the alignment, and the tests for detail, for features that agree and for a view
+that's left behind, as they are. Whether those judge rightly is only tested.
 
 ## What's only tested
 - That good frames are accepted with the right shifts, and that empty ones have too little detail.
 - That jolts, double images, blur, lattices and new views are noticed.
+- That a bright speck outvotes no clear sample, and that it takes three spots to go on after a jump.
+- That an empty frame is rejected whatever is listed, and that listing a border is like cropping it.
 - That unlisted stuck pixels and patches don't sway a shift, and that filling in listed ones doesn't.
 - That a camera's gain loses no sample, and how faint a sample can be.
 - The C++ wrapper.

@@ -69,6 +69,8 @@ const shared_significance = 4.5
 // needn't stand out one by one, as in a faint sample they don't.
 fn shares_three_spots_in(seen: Band, known: Band, offset: Offset) -> Bool {
   (here, there) = lined_up(seen, known, offset)
+  if min(here.width, here.height) <= corner_side { return false }
+
   var tiles = tiles_of(corners(here), corners(there), small_tile_side)
   for _ in 0..2 {
     spot = tiles.max_by(tile => tile.product) else return false

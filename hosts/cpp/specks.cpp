@@ -215,7 +215,8 @@ void no_speck_hides_a_change_of_view() {
 
       for (int before = random() % 4; before > 0; before--) show(scatter(random() % 2 * 100, 100, random), 1);
       Spots first = clear_sample(random);
-      Spots second = scatter(random() % 4 ? log_between(3, 300, random) : 0, log_between(10, 200, random), random);
+      Spots second = scatter(random() % 4 ? log_between(3, 300, random) : 0,
+                             log_between(10, 200, random), random);
 
       // A broad marker may not outweigh a sample that appears, which then has to settle first.
       int lost = 0;

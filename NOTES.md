@@ -1,10 +1,7 @@
 # Notes
 
 ## Open questions about the spec
-- **Must rule 4 cover a dense grid of listed pixels?** Gaps of a few pixels are filled in, and the
-  filling stays put. If a regular grid of them takes an eighth of the frame or more, or over four
-  fifths of the pixels are listed, shifts can lag by a pixel or two, and the stack can split.
-  Rejecting such a list would lose sessions that stack well.
+None.
 
 ## Rules that must always hold
 1. Each pixel of my picture is the average of exactly the accepted frames that covered it, and its
@@ -20,8 +17,12 @@
    doesn't saturate the camera, with no setting.
 8. One bright feature never outvotes a clear sample, on where a frame goes or on whether the view
    has changed.
+9. With a calibration, each pixel of my picture averages the corrected readings of exactly the
+   accepted frames that covered it.
+10. What a found pixel reads in a pushed frame never changes an outcome or a picture.
+11. Marks that a calibration has measured never decide where a frame goes, or pass for detail.
 
-Rules 3 to 8 hold within the limits that README.md gives.
+Rules 3 to 8 and 11 hold within the limits that README.md gives.
 
 ## Other rules
 - A frame is from 64 to 65,535 pixels each way. One of the wrong size is an error, and gets no number.
@@ -77,3 +78,21 @@ Rules 3 to 8 hold within the limits that README.md gives.
   standard deviation under a pixel lose some frames, since they're so like stuck pixels.
 - A lattice can pass for detail in one frame and start the first stack. Later frames are still judged
   against it.
+
+## Rules of calibration
+- A pixel's dark level is the mean of its dark readings, less one highest and one lowest. Its response
+  is the same mean of its flat readings, less its dark level. The order of the frames doesn't matter.
+- Its sensitivity is its response over the 90th percentile of all responses, or 1 with no flat frames.
+- It's found stuck if its sensitivity is under 0.25 or over 4, or if all its dark readings are more
+  than the hot margin above the median dark level. The margin is from 0 to 65,535, and 200 by default.
+- Counting from 0 in rising order, the median of n values is number n/2, and the 90th percentile is
+  number 9n/10, both rounded down.
+- A calibration needs 10 dark frames, either no flat frames or 10, and a 90th percentile response of
+  100 counts. A refusal says what's wrong and changes nothing.
+- Kept values are refused if they have the wrong length, a found pixel is outside the frame, a dark
+  level isn't from 0 to 65,535, or a working pixel's sensitivity isn't from 0.25 to 4.
+- A stacker keeps its calibration for life, and refuses one of another size.
+- A corrected reading is the reading less the dark level, over the sensitivity, both of the camera
+  pixel that took it. Frames are aligned and judged by those. Pictures average them, unclipped, to
+  0.01 of a count or one part in 100,000, whichever is more.
+- Found pixels join the listed ones, and every rule for listed pixels covers them.

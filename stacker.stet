@@ -3,6 +3,7 @@
 pub module
 
 import ./src/alignment
+import ./src/calibration
 import ./src/cleaning
 import ./src/geometry
 import ./src/specks { Frame }
@@ -10,11 +11,16 @@ import ./src/stack { Exposure, Stack }
 import ./src/stuck { Repairs }
 import ./src/tracker { Tracker }
 
+pub type Side = geometry.Side
+pub type Pixel = geometry.Pixel
+pub type WrongSize = geometry.WrongSize
 pub type Shift = geometry.Shift
 pub type Outcome = tracker.Outcome
 pub type Rejection = alignment.Rejection
 pub type Picture = stack.Picture
 pub type DriftPoint = stack.DriftPoint
+pub type Calibration = calibration.Calibration
+pub type BadCalibration = calibration.BadCalibration
 
 export const default_max_step = 4
 export const default_settle_frames = 3
@@ -31,16 +37,10 @@ pub data Settings {
   settle_frames: Int = default_settle_frames,
 }
 
-// One of the camera's pixels. (0, 0) is the first of a frame.
-pub data Pixel { x: Int, y: Int }
-
 // Frames are numbered from 0, in the order they were pushed.
 pub data RejectedFrame { frame: Int, reason: Rejection }
 
 pub type BadSettings = frame_size | max_step | settle_frames | stuck_pixel_outside_frame
-
-// A frame didn't have width times height pixels.
-pub data WrongSize { expected: Int, given: Int }
 
 pub type Stacker {
   repairs: Repairs,

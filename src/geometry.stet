@@ -6,6 +6,12 @@ pub const max_side = 65_535
 
 pub type Side = Int where min_side <= it <= max_side
 
+// One of the camera's pixels. (0, 0) is the first of a frame.
+pub data Pixel { x: Int, y: Int }
+
+// A frame didn't have width times height pixels.
+pub data WrongSize { expected: Int, given: Int }
+
 // How far the sample has moved across the camera. What was at (0, 0) is now at (x, y).
 pub data Shift { x: Int = 0, y: Int = 0 }
 

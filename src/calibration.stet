@@ -1,0 +1,69 @@
+// What's known of each of a camera's pixels: its dark level, its sensitivity and whether it works.
+
+import ./geometry { Pixel, Side }
+
+// Why a calibration wasn't made.
+pub type BadCalibration =
+  // The width or the height isn't from 64 to 65,535.
+  | frame_size
+  // There aren't width times height dark levels, or as many sensitivities.
+  | wrong_length
+  | found_pixel_outside_frame
+  // A dark level isn't a number from 0 to 65,535.
+  | dark_level
+  // The sensitivity of a pixel that isn't found stuck isn't a number from 0.25 to 4.
+  | sensitivity
+
+pub type Calibration {
+  pub readonly width: Side,
+  pub readonly height: Side,
+  pub readonly dark: List<F64>,
+  pub readonly sensitivity: List<F64>,
+  pub readonly works: List<Bool>,
+} where dark.size == width * height and sensitivity.size == dark.size and works.size == dark.size
+
+// Makes a calibration from the values that were read back from one. They're listed row by row.
+export fn Calibration.new(
+  width: Int,
+  height: Int,
+  take dark_levels: List<F64>,
+  take sensitivities: List<F64>,
+  found: [Pixel],
+) -> Calibration fails BadCalibration {
+  across = Side.of(width) else fail :frame_size
+  down = Side.of(height) else fail :frame_size
+  size = across * down
+  if dark_levels.size != size or sensitivities.size != size { fail :wrong_length }
+
+  var works = List.filled(size, true)
+  for pixel in found {
+    if not (0 <= pixel.x < across and 0 <= pixel.y < down) { fail :found_pixel_outside_frame }
+    works[pixel.y * across + pixel.x] = false
+  }
+
+  for at in 0..size {
+    if not 0.0 <= dark_levels[at] <= 65_535.0 { fail :dark_level }
+    if works[at] and not 0.25 <= sensitivities[at] <= 4.0 { fail :sensitivity }
+  }
+
+  Calibration { width: across, height: down, dark: dark_levels, sensitivity: sensitivities, works }
+}
+
+// Returns the width and the height of its frames.
+export fn Calibration.size(self) -> (Int, Int) { (@width, @height) }
+
+// Returns what each pixel reads in the dark, row by row.
+export fn Calibration.dark_levels(self) -> [F64] { @dark }
+
+// Returns each pixel's response to light as a part of the 90th percentile of all, row by row.
+export fn Calibration.sensitivities(self) -> [F64] { @sensitivity }
+
+// Returns the pixels that were found stuck, row by row.
+export fn Calibration.found(self) -> List<Pixel> {
+  var found = List<Pixel>()
+  for at, works in @works {
+    if not works { found.push(Pixel { x: at % @width, y: at / @width }) }
+  }
+
+  found
+}

@@ -4,6 +4,7 @@ pub module
 
 import ./src/alignment
 import ./src/calibration
+import ./src/calibrator
 import ./src/cleaning
 import ./src/geometry
 import ./src/specks { Frame }
@@ -19,11 +20,13 @@ pub type Outcome = tracker.Outcome
 pub type Rejection = alignment.Rejection
 pub type Picture = stack.Picture
 pub type DriftPoint = stack.DriftPoint
+pub type Calibrator = calibrator.Calibrator
 pub type Calibration = calibration.Calibration
 pub type BadCalibration = calibration.BadCalibration
 
 export const default_max_step = 4
 export const default_settle_frames = 3
+export const default_hot_margin = calibrator.default_hot_margin
 
 pub data Settings {
   // The size of every frame, from 64 to 65,535 pixels each way.

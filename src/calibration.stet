@@ -6,6 +6,14 @@ import ./geometry { Pixel, Side }
 pub type BadCalibration =
   // The width or the height isn't from 64 to 65,535.
   | frame_size
+  // The hot margin isn't from 0 to 65,535.
+  | hot_margin
+  // There are fewer than 10.
+  | too_few_dark_frames
+  // There are from 1 to 9.
+  | too_few_flat_frames
+  // The 90th percentile of the responses is under 100 counts.
+  | flats_too_dim
   // There aren't width times height dark levels, or as many sensitivities.
   | wrong_length
   | found_pixel_outside_frame
@@ -21,6 +29,8 @@ pub type Calibration {
   pub readonly sensitivity: List<F64>,
   pub readonly works: List<Bool>,
 } where dark.size == width * height and sensitivity.size == dark.size and works.size == dark.size
+
+pub fn is_workable(sensitivity: F64) -> Bool { 0.25 <= sensitivity <= 4.0 }
 
 // Makes a calibration from the values that were read back from one. They're listed row by row.
 export fn Calibration.new(
@@ -43,7 +53,7 @@ export fn Calibration.new(
 
   for at in 0..size {
     if not 0.0 <= dark_levels[at] <= 65_535.0 { fail :dark_level }
-    if works[at] and not 0.25 <= sensitivities[at] <= 4.0 { fail :sensitivity }
+    if works[at] and not is_workable(sensitivities[at]) { fail :sensitivity }
   }
 
   Calibration { width: across, height: down, dark: dark_levels, sensitivity: sensitivities, works }

@@ -77,3 +77,29 @@ export fn Calibration.found(self) -> List<Pixel> {
 
   found
 }
+
+// A corrected reading is a whole number of steps, so that adding them up rounds nothing.
+pub const steps_per_count = 1024
+
+// No working pixel's corrected reading is further than this from zero.
+const max_steps = 4 * 65_535 * steps_per_count
+
+// Returns the corrected reading of the camera's pixel `at`, in steps. A found pixel has none, and
+// what's returned for it means nothing.
+pub inline fn Calibration.corrected(self, at: Int, reading: u16) -> i32 {
+  in_steps(reading, @dark[at], @sensitivity[at])
+}
+
+inline fn in_steps(reading: u16, dark: F64, sensitivity: F64) -> i32 {
+  steps = (F64(reading) - dark) / sensitivity * F64(steps_per_count)
+  i32(steps.round_half_even().to_int_clamped(-max_steps, max_steps))
+}
+
+// Corrects a run of readings that begins at the camera's pixel `first`.
+pub simd fn Calibration.correct(self, first: Int, readings: [u16], edit out: [i32]) {
+  require out.size == readings.size, 0 <= first <= @dark.size - readings.size
+  claim every i, reading in readings { out[i] == @corrected(first + i, reading) }
+
+  (dark, sensitivity) = (@dark[first..first + out.size], @sensitivity[first..first + out.size])
+  for i in 0..out.size { out[i] = in_steps(readings[i], dark[i], sensitivity[i]) }
+}

@@ -1,6 +1,8 @@
-// Adds up aligned frames. The sums are integers, so nothing is rounded until a picture is made.
+// Adds up aligned frames. The sums are integers, so adding to them rounds nothing.
 
+import ./calibration { Calibration, steps_per_count }
 import ./geometry { Shift, Side }
+import ./level { Level }
 
 // Where the sample was in one accepted frame, compared with the first frame of its stack.
 pub data DriftPoint { frame: Int, shift: Shift }
@@ -27,44 +29,76 @@ pub type Stack {
 
   // Which of the camera's pixels work.
   pub readonly usable: List<Bool>,
+
+  // If there is one, the sums are of corrected readings, in steps.
+  pub readonly calibration: Frozen<Calibration>?,
   sums: List<Int>,
   counts: List<u32>,
   pub readonly drift: List<DriftPoint> = [],
   pub readonly exposures: ProofOnly<List<Exposure>> = proof_only([]),
 } where usable.size == width * height and sums.size == usable.size and counts.size == usable.size
   claim every at in 0..@sums.size {
-    @sums[at] == total(@exposures, @width, @usable, at)
+    @sums[at] == total(@exposures, @width, @usable, @calibration, at)
       and @counts[at] == coverage(@exposures, @width, @usable, at)
   }
 
-// Returns what a frame read for the picture's pixel `at`, or none if it didn't cover that pixel.
-pub spec fn reading(exposure: Exposure, width: Side, usable: [Bool], at: Int) -> u16? {
+// Returns the camera's pixel that saw the picture's pixel `at`, or none if the frame didn't cover
+// it.
+pub spec fn seen_by(exposure: Exposure, width: Side, usable: [Bool], at: Int) -> Int? {
   x = at % width + exposure.shift.x
   y = at / width + exposure.shift.y
-  if 0 <= x < width and usable.get(y * width + x) == true {
-    exposure.pixels.get(y * width + x)
+  source = y * width + x
+  if 0 <= x < width and usable.get(source) == true and source < exposure.pixels.size {
+    source
   } else {
     none
   }
 }
 
-pub spec fn total(exposures: [Exposure], width: Side, usable: [Bool], at: Int) -> Int {
-  exposures.sum(exposure => Int(reading(exposure, width, usable, at) else 0))
+// Returns what a frame read for the picture's pixel `at`, or 0 if it didn't cover that pixel. With
+// a calibration, that's corrected for the camera pixel that took it.
+pub spec fn reading(
+  exposure: Exposure,
+  width: Side,
+  usable: [Bool],
+  calibration: Frozen<Calibration>?,
+  at: Int,
+) -> Int {
+  source = seen_by(exposure, width, usable, at) else return 0
+  known = calibration else return exposure.pixels[source]
+  if source < known.dark.size { known.corrected(source, exposure.pixels[source]) } else { 0 }
+}
+
+pub spec fn total(
+  exposures: [Exposure],
+  width: Side,
+  usable: [Bool],
+  calibration: Frozen<Calibration>?,
+  at: Int,
+) -> Int {
+  exposures.sum(exposure => reading(exposure, width, usable, calibration, at))
 }
 
 pub spec fn coverage(exposures: [Exposure], width: Side, usable: [Bool], at: Int) -> Int {
-  exposures.count(exposure => reading(exposure, width, usable, at) is not none)
+  exposures.count(exposure => seen_by(exposure, width, usable, at) is not none)
 }
 
-pub fn Stack.new(width: Side, height: Side, usable: [Bool]) -> Stack {
+pub fn Stack.new(
+  width: Side,
+  height: Side,
+  usable: [Bool],
+  take calibration: Frozen<Calibration>? = none,
+) -> Stack {
   require usable.size == width * height
   claim result.width == width and result.height == height and result.usable == usable
+  claim identical(result.calibration, old calibration)
   claim result.exposures.size == 0 and result.drift.is_empty()
 
   Stack {
     width,
     height,
     usable,
+    calibration,
     sums: List.filled(usable.size, 0),
     counts: List.filled(usable.size, u32(0)),
   }
@@ -78,11 +112,12 @@ pub fn Stack.add(edit self, frame: Int, pixels: [u16], shift: Shift) {
   // A shift keeps pixels in order, so each row is one run of the frame added to one of the stack.
   spec exposure = Exposure { pixels, shift }
   (left, right) = (max(0, -shift.x), min(@width, @width - shift.x))
+  var corrected = List.filled(max(0, right - left), i32(0))
   for y in 0..@height {
     invariant every at in 0..@sums.size {
-      seen = if at < y * @width { reading(exposure, @width, @usable, at) } else { none }
-      @sums[at] == (old @sums)[at] + Int(seen else 0)
-        and @counts[at] == (old @counts)[at] + Int(seen is not none)
+      is_seen = at < y * @width and seen_by(exposure, @width, @usable, at) is not none
+      level = if is_seen { reading(exposure, @width, @usable, @calibration, at) } else { 0 }
+      @sums[at] == (old @sums)[at] + level and @counts[at] == (old @counts)[at] + Int(is_seen)
     }
 
     prove every at in y * @width..(y + 1) * @width {
@@ -92,27 +127,28 @@ pub fn Stack.add(edit self, frame: Int, pixels: [u16], shift: Shift) {
     if left >= right or not 0 <= y + shift.y < @height { continue }
     (start, end) = (y * @width + left, y * @width + right)
     offset = shift.y * @width + shift.x
-    add_run(
-      edit @sums[start..end],
-      edit @counts[start..end],
-      pixels[start + offset..end + offset],
-      @usable[start + offset..end + offset],
-    )
+    (raw, usable) = (pixels[start + offset..end + offset], @usable[start + offset..end + offset])
+    if @calibration is some(known) {
+      known.correct(start + offset, raw, edit corrected)
+      add_run(edit @sums[start..end], edit @counts[start..end], corrected, usable)
+    } else {
+      add_run(edit @sums[start..end], edit @counts[start..end], raw, usable)
+    }
   }
 
   @drift.push(DriftPoint { frame, shift })
   @exposures = proof_only(@exposures + [Exposure { pixels, shift }])
 }
 
-simd fn add_run(edit sums: [Int], edit counts: [u32], pixels: [u16], usable: [Bool]) {
+simd fn add_run<T: Level>(edit sums: [Int], edit counts: [u32], pixels: [T], usable: [Bool]) {
   require counts.size == sums.size, pixels.size == sums.size, usable.size == sums.size
   claim every i in 0..sums.size {
-    sums[i] == (old sums)[i] + if usable[i] { Int(pixels[i]) } else { 0 }
+    sums[i] == (old sums)[i] + if usable[i] { pixels[i].steps() } else { 0 }
       and counts[i] == (old counts)[i] + Int(usable[i])
   }
 
   for i in 0..sums.size {
-    sums[i] += if usable[i] { Int(pixels[i]) } else { 0 }
+    sums[i] += if usable[i] { pixels[i].steps() } else { 0 }
     counts[i] += if usable[i] { 1 } else { 0 }
   }
 }
@@ -120,7 +156,8 @@ simd fn add_run(edit sums: [Int], edit counts: [u32], pixels: [u16], usable: [Bo
 pub fn Stack.picture(self) -> Picture {
   claim @is_shown_by(result)
 
-  mean = List.filled_by(@sums.size, at => average(@sums[at], @counts[at]))
+  per_count = if @calibration is none { 1 } else { steps_per_count }
+  mean = List.filled_by(@sums.size, at => average(@sums[at], @counts[at], per_count))
   Picture { width: @width, height: @height, mean, counts: @counts, drift: @drift }
 }
 
@@ -133,17 +170,18 @@ pub spec fn Stack.is_shown_by(self, picture: Picture) -> Bool {
     and picture.counts.size == @usable.size
     and every at in 0..@usable.size {
       count = coverage(@exposures, @width, @usable, at)
-      sum = total(@exposures, @width, @usable, at)
+      sum = total(@exposures, @width, @usable, @calibration, at)
+      divisor = if @calibration is none { count } else { count * steps_per_count }
       picture.counts[at] == count
         and identical(
           picture.mean[at],
-          if count == 0 { F32.nan() } else { F32(F64(sum) / F64(count)) },
+          if count == 0 { F32.nan() } else { F32(F64(sum) / F64(divisor)) },
         )
     }
 }
 
-fn average(sum: Int, count: u32) -> F32 {
-  if count == 0 { F32.nan() } else { F32(F64(sum) / F64(count)) }
+fn average(sum: Int, count: u32, per_count: Int) -> F32 {
+  if count == 0 { F32.nan() } else { F32(F64(sum) / F64(count * per_count)) }
 }
 
 // The edges never darken. If no frame read less than `least` for a pixel, then its exact average
@@ -152,12 +190,16 @@ pub proof fn never_darkens(
   exposures: [Exposure],
   width: Side,
   usable: [Bool],
+  calibration: Frozen<Calibration>?,
   at: Int,
-  least: u16,
+  least: Int,
 ) {
   require every exposure in exposures {
-    if reading(exposure, width, usable, at) is some(value) { value >= least }
+    if seen_by(exposure, width, usable, at) is not none {
+      reading(exposure, width, usable, calibration, at) >= least
+    }
   }
 
-  claim total(exposures, width, usable, at) >= least * coverage(exposures, width, usable, at)
+  claim total(exposures, width, usable, calibration, at)
+    >= least * coverage(exposures, width, usable, at)
 }

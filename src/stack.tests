@@ -1,3 +1,4 @@
+import math
 import random
 
 const width = 67
@@ -48,5 +49,37 @@ test "a picture matches a plain list of each pixel's readings" (seed: u8, moves:
   for at, seen in readings {
     expect picture.counts[at] == seen.size
     expect picture.mean[at].bits() == F32(F64(seen.sum()) / F64(seen.size)).bits()
+  }
+}
+
+// Levels are often at the ends of their ranges, where large readings of each sign nearly cancel.
+test "with a calibration, it's the mean of their corrected readings" (seed: u8, moves: Moves) {
+  var rng = random.new(seed)
+  usable = List.filled_by(width * height, _ => rng.chance(0.9))
+  dark = usable.map(_ => (3.0 * rng.float() - 1.0).clamp(0.0, 1.0) * 65_535.0)
+  sensitivity = usable.map(_ => (2.0).pow(8.0 * rng.float() - 5.0).clamp(0.25, 4.0))
+  known = Calibration(width, height, dark, sensitivity, [])
+  var stack = Stack.new(width, height, usable, Frozen.of(known))
+  var readings = List.filled(width * height, List<F64>())
+  for frame, (right, down) in moves {
+    pixels = usable.map(_ => u16(rng.between(-30_000, 95_000).clamp(0, 65_535)))
+    stack.add(frame, pixels, Shift { x: right, y: down })
+    for at, pixel in pixels {
+      (x, y) = (at % width - right, at / width - down)
+      if usable[at] and 0 <= x < width and 0 <= y < height {
+        readings[y * width + x].push((F64(pixel) - dark[at]) / sensitivity[at])
+      }
+    }
+  }
+
+  picture = stack.picture()
+  for at, seen in readings {
+    expect picture.counts[at] == seen.size
+    (mean, truth) = (F64(picture.mean[at]), math.sum(seen) / F64(seen.size))
+    expect if seen.is_empty() {
+      mean.is_nan()
+    } else {
+      (mean - truth).abs() <= 0.001 + 1e-7 * truth.abs()
+    }
   }
 }

@@ -3,6 +3,7 @@
 
 import math
 import ./detail { Filling, Pyramid }
+import ./level { Level }
 import ./plane { Plane, add_scaled }
 
 pub data Cleaned {
@@ -26,8 +27,9 @@ pub fn Cleaned.pyramid(self) -> Pyramid {
 }
 
 // Returns the frame without specks or stripes, and without its outermost pixels. If any pixels have
-// been filled in, `working` says which haven't.
-pub fn clean(take pixels: List<u16>, width: Int, working: [Bool] = []) -> Cleaned {
+// been filled in, `working` says which haven't. Marks are found in whole counts, since a camera
+// reads nothing finer, but the other pixels aren't rounded.
+pub fn clean<T: Level>(take pixels: List<T>, width: Int, working: [Bool] = []) -> Cleaned {
   Grain { limit, background_limit, photon, is_crowded } = Grain.of(pixels, width, working)
   var flattened = pixels
   for y in 0..flattened.size / width {
@@ -52,9 +54,9 @@ const clump_steepness = 8
 
 // Levels the clumps that are too large for a median to remove. It looks along rows if `step` is 1,
 // and along columns if it's the frame's width.
-fn flatten_clumps(edit pixels: [u16], step: Int, limit: Int) {
+fn flatten_clumps<T: Level>(edit pixels: [T], step: Int, limit: Int) {
   for at in step..pixels.size {
-    if (Int(pixels[at]) - pixels[at - step]).abs() > limit {
+    if (pixels[at].counts() - pixels[at - step].counts()).abs() > limit {
       // A clump at the edge of the frame can only be seen from its other side.
       flatten_clump_at(edit pixels, at, step, limit)
       flatten_clump_at(edit pixels, at - step, -step, limit)
@@ -62,9 +64,9 @@ fn flatten_clumps(edit pixels: [u16], step: Int, limit: Int) {
   }
 }
 
-fn flatten_clump_at(edit pixels: [u16], start: Int, step: Int, limit: Int) {
-  earlier = Int(pixels.get(start - 2 * step) else return)
-  (first, before) = (Int(pixels[start]), Int(pixels[start - step]))
+fn flatten_clump_at<T: Level>(edit pixels: [T], start: Int, step: Int, limit: Int) {
+  earlier = (pixels.get(start - 2 * step) else return).counts()
+  (first, before) = (pixels[start].counts(), pixels[start - step].counts())
   excess = (first - before).abs() - limit
   tolerance = excess / clump_steepness
   if excess <= 0 or (before - earlier).abs() > tolerance { return }
@@ -73,17 +75,17 @@ fn flatten_clump_at(edit pixels: [u16], start: Int, step: Int, limit: Int) {
   for size in 1..=max_clump {
     // Past the edge of the frame, ground that's too far back to be another clump stands in.
     (end, back) = (start + size * step, start - (max_clump + 1) * step)
-    after = Int(pixels.get(end) else pixels[back])
-    beyond = Int(pixels.get(end + step) else pixels[back - step])
+    after = (pixels.get(end) else pixels[back]).counts()
+    beyond = (pixels.get(end + step) else pixels[back - step]).counts()
     if (after - before).abs() <= tolerance and (after - beyond).abs() <= tolerance {
       is_stuck = is_level
         or are_cliffs(
-          Edge { ground: earlier, foot: before, top: first, inner: pixels[start + step] },
+          Edge { ground: earlier, foot: before, top: first, inner: pixels[start + step].counts() },
           Edge {
             ground: beyond,
             foot: after,
-            top: pixels[end - step],
-            inner: pixels[end - 2 * step],
+            top: pixels[end - step].counts(),
+            inner: pixels[end - 2 * step].counts(),
           },
           limit,
         )
@@ -92,7 +94,7 @@ fn flatten_clump_at(edit pixels: [u16], start: Int, step: Int, limit: Int) {
       // A middle one of the four, so that a photon beside the clump isn't spread across it. An
       // average could be half a photon, which only some gains can hold.
       ground = [earlier, before, after, beyond].sorted()[1]
-      for i in 0..size { pixels[start + i * step] = u16(ground) }
+      for i in 0..size { pixels[start + i * step] = T.of_steps(ground * T.per_count) }
       return
     }
 
@@ -124,24 +126,26 @@ fn Edge.is_cliff(self, least_slope: Int, limit: Int) -> Bool {
 
 // Where specks are common, a few meet by chance and outvote a median, and what's left of them
 // looks like a bead. This first takes away those that lie on flat ground, as a bead's top doesn't.
-fn thin_out_specks(edit pixels: [u16], width: Int, limit: Int) {
-  var medians = List.filled(width - 2, u16(0))
+fn thin_out_specks<T: Level>(edit pixels: [T], width: Int, limit: Int) {
+  var medians = List.filled(width - 2, T.of_steps(0))
   for y in 0..pixels.size / width - 2 {
     find_medians(pixels[y * width..(y + 3) * width], edit medians)
     for x, usual in medians {
       at = (y + 1) * width + x + 1
-      if Int(pixels[at]) - usual <= limit { continue }
+      if pixels[at].counts() - usual.counts() <= limit { continue }
       corners = [at - width - 1, at - width + 1, at + width - 1, at + width + 1]
-      if corners.all(corner => Int(usual) - pixels[corner] <= limit) { pixels[at] = usual }
+      if corners.all(corner => usual.counts() - pixels[corner].counts() <= limit) {
+        pixels[at] = usual
+      }
     }
   }
 }
 
 // Replaces each pixel that's far from the median of the nine around it. The others are kept,
 // since in a faint frame a median would lose most of the photons.
-fn despeckled(pixels: [u16], width: Int, limit: Int) -> Plane {
+fn despeckled<T: Level>(pixels: [T], width: Int, limit: Int) -> Plane {
   var plane = Plane.new(width - 2, pixels.size / width - 2)
-  var medians = List.filled(plane.width, u16(0))
+  var medians = List.filled(plane.width, T.of_steps(0))
   for y in 0..plane.height {
     find_medians(pixels[y * width..(y + 3) * width], edit medians)
     replace_specks(inner_row(pixels, width, y), medians, F32(limit), edit plane.row(y))
@@ -150,7 +154,7 @@ fn despeckled(pixels: [u16], width: Int, limit: Int) -> Plane {
   plane
 }
 
-fn inner_row(pixels: [u16], width: Int, y: Int) -> [u16] {
+fn inner_row<T: Level>(pixels: [T], width: Int, y: Int) -> [T] {
   pixels[(y + 1) * width + 1..(y + 2) * width - 1]
 }
 
@@ -169,7 +173,7 @@ data Grain {
   is_crowded: Bool,
 }
 
-fn Grain.of(pixels: [u16], width: Int, working: [Bool] = []) -> Grain {
+fn Grain.of<T: Level>(pixels: [T], width: Int, working: [Bool] = []) -> Grain {
   // It's a percentile, so that the specks themselves can't raise it.
   distances = sorted_distances(pixels, width, working)
   spread = distances[distances.size * 9 / 10]
@@ -206,15 +210,15 @@ fn largest_first(take values: List<Int>) -> List<Int> {
 }
 
 // Returns how far the working pixels of some rows are from their medians, least first.
-fn sorted_distances(pixels: [u16], width: Int, working: [Bool]) -> List<Int> {
+fn sorted_distances<T: Level>(pixels: [T], width: Int, working: [Bool]) -> List<Int> {
   rows = pixels.size / width - 2
-  var medians = List.filled(width - 2, u16(0)), distances = List<Int>()
+  var medians = List.filled(width - 2, T.of_steps(0)), distances = List<Int>()
   for first in 0..rows / 16 {
     for y in first..rows by rows / 16 {
       find_medians(pixels[y * width..(y + 3) * width], edit medians)
       for x, pixel in inner_row(pixels, width, y) {
         if working.is_empty() or working[(y + 1) * width + x + 1] {
-          distances.push((Int(pixel) - medians[x]).abs())
+          distances.push((pixel.counts() - medians[x].counts()).abs())
         }
       }
     }
@@ -247,8 +251,8 @@ fn Dip.gain(self) -> Int { @depth * min(@depth, @light) / @light }
 // Returns the pixels that dip below their neighbors where the sample shines. One bright pixel could
 // be a photon or be stuck, but only photons leave gaps in a patch of light. `noise` is how far the
 // camera's own noise reaches.
-fn find_dips(pixels: [u16], width: Int, noise: Int) -> List<Dip> {
-  var medians = List.filled(width - 2, u16(0)), dips = List<Dip>()
+fn find_dips<T: Level>(pixels: [T], width: Int, noise: Int) -> List<Dip> {
+  var medians = List.filled(width - 2, T.of_steps(0)), dips = List<Dip>()
   dead_below = low_reading(pixels) - noise
 
   // Each pass takes every 16th row, so that stopping early still covers the whole view.
@@ -266,13 +270,13 @@ fn find_dips(pixels: [u16], width: Int, noise: Int) -> List<Dip> {
 }
 
 // Returns a reading that about a tenth of the pixels are below.
-fn low_reading(pixels: [u16]) -> Int {
+fn low_reading<T: Level>(pixels: [T]) -> Int {
   step = pixels.size / 1000
-  List.filled_by(1000, i => pixels[i * step + i % step]).sorted()[100]
+  List.filled_by(1000, i => pixels[i * step + i % step].counts()).sorted()[100]
 }
 
 // Adds the dips in the middle one of three rows.
-fn add_dips(rows: [u16], medians: [u16], noise: Int, dead_below: Int, edit dips: List<Dip>) {
+fn add_dips<T: Level>(rows: [T], medians: [T], noise: Int, dead_below: Int, edit dips: List<Dip>) {
   width = medians.size + 2
   for start in 0..medians.size by run_size {
     run = medians[start..min(start + run_size, medians.size)]
@@ -280,17 +284,17 @@ fn add_dips(rows: [u16], medians: [u16], noise: Int, dead_below: Int, edit dips:
     if brightest - dark <= noise { continue }
 
     for i, usual in run {
-      at = width + 1 + start + i
-      if usual - dark <= noise or rows[at] < dead_below { continue }
+      (at, light) = (width + 1 + start + i, usual.counts() - dark)
+      if light <= noise or rows[at].counts() < dead_below { continue }
 
       // The gap between two stuck lines is only a dip in one direction.
       (across, down) = (max(rows[at - 1], rows[at + 1]), max(rows[at - width], rows[at + width]))
-      depth = Int(min(usual, min(across, down))) - rows[at]
+      depth = min(usual, min(across, down)).counts() - rows[at].counts()
 
       // A clump's dead pixels can make the darkest median, and the ground isn't lit for that.
       ground = max(dark, dead_below)
       if depth > 0 and not is_in_clump(rows[width..2 * width], at - width, ground, noise) {
-        dips.push(Dip { depth, light: usual - dark })
+        dips.push(Dip { depth, light })
       }
     }
   }
@@ -298,25 +302,28 @@ fn add_dips(rows: [u16], medians: [u16], noise: Int, dead_below: Int, edit dips:
 
 // Returns whether a pixel is one of a few bright ones with darkness on both sides. They may be
 // stuck at different levels, and then the lowest isn't a gap between photons.
-fn is_in_clump(row: [u16], x: Int, dark: Int, noise: Int) -> Bool {
-  lit_above = dark + max(noise, (row[x] - dark) / clump_steepness)
+fn is_in_clump<T: Level>(row: [T], x: Int, dark: Int, noise: Int) -> Bool {
+  lit_above = dark + max(noise, (row[x].counts() - dark) / clump_steepness)
   var left = x, right = x + 1
-  while left > 0 and row[left - 1] > lit_above and right - left <= max_clump { left -= 1 }
-  while right < row.size and row[right] > lit_above and right - left <= max_clump { right += 1 }
-  row[x] > lit_above and right - left <= max_clump
+  while left > 0 and row[left - 1].counts() > lit_above and right - left <= max_clump { left -= 1 }
+  while right < row.size and row[right].counts() > lit_above and right - left <= max_clump {
+    right += 1
+  }
+
+  row[x].counts() > lit_above and right - left <= max_clump
 }
 
-simd fn extremes(values: [u16]) -> (Int, Int) {
-  var least = u16.max_value(), greatest = u16(0)
+simd fn extremes<T: Level>(values: [T]) -> (Int, Int) {
+  var least = values[0], greatest = values[0]
   for value in values {
     (least, greatest) = (min(least, value), max(greatest, value))
   }
 
-  (least, greatest)
+  (least.counts(), greatest.counts())
 }
 
 // Finds the median of each 3 by 3 block in three rows.
-simd fn find_medians(rows: [u16], edit medians: [u16]) {
+simd fn find_medians<T: Level>(rows: [T], edit medians: [T]) {
   require rows.size == 3 * (medians.size + 2)
 
   width = medians.size + 2
@@ -329,18 +336,18 @@ simd fn find_medians(rows: [u16], edit medians: [u16]) {
   }
 }
 
-inline fn in_order(a: u16, b: u16, c: u16) -> (u16, u16, u16) {
+inline fn in_order<T: Level>(a: T, b: T, c: T) -> (T, T, T) {
   (min(a, min(b, c)), median(a, b, c), max(a, max(b, c)))
 }
 
-inline fn median(a: u16, b: u16, c: u16) -> u16 { max(min(a, b), min(max(a, b), c)) }
+inline fn median<T: Level>(a: T, b: T, c: T) -> T { max(min(a, b), min(max(a, b), c)) }
 
-simd fn replace_specks(pixels: [u16], medians: [u16], limit: F32, edit out: [F32]) {
+simd fn replace_specks<T: Level>(pixels: [T], medians: [T], limit: F32, edit out: [F32]) {
   require pixels.size == out.size, medians.size == out.size
 
   for x in 0..out.size {
-    (pixel, usual) = (F32(pixels[x]), F32(medians[x]))
-    out[x] = if (pixel - usual).abs() > limit { usual } else { pixel }
+    (pixel, usual) = (F32(pixels[x]) / F32(T.per_count), F32(medians[x]) / F32(T.per_count))
+    out[x] = if (pixel - usual).abs() > limit + 0.5 { usual } else { pixel }
   }
 }
 

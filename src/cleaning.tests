@@ -1,4 +1,5 @@
 import random
+import ./calibration { steps_per_count }
 import ./microscope { Sensor, Spot, dark_sample, light }
 
 const side = 64
@@ -201,4 +202,25 @@ test "a brighter sample doesn't make a photon seem larger than the gain" (
 test "nor do the few deepest dips, where photons make the spread" {
   spots = microscope.sample(255).map(spot => Spot { ..spot, brightness: 2.5 })
   expect clean(Sensor.counting.expose(light(spots), 0.1, 4.0, 255), microscope.width).photon <= 4
+}
+
+type Pedestal = Int where -190_000 <= it <= 190_000
+
+test "corrected readings are cleaned as raw ones are, however far outside their range" (
+  seed: u16,
+  sensor: Sensor,
+  gain: HighGain,
+  pedestal: Pedestal,
+) {
+  var raw = sensor.expose(light(dark_sample(seed)), 0.01, F64(gain), seed), rng = random.new(seed)
+  for _ in 0..60 { raw[rng.below(raw.size)] = 65_535 }
+  corrected = raw.map(reading => i32((pedestal + reading) * steps_per_count))
+  (plain, moved) = (clean(raw, microscope.width), clean(corrected, microscope.width))
+  expect (moved.photon, moved.residue) == (plain.photon, plain.residue)
+  for at, value in plain.plane.values { expect moved.plane.values[at].is_near(value, 0.5) }
+}
+
+test "a corrected reading keeps its part of a count" {
+  pixels = List.filled_by(side * side, at => i32((at % side + at / side) % 2 * steps_per_count / 2))
+  expect clean(pixels, side).plane.values.all(value => value.abs() == 0.25)
 }

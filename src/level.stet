@@ -9,6 +9,11 @@ pub trait Level: Number + Plain {
   of_steps(steps: Int) -> Self
 }
 
+// Rounds it to whole counts.
+pub inline fn Level.counts(self) -> Int {
+  (@steps() + Self.per_count / 2).floor_div(Self.per_count)
+}
+
 u16 is Level {
   per_count = 1
   inline fn steps(self) -> Int { self }

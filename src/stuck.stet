@@ -5,6 +5,7 @@ import random
 import ./cleaning { Cleaned }
 import ./detail { Filling, Texture }
 import ./geometry { min_side }
+import ./level { Level }
 import ./mask { Mask }
 import ./plane { Area, Plane }
 
@@ -216,7 +217,7 @@ fn bridge_line(known: [Bool], start: Int, step: Int, size: Int, edit best: Map<I
 fn Bridge.cost(self) -> (Bool, Int) { (@from == @to, @before + @after) }
 
 // Returns the part of a frame that's aligned, in which nothing depends on what stuck pixels read.
-pub fn Repairs.apply(self, pixels: [u16]) -> List<u16> {
+pub fn Repairs.apply<T: Level>(self, pixels: [T]) -> List<T> {
   proved require pixels.size == @usable.size
 
   var kept = @blanked(pixels)
@@ -225,18 +226,18 @@ pub fn Repairs.apply(self, pixels: [u16]) -> List<u16> {
 }
 
 // Cleans what `apply` returned.
-pub fn Repairs.cleaned(self, take repaired: List<u16>) -> Cleaned {
+pub fn Repairs.cleaned<T: Level>(self, take repaired: List<T>) -> Cleaned {
   @window.cleaned(repaired, @filling)
 }
 
-fn Window.cleaned(self, take repaired: List<u16>, filling: Filling) -> Cleaned {
+fn Window.cleaned<T: Level>(self, take repaired: List<T>, filling: Filling) -> Cleaned {
   var cleaned = cleaning.clean(repaired, @area.width, @working)
   @mend_stripes(edit cleaned.plane)
   Cleaned { ..cleaned, filling }
 }
 
 // The stuck readings are wiped first, so they can't get through even if a bridge is misplaced.
-fn Repairs.blanked(self, pixels: [u16]) -> List<u16> {
+fn Repairs.blanked<T: Level>(self, pixels: [T]) -> List<T> {
   proved require pixels.size == @usable.size
   claim result.size == pixels.size
   claim every at, pixel in pixels {
@@ -255,11 +256,11 @@ fn Repairs.blanked(self, pixels: [u16]) -> List<u16> {
   blank
 }
 
-fn bridged(take pixels: List<u16>, bridges: [Bridge]) -> List<u16> {
+fn bridged<T: Level>(take pixels: List<T>, bridges: [Bridge]) -> List<T> {
   var repaired = pixels
   for bridge in bridges {
     level = bridge.level(at => F64(repaired[at])).round()
-    repaired[bridge.at] = u16(level.to_int() else panic("it's between two readings"))
+    repaired[bridge.at] = T.of_steps(level.to_int() else panic("it's between two readings"))
   }
 
   repaired
@@ -295,13 +296,13 @@ fn Window.mend_stripes(self, edit plane: Plane) {
 }
 
 // Says that two frames differ only in what the stuck pixels read.
-pub spec fn read_alike(a: [u16], b: [u16], usable: [Bool]) -> Bool {
+pub spec fn read_alike<T: Exact + Equal>(a: [T], b: [T], usable: [Bool]) -> Bool {
   a.size == usable.size and b.size == usable.size and every at, works in usable {
     if works { a[at] == b[at] }
   }
 }
 
-pub proof fn repairs_alike(repairs: Repairs, a: [u16], b: [u16]) {
+pub proof fn repairs_alike<T: Level>(repairs: Repairs, a: [T], b: [T]) {
   require read_alike(a, b, repairs.usable), a.size <= Size.max_items()
   claim repairs.apply(a) == repairs.apply(b)
 }

@@ -43,7 +43,13 @@ pub data Settings {
 // Frames are numbered from 0, in the order they were pushed.
 pub data RejectedFrame { frame: Int, reason: Rejection }
 
-pub type BadSettings = frame_size | max_step | settle_frames | stuck_pixel_outside_frame
+pub type BadSettings =
+  | frame_size
+  | max_step
+  | settle_frames
+  | stuck_pixel_outside_frame
+  // The calibration is for frames of another width or height.
+  | calibration_size
 
 pub type Stacker {
   repairs: Repairs,
@@ -56,32 +62,35 @@ pub type Stacker {
   frames: Size = 0,
 }
   claim @repairs.usable == @stack.usable
+  claim if @stack.calibration is some(known) { known.dark.size == @stack.usable.size }
   claim @tracker.position() == @stack.drift.last()?.shift
   claim every method except [push] { identical(self, Stacker { ..old self, finished: @finished }) }
 
+spec fn can_stack(settings: Settings, stuck: [Pixel]) -> Bool {
+  64 <= settings.width <= 65_535
+    and 64 <= settings.height <= 65_535
+    and 1 <= settings.max_step <= 65_535
+    and settings.settle_frames >= 2
+    and stuck.all(pixel => 0 <= pixel.x < settings.width and 0 <= pixel.y < settings.height)
+}
+
+spec fn Stacker.is_new(self, settings: Settings) -> Bool {
+  @stack.exposures.size == 0
+    and @stack.drift.is_empty()
+    and @stack.width == settings.width
+    and @stack.height == settings.height
+    and @finished.is_empty()
+    and @rejections.is_empty()
+    and @frames == 0
+    and @tracker.max_step == settings.max_step
+    and @tracker.settle_frames == settings.settle_frames
+    and @tracker.misfits.size == 0
+}
+
 // Makes a stacker for one camera. `stuck` lists the pixels that are known not to work, if any.
 export fn Stacker.new(settings: Settings, stuck: [Pixel]) -> Stacker fails BadSettings {
-  claim succeeds
-    == (64 <= settings.width <= 65_535
-      and 64 <= settings.height <= 65_535
-      and 1 <= settings.max_step <= 65_535
-      and settings.settle_frames >= 2
-      and stuck.all(pixel => 0 <= pixel.x < settings.width and 0 <= pixel.y < settings.height))
-
-  claim if succeeds {
-    result.stack.exposures.size == 0 and result.stack.drift.is_empty()
-  }
-
-  claim if succeeds {
-    result.stack.width == settings.width
-      and result.stack.height == settings.height
-      and result.finished.is_empty()
-      and result.rejections.is_empty()
-      and result.frames == 0
-      and result.tracker.max_step == settings.max_step
-      and result.tracker.settle_frames == settings.settle_frames
-      and result.tracker.misfits.size == 0
-  }
+  claim succeeds == can_stack(settings, stuck)
+  claim if succeeds { result.is_new(settings) and result.stack.calibration is none }
 
   // Only the listed pixels are left out of the pictures.
   claim if succeeds {
@@ -90,8 +99,44 @@ export fn Stacker.new(settings: Settings, stuck: [Pixel]) -> Stacker fails BadSe
     }
   }
 
-  width = geometry.Side.of(settings.width) else fail :frame_size
-  height = geometry.Side.of(settings.height) else fail :frame_size
+  (width, height, usable) = checked(settings, stuck)
+  Stacker.around(Stack.new(width, height, usable), settings)
+}
+
+// Makes a stacker that corrects each raw frame that it's given. It keeps a copy of the calibration,
+// whose found pixels join those in `stuck`.
+export fn Stacker.calibrated(settings: Settings, stuck: [Pixel], known: Calibration) -> Stacker
+    fails BadSettings {
+  claim succeeds
+    == (can_stack(settings, stuck)
+      and known.width == settings.width
+      and known.height == settings.height)
+
+  claim if succeeds {
+    result.is_new(settings)
+      and result.stack.calibration is some(kept)
+      and identical(kept.value, known)
+  }
+
+  // Only the listed pixels and the found ones are left out of the pictures.
+  claim if succeeds {
+    every at, works in result.stack.usable {
+      works
+        == (known.works[at] and not stuck.any(pixel => pixel.y * settings.width + pixel.x == at))
+    }
+  }
+
+  (width, height, unlisted) = checked(settings, stuck)
+  if known.width != width or known.height != height { fail :calibration_size }
+
+  usable = List.filled_by(unlisted.size, at => unlisted[at] and known.works[at])
+  Stacker.around(Stack.new(width, height, usable, Frozen.of(known)), settings)
+}
+
+// Returns the frame's size, and which of its pixels aren't listed.
+fn checked(settings: Settings, stuck: [Pixel]) -> (Side, Side, List<Bool>) fails BadSettings {
+  width = Side.of(settings.width) else fail :frame_size
+  height = Side.of(settings.height) else fail :frame_size
   if not 1 <= settings.max_step <= geometry.max_side { fail :max_step }
   if settings.settle_frames < 2 { fail :settle_frames }
 
@@ -101,10 +146,14 @@ export fn Stacker.new(settings: Settings, stuck: [Pixel]) -> Stacker fails BadSe
     usable[pixel.y * width + pixel.x] = false
   }
 
+  (width, height, usable)
+}
+
+inline fn Stacker.around(take empty: Stack, settings: Settings) -> Stacker {
   Stacker {
-    repairs: Repairs.new(width, usable),
+    repairs: Repairs.new(empty.width, empty.usable),
     tracker: Tracker.new(settings.max_step, settings.settle_frames),
-    stack: Stack.new(width, height, usable),
+    stack: empty,
   }
 }
 
@@ -114,6 +163,7 @@ export fn Stacker.push(edit self, pixels: [u16]) -> Outcome fails WrongSize {
   claim fails == (pixels.size != old @stack.width * old @stack.height)
   claim if fails { identical(self, old self) } else { @frames == old @frames + 1 }
   claim @stack.usable == old @stack.usable and @stack.width == old @stack.width
+  claim identical(@stack.calibration, old @stack.calibration)
 
   // The outcome is the tracker's, so all that's proved of that holds here.
   claim if succeeds {
@@ -179,7 +229,7 @@ export fn Stacker.push(edit self, pixels: [u16]) -> Outcome fails WrongSize {
     :added(shift) => @stack.add(@frames, pixels, shift)
     :started => {
       if not @stack.drift.is_empty() { @finished.push(@stack.picture()) }
-      @stack = Stack.new(@stack.width, @stack.height, @stack.usable)
+      @stack = Stack.new(@stack.width, @stack.height, @stack.usable, @stack.calibration)
       @stack.add(@frames, pixels, Shift {})
     }
   }
@@ -191,7 +241,10 @@ export fn Stacker.push(edit self, pixels: [u16]) -> Outcome fails WrongSize {
 fn Stacker.cleaned(self, pixels: [u16]) -> cleaning.Cleaned {
   proved require pixels.size == @stack.usable.size
 
-  @repairs.cleaned(@repairs.apply(pixels))
+  known = @stack.calibration else return @repairs.cleaned(@repairs.apply(pixels))
+  var corrected = List.filled(pixels.size, i32(0))
+  known.correct(0, pixels, edit corrected)
+  @repairs.cleaned(@repairs.apply(corrected))
 }
 
 // Returns the average of the stack that's being built, or none if no frame has been accepted.

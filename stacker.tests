@@ -1,5 +1,5 @@
 import random
-import ./src/microscope { expose, height, light, sample, smeared, width }
+import ./src/microscope { Sensor, expose, height, light, sample, smeared, width }
 
 const settings = Settings { width, height }
 
@@ -261,4 +261,141 @@ test "a session's pictures are those of a model that knows the truth" (seed: u8,
   expect pictures.size == stacks.size and stacker.take_finished().is_empty()
   for i, picture in pictures { expect_average_of(picture, stacks[i], Set.of(stuck)) }
   expect stacker.rejections().map(rejection => rejection.frame) == rejected
+}
+
+// Ten dark frames and ten flat ones that have no noise.
+fn calibration_of(
+  across: Int,
+  down: Int,
+  dark: fn(Pixel) -> Int,
+  flat: fn(Pixel) -> Int,
+) -> Calibration {
+  pixels = List.filled_by(across * down, at => Pixel { x: at % across, y: at / across })
+  var calibrator = Calibrator(across, down)
+  for _ in 0..10 {
+    calibrator.add_dark(pixels.map(pixel => u16(dark(pixel))))
+    calibrator.add_flat(pixels.map(pixel => u16(flat(pixel))))
+  }
+
+  calibrator.calibration()
+}
+
+fn bits_of(stacker: Stacker) -> List<u32> {
+  picture = stacker.picture() else panic("frames were accepted")
+  picture.mean.map(value => value.bits()) + picture.counts
+}
+
+test "a stacker refuses a calibration of another size, and still checks its settings" {
+  known = calibration_of(64, 65, _ => 100, _ => 1100)
+  (across, down) = each((64, 64), (65, 65), (65, 64))
+  expect Stacker.calibrated(
+    Settings { width: across, height: down },
+    [],
+    known,
+  ) fails :calibration_size
+
+  fitting = Settings { width: 64, height: 65 }
+  expect Stacker.calibrated(Settings { ..fitting, max_step: 0 }, [], known) fails :max_step
+  expect Stacker.calibrated(
+    fitting,
+    [Pixel { x: 64, y: 0 }],
+    known,
+  ) fails :stuck_pixel_outside_frame
+}
+
+test "each reading is corrected for the camera pixel that took it" {
+  (weak, found, listed) = (Pixel { x: 10, y: 10 }, Pixel { x: 20, y: 10 }, Pixel { x: 30, y: 10 })
+  known = calibration_of(
+    width,
+    height,
+    pixel => if pixel == weak { 140 } else { 100 },
+    pixel => if pixel == weak { 640 } else if pixel == found { 349 } else { 1100 },
+  )
+
+  row = 10 * width
+  frames = List.filled_by(2, i => {
+    var pixels =
+      Sensor.counting.expose(light(sample(1), F64(2 * i)), 2.0, 1.0, i).map(it => it + 100)
+    pixels[row + 10] = 130
+    pixels
+  })
+
+  var stacker = Stacker.calibrated(settings, [listed], known)
+  expect stacker.push(frames[0]) == :started
+  first = stacker.picture() else panic("a frame was accepted")
+  for at, mean in first.mean {
+    if at == row + 20 or at == row + 30 {
+      expect mean.is_nan() and first.counts[at] == 0
+    } else {
+      expect mean == if at == row + 10 { -20.0 } else { F32(frames[0][at]) - 100.0 }
+    }
+  }
+
+  expect stacker.push(frames[1]) == :added(Shift { x: 2, y: 0 })
+  second = stacker.picture() else panic("frames were accepted")
+  expect second.mean[row + 8] == (first.mean[row + 8] - 20.0) / 2.0
+  for at, count in second.counts {
+    expect count == if at % width >= width - 2 or at - row is (18 | 20 | 28 | 30) { 1 } else { 2 }
+  }
+}
+
+// Its pixels differ by more than a sample's spots do, and one in fifty is found stuck.
+fn uneven_camera(seed: Int) -> Calibration {
+  var rng = random.new(seed)
+  dark = List.filled_by(width * height, _ => 1000.0 * rng.float())
+  found = List.filled_by(dark.size / 50, _ => Pixel { x: rng.below(width), y: rng.below(height) })
+  var sensitivity = dark.map(_ => 0.6 + 0.5 * rng.float())
+  for i, pixel in found {
+    sensitivity[pixel.y * width + pixel.x] = [0.0, F64.nan(), -1.0, 1.0][i % 4]
+  }
+
+  Calibration(width, height, dark, sensitivity, found)
+}
+
+// Returns the raw frame that has these corrected readings.
+fn marked_by(camera: Calibration, pixels: [u16]) -> List<u16> {
+  List.filled_by(pixels.size, at => {
+    reading = camera.dark_levels()[at] + camera.sensitivities()[at] * F64(pixels[at])
+    u16(reading.to_int_clamped(0, 65_535))
+  })
+}
+
+test "a calibration that's made again gives the same pictures, whatever found pixels read" {
+  seed = each(0..16)
+  camera = uneven_camera(seed)
+  kept = Calibration(width, height, camera.dark_levels(), camera.sensitivities(), camera.found())
+  var first = Stacker.calibrated(settings, [], camera)
+  var again = Stacker.calibrated(settings, [], kept)
+  var rng = random.new(seed)
+  for i in 0..3 {
+    var pixels = marked_by(camera, frame_of(seed, 2 * i, -i, i))
+    outcome = first.push(pixels)
+    expect outcome == if i == 0 { :started } else { :added(Shift { x: 2 * i, y: -i }) }
+    for pixel in camera.found() { pixels[pixel.y * width + pixel.x] = u16(rng.below(65_536)) }
+    expect again.push(pixels) == outcome
+  }
+
+  expect bits_of(first) == bits_of(again)
+}
+
+test "a new stack keeps the calibration" {
+  camera = uneven_camera(1)
+  var moved = Stacker.calibrated(settings, [], camera), fresh = copy moved
+  expect moved.push(marked_by(camera, frame_of(1, 0, 0, 0))) == :started
+  pixels = marked_by(camera, frame_of(2, 0, 0, 1))
+  for _ in 0..2 { expect moved.push(pixels) == :rejected(:different_view) }
+  expect moved.push(pixels) == :started and fresh.push(pixels) == :started
+  expect bits_of(moved) == bits_of(fresh)
+}
+
+test "a sample is followed though its corrected readings are all negative, or far above 65,535" {
+  (dark, sensitivity) = each((65_535.0, 0.25), (0.0, 0.25), (60_000.0, 4.0))
+  size = width * height
+  known = Calibration(width, height, List.filled(size, dark), List.filled(size, sensitivity), [])
+  var stacker = Stacker.calibrated(settings, [], known)
+  frames = [expose(light([]), 30.0, 0), frame_of(1, 0, 0, 1), frame_of(1, 3, -2, 2)]
+  expected: [Outcome] = [:rejected(:too_little_detail), :started, :added(Shift { x: 3, y: -2 })]
+  for i, frame in frames {
+    expect stacker.push(frame.map(pixel => pixel + 50_000)) == expected[i]
+  }
 }

@@ -140,6 +140,7 @@ class Stacker {
       case stacker_BadSettings_max_step: return "max_step must be from 1 to 65535";
       case stacker_BadSettings_settle_frames: return "settle_frames must be at least 2";
       case stacker_BadSettings_stuck_pixel_outside_frame: return "a stuck pixel is outside the frame";
+      case stacker_BadSettings_calibration_size: return "the calibration is for frames of another size";
     }
     return "unknown problem with the settings";
   }

@@ -1,6 +1,7 @@
 // Tests the built library through its C++ wrapper, on frames of a real camera's size.
 #include <chrono>
 #include <cstdio>
+#include <cstring>
 #include <ctime>
 #include <thread>
 
@@ -168,6 +169,83 @@ void each_camera_can_have_a_thread() {
   for (std::thread &thread : threads) thread.join();
 }
 
+template <typename Call>
+std::string refusal_of(Call call) try {
+  call();
+  return "";
+} catch (const std::invalid_argument &refusal) {
+  return refusal.what();
+}
+
+void a_refused_calibration_says_why() {
+  using stacker::Calibration;
+  auto says = [](const char *words, auto call) { return refusal_of(call).find(words) != std::string::npos; };
+  EXPECT(says("width", [] { stacker::Calibrator(63, 64); }));
+
+  stacker::Calibrator calibrator(64, 65);
+  std::vector<uint16_t> dark(64 * 65, 100), dim(64 * 65, 199), flat(64 * 65, 1100);
+  flat[70] = 349;
+  for (int i = 0; i < 9; i++) calibrator.add_dark(dark);
+  EXPECT(says("4160 pixels, not 4159", [&] { calibrator.add_dark(dark.data(), 4159); }));
+  EXPECT(says("4160 pixels, not 0", [&] { calibrator.add_flat({}); }));
+  EXPECT(says("10 dark", [&] { calibrator.calibration(); }));
+  calibrator.add_dark(dark);
+  EXPECT(says("margin", [&] { calibrator.calibration(-1); }));
+  for (int i = 0; i < 9; i++) calibrator.add_flat(flat);
+  EXPECT(says("10 flat", [&] { calibrator.calibration(); }));
+  calibrator.add_flat(flat);
+
+  Calibration made = calibrator.calibration();
+  std::vector<double> levels = made.dark_levels(), shares = made.sensitivities();
+  std::vector<stacker::Pixel> found = made.found();
+  EXPECT(made.width() == 64 && made.height() == 65 && levels == std::vector<double>(64 * 65, 100));
+  EXPECT(shares[69] == 1 && shares[70] == 0.249 && found.size() == 1 && found[0].x == 6 && found[0].y == 1);
+  EXPECT(says("another size", [&] { stacker::Stacker({65, 64}, {}, made); }));
+  EXPECT(says("each pixel", [&] { Calibration(64, 65, {}, shares, found); }));
+  EXPECT(says("outside", [&] { Calibration(64, 65, levels, shares, {{64, 0}}); }));
+  EXPECT(says("sensitivity isn't", [&] { Calibration(64, 65, levels, shares, {}); }));
+  levels[9] = NAN;
+  EXPECT(says("dark level isn't", [&] { Calibration(64, 65, levels, shares, found); }));
+
+  for (int i = 0; i < 200; i++) calibrator.add_flat(dim);
+  for (int i = 0; i < 200; i++) calibrator.add_dark(dim);
+  EXPECT(says("under 100", [&] { calibrator.calibration(); }));
+}
+
+// Each thread makes its own stacker, and one of them outlives the calibration that it was made from.
+void one_calibration_serves_several_threads() {
+  const int width = 301, height = 257;
+  Sample sample(width, height, 6, 1);
+  Camera camera(width, height, 1);
+  stacker::Calibrator calibrator(width, height);
+  std::vector<std::vector<uint16_t>> frames;
+  for (int i = 0; i < 10; i++) {
+    calibrator.add_dark(camera.expose(std::vector<float>(width * height, 0)));
+    calibrator.add_flat(camera.expose(std::vector<float>(width * height, 5000)));
+    frames.push_back(camera.expose(sample.light(i, 0)));
+  }
+
+  const stacker::Calibration shared = calibrator.calibration();
+  std::vector<stacker::Picture> pictures(4);
+  std::vector<std::thread> threads;
+  for (size_t i = 0; i < pictures.size(); i++) {
+    threads.emplace_back([&, i] {
+      stacker::Stacker stacker({width, height}, {},
+                               i > 0 ? shared
+                                     : stacker::Calibration(width, height, shared.dark_levels(),
+                                                            shared.sensitivities(), shared.found()));
+      for (const std::vector<uint16_t> &frame : frames) stacker.push(frame);
+      pictures[i] = *stacker.picture();
+    });
+  }
+
+  for (std::thread &thread : threads) thread.join();
+  for (const stacker::Picture &picture : pictures) {
+    EXPECT(picture.drift.size() == 10 && picture.drift[9].shift.x == 9);
+    EXPECT(std::memcmp(picture.mean.data(), pictures[0].mean.data(), width * height * sizeof(float)) == 0);
+  }
+}
+
 // In a large frame, even a tiny excess over the noise is statistically significant.
 void a_large_blank_frame_has_no_detail() {
   const int side = 2048;
@@ -264,6 +342,8 @@ int main() {
   rejected_frames_change_nothing();
   running_out_of_memory_loses_no_picture();
   each_camera_can_have_a_thread();
+  a_refused_calibration_says_why();
+  one_calibration_serves_several_threads();
   a_large_blank_frame_has_no_detail();
   a_lattice_is_never_misplaced();
   a_wide_search_is_quick();

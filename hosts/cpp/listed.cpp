@@ -25,11 +25,6 @@ List scattered(double share, Random &random) {
   return list_of([&](int, int) { return random() / 4294967296.0 < share; });
 }
 
-bool has_too_little_detail(const stacker::Outcome &outcome) {
-  return outcome.kind == stacker_Outcome_rejected &&
-         outcome.rejected.kind == stacker_Rejection_too_little_detail;
-}
-
 void empty_frames_are_rejected(const std::string &name, std::function<List(Random &)> draw_list) {
   for (int background : {2, 200}) {
     int passed = sum_over_samples([&](Random &random) {

@@ -51,6 +51,11 @@ inline Light creeping(const std::vector<Spot> &spots, double background, int fra
 const Sensor ordinary{1, 100, 3};
 const Sensor multiplying{60, 500, 10, true};
 
+inline bool has_too_little_detail(const stacker::Outcome &outcome) {
+  return outcome.kind == stacker_Outcome_rejected &&
+         outcome.rejected.kind == stacker_Rejection_too_little_detail;
+}
+
 // Returns how many frames of a creeping sample were accepted, or 0 unless they form one stack with
 // every shift right.
 inline int frames_followed(stacker::Stacker &stacker) {

@@ -1,0 +1,118 @@
+// Tests the built library on calibrated sessions, each with 20 drawn cameras and samples.
+#include <cstring>
+
+#include "marks.hpp"
+
+constexpr int session_frames = 30;
+
+bool are_identical(const stacker::Picture &a, const stacker::Picture &b) {
+  return a.counts == b.counts &&
+         std::memcmp(a.mean.data(), b.mean.data(), a.mean.size() * sizeof(float)) == 0;
+}
+
+void each_reading_is_corrected_for_the_pixel_that_took_it() {
+  const int row = 10 * side;
+  std::vector<uint16_t> dark(side * side, 100), flat(side * side, 1100);
+  dark[row + 10] = 140, flat[row + 10] = 640, flat[row + 20] = 349;
+  stacker::Calibrator calibrator(side, side);
+  for (int i = 0; i < 10; i++) calibrator.add_dark(dark), calibrator.add_flat(flat);
+  stacker::Calibration made = calibrator.calibration();
+  stacker::Calibration kept(side, side, made.dark_levels(), made.sensitivities(), made.found());
+
+  Random random(1);
+  std::vector<Spot> spots = scatter(100, 100, random);
+  std::vector<std::vector<uint16_t>> frames;
+  for (double right : {0, 2}) {
+    frames.push_back(ordinary.expose(light_of(spots, 2, {{1, right, 0}}), random));
+    frames.back()[row + 10] = 130;
+  }
+
+  stacker::Stacker stacker({side, side}, {{30, 10}}, made);
+  stacker.push(frames[0]);
+  stacker::Picture first = stacker.picture().value();
+  stacker::Outcome outcome = stacker.push(frames[1]);
+  stacker::Picture second = stacker.picture().value();
+  expect(outcome.kind == stacker_Outcome_added && outcome.added.x == 2 && outcome.added.y == 0,
+         "the second frame is added at (2, 0)");
+  expect(second.mean[row + 8] == (first.mean[row + 8] - 20) / 2, "the weak pixel's reading moves with it");
+
+  int wrong = 0;
+  for (int at = 0; at < side * side; at++) {
+    bool is_stuck = at == row + 20 || at == row + 30;
+    wrong += is_stuck ? !std::isnan(first.mean[at]) || first.counts[at] != 0
+                      : first.mean[at] != (at == row + 10 ? -20 : frames[0][at] - 100);
+    bool is_missed = is_stuck || at == row + 18 || at == row + 28 || at % side >= side - 2;
+    wrong += second.counts[at] != (is_missed ? 1 : 2);
+  }
+  expect(wrong == 0, "each pixel has its mean and its count, but " + std::to_string(wrong) + " don't");
+
+  stacker::Stacker again({side, side}, {{30, 10}}, kept), flickering({side, side}, {{30, 10}}, made);
+  for (int i = 0; i < 2; i++) {
+    again.push(frames[i]);
+    frames[i][row + 20] = i * 65535;
+    flickering.push(frames[i]);
+  }
+  expect(are_identical(second, again.picture().value()), "a kept calibration gives the same picture");
+  expect(are_identical(second, flickering.picture().value()), "a found pixel changes no picture");
+}
+
+struct Session {
+  double peak, background, flat_light;
+  int calibration_frames = 32, spots = 100;
+};
+
+// Also expects just the right pixels to be found, and empty frames to be rejected.
+void it_stacks_well(const std::string &name, Session session, void (*mark)(Marked &, Random &),
+                    Sensor sensor = ordinary) {
+  std::atomic<int> misfound{0}, passed{0};
+  expect_to_stack_well(name, session_frames, [&](Random &random) {
+    Marked camera{sensor};
+    mark(camera, random);
+    stacker::Calibration calibration = camera.calibrate(session.calibration_frames, session.flat_light, random);
+    misfound += !camera.is_found_by(calibration);
+    passed += camera.empty_frames_passed(calibration, session.background, random);
+
+    std::vector<Spot> spots = scatter(session.spots, session.peak, random);
+    stacker::Stacker stacker({side, side}, {}, calibration);
+    for (int frame = 0; frame < session_frames; frame++) {
+      stacker.push(camera.expose(creeping(spots, session.background, frame), random));
+    }
+    return frames_followed(stacker);
+  });
+
+  expect(misfound == 0, name + ": the stuck pixels are found, but not on " + std::to_string(misfound));
+  expect(passed == 0, name + ": no empty frame has detail, but " + std::to_string(passed) + " had");
+}
+
+int main() {
+  each_reading_is_corrected_for_the_pixel_that_took_it();
+
+  for (int frames : {32, 10}) {
+    std::string from = " from " + std::to_string(frames) + " frames";
+    it_stacks_well("offsets" + from, {15, 2, 0, frames},
+                   [](Marked &camera, Random &random) { camera.uneven_offsets(random); });
+    it_stacks_well("gains" + from, {300, 5000, 10000, frames},
+                   [](Marked &camera, Random &random) { camera.uneven_gains(random); });
+  }
+
+  it_stacks_well("hot pixels", {15, 2, 0},
+                 [](Marked &camera, Random &random) { camera.uneven_offsets(random).hot_pixels(random); });
+  it_stacks_well("dust", {60, 300, 10000},
+                 [](Marked &camera, Random &random) { camera.dust(random).falloff(); });
+
+  std::vector<double> stop = Marked{}.field_stop().factors;
+  expect(std::count(stop.begin(), stop.end(), 0) == 27512, "the field stop hides 27,512 pixels");
+  it_stacks_well("a field stop", {60, 300, 10000}, [](Marked &camera, Random &) { camera.field_stop(); });
+  it_stacks_well("every mark", {60, 300, 10000}, [](Marked &camera, Random &random) {
+    camera.uneven_offsets(random).hot_pixels(random).uneven_gains(random);
+    camera.dust(random).falloff().field_stop();
+  });
+
+  for (int gain : {1, 16, 100}) {
+    it_stacks_well(
+        "photons at a gain of " + std::to_string(gain), {2, 0.01, 500, 32, 40},
+        [](Marked &camera, Random &random) { camera.uneven_gains(random).dark_light = 0.005; },
+        Sensor{double(gain)});
+  }
+  return has_failed;
+}

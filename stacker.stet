@@ -150,11 +150,12 @@ fn checked(settings: Settings, stuck: [Pixel]) -> (Side, Side, List<Bool>) fails
 }
 
 inline fn Stacker.around(take empty: Stack, settings: Settings) -> Stacker {
-  Stacker {
-    repairs: Repairs.new(empty.width, empty.usable),
-    tracker: Tracker.new(settings.max_step, settings.settle_frames),
-    stack: empty,
+  repairs = match empty.calibration {
+    some(known) => Repairs.new(empty.width, empty.usable, known.sensitivity)
+    none => Repairs.new(empty.width, empty.usable)
   }
+
+  Stacker { repairs, tracker: Tracker.new(settings.max_step, settings.settle_frames), stack: empty }
 }
 
 // Aligns a frame and adds it to the stack, or says why not. Its pixels are listed row by row, with

@@ -18,7 +18,8 @@ fn Band.of(
 ) -> Band {
   pixels = F64(cell * cell)
   floor = max(residue / pixels, rounding_noise * F64(photon * photon))
-  detail = Detail.of(plane, plane.whole(), cell, noise.under(plane, cell) / pixels, texture, floor)
+  variance = noise.under(plane, cell, texture) / pixels
+  detail = Detail.of(plane, plane.whole(), cell, variance, texture, floor)
   Band { plane, detail }
 }
 
@@ -43,6 +44,10 @@ pub data Texture {
 
   // The part of the pixels that work, and so have noise of their own.
   working: F64 = 1.0,
+
+  // It's under 1 if correcting has made some pixels noisier than others. Those then decide a sum,
+  // as if there were only this part of the samples.
+  evenness: F64 = 1.0,
 }
 
 // How filling in a camera's listed pixels affects its bands.
@@ -52,6 +57,10 @@ pub data Filling {
   // This hides the broad gaps. What's drawn there is streaked with noise, but it carries the light
   // across, so the cells beside it can be used.
   narrow: Frozen<Mask>? = none,
+}
+
+pub fn Filling.new(evenness: F64) -> Filling {
+  Filling { textures: [Texture { evenness }; max_bands] }
 }
 
 // The finest band is first, and each has cells twice as large as the one before.
@@ -94,9 +103,9 @@ pub fn Pyramid.of(
 }
 
 // Measures one band's texture from frames that hold nothing but noise.
-pub fn Texture.of(empty: [Detail], working: F64) -> Texture {
+pub fn Texture.of(empty: [Detail], working: F64, evenness: F64) -> Texture {
   noise = empty.sum(detail => detail.noise)
-  if noise == 0.0 { return Texture {} }
+  if noise == 0.0 { return Texture { evenness } }
 
   unit = Moments {
     power: unit_noise.power + empty.sum(detail => detail.signal.power) / noise,
@@ -105,7 +114,7 @@ pub fn Texture.of(empty: [Detail], working: F64) -> Texture {
     uv: empty.sum(detail => detail.signal.uv) / noise,
   }
 
-  Texture { unit, working }
+  Texture { unit, working, evenness }
 }
 
 pub fn Pyramid.has_detail(self) -> Bool { @bands.any(band => band.detail.can_align()) }
@@ -131,9 +140,11 @@ simd fn Variances.of(plane: Plane) -> Variances {
 }
 
 // Returns the variance of the pixels that a band shows. If it has gaps, those may be the brightest
-// and noisiest part of the frame.
-fn Variances.under(self, band: Plane, cell: Int) -> F64 {
-  shown = band.mask else return @overall
+// and noisiest part of the frame. If the noise is uneven, its margins may be the quietest.
+fn Variances.under(self, band: Plane, cell: Int, texture: Texture) -> F64 {
+  if not band.has_gaps() and texture.evenness >= 1.0 { return @overall }
+
+  shown = band.mask else Mask.new(band.width, band.height)
   if cell == 1 { return mean_under(@blocks, shown.halved(), margin / 2) }
   if cell == 2 { return mean_under(@blocks, shown, margin) }
 
@@ -302,7 +313,7 @@ fn Detail.of(
     noise,
     texture,
     floor,
-    samples: shown * texture.working * samples_in(area),
+    samples: shown * texture.working * texture.evenness * samples_in(area),
     cell,
   }
 }

@@ -7,6 +7,7 @@ import ./detail { Filling, Texture }
 import ./geometry { min_side }
 import ./level { Level }
 import ./mask { Mask }
+import ./noise { Noise }
 import ./plane { Area, Plane }
 
 // Says how to replace the pixel `at`. It lies `before` steps after `from`, and `after` steps short
@@ -58,7 +59,8 @@ pub type Repairs {
   claim every at in @stuck { 0 <= at < @usable.size and not @usable[at] }
   claim every at, works in @usable { works or @stuck.has(at) }
 
-pub fn Repairs.new(width: Int, usable: [Bool]) -> Repairs {
+// If readings are corrected, `sensitivity` has what each pixel's is divided by.
+pub fn Repairs.new(width: Int, usable: [Bool], sensitivity: [F64] = []) -> Repairs {
   claim result.usable == usable
 
   var stuck = List<Int>()
@@ -66,7 +68,7 @@ pub fn Repairs.new(width: Int, usable: [Bool]) -> Repairs {
     if not works { stuck.push(at) }
   }
 
-  window = Window.new(width, usable)
+  window = Window.new(width, usable, sensitivity)
   Repairs { stuck, width, filling: window.measure_filling(), window, usable: proof_only(usable) }
 }
 
@@ -75,22 +77,31 @@ type Window {
   area: Area,
   working: List<Bool>,
   bridges: List<Bridge>,
+  noise: Noise,
 
   // The rest are for a cleaned plane, which has lost its outermost pixels.
   mask: Mask?,
   redrawn: List<Bridge>,
 
-  // Whether over one shown pixel in a hundred is filled in. Fewer hardly change the noise.
+  // Whether over one shown pixel in a hundred is filled in, or pixels with as much of the noise.
+  // Fewer hardly change it.
   is_crowded: Bool,
 }
 
-fn Window.new(width: Int, usable: [Bool]) -> Window {
+fn Window.new(width: Int, usable: [Bool], sensitivity: [F64]) -> Window {
   area = working_area(width, usable)
   working = cropped(usable, width, area)
-  inner = Area { left: 1, top: 1, width: area.width - 2, height: area.height - 2 }
+  bridges = choose_bridges(area.width, working)
+  noise = if sensitivity.is_empty() {
+    Noise {}
+  } else {
+    filled_in(Noise.of(area.width, cropped(sensitivity, width, area), working), bridges)
+  }
 
+  inner = Area { left: 1, top: 1, width: area.width - 2, height: area.height - 2 }
   works = cropped(working, area.width, inner)
-  var shown = Mask.of(inner.width, works), redrawn = List<Bridge>()
+  measured = Mask.of(inner.width, works)
+  var shown = copy measured, redrawn = List<Bridge>()
   if shown.shown() < detail.min_cells {
     // Among so few pixels, one stray photon would be drawn out into a feature.
     shown.values.fill(0)
@@ -99,11 +110,24 @@ fn Window.new(width: Int, usable: [Bool]) -> Window {
     for bridge in redrawn { shown.values[bridge.at] = 1 }
   }
 
-  is_crowded = redrawn.size > shown.shown() / 100
+  is_crowded = not redrawn.is_empty() and noise.share(measured, shown) < 0.99
   if not is_crowded { redrawn.retain(bridge => bridge.is_long()) }
 
   mask = if shown.values.has(0) { some(shown) } else { none }
-  Window { area, bridges: choose_bridges(area.width, working), working, mask, redrawn, is_crowded }
+  Window { area, working, bridges, noise, mask, redrawn, is_crowded }
+}
+
+// A filled pixel lies among noise like that at the ends of its bridge.
+fn filled_in(take noise: Noise, bridges: [Bridge]) -> Noise {
+  var filled = noise
+  if edit filled.variances is some(plane) { redraw(bridges, edit plane) }
+  filled
+}
+
+fn redraw(bridges: [Bridge], edit plane: Plane) {
+  for bridge in bridges {
+    plane.values[bridge.at] = F32(bridge.level(at => F64(plane.values[at])))
+  }
 }
 
 // Returns the least area that holds every working pixel, and is large enough to be a frame.
@@ -143,26 +167,31 @@ const max_texture_frames = 16
 // A filled pixel repeats its neighbors' noise, which would pass for detail. How much so depends on
 // the whole list, so this cleans some made-up empty frames to see.
 fn Window.measure_filling(self) -> Filling {
-  if not @is_crowded { return Filling {} }
+  shown = @mask else Mask.new(@area.width - 2, @area.height - 2)
+  evenness = @noise.evenness(shown)
+  var filling = Filling.new(evenness)
+  if not @is_crowded { return filling }
 
-  var narrow = Mask.new(@area.width - 2, @area.height - 2)
+  var measured = copy shown, narrow = Mask.new(shown.width, shown.height), used = copy shown
   for bridge in @redrawn {
-    if bridge.is_broad() { narrow.values[bridge.at] = 0 }
+    measured.values[bridge.at] = 0
+    if bridge.is_broad() { (narrow.values[bridge.at], used.values[bridge.at]) = (0, 0) }
   }
 
-  broad = narrow.values.size - narrow.shown()
-  shown = @mask.map(it => it.shown()) else narrow.values.size
-  working = F64(shown - @redrawn.size) / F64(shown - broad)
-  var filling = Filling { narrow: if broad > 0 { Frozen.of(narrow) } else { none } }
+  working = @noise.share(measured, used)
+  if narrow.values.has(0) { filling.narrow = Frozen.of(narrow) }
 
   var rng = random.new(0)
   frames = List.filled_by(min(texture_pixels.ceil_div(@area.size()), max_texture_frames), _ => {
-    noise = @working.map(_ => u16((30_000.0 + 100.0 * rng.normal()).to_int_clamped(0, 65_535)))
+    noise = List.filled_by(@working.size, at => {
+      u16((30_000.0 + 100.0 * @noise.deviation(at) * rng.normal()).to_int_clamped(0, 65_535))
+    })
+
     @cleaned(bridged(noise, @bridges), filling).pyramid().bands.map(band => band.detail)
   })
 
   for level in 0..frames[0].size {
-    filling.textures[level] = Texture.of(frames.map(bands => bands[level]), working)
+    filling.textures[level] = Texture.of(frames.map(bands => bands[level]), working, evenness)
   }
 
   filling
@@ -289,9 +318,7 @@ fn Window.mend_stripes(self, edit plane: Plane) {
       cleaning.remove_stripes(edit plane)
     }
 
-    for bridge in @redrawn {
-      plane.values[bridge.at] = F32(bridge.level(at => F64(plane.values[at])))
-    }
+    redraw(@redrawn, edit plane)
   }
 }
 

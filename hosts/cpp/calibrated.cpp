@@ -84,6 +84,45 @@ void it_stacks_well(const std::string &name, Session session, void (*mark)(Marke
   expect(passed == 0, name + ": no empty frame has detail, but " + std::to_string(passed) + " had");
 }
 
+// Draws a shadow that's wide or narrow, and soft or sharp. Many have a sensitivity near 0.25, where
+// the noise is greatest and the found pixels lie scattered among the working ones.
+void cast_any_shadow(Marked &camera, Random &random) {
+  double depth = random() % 2 ? log_between(0.4, 0.8, random) : log_between(0.735, 0.76, random);
+  double size = log_between(10, 90, random), x = 96 + random() % 64, y = 96 + random() % 64;
+  int kind = random() % 4;
+  camera.uneven_gains(random).shade(x, y, [=](double far) {
+    switch (kind) {
+      case 0: return 1 - depth * std::exp(-0.5 * std::pow(far / size, 2));
+      case 1: return 1 - depth * (far < size);
+      case 2: return 1 - depth * (far > 40 + size);
+      default: return 1 - depth * (std::abs(far - size) < size / 4);
+    }
+  });
+}
+
+// Correcting takes a shadow out of the light, but leaves it in the noise.
+void a_shadow_is_no_detail_and_hides_no_clear_sample() {
+  std::atomic<int> lost{0};
+  int passed = sum_over_samples([&](Random &random) {
+    int count = 0;
+    for (int trial = 0; trial < 4; trial++) {
+      Marked camera{trial < 3 ? ordinary : Sensor{16}};
+      cast_any_shadow(camera, random);
+      stacker::Calibration calibration = camera.calibrate(10, 3000, random);
+      count += camera.empty_frames_passed(calibration, log_between(0.01, 30, random), random);
+
+      std::vector<Spot> spots = scatter(100, 100, random);
+      stacker::Stacker stacker({side, side}, {}, calibration);
+      for (int frame = 0; frame < 8; frame++) stacker.push(camera.expose(creeping(spots, 2, frame), random));
+      lost += frames_followed(stacker) != 8;
+    }
+    return count;
+  });
+
+  expect(passed == 0, "no empty frame has detail in a shadow, but " + std::to_string(passed) + " had");
+  expect(lost == 0, "a clear sample is followed in a shadow, but " + std::to_string(lost) + " weren't");
+}
+
 int main() {
   each_reading_is_corrected_for_the_pixel_that_took_it();
 
@@ -114,5 +153,7 @@ int main() {
         [](Marked &camera, Random &random) { camera.uneven_gains(random).dark_light = 0.005; },
         Sensor{double(gain)});
   }
+
+  a_shadow_is_no_detail_and_hides_no_clear_sample();
   return has_failed;
 }

@@ -242,10 +242,13 @@ export fn Stacker.push(edit self, pixels: [u16]) -> Outcome fails WrongSize {
 fn Stacker.cleaned(self, pixels: [u16]) -> cleaning.Cleaned {
   proved require pixels.size == @stack.usable.size
 
-  known = @stack.calibration else return @repairs.cleaned(@repairs.apply(pixels))
-  var corrected = List.filled(pixels.size, i32(0))
-  known.correct(0, pixels, edit corrected)
-  @repairs.cleaned(@repairs.apply(corrected))
+  // A frame that was dropped or is all saturated has no marks, and correcting it would draw them
+  // in.
+  if @stack.calibration is some(known) and not stuck.all_read_the_same(pixels, @stack.usable) {
+    @repairs.cleaned(@repairs.apply(known.corrected_frame(pixels)))
+  } else {
+    @repairs.cleaned(@repairs.apply(pixels))
+  }
 }
 
 // Returns the average of the stack that's being built, or none if no frame has been accepted.

@@ -399,3 +399,13 @@ test "a sample is followed though its corrected readings are all negative, or fa
     expect stacker.push(frame.map(pixel => pixel + 50_000)) == expected[i]
   }
 }
+
+test "a frame that's all black or all saturated isn't given a calibration's marks" {
+  dust = light(sample(1))
+  found = Pixel { x: 0, y: 0 }
+  known = Calibration(width, height, dust, dust.map(it => 1.0 / (1.0 + it / 1000.0)), [found])
+  var pixels = List.filled(width * height, u16(each(0, 4095, 65_535)))
+  pixels[0] = 7
+  var stacker = Stacker.calibrated(settings, [], known)
+  expect stacker.push(pixels) == :rejected(:too_little_detail)
+}

@@ -103,3 +103,13 @@ pub simd fn Calibration.correct(self, first: Int, readings: [u16], edit out: [i3
   (dark, sensitivity) = (@dark[first..first + out.size], @sensitivity[first..first + out.size])
   for i in 0..out.size { out[i] = in_steps(readings[i], dark[i], sensitivity[i]) }
 }
+
+pub fn Calibration.corrected_frame(self, pixels: [u16]) -> List<i32> {
+  require pixels.size == @dark.size
+  claim result.size == pixels.size
+  claim every at, pixel in pixels { result[at] == @corrected(at, pixel) }
+
+  var out = List.filled(pixels.size, i32(0))
+  @correct(0, pixels, edit out)
+  out
+}

@@ -322,6 +322,18 @@ fn Window.mend_stripes(self, edit plane: Plane) {
   }
 }
 
+// Returns whether every working pixel has one reading.
+pub fn all_read_the_same(pixels: [u16], usable: [Bool]) -> Bool {
+  require pixels.size == usable.size
+
+  first = usable.find(true) else return true
+  for at in first..pixels.size {
+    if usable[at] and pixels[at] != pixels[first] { return false }
+  }
+
+  true
+}
+
 // Says that two frames differ only in what the stuck pixels read.
 pub spec fn read_alike<T: Exact + Equal>(a: [T], b: [T], usable: [Bool]) -> Bool {
   a.size == usable.size and b.size == usable.size and every at, works in usable {

@@ -150,6 +150,9 @@ fn checked(settings: Settings, stuck: [Pixel]) -> (Side, Side, List<Bool>) fails
 }
 
 inline fn Stacker.around(take empty: Stack, settings: Settings) -> Stacker {
+  proved require empty.drift.is_empty()
+  proved require if empty.calibration is some(known) { known.dark.size == empty.usable.size }
+
   repairs = match empty.calibration {
     some(known) => Repairs.new(empty.width, empty.usable, known.sensitivity)
     none => Repairs.new(empty.width, empty.usable)
@@ -274,19 +277,28 @@ export fn Stacker.rejections(self) -> List<RejectedFrame> {
   @rejections
 }
 
-// What a listed stuck pixel reads can't change a frame's outcome, the pictures, or anything that
+// What a listed or found pixel reads can't change a frame's outcome, the pictures, or anything that
 // later frames are judged by. This is only here to be proved, on two copies of any stacker.
 fn ignores_listed_pixels(stacker: Stacker, a: [u16], b: [u16]) -> ProofOnly<Bool> fails WrongSize {
   proved require stuck.read_alike(a, b, stacker.stack.usable)
   claim succeeds and result
 
   proof stuck.repairs_alike(stacker.repairs, a, b)
+  usable = stacker.stack.usable
+  prove stuck.all_read_the_same(a, usable) == stuck.all_read_the_same(b, usable)
+  if stacker.stack.calibration is some(known) {
+    (from_a, from_b) = (known.corrected_frame(a), known.corrected_frame(b))
+    proof stuck.repairs_alike(stacker.repairs, from_a, from_b)
+  }
+
   var first = copy stacker, second = copy stacker
   (one, other) = (first.push(a), second.push(b))
   prove identical(stacker.cleaned(a), stacker.cleaned(b))
   prove one == other
   prove identical(first.tracker, second.tracker)
   prove identical(first.finished, second.finished)
+  proof if one is not :rejected(_) { stack.pictures_alike(first.stack, second.stack) }
+  prove identical(first.stack.picture(), second.stack.picture())
   proof_only(
     one == other
       and identical(first.tracker, second.tracker)

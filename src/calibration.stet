@@ -29,8 +29,15 @@ pub type Calibration {
   pub readonly sensitivity: List<F64>,
   pub readonly works: List<Bool>,
 } where dark.size == width * height and sensitivity.size == dark.size and works.size == dark.size
+  claim every at in 0..@dark.size {
+    0.0 <= @dark[at] <= 65_535.0 and (not @works[at] or 0.25 <= @sensitivity[at] <= 4.0)
+  }
 
 pub fn is_workable(sensitivity: F64) -> Bool { 0.25 <= sensitivity <= 4.0 }
+
+pub spec fn is_among(pixels: [Pixel], width: Int, at: Int) -> Bool {
+  pixels.any(pixel => pixel.y * width + pixel.x == at)
+}
 
 // Makes a calibration from the values that were read back from one. They're listed row by row.
 export fn Calibration.new(
@@ -40,6 +47,27 @@ export fn Calibration.new(
   take sensitivities: List<F64>,
   found: [Pixel],
 ) -> Calibration fails BadCalibration {
+  spec levels = old dark_levels
+  spec shares = old sensitivities
+
+  claim succeeds
+    == (64 <= width <= 65_535
+      and 64 <= height <= 65_535
+      and levels.size == width * height
+      and shares.size == width * height
+      and found.all(pixel => 0 <= pixel.x < width and 0 <= pixel.y < height)
+      and every at in 0..levels.size {
+        0.0 <= levels[at] <= 65_535.0 and (0.25 <= shares[at] <= 4.0 or is_among(found, width, at))
+      })
+
+  claim if succeeds {
+    result.width == width
+      and result.height == height
+      and identical(result.dark, levels)
+      and identical(result.sensitivity, shares)
+      and every at, works in result.works { works == not is_among(found, width, at) }
+  }
+
   across = Side.of(width) else fail :frame_size
   down = Side.of(height) else fail :frame_size
   size = across * down
@@ -70,6 +98,9 @@ export fn Calibration.sensitivities(self) -> [F64] { @sensitivity }
 
 // Returns the pixels that were found stuck, row by row.
 export fn Calibration.found(self) -> List<Pixel> {
+  claim result.all(pixel => 0 <= pixel.x < @width and 0 <= pixel.y < @height)
+  claim every at, works in @works { works == not is_among(result, @width, at) }
+
   var found = List<Pixel>()
   for at, works in @works {
     if not works { found.push(Pixel { x: at % @width, y: at / @width }) }
@@ -81,8 +112,8 @@ export fn Calibration.found(self) -> List<Pixel> {
 // A corrected reading is a whole number of steps, so that adding them up rounds nothing.
 pub const steps_per_count = 1024
 
-// No working pixel's corrected reading is further than this from zero.
-const max_steps = 4 * 65_535 * steps_per_count
+// No working pixel's corrected reading is this far from zero.
+const max_steps = 4 * 65_536 * steps_per_count
 
 // Returns the corrected reading of the camera's pixel `at`, in steps. A found pixel has none, and
 // what's returned for it means nothing.
@@ -92,7 +123,7 @@ pub inline fn Calibration.corrected(self, at: Int, reading: u16) -> i32 {
 
 inline fn in_steps(reading: u16, dark: F64, sensitivity: F64) -> i32 {
   steps = (F64(reading) - dark) / sensitivity * F64(steps_per_count)
-  i32(steps.round_half_even().to_int_clamped(-max_steps, max_steps))
+  i32(steps.round().to_int_clamped(-max_steps, max_steps))
 }
 
 // Corrects a run of readings that begins at the camera's pixel `first`.
@@ -112,4 +143,33 @@ pub fn Calibration.corrected_frame(self, pixels: [u16]) -> List<i32> {
   var out = List.filled(pixels.size, i32(0))
   @correct(0, pixels, edit out)
   out
+}
+
+// A working pixel's corrected reading is never clipped, and is right to half a step.
+pub proof fn corrects_closely(known: Calibration, at: Int, reading: u16) {
+  require 0 <= at < known.works.size, known.works[at]
+
+  spec exact = (F64(reading) - known.dark[at]) / known.sensitivity[at]
+  claim (F64(known.corrected(at, reading)) / 1024.0 - exact).abs() <= 0.0005
+
+  rounds_closely(reading, known.dark[at], known.sensitivity[at])
+}
+
+proof fn rounds_closely(reading: u16, dark: F64, sensitivity: F64) {
+  require 0.0 <= dark <= 65_535.0, 0.25 <= sensitivity <= 4.0
+
+  spec exact = (F64(reading) - dark) / sensitivity
+  claim (F64(in_steps(reading, dark, sensitivity)) / 1024.0 - exact).abs() <= 0.0005
+}
+
+// What's read back from a calibration makes the very same one again.
+pub proof fn can_be_kept(known: Calibration) {
+  (width, height) = (known.size().0, known.size().1)
+  claim Calibration.new(
+    width,
+    height,
+    known.dark_levels(),
+    known.sensitivities(),
+    known.found(),
+  ) returns again and identical(again, known)
 }

@@ -43,6 +43,7 @@ fn Tally.kept_frames(self) -> Int { @frames - 2 }
 
 // Takes in frames for a calibration, in any order. Its memory doesn't grow with their number.
 pub type Calibrator { width: Side, height: Side, darks: Tally, flats: Tally }
+  claim @darks.sums.size == @width * @height and @flats.sums.size == @width * @height
 
 // Makes a calibrator for frames of this size, from 64 to 65,535 pixels each way.
 export fn Calibrator.new(width: Int, height: Int) -> Calibrator fails BadCalibration {
@@ -57,16 +58,34 @@ export fn Calibrator.new(width: Int, height: Int) -> Calibrator fails BadCalibra
 }
 
 // Adds a frame that was taken with the shutter closed. Its pixels are listed row by row.
-export fn Calibrator.add_dark(edit self, pixels: [u16]) fails WrongSize { @darks.add(pixels) }
+export fn Calibrator.add_dark(edit self, pixels: [u16]) fails WrongSize {
+  claim fails == (pixels.size != @width * @height)
+  claim if fails { identical(self, old self) } else { @darks.frames == old @darks.frames + 1 }
+  claim identical(@flats, old @flats)
+
+  @darks.add(pixels)
+}
 
 // Adds a frame that was taken in even light.
-export fn Calibrator.add_flat(edit self, pixels: [u16]) fails WrongSize { @flats.add(pixels) }
+export fn Calibrator.add_flat(edit self, pixels: [u16]) fails WrongSize {
+  claim fails == (pixels.size != @width * @height)
+  claim if fails { identical(self, old self) } else { @flats.frames == old @flats.frames + 1 }
+  claim identical(@darks, old @darks)
+
+  @flats.add(pixels)
+}
 
 // Makes a calibration from the frames so far. A pixel is found stuck if all its dark readings are
 // more than `hot_margin` counts above the median dark level, or if its sensitivity is under 0.25 or
 // over 4.
 export fn Calibrator.calibration(self, hot_margin: Int = default_hot_margin) -> Calibration
     fails BadCalibration {
+  claim if succeeds {
+    0 <= hot_margin <= 65_535
+      and @darks.frames >= 10
+      and (@flats.frames == 0 or @flats.frames >= 10)
+  }
+
   if not 0 <= hot_margin <= 65_535 { fail :hot_margin }
   if @darks.frames < min_frames { fail :too_few_dark_frames }
   if 0 < @flats.frames < min_frames { fail :too_few_flat_frames }

@@ -3,6 +3,7 @@
 import ./calibration { Calibration, steps_per_count }
 import ./geometry { Shift, Side }
 import ./level { Level }
+import ./stuck { read_alike }
 
 // Where the sample was in one accepted frame, compared with the first frame of its stack.
 pub data DriftPoint { frame: Int, shift: Shift }
@@ -202,4 +203,21 @@ pub proof fn never_darkens(
 
   claim total(exposures, width, usable, calibration, at)
     >= least * coverage(exposures, width, usable, at)
+}
+
+// Two stacks give one picture if they differ only in what stuck pixels read in their last frames.
+pub proof fn pictures_alike(a: Stack, b: Stack) {
+  last = a.exposures.size - 1
+
+  require a.width == b.width, a.height == b.height, a.usable == b.usable, a.drift == b.drift
+  require identical(a.calibration, b.calibration), last >= 0, b.exposures.size == last + 1
+  require a.exposures[..last] == b.exposures[..last]
+  require a.exposures[last].shift == b.exposures[last].shift
+  require read_alike(a.exposures[last].pixels, b.exposures[last].pixels, a.usable)
+
+  claim identical(a.picture(), b.picture())
+
+  prove a.exposures == a.exposures[..last] + [a.exposures[last]]
+  prove b.exposures == a.exposures[..last] + [b.exposures[last]]
+  prove every at in 0..a.sums.size { a.sums[at] == b.sums[at] and a.counts[at] == b.counts[at] }
 }

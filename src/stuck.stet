@@ -325,6 +325,9 @@ fn Window.mend_stripes(self, edit plane: Plane) {
 // Returns whether every working pixel has one reading.
 pub fn all_read_the_same(pixels: [u16], usable: [Bool]) -> Bool {
   require pixels.size == usable.size
+  claim result == every at, works in usable {
+    if works and usable.find(true) is some(first) { pixels[at] == pixels[first] }
+  }
 
   first = usable.find(true) else return true
   for at in first..pixels.size {

@@ -298,7 +298,6 @@ fn ignores_listed_pixels(stacker: Stacker, a: [u16], b: [u16]) -> ProofOnly<Bool
   prove identical(first.tracker, second.tracker)
   prove identical(first.finished, second.finished)
   proof if one is not :rejected(_) { stack.pictures_alike(first.stack, second.stack) }
-  prove identical(first.stack.picture(), second.stack.picture())
   proof_only(
     one == other
       and identical(first.tracker, second.tracker)

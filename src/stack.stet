@@ -217,7 +217,5 @@ pub proof fn pictures_alike(a: Stack, b: Stack) {
 
   claim identical(a.picture(), b.picture())
 
-  prove a.exposures == a.exposures[..last] + [a.exposures[last]]
-  prove b.exposures == a.exposures[..last] + [b.exposures[last]]
   prove every at in 0..a.sums.size { a.sums[at] == b.sums[at] and a.counts[at] == b.counts[at] }
 }

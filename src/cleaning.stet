@@ -55,13 +55,41 @@ const clump_steepness = 8
 // Levels the clumps that are too large for a median to remove. It looks along rows if `step` is 1,
 // and along columns if it's the frame's width.
 fn flatten_clumps<T: Level>(edit pixels: [T], step: Int, limit: Int) {
-  for at in step..pixels.size {
-    if (pixels[at].counts() - pixels[at - step].counts()).abs() > limit {
-      // A clump at the edge of the frame can only be seen from its other side.
-      flatten_clump_at(edit pixels, at, step, limit)
-      flatten_clump_at(edit pixels, at - step, -step, limit)
-    }
+  if T.per_count == 1 {
+    for at in step..pixels.size { flatten_clumps_beside(edit pixels, at, step, limit) }
+    return
   }
+
+  // Rounding corrected readings one at a time is slow, and most runs have no edge to look for.
+  for start in step..pixels.size by scanned_at_once {
+    end = min(start + scanned_at_once, pixels.size)
+    steepest = largest_difference(pixels[start..end], pixels[start - step..end - step])
+    if steepest <= limit * T.per_count { continue }
+    for at in start..end { flatten_clumps_beside(edit pixels, at, step, limit) }
+  }
+}
+
+inline fn flatten_clumps_beside<T: Level>(edit pixels: [T], at: Int, step: Int, limit: Int) {
+  if (pixels[at].counts() - pixels[at - step].counts()).abs() > limit {
+    // A clump at the edge of the frame can only be seen from its other side.
+    flatten_clump_at(edit pixels, at, step, limit)
+    flatten_clump_at(edit pixels, at - step, -step, limit)
+  }
+}
+
+const scanned_at_once = 64
+
+simd fn largest_difference<T: Level>(a: [T], b: [T]) -> Int {
+  require a.size == b.size
+
+  // No two levels are far enough apart to wrap.
+  var largest = i32(0)
+  for x in 0..a.size {
+    (one, other) = (i32(a[x].steps()), i32(b[x].steps()))
+    largest = max(largest, max(one, other) -% min(one, other))
+  }
+
+  largest
 }
 
 fn flatten_clump_at<T: Level>(edit pixels: [T], start: Int, step: Int, limit: Int) {

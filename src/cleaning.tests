@@ -214,6 +214,8 @@ test "corrected readings are cleaned as raw ones are, however far outside their 
 ) {
   var raw = sensor.expose(light(dark_sample(seed)), 0.01, F64(gain), seed), rng = random.new(seed)
   for _ in 0..60 { raw[rng.below(raw.size)] = 65_535 }
+  clump = rng.below(raw.size - 4 * microscope.width)
+  for i in 0..16 { raw[clump + i / 4 * microscope.width + i % 4] = 60_000 }
   corrected = raw.map(reading => i32((pedestal + reading) * steps_per_count))
   (plain, moved) = (clean(raw, microscope.width), clean(corrected, microscope.width))
   expect (moved.photon, moved.residue) == (plain.photon, plain.residue)

@@ -246,7 +246,7 @@ fn bridge_line(known: [Bool], start: Int, step: Int, size: Int, edit best: Map<I
 fn Bridge.cost(self) -> (Bool, Int) { (@from == @to, @before + @after) }
 
 // Returns the part of a frame that's aligned, in which nothing depends on what stuck pixels read.
-pub fn Repairs.apply<T: Level>(self, pixels: [T]) -> List<T> {
+pub fn Repairs.apply<T: Level>(self, take pixels: List<T>) -> List<T> {
   proved require pixels.size == @usable.size
 
   var kept = @blanked(pixels)
@@ -266,16 +266,16 @@ fn Window.cleaned<T: Level>(self, take repaired: List<T>, filling: Filling) -> C
 }
 
 // The stuck readings are wiped first, so they can't get through even if a bridge is misplaced.
-fn Repairs.blanked<T: Level>(self, pixels: [T]) -> List<T> {
+fn Repairs.blanked<T: Level>(self, take pixels: List<T>) -> List<T> {
   proved require pixels.size == @usable.size
-  claim result.size == pixels.size
-  claim every at, pixel in pixels {
+  claim result.size == (old pixels).size
+  claim every at, pixel in old pixels {
     result[at] == if @usable[at] { pixel } else { 0 }
   }
 
-  var blank = copy pixels
+  var blank = pixels
   for done, stuck_at in @stuck {
-    invariant every at, pixel in pixels {
+    invariant every at, pixel in old pixels {
       blank[at] == if @stuck[..done].has(at) { 0 } else { pixel }
     }
 

@@ -123,6 +123,34 @@ void a_shadow_is_no_detail_and_hides_no_clear_sample() {
   expect(lost == 0, "a clear sample is followed in a shadow, but " + std::to_string(lost) + " weren't");
 }
 
+// The marks are the same in every frame, so they could make any two look alike.
+void marks_hide_no_jolt_and_no_change_of_view() {
+  int passed = sum_over_samples([](Random &random) {
+    Marked camera;
+    camera.uneven_offsets(random).hot_pixels(random).uneven_gains(random).dust(random).falloff();
+    stacker::Stacker stacker({side, side}, {}, camera.calibrate(10, 10000, random));
+    std::vector<Spot> first = scatter(100, 100, random), second = scatter(100, 100, random);
+    auto push = [&](const std::vector<Spot> &spots, const std::vector<Stay> &stays) {
+      return stacker.push(camera.expose(light_of(spots, 30, stays), random));
+    };
+
+    for (int frame = 0; frame < 3; frame++) push(first, still);
+    push(first, {{1, 11, -6}});
+    push(first, {{0.6, 0, 0}, {0.4, 20, -12}});
+    push(first, still);
+    for (int frame = 0; frame < 3; frame++) push(second, still);
+
+    std::vector<int> reasons;
+    for (stacker::RejectedFrame rejected : stacker.rejections()) reasons.push_back(rejected.reason.kind);
+    std::vector<stacker::Picture> finished = stacker.take_finished();
+    return reasons == std::vector<int>{stacker_Rejection_jolted, stacker_Rejection_blurred,
+                                       stacker_Rejection_different_view, stacker_Rejection_different_view} &&
+           finished.size() == 1 && finished[0].drift.size() == 4 && stacker.picture()->drift[0].frame == 8;
+  });
+
+  expect(passed == samples, "a jolt, a double image and a new view are noticed behind marks");
+}
+
 int main() {
   each_reading_is_corrected_for_the_pixel_that_took_it();
 
@@ -154,6 +182,13 @@ int main() {
         Sensor{double(gain)});
   }
 
+  // README.md gives these limits, so change both or neither.
+  it_stacks_well("a faint sample and 10 dark frames", {10, 2, 0, 10},
+                 [](Marked &camera, Random &random) { camera.uneven_offsets(random); });
+  it_stacks_well("10 flat frames as bright as the background", {200, 5000, 5000, 10},
+                 [](Marked &camera, Random &random) { camera.uneven_gains(random); });
+
+  marks_hide_no_jolt_and_no_change_of_view();
   a_shadow_is_no_detail_and_hides_no_clear_sample();
   return has_failed;
 }

@@ -13,4 +13,7 @@ frame 81 rejected: different view
 frame 82 rejected: different view
 stack-0.pgm: 78 frames, which drifted by (20, -8)
 stack-83.pgm: 41 frames, which drifted by (10, -4)
+calibrated a dusty camera, and found 196 stuck pixels
+calibrated-0.pgm: 41 frames, which drifted by (10, -4)
+without the calibration, 41 frames were rejected
 END

@@ -90,3 +90,38 @@ class Camera {
   std::mt19937 random_;
   std::vector<stacker::Pixel> stuck_;
 };
+
+// A camera whose pixels have uneven offsets and gains, with dust in front of them.
+class DustyCamera {
+ public:
+  DustyCamera(int width, int height, unsigned seed) : camera_(width, height, seed) {
+    std::mt19937 random(seed + 1);
+    std::normal_distribution<double> normal;
+    for (int at = 0; at < width * height; at++) {
+      offsets_.push_back(random() % 60);
+      gains_.push_back(1 + 0.03 * normal(random));
+    }
+
+    for (int speck = 0; speck < 8; speck++) {
+      int x = random() % width, y = random() % height;
+      for (int at = 0; at < width * height; at++) {
+        gains_[at] *= 1 - 0.3 * std::exp(-std::pow(std::hypot(at % width - x, at / width - y), 2) / 32);
+      }
+    }
+  }
+
+  std::vector<uint16_t> expose(std::vector<float> light) {
+    for (size_t at = 0; at < light.size(); at++) light[at] *= gains_[at];
+    std::vector<uint16_t> pixels = camera_.expose(light);
+    for (size_t at = 0; at < pixels.size(); at++) pixels[at] = std::min(pixels[at] + offsets_[at], 65535);
+    return pixels;
+  }
+
+  std::vector<uint16_t> dark_frame() { return expose(std::vector<float>(gains_.size(), 0)); }
+  std::vector<uint16_t> flat_frame() { return expose(std::vector<float>(gains_.size(), 5000)); }
+
+ private:
+  Camera camera_;
+  std::vector<int> offsets_;
+  std::vector<double> gains_;
+};

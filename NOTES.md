@@ -96,3 +96,9 @@ Rules 3 to 8 and 11 hold within the limits that README.md gives.
   pixel that took it. Frames are aligned and judged by those. Pictures average them, unclipped, to
   0.01 of a count or one part in 100,000, whichever is more.
 - Found pixels join the listed ones, and every rule for listed pixels covers them.
+- A frame whose working pixels all read the same, as a dropped or saturated one does, has too little
+  detail, whatever its corrected readings show.
+- The hot margin is given when the calibration is asked for, so the same frames can be tried with
+  another. Asking leaves them in the calibrator.
+- Kept found pixels may come in any order, or twice. A found pixel's kept sensitivity may be anything,
+  and is read back as it was given.

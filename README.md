@@ -8,7 +8,8 @@ and it aligns and averages them. It rejects jolted frames, and starts afresh whe
     dist/acquire dist
 
 The demo stacks a simulated session, and says which frames it rejected and why. Compare
-dist/frame-0.pgm with dist/stack-0.pgm. The other programs in dist/ are the C++ tests.
+dist/frame-0.pgm with dist/stack-0.pgm. Then it calibrates a dusty, uneven camera, whose frames can't
+be stacked otherwise, and writes dist/calibrated-0.pgm. The other programs in dist/ are the C++ tests.
 
 ## Use it
 ```cpp
@@ -76,11 +77,11 @@ limits more frames are rejected, and a session may be split into several stacks.
 | 40 spots with a standard deviation of 2 pixels, in 256 × 256 | 1.4 | 1.8 | 3.5 | 11 |
 | The same spots, on an electron-multiplying camera at 60 and 1,000 | 1.6 | | | |
 
-**List a field stop as stuck or crop it off, and correct for dust before you push a frame.** A sample
-inside a listed border or stop stacks about as well as a cropped one. Anything sharp that's fixed
-to the camera, other than stuck pixels and row or column offsets, looks like a sample that stays put.
-That includes offsets that differ from pixel to pixel by as much as the noise. Don't smooth or
-resample a frame, since its noise would pass for detail.
+**Calibrate a camera that has dust or uneven pixels, and a field stop too unless you list it as stuck
+or crop it off.** A sample inside a listed border or stop stacks about as well as a cropped one.
+Without a calibration, anything sharp that's fixed to the camera, other than stuck pixels and row or
+column offsets, looks like a sample that stays put. That includes offsets that differ from pixel to
+pixel by as much as the noise. Don't smooth or resample a frame, since its noise would pass for detail.
 
 The shifts follow a clear sample, and not a bright particle that moves by itself, which is averaged
 like anything else. Nor does a marker that stays put hide a change of view. A bead that's the only
@@ -90,9 +91,66 @@ On one core of an AMD EPYC, a frame takes about 3 ms at 512 × 512, 70 ms at 204
 8192 × 8192, and up to half as long again if it has a bright speck. A sample with only fine detail
 takes several times as long, and more with a large `max_step`: 0.5 s at 1024 × 1024 if that's 100.
 Memory peaks at about 50 bytes a pixel, or 100 with a speck or a field stop, however many frames are
-stacked.
+stacked. A calibration adds about a tenth to the time, and 20 bytes a pixel. A field stop adds about
+half to the time, whether it's listed or found.
+
+## Calibrate it
+```cpp
+#include <cstdio>
+
+#include "camera.hpp"
+#include "stacker.hpp"
+
+int main() {
+  DustyCamera camera(512, 512, 1);
+  stacker::Calibrator calibrator(512, 512);
+  for (int i = 0; i < 32; i++) {
+    calibrator.add_dark(camera.dark_frame());  // The shutter is closed.
+    calibrator.add_flat(camera.flat_frame());  // The light is even. These are optional.
+  }
+  stacker::Calibration made = calibrator.calibration();  // You may pass a hot margin.
+
+  // To keep it, save these five values, and make it again from them.
+  stacker::Calibration kept(made.width(), made.height(), made.dark_levels(), made.sensitivities(),
+                            made.found());
+
+  Sample sample(512, 512, 6, 1);
+  stacker::Stacker stacker({512, 512}, {}, kept);  // Found pixels join any that you list.
+  for (int i = 0; i < 20; i++) stacker.push(camera.expose(sample.light(0.3 * i, 0)));
+  std::printf("%zu pixels are stuck, and %zu frames were rejected\n", kept.found().size(),
+              stacker.rejections().size());
+}
+```
+You still push raw frames. Each reading has its pixel's dark level taken off, and is divided by its
+sensitivity. Frames are aligned by those corrected readings, and pictures average them, so a mean may
+be negative or above 65,535. A stacker has its own copy of the calibration, and one can serve several
+threads. Save the levels and sensitivities as doubles, or the pictures won't be identical.
+
+It takes at least 10 dark frames, and either no flat frames or at least 10, in any order. Flats have
+to be 100 counts above the dark. A pixel is found stuck if its sensitivity is under 0.25 or over 4, or
+if all its dark readings are more than the hot margin (200 counts by default) above the median dark
+level. So flats find a field stop. A refusal throws `std::invalid_argument`, says what's wrong and
+changes nothing, so you can add frames and ask again. A calibrator holds 24 bytes a pixel, however
+many frames it's given. NOTES.md has the exact rules.
+
+**A calibration can't notice any of these, and the marks that they leave can hold a sample still or
+pass for one:**
+- **Saturated flats.** They look even, so dust and uneven gains go uncorrected.
+- **A change of exposure,** gain, temperature, binning or readout area, or dust that has moved.
+  Calibrate again after one.
+- **Light in the dark frames, or a sample in the flats.** It's taken for part of the camera.
+- **A saturated area in a frame that you push.** It has no marks, so correcting draws them in. A frame
+  whose working pixels all read the same is rejected, though.
+- **Its own noise,** which is the same in every frame. Make the flats add up to at least ten times the
+  sample's background, as ten flats that are as bright as it do. With a third of that, spots of 200
+  photons on 5,000 are misplaced.
+
+It also can't find a field stop that hides over nine tenths of the frame, or a pixel that only
+flickers now and then.
 
 ## Limits
+- **With a calibration** from only ten frames of each kind, the faintest samples need about a quarter
+  more light. Correcting a shadow raises its noise, so they need more there too.
 - **A particle** is ignored if it's up to 100 times as bright as a clear sample's spots and has a
   standard deviation of 1 to 5 pixels, but a bright fiber, or a particle among fewer than about 40
   spots or spots of under about 30 photons, may still drag the stack.
@@ -117,6 +175,8 @@ stacked.
 ## How it works
 | In src/ | Its job |
 |-|-|
+| calibrator, calibration | Measure each pixel from dark and flat frames, and correct its readings |
+| level, noise | Hold raw and corrected readings alike, and say where correcting has raised the noise |
 | stuck, cleaning | Hide stuck pixels and camera stripes from the alignment, and keep the photons |
 | mask | Say which pixels of a frame are left out of the alignment |
 | detail | Split a frame into bands from fine to coarse, and tell detail from noise |
@@ -127,19 +187,25 @@ stacked.
 | specks | Find and hide the few features that are far brighter than the rest |
 | reference | Keep running means with and without the specks, and choose which places a frame |
 | tracker | Tell drift from a jolt or a new view |
-| stack | Add up the frames as they came from the camera |
+| stack | Add up the frames as they came from the camera, or corrected |
 
 ## What's proved
 For every call that returns:
 - Each pixel of a picture is the exact sum of the accepted frames that covered it, at their reported
   shifts, divided by their number and rounded to a float. Its count is that number. Only listed stuck
-  pixels are left out.
+  pixels, and those that a calibration found, are left out.
+- With a calibration, the sum is of corrected readings, each by the camera pixel that took it. Each is
+  right to 0.0005 of a count, and none is clipped. A stacker keeps the calibration that it was given,
+  and refuses one of another size.
+- What's read back from a calibration makes the very same one again. Kept values are refused exactly
+  when their size, length or range is wrong. No calibration is made from too few frames, and a dark or
+  flat frame of the wrong size changes nothing.
 - So the edges never darken: before rounding, an average is no less than the least of its readings.
 - A rejected frame changes neither the stack, the finished pictures nor the reference that later
   frames are aligned with, and its reason is recorded. A frame of the wrong size changes nothing.
 - When a new stack starts, the old one's picture is kept until it's taken.
-- What a listed stuck pixel reads can't change a frame's outcome, any picture, or anything that later
-  frames are judged by.
+- What a listed or found pixel reads can't change a frame's outcome, any picture, or anything that
+  later frames are judged by.
 - An added frame's shift is within `max_step` of the last accepted frame's, along x and y, unless
   it's the last of `settle_frames` in a row that agree. They agree if each aligns with the one before
   it, within `max_step`. Only frames that fail the test for detail can come between them.
@@ -159,6 +225,9 @@ that's left behind, as they are. Whether those judge rightly is only tested.
 - That an empty frame is rejected whatever is listed, and that listing a border is like cropping it.
 - That unlisted stuck pixels and patches don't sway a shift, and that filling in listed ones doesn't.
 - That a camera's gain loses no sample, and how faint a sample can be.
+- That dark and flat frames give the right levels, sensitivities and found pixels, and that dim flats
+  are refused.
+- That the marks which a calibration has measured don't sway a shift or pass for detail.
 - The C++ wrapper.
 
 The judgments are statistical, and have been tried on simulated frames only, not on a real

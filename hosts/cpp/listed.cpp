@@ -145,7 +145,7 @@ void listing_an_edge_is_as_good_as_cropping_it() {
 }
 
 // Refusing every frame would pass the tests of empty ones. A dense grid can hold a shift back by
-// over a pixel, as NOTES.md says, so there we only ask that every frame is stacked.
+// over a pixel, as README.md says, so there we only ask that every frame is stacked.
 void a_clear_sample_is_followed_past_what_is_listed() {
   int wrong = sum_over_samples([](Random &random) {
     int count = 0;

@@ -1,7 +1,10 @@
 # Notes
 
 ## Open questions about the spec
-None.
+- After a full picture, should the next frame be judged against it, or be taken like the very first
+  frame of a session? The ticket only says "the next accepted frame". It's judged, since otherwise a
+  jolted frame could begin a picture, against rule 5, and with 1 frame per picture none would ever be
+  noticed. So a real jump or a new view costs `settle_frames` - 1 frames there, as it does anywhere.
 
 ## Rules that must always hold
 1. Each pixel of my picture is the average of exactly the accepted frames that covered it, and its
@@ -21,6 +24,8 @@ None.
    accepted frames that covered it.
 10. What a found pixel reads in a pushed frame never changes an outcome or a picture.
 11. Marks that a calibration has measured never decide where a frame goes, or pass for detail.
+12. No picture has more frames than I set.
+13. Each accepted frame is in exactly one picture. No picture is empty, or is handed over twice.
 
 Rules 3 to 8 and 11 hold within the limits that README.md gives.
 
@@ -78,6 +83,16 @@ Rules 3 to 8 and 11 hold within the limits that README.md gives.
   standard deviation under a pixel lose some frames, since they're so like stuck pixels.
 - A lattice can pass for detail in one frame and start the first stack. Later frames are still judged
   against it.
+
+## Rules of frames per picture
+- It's from 1 to 65,535, or 0 for no limit, which is the default. Only accepted frames count,
+  including the one that started the stack, and each new stack counts from the beginning.
+- The frame that fills a stack is reported as usual, and its picture is finished in the same push.
+  There's no current picture until the next accepted frame, which is reported as starting a stack.
+- Until then, frames are judged against the full stack, and a jolt's shift is counted from its first
+  frame. The one that starts the next stack also has to align with itself, like any first frame.
+- The frames after that are aligned with the new stack alone, and its drift is counted afresh.
+- The five frames for which dimmer features have to hold are counted across full pictures.
 
 ## Rules of calibration
 - A pixel's dark level is the mean of its dark readings, less one highest and one lowest. Its response

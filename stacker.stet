@@ -169,9 +169,11 @@ export fn Stacker.push(edit self, pixels: [u16]) -> Outcome fails WrongSize {
   claim @stack.usable == old @stack.usable and @stack.width == old @stack.width
   claim identical(@stack.calibration, old @stack.calibration)
 
+  spec was_open = not (old @stack).drift.is_empty()
+
   // The outcome is the tracker's, so all that's proved of that holds here.
   claim if succeeds {
-    identical((result, @tracker), (old @tracker).after((old self).cleaned(pixels)))
+    identical((result, @tracker), (old @tracker).after((old self).cleaned(pixels), was_open))
   }
 
   // A rejected frame changes nothing but the list of rejections.
@@ -227,7 +229,7 @@ export fn Stacker.push(edit self, pixels: [u16]) -> Outcome fails WrongSize {
   expected = @stack.usable.size
   if pixels.size != expected { fail WrongSize { expected, given: pixels.size } }
 
-  outcome = @tracker.follow(@cleaned(pixels))
+  outcome = @tracker.follow(@cleaned(pixels), is_open: not @stack.drift.is_empty())
   match outcome {
     :rejected(reason) => @rejections.push(RejectedFrame { frame: @frames, reason })
     :added(shift) => @stack.add(@frames, pixels, shift)

@@ -72,9 +72,9 @@ spec fn fresh_start(frame: Frame, max_step: Int) -> Outcome {
 }
 
 // Returns what `follow` would, and the tracker that it would leave.
-pub spec fn Tracker.after(self, cleaned: Cleaned) -> (Outcome, Tracker) {
+pub spec fn Tracker.after(self, cleaned: Cleaned, is_open: Bool) -> (Outcome, Tracker) {
   var tracker = copy self
-  outcome = tracker.follow(cleaned)
+  outcome = tracker.follow(cleaned, is_open)
   (outcome, tracker)
 }
 
@@ -82,7 +82,9 @@ pub fn Tracker.new(max_step: Int, settle_frames: Int) -> Tracker {
   Tracker { max_step, settle_frames }
 }
 
-pub fn Tracker.follow(edit self, take cleaned: Cleaned) -> Outcome {
+// A stack that isn't open takes no more frames. They're still judged against it, so that a bad one
+// can't start the next stack, and the first that suits it does.
+pub fn Tracker.follow(edit self, take cleaned: Cleaned, is_open: Bool) -> Outcome {
   spec seen = Frame.of(old cleaned)
 
   claim if not seen.has_detail() {
@@ -100,14 +102,16 @@ pub fn Tracker.follow(edit self, take cleaned: Cleaned) -> Outcome {
   claim if seen.has_detail() and old @reference is none { result == afresh }
 
   // Until a change has settled, a frame that has jumped or can't be aligned is rejected. Any other
-  // is added, unless it has left the first frame's view behind or may have jumped to another.
+  // is added, unless the stack is closed, or the frame has left the first one's view behind or may
+  // have jumped to another.
   claim if seen.has_detail() and old @reference is some(reference) {
     is_settled = (old self).is_convinced_by(seen)
     if reference.locate(seen, 2 * @max_step) returns fit {
       has_jumped = not is_within(fit.shift(), reference.shift, @max_step)
       if has_jumped and not is_settled {
         result == :rejected(:jolted(fit.shift()))
-      } else if reference.is_left_behind(fit.shift())
+      } else if not is_open
+          or reference.is_left_behind(fit.shift())
           or (has_jumped and reference.may_be_another_view(seen, fit)) {
         result == afresh
       } else {
@@ -147,7 +151,8 @@ pub fn Tracker.follow(edit self, take cleaned: Cleaned) -> Outcome {
 
   // A jump may have been a move to another view, so then enough features have to agree.
   @forget_misfits()
-  if edit @reference is some(kept)
+  if is_open
+      and edit @reference is some(kept)
       and not kept.is_left_behind(fit.shift())
       and not (is_jolted and kept.may_be_another_view(frame, fit)) {
     kept.add(frame, fit)

@@ -1,15 +1,18 @@
 import ./microscope { Spot, doubled, expose, light, pattern, sample, smeared, width }
 
-// Returns what becomes of each exposure, in a new tracker.
+// Returns what becomes of each exposure, in a new tracker. The stack is closed for those whose
+// numbers are in `closed`.
 fn outcomes(
   exposures: [List<F64>],
   noise: F64 = 20.0,
   max_step: Int = 4,
   settle_frames: Int = 3,
+  closed: List<Int> = [],
 ) -> List<Outcome> {
   var tracker = Tracker.new(max_step, settle_frames), all = List<Outcome>()
   for seed, levels in exposures {
-    all.push(tracker.follow(cleaning.clean(expose(levels, noise, seed), width)))
+    cleaned = cleaning.clean(expose(levels, noise, seed), width)
+    all.push(tracker.follow(cleaned, is_open: not closed.has(seed)))
   }
 
   all
@@ -140,4 +143,28 @@ test "a creep of a fiftieth of a pixel per frame is followed to the nearest pixe
 test "a sample that bleaches to a fifth stays in one stack" {
   exposures = List.filled_by(40, i => view(1, i / 4).map(level => level * (0.96).powi(i)))
   expect outcomes(exposures, 10.0)[1..] == List.filled_by(39, i => added((i + 1) / 4))
+}
+
+test "a frame that suits a closed stack starts the next, and shifts are counted from it" {
+  expect outcomes([view(1), view(1, 3), view(1, 6), view(1, 8)], closed: [2])
+    == [:started, added(3), :started, added(2)]
+}
+
+test "a bad frame can't follow a closed stack" {
+  (bad, outcome) = each(
+    (light([]), blank),
+    (view(1, 9), jolted(9)),
+    (smeared(sample(1), 0.0, 8.0), blurred),
+    (doubled(sample(1), 0.3, 12.0, 0.0), blurred),
+    (view(2), different),
+  )
+
+  expect outcomes([view(1), bad, view(1, 1), view(1, 2)], 5.0, closed: [1, 2])
+    == [:started, outcome, :started, added(1)]
+}
+
+test "a lasting jump or a new view follows one once it has settled" {
+  (next, outcome) = each((view(1, 12), jolted(12)), (view(2), different))
+  expect outcomes([view(1)] + List.filled(4, next), closed: [1, 2, 3])
+    == [:started, outcome, outcome, :started, added(0)]
 }

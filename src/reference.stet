@@ -214,6 +214,15 @@ pub fn Reference.add(edit self, take frame: Frame, placement: Placement) {
   @shift = placement.shift()
 }
 
+// Returns how many frames in a row have shown this one's dimmer features, just before it.
+pub fn Reference.held_before(self, frame: Frame, placement: Placement) -> Int {
+  if frame.is_rich() and (placement.by is :dim or not @has_specks(frame)) { @steady } else { 0 }
+}
+
+// Counts frames of earlier stacks too. Otherwise a speck could hide a change of view early in every
+// stack, and all through a short one.
+pub fn Reference.count_as_held(edit self, frames: Int) { @steady += frames }
+
 // Returns whether so little of the first frame's view is left that it's time for a new stack.
 pub fn Reference.is_left_behind(self, shift: Shift) -> Bool {
   // A cleaned frame has lost a pixel at each edge.

@@ -151,10 +151,10 @@ pub fn Tracker.follow(edit self, take cleaned: Cleaned, is_open: Bool) -> Outcom
 
   // A jump may have been a move to another view, so then enough features have to agree.
   @forget_misfits()
-  if is_open
-      and edit @reference is some(kept)
+  if edit @reference is some(kept)
       and not kept.is_left_behind(fit.shift())
       and not (is_jolted and kept.may_be_another_view(frame, fit)) {
+    if not is_open { return @start(frame, held: kept.held_before(frame, fit)) }
     kept.add(frame, fit)
     return :added(fit.shift())
   }
@@ -162,11 +162,13 @@ pub fn Tracker.follow(edit self, take cleaned: Cleaned, is_open: Bool) -> Outcom
   @start(frame)
 }
 
-// Makes a frame the new reference, unless it can't even be aligned with itself.
-fn Tracker.start(edit self, frame: Frame) -> Outcome {
-  fresh = Reference.new(frame)
+// Makes a frame the new reference, unless it can't even be aligned with itself. Its dimmer
+// features have already held for `held` frames.
+fn Tracker.start(edit self, frame: Frame, held: Int = 0) -> Outcome {
+  var fresh = Reference.new(frame)
   _ = fresh.locate(frame, 2 * @max_step) catch reason { return :rejected(reason) }
 
+  fresh.count_as_held(held)
   @reference = fresh
   @forget_misfits()
   :started

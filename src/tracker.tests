@@ -168,3 +168,18 @@ test "a lasting jump or a new view follows one once it has settled" {
   expect outcomes([view(1)] + List.filled(4, next), closed: [1, 2, 3])
     == [:started, outcome, outcome, :started, added(0)]
 }
+
+test "behind a marker, the five frames that a sample has to hold run on across closed stacks" {
+  marker = [Spot { x: 50.0, y: 50.0, brightness: 20_000.0 }]
+  (first, second) = (light(sample(1) + marker), light(sample(2) + marker))
+  closed = each([3], [2, 4], [1, 2, 3, 4, 5])
+  expect outcomes(List.filled(4, first) + [second], 5.0, closed: closed)[4] is not :rejected(_)
+  expect outcomes(List.filled(5, first) + [second], 5.0, closed: closed)[5] == different
+}
+
+test "and a sample that's new in every frame never holds" {
+  marker = [Spot { x: 50.0, y: 50.0, brightness: 20_000.0 }]
+  exposures = List.filled_by(8, i => light(sample(i) + marker))
+  expect outcomes(exposures, 5.0, closed: List.filled_by(8, i => i))
+    == List.filled(8, Outcome.started)
+}

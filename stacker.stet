@@ -26,6 +26,7 @@ pub type BadCalibration = calibration.BadCalibration
 
 export const default_max_step = 4
 export const default_settle_frames = 3
+export const default_frames_per_picture = 0
 export const default_hot_margin = calibrator.default_hot_margin
 
 pub data Settings {
@@ -38,6 +39,9 @@ pub data Settings {
 
   // How many frames in a row must agree on a new view or position to be believed. At least 2.
   settle_frames: Int = default_settle_frames,
+
+  // How many accepted frames finish a picture, from 1 to 65,535. With 0 there's no limit.
+  frames_per_picture: Int = default_frames_per_picture,
 }
 
 // Frames are numbered from 0, in the order they were pushed.
@@ -50,12 +54,14 @@ pub type BadSettings =
   | stuck_pixel_outside_frame
   // The calibration is for frames of another width or height.
   | calibration_size
+  | frames_per_picture
 
 pub type Stacker {
   repairs: Repairs,
   tracker: Tracker,
+  frames_per_picture: Int,
 
-  // It's empty until a frame has been accepted.
+  // It's empty until a frame has been accepted, and again after one has filled it.
   stack: Stack,
   finished: List<Picture> = [],
   rejections: List<RejectedFrame> = [],
@@ -71,6 +77,7 @@ spec fn can_stack(settings: Settings, stuck: [Pixel]) -> Bool {
     and 64 <= settings.height <= 65_535
     and 1 <= settings.max_step <= 65_535
     and settings.settle_frames >= 2
+    and 0 <= settings.frames_per_picture <= 65_535
     and stuck.all(pixel => 0 <= pixel.x < settings.width and 0 <= pixel.y < settings.height)
 }
 
@@ -82,6 +89,7 @@ spec fn Stacker.is_new(self, settings: Settings) -> Bool {
     and @finished.is_empty()
     and @rejections.is_empty()
     and @frames == 0
+    and @frames_per_picture == settings.frames_per_picture
     and @tracker.max_step == settings.max_step
     and @tracker.settle_frames == settings.settle_frames
     and @tracker.misfits.size == 0
@@ -139,6 +147,7 @@ fn checked(settings: Settings, stuck: [Pixel]) -> (Side, Side, List<Bool>) fails
   height = Side.of(settings.height) else fail :frame_size
   if not 1 <= settings.max_step <= geometry.max_side { fail :max_step }
   if settings.settle_frames < 2 { fail :settle_frames }
+  if not 0 <= settings.frames_per_picture <= 65_535 { fail :frames_per_picture }
 
   var usable = List.filled(width * height, true)
   for pixel in stuck {
@@ -158,11 +167,17 @@ inline fn Stacker.around(take empty: Stack, settings: Settings) -> Stacker {
     none => Repairs.new(empty.width, empty.usable)
   }
 
-  Stacker { repairs, tracker: Tracker.new(settings.max_step, settings.settle_frames), stack: empty }
+  Stacker {
+    repairs,
+    tracker: Tracker.new(settings.max_step, settings.settle_frames),
+    frames_per_picture: settings.frames_per_picture,
+    stack: empty,
+  }
 }
 
 // Aligns a frame and adds it to the stack, or says why not. Its pixels are listed row by row, with
-// no padding. If it starts a new stack, the old one's picture waits for `take_finished`.
+// no padding. If it fills a stack, or starts one in place of another, the picture of the stack that
+// has ended waits for `take_finished`.
 export fn Stacker.push(edit self, pixels: [u16]) -> Outcome fails WrongSize {
   claim fails == (pixels.size != old @stack.width * old @stack.height)
   claim if fails { identical(self, old self) } else { @frames == old @frames + 1 }
@@ -234,14 +249,21 @@ export fn Stacker.push(edit self, pixels: [u16]) -> Outcome fails WrongSize {
     :rejected(reason) => @rejections.push(RejectedFrame { frame: @frames, reason })
     :added(shift) => @stack.add(@frames, pixels, shift)
     :started => {
-      if not @stack.drift.is_empty() { @finished.push(@stack.picture()) }
-      @stack = Stack.new(@stack.width, @stack.height, @stack.usable, @stack.calibration)
+      if not @stack.drift.is_empty() { @finished.push(finish(edit @stack)) }
       @stack.add(@frames, pixels, Shift {})
     }
   }
 
+  if 0 < @frames_per_picture <= @stack.drift.size { @finished.push(finish(edit @stack)) }
   @frames += 1
   outcome
+}
+
+// Returns a stack's picture, and leaves it empty.
+fn finish(edit ended: Stack) -> Picture {
+  picture = ended.picture()
+  ended = Stack.new(ended.width, ended.height, ended.usable, ended.calibration)
+  picture
 }
 
 fn Stacker.cleaned(self, pixels: [u16]) -> cleaning.Cleaned {
@@ -256,7 +278,8 @@ fn Stacker.cleaned(self, pixels: [u16]) -> cleaning.Cleaned {
   }
 }
 
-// Returns the average of the stack that's being built, or none if no frame has been accepted.
+// Returns the average of the stack that's being built, or none if no frame has been accepted since
+// the last picture was finished.
 export fn Stacker.picture(self) -> Picture? {
   claim (result is none) == @stack.drift.is_empty()
   claim if result is some(picture) { @stack.is_shown_by(picture) }
@@ -265,7 +288,7 @@ export fn Stacker.picture(self) -> Picture? {
 }
 
 // Hands over the pictures of the stacks that have ended, oldest first. They take up memory until
-// they're taken, so call this whenever a frame starts a new stack.
+// they're taken, so call this after each frame that's accepted.
 export fn Stacker.take_finished(edit self) -> List<Picture> {
   claim identical(result, old @finished) and @finished.is_empty()
 

@@ -12,6 +12,8 @@ test "settings are checked" {
   expect Stacker(Settings { width: 64, height: 65_536 }, []) fails :frame_size
   expect Stacker(Settings { ..settings, max_step: each(0, 65_536) }, []) fails :max_step
   expect Stacker(Settings { ..settings, settle_frames: 1 }, []) fails :settle_frames
+  too_few_or_many = Settings { ..settings, frames_per_picture: each(-1, 65_536) }
+  expect Stacker(too_few_or_many, []) fails :frames_per_picture
   outside = each(Pixel { x: width, y: 0 }, Pixel { x: 0, y: height }, Pixel { x: -1, y: 1 })
   expect Stacker(settings, [outside]) fails :stuck_pixel_outside_frame
 }
@@ -223,9 +225,22 @@ fn expect_average_of(picture: Picture, shots: [Shot], stuck: Set<Pixel>) {
 
 test "a session's pictures are those of a model that knows the truth" (seed: u8, events: Session) {
   set_time_limit(120s)
+  expect_the_model(seed, events, frames_per_picture: 0)
+}
+
+type FewFrames = Int where 1 <= it <= 4
+
+test "and so they are with a set number of frames" (seed: u8, events: Session, limit: FewFrames) {
+  set_time_limit(120s)
+  expect_the_model(seed, events, frames_per_picture: limit)
+}
+
+fn expect_the_model(seed: u8, events: Session, frames_per_picture: Int) {
   var rng = random.new(seed)
   stuck = List.filled_by(20, _ => Pixel { x: rng.below(width), y: rng.below(height) })
-  var stacker = Stacker(settings, stuck), stacks = List<List<Shot>>(), rejected = List<Int>()
+  var stacker = Stacker(Settings { ..settings, frames_per_picture }, stuck)
+  var stacks = List<List<Shot>>(), rejected = List<Int>(), pictures = List<Picture>()
+  var is_full = false
   var view = Int(seed), x = 0, y = 0, frame = 0
 
   // Each event gives some frames that must be rejected, and then one that must be accepted.
@@ -251,13 +266,23 @@ test "a session's pictures are those of a model that knows the truth" (seed: u8,
     }
 
     pixels = frame_of(view, x, y, frame)
-    _ = stacker.push(pixels)
-    if index == 0 or event is :move_stage { stacks.push([]) }
+    starts = index == 0 or is_full or event is :move_stage
+    expect (stacker.push(pixels) == :started) == starts
+    if starts { stacks.push([]) }
     stacks[stacks.size - 1].push(Shot { frame, pixels, x, y })
+    is_full = stacks[stacks.size - 1].size == frames_per_picture
+    expect (stacker.picture() is none) == is_full
     frame += 1
+
+    // Pictures are taken at once, or left to wait.
+    if rng.below(3) == 0 {
+      pictures += stacker.take_finished()
+      expect pictures.size == if is_full { stacks.size } else { stacks.size - 1 }
+    }
   }
 
-  pictures = stacker.take_finished() + [stacker.picture() else panic("frames were accepted")]
+  pictures += stacker.take_finished()
+  if stacker.picture() is some(current) { pictures.push(current) }
   expect pictures.size == stacks.size and stacker.take_finished().is_empty()
   for i, picture in pictures { expect_average_of(picture, stacks[i], Set.of(stuck)) }
   expect stacker.rejections().map(rejection => rejection.frame) == rejected
@@ -408,4 +433,29 @@ test "a frame that's all black or all saturated isn't given a calibration's mark
   pixels[0] = 7
   var stacker = Stacker.calibrated(settings, [], known)
   expect stacker.push(pixels) == :rejected(:too_little_detail)
+}
+
+test "each full picture is what a new stacker gives, with the same list and calibration" {
+  (camera, listed) = (uneven_camera(1), [Pixel { x: 30, y: 10 }])
+  limit = each(1, 3)
+  var stacker =
+    Stacker.calibrated(Settings { ..settings, frames_per_picture: limit }, listed, camera)
+  for first in 0..3 * limit by limit {
+    var fresh = Stacker.calibrated(settings, listed, camera)
+    for i in first..first + limit {
+      pixels = marked_by(camera, expose(light(sample(1), 0.7 * F64(i), -0.4 * F64(i)), 30.0, i))
+      expect stacker.push(pixels) == fresh.push(pixels)
+    }
+
+    [picture] = stacker.take_finished() else panic("one stack has been filled")
+    expect picture.mean.map(value => value.bits()) + picture.counts == bits_of(fresh)
+  }
+}
+
+test "drift is counted afresh in each picture, and can still end one early" {
+  (limit, sizes) = each((5, [5, 5, 2]), (9, [8, 4]))
+  var stacker = Stacker(Settings { ..settings, frames_per_picture: limit }, [])
+  for i in 0..12 { _ = stacker.push(frame_of(1, 4 * i, 0, i)) }
+  pictures = stacker.take_finished() + [stacker.picture() else panic("the last stack has room")]
+  expect pictures.map(picture => picture.drift.size) == sizes
 }

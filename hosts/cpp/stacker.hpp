@@ -26,6 +26,7 @@ struct Settings {
   int64_t height;
   int64_t max_step = stacker_default_max_step;
   int64_t settle_frames = stacker_default_settle_frames;
+  int64_t frames_per_picture = stacker_default_frames_per_picture;
 };
 
 struct Picture {
@@ -209,6 +210,7 @@ class Stacker {
     plain.height = settings.height;
     plain.max_step = settings.max_step;
     plain.settle_frames = settings.settle_frames;
+    plain.frames_per_picture = settings.frames_per_picture;
 
     stacker_StackerOrBadSettings made;
     stacker_PixelSlice listed{stuck.data(), stuck.size()};
@@ -285,6 +287,8 @@ class Stacker {
       case stacker_BadSettings_settle_frames: return "settle_frames must be at least 2";
       case stacker_BadSettings_stuck_pixel_outside_frame: return "a stuck pixel is outside the frame";
       case stacker_BadSettings_calibration_size: return "the calibration is for frames of another size";
+      case stacker_BadSettings_frames_per_picture:
+        return "frames_per_picture must be from 1 to 65535, or 0 for no limit";
     }
     return "unknown problem with the settings";
   }

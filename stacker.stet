@@ -66,11 +66,62 @@ pub type Stacker {
   finished: List<Picture> = [],
   rejections: List<RejectedFrame> = [],
   frames: Size = 0,
+
+  // The pictures that have been taken, oldest first.
+  handed_over: ProofOnly<List<Picture>> = proof_only([]),
 }
   claim @repairs.usable == @stack.usable
   claim if @stack.calibration is some(known) { known.dark.size == @stack.usable.size }
-  claim @tracker.position() == @stack.drift.last()?.shift
-  claim every method except [push] { identical(self, Stacker { ..old self, finished: @finished }) }
+  claim @stack.exposures.size == @stack.drift.size
+  claim @tracker.position() == @last_accepted()?.shift
+
+  // No picture is empty, or has more frames than were set.
+  claim @frames_per_picture == 0 or @stack.drift.size < @frames_per_picture
+  claim every picture in @ended() {
+    picture.drift.size >= 1
+      and (@frames_per_picture == 0 or picture.drift.size <= @frames_per_picture)
+  }
+
+  // Each frame is in exactly one picture, counting those that were taken, or else was rejected.
+  claim every frame: Int {
+    @ended().sum(picture => times_in(picture.drift, frame))
+        + times_in(@stack.drift, frame)
+        + @rejections.count(rejected => rejected.frame == frame)
+      == Int(0 <= frame < @frames)
+  }
+
+  claim every method except [push] {
+    identical(self, Stacker { ..old self, finished: @finished, handed_over: @handed_over })
+  }
+
+// Returns the picture of every stack that has ended, whether or not it has been taken.
+spec fn Stacker.ended(self) -> [Picture] { @handed_over + @finished }
+
+spec fn times_in(drift: [DriftPoint], frame: Int) -> Int {
+  drift.count(point => point.frame == frame)
+}
+
+spec fn Stacker.last_accepted(self) -> DriftPoint? {
+  @stack.drift.last() else (try @ended().last()).drift.last()
+}
+
+// Says that these frames are the stack, or if they fill it, the newest finished picture. `earlier`
+// is all the other finished ones.
+spec fn Stacker.has_stacked(
+  self,
+  exposures: [Exposure],
+  drift: [DriftPoint],
+  earlier: [Picture],
+) -> Bool {
+  if drift.size == @frames_per_picture {
+    @stack.drift.is_empty()
+      and @finished.last() is some(picture)
+      and @stack.would_give(exposures, drift, picture)
+      and identical(@finished, earlier + [picture])
+  } else {
+    @stack.exposures == exposures and @stack.drift == drift and identical(@finished, earlier)
+  }
+}
 
 spec fn can_stack(settings: Settings, stuck: [Pixel]) -> Bool {
   64 <= settings.width <= 65_535
@@ -86,7 +137,7 @@ spec fn Stacker.is_new(self, settings: Settings) -> Bool {
     and @stack.drift.is_empty()
     and @stack.width == settings.width
     and @stack.height == settings.height
-    and @finished.is_empty()
+    and @ended().size == 0
     and @rejections.is_empty()
     and @frames == 0
     and @frames_per_picture == settings.frames_per_picture
@@ -159,7 +210,8 @@ fn checked(settings: Settings, stuck: [Pixel]) -> (Side, Side, List<Bool>) fails
 }
 
 inline fn Stacker.around(take empty: Stack, settings: Settings) -> Stacker {
-  proved require empty.drift.is_empty()
+  proved require empty.drift.is_empty() and empty.exposures.size == 0
+  proved require settings.frames_per_picture >= 0
   proved require if empty.calibration is some(known) { known.dark.size == empty.usable.size }
 
   repairs = match empty.calibration {
@@ -182,7 +234,8 @@ export fn Stacker.push(edit self, pixels: [u16]) -> Outcome fails WrongSize {
   claim fails == (pixels.size != old @stack.width * old @stack.height)
   claim if fails { identical(self, old self) } else { @frames == old @frames + 1 }
   claim @stack.usable == old @stack.usable and @stack.width == old @stack.width
-  claim identical(@stack.calibration, old @stack.calibration)
+  claim @stack.height == old @stack.height and identical(@stack.calibration, old @stack.calibration)
+  claim @frames_per_picture == old @frames_per_picture and identical(@handed_over, old @handed_over)
 
   spec was_open = not (old @stack).drift.is_empty()
 
@@ -200,16 +253,23 @@ export fn Stacker.push(edit self, pixels: [u16]) -> Outcome fails WrongSize {
 
   claim if succeeds and result is not :rejected(_) { @rejections == old @rejections }
 
-  // An accepted frame is in the stack once, as it came, at the shift that's reported.
+  // An accepted frame is stacked once, as it came, at the shift that's reported.
   claim if succeeds and result is :added(shift) {
-    @stack.exposures == old @stack.exposures + [Exposure { pixels, shift }]
-      and @stack.drift == old @stack.drift + [DriftPoint { frame: old @frames, shift }]
-      and identical(@finished, old @finished)
+    @has_stacked(
+      old @stack.exposures + [Exposure { pixels, shift }],
+      old @stack.drift + [DriftPoint { frame: old @frames, shift }],
+      old @finished,
+    )
   }
 
+  // Starting afresh loses no picture.
   claim if succeeds and result is :started {
-    @stack.exposures == [Exposure { pixels, shift: Shift {} }]
-      and @stack.drift == [DriftPoint { frame: old @frames, shift: Shift {} }]
+    kept = if was_open { [(old @stack).picture()] } else { List<Picture>() }
+    @has_stacked(
+      [Exposure { pixels, shift: Shift {} }],
+      [DriftPoint { frame: old @frames, shift: Shift {} }],
+      old @finished + kept,
+    )
   }
 
   // A jolted frame isn't added. A frame is within `max_step` of the last one in the picture, unless
@@ -221,7 +281,7 @@ export fn Stacker.push(edit self, pixels: [u16]) -> Outcome fails WrongSize {
   }
 
   // Each frame counts once toward such a run, and only a blank one can come between.
-  claim if succeeds and not @stack.drift.is_empty() {
+  claim if succeeds and @last_accepted() is not none {
     seen = Frame.of((old self).cleaned(pixels))
     counted = if seen.has_detail() { [seen] } else { List<Frame>() }
     @tracker.misfits.size == 0
@@ -230,12 +290,6 @@ export fn Stacker.push(edit self, pixels: [u16]) -> Outcome fails WrongSize {
 
   claim @tracker.max_step == old @tracker.max_step
     and @tracker.settle_frames == old @tracker.settle_frames
-
-  // Starting afresh loses no picture.
-  claim if succeeds and result is :started {
-    kept = if (old @stack).drift.is_empty() { List<Picture>() } else { [(old @stack).picture()] }
-    identical(@finished, old @finished + kept)
-  }
 
   claim if succeeds and not Frame.of((old self).cleaned(pixels)).has_detail() {
     result == :rejected(:too_little_detail)
@@ -261,6 +315,11 @@ export fn Stacker.push(edit self, pixels: [u16]) -> Outcome fails WrongSize {
 
 // Returns a stack's picture, and leaves it empty.
 fn finish(edit ended: Stack) -> Picture {
+  claim identical(result, (old ended).picture())
+  claim ended.exposures.size == 0 and ended.drift.is_empty()
+  claim ended.width == old ended.width and ended.height == old ended.height
+  claim ended.usable == old ended.usable and identical(ended.calibration, old ended.calibration)
+
   picture = ended.picture()
   ended = Stack.new(ended.width, ended.height, ended.usable, ended.calibration)
   picture
@@ -291,7 +350,9 @@ export fn Stacker.picture(self) -> Picture? {
 // they're taken, so call this after each frame that's accepted.
 export fn Stacker.take_finished(edit self) -> List<Picture> {
   claim identical(result, old @finished) and @finished.is_empty()
+  claim identical(@handed_over, old @handed_over + result)
 
+  @handed_over = proof_only(@handed_over + @finished)
   replace(edit @finished, [])
 }
 
@@ -321,8 +382,31 @@ fn ignores_listed_pixels(stacker: Stacker, a: [u16], b: [u16]) -> ProofOnly<Bool
   prove identical(stacker.cleaned(a), stacker.cleaned(b))
   prove one == other
   prove identical(first.tracker, second.tracker)
+  proof if one is not :rejected(_) {
+    if first.stack.drift.is_empty() {
+      earlier = if one is :started {
+        stacker.stack.exposures[..0]
+      } else {
+        stacker.stack.exposures[..]
+      }
+
+      shift = if one is :added(at) { at } else { Shift {} }
+      last = first.finished.size - 1
+      stack.finished_alike(
+        first.stack,
+        second.stack,
+        earlier,
+        Exposure { pixels: a, shift },
+        Exposure { pixels: b, shift },
+        first.finished[last],
+        second.finished[last],
+      )
+    } else {
+      stack.pictures_alike(first.stack, second.stack)
+    }
+  }
+
   prove identical(first.finished, second.finished)
-  proof if one is not :rejected(_) { stack.pictures_alike(first.stack, second.stack) }
   proof_only(
     one == other
       and identical(first.tracker, second.tracker)

@@ -164,16 +164,27 @@ pub fn Stack.picture(self) -> Picture {
 
 // Says that each pixel is the average of exactly the frames that covered it.
 pub spec fn Stack.is_shown_by(self, picture: Picture) -> Bool {
+  @would_give(@exposures, @drift, picture)
+}
+
+// Says the same of any frames from this stack's camera.
+pub spec fn Stack.would_give(
+  self,
+  exposures: [Exposure],
+  drift: [DriftPoint],
+  picture: Picture,
+) -> Bool {
   picture.width == @width
     and picture.height == @height
-    and picture.drift == @drift
+    and picture.drift == drift
     and picture.mean.size == @usable.size
     and picture.counts.size == @usable.size
     and every at in 0..@usable.size {
-      count = coverage(@exposures, @width, @usable, at)
-      sum = total(@exposures, @width, @usable, @calibration, at)
+      count = coverage(exposures, @width, @usable, at)
+      sum = total(exposures, @width, @usable, @calibration, at)
       divisor = if @calibration is none { count } else { count * steps_per_count }
       picture.counts[at] == count
+        and Int.min_value() <= sum <= Int.max_value()
         and identical(
           picture.mean[at],
           if count == 0 { F32.nan() } else { F32(F64(sum) / F64(divisor)) },
@@ -218,4 +229,24 @@ pub proof fn pictures_alike(a: Stack, b: Stack) {
   claim identical(a.picture(), b.picture())
 
   prove every at in 0..a.sums.size { a.sums[at] == b.sums[at] and a.counts[at] == b.counts[at] }
+}
+
+// The same goes for the pictures that they've finished, whose last frames were `from_a` and
+// `from_b`.
+pub proof fn finished_alike(
+  a: Stack,
+  b: Stack,
+  earlier: [Exposure],
+  from_a: Exposure,
+  from_b: Exposure,
+  one: Picture,
+  other: Picture,
+) {
+  require a.width == b.width, a.height == b.height, a.usable == b.usable
+  require identical(a.calibration, b.calibration)
+  require from_a.shift == from_b.shift, read_alike(from_a.pixels, from_b.pixels, a.usable)
+  require a.would_give(earlier + [from_a], one.drift, one)
+  require b.would_give(earlier + [from_b], one.drift, other)
+
+  claim identical(one, other)
 }

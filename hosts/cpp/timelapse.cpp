@@ -171,9 +171,29 @@ bool a_marker_hides_no_change_of_view_in_a_short_stack(Random &random) {
   return push_all(stacker, frames) == "start 0 0 0| start 0 different view different view start 0 0 0|";
 }
 
+// The frames are as small as can be, and so bright that their sums need all of 32 bits.
+void the_greatest_limit_is_reached() {
+  Random random(1);
+  Frame whole = moving_sample(1, random)[0], frame;
+  for (int at = 0; at < 64 * 64; at++) frame.push_back(whole[at / 64 * side + at % 64] + 65000);
+
+  stacker::Stacker stacker({64, 64, 4, 3, 65535});
+  for (int i = 0; i <= 65535; i++) stacker.push(frame);
+  Pictures finished = stacker.take_finished();
+  expect(finished.size() == 1 && finished[0].counts == std::vector<uint32_t>(64 * 64, 65535) &&
+             finished[0].mean == std::vector<float>(frame.begin(), frame.end()) &&
+             current_of(stacker) == "[65535@0]",
+         "65,535 frames finish a picture, and the next starts another");
+}
+
 #define EXPECT_OF_EACH_SAMPLE(trial) expect(sum_over_samples(trial) == samples, #trial)
 
-int main() {
+int main(int argc, char **argv) {
+  if (argc == 2 && std::strcmp(argv[1], "greatest") == 0) {
+    the_greatest_limit_is_reached();
+    return has_failed;
+  }
+
   EXPECT_OF_EACH_SAMPLE(every_fourth_frame_finishes_a_picture);
   EXPECT_OF_EACH_SAMPLE(only_accepted_frames_count);
   EXPECT_OF_EACH_SAMPLE(a_new_view_begins_the_count_again);

@@ -10,6 +10,7 @@ and it aligns and averages them. It rejects jolted frames, and starts afresh whe
 The demo stacks a simulated session, and says which frames it rejected and why. Compare
 dist/frame-0.pgm with dist/stack-0.pgm. Then it calibrates a dusty, uneven camera, whose frames can't
 be stacked otherwise, and writes dist/calibrated-0.pgm. The other programs in dist/ are the C++ tests.
+`stet test --scripts` runs them, except for the one in slow/.
 
 ## Use it
 ```cpp
@@ -94,6 +95,43 @@ Memory peaks at about 50 bytes a pixel, or 100 with a speck or a field stop, how
 stacked. A calibration adds about a tenth to the time, and 20 bytes a pixel. A field stop adds about
 half to the time, whether it's listed or found.
 
+## Make a time-lapse
+Set `frames_per_picture` to get one picture from every so many accepted frames. It's from 1 to 65,535,
+or 0 for no limit, which is the default. Any other value throws `std::invalid_argument`.
+```cpp
+#include <cstdio>
+
+#include "camera.hpp"
+#include "stacker.hpp"
+
+int main() {
+  Sample sample(512, 512, 5, 1);
+  Camera camera(512, 512, 1);
+  stacker::Settings settings{512, 512};
+  settings.frames_per_picture = 8;
+  stacker::Stacker stacker(settings, camera.stuck());
+
+  for (int i = 0; i < 20; i++) {
+    stacker.push(camera.expose(sample.light(0.3 * i, 0)));
+    for (const stacker::Picture &done : stacker.take_finished()) {
+      std::printf("after frame %d, a picture of %zu frames\n", i, done.drift.size());
+    }
+  }
+
+  if (auto rest = stacker.picture()) std::printf("%zu frames are left over\n", rest->drift.size());
+}
+```
+The frame that fills a stack is reported as usual, and its picture is waiting when that push returns.
+**Take the finished pictures after every push,** since each holds 8 bytes a pixel until you do. There's
+then no current picture until the next accepted frame, which is reported as starting a stack. Each
+picture keeps the view of its own first frame, and counts its shifts from there.
+
+Until that frame comes, frames are still judged against the full stack, so a jolt is rejected there as
+it is anywhere else. A stack that ends early, as when the view changes, is finished with the frames
+that it has, and the count begins again. Frame numbers and the list of rejections run on, and listed
+pixels and a calibration apply to every picture. A frame takes about a tenth longer with 8 frames per
+picture, and a third longer with 1.
+
 ## Calibrate it
 ```cpp
 #include <cstdio>
@@ -156,7 +194,8 @@ flickers now and then.
   spots or spots of under about 30 photons, may still drag the stack.
 - **A change of view behind a marker** is noticed if a clear sample has held steady for five accepted
   frames and is then all replaced, but one that comes sooner or keeps many spots may be averaged in.
-- **Focus that drifts slowly** is accepted until spots are nearly three times as wide.
+- **Focus that drifts slowly** is accepted until spots are nearly three times as wide. That's counted
+  within a stack, so a time-lapse can follow it further.
 - **Noise that's smooth across pixels,** as when a fifth of a reading bleeds into the next, can let an
   empty frame start a stack, and have a faint sample's frames rejected as different views.
 - **A frame that's torn** by a rolling shutter is added if 15% of its rows moved, and nearly never if
@@ -204,13 +243,20 @@ For every call that returns:
 - A rejected frame changes neither the stack, the finished pictures nor the reference that later
   frames are aligned with, and its reason is recorded. A frame of the wrong size changes nothing.
 - When a new stack starts, the old one's picture is kept until it's taken.
+- No picture is empty, or has more frames than `frames_per_picture` if that's set. The push that brings
+  a stack to that number finishes its picture, and leaves no current one. A setting that's out of range
+  is refused.
+- Each accepted frame is in exactly one picture, whether that's current, finished or already taken. So
+  no picture is handed over twice.
 - What a listed or found pixel reads can't change a frame's outcome, any picture, or anything that
   later frames are judged by.
 - An added frame's shift is within `max_step` of the last accepted frame's, along x and y, unless
   it's the last of `settle_frames` in a row that agree. They agree if each aligns with the one before
   it, within `max_step`. Only frames that fail the test for detail can come between them.
 - A frame that aligns within `max_step` is always added, and so is the last of such a run if it
-  aligns and enough of its features agree, unless the sample has left the first frame's view behind.
+  aligns and enough of its features agree, unless the sample has left the first frame's view behind
+  or the stack is full. Then it starts a new stack, if it can be aligned with itself. A full stack
+  rejects the same frames as jolted or unaligned that it would with room.
 - A frame that can't be aligned with the stack is never added to it. At the end of such a run it
   starts a new one, if it can be aligned with itself. So does the first frame that has detail.
 - A frame that fails the test for detail is rejected, and gets no shift.
@@ -224,6 +270,7 @@ that's left behind, as they are. Whether those judge rightly is only tested.
 - That a bright speck outvotes no clear sample, and that it takes three spots to go on after a jump.
 - That an empty frame is rejected whatever is listed, and that listing a border is like cropping it.
 - That unlisted stuck pixels and patches don't sway a shift, and that filling in listed ones doesn't.
+- That the five frames for which a sample has to hold behind a marker are counted across pictures.
 - That a camera's gain loses no sample, and how faint a sample can be.
 - That dark and flat frames give the right levels, sensitivities and found pixels, and that dim flats
   are refused.

@@ -229,16 +229,12 @@ flickers now and then.
 | stack | Add up the frames as they came from the camera, or corrected |
 
 ## What's proved
-For every call that returns:
+These hold for every call that returns.
+
+**Pictures**
 - Each pixel of a picture is the exact sum of the accepted frames that covered it, at their reported
   shifts, divided by their number and rounded to a float. Its count is that number. Only listed stuck
   pixels, and those that a calibration found, are left out.
-- With a calibration, the sum is of corrected readings, each by the camera pixel that took it. Each is
-  right to 0.0005 of a count, and none is clipped. A stacker keeps the calibration that it was given,
-  and refuses one of another size.
-- What's read back from a calibration makes the very same one again. Kept values are refused exactly
-  when their size, length or range is wrong. No calibration is made from too few frames, and a dark or
-  flat frame of the wrong size changes nothing.
 - So the edges never darken: before rounding, an average is no less than the least of its readings.
 - A rejected frame changes neither the stack, the finished pictures nor the reference that later
   frames are aligned with, and its reason is recorded. A frame of the wrong size changes nothing.
@@ -248,21 +244,34 @@ For every call that returns:
   is refused.
 - Each accepted frame is in exactly one picture, whether that's current, finished or already taken. So
   no picture is handed over twice.
-- What a listed or found pixel reads can't change a frame's outcome, any picture, or anything that
-  later frames are judged by.
-- An added frame's shift is within `max_step` of the last accepted frame's, along x and y, unless
-  it's the last of `settle_frames` in a row that agree. They agree if each aligns with the one before
-  it, within `max_step`. Only frames that fail the test for detail can come between them.
-- A frame that aligns within `max_step` is always added, and so is the last of such a run if it
-  aligns and enough of its features agree, unless the sample has left the first frame's view behind
-  or the stack is full. Then it starts a new stack, if it can be aligned with itself. A full stack
-  rejects the same frames as jolted or unaligned that it would with room.
-- A frame that can't be aligned with the stack is never added to it. At the end of such a run it
-  starts a new one, if it can be aligned with itself. So does the first frame that has detail.
-- A frame that fails the test for detail is rejected, and gets no shift.
+- What a listed or found pixel reads in a frame that you push can't change that frame's outcome, any
+  picture, or anything that later frames are judged by.
 
-The last four take the alignment, and the tests for detail, for features that agree and for a view
-that's left behind, as they are. Whether those judge rightly is only tested.
+**Calibrations**
+- With a calibration, a picture averages corrected readings. Each is corrected for the camera pixel
+  that took it, to within 0.0005 of a count of what the calibration says, and none is clipped.
+- A stacker keeps the calibration that it was given, and refuses one of another size.
+- What's read back from a calibration makes the very same one again. Kept values are refused exactly
+  when their size, length or range is wrong.
+- No calibration is made from too few frames, and a dark or flat frame of the wrong size changes
+  nothing.
+
+**Which frames are accepted**
+
+The library judges whether a frame has detail, whether and where it aligns, whether its features
+match after a jump, and whether the sample has left the first frame's view. What it does with those
+judgments is proved. **That they're right is only tested,** and a jolt or a new view that they miss is
+averaged in. REVIEWS.md has some cases.
+- A frame that fails the test for detail is rejected, and gets no shift.
+- A frame that aligns within `max_step` of the last accepted one, along x and y, is added.
+- A frame that aligns further away is rejected as jolted, until the change has settled. Then it's
+  added if enough of its features match, and otherwise starts a new stack.
+- A frame that can't be aligned is rejected until the change has settled, and then starts a new stack.
+- A change has settled at the last of `settle_frames` such frames in a row, if each aligns with the one
+  before it, within `max_step`. Frames that fail the test for detail are skipped.
+- If the stack is full, or the sample has left its first frame's view, a frame that would have been
+  added starts a new stack instead. The first frame that has detail starts one too.
+- A frame that would start a stack is rejected if it can't be aligned with itself.
 
 ## What's only tested
 - That good frames are accepted with the right shifts, and that empty ones have too little detail.

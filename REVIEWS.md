@@ -52,7 +52,7 @@ spot (standard deviation 3, peak 3,000) that stays in the middle of the frame. C
      new stack (16 of 20). A fall to 200, a fall at frame 30 and a rise are all fine.
 
 ### For the owner to decide
-README.md names each of these gaps. I tried them, and each can spoil a picture with no warning:
+README.md or NOTES.md names these gaps. I tried them, and each can spoil a picture with no warning:
 - A change of view behind the marker at frame 3 mixes both samples (20 of 20).
 - A frame is added with 15% of its rows torn, a twin of 10%, or a twin of 30% that's 60 pixels away.
 - Among 10 spots, the marker holds the shifts back, by as much as all 15 pixels of drift (16 of 20).
@@ -65,7 +65,7 @@ README.md names each of these gaps. I tried them, and each can spoil a picture w
 - Listing a grid of lines that are 5 pixels wide and 12 apart puts shifts 2 pixels out, and splits
   the stack.
 
-README.md doesn't name the first two of these, and understates the third:
+Neither names the first two of these, and README.md understates the third:
 - A frame whose last 30% of rows were lost, and read 0, is added. It darkens that part of the picture.
 - Unlisted dead pixels are harmless at 3% of the frame, but at 10% put shifts up to 3 pixels out.
 - With `max_step` at 65,535, a frame of tests.cpp's `fine_texture` takes about 50 s at 2048 × 2048,

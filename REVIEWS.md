@@ -70,3 +70,77 @@ Neither names the first two of these, and README.md understates the third:
 - Unlisted dead pixels are harmless at 3% of the frame, but at 10% put shifts up to 3 pixels out.
 - With `max_step` at 65,535, a frame of tests.cpp's `fine_texture` takes about 50 s at 2048 × 2048,
   against 1 s by default.
+
+## 2027-01-09, at bed5f11
+A second review of the same code, from C++, with the frames, sample and marker of the one above. Its
+bugs aren't repeated here. I looked at what one odd frame does to later ones, uneven light, fast creep,
+narrow frames, long sessions, threads and memory. Nothing panicked. These gave right answers:
+- Bright-field, clipped 8-bit and dense samples, and a clear one over 3,000 frames.
+- Double images at 1 frame per picture, after long drift, while bleaching and beside a particle.
+- Smears and lost focus behind a marker that has held, and a lasting turn of 1 to 3 degrees.
+- Empty frames under 11 kinds of list on 6 cameras, and on 20 calibrated cameras.
+- Unlisted patches beside listed pixels or beside each other.
+- A stacker handed between threads, and one calibration shared by 200. Memory stayed level over 40,000
+  frames whose pictures another thread took.
+
+### Bugs, worst first
+1. **With a marker, one bad frame early in a stack misplaces every good frame after it.**
+   - Input: the marker, and a sample that's at (i, 0) in frame i, for 30 frames. In frame 3 the
+     sample's light is off, and only the marker shows.
+   - Right: frames 4 to 29 are added at (4, 0) to (29, 0), as they are with no marker. README.md says
+     that "the shifts follow a clear sample", and see rule 8. Its limit on a change of view in the first
+     five frames may excuse adding frame 3, but not misplacing the others.
+   - Seen: frames 3 and 4 are added at (0, 0), 5 at (1, 0), and so on. Every later frame is 4 pixels
+     out from frames 0 to 2, so the picture is doubled, and nothing is rejected (99 of 100). The same
+     happens if in frame 3 the sample is jolted by 70 pixels (95 of 100), or blurred by a standard
+     deviation of 5 (94 of 100). Frames 1, 2 and 4 do it too, and frame 5 doesn't.
+2. **With a marker, one flash of even light does that too, even after the sample has held.**
+   - Input: the marker, and a sample that's at (0.3 i, 0) in frame i, for 40 frames. Frame 10 alone has
+     a background of 1,500.
+   - Right: every frame is added where the sample is, as with no marker (100 of 100). See rule 8.
+     NOTES.md also says that a change in an even background doesn't start a stack.
+   - Seen: frame 10 is rightly added at (3, 0), but clear frame 11 at (1, 0). All 29 frames after the
+     flash are about 2 pixels out, and nothing is rejected (97 of 100). A flash at frame 30, with a
+     creep of 0.1, does the same (20 of 20).
+   - With a creep of 1, good frames 11 and 12 are rejected and the stack is split (99 of 100). With a
+     still sample, another that replaces it at frame 13 is averaged in (17 of 20), although the first
+     has held for 13 accepted frames.
+3. **Under a smooth beam of light, an empty frame is accepted.**
+   - Input: no calibration, and five frames with no sample. The light is 2 photons plus a Gaussian in
+     the middle of the frame, with a standard deviation of 40 pixels and a peak of 2,000. From frame 5
+     on, that beam lights a sample whose spots are half as bright again as their background.
+   - Right: frames 0 to 4 have too little detail, and 5 starts the only stack, as in even light. See
+     SPEC.md's last rule, and rule 3. README.md only excuses what's sharp and fixed to the camera. And
+     if the beam did count as detail, frames that all show it wouldn't be different views.
+   - Seen: frame 0 starts a stack, frames 1 to 6 are each "a different view", and 7 starts another. So
+     there's a finished picture of nothing, and two good frames are lost (73 of 100 exactly so). Five
+     empty frames start a stack in 20 of 20 if the standard deviation is 31 or 41, or 61 at 512 × 512.
+     At 256 × 256, one of 64 is fine.
+4. **A sample that creeps within a raised `max_step` loses frames as "a different view".**
+   - Input: frames 64 wide and 256 high, a `max_step` of 8, and a sample with 75 spots in view that's at
+     (7 i, 0) in frame i.
+   - Right: frame 3 has drifted over a quarter of the width, so it starts a new stack, and nothing is
+     rejected. NOTES.md says so, and that the search "always reaches twice `max_step`".
+   - Seen: frames 3 and 4 are rejected and 5 starts a stack, and so on, which loses two frames in five
+     (20 of 20). Half are lost at 256 × 256 with a `max_step` of 60 and a creep of 50, and at 512 × 512
+     with 130 and 110. A creep of 40 at 256 × 256 is fine, as is the default `max_step`.
+
+### For the owner to decide
+README.md or NOTES.md names these gaps. Each can spoil a picture with no warning:
+- Once a sample has bleached behind the marker, frames are still added, up to 17 pixels out (4 of 4).
+- Ten fixed spots with a peak of 1,000 pin a clear sample, and hide a change of view (20 of 20). Seven
+  don't.
+- A drifting lattice is ambiguous alone, but with the marker some frames are added at wrong shifts.
+- If the camera's offset moves 50 counts after a calibration with dust, empty frames are stacked (about
+  19 of 20). A move of 10 is harmless.
+- A hot stripe 6 columns wide that appears after a calibration holds shifts back (19 of 20). With no
+  calibration it's harmless.
+
+Neither names these:
+- On a steady background of 1,500, the marker pins spots of 100 photons (20 of 20) that stack perfectly
+  without it. README.md's limit only mentions spots of under about 30.
+- Electrical interference, as a diagonal ripple of 20 counts with a new phase in each frame, puts a
+  clear sample's shifts 2 or 3 pixels out (over 70 of 100). At 10 counts it splits about half the
+  sessions, and at 5 it's harmless. Its period was 12 pixels along x and y.
+- A cosmic ray's track that's about 2 pixels wide lets an empty first frame start a stack (20 of 20).
+- With every other row listed, memory peaks at about 140 bytes a pixel, where README.md's most is 100.

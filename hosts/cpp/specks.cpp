@@ -3,10 +3,6 @@
 
 using Spots = std::vector<Spot>;
 
-double between(double least, double most, Random &random) {
-  return std::uniform_real_distribution<double>(least, most)(random);
-}
-
 Spots clear_sample(Random &random) { return scatter(100, 100, random); }
 
 Spots with(Spots spots, Spot speck) {
@@ -32,13 +28,6 @@ void a_wandering_particle_isnt_followed(int peak) {
     }
     return frames_followed(stacker);
   });
-}
-
-// Writes a letter for each outcome: started, added, or rejected as jolted, a different view or other.
-char letter_of(const stacker::Outcome &outcome) {
-  if (outcome.kind != stacker_Outcome_rejected) return outcome.kind == stacker_Outcome_added ? 'a' : 's';
-  if (outcome.rejected.kind == stacker_Rejection_jolted) return 'j';
-  return outcome.rejected.kind == stacker_Rejection_different_view ? 'd' : 'o';
 }
 
 void a_marker_hides_no_change_of_view(int peak) {

@@ -12,6 +12,10 @@ struct Spot {
   double x, y, peak, radius = 2;
 };
 
+inline double between(double least, double most, Random &random) {
+  return std::uniform_real_distribution<double>(least, most)(random);
+}
+
 inline std::vector<Spot> scatter(int in_view, double peak, Random &random) {
   std::uniform_real_distribution<double> place(-side / 4, side + side / 4);
   std::vector<Spot> spots(in_view * 9 / 4);
@@ -54,6 +58,15 @@ const Sensor multiplying{60, 500, 10, true};
 inline bool has_too_little_detail(const stacker::Outcome &outcome) {
   return outcome.kind == stacker_Outcome_rejected &&
          outcome.rejected.kind == stacker_Rejection_too_little_detail;
+}
+
+// Writes a letter for each outcome: started, added, or rejected as jolted, blurred, a different view
+// or other.
+inline char letter_of(const stacker::Outcome &outcome) {
+  if (outcome.kind != stacker_Outcome_rejected) return outcome.kind == stacker_Outcome_added ? 'a' : 's';
+  if (outcome.rejected.kind == stacker_Rejection_jolted) return 'j';
+  if (outcome.rejected.kind == stacker_Rejection_blurred) return 'b';
+  return outcome.rejected.kind == stacker_Rejection_different_view ? 'd' : 'o';
 }
 
 // Returns how many frames of a creeping sample were accepted, or 0 unless they form one stack with

@@ -1,0 +1,85 @@
+// Sessions in which a marker stays put over a clear sample, and it's known where the sample is.
+#pragma once
+
+#include <optional>
+
+#include "marks.hpp"
+
+using Spots = std::vector<Spot>;
+
+struct Place {
+  double x = 0, y = 0;
+
+  Place times(double factor) const { return {factor * x, factor * y}; }
+};
+
+// The sample reaches a whole frame beyond the view, each way.
+inline Spots wide_sample(Random &random, double in_view = 100) {
+  std::uniform_real_distribution<double> place(-side, 2 * side);
+  Spots spots(9 * in_view);
+  for (Spot &spot : spots) spot = {place(random), place(random), 100};
+  return spots;
+}
+
+inline Light light_at(const Spots &spots, Place at, double background = 2) {
+  return light_of(spots, background, {{1, at.x, at.y}});
+}
+
+// Frames that are smaller than `side` show the middle of the light.
+struct Session {
+  Session(Random &random, stacker::Settings settings = {side, side},
+          const std::vector<stacker::Pixel> &listed = {})
+      : random(random), size(settings.width), stacker(settings, listed) {}
+
+  Spot marker{127.5, 127.5, 3000, 3};
+
+  // It has a `letter_of` for each frame, or an x for one that was added over a pixel out of place.
+  std::string letters;
+
+  // Pushes a frame whose sample is at `truth`, or one that has no right place.
+  void show(Light light, std::optional<Place> truth) {
+    Light of_marker = light_of({marker}, 0, still), seen;
+    int edge = (side - size) / 2;
+    for (int i = 0; i < size * size; i++) {
+      int at = (edge + i / size) * side + edge + i % size;
+      seen.push_back(light[at] + of_marker[at]);
+    }
+
+    stacker::Outcome outcome = stacker.push(camera.expose(seen, random));
+    if (outcome.kind == stacker_Outcome_started) origin = truth;
+    bool is_misplaced = outcome.kind == stacker_Outcome_added && truth && !is_in_place(outcome.added, *truth);
+    letters += is_misplaced ? 'x' : letter_of(outcome);
+  }
+
+  void show(const Spots &spots, Place at) { show(light_at(spots, at), at); }
+
+  int count(const std::string &any_of, size_t first = 0) const {
+    return std::count_if(letters.begin() + first, letters.end(),
+                         [&](char letter) { return any_of.find(letter) != std::string::npos; });
+  }
+
+ private:
+  // If a stack's first frame has no right place, the others only have to agree with each other.
+  bool is_in_place(stacker_Shift shift, Place truth) {
+    if (!origin) origin = Place{truth.x - shift.x, truth.y - shift.y};
+    return std::abs(origin->x + shift.x - truth.x) <= 1 && std::abs(origin->y + shift.y - truth.y) <= 1;
+  }
+
+  Random &random;
+  int size;
+  Marked camera;
+  stacker::Stacker stacker;
+  std::optional<Place> origin;
+};
+
+// `trial` returns nothing if all went well, and otherwise what it saw.
+template <typename Trial>
+void expect_of_each_sample(const std::string &what, Trial trial) {
+  int failed = sum_over_samples([&](Random &random) {
+    std::string seen = trial(random);
+    if (!seen.empty()) std::printf("  %s\n", seen.c_str());
+    return !seen.empty();
+  });
+
+  expect(failed == 0, what + ", but not in " + std::to_string(failed) + " samples");
+}

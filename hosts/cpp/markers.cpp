@@ -12,7 +12,38 @@ void a_new_view_is_noticed_just_after_drift_starts_a_stack(int change) {
   });
 }
 
+// A stack may end because it's full, or the sample has crept or jumped out of its view. The view
+// changes in one of the next five frames.
+void a_sample_that_has_held_still_has_in_the_next_stack() {
+  expect_of_each_sample("a new view is noticed however the last stack ended", [](Random &random) {
+    for (int trial = 0; trial < 4; trial++) {
+      Spots first = wide_sample(random), second = wide_sample(random);
+      Session session(random, trial == 0 ? any_settings(random) : stacker::Settings{side, side});
+      session.marker = any_marker(random);
+      Place at, step = any_step(2, 3, random);
+      auto creep = [&](const Spots &spots, int frames) {
+        for (int i = 0; i < frames; i++) session.show(spots, at = at.plus(step));
+      };
+
+      creep(first, 5);
+      bool jumps = trial == 1;
+      if (jumps) {
+        while (std::max(std::abs(at.x), std::abs(at.y)) < 55) creep(first, 1);
+        at = at.plus(step.times(6));
+      }
+
+      while (session.letters.back() != 's' && session.letters.size() < 40) creep(first, 1);
+      creep(first, random() % 5);
+      int change = session.letters.size(), lost = change - session.count("sa");
+      creep(second, 3);
+      if (lost != (jumps ? 2 : 0) || session.letters.substr(change) != "dds") return session.letters;
+    }
+    return std::string();
+  });
+}
+
 int main() {
   for (int change : {66, 67, 68, 69}) a_new_view_is_noticed_just_after_drift_starts_a_stack(change);
+  a_sample_that_has_held_still_has_in_the_next_stack();
   return has_failed;
 }

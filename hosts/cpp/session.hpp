@@ -10,6 +10,7 @@ using Spots = std::vector<Spot>;
 struct Place {
   double x = 0, y = 0;
 
+  Place plus(Place other) const { return {x + other.x, y + other.y}; }
   Place times(double factor) const { return {factor * x, factor * y}; }
 };
 
@@ -71,6 +72,26 @@ struct Session {
   stacker::Stacker stacker;
   std::optional<Place> origin;
 };
+
+// A marker of any kind, anywhere in the view.
+inline Spot any_marker(Random &random) {
+  return {between(30, 226, random), between(30, 226, random), log_between(2000, 10000, random),
+          log_between(2, 4, random)};
+}
+
+// A step in any direction, which is from `least` to `most` pixels along x or y, whichever is more.
+inline Place any_step(double least, double most, Random &random) {
+  double along = log_between(least, most, random) * (random() % 2 ? 1 : -1);
+  double aside = along * between(-1, 1, random);
+  return random() % 2 ? Place{along, aside} : Place{aside, along};
+}
+
+// Half of them have no limit on the frames per picture.
+inline stacker::Settings any_settings(Random &random, int size = side) {
+  stacker::Settings settings{size, size};
+  settings.frames_per_picture = random() % 2 ? 0 : 1 + random() % 8;
+  return settings;
+}
 
 // `trial` returns nothing if all went well, and otherwise what it saw.
 template <typename Trial>

@@ -56,7 +56,7 @@ Rules 3 to 8 and 11 hold within the limits that README.md gives.
   a speck may move, come or go. Otherwise the whole frame does, which means the speck.
 - Once such dimmer features have held for five accepted frames in a row, a frame that has none of
   them is a different view, even if it shows only the speck. Features that appear around a lone speck
-  aren't a new view.
+  aren't a new view. The five are counted across stacks, whether one has filled or drift has ended it.
 - If only some of the dimmer features have changed, or they've faded, the frame is still added so
   long as the speck puts it within a pixel of where they do. Among only 10 to 30 spots, the blinking
   of the brightest can now and then cost a frame or start a new stack.
@@ -92,7 +92,6 @@ Rules 3 to 8 and 11 hold within the limits that README.md gives.
 - Until then, frames are judged against the full stack, and a jolt's shift is counted from its first
   frame. The one that starts the next stack also has to align with itself, like any first frame.
 - The frames after that are aligned with the new stack alone, and its drift is counted afresh.
-- The five frames for which dimmer features have to hold are counted across full pictures.
 
 ## Rules of calibration
 - A pixel's dark level is the mean of its dark readings, less one highest and one lowest. Its response

@@ -151,10 +151,11 @@ pub fn Tracker.follow(edit self, take cleaned: Cleaned, is_open: Bool) -> Outcom
 
   // A jump may have been a move to another view, so then enough features have to agree.
   @forget_misfits()
-  if edit @reference is some(kept)
-      and not kept.is_left_behind(fit.shift())
-      and not (is_jolted and kept.may_be_another_view(frame, fit)) {
-    if not is_open { return @start(frame, held: kept.held_before(frame, fit)) }
+  if edit @reference is some(kept) and not (is_jolted and kept.may_be_another_view(frame, fit)) {
+    if not is_open or kept.is_left_behind(fit.shift()) {
+      return @start(frame, held: kept.held_before(frame, fit))
+    }
+
     kept.add(frame, fit)
     return :added(fit.shift())
   }

@@ -42,8 +42,40 @@ void a_sample_that_has_held_still_has_in_the_next_stack() {
   });
 }
 
+// Each spot keeps its light.
+Spots defocused(Spots spots, double deviation) {
+  for (Spot &spot : spots) {
+    double radius = std::hypot(spot.radius, deviation);
+    spot.peak *= std::pow(spot.radius / radius, 2);
+    spot.radius = radius;
+  }
+  return spots;
+}
+
+void one_bad_early_frame_misplaces_no_other(const std::string &fault, int bad) {
+  std::string name = "frame " + std::to_string(bad) + ", which is " + fault + ", misplaces no other";
+  expect_of_each_sample(name, [&](Random &random) {
+    Spots spots = wide_sample(random);
+    Spots spoiled = fault == "dark" ? Spots{} : defocused(spots, fault == "blurred" ? 5 : 0);
+    Session session(random);
+    for (int frame = 0; frame < 20; frame++) {
+      Place at{1.0 * frame, 0};
+      if (frame != bad) session.show(spots, at);
+      else session.show(light_at(spoiled, at.plus({fault == "jolted" ? 70.0 : 0, 0})), std::nullopt);
+    }
+
+    int good_ones_added = session.count("a") - (session.letters[bad] == 'a');
+    return session.count("sx") == 1 && good_ones_added >= 16 ? "" : session.letters;
+  });
+}
+
 int main() {
   for (int change : {66, 67, 68, 69}) a_new_view_is_noticed_just_after_drift_starts_a_stack(change);
   a_sample_that_has_held_still_has_in_the_next_stack();
+
+  for (const char *fault : {"dark", "jolted", "blurred"}) {
+    for (int bad : {1, 2, 3, 4}) one_bad_early_frame_misplaces_no_other(fault, bad);
+  }
+
   return has_failed;
 }

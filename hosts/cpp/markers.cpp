@@ -69,6 +69,41 @@ void one_bad_early_frame_misplaces_no_other(const std::string &fault, int bad) {
   });
 }
 
+// Draws the light of a frame in which something has gone wrong with the sample.
+Light any_odd_frame(const Spots &spots, Place at, Random &random) {
+  Place far = at.plus(any_step(5, 100, random));
+  double share = between(0, 0.7, random);
+  switch (random() % 6) {
+    case 0: return light_at({}, at);
+    case 1: return light_at(spots, far);
+    case 2: return light_at(defocused(spots, log_between(2, 10, random)), at);
+    case 3: return light_at(wide_sample(random, log_between(10, 200, random)), at);
+    case 4: return light_of(spots, 2, {{share, at.x, at.y}});
+    default: return light_of(spots, 2, {{share, at.x, at.y}, {1 - share, far.x, far.y}});
+  }
+}
+
+// It may come before the sample has held or after, and may be the first or last of a picture.
+void no_odd_frame_misplaces_the_good_ones() {
+  expect_of_each_sample("the good frames after an odd one are in place", [](Random &random) {
+    for (int trial = 0; trial < 12; trial++) {
+      Spots spots = wide_sample(random);
+      Session session(random, any_settings(random));
+      session.marker = any_marker(random);
+      Place step = any_step(0.2, 3, random);
+      int odd = 1 + random() % 6;
+      for (int frame = 0; frame <= odd + 5; frame++) {
+        Place at = step.times(frame);
+        if (frame != odd) session.show(spots, at);
+        else session.show(any_odd_frame(spots, at, random), std::nullopt);
+      }
+
+      if (session.count("x") > 0 || session.count("sa", odd + 1) < 3 || session.is_split()) return session.letters;
+    }
+    return std::string();
+  });
+}
+
 int main() {
   for (int change : {66, 67, 68, 69}) a_new_view_is_noticed_just_after_drift_starts_a_stack(change);
   a_sample_that_has_held_still_has_in_the_next_stack();
@@ -77,5 +112,6 @@ int main() {
     for (int bad : {1, 2, 3, 4}) one_bad_early_frame_misplaces_no_other(fault, bad);
   }
 
+  no_odd_frame_misplaces_the_good_ones();
   return has_failed;
 }

@@ -30,7 +30,7 @@ inline Light light_at(const Spots &spots, Place at, double background = 2) {
 struct Session {
   Session(Random &random, stacker::Settings settings = {side, side},
           const std::vector<stacker::Pixel> &listed = {})
-      : random(random), size(settings.width), stacker(settings, listed) {}
+      : random(random), size(settings.width), limit(settings.frames_per_picture), stacker(settings, listed) {}
 
   Spot marker{127.5, 127.5, 3000, 3};
 
@@ -59,6 +59,16 @@ struct Session {
                          [&](char letter) { return any_of.find(letter) != std::string::npos; });
   }
 
+  // Returns whether a stack has ended with fewer frames than were set, or with no limit, at all.
+  bool is_split() const {
+    int accepted = 0;
+    for (char letter : letters) {
+      if (letter == 's' && accepted > 0 && (limit == 0 || accepted % limit != 0)) return true;
+      accepted += letter == 's' || letter == 'a' || letter == 'x';
+    }
+    return false;
+  }
+
  private:
   // If a stack's first frame has no right place, the others only have to agree with each other.
   bool is_in_place(stacker_Shift shift, Place truth) {
@@ -67,7 +77,7 @@ struct Session {
   }
 
   Random &random;
-  int size;
+  int size, limit;
   Marked camera;
   stacker::Stacker stacker;
   std::optional<Place> origin;

@@ -104,6 +104,31 @@ void no_odd_frame_misplaces_the_good_ones() {
   });
 }
 
+void a_flash_misplaces_no_frame(double creep) {
+  expect_of_each_sample("a flash misplaces no frame at a creep of " + std::to_string(creep), [&](Random &random) {
+    Spots spots = wide_sample(random);
+    Session session(random);
+    for (int frame = 0; frame < 30; frame++) {
+      Place at{creep * frame, 0};
+      session.show(light_at(spots, at, frame == 10 ? 1500 : 2), at);
+    }
+
+    return session.count("sx") == 1 && session.count("a", 11) == 19 ? "" : session.letters;
+  });
+}
+
+void a_flash_hides_no_change_of_view() {
+  expect_of_each_sample("a new view is noticed after a flash", [](Random &random) {
+    Spots views[] = {wide_sample(random), wide_sample(random)};
+    Session session(random);
+    for (int frame = 0; frame < 20; frame++) {
+      session.show(light_at(views[frame >= 13], {}, frame == 10 ? 1500 : 2), Place{});
+    }
+
+    return session.count("sx") == 2 && session.letters.substr(11) == "aaddsaaaa" ? "" : session.letters;
+  });
+}
+
 int main() {
   for (int change : {66, 67, 68, 69}) a_new_view_is_noticed_just_after_drift_starts_a_stack(change);
   a_sample_that_has_held_still_has_in_the_next_stack();
@@ -113,5 +138,8 @@ int main() {
   }
 
   no_odd_frame_misplaces_the_good_ones();
+
+  for (double creep : {0.3, 1.0}) a_flash_misplaces_no_frame(creep);
+  a_flash_hides_no_change_of_view();
   return has_failed;
 }

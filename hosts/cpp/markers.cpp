@@ -129,6 +129,33 @@ void a_flash_hides_no_change_of_view() {
   });
 }
 
+// The flash may be so bright that only the marker shows, and may be the first frame of a picture or
+// of a stack that drift starts. A few frames later the view changes.
+void frames_after_any_flash_are_judged_as_if_there_had_been_none() {
+  expect_of_each_sample("no flash changes what becomes of later frames", [](Random &random) {
+    for (int trial = 0; trial < 10; trial++) {
+      Spots first = wide_sample(random), second = wide_sample(random);
+      Session session(random, trial == 0 ? stacker::Settings{side, side} : any_settings(random));
+      session.marker = any_marker(random);
+      Place step = trial == 0 ? Place{3, 0} : any_step(0.03, 3, random);
+      int flash = trial == 0 ? 22 : 2 + random() % 8;
+      int change = std::max(flash, 5) + (trial == 0 ? 25 : 2 + random() % 3);
+      for (int frame = 0; frame < change + 3; frame++) {
+        Place at = step.times(frame);
+        double background = frame == flash ? log_between(100, 40000, random) : 2;
+        session.show(light_at(frame < change ? first : second, at, background), at);
+      }
+
+      std::string good = session.letters.substr(0, change).erase(flash, 1);
+      if (session.count("x") > 0 || good.find_first_not_of("sa") != std::string::npos ||
+          session.letters.substr(change) != "dds") {
+        return session.letters;
+      }
+    }
+    return std::string();
+  });
+}
+
 int main() {
   for (int change : {66, 67, 68, 69}) a_new_view_is_noticed_just_after_drift_starts_a_stack(change);
   a_sample_that_has_held_still_has_in_the_next_stack();
@@ -141,5 +168,6 @@ int main() {
 
   for (double creep : {0.3, 1.0}) a_flash_misplaces_no_frame(creep);
   a_flash_hides_no_change_of_view();
+  frames_after_any_flash_are_judged_as_if_there_had_been_none();
   return has_failed;
 }

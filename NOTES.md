@@ -26,8 +26,9 @@
 11. Marks that a calibration has measured never decide where a frame goes, or pass for detail.
 12. No picture has more frames than I set.
 13. Each accepted frame is in exactly one picture. No picture is empty, or is handed over twice.
+14. One odd frame never misplaces the good frames that follow it.
 
-Rules 3 to 8 and 11 hold within the limits that README.md gives.
+Rules 3 to 8, 11 and 14 hold within the limits that README.md gives.
 
 ## Other rules
 - A frame is from 64 to 65,535 pixels each way. One of the wrong size is an error, and gets no number.
@@ -57,6 +58,10 @@ Rules 3 to 8 and 11 hold within the limits that README.md gives.
 - Once such dimmer features have held for five accepted frames in a row, a frame that has none of
   them is a different view, even if it shows only the speck. Features that appear around a lone speck
   aren't a new view. The five are counted across stacks, whether one has filled or drift has ended it.
+- One frame that shows other dimmer features doesn't undo that count, and nor do up to four in a row
+  that don't show them clearly, as in a flash. The next frame that matches them is placed by them.
+- If a speck has misplaced a bad frame, the good ones after it may seem to have jumped. They then
+  have to settle like any jump, and go on in the same stack.
 - If only some of the dimmer features have changed, or they've faded, the frame is still added so
   long as the speck puts it within a pixel of where they do. Among only 10 to 30 spots, the blinking
   of the brightest can now and then cost a frame or start a new stack.
@@ -91,7 +96,8 @@ Rules 3 to 8 and 11 hold within the limits that README.md gives.
   There's no current picture until the next accepted frame, which is reported as starting a stack.
 - Until then, frames are judged against the full stack, and a jolt's shift is counted from its first
   frame. The one that starts the next stack also has to align with itself, like any first frame.
-- The frames after that are aligned with the new stack alone, and its drift is counted afresh.
+- The frames after that are aligned with the new stack alone, and its drift is counted afresh. But
+  if a speck is in view and the first frame was an odd one, the old stack's features place the next.
 
 ## Rules of calibration
 - A pixel's dark level is the mean of its dark readings, less one highest and one lowest. Its response

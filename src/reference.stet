@@ -26,6 +26,9 @@ type Mean {
 
   // How far it lies from there, because each frame's shift was rounded.
   bias: Offset,
+
+  // Whether it's of an earlier stack, whose view the sample will soon have left.
+  is_inherited: Bool = false,
 }
 
 // Begins with an image that lies at `offset` in the stack.
@@ -38,10 +41,21 @@ fn Mean.new(take image: Frozen<Image>, offset: Offset) -> Mean {
 // Returns where the mean lies in the stack.
 fn Mean.offset(self) -> Offset { Offset.of(@origin).plus(@bias) }
 
+// Counts its place from `start`, which is where a new stack begins in the old one.
+fn Mean.count_from(edit self, start: Offset) {
+  offset = @offset().minus(start)
+  (@origin, @bias) = (offset.rounded(), offset.minus(Offset.of(offset.rounded())))
+  @is_inherited = true
+}
+
 fn Mean.in_stack(self, fit: Fit) -> Fit { Fit { ..fit, offset: fit.offset.plus(@offset()) } }
 
 fn Mean.locate(self, frame: Pyramid, reach: Int) -> Fit fails Rejection {
   @in_stack(alignment.align(frame, @image.pyramid, @recent, reach))
+}
+
+fn Mean.fit_of(self, frame: Pyramid, reach: Int) -> Fit? {
+  @locate(frame, reach) catch _ { none }
 }
 
 fn Mean.add(edit self, cleaned: Plane, fit: Fit) {
@@ -96,16 +110,25 @@ pub type Reference {
   // to set it apart from the whole, or if `steady` is 0.
   without_specks: Mean?,
 
-  // How many accepted frames in a row have been rich, with the same dimmer features.
+  // How many rich frames in a row have been accepted with the same dimmer features. It runs on
+  // across stacks, or a speck could hide a change of view early in each of them.
   steady: Int,
+
+  // How many frames have been accepted since the last rich one.
+  unseen: Int = 0,
+
+  // The dimmer features that the last rich frame replaced. It may just have been a bad frame.
+  earlier: Replaced? = none,
 
   // The shift that was reported for the last frame.
   pub readonly shift: Shift,
 }
 
+type Replaced { mean: Mean, steady: Int }
+
 // Where a frame lies compared with the stack's first frame, and which of its features say so.
 pub data Placement { fit: Fit, by: Voters }
-pub type Voters = whole | dim
+pub type Voters = whole | dim | earlier
 
 pub fn Placement.shift(self) -> Shift { @fit.shift() }
 
@@ -139,11 +162,18 @@ fn Reference.has_specks(self, frame: Frame) -> Bool {
 // blinking.
 const held_frames = 5
 
+// A flash only hides them briefly. If they're unseen for this many frames, they've faded.
+const faded_frames = 5
+
 pub fn Reference.locate(self, frame: Frame, reach: Int) -> Placement fails Rejection {
   if @steady == 0 or not @has_specks(frame) { return @locate_whole(frame, reach) }
 
   (seen, known) = (frame.dim().pyramid, @dim())
-  has_held = @steady >= held_frames
+  if @earlier is some(before) and before.mean.fit_of(seen, reach) is some(fit) {
+    return Placement { fit, by: :earlier }
+  }
+
+  has_held = max(@steady, @earlier?.steady else 0) >= held_frames
   found = alignment.best_match(seen, known.image.pyramid, known.recent, reach) catch _ {
     // If the frame's specks are all that there ever was, nothing has been replaced.
     if has_held and alignment.would_show(seen, known.image.pyramid, known.recent) {
@@ -188,16 +218,12 @@ pub fn Reference.add(edit self, take frame: Frame, placement: Placement) {
   claim @shift == placement.shift()
 
   fit = placement.fit
-  if not frame.is_rich() {
-    (@without_specks, @steady) = (none, 0)
-  } else if not @has_specks(frame) {
-    @steady += 1
-  } else if placement.by is :dim {
-    var rest = @without_specks.take() else copy @whole
-    rest.add(frame.dim().plane, fit)
-    (@without_specks, @steady) = (rest, @steady + 1)
-  } else {
-    (@without_specks, @steady) = (Mean.new(frame.dim(), fit.offset), 1)
+  if @follow_dim(frame, placement) and edit @without_specks is some(rest) {
+    if rest.is_inherited {
+      rest = Mean.new(frame.dim(), fit.offset)
+    } else {
+      rest.add(frame.dim().plane, fit)
+    }
   }
 
   match placement.by {
@@ -205,7 +231,7 @@ pub fn Reference.add(edit self, take frame: Frame, placement: Placement) {
 
     // A speck may have moved, so it isn't blended in. But it may have to place a later frame, by
     // which time it may have bleached.
-    :dim => {
+    :dim | :earlier => {
       contrast = alignment.rough_contrast(frame.whole.pyramid, @whole.image.pyramid, @whole.recent)
       @whole.note(Fit { ..fit, contrast })
     }
@@ -214,14 +240,53 @@ pub fn Reference.add(edit self, take frame: Frame, placement: Placement) {
   @shift = placement.shift()
 }
 
-// Returns how many frames in a row have shown this one's dimmer features, just before it.
-pub fn Reference.held_before(self, frame: Frame, placement: Placement) -> Int {
-  if frame.is_rich() and (placement.by is :dim or not @has_specks(frame)) { @steady } else { 0 }
+// Makes a frame that suits this stack the first of the next.
+pub fn Reference.start_again(edit self, take frame: Frame, placement: Placement) {
+  claim @shift == Shift {}
+
+  _ = @follow_dim(frame, placement)
+  start = placement.fit.offset
+  if edit @earlier is some(before) { before.mean.count_from(start) }
+  if frame.is_rich() {
+    @without_specks = frame.without_specks.map(rest => Mean.new(rest, Offset {}))
+  } else if edit @without_specks is some(rest) {
+    rest.count_from(start)
+  }
+
+  (@whole, @shift) = (Mean.new(frame.whole, Offset {}), Shift {})
 }
 
-// Counts frames of earlier stacks too. Otherwise a speck could hide a change of view early in every
-// stack, and all through a short one.
-pub fn Reference.count_as_held(edit self, frames: Int) { @steady += frames }
+// Notes whether an accepted frame has the same dimmer features as those before it, and returns
+// whether it should be blended with them. No one frame makes them forgotten, since a speck would
+// then place the next, and the sample may have moved apart from it.
+fn Reference.follow_dim(edit self, frame: Frame, placement: Placement) -> Bool {
+  if placement.by is :earlier and @earlier.take() is some(before) {
+    (@without_specks, @steady) = (before.mean, before.steady)
+  }
+
+  has_specks = @has_specks(frame)
+  if has_specks and @steady > 0 and @without_specks is none { @without_specks = copy @whole }
+
+  if not frame.is_rich() {
+    if placement.by is not :whole and edit @without_specks is some(rest) {
+      rest.note(placement.fit)
+    }
+
+    @unseen += 1
+    if @unseen >= faded_frames { (@without_specks, @steady, @earlier) = (none, 0, none) }
+    return false
+  }
+
+  (@unseen, @earlier) = (0, none)
+  if has_specks and placement.by is :whole {
+    @earlier = @without_specks.take().map(mean => Replaced { mean, steady: @steady })
+    (@without_specks, @steady) = (Mean.new(frame.dim(), placement.fit.offset), 1)
+    return false
+  }
+
+  @steady += 1
+  true
+}
 
 // Returns whether so little of the first frame's view is left that it's time for a new stack.
 pub fn Reference.is_left_behind(self, shift: Shift) -> Bool {
@@ -238,8 +303,16 @@ pub fn Reference.may_be_another_view(self, frame: Frame, placement: Placement) -
     :whole => @whole.differs(whole, fit, frame.is_crowded()) or @whole.shares_little(whole, fit)
 
     // Specks that moved with the rest count as spots, and those that didn't mustn't drown it.
-    :dim => @dim().differs(dim, fit, true)
-      or (@dim().shares_little(dim, fit) and @whole.shares_little(whole, fit))
+    :dim | :earlier => {
+      known = if placement.by is :earlier and @earlier is some(before) {
+        before.mean
+      } else {
+        @dim()
+      }
+
+      known.differs(dim, fit, true)
+        or (known.shares_little(dim, fit) and @whole.shares_little(whole, fit))
+    }
   }
 }
 

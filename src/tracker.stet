@@ -3,7 +3,7 @@
 import ./alignment { Rejection }
 import ./cleaning { Cleaned }
 import ./geometry { Shift }
-import ./reference { Reference }
+import ./reference { Placement, Reference }
 import ./specks { Frame }
 
 // What became of a frame.
@@ -152,10 +152,7 @@ pub fn Tracker.follow(edit self, take cleaned: Cleaned, is_open: Bool) -> Outcom
   // A jump may have been a move to another view, so then enough features have to agree.
   @forget_misfits()
   if edit @reference is some(kept) and not (is_jolted and kept.may_be_another_view(frame, fit)) {
-    if not is_open or kept.is_left_behind(fit.shift()) {
-      return @start(frame, held: kept.held_before(frame, fit))
-    }
-
+    if not is_open or kept.is_left_behind(fit.shift()) { return @start(frame, fit) }
     kept.add(frame, fit)
     return :added(fit.shift())
   }
@@ -163,14 +160,18 @@ pub fn Tracker.follow(edit self, take cleaned: Cleaned, is_open: Bool) -> Outcom
   @start(frame)
 }
 
-// Makes a frame the new reference, unless it can't even be aligned with itself. Its dimmer
-// features have already held for `held` frames.
-fn Tracker.start(edit self, frame: Frame, held: Int = 0) -> Outcome {
-  var fresh = Reference.new(frame)
+// Makes a frame the new reference, unless it can't even be aligned with itself. If it suits the old
+// one, `fit` says where.
+fn Tracker.start(edit self, frame: Frame, fit: Placement? = none) -> Outcome {
+  fresh = Reference.new(frame)
   _ = fresh.locate(frame, 2 * @max_step) catch reason { return :rejected(reason) }
 
-  fresh.count_as_held(held)
-  @reference = fresh
+  if fit is some(placement) and edit @reference is some(kept) {
+    kept.start_again(frame, placement)
+  } else {
+    @reference = fresh
+  }
+
   @forget_misfits()
   :started
 }

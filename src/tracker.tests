@@ -100,6 +100,15 @@ test "behind a marker, a sample that's replaced is a new view once it has held f
   expect outcomes(List.filled(5, first) + [second], 5.0)[5] == different
 }
 
+test "behind a marker that stays put, the frames after an odd one go where the sample is" {
+  marker = [Spot { x: 50.0, y: 50.0, brightness: 20_000.0 }]
+  moved = List.filled_by(4, x => sample(1).map(spot => Spot { ..spot, x: spot.x + F64(2 * x) }))
+  odd = each(List<Spot>(), sample(2))
+  exposures = [moved[0], odd, moved[1], moved[2], moved[3]].map(spots => light(spots + marker))
+  expect outcomes(exposures, 5.0) == [:started, added(0), added(2), added(4), added(6)]
+  expect outcomes(exposures, 5.0, closed: [1])[1..] == [:started, added(2), added(4), added(6)]
+}
+
 test "a marker places a lattice" {
   marker = Spot { x: 50.0, y: 50.0, brightness: 20_000.0 }
   lattice = List.filled_by(100, i => Spot { x: F64(12 * (i % 10)), y: F64(12 * (i / 10)) })

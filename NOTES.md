@@ -58,8 +58,13 @@ Rules 3 to 8, 11 and 14 hold within the limits that README.md gives.
 - Once such dimmer features have held for five accepted frames in a row, a frame that has none of
   them is a different view, even if it shows only the speck. Features that appear around a lone speck
   aren't a new view. The five are counted across stacks, whether one has filled or drift has ended it.
-- One frame that shows other dimmer features doesn't undo that count, and nor do up to four in a row
-  that don't show them clearly, as in a flash. The next frame that matches them is placed by them.
+- An accepted frame that lacks them doesn't undo that count, if the next one matches them. A flash
+  doesn't interrupt it at all. That's up to four frames in a row with over twice the usual variance.
+- Once the dimmer features have moved over half a pixel apart from a speck, it no longer places a
+  frame, until they've faded. So a frame without them is a different view, or has too little detail if
+  it's too noisy to show them. Both count toward `settle_frames`, so lasting glare starts a new stack.
+- As after any rejected frame, the one after a rejected flash has to be within `max_step` of the last
+  accepted one.
 - If a speck has misplaced a bad frame, the good ones after it may seem to have jumped. They then
   have to settle like any jump, and go on in the same stack.
 - If only some of the dimmer features have changed, or they've faded, the frame is still added so

@@ -43,12 +43,19 @@ pub fn align(frame: Pyramid, reference: Pyramid, recent: Fit, reach: Int) -> Fit
 // The shift at which two related images fit best, and what each shows there, in band `level`.
 pub type Match { level: Int, best: Peak, has_rival: Bool, seen: Detail, known: Detail }
 
-pub fn best_match(frame: Pyramid, reference: Pyramid, recent: Fit, reach: Int) -> Match
-    fails Rejection {
+// With `avoids_noise`, it passes over bands in which the reference is too noisy, as it may be if it
+// began with a flash.
+pub fn best_match(
+  frame: Pyramid,
+  reference: Pyramid,
+  recent: Fit,
+  reach: Int,
+  avoids_noise: Bool = false,
+) -> Match fails Rejection {
   claim if not frame.has_detail() { fails :too_little_detail }
 
   if not frame.has_detail() { fail :too_little_detail }
-  level = most_precise_level(frame, reference, recent.contrast)
+  level = most_precise_level(frame, reference, recent.contrast, avoids_noise)
   peaks = search.find_peaks(frame, reference, level, recent.shift(), reach)
   best = peaks.first() else fail :different_view
 
@@ -116,15 +123,23 @@ pub fn rough_contrast(frame: Pyramid, reference: Pyramid, recent: Fit) -> F64 {
 
 // Returns the band that would place a good frame best, given this frame's noise. Going by the
 // frame's own detail would let a blurred one choose a band that's too coarse to show the blur.
-fn most_precise_level(frame: Pyramid, reference: Pyramid, contrast: F64) -> Int {
+fn most_precise_level(
+  frame: Pyramid,
+  reference: Pyramid,
+  contrast: F64,
+  avoids_noise: Bool = false,
+) -> Int {
   // A band that barely clears the noise would reject good frames, so prefer one with a margin.
   for share in [max_fall, 1.0] {
     errors = List.filled_by(frame.bands.size, level => {
-      signal = reference.bands[level].detail.signal.scaled(contrast)
+      known = reference.bands[level].detail
+      signal = known.signal.scaled(contrast)
       good = Detail { ..frame.bands[level].detail, signal }
+      is_too_noisy =
+        avoids_noise and not Detail { ..known, signal: known.signal.scaled(share) }.is_clear()
 
       // A coarse band may have a margin, and yet be unable to place even a good frame.
-      if not good.can_align() {
+      if not good.can_align() or is_too_noisy {
         F64.infinity()
       } else {
         Detail { ..good, signal: signal.scaled(share) }.shift_error()

@@ -6,6 +6,7 @@ import ./detail { Pyramid }
 import ./geometry { Offset, Shift }
 import ./plane { Plane }
 import ./scenery
+import ./search
 import ./specks { Frame, Image }
 
 // The mean of some cleaned frames. It never forgets the early ones, since with a mean of only
@@ -27,8 +28,9 @@ type Mean {
   // How far it lies from there, because each frame's shift was rounded.
   bias: Offset,
 
-  // Whether it's of an earlier stack, whose view the sample will soon have left.
-  is_inherited: Bool = false,
+  // Whether it's only to place the next rich frame. It's of a flash, or of an earlier stack, whose
+  // view the sample will soon have left.
+  is_stopgap: Bool = false,
 }
 
 // Begins with an image that lies at `offset` in the stack.
@@ -45,7 +47,7 @@ fn Mean.offset(self) -> Offset { Offset.of(@origin).plus(@bias) }
 fn Mean.count_from(edit self, start: Offset) {
   offset = @offset().minus(start)
   (@origin, @bias) = (offset.rounded(), offset.minus(Offset.of(offset.rounded())))
-  @is_inherited = true
+  @is_stopgap = true
 }
 
 fn Mean.in_stack(self, fit: Fit) -> Fit { Fit { ..fit, offset: fit.offset.plus(@offset()) } }
@@ -54,8 +56,12 @@ fn Mean.locate(self, frame: Pyramid, reach: Int) -> Fit fails Rejection {
   @in_stack(alignment.align(frame, @image.pyramid, @recent, reach))
 }
 
-fn Mean.fit_of(self, frame: Pyramid, reach: Int) -> Fit? {
-  @locate(frame, reach) catch _ { none }
+fn Mean.match_dim(self, frame: Pyramid, reach: Int) -> Match fails Rejection {
+  alignment.best_match(frame, @image.pyramid, @recent, reach, avoids_noise: true)
+}
+
+fn Mean.fit_dim(self, frame: Pyramid, reach: Int) -> Fit? {
+  @in_stack(@match_dim(frame, reach).judged(frame, @image.pyramid, @recent)) catch _ { none }
 }
 
 fn Mean.add(edit self, cleaned: Plane, fit: Fit) {
@@ -108,17 +114,23 @@ pub type Reference {
 
   // The mean without specks, since the dimmer features last changed. It's none if no speck has come
   // to set it apart from the whole, or if `steady` is 0.
-  without_specks: Mean?,
+  without_specks: Mean? = none,
 
   // How many rich frames in a row have been accepted with the same dimmer features. It runs on
   // across stacks, or a speck could hide a change of view early in each of them.
-  steady: Int,
+  steady: Int = 0,
 
   // How many frames have been accepted since the last rich one.
   unseen: Int = 0,
 
-  // The dimmer features that the last rich frame replaced. It may just have been a bad frame.
+  // The variance of a pixel in that one.
+  noise: F64,
+
+  // The dimmer features that the last accepted frame lacked. It may just have been a bad frame.
   earlier: Replaced? = none,
+
+  // Whether the dimmer features have moved apart from the specks, which then can't place a frame.
+  specks_stray: Bool = false,
 
   // The shift that was reported for the last frame.
   pub readonly shift: Shift,
@@ -135,18 +147,19 @@ pub fn Placement.shift(self) -> Shift { @fit.shift() }
 pub fn Reference.new(take frame: Frame) -> Reference {
   claim result.shift == Shift {}
 
-  is_rich = frame.is_rich()
+  (is_rich, noise) = (frame.is_rich(), frame.noise())
   Frame { whole, without_specks, .. } = take frame
-  Reference {
-    whole: Mean.new(whole, Offset {}),
-    without_specks: if is_rich {
-      without_specks.map(rest => Mean.new(rest, Offset {}))
-    } else {
-      none
-    },
-    steady: if is_rich { 1 } else { 0 },
-    shift: Shift {},
+  var fresh = Reference { whole: Mean.new(whole, Offset {}), noise, shift: Shift {} }
+  rest = without_specks.map(image => Mean.new(image, Offset {}))
+  if is_rich {
+    (fresh.without_specks, fresh.steady) = (rest, 1)
+  } else {
+    // It may be a flash, whose dimmer features can still place the next frame.
+    fresh.earlier =
+      rest.map(mean => Replaced { mean: Mean { ..mean, is_stopgap: true }, steady: 0 })
   }
+
+  fresh
 }
 
 fn Reference.dim(self) -> read Mean {
@@ -162,45 +175,53 @@ fn Reference.has_specks(self, frame: Frame) -> Bool {
 // blinking.
 const held_frames = 5
 
-// A flash only hides them briefly. If they're unseen for this many frames, they've faded.
-const faded_frames = 5
+// A bad frame or a flash only hides them briefly. After this many frames, they're gone.
+const gone_frames = 5
+
+// A flash multiplies the variance by more than this.
+const flash_noise = 2.0
 
 pub fn Reference.locate(self, frame: Frame, reach: Int) -> Placement fails Rejection {
-  if @steady == 0 or not @has_specks(frame) { return @locate_whole(frame, reach) }
-
-  (seen, known) = (frame.dim().pyramid, @dim())
-  if @earlier is some(before) and before.mean.fit_of(seen, reach) is some(fit) {
+  seen = frame.dim().pyramid
+  if frame.is_rich()
+      and @earlier is some(before)
+      and before.mean.fit_dim(seen, reach) is some(fit) {
     return Placement { fit, by: :earlier }
   }
 
+  if @steady == 0 or not @has_specks(frame) { return @locate_whole(frame, reach) }
+
+  (known, recent) = (@dim().image.pyramid, @dim().recent)
   has_held = max(@steady, @earlier?.steady else 0) >= held_frames
-  found = alignment.best_match(seen, known.image.pyramid, known.recent, reach) catch _ {
+  found = @dim().match_dim(seen, reach) catch _ {
     // If the frame's specks are all that there ever was, nothing has been replaced.
-    if has_held and alignment.would_show(seen, known.image.pyramid, known.recent) {
+    if (has_held or @specks_stray) and alignment.would_show(seen, known, recent) {
       fail :different_view
     }
 
+    if @specks_stray { fail :too_little_detail }
     return @locate_whole(frame, reach)
   }
 
-  fit = found.judged(seen, known.image.pyramid, known.recent) catch reason {
+  fit = found.judged(seen, known, recent) catch reason {
     // A speck can place a lattice, a sample that's too faint, or one that only matched by chance.
     is_real = has_held or found.likeness() >= if frame.is_crowded() { 0.55 } else { 0.75 }
     if not is_real or reason is (:ambiguous | :too_little_detail) {
+      if @specks_stray { fail reason }
       return @locate_whole(frame, reach)
     }
 
     // Among a few features, one that blinks can pass for a double image.
-    if frame.is_crowded() and known.is_suddenly_blurred(seen, found) { fail :blurred }
+    if frame.is_crowded() and @dim().is_suddenly_blurred(seen, found) { fail :blurred }
 
     // Features may blink or bleach. So a speck can vouch for the frame, though it can't move it.
     placement = @locate_whole(frame, reach) catch _ { fail reason }
-    apart = placement.fit.offset.minus(found.offset().plus(known.offset()))
+    apart = placement.fit.offset.minus(found.offset().plus(@dim().offset()))
     if apart.x.hypot(apart.y) > 1.0 { fail reason }
     return placement
   }
 
-  Placement { fit: known.in_stack(fit), by: :dim }
+  Placement { fit: @dim().in_stack(fit), by: :dim }
 }
 
 // Compares the frame's contrast with the very last one's, so that quick bleaching doesn't count.
@@ -219,7 +240,7 @@ pub fn Reference.add(edit self, take frame: Frame, placement: Placement) {
 
   fit = placement.fit
   if @follow_dim(frame, placement) and edit @without_specks is some(rest) {
-    if rest.is_inherited {
+    if rest.is_stopgap {
       rest = Mean.new(frame.dim(), fit.offset)
     } else {
       rest.add(frame.dim().plane, fit)
@@ -268,24 +289,34 @@ fn Reference.follow_dim(edit self, frame: Frame, placement: Placement) -> Bool {
   if has_specks and @steady > 0 and @without_specks is none { @without_specks = copy @whole }
 
   if not frame.is_rich() {
-    if placement.by is not :whole and edit @without_specks is some(rest) {
-      rest.note(placement.fit)
-    }
-
     @unseen += 1
-    if @unseen >= faded_frames { (@without_specks, @steady, @earlier) = (none, 0, none) }
+
+    // Frames after a flash are judged as before. But as features fade, the brightest pass for
+    // specks, and what's left would seem another view.
+    is_flash = frame.noise() > flash_noise * @noise and @unseen < gone_frames
+    if not is_flash { @set_aside() }
+    if @unseen >= gone_frames { (@earlier, @specks_stray) = (none, false) }
     return false
   }
 
-  (@unseen, @earlier) = (0, none)
+  (@unseen, @noise) = (0, frame.noise())
   if has_specks and placement.by is :whole {
-    @earlier = @without_specks.take().map(mean => Replaced { mean, steady: @steady })
+    @set_aside()
     (@without_specks, @steady) = (Mean.new(frame.dim(), placement.fit.offset), 1)
     return false
   }
 
-  @steady += 1
+  if has_specks and not @specks_stray {
+    @specks_stray = @whole.disputes(frame.whole.pyramid, placement.fit)
+  }
+
+  (@steady, @earlier) = (@steady + 1, none)
   true
+}
+
+fn Reference.set_aside(edit self) {
+  if @without_specks.take() is some(mean) { @earlier = Replaced { mean, steady: @steady } }
+  @steady = 0
 }
 
 // Returns whether so little of the first frame's view is left that it's time for a new stack.
@@ -314,6 +345,18 @@ pub fn Reference.may_be_another_view(self, frame: Frame, placement: Placement) -
         or (known.shares_little(dim, fit) and @whole.shares_little(whole, fit))
     }
   }
+}
+
+// Returns whether this would put a frame over half a pixel from `fit`. To save time, it only looks
+// from there, and from where a speck that stays put would be.
+fn Mean.disputes(self, frame: Pyramid, fit: Fit) -> Bool {
+  level = min(1, frame.bands.size - 1)
+  (seen, known) = (frame.bands[level], @image.pyramid.bands[level])
+  (offset, cell) = (fit.offset.minus(@offset()), F64(seen.detail.cell))
+  starts = [offset.times(1.0 / cell).rounded(), Shift {}]
+  best = search.climb(seen.plane, known.plane, starts).first() else return false
+  apart = best.top.times(cell).minus(offset)
+  best.score >= 0.5 and max(apart.x.abs(), apart.y.abs()) > 0.5
 }
 
 fn Mean.differs(self, frame: Pyramid, fit: Fit, many_fit: Bool) -> Bool {

@@ -31,11 +31,10 @@ pub fn Frame.of(take cleaned: Cleaned) -> Frame {
   })
 
   var frame = Frame { whole: image_of(cleaned), without_specks, features: 0 }
-  noise = frame.dim().pyramid.bands[0].detail.noise
 
   // In the coarsest survey a feature's four corners are in tiles apart, and would each count.
   for survey in surveys[..2] {
-    frame.features = max(frame.features, survey.clear_features(noise))
+    frame.features = max(frame.features, survey.clear_features(frame.noise()))
   }
 
   frame
@@ -49,6 +48,9 @@ fn image_of(take cleaned: Cleaned) -> Frozen<Image> {
 pub fn Frame.dim(self) -> read Frozen<Image> {
   if @without_specks is some(rest) { rest } else { @whole }
 }
+
+// Returns the variance of one pixel, away from the specks.
+pub fn Frame.noise(self) -> F64 { @dim().pyramid.bands[0].detail.noise }
 
 // Returns whether the dimmer features are enough to go by.
 pub fn Frame.is_rich(self) -> Bool { @features >= rich_rank and @dim().pyramid.has_detail() }

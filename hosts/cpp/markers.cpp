@@ -140,17 +140,42 @@ void frames_after_any_flash_are_judged_as_if_there_had_been_none() {
       Place step = trial == 0 ? Place{3, 0} : any_step(0.03, 3, random);
       int flash = trial == 0 ? 22 : 2 + random() % 8;
       int change = std::max(flash, 5) + (trial == 0 ? 25 : 2 + random() % 3);
+
+      // As after any rejected frame, two steps that come to over `max_step` are a jump.
+      bool may_jump = 2 * std::max(std::abs(step.x), std::abs(step.y)) > 4;
+      if (may_jump) change += 2;
       for (int frame = 0; frame < change + 3; frame++) {
         Place at = step.times(frame);
         double background = frame == flash ? log_between(100, 40000, random) : 2;
         session.show(light_at(frame < change ? first : second, at, background), at);
       }
 
-      std::string good = session.letters.substr(0, change).erase(flash, 1);
+      std::string good = session.letters.substr(0, change);
+      size_t after = flash + 1;
+      if (may_jump && good[flash] != 'a' && good[flash] != 's') after = good.find_first_not_of('j', after);
+      good.erase(flash, std::min<size_t>(after - flash, 3));
       if (session.count("x") > 0 || good.find_first_not_of("sa") != std::string::npos ||
           session.letters.substr(change) != "dds") {
         return session.letters;
       }
+    }
+    return std::string();
+  });
+}
+
+// Nothing shows yet that the marker stays put, so the sample has to be seen through the flash.
+void a_flash_may_come_first() {
+  expect_of_each_sample("a flash in frame 0 or 1 misplaces no frame", [](Random &random) {
+    for (int flash : {0, 0, 1}) {
+      Spots spots = wide_sample(random);
+      Session session(random);
+      Place step = any_step(1, 3, random);
+      for (int frame = 0; frame < 5; frame++) {
+        Place at = step.times(frame);
+        session.show(light_at(spots, at, frame == flash ? between(100, 1500, random) : 2), at);
+      }
+
+      if (session.letters != "saaaa") return session.letters;
     }
     return std::string();
   });
@@ -169,5 +194,6 @@ int main() {
   for (double creep : {0.3, 1.0}) a_flash_misplaces_no_frame(creep);
   a_flash_hides_no_change_of_view();
   frames_after_any_flash_are_judged_as_if_there_had_been_none();
+  a_flash_may_come_first();
   return has_failed;
 }

@@ -1,24 +1,8 @@
 // Tests the built library on cameras with much of the frame listed as stuck.
-#include <functional>
-
 #include "spots.hpp"
-
-using List = std::vector<stacker::Pixel>;
-
-List list_of(const std::function<bool(int, int)> &is_listed) {
-  List list;
-  for (int at = 0; at < side * side; at++) {
-    if (is_listed(at % side, at / side)) list.push_back({at % side, at / side});
-  }
-  return list;
-}
 
 List border(int width) {
   return list_of([=](int x, int y) { return std::min({x, y, side - 1 - x, side - 1 - y}) < width; });
-}
-
-List field_stop(double radius, double middle_x = 127.5, double middle_y = 127.5) {
-  return list_of([=](int x, int y) { return std::hypot(x - middle_x, y - middle_y) > radius; });
 }
 
 List scattered(double share, Random &random) {

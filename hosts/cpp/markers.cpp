@@ -181,6 +181,20 @@ void a_flash_may_come_first() {
   });
 }
 
+void a_double_image_is_rejected(const std::string &view, stacker::Settings settings, const List &listed,
+                                double creep = 0) {
+  expect_of_each_sample("a double image is rejected " + view, [&](Random &random) {
+    Spots spots = wide_sample(random, 100 * std::pow(1.0 * side / settings.width, 2));
+    Session session(random, settings, listed);
+    for (int frame = 0; frame < 13; frame++) {
+      double x = creep * frame, share = frame == 10 ? 0.4 : 0;
+      session.show(light_of(spots, 2, {{1 - share, x, 0}, {share, x + 20, 0}}), Place{x, 0});
+    }
+
+    return session.letters[10] == 'b' && session.count("sa") == 12 && !session.is_split() ? "" : session.letters;
+  });
+}
+
 int main() {
   for (int change : {66, 67, 68, 69}) a_new_view_is_noticed_just_after_drift_starts_a_stack(change);
   a_sample_that_has_held_still_has_in_the_next_stack();
@@ -195,5 +209,9 @@ int main() {
   a_flash_hides_no_change_of_view();
   frames_after_any_flash_are_judged_as_if_there_had_been_none();
   a_flash_may_come_first();
+
+  a_double_image_is_rejected("in a small frame", {160, 160}, {});
+  a_double_image_is_rejected("inside a field stop", {side, side}, field_stop(90));
+  a_double_image_is_rejected("in a time-lapse", {160, 160, 4, 3, 8}, {}, 0.3);
   return has_failed;
 }

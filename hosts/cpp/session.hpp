@@ -28,8 +28,7 @@ inline Light light_at(const Spots &spots, Place at, double background = 2) {
 
 // Frames that are smaller than `side` show the middle of the light.
 struct Session {
-  Session(Random &random, stacker::Settings settings = {side, side},
-          const std::vector<stacker::Pixel> &listed = {})
+  Session(Random &random, stacker::Settings settings = {side, side}, const List &listed = {})
       : random(random), size(settings.width), limit(settings.frames_per_picture), stacker(settings, listed) {}
 
   Spot marker{127.5, 127.5, 3000, 3};

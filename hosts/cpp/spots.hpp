@@ -2,6 +2,7 @@
 #pragma once
 
 #include <atomic>
+#include <functional>
 
 #include "stacker.hpp"
 #include "trials.hpp"
@@ -50,6 +51,20 @@ const std::vector<Stay> still{{1, 0, 0}};
 
 inline Light creeping(const std::vector<Spot> &spots, double background, int frame) {
   return light_of(spots, background, {{1, 0.3 * frame, -0.2 * frame}});
+}
+
+using List = std::vector<stacker::Pixel>;
+
+inline List list_of(const std::function<bool(int, int)> &is_listed) {
+  List list;
+  for (int at = 0; at < side * side; at++) {
+    if (is_listed(at % side, at / side)) list.push_back({at % side, at / side});
+  }
+  return list;
+}
+
+inline List field_stop(double radius, double middle_x = 127.5, double middle_y = 127.5) {
+  return list_of([=](int x, int y) { return std::hypot(x - middle_x, y - middle_y) > radius; });
 }
 
 const Sensor ordinary{1, 100, 3};

@@ -195,6 +195,33 @@ void a_double_image_is_rejected(const std::string &view, stacker::Settings setti
   });
 }
 
+// These are the double images that README.md promises to reject. One that comes first can't be told
+// from a sample of pairs, but then no good frame may join it.
+void no_marker_hides_a_double_image() {
+  expect_of_each_sample("a marker hides no double image", [](Random &random) {
+    for (int trial = 0; trial < 20; trial++) {
+      int size = trial % 2 ? 160 + random() % 2 * (random() % 97) : side;
+      Spots spots = wide_sample(random, log_between(100, 250, random));
+      Session session(random, any_settings(random, size),
+                      trial % 4 == 0 ? field_stop(between(90, 130, random)) : List{});
+      session.marker = any_marker(random);
+      session.marker.x = between(60, 196, random), session.marker.y = between(60, 196, random);
+      Place step = any_step(0.01, 1, random), twin = any_step(8, 40, random);
+      int odd = random() % 8;
+      for (int frame = 0; frame <= odd + 1; frame++) {
+        Place at = step.times(frame), far = at.plus(twin);
+        double share = frame == odd ? between(0.3, 0.7, random) : 0;
+        session.show(light_of(spots, 2, {{1 - share, at.x, at.y}, {share, far.x, far.y}}), at);
+      }
+
+      bool is_right = odd == 0 ? session.count("ax") == 0
+                               : session.letters[odd] == 'b' && session.count("sa") == odd + 1;
+      if (!is_right) return session.letters;
+    }
+    return std::string();
+  });
+}
+
 int main() {
   for (int change : {66, 67, 68, 69}) a_new_view_is_noticed_just_after_drift_starts_a_stack(change);
   a_sample_that_has_held_still_has_in_the_next_stack();
@@ -213,5 +240,6 @@ int main() {
   a_double_image_is_rejected("in a small frame", {160, 160}, {});
   a_double_image_is_rejected("inside a field stop", {side, side}, field_stop(90));
   a_double_image_is_rejected("in a time-lapse", {160, 160, 4, 3, 8}, {}, 0.3);
+  no_marker_hides_a_double_image();
   return has_failed;
 }

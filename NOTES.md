@@ -80,6 +80,7 @@ Rules 3 to 8, 11 and 14 hold within the limits that README.md gives.
   Over 2.5 times the power is a different view.
 - A double image is blurred too. Features that are in pairs in every frame aren't one, but in a
   sample of only a few spots, one spot that moves or appears can be taken for a twin.
+- A speck can't vouch for a frame in which several dimmer features plainly have twins, or have lost them.
 - A double image that comes first looks like a sample of pairs, and starts a stack. The good frames
   after it are a different view, so it ends up alone in a picture of its own.
 - The search reaches about a fifth of the frame, up to about 96 pixels, or as few as 12 if the sample

@@ -83,18 +83,23 @@ pub fn Match.judged(self, frame: Pyramid, reference: Pyramid, recent: Fit) -> Fi
   if weakest < max_fall * recent.contrast { fail :blurred }
   if not @seen.can_align() { fail :too_little_detail }
 
-  match twins.which_is_doubled(frame, reference, @level, @offset(), recent.contrast) {
+  @refuse_twins(frame, reference, recent.contrast)
+  if strongest > max_rise * recent.contrast or @likeness() < same_likeness { fail :different_view }
+
+  if @has_rival { fail :ambiguous }
+  Fit { offset: @offset(), contrast: (weakest + strongest) / 2.0 }
+}
+
+// Fails if either image is a double one. Without a `contrast`, light that's missing is no evidence.
+pub fn Match.refuse_twins(self, frame: Pyramid, reference: Pyramid, contrast: F64?)
+    fails Rejection {
+  match twins.which_is_doubled(frame, reference, @level, @offset(), contrast) {
     :frame => fail :blurred
 
     // The stack began with a jolted frame, so good ones need a stack of their own.
     :reference => fail :different_view
     :neither => {}
   }
-
-  if strongest > max_rise * recent.contrast or @likeness() < same_likeness { fail :different_view }
-
-  if @has_rival { fail :ambiguous }
-  Fit { offset: @offset(), contrast: (weakest + strongest) / 2.0 }
 }
 
 // Returns whether the reference's detail would be plain to see in this frame, if it were still

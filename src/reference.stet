@@ -8,6 +8,7 @@ import ./plane { Plane }
 import ./scenery
 import ./search
 import ./specks { Frame, Image }
+import ./twins
 
 // The mean of some cleaned frames. It never forgets the early ones, since with a mean of only
 // recent frames, small errors would add up without limit. It hides what the first of them does.
@@ -200,10 +201,19 @@ pub fn Reference.locate(self, frame: Frame, reach: Int) -> Placement fails Rejec
     }
 
     if @specks_stray { fail :too_little_detail }
+
+    // In a small frame, most of a double image may lie beyond the search.
+    if twins.which_is_doubled(seen, known, 0, recent.offset, none) is not :neither {
+      fail :different_view
+    }
+
     return @locate_whole(frame, reach)
   }
 
   fit = found.judged(seen, known, recent) catch reason {
+    // Blinking can't make a twin of every feature, so no speck can vouch for that.
+    if reason is (:blurred | :different_view) { found.refuse_twins(seen, known, none) }
+
     // A speck can place a lattice, a sample that's too faint, or one that only matched by chance.
     is_real = has_held or found.likeness() >= if frame.is_crowded() { 0.55 } else { 0.75 }
     if not is_real or reason is (:ambiguous | :too_little_detail) {

@@ -86,6 +86,15 @@ fn shares_three_spots_in(seen: Band, known: Band, offset: Offset) -> Bool {
     > shared_significance * (seen_power * known_power).sqrt()
 }
 
+// Returns about how many tiles the correlation of two bands comes from. A spot fills one or two.
+pub fn tiles_that_match(seen: Plane, known: Plane, shift: Shift) -> F64 {
+  area = known.overlap(shift)
+  (here, there) = in_common(seen, area.moved(shift), known, area)
+  products = tiles_of(here, there, small_tile_side).map(tile => tile.product)
+  squares = products.sum(product => product * product)
+  if squares > 0.0 { products.sum().powi(2) / squares } else { 0.0 }
+}
+
 // A spot has a core, in which it may be as strong as anywhere, and beyond that its power falls
 // tenfold with each step. That allows for a standard deviation of 6 pixels, and for the filters.
 fn Tile.may_be_part_of(self, spot: Tile, cell: Int) -> Bool {

@@ -4,6 +4,7 @@
 import ./detail { Band, Pyramid, samples_in, significance }
 import ./geometry { Offset, Shift }
 import ./plane { Area, Plane, add_scaled, common_mask }
+import ./scenery
 import ./search
 
 // Which of two images has a twin that the other lacks.
@@ -17,30 +18,31 @@ const farthest = 42
 const min_strength = 0.05
 
 // Compares a frame with the reference, which it fits at `offset` in band `level`. `contrast` is
-// how strong recent frames' detail has been.
+// how strong recent frames' detail has been. Without it, only a twin that's plain to see counts.
 pub fn which_is_doubled(
   frame: Pyramid,
   reference: Pyramid,
   level: Int,
   offset: Offset,
-  contrast: F64,
+  contrast: F64?,
 ) -> Doubled {
-  quick = quickest_level(reference, level)
+  quick = quickest_level(reference, level, is_plain: contrast is none)
   (seen, known) = (frame.bands[quick], reference.bands[quick])
   rest = Rest.of(seen, known, offset)
 
   // A twin in the reference leaves a hollow here, which is a negative echo.
   if rest.echo.abs() < min_strength * rest.light_in_place { return :neither }
   if rest.has_twin(contrast) { return :frame }
-  is_in_reference = Rest.of(known, seen, offset.times(-1.0)).has_twin(1.0 / contrast)
+  is_in_reference = Rest.of(known, seen, offset.times(-1.0)).has_twin(contrast.map(it => 1.0 / it))
   if is_in_reference { :reference } else { :neither }
 }
 
 // The second band shows a twin as well as the finest, in a quarter of the time, unless it's small.
-fn quickest_level(reference: Pyramid, level: Int) -> Int {
+// Even then a twin that has to be plain needs it, since the finest is too noisy.
+fn quickest_level(reference: Pyramid, level: Int, is_plain: Bool) -> Int {
   second = reference.bands.get(1) else return level
   is_large = min(second.plane.width, second.plane.height) >= 2 * farthest
-  if is_large and second.detail.is_clear() { max(level, 1) } else { level }
+  if (is_large or is_plain) and second.detail.is_clear() { max(level, 1) } else { level }
 }
 
 // What's left of an image once an original is taken out of it.
@@ -83,11 +85,11 @@ fn Rest.of(image: Band, original: Band, offset: Offset) -> Rest {
 
 // Returns whether this holds another copy of the original. `contrast` is how strong the image's
 // detail would be if it were whole.
-fn Rest.has_twin(self, contrast: F64) -> Bool {
+fn Rest.has_twin(self, contrast: F64?) -> Bool {
   // A spot that has just appeared is a twin of its neighbor, but that explains little of the rest.
   // So a twin has to be plain to see, unless there's light missing for it to account for. Only a
   // little seems to be missing if both images were jolted, in different directions.
-  light = @light_in_place / contrast.sqrt()
+  light = contrast.map(whole => @light_in_place / whole.sqrt()) else 1.0
   strength = if light < 0.8 { min_strength } else { 0.2 }
   score = if light < 0.8 { 0.25 } else if light < 0.93 { 0.45 } else { 0.7 }
 
@@ -100,6 +102,13 @@ fn Rest.has_twin(self, contrast: F64) -> Bool {
     and light_in_twin >= strength * @light_in_place
     and twin.score * samples_in(@original.overlap(twin.cell)).sqrt() >= significance
     and max(twin.top.x.abs(), twin.top.y.abs()) * F64(@cell) >= F64(nearest)
+    and (contrast is not none or @is_widespread(twin))
+}
+
+// In a small view, a spot or two that appear may be all that there is to match. The fewer spots a
+// twin has, the better they have to fit.
+fn Rest.is_widespread(self, twin: search.Peak) -> Bool {
+  scenery.tiles_that_match(@plane, @original, twin.cell) * min(1.0, twin.score).powi(2) >= 2.5
 }
 
 // Returns an area as it is a small part of a cell away, less its outermost cells.

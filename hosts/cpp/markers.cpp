@@ -208,18 +208,38 @@ void no_marker_hides_a_double_image() {
       session.marker.x = between(60, 196, random), session.marker.y = between(60, 196, random);
       Place step = any_step(0.01, 1, random), twin = any_step(8, 40, random);
       int odd = random() % 8;
+      double share_in_twin = 0;
       for (int frame = 0; frame <= odd + 1; frame++) {
         Place at = step.times(frame), far = at.plus(twin);
-        double share = frame == odd ? between(0.3, 0.7, random) : 0;
+        double share = frame == odd ? share_in_twin = between(0.3, 0.7, random) : 0;
         session.show(light_of(spots, 2, {{1 - share, at.x, at.y}, {share, far.x, far.y}}), at);
       }
 
-      bool is_right = odd == 0 ? session.count("ax") == 0
-                               : session.letters[odd] == 'b' && session.count("sa") == odd + 1;
+      // With a marker or without, one whose light is mostly beyond the search is a different view.
+      char letter = session.letters[odd];
+      bool is_rejected = letter == 'b' || (letter == 'd' && share_in_twin > 0.6);
+      bool is_right = odd == 0 ? session.count("ax") == 0 : is_rejected && session.count("sa") == odd + 1;
       if (!is_right) return session.letters;
     }
     return std::string();
   });
+}
+
+// Among the few spots of a small view, one that appears can match another that was there.
+void blinking_is_no_double_image() {
+  int lost = sum_over_samples([](Random &random) {
+    int count = 0;
+    for (int size : {112, 160, 160}) {
+      Session session(random, {size, size});
+      double in_view = between(30, 80, random);
+      for (int frame = 0; frame < 20; frame++) session.show(wide_sample(random, in_view), {});
+      count += 20 - session.count("sa");
+    }
+    return count;
+  });
+
+  // About one frame in 2,500 has several that match by chance.
+  expect(lost <= 2, "spots that are new in each frame cost few, but " + std::to_string(lost) + " were lost");
 }
 
 int main() {
@@ -241,5 +261,6 @@ int main() {
   a_double_image_is_rejected("inside a field stop", {side, side}, field_stop(90));
   a_double_image_is_rejected("in a time-lapse", {160, 160, 4, 3, 8}, {}, 0.3);
   no_marker_hides_a_double_image();
+  blinking_is_no_double_image();
   return has_failed;
 }

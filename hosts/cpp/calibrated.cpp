@@ -151,6 +151,47 @@ void marks_hide_no_jolt_and_no_change_of_view() {
   expect(passed == samples, "a jolt, a double image and a new view are noticed behind marks");
 }
 
+// Frames 6 to 9 read `level`, but for a counter in the first pixel, or 16 pixels that read anything.
+void dropped_frames_leave_one_picture(int level, const std::string &odd_pixels) {
+  int passed = sum_over_samples([&](Random &random) {
+    Marked camera;
+    stacker::Stacker stacker({side, side}, {}, camera.dust(random).calibrate(16, 5000, random));
+    Light light = light_of(scatter(100, 100, random), 2, still);
+    int blank = 0;
+    for (int frame = 0; frame < 14; frame++) {
+      if (frame < 6 || frame > 9) {
+        stacker.push(camera.expose(light, random));
+        continue;
+      }
+
+      std::vector<uint16_t> pixels(side * side, level);
+      if (odd_pixels == "a counter") pixels[0] = frame + 1;
+      for (int i = 0; i < 16 && odd_pixels != "a counter"; i++) {
+        int at = odd_pixels == "a header" ? i : random() % (side * side);
+        pixels[at] = random() % 256;
+      }
+      blank += has_too_little_detail(stacker.push(pixels));
+    }
+    return blank == 4 && stacker.take_finished().empty() && stacker.picture()->drift.size() == 10;
+  });
+
+  expect(passed == samples, "frames of " + std::to_string(level) + " with " + odd_pixels +
+                                " have too little detail, and not just in " + std::to_string(passed) + " sessions");
+}
+
+// About 97% of the pixels read 0.
+void sparse_photons_arent_a_dropped_frame() {
+  int accepted = sum_over_samples([](Random &random) {
+    Marked camera{Sensor{1}};
+    stacker::Stacker stacker({side, side}, {}, camera.dust(random).calibrate(16, 5000, random));
+    std::vector<Spot> spots = scatter(40, 3, random);
+    for (int frame = 0; frame < 20; frame++) stacker.push(camera.expose(creeping(spots, 0.01, frame), random));
+    return frames_followed(stacker);
+  });
+
+  expect(accepted >= 0.97 * samples * 20, "sparse photons are stacked, and not just " + std::to_string(accepted));
+}
+
 int main() {
   each_reading_is_corrected_for_the_pixel_that_took_it();
 
@@ -190,5 +231,11 @@ int main() {
 
   marks_hide_no_jolt_and_no_change_of_view();
   a_shadow_is_no_detail_and_hides_no_clear_sample();
+
+  for (int level : {0, 65535}) {
+    for (const char *odd_pixels : {"a counter", "a header", "strays"}) dropped_frames_leave_one_picture(level, odd_pixels);
+  }
+
+  sparse_photons_arent_a_dropped_frame();
   return has_failed;
 }

@@ -6,6 +6,7 @@ import ./src/alignment
 import ./src/calibration
 import ./src/calibrator
 import ./src/cleaning
+import ./src/dropped
 import ./src/geometry
 import ./src/specks { Frame }
 import ./src/stack { Exposure, Stack }
@@ -293,6 +294,11 @@ export fn Stacker.push(edit self, pixels: [u16]) -> Outcome fails WrongSize {
 
   claim if succeeds and not Frame.of((old self).cleaned(pixels)).has_detail() {
     result == :rejected(:too_little_detail)
+  }
+
+  // A dropped frame is never accepted, with a calibration or without, and sways no later frame.
+  claim if succeeds and dropped.is_uniform(pixels, old @stack.usable) {
+    result == :rejected(:too_little_detail) and identical(@tracker, old @tracker)
   }
 
   expected = @stack.usable.size

@@ -27,8 +27,10 @@
 12. No picture has more frames than I set.
 13. Each accepted frame is in exactly one picture. No picture is empty, or is handed over twice.
 14. One odd frame never misplaces the good frames that follow it.
+15. A marker never hides a new view or a double image.
+16. A dropped frame is never accepted, with a calibration or without.
 
-Rules 3 to 8, 11 and 14 hold within the limits that README.md gives.
+Rules 3 to 8, 11, 14 and 15 hold within the limits that README.md gives.
 
 ## Other rules
 - A frame is from 64 to 65,535 pixels each way. One of the wrong size is an error, and gets no number.
@@ -71,6 +73,8 @@ Rules 3 to 8, 11 and 14 hold within the limits that README.md gives.
   long as the speck puts it within a pixel of where they do. Among only 10 to 30 spots, the blinking
   of the brightest can now and then cost a frame or start a new stack.
 - A rejection is final. The frames that led up to a new stack aren't added to it afterward.
+- A frame whose working pixels all read the same, but for 16 at most, has too little detail, whatever
+  its corrected readings show. That's what counts as a dropped frame, and it may be a saturated one.
 - A frame with no detail doesn't count toward `settle_frames`, and doesn't reset the count. One that
   has too little only where it overlaps the stack does count.
 - A sudden, lasting change of focus or contrast starts a new stack, like a new view. So can
@@ -122,8 +126,6 @@ Rules 3 to 8, 11 and 14 hold within the limits that README.md gives.
   pixel that took it. Frames are aligned and judged by those. Pictures average them, unclipped, to
   0.01 of a count or one part in 100,000, whichever is more.
 - Found pixels join the listed ones, and every rule for listed pixels covers them.
-- A frame whose working pixels all read the same, as a dropped or saturated one does, has too little
-  detail, whatever its corrected readings show.
 - The hot margin is given when the calibration is asked for, so the same frames can be tried with
   another. Asking leaves them in the calibrator.
 - Kept found pixels may come in any order, or twice. A found pixel's kept sensitivity may be anything,

@@ -239,9 +239,10 @@ export fn Stacker.push(edit self, pixels: [u16]) -> Outcome fails WrongSize {
   claim @frames_per_picture == old @frames_per_picture and identical(@handed_over, old @handed_over)
 
   spec was_open = not (old @stack).drift.is_empty()
+  spec is_uniform = dropped.is_uniform(pixels, old @stack.usable)
 
-  // The outcome is the tracker's, so all that's proved of that holds here.
-  claim if succeeds {
+  // Unless the frame was dropped, the outcome is the tracker's, so all that's proved of that holds.
+  claim if succeeds and not is_uniform {
     identical((result, @tracker), (old @tracker).after((old self).cleaned(pixels), was_open))
   }
 
@@ -284,7 +285,7 @@ export fn Stacker.push(edit self, pixels: [u16]) -> Outcome fails WrongSize {
   // Each frame counts once toward such a run, and only a blank one can come between.
   claim if succeeds and @last_accepted() is not none {
     seen = Frame.of((old self).cleaned(pixels))
-    counted = if seen.has_detail() { [seen] } else { List<Frame>() }
+    counted = if seen.has_detail() and not is_uniform { [seen] } else { List<Frame>() }
     @tracker.misfits.size == 0
       or (result is :rejected(_) and identical(@tracker.misfits, old @tracker.misfits + counted))
   }
@@ -297,14 +298,20 @@ export fn Stacker.push(edit self, pixels: [u16]) -> Outcome fails WrongSize {
   }
 
   // A dropped frame is never accepted, with a calibration or without, and sways no later frame.
-  claim if succeeds and dropped.is_uniform(pixels, old @stack.usable) {
+  claim if succeeds and is_uniform {
     result == :rejected(:too_little_detail) and identical(@tracker, old @tracker)
   }
 
   expected = @stack.usable.size
   if pixels.size != expected { fail WrongSize { expected, given: pixels.size } }
 
-  outcome = @tracker.follow(@cleaned(pixels), is_open: not @stack.drift.is_empty())
+  // A dropped frame has no marks, and correcting it would draw them in.
+  outcome = if dropped.was_dropped(pixels, @stack.usable) {
+    Outcome.rejected(:too_little_detail)
+  } else {
+    @tracker.follow(@cleaned(pixels), is_open: not @stack.drift.is_empty())
+  }
+
   match outcome {
     :rejected(reason) => @rejections.push(RejectedFrame { frame: @frames, reason })
     :added(shift) => @stack.add(@frames, pixels, shift)
@@ -334,9 +341,7 @@ fn finish(edit ended: Stack) -> Picture {
 fn Stacker.cleaned(self, pixels: [u16]) -> cleaning.Cleaned {
   proved require pixels.size == @stack.usable.size
 
-  // A frame that was dropped or is all saturated has no marks, and correcting it would draw them
-  // in.
-  if @stack.calibration is some(known) and not stuck.all_read_the_same(pixels, @stack.usable) {
+  if @stack.calibration is some(known) {
     @repairs.cleaned(@repairs.apply(known.corrected_frame(pixels)))
   } else {
     @repairs.cleaned(@repairs.apply(pixels))
@@ -376,8 +381,7 @@ fn ignores_listed_pixels(stacker: Stacker, a: [u16], b: [u16]) -> ProofOnly<Bool
   claim succeeds and result
 
   proof stuck.repairs_alike(stacker.repairs, a, b)
-  usable = stacker.stack.usable
-  prove stuck.all_read_the_same(a, usable) == stuck.all_read_the_same(b, usable)
+  proof dropped.judged_alike(a, b, stacker.stack.usable)
   if stacker.stack.calibration is some(known) {
     (from_a, from_b) = (known.corrected_frame(a), known.corrected_frame(b))
     proof stuck.repairs_alike(stacker.repairs, from_a, from_b)
@@ -385,7 +389,10 @@ fn ignores_listed_pixels(stacker: Stacker, a: [u16], b: [u16]) -> ProofOnly<Bool
 
   var first = copy stacker, second = copy stacker
   (one, other) = (first.push(a), second.push(b))
-  prove identical(stacker.cleaned(a), stacker.cleaned(b))
+  prove if not dropped.is_uniform(a, stacker.stack.usable) {
+    identical(stacker.cleaned(a), stacker.cleaned(b))
+  }
+
   prove one == other
   prove identical(first.tracker, second.tracker)
   proof if one is not :rejected(_) {

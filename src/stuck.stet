@@ -322,21 +322,6 @@ fn Window.mend_stripes(self, edit plane: Plane) {
   }
 }
 
-// Returns whether every working pixel has one reading.
-pub fn all_read_the_same(pixels: [u16], usable: [Bool]) -> Bool {
-  require pixels.size == usable.size
-  claim result == every at, works in usable {
-    if works and usable.find(true) is some(first) { pixels[at] == pixels[first] }
-  }
-
-  first = usable.find(true) else return true
-  for at in first..pixels.size {
-    if usable[at] and pixels[at] != pixels[first] { return false }
-  }
-
-  true
-}
-
 // Says that two frames differ only in what the stuck pixels read.
 pub spec fn read_alike<T: Exact + Equal>(a: [T], b: [T], usable: [Bool]) -> Bool {
   a.size == usable.size and b.size == usable.size and every at, works in usable {

@@ -1,4 +1,4 @@
-// Tests the built library on sessions in which a marker stays put over a clear sample.
+// Tests the built library on sessions with a marker, which mostly stays put over a clear sample.
 #include "session.hpp"
 
 // Frame 65 has drifted over a quarter of the view, and starts a stack.
@@ -242,6 +242,42 @@ void blinking_is_no_double_image() {
   expect(lost <= 2, "spots that are new in each frame cost few, but " + std::to_string(lost) + " were lost");
 }
 
+// The rest of the sample is missing, creeps alike, or is new in every frame.
+void a_marker_that_creeps_is_followed(const std::string &rest) {
+  std::atomic<int> accepted{0};
+  expect_of_each_sample("a marker that creeps is followed with the rest " + rest, [&](Random &random) {
+    Spots spots = rest == "missing" ? Spots{} : wide_sample(random);
+    Session session(random);
+    for (int frame = 0; frame < 20; frame++) {
+      if (rest == "new") spots = wide_sample(random);
+      session.show(spots, {0.3 * frame, 0});
+      session.marker.x += 0.3;
+    }
+
+    accepted += session.count("sa");
+    return session.count("sx") == 1 ? "" : session.letters;
+  });
+
+  expect(accepted >= 0.97 * samples * 20, "97% of its frames are accepted with the rest " + rest);
+}
+
+// Only the marker shows through the glare, but it has kept with the sample.
+void a_marker_that_creeps_places_frames_in_glare() {
+  expect_of_each_sample("a marker that creeps places frames in glare", [](Random &random) {
+    Spots spots = wide_sample(random);
+    Session session(random);
+    Place step = any_step(0.1, 3, random);
+    double glare = log_between(1000, 20000, random);
+    for (int frame = 0; frame < 16; frame++) {
+      Place at = step.times(frame);
+      session.marker.x = 127.5 + at.x, session.marker.y = 127.5 + at.y;
+      session.show(light_at(spots, at, frame < 7 ? 2 : glare), at);
+    }
+
+    return session.count("a") == 15 ? "" : session.letters;
+  });
+}
+
 int main() {
   for (int change : {66, 67, 68, 69}) a_new_view_is_noticed_just_after_drift_starts_a_stack(change);
   a_sample_that_has_held_still_has_in_the_next_stack();
@@ -262,5 +298,8 @@ int main() {
   a_double_image_is_rejected("in a time-lapse", {160, 160, 4, 3, 8}, {}, 0.3);
   no_marker_hides_a_double_image();
   blinking_is_no_double_image();
+
+  for (const char *rest : {"missing", "clear", "new"}) a_marker_that_creeps_is_followed(rest);
+  a_marker_that_creeps_places_frames_in_glare();
   return has_failed;
 }

@@ -121,10 +121,10 @@ pub type Reference {
   // across stacks, or a speck could hide a change of view early in each of them.
   steady: Int = 0,
 
-  // How many frames have been accepted since the last rich one.
+  // How many accepted frames in a row have lacked the dimmer features that came before.
   unseen: Int = 0,
 
-  // The variance of a pixel in that one.
+  // The variance of a pixel in the last rich frame.
   noise: F64,
 
   // The dimmer features that the last accepted frame lacked. It may just have been a bad frame.
@@ -176,7 +176,8 @@ fn Reference.has_specks(self, frame: Frame) -> Bool {
 // blinking.
 const held_frames = 5
 
-// A bad frame or a flash only hides them briefly. After this many frames, they're gone.
+// A bad frame or a flash only hides them briefly. After this many frames they're gone, or they're
+// new in every frame, and it would waste time to look for earlier ones or for twins.
 const gone_frames = 5
 
 // A flash multiplies the variance by more than this.
@@ -194,6 +195,7 @@ pub fn Reference.locate(self, frame: Frame, reach: Int) -> Placement fails Rejec
 
   (known, recent) = (@dim().image.pyramid, @dim().recent)
   has_held = max(@steady, @earlier?.steady else 0) >= held_frames
+  may_have_twins = @unseen < gone_frames
   found = @dim().match_dim(seen, reach) catch _ {
     // If the frame's specks are all that there ever was, nothing has been replaced.
     if (has_held or @specks_stray) and alignment.would_show(seen, known, recent) {
@@ -203,7 +205,8 @@ pub fn Reference.locate(self, frame: Frame, reach: Int) -> Placement fails Rejec
     if @specks_stray { fail :too_little_detail }
 
     // In a small frame, most of a double image may lie beyond the search.
-    if twins.which_is_doubled(seen, known, 0, recent.offset, none) is not :neither {
+    if may_have_twins
+        and twins.which_is_doubled(seen, known, 0, recent.offset, none) is not :neither {
       fail :different_view
     }
 
@@ -212,7 +215,9 @@ pub fn Reference.locate(self, frame: Frame, reach: Int) -> Placement fails Rejec
 
   fit = found.judged(seen, known, recent) catch reason {
     // Blinking can't make a twin of every feature, so no speck can vouch for that.
-    if reason is (:blurred | :different_view) { found.refuse_twins(seen, known, none) }
+    if may_have_twins and reason is (:blurred | :different_view) {
+      found.refuse_twins(seen, known, none)
+    }
 
     // A speck can place a lattice, a sample that's too faint, or one that only matched by chance.
     is_real = has_held or found.likeness() >= if frame.is_crowded() { 0.55 } else { 0.75 }
@@ -305,12 +310,12 @@ fn Reference.follow_dim(edit self, frame: Frame, placement: Placement) -> Bool {
     // specks, and what's left would seem another view.
     is_flash = frame.noise() > flash_noise * @noise and @unseen < gone_frames
     if not is_flash { @set_aside() }
-    if @unseen >= gone_frames { (@earlier, @specks_stray) = (none, false) }
     return false
   }
 
-  (@unseen, @noise) = (0, frame.noise())
+  @noise = frame.noise()
   if has_specks and placement.by is :whole {
+    @unseen = if @steady == 0 { 0 } else { @unseen + 1 }
     @set_aside()
     (@without_specks, @steady) = (Mean.new(frame.dim(), placement.fit.offset), 1)
     return false
@@ -320,12 +325,13 @@ fn Reference.follow_dim(edit self, frame: Frame, placement: Placement) -> Bool {
     @specks_stray = @whole.disputes(frame.whole.pyramid, placement.fit)
   }
 
-  (@steady, @earlier) = (@steady + 1, none)
+  (@steady, @unseen, @earlier) = (@steady + 1, 0, none)
   true
 }
 
 fn Reference.set_aside(edit self) {
   if @without_specks.take() is some(mean) { @earlier = Replaced { mean, steady: @steady } }
+  if @unseen >= gone_frames { (@earlier, @specks_stray) = (none, false) }
   @steady = 0
 }
 

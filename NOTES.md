@@ -1,10 +1,11 @@
 # Notes
 
 ## Open questions about the spec
-- After a full picture, should the next frame be judged against it, or be taken like the very first
-  frame of a session? The ticket only says "the next accepted frame". It's judged, since otherwise a
-  jolted frame could begin a picture, against rule 5, and with 1 frame per picture none would ever be
-  noticed. So a real jump or a new view costs `settle_frames` - 1 frames there, as it does anywhere.
+- Should a flash that's rejected be skipped altogether? The ticket wants later frames judged as if
+  there had been none, and they are, but for two rules that hold after any rejected frame with detail.
+  The next frame has to be within `max_step` of the last accepted one, or a jolt could get in. And the
+  flash counts toward `settle_frames`, or lasting glare could block every frame. So a creep of over
+  half `max_step` costs two more frames, and a new view in the very next frame settles one sooner.
 
 ## Rules that must always hold
 1. Each pixel of my picture is the average of exactly the accepted frames that covered it, and its
@@ -46,10 +47,11 @@ Rules 3 to 8, 11, 14 and 15 hold within the limits that README.md gives.
 - A pixel that no frame covered, because only listed stuck pixels saw it, is NaN with a count of 0.
 - Stuck pixels that aren't listed are ignored if they stand well out from the noise and from a
   photon's reading, alone or in a patch up to 4 pixels across, anywhere in the frame. A patch may be
-  uneven, but has to stand out by about 50 times the noise. A larger or fainter one has to be listed.
+  uneven, but has to stand out by about 50 times the noise. A larger or fainter one has to be listed,
+  and so do dead pixels that make up much over 3% of the frame.
 - Detail is measured against a photon's reading, so gain doesn't make a handful of photons enough.
 - When the sample has drifted more than a quarter of the frame's width or height, that frame starts
-  a new stack.
+  a new stack, so long as enough is left in view to align it.
 - After a lasting jump, the stack only goes on if its dimmer features agree too, and doubt starts a
   new one. The frames that led up to it are still listed as jolted.
 - It also takes three spots or more that show in both views. Spots within about 20 pixels of each
@@ -63,10 +65,8 @@ Rules 3 to 8, 11, 14 and 15 hold within the limits that README.md gives.
 - An accepted frame that lacks them doesn't undo that count, if the next one matches them. A flash
   doesn't interrupt it at all. That's up to four frames in a row with over twice the usual variance.
 - Once the dimmer features have moved over half a pixel apart from a speck, it no longer places a
-  frame, until they've faded. So a frame without them is a different view, or has too little detail if
+  frame, unless they fade. So a frame without them is a different view, or has too little detail if
   it's too noisy to show them. Both count toward `settle_frames`, so lasting glare starts a new stack.
-- As after any rejected frame, the one after a rejected flash has to be within `max_step` of the last
-  accepted one.
 - If a speck has misplaced a bad frame, the good ones after it may seem to have jumped. They then
   have to settle like any jump, and go on in the same stack.
 - If only some of the dimmer features have changed, or they've faded, the frame is still added so
@@ -78,18 +78,20 @@ Rules 3 to 8, 11, 14 and 15 hold within the limits that README.md gives.
 - A frame with no detail doesn't count toward `settle_frames`, and doesn't reset the count. One that
   has too little only where it overlaps the stack does count.
 - A sudden, lasting change of focus or contrast starts a new stack, like a new view. So can
-  `settle_frames` frames in a row that are smeared or doubled alike. Gradual bleaching doesn't, and
-  nor does a change in an even background.
+  `settle_frames` frames in a row that are smeared or doubled alike. Gradual bleaching doesn't. Nor
+  does a change in an even background, except a large fall early in a stack, or glare behind a marker.
 - A frame is blurred if its detail, in any direction, has under half the power of recent frames'.
   Over 2.5 times the power is a different view.
 - A double image is blurred too. Features that are in pairs in every frame aren't one, but in a
   sample of only a few spots, one spot that moves or appears can be taken for a twin.
-- A speck can't vouch for a frame in which several dimmer features plainly have twins, or have lost them.
+- A speck can't vouch for a frame in which several dimmer features have plainly gained or lost twins,
+  unless they've been changing in each of the last five frames.
 - A double image that comes first looks like a sample of pairs, and starts a stack. The good frames
   after it are a different view, so it ends up alone in a picture of its own.
 - The search reaches about a fifth of the frame, up to about 96 pixels, or as few as 12 if the sample
-  has only fine detail. It always reaches twice `max_step`. A longer jump is a different view, and a
-  pattern that repeats beyond it isn't ambiguous.
+  has only fine detail. It reaches twice `max_step` too, but only while half of what's aligned still
+  overlaps the stack's first frame. A longer jump is a different view, and a pattern that repeats
+  beyond it isn't ambiguous.
 - Detail is judged over the whole frame, and doubt means rejection. So one faint bead in a large
   empty frame is rejected, where a crop around it would be accepted. So is a frame in which one
   straight line outshines all the rest, or a faint one under camera stripes that are many times its

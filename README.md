@@ -49,7 +49,7 @@ pixels. `rejections()` lists the other frames, each with one of these reasons:
 
 | Reason | The frame |
 |-|-|
-| `too_little_detail` | is blank, too noisy or only striped, so it can't be placed to about a pixel |
+| `too_little_detail` | is blank, dropped, too noisy or only striped, so it can't be placed to about a pixel |
 | `ambiguous` | fits in several places, as a lattice does |
 | `jolted` | is more than `max_step` pixels (4 by default) from the last accepted one |
 | `blurred` | has suddenly lost contrast or shows everything twice, from a jolt during the exposure or a change of focus |
@@ -70,7 +70,8 @@ accepted. So may a faint trail, or a frame in which only some rows moved.**
 Photon-counting and electron-multiplying cameras need no setting, since what a photon reads is
 measured in each frame. These are about the faintest samples that stack well, by the photons at the
 peak of a spot. The tests hold each to 97% of its frames, at gains of 1, 16 and 100. Just below these
-limits more frames are rejected, and a session may be split into several stacks.
+limits, and now and then at them, more frames are rejected, and a session may be split into several
+stacks.
 
 | Background, in photons a pixel | 0.01 | 0.1 | 1 | 10 |
 |-|-|-|-|-|
@@ -85,15 +86,17 @@ column offsets, looks like a sample that stays put. That includes offsets that d
 pixel by as much as the noise. Don't smooth or resample a frame, since its noise would pass for detail.
 
 The shifts follow a clear sample, and not a bright particle that moves by itself, which is averaged
-like anything else. Nor does a marker that stays put hide a change of view. A bead that's the only
-steady thing in view still places the frame.
+like anything else. Nor does a marker that stays put hide a change of view or a double image, or let
+one odd frame misplace the good ones after it. A flash of even light is added where the sample is, or
+rejected. A bead that's the only steady thing in view still places the frame.
 
 On one core of an AMD EPYC, a frame takes about 3 ms at 512 × 512, 70 ms at 2048 × 2048 and 2 s at
 8192 × 8192, and up to half as long again if it has a bright speck. A sample with only fine detail
-takes several times as long, and more with a large `max_step`: 0.5 s at 1024 × 1024 if that's 100.
-Memory peaks at about 50 bytes a pixel, or 100 with a speck or a field stop, however many frames are
-stacked. A calibration adds about a tenth to the time, and 20 bytes a pixel. A field stop adds about
-half to the time, whether it's listed or found.
+takes several times as long, and more with a large `max_step`: 0.5 s at 1024 × 1024 if that's 100,
+and **50 s at 2048 × 2048 if it's 65,535.** Memory peaks at about 50 bytes a pixel, 100 with a speck or
+a field stop, or 140 with every other row listed, however many frames are stacked. A calibration adds
+about a tenth to the time, and 20 bytes a pixel. A field stop adds about half to the time, whether it's
+listed or found.
 
 ## Make a time-lapse
 Set `frames_per_picture` to get one picture from every so many accepted frames. It's from 1 to 65,535,
@@ -174,11 +177,11 @@ many frames it's given. NOTES.md has the exact rules.
 **A calibration can't notice any of these, and the marks that they leave can hold a sample still or
 pass for one:**
 - **Saturated flats.** They look even, so dust and uneven gains go uncorrected.
-- **A change of exposure,** gain, temperature, binning or readout area, or dust that has moved.
-  Calibrate again after one.
+- **A change of exposure,** gain, offset, temperature, binning or readout area, a new hot stripe, or
+  dust that has moved. Calibrate again after one.
 - **Light in the dark frames, or a sample in the flats.** It's taken for part of the camera.
 - **A saturated area in a frame that you push.** It has no marks, so correcting draws them in. A frame
-  whose working pixels all read the same is rejected, though.
+  whose working pixels all read the same, but for 16 at most, is rejected, though.
 - **Its own noise,** which is the same in every frame. Make the flats add up to at least ten times the
   sample's background, as ten flats that are as bright as it do. With a third of that, spots of 200
   photons on 5,000 are misplaced.
@@ -192,8 +195,26 @@ flickers now and then.
 - **A particle** is ignored if it's up to 100 times as bright as a clear sample's spots and has a
   standard deviation of 1 to 5 pixels, but a bright fiber, or a particle among fewer than about 40
   spots or spots of under about 30 photons, may still drag the stack.
+- **A marker that stays put** can hold the shifts back if the sample has bleached, is a lattice, or is
+  on a bright background, as spots of 100 photons are on 1,500. Ten or so fixed bright spots do that to
+  a clear sample too, and hide a change of view.
 - **A change of view behind a marker** is noticed if a clear sample has held steady for five accepted
   frames and is then all replaced, but one that comes sooner or keeps many spots may be averaged in.
+  So may a dark, jolted or defocused frame among those five, and it can cost `settle_frames` - 1 more.
+- **A flash that hides all but the marker** is placed by it, unless the sample has been seen to move
+  apart from it. So it can be a step out in a view's first two frames, and hides a jolt or a new view
+  in its own.
+- **A double image behind a marker** is missed about once in 500 if there are only 40 spots in view.
+- **Rows that were lost and read 0** are averaged like any others, and darken that part of the picture.
+- **A narrow beam of light or a cosmic ray's track** can make an empty frame start a stack. A beam with
+  a standard deviation of 40 pixels does at 256 × 256, and one of 64 doesn't.
+- **A large fall in the background,** as from 1,000 photons to 2, can cost two frames and split a young
+  stack.
+- **Fast creep within a raised `max_step`** can lose up to half the frames, as at 50 pixels a frame in
+  256, or 7 in 64.
+- **Electrical ripple** of 10 counts can split a clear sample's stack, and of 20 can put its shifts 3
+  pixels out.
+- **Unlisted dead pixels** are harmless at 3% of the frame, but at a tenth can put shifts 3 pixels out.
 - **Focus that drifts slowly** is accepted until spots are nearly three times as wide. That's counted
   within a stack, so a time-lapse can follow it further.
 - **Noise that's smooth across pixels,** as when a fifth of a reading bleeds into the next, can let an
@@ -205,7 +226,7 @@ flickers now and then.
 - **Gain** loses no sample, but can lose frames: a few in twenty at the very limit of detail, and up to
   one in twenty of spots of 6 to 10 photons at a multiplying gain of hundreds, which can split a stack.
 - **An unlisted patch** of 3 or 4 pixels each way and only 10 to 40 times the noise looks like a small
-  bead, and can now and then pin a faint sample, so list it.
+  bead, and can now and then pin a faint sample, so list it. List any that's wider, too.
 - **Sharp beads and brighter patches** still overlap, so that such a patch, or a bead with a standard
   deviation of 0.8 pixels, costs about 1 frame in 4,000.
 - **A dense grid of listed pixels,** or a list of over four fifths of them, can hold shifts back by a
@@ -215,6 +236,7 @@ flickers now and then.
 | In src/ | Its job |
 |-|-|
 | calibrator, calibration | Measure each pixel from dark and flat frames, and correct its readings |
+| dropped | Notice a frame whose pixels nearly all read the same |
 | level, noise | Hold raw and corrected readings alike, and say where correcting has raised the noise |
 | stuck, cleaning | Hide stuck pixels and camera stripes from the alignment, and keep the photons |
 | mask | Say which pixels of a frame are left out of the alignment |
@@ -258,10 +280,13 @@ These hold for every call that returns.
 
 **Which frames are accepted**
 
-The library judges whether a frame has detail, whether and where it aligns, whether its features
-match after a jump, and whether the sample has left the first frame's view. What it does with those
-judgments is proved. **That they're right is only tested,** and a jolt or a new view that they miss is
-averaged in. REVIEWS.md has some cases.
+A frame whose working pixels all read the same, but for 16 at most, is rejected for too little detail,
+with a calibration or without. It changes nothing that later frames are judged by.
+
+Of any other frame, the library judges whether it has detail, whether and where it aligns, whether
+its features match after a jump, and whether the sample has left the first frame's view. What it does
+with those judgments is proved. **That they're right is only tested,** and a jolt or a new view that
+they miss is averaged in. The limits above have the known cases.
 - A frame that fails the test for detail is rejected, and gets no shift.
 - A frame that aligns within `max_step` of the last accepted one, along x and y, is added.
 - A frame that aligns further away is rejected as jolted, until the change has settled. Then it's
@@ -277,9 +302,10 @@ averaged in. REVIEWS.md has some cases.
 - That good frames are accepted with the right shifts, and that empty ones have too little detail.
 - That jolts, double images, blur, lattices and new views are noticed.
 - That a bright speck outvotes no clear sample, and that it takes three spots to go on after a jump.
+- That a marker hides no double image, and lets no odd frame or flash misplace the frames after it.
 - That an empty frame is rejected whatever is listed, and that listing a border is like cropping it.
 - That unlisted stuck pixels and patches don't sway a shift, and that filling in listed ones doesn't.
-- That the five frames for which a sample has to hold behind a marker are counted across pictures.
+- That the five frames for which a sample has to hold behind a marker are counted across stacks.
 - That a camera's gain loses no sample, and how faint a sample can be.
 - That dark and flat frames give the right levels, sensitivities and found pixels, and that dim flats
   are refused.

@@ -40,8 +40,4 @@ pub fn was_dropped(pixels: [u16], usable: [Bool]) -> Bool {
 pub proof fn judged_alike(a: [u16], b: [u16], usable: [Bool]) {
   require stuck.read_alike(a, b, usable)
   claim is_uniform(a, usable) == is_uniform(b, usable)
-
-  prove every level: u16 {
-    others(a, usable, level, a.size) == others(b, usable, level, b.size)
-  }
 }

@@ -1,37 +1,29 @@
 # Notes
 
-## Open questions about the spec
-- Should a flash that's rejected be skipped altogether? The ticket wants later frames judged as if
-  there had been none, and they are, but for two rules that hold after any rejected frame with detail.
-  The next frame has to be within `max_step` of the last accepted one, or a jolt could get in. And the
-  flash counts toward `settle_frames`, or lasting glare could block every frame. So a creep of over
-  half `max_step` costs two more frames, and a new view in the very next frame settles one sooner.
-
 ## Rules that must always hold
 1. Each pixel of my picture is the average of exactly the accepted frames that covered it, and its
-   count says how many those were. So the edges never darken.
-2. A rejected frame leaves my stack as it was, and I'm told why it was rejected.
-3. A frame with too little detail to align is never given a shift, on any camera and at any gain.
-   An empty frame is never accepted, whichever pixels I list as stuck.
-4. Stuck camera pixels never decide where a frame goes.
-5. A jolted frame, or a frame of another view, is never mixed into my picture. That includes one
-   that was jolted during its exposure.
-6. When the view changes I get a fresh stack, and the picture that I had isn't lost.
-7. A sample that can be stacked at one count per photon can be stacked at any higher gain that
-   doesn't saturate the camera, with no setting.
-8. One bright feature never outvotes a clear sample, on where a frame goes or on whether the view
-   has changed.
-9. With a calibration, each pixel of my picture averages the corrected readings of exactly the
-   accepted frames that covered it.
-10. What a found pixel reads in a pushed frame never changes an outcome or a picture.
-11. Marks that a calibration has measured never decide where a frame goes, or pass for detail.
-12. No picture has more frames than I set.
-13. Each accepted frame is in exactly one picture. No picture is empty, or is handed over twice.
-14. One odd frame never misplaces the good frames that follow it.
-15. A marker never hides a new view or a double image.
-16. A dropped frame is never accepted, with a calibration or without.
+   count says how many those were. So the edges never darken. With a calibration, it's the average of
+   their corrected readings.
+2. Each accepted frame is in exactly one picture. No picture is empty, has more frames than I set, or
+   is handed over twice.
+3. A rejected frame leaves my stack as it was, and I'm told why it was rejected.
+4. A frame with too little detail to align is never given a shift, on any camera and at any gain. An
+   empty frame is never accepted, whichever pixels I list as stuck. Nor is a dropped frame, with a
+   calibration or without.
+5. Stuck pixels never decide where a frame goes, and what a listed or found pixel reads in a pushed
+   frame never changes an outcome or a picture. Marks that a calibration has measured never decide
+   where a frame goes either, or pass for detail.
+6. A jolted frame, or a frame of another view, is never mixed into my picture. That includes one that
+   was jolted during its exposure. When the view changes I get a fresh stack, and the picture that I
+   had isn't lost.
+7. A sample that can be stacked at one count per photon can be stacked at any higher gain that doesn't
+   saturate the camera, with no setting.
+8. One bright feature, such as a marker, never outvotes a clear sample on where a frame goes, and
+   never hides a new view or a double image.
+9. One odd frame never misplaces the good frames that follow it.
 
-Rules 3 to 8, 11, 14 and 15 hold within the limits that README.md gives.
+Rules 4 to 9 hold within the limits that README.md gives. Those limits make no exception for dropped
+frames, for what listed and found pixels read, or for losing a picture.
 
 ## Other rules
 - A frame is from 64 to 65,535 pixels each way. One of the wrong size is an error, and gets no number.

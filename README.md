@@ -204,6 +204,10 @@ flickers now and then.
 - **A flash that hides all but the marker** is placed by it, unless the sample has been seen to move
   apart from it. So it can be a step out in a view's first two frames, and hides a jolt or a new view
   in its own.
+- **A flash that's rejected** is treated like any other rejected frame that has detail. The next frame
+  has to be within `max_step` of the last accepted one, so a sample that creeps over half of `max_step`
+  in each frame loses two more frames as jolted. The flash can also count toward `settle_frames`, so a
+  new view in the very next frame can start its stack one frame sooner.
 - **A double image behind a marker** is missed about once in 500 if there are only 40 spots in view.
 - **Rows that were lost and read 0** are averaged like any others, and darken that part of the picture.
 - **A narrow beam of light or a cosmic ray's track** can make an empty frame start a stack. A beam with

@@ -4,7 +4,7 @@ flags := -O2 -DSTET_HIDES_NOTHING -I$(dist)/c
 library := $(dist)/stacker_rt.o $(dist)/stacker_try.o $(dist)/c/libstacker.a
 
 all: $(dist)/acquire $(dist)/tests $(dist)/cases $(dist)/faint $(dist)/listed $(dist)/specks \
-  $(dist)/calibrated $(dist)/timelapse $(dist)/markers $(dist)/flashes
+  $(dist)/calibrated $(dist)/timelapse $(dist)/markers $(dist)/flashes $(dist)/changes
 
 .SECONDARY:
 

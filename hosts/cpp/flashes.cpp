@@ -1,4 +1,6 @@
 // Tests the built library on sessions with a marker, and flashes of even light.
+#include <set>
+
 #include "session.hpp"
 
 void a_flash_misplaces_no_frame(double creep) {
@@ -87,11 +89,40 @@ void a_marker_that_creeps_places_frames_in_glare() {
     double glare = log_between(1000, 20000, random);
     for (int frame = 0; frame < 16; frame++) {
       Place at = step.times(frame);
-      session.marker.x = 127.5 + at.x, session.marker.y = 127.5 + at.y;
+      session.marker->x = 127.5 + at.x, session.marker->y = 127.5 + at.y;
       session.show(light_at(spots, at, frame < 7 ? 2 : glare), at);
     }
 
     return session.count("a") == 15 ? "" : session.letters;
+  });
+}
+
+// The sample has moved apart from the marker, which therefore can't place a frame.
+void lasting_glare_over_a_fixed_marker_starts_a_stack() {
+  expect_of_each_sample("lasting glare over a fixed marker starts a stack", [](Random &random) {
+    Spots spots = wide_sample(random);
+    Session session(random);
+    for (int frame = 0; frame < 11; frame++) {
+      Place at{1.0 * frame, 0};
+      session.show(light_at(spots, at, frame >= 8 ? 20000 : 2), at);
+    }
+
+    return session.letters == "saaaaaaatts" ? "" : session.letters;
+  });
+}
+
+// Two steps of 2 pixels are within `max_step`. Two of 3 are a jump, which has to settle.
+void a_rejected_flash_is_like_any_rejected_frame(double creep, const std::set<std::string> &endings) {
+  expect_of_each_sample("a flash is rejected at a creep of " + std::to_string(creep), [&](Random &random) {
+    Spots spots = wide_sample(random);
+    Session session(random);
+    for (int frame = 0; frame < 14; frame++) {
+      Place at{creep * frame, 0};
+      session.show(light_at(spots, at, frame == 8 ? 20000 : 2), at);
+    }
+
+    bool is_right = session.letters.substr(0, 8) == "saaaaaaa" && endings.count(session.letters.substr(8));
+    return is_right ? "" : session.letters;
   });
 }
 
@@ -101,5 +132,8 @@ int main() {
   frames_after_any_flash_are_judged_as_if_there_had_been_none();
   a_flash_may_come_first();
   a_marker_that_creeps_places_frames_in_glare();
+  lasting_glare_over_a_fixed_marker_starts_a_stack();
+  a_rejected_flash_is_like_any_rejected_frame(2, {"taaaaa"});
+  a_rejected_flash_is_like_any_rejected_frame(3, {"tjjaaa", "tjaaaa"});
   return has_failed;
 }

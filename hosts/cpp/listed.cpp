@@ -1,5 +1,5 @@
 // Tests the built library on cameras with much of the frame listed as stuck.
-#include "spots.hpp"
+#include "session.hpp"
 
 List border(int width) {
   return list_of([=](int x, int y) { return std::min({x, y, side - 1 - x, side - 1 - y}) < width; });
@@ -171,6 +171,21 @@ void a_field_stop_hides_no_jolt_and_makes_none() {
   expect(passed == samples, "behind a field stop, a knock is rejected and a jump goes on");
 }
 
+// Every pixel is listed, but for one square. It takes 1,024 working pixels to show any detail.
+void a_working_square_gives(const std::string &expected, int size) {
+  List listed = list_of([=](int x, int y) { return std::min(x, y) < 100 || std::max(x, y) >= 100 + size; });
+  expect_of_each_sample("a square of " + std::to_string(size) + " gives " + expected, [&](Random &random) {
+    Spots spots = wide_sample(random, 400);
+    Session session(random, {side, side}, listed);
+    session.marker.reset();
+    for (int frame = 0; frame < 5; frame++) session.show(spots, {});
+    if (session.letters != expected) return session.letters;
+
+    int pictured = session.stacker.picture().value_or(stacker::Picture{}).drift.size();
+    return pictured == session.count("sa") ? "" : std::to_string(pictured) + " frames in the picture";
+  });
+}
+
 int main() {
   empty_frames_are_rejected("a border", [](Random &) { return border(24); });
   empty_frames_are_rejected("a field stop", [](Random &) { return field_stop(124); });
@@ -181,5 +196,7 @@ int main() {
   listing_an_edge_is_as_good_as_cropping_it();
   a_clear_sample_is_followed_past_what_is_listed();
   a_field_stop_hides_no_jolt_and_makes_none();
+  a_working_square_gives("ttttt", 31);
+  a_working_square_gives("saaaa", 64);
   return has_failed;
 }

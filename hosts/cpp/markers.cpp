@@ -42,14 +42,17 @@ void a_sample_that_has_held_still_has_in_the_next_stack() {
   });
 }
 
-// Each spot keeps its light.
-Spots defocused(Spots spots, double deviation) {
-  for (Spot &spot : spots) {
-    double radius = std::hypot(spot.radius, deviation);
-    spot.peak *= std::pow(spot.radius / radius, 2);
-    spot.radius = radius;
-  }
-  return spots;
+void a_sample_may_appear_around_a_marker() {
+  expect_of_each_sample("a sample that appears around a marker joins its stack", [](Random &random) {
+    Spots spots = wide_sample(random);
+    Session session(random);
+    for (int frame = 0; frame < 12; frame++) session.show(frame < 6 ? Spots{} : spots, {});
+    if (session.letters != "saaaaaaaaaaa") return session.letters;
+
+    std::vector<stacker::DriftPoint> drift = session.stacker.picture()->drift;
+    auto has_moved = [](stacker::DriftPoint point) { return point.shift.x != 0 || point.shift.y != 0; };
+    return std::string(std::any_of(drift.begin(), drift.end(), has_moved) ? "a shift isn't (0, 0)" : "");
+  });
 }
 
 void one_bad_early_frame_misplaces_no_other(const std::string &fault, int bad) {
@@ -128,7 +131,7 @@ void no_marker_hides_a_double_image() {
       Session session(random, any_settings(random, size),
                       trial % 4 == 0 ? field_stop(between(90, 130, random)) : List{});
       session.marker = any_marker(random);
-      session.marker.x = between(60, 196, random), session.marker.y = between(60, 196, random);
+      session.marker->x = between(60, 196, random), session.marker->y = between(60, 196, random);
       Place step = any_step(0.01, 1, random), twin = any_step(8, 40, random);
       int odd = random() % 8;
       double share_in_twin = between(0.3, 0.7, random);
@@ -174,7 +177,7 @@ void a_marker_that_creeps_is_followed(const std::string &rest) {
     for (int frame = 0; frame < 20; frame++) {
       if (rest == "new") spots = wide_sample(random);
       session.show(spots, {0.3 * frame, 0});
-      session.marker.x += 0.3;
+      session.marker->x += 0.3;
     }
 
     accepted += session.count("sa");
@@ -187,6 +190,7 @@ void a_marker_that_creeps_is_followed(const std::string &rest) {
 int main() {
   for (int change : {66, 67, 68, 69}) a_new_view_is_noticed_just_after_drift_starts_a_stack(change);
   a_sample_that_has_held_still_has_in_the_next_stack();
+  a_sample_may_appear_around_a_marker();
 
   for (const char *fault : {"dark", "jolted", "blurred"}) {
     for (int bad : {1, 2, 3, 4}) one_bad_early_frame_misplaces_no_other(fault, bad);

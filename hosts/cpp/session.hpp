@@ -1,4 +1,4 @@
-// Sessions in which a marker stays put over a clear sample, and it's known where the sample is.
+// Sessions in which it's known where the sample is. A marker may stay put over it.
 #pragma once
 
 #include <optional>
@@ -26,26 +26,41 @@ inline Light light_at(const Spots &spots, Place at, double background = 2) {
   return light_of(spots, background, {{1, at.x, at.y}});
 }
 
+// Each spot keeps its light.
+inline Spots defocused(Spots spots, double deviation) {
+  for (Spot &spot : spots) {
+    double radius = std::hypot(spot.radius, deviation);
+    spot.peak *= std::pow(spot.radius / radius, 2);
+    spot.radius = radius;
+  }
+  return spots;
+}
+
 // Frames that are smaller than `side` show the middle of the light.
 struct Session {
   Session(Random &random, stacker::Settings settings = {side, side}, const List &listed = {})
-      : random(random), size(settings.width), limit(settings.frames_per_picture), stacker(settings, listed) {}
+      : stacker(settings, listed), random(random), settings(settings) {}
 
-  Spot marker{127.5, 127.5, 3000, 3};
+  stacker::Stacker stacker;
+  std::optional<Spot> marker = Spot{127.5, 127.5, 3000, 3};
 
   // It has a `letter_of` for each frame, or an x for one that was added over a pixel out of place.
   std::string letters;
 
   // Pushes a frame whose sample is at `truth`, or one that has no right place.
   void show(Light light, std::optional<Place> truth) {
-    Light of_marker = light_of({marker}, 0, still), seen;
-    int edge = (side - size) / 2;
-    for (int i = 0; i < size * size; i++) {
-      int at = (edge + i / size) * side + edge + i % size;
-      seen.push_back(light[at] + of_marker[at]);
+    Light of_marker = light_of(marker ? Spots{*marker} : Spots{}, 0, still), seen;
+    int left = (side - settings.width) / 2, top = (side - settings.height) / 2;
+    for (int y = top; y < top + settings.height; y++) {
+      for (int x = left; x < left + settings.width; x++) {
+        seen.push_back(light[y * side + x] + of_marker[y * side + x]);
+      }
     }
+    push(camera.expose(seen, random), truth);
+  }
 
-    stacker::Outcome outcome = stacker.push(camera.expose(seen, random));
+  void push(const std::vector<uint16_t> &pixels, std::optional<Place> truth) {
+    stacker::Outcome outcome = stacker.push(pixels);
     if (outcome.kind == stacker_Outcome_started) origin = truth;
     bool is_misplaced = outcome.kind == stacker_Outcome_added && truth && !is_in_place(outcome.added, *truth);
     letters += is_misplaced ? 'x' : letter_of(outcome);
@@ -60,7 +75,7 @@ struct Session {
 
   // Returns whether a stack has ended with fewer frames than were set, or with no limit, at all.
   bool is_split() const {
-    int accepted = 0;
+    int accepted = 0, limit = settings.frames_per_picture;
     for (char letter : letters) {
       if (letter == 's' && accepted > 0 && (limit == 0 || accepted % limit != 0)) return true;
       accepted += letter == 's' || letter == 'a' || letter == 'x';
@@ -76,9 +91,8 @@ struct Session {
   }
 
   Random &random;
-  int size, limit;
+  stacker::Settings settings;
   Marked camera;
-  stacker::Stacker stacker;
   std::optional<Place> origin;
 };
 

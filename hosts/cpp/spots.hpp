@@ -75,12 +75,13 @@ inline bool has_too_little_detail(const stacker::Outcome &outcome) {
          outcome.rejected.kind == stacker_Rejection_too_little_detail;
 }
 
-// Writes a letter for each outcome: started, added, or rejected as jolted, blurred, a different view
-// or other.
+// Writes a letter for each outcome: started, added, or rejected as jolted, blurred, a different view,
+// having too little detail, or other.
 inline char letter_of(const stacker::Outcome &outcome) {
   if (outcome.kind != stacker_Outcome_rejected) return outcome.kind == stacker_Outcome_added ? 'a' : 's';
   if (outcome.rejected.kind == stacker_Rejection_jolted) return 'j';
   if (outcome.rejected.kind == stacker_Rejection_blurred) return 'b';
+  if (has_too_little_detail(outcome)) return 't';
   return outcome.rejected.kind == stacker_Rejection_different_view ? 'd' : 'o';
 }
 

@@ -1,0 +1,2 @@
+#!/bin/sh
+exec hosts/cpp/run.sh changes

@@ -250,7 +250,8 @@ flickers now and then.
 | alignment | Decide whether to trust the best peak |
 | scenery | After a jump, check that the dimmer features agree too, and that there are enough |
 | specks | Find and hide the few features that are far brighter than the rest |
-| reference | Keep running means with and without the specks, and choose which places a frame |
+| mean | Keep a running mean of cleaned frames, and compare a new frame with it |
+| reference | Keep means with and without the specks, and choose which places a frame |
 | tracker | Tell drift from a jolt or a new view |
 | stack | Add up the frames as they came from the camera, or corrected |
 

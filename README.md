@@ -251,7 +251,8 @@ flickers now and then.
 | scenery | After a jump, check that the dimmer features agree too, and that there are enough |
 | specks | Find and hide the few features that are far brighter than the rest |
 | mean | Keep a running mean of cleaned frames, and compare a new frame with it |
-| reference | Keep means with and without the specks, and choose which places a frame |
+| dim | Follow the dimmer features from frame to frame, through odd frames and flashes |
+| reference, placement | Choose whether the dimmer features or the whole frame place a new one |
 | tracker | Tell drift from a jolt or a new view |
 | stack | Add up the frames as they came from the camera, or corrected |
 

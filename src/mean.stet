@@ -28,10 +28,6 @@ pub type Mean {
 
   // How far it lies from there, because each frame's shift was rounded.
   bias: Offset,
-
-  // Whether it's only to place the next rich frame. It's of a flash, or of an earlier stack, whose
-  // view the sample will soon have left.
-  pub is_stopgap: Bool = false,
 }
 
 // Begins with an image that lies at `offset` in the stack.
@@ -48,7 +44,6 @@ fn Mean.offset(self) -> Offset { Offset.of(@origin).plus(@bias) }
 pub fn Mean.count_from(edit self, start: Offset) {
   offset = @offset().minus(start)
   (@origin, @bias) = (offset.rounded(), offset.minus(Offset.of(offset.rounded())))
-  @is_stopgap = true
 }
 
 pub fn Mean.add(edit self, cleaned: Plane, fit: Fit) {

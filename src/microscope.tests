@@ -21,6 +21,9 @@ pub fn sample(seed: Int) -> List<Spot> {
   })
 }
 
+// A bead that far outshines any sample.
+pub const marker = [Spot { x: 50.0, y: 50.0, brightness: 20_000.0 }]
+
 // Returns straight fibers that cross the view, each within 25 degrees of one heading.
 pub fn fibers(seed: Int, degrees: F64) -> List<Spot> {
   var rng = random.new(seed), spots = List<Spot>()

@@ -44,6 +44,8 @@ fn image_of(take cleaned: Cleaned) -> Frozen<Image> {
   Frozen.of(Image { pyramid: cleaned.pyramid(), plane: take cleaned.plane })
 }
 
+pub fn Frame.has_specks(self) -> Bool { @without_specks is not none }
+
 // Returns all of the frame but its specks.
 pub fn Frame.dim(self) -> read Frozen<Image> {
   if @without_specks is some(rest) { rest } else { @whole }

@@ -3,7 +3,8 @@
 import ./alignment { Rejection }
 import ./cleaning { Cleaned }
 import ./geometry { Shift }
-import ./reference { Placement, Reference }
+import ./placement { Placement }
+import ./reference { Reference }
 import ./specks { Frame }
 
 // What became of a frame.

@@ -1,7 +1,7 @@
 // What a stack's frames are aligned with. If they have specks, the dimmer features get the first
 // say.
 
-import ./alignment { Fit, Rejection }
+import ./alignment { Fit, Match, Rejection }
 import ./dim { DimFeatures }
 import ./geometry { Offset, Shift }
 import ./mean { Mean }
@@ -24,6 +24,50 @@ pub fn Reference.new(take frame: Frame) -> Reference {
   Reference { whole: Mean.new(take frame.whole, Offset {}), dim, shift: Shift {} }
 }
 
+// What the dimmer features make of a frame.
+type Verdict =
+  | placed(Placement)
+  | rejected(Rejection)
+  // They can't tell, so the whole frame decides.
+  | undecided
+  // They'd reject it, but they may only have blinked or bleached. So a speck can vouch for the
+  // frame, though it can't move it.
+  | doubtful(Doubt)
+
+// Why the dimmer features would reject a frame, and where they'd put it otherwise.
+type Doubt { reason: Rejection, offset: Offset }
+
+// A speck that vouches for a frame has to put it within this many pixels of where they would.
+const max_disagreement = 1.0
+
+pub fn Reference.locate(self, frame: Frame, reach: Int) -> Placement fails Rejection {
+  match @verdict_on(frame, reach) {
+    :placed(placement) => placement
+    :rejected(reason) => fail reason
+    :undecided => @locate_whole(frame, reach)
+    :doubtful(doubt) => {
+      placement = @locate_whole(frame, reach) catch _ { fail doubt.reason }
+      apart = placement.fit.offset.minus(doubt.offset)
+      if apart.x.hypot(apart.y) > max_disagreement { fail doubt.reason }
+      placement
+    }
+  }
+}
+
+fn Reference.locate_whole(self, frame: Frame, reach: Int) -> Placement fails Rejection {
+  Placement { fit: @whole.locate(frame.whole.pyramid, reach), by: :whole }
+}
+
+fn Reference.verdict_on(self, frame: Frame, reach: Int) -> Verdict {
+  if @fit_to_earlier(frame, reach) is some(fit) { return :placed(Placement { fit, by: :earlier }) }
+  if not @dim.can_judge(frame) { return :undecided }
+
+  (seen, known) = (frame.dim().pyramid, @dim.mean(@whole))
+  found = known.match_dim(seen, reach) catch _ { return @verdict_without_match(frame) }
+  fit = known.judge(seen, found) catch why { return @verdict_on_poor_match(frame, found, why) }
+  :placed(Placement { fit, by: :dim })
+}
+
 // Returns where a frame lies, if it has the dimmer features that the last one lacked.
 fn Reference.fit_to_earlier(self, frame: Frame, reach: Int) -> Fit? {
   if not frame.is_rich() { return none }
@@ -32,52 +76,49 @@ fn Reference.fit_to_earlier(self, frame: Frame, reach: Int) -> Fit? {
   known.judge(seen, known.match_dim(seen, reach)) catch _ { none }
 }
 
-pub fn Reference.locate(self, frame: Frame, reach: Int) -> Placement fails Rejection {
-  if @fit_to_earlier(frame, reach) is some(fit) { return Placement { fit, by: :earlier } }
-  if not @dim.can_judge(frame) { return @locate_whole(frame, reach) }
-
+// The frame's dimmer features fit the known ones nowhere.
+fn Reference.verdict_without_match(self, frame: Frame) -> Verdict {
   (seen, known) = (frame.dim().pyramid, @dim.mean(@whole))
-  (has_held, may_have_twins) = (@dim.have_held(), not @dim.are_gone())
-  found = known.match_dim(seen, reach) catch _ {
-    // If the frame's specks are all that there ever was, nothing has been replaced.
-    if (has_held or @dim.have_left_specks) and known.would_show_in(seen) { fail :different_view }
 
-    if @dim.have_left_specks { fail :too_little_detail }
-
+  // If the frame's specks are all that there ever was, nothing has been replaced.
+  if (@dim.have_held() or @dim.have_left_specks) and known.would_show_in(seen) {
+    :rejected(:different_view)
+  } else if @dim.have_left_specks {
+    :rejected(:too_little_detail)
+  } else if not @dim.are_gone() and known.has_twin_in_place(seen) {
     // In a small frame, most of a double image may lie beyond the search.
-    if may_have_twins and known.has_twin_in_place(seen) { fail :different_view }
-
-    return @locate_whole(frame, reach)
+    :rejected(:different_view)
+  } else {
+    :undecided
   }
-
-  fit = known.judge(seen, found) catch reason {
-    // Blinking can't make a twin of every feature, so no speck can vouch for that.
-    if may_have_twins and reason is (:blurred | :different_view) {
-      found.refuse_twins(seen, known.image.pyramid, none)
-    }
-
-    // A speck can place a lattice, a sample that's too faint, or one that only matched by chance.
-    is_real = has_held or found.likeness() >= if frame.is_crowded() { 0.55 } else { 0.75 }
-    if not is_real or reason is (:ambiguous | :too_little_detail) {
-      if @dim.have_left_specks { fail reason }
-      return @locate_whole(frame, reach)
-    }
-
-    // Among a few features, one that blinks can pass for a double image.
-    if frame.is_crowded() and known.is_suddenly_blurred(seen, found) { fail :blurred }
-
-    // Features may blink or bleach. So a speck can vouch for the frame, though it can't move it.
-    placement = @locate_whole(frame, reach) catch _ { fail reason }
-    apart = placement.fit.offset.minus(known.offset_of(found))
-    if apart.x.hypot(apart.y) > 1.0 { fail reason }
-    return placement
-  }
-
-  Placement { fit, by: :dim }
 }
 
-fn Reference.locate_whole(self, frame: Frame, reach: Int) -> Placement fails Rejection {
-  Placement { fit: @whole.locate(frame.whole.pyramid, reach), by: :whole }
+// Until the dimmer features have held, a match may be by chance unless it has this likeness. That's
+// less likely among many.
+const real_likeness = 0.75
+const real_likeness_among_many = 0.55
+
+// The frame's dimmer features fit the known ones somewhere, but aren't trusted for `reason`.
+fn Reference.verdict_on_poor_match(self, frame: Frame, found: Match, reason: Rejection) -> Verdict {
+  (seen, known) = (frame.dim().pyramid, @dim.mean(@whole))
+  has_changed = reason is (:blurred | :different_view)
+
+  // Blinking can't make a twin of every feature, so no speck can vouch for that.
+  if has_changed and not @dim.are_gone() {
+    found.refuse_twins(seen, known.image.pyramid, none) catch why { return :rejected(why) }
+  }
+
+  least = if frame.is_crowded() { real_likeness_among_many } else { real_likeness }
+  is_real = @dim.have_held() or found.likeness() >= least
+  if not (has_changed and is_real) {
+    // A speck can place a lattice, a sample that's too faint, or one that only matched by chance.
+    if @dim.have_left_specks { :rejected(reason) } else { :undecided }
+  } else if frame.is_crowded() and known.is_suddenly_blurred(seen, found) {
+    // It takes many features, since among a few, one that blinks can pass for a double image.
+    :rejected(:blurred)
+  } else {
+    :doubtful(Doubt { reason, offset: known.offset_of(found) })
+  }
 }
 
 pub fn Reference.add(edit self, take frame: Frame, placement: Placement) {

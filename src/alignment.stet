@@ -3,7 +3,7 @@
 import ./detail { Detail, Pyramid, significance }
 import ./geometry { Offset, Shift }
 import ./search { Peak }
-import ./twins
+import ./twins { Doubled }
 
 // Why a frame was left out.
 pub type Rejection =
@@ -83,22 +83,26 @@ pub fn Match.judged(self, frame: Pyramid, reference: Pyramid, recent: Fit) -> Fi
   if weakest < max_fall * recent.contrast { fail :blurred }
   if not @seen.can_align() { fail :too_little_detail }
 
-  @refuse_twins(frame, reference, recent.contrast)
+  doubled = twins.which_is_doubled(frame, reference, @level, @offset(), recent.contrast)
+  if rejection_for(doubled) is some(reason) { fail reason }
   if strongest > max_rise * recent.contrast or @likeness() < same_likeness { fail :different_view }
 
   if @has_rival { fail :ambiguous }
   Fit { offset: @offset(), contrast: (weakest + strongest) / 2.0 }
 }
 
-// Fails if either image is a double one. Without a `contrast`, light that's missing is no evidence.
-pub fn Match.refuse_twins(self, frame: Pyramid, reference: Pyramid, contrast: F64?)
-    fails Rejection {
-  match twins.which_is_doubled(frame, reference, @level, @offset(), contrast) {
-    :frame => fail :blurred
+// Returns why a frame has to be rejected, if either image has a twin that's plain to see.
+pub fn Match.plain_twin(self, frame: Pyramid, reference: Pyramid) -> Rejection? {
+  rejection_for(twins.which_is_plainly_doubled(frame, reference, @level, @offset()))
+}
+
+fn rejection_for(doubled: Doubled) -> Rejection? {
+  match doubled {
+    :frame => :blurred
 
     // The stack began with a jolted frame, so good ones need a stack of their own.
-    :reference => fail :different_view
-    :neither => {}
+    :reference => :different_view
+    :neither => none
   }
 }
 

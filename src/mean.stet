@@ -127,7 +127,7 @@ pub fn Mean.would_show_in(self, frame: Pyramid) -> Bool {
 
 // Returns whether either plainly has a twin, if the frame lies where the last one did.
 pub fn Mean.has_twin_in_place(self, frame: Pyramid) -> Bool {
-  twins.which_is_doubled(frame, @image.pyramid, 0, @recent.offset, none) is not :neither
+  twins.which_is_plainly_doubled(frame, @image.pyramid, 0, @recent.offset) is not :neither
 }
 
 // Returns whether this would put a frame over half a pixel from `fit`. To save time, it only looks

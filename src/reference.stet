@@ -104,8 +104,9 @@ fn Reference.verdict_on_poor_match(self, frame: Frame, found: Match, reason: Rej
   has_changed = reason is (:blurred | :different_view)
 
   // Blinking can't make a twin of every feature, so no speck can vouch for that.
-  if has_changed and not @dim.are_gone() {
-    found.refuse_twins(seen, known.image.pyramid, none) catch why { return :rejected(why) }
+  may_have_twins = has_changed and not @dim.are_gone()
+  if may_have_twins and found.plain_twin(seen, known.image.pyramid) is some(why) {
+    return :rejected(why)
   }
 
   least = if frame.is_crowded() { real_likeness_among_many } else { real_likeness }

@@ -5,7 +5,7 @@ import ./detail { Band, Pyramid, samples_in, significance }
 import ./geometry { Offset, Shift }
 import ./plane { Area, Plane, add_scaled, common_mask }
 import ./scenery
-import ./search
+import ./search { Peak }
 
 // Which of two images has a twin that the other lacks.
 pub type Doubled = frame | reference | neither
@@ -17,32 +17,83 @@ const farthest = 42
 // The faintest twin that can count, as a part of the first image.
 const min_strength = 0.05
 
+// What it takes to believe in a twin: how strong it is, and how well it fits what's left. A spot
+// that has just appeared is a twin of its neighbor, but that explains little of the rest. So a twin
+// has to be plain to see, unless there's light missing for it to account for.
+table Standard         | strength: F64 | score: F64 {
+  much_light_missing   | min_strength  | 0.25
+  little_light_missing | 0.2           | 0.45
+  plain_to_see         | 0.2           | 0.7
+}
+
+// The part of the light that's in place is under these if much is missing, or a little. Only a
+// little seems to be missing if both images were jolted, in different directions.
+const much_missing_below = 0.8
+const little_missing_below = 0.93
+
 // Compares a frame with the reference, which it fits at `offset` in band `level`. `contrast` is
-// how strong recent frames' detail has been. Without it, only a twin that's plain to see counts.
+// how strong recent frames' detail has been, which tells whether light is missing.
 pub fn which_is_doubled(
   frame: Pyramid,
   reference: Pyramid,
   level: Int,
   offset: Offset,
-  contrast: F64?,
+  contrast: F64,
 ) -> Doubled {
-  quick = quickest_level(reference, level, is_plain: contrast is none)
+  // The second band shows a twin as well as the finest, in a quarter of the time, unless it's
+  // small.
+  quick = if has_large_second_band(reference) { past_finest(reference, level) } else { level }
   (seen, known) = (frame.bands[quick], reference.bands[quick])
+  compare(
+    seen,
+    known,
+    offset,
+    rest => rest.has_twin(contrast),
+    rest => rest.has_twin(1.0 / contrast),
+  )
+}
+
+// Does the same for features that may have blinked or bleached, so that missing light is no
+// evidence.
+pub fn which_is_plainly_doubled(
+  frame: Pyramid,
+  reference: Pyramid,
+  level: Int,
+  offset: Offset,
+) -> Doubled {
+  // The finest band is too noisy for a twin to be plain in it.
+  smooth = past_finest(reference, level)
+  (seen, known) = (frame.bands[smooth], reference.bands[smooth])
+  compare(seen, known, offset, rest => rest.has_plain_twin(), rest => rest.has_plain_twin())
+}
+
+fn has_large_second_band(reference: Pyramid) -> Bool {
+  reference.bands.get(1) is some(band) and min(band.plane.width, band.plane.height) >= 2 * farthest
+}
+
+// Returns `level`, but takes the second band in place of the finest if that's clear.
+fn past_finest(reference: Pyramid, level: Int) -> Int {
+  if reference.bands.get(1) is some(band) and band.detail.is_clear() {
+    max(level, 1)
+  } else {
+    level
+  }
+}
+
+// Takes each image out of the other, and asks whether what's left of it holds a twin.
+fn compare(
+  seen: Band,
+  known: Band,
+  offset: Offset,
+  frame_has_twin: fn(Rest) -> Bool,
+  reference_has_twin: fn(Rest) -> Bool,
+) -> Doubled {
   rest = Rest.of(seen, known, offset)
 
   // A twin in the reference leaves a hollow here, which is a negative echo.
   if rest.echo.abs() < min_strength * rest.light_in_place { return :neither }
-  if rest.has_twin(contrast) { return :frame }
-  is_in_reference = Rest.of(known, seen, offset.times(-1.0)).has_twin(contrast.map(it => 1.0 / it))
-  if is_in_reference { :reference } else { :neither }
-}
-
-// The second band shows a twin as well as the finest, in a quarter of the time, unless it's small.
-// Even then a twin that has to be plain needs it, since the finest is too noisy.
-fn quickest_level(reference: Pyramid, level: Int, is_plain: Bool) -> Int {
-  second = reference.bands.get(1) else return level
-  is_large = min(second.plane.width, second.plane.height) >= 2 * farthest
-  if (is_large or is_plain) and second.detail.is_clear() { max(level, 1) } else { level }
+  if frame_has_twin(rest) { return :frame }
+  if reference_has_twin(Rest.of(known, seen, offset.times(-1.0))) { :reference } else { :neither }
 }
 
 // What's left of an image once an original is taken out of it.
@@ -85,30 +136,47 @@ fn Rest.of(image: Band, original: Band, offset: Offset) -> Rest {
 
 // Returns whether this holds another copy of the original. `contrast` is how strong the image's
 // detail would be if it were whole.
-fn Rest.has_twin(self, contrast: F64?) -> Bool {
-  // A spot that has just appeared is a twin of its neighbor, but that explains little of the rest.
-  // So a twin has to be plain to see, unless there's light missing for it to account for. Only a
-  // little seems to be missing if both images were jolted, in different directions.
-  light = contrast.map(whole => @light_in_place / whole.sqrt()) else 1.0
-  strength = if light < 0.8 { min_strength } else { 0.2 }
-  score = if light < 0.8 { 0.25 } else if light < 0.93 { 0.45 } else { 0.7 }
+fn Rest.has_twin(self, contrast: F64) -> Bool {
+  light = @light_in_place / contrast.sqrt()
+  standard = if light < much_missing_below {
+    Standard.much_light_missing
+  } else if light < little_missing_below {
+    Standard.little_light_missing
+  } else {
+    Standard.plain_to_see
+  }
 
-  // The echo is rough, so it only saves a closer look at what's far too faint.
-  if @echo < strength * @light_in_place / 2.0 { return false }
+  @find_twin(standard) is not none
+}
 
-  twin = search.climb(@plane, @original, [@echo_at]).first() else return false
+fn Rest.has_plain_twin(self) -> Bool {
+  @find_twin(:plain_to_see) is some(twin) and @is_widespread(twin)
+}
+
+// The echo is rough, so it only saves a closer look at what's this many times too faint.
+const echo_error = 2.0
+
+fn Rest.find_twin(self, standard: Standard) -> Peak? {
+  least_light = standard.strength * @light_in_place
+  if @echo < least_light / echo_error { return none }
+
+  twin = try search.climb(@plane, @original, [@echo_at]).first()
   light_in_twin = twin.score * (product(@plane, @plane) / product(@original, @original)).sqrt()
-  twin.score >= score
-    and light_in_twin >= strength * @light_in_place
+  is_twin = twin.score >= standard.score
+    and light_in_twin >= least_light
     and twin.score * samples_in(@original.overlap(twin.cell)).sqrt() >= significance
     and max(twin.top.x.abs(), twin.top.y.abs()) * F64(@cell) >= F64(nearest)
-    and (contrast is not none or @is_widespread(twin))
+  if is_twin { twin } else { none }
 }
+
+// A twin that fits perfectly has to fill this many tiles, which is more than one spot does.
+const min_twin_tiles = 2.5
 
 // In a small view, a spot or two that appear may be all that there is to match. The fewer spots a
 // twin has, the better they have to fit.
-fn Rest.is_widespread(self, twin: search.Peak) -> Bool {
-  scenery.tiles_that_match(@plane, @original, twin.cell) * min(1.0, twin.score).powi(2) >= 2.5
+fn Rest.is_widespread(self, twin: Peak) -> Bool {
+  filled = scenery.tiles_that_match(@plane, @original, twin.cell)
+  filled * min(1.0, twin.score).powi(2) >= min_twin_tiles
 }
 
 // Returns an area as it is a small part of a cell away, less its outermost cells.

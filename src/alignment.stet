@@ -37,25 +37,18 @@ const max_rise = 2.5
 pub fn align(frame: Pyramid, reference: Pyramid, recent: Fit, reach: Int) -> Fit fails Rejection {
   claim if not frame.has_detail() { fails :too_little_detail }
 
-  best_match(frame, reference, recent, reach).judged(frame, reference, recent)
+  level = most_precise_level(frame, reference, recent.contrast)
+  best_match(frame, reference, level, recent, reach).judged(frame, reference, recent)
 }
 
 // The shift at which two related images fit best, and what each shows there, in band `level`.
 pub type Match { level: Int, best: Peak, has_rival: Bool, seen: Detail, known: Detail }
 
-// With `avoids_noise`, it passes over bands in which the reference is too noisy, as it may be if it
-// began with a flash.
-pub fn best_match(
-  frame: Pyramid,
-  reference: Pyramid,
-  recent: Fit,
-  reach: Int,
-  avoids_noise: Bool = false,
-) -> Match fails Rejection {
+pub fn best_match(frame: Pyramid, reference: Pyramid, level: Int, recent: Fit, reach: Int) -> Match
+    fails Rejection {
   claim if not frame.has_detail() { fails :too_little_detail }
 
   if not frame.has_detail() { fail :too_little_detail }
-  level = most_precise_level(frame, reference, recent.contrast, avoids_noise)
   peaks = search.find_peaks(frame, reference, level, recent.shift(), reach)
   best = peaks.first() else fail :different_view
 
@@ -132,32 +125,38 @@ pub fn rough_contrast(frame: Pyramid, reference: Pyramid, recent: Fit) -> F64 {
 
 // Returns the band that would place a good frame best, given this frame's noise. Going by the
 // frame's own detail would let a blurred one choose a band that's too coarse to show the blur.
-fn most_precise_level(
-  frame: Pyramid,
-  reference: Pyramid,
-  contrast: F64,
-  avoids_noise: Bool = false,
-) -> Int {
+fn most_precise_level(frame: Pyramid, reference: Pyramid, contrast: F64) -> Int {
+  level_with_least_error(frame, (level, share) => {
+    error_of_good_frame(frame.bands[level].detail, reference.bands[level].detail, contrast, share)
+  })
+}
+
+// Does the same among the bands in which the reference is clear. It may not be in all of them, if
+// it began with a flash.
+pub fn most_precise_clear_level(frame: Pyramid, reference: Pyramid, contrast: F64) -> Int {
+  level_with_least_error(frame, (level, share) => {
+    (seen, known) = (frame.bands[level].detail, reference.bands[level].detail)
+    if not known.faded(share).is_clear() { return F64.infinity() }
+    error_of_good_frame(seen, known, contrast, share)
+  })
+}
+
+// `error` predicts a band's error if only a share of its detail were left.
+fn level_with_least_error(frame: Pyramid, error: fn(Int, F64) -> F64) -> Int {
   // A band that barely clears the noise would reject good frames, so prefer one with a margin.
   for share in [max_fall, 1.0] {
-    errors = List.filled_by(frame.bands.size, level => {
-      known = reference.bands[level].detail
-      signal = known.signal.scaled(contrast)
-      good = Detail { ..frame.bands[level].detail, signal }
-      is_too_noisy =
-        avoids_noise and not Detail { ..known, signal: known.signal.scaled(share) }.is_clear()
-
-      // A coarse band may have a margin, and yet be unable to place even a good frame.
-      if not good.can_align() or is_too_noisy {
-        F64.infinity()
-      } else {
-        Detail { ..good, signal: signal.scaled(share) }.shift_error()
-      }
-    })
-
-    if errors.find_min_by(error => error) is some(best) and errors[best].is_finite() { return best }
+    errors = List.filled_by(frame.bands.size, level => error(level, share))
+    if errors.find_min_by(it => it) is some(best) and errors[best].is_finite() { return best }
   }
 
   // This frame has more detail than a good one. At the limit, noise alone can do that.
   frame.bands.find_min_by(band => band.detail.shift_error()) else panic("a pyramid has a band")
+}
+
+// A good frame has the noise of `seen`, and the detail of `known` at this contrast.
+fn error_of_good_frame(seen: Detail, known: Detail, contrast: F64, share: F64) -> F64 {
+  good = Detail { ..seen, signal: known.signal.scaled(contrast) }
+
+  // A coarse band may have a margin, and yet be unable to place even a good frame.
+  if good.can_align() { good.faded(share).shift_error() } else { F64.infinity() }
 }

@@ -323,6 +323,9 @@ fn Detail.for_area(self, plane: Plane, area: Area) -> Detail {
   Detail.of(plane, area, @cell, @noise, @texture, @floor)
 }
 
+// Returns what it would be with the same noise, and only this share of the signal.
+pub fn Detail.faded(self, share: F64) -> Detail { Detail { ..self, signal: @signal.scaled(share) } }
+
 // Returns the mean square slope in the weakest direction and in the strongest.
 fn Moments.slopes(self) -> (F64, F64) {
   (middle, spread) = ((@uu + @vv) / 2.0, ((@uu - @vv) / 2.0).hypot(@uv))

@@ -104,7 +104,8 @@ fn Mean.in_stack(self, fit: Fit) -> Fit { Fit { ..fit, offset: fit.offset.plus(@
 
 // Returns where a frame's dimmer features fit best, which `judge` may not trust.
 pub fn Mean.match_dim(self, frame: Pyramid, reach: Int) -> Match fails Rejection {
-  alignment.best_match(frame, @image.pyramid, @recent, reach, avoids_noise: true)
+  level = alignment.most_precise_clear_level(frame, @image.pyramid, @recent.contrast)
+  alignment.best_match(frame, @image.pyramid, level, @recent, reach)
 }
 
 pub fn Mean.judge(self, frame: Pyramid, found: Match) -> Fit fails Rejection {

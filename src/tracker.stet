@@ -107,16 +107,16 @@ pub fn Tracker.follow(edit self, take cleaned: Cleaned, is_open: Bool) -> Outcom
   // have jumped to another.
   claim if seen.has_detail() and old @reference is some(reference) {
     is_settled = (old self).is_convinced_by(seen)
-    if reference.locate(seen, 2 * @max_step) returns fit {
-      has_jumped = not is_within(fit.shift(), reference.shift, @max_step)
+    if reference.locate(seen, 2 * @max_step) returns placement {
+      has_jumped = not is_within(placement.shift(), reference.shift, @max_step)
       if has_jumped and not is_settled {
-        result == :rejected(:jolted(fit.shift()))
+        result == :rejected(:jolted(placement.shift()))
       } else if not is_open
-          or reference.is_left_behind(fit.shift())
-          or (has_jumped and reference.may_be_another_view(seen, fit)) {
+          or reference.is_left_behind(placement.shift())
+          or (has_jumped and reference.may_be_another_view(seen, placement)) {
         result == afresh
       } else {
-        result == :added(fit.shift())
+        result == :added(placement.shift())
       }
     } else if is_settled {
       result == afresh
@@ -142,39 +142,54 @@ pub fn Tracker.follow(edit self, take cleaned: Cleaned, is_open: Bool) -> Outcom
   frame = Frame.of(cleaned)
   if not frame.has_detail() { return :rejected(:too_little_detail) }
 
-  reference = @reference else return @start(frame)
-  fit = reference.locate(frame, 2 * @max_step) catch reason {
-    return if @has_settled(frame) { @start(frame) } else { :rejected(reason) }
+  reference = @reference else return @start_afresh(frame)
+  placement = reference.locate(frame, 2 * @max_step) catch reason {
+    return if @has_settled(frame) { @start_afresh(frame) } else { :rejected(reason) }
   }
 
-  is_jolted = fit.shift().distance_to(reference.shift) > @max_step
-  if is_jolted and not @has_settled(frame) { return :rejected(:jolted(fit.shift())) }
+  shift = placement.shift()
+  is_jolted = shift.distance_to(reference.shift) > @max_step
+  if is_jolted and not @has_settled(frame) { return :rejected(:jolted(shift)) }
 
   // A jump may have been a move to another view, so then enough features have to agree.
   @forget_misfits()
-  if edit @reference is some(kept) and not (is_jolted and kept.may_be_another_view(frame, fit)) {
-    if not is_open or kept.is_left_behind(fit.shift()) { return @start(frame, fit) }
-    kept.add(frame, fit)
-    return :added(fit.shift())
+  if edit @reference is some(kept)
+      and not (is_jolted and kept.may_be_another_view(frame, placement)) {
+    if not is_open or kept.is_left_behind(shift) {
+      return start_next_stack(edit kept, frame, placement, @max_step)
+    }
+
+    kept.add(frame, placement)
+    return :added(shift)
   }
 
-  @start(frame)
+  @start_afresh(frame)
 }
 
-// Makes a frame the new reference, unless it can't even be aligned with itself. If it suits the old
-// one, `fit` says where.
-fn Tracker.start(edit self, frame: Frame, fit: Placement? = none) -> Outcome {
-  fresh = Reference.new(frame)
-  _ = fresh.locate(frame, 2 * @max_step) catch reason { return :rejected(reason) }
-
-  if fit is some(placement) and edit @reference is some(kept) {
-    kept.start_again(frame, placement)
-  } else {
-    @reference = fresh
-  }
-
+// Makes a frame the first of a new view, and forgets all that came before it.
+fn Tracker.start_afresh(edit self, frame: Frame) -> Outcome {
+  @reference = checked_reference(frame, @max_step) catch reason { return :rejected(reason) }
   @forget_misfits()
   :started
+}
+
+// Makes a frame that suits the stack the first of the next, which goes on with the same view.
+fn start_next_stack(
+  edit reference: Reference,
+  frame: Frame,
+  placement: Placement,
+  max_step: Int,
+) -> Outcome {
+  _ = checked_reference(frame, max_step) catch reason { return :rejected(reason) }
+  reference.start_again(frame, placement)
+  :started
+}
+
+// No frame may start a stack if it can't even be aligned with itself.
+fn checked_reference(frame: Frame, max_step: Int) -> Reference fails Rejection {
+  fresh = Reference.new(frame)
+  _ = fresh.locate(frame, 2 * max_step)
+  fresh
 }
 
 fn Tracker.forget_misfits(edit self) {
@@ -204,6 +219,6 @@ fn Tracker.is_steady(self, frame: Frame, previous: Frame) -> Bool {
 }
 
 fn drift_between(frame: Frame, previous: Frame, max_step: Int) -> Shift? {
-  fit = Reference.new(previous).locate(frame, 2 * max_step) catch _ { return none }
-  fit.shift()
+  placement = Reference.new(previous).locate(frame, 2 * max_step) catch _ { return none }
+  placement.shift()
 }

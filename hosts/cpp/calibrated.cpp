@@ -20,7 +20,7 @@ void each_reading_is_corrected_for_the_pixel_that_took_it() {
   stacker::Calibration kept(side, side, made.dark_levels(), made.sensitivities(), made.found());
 
   Random random(1);
-  std::vector<Spot> spots = scatter(100, 100, random);
+  Spots spots = clear_sample(random);
   std::vector<std::vector<uint16_t>> frames;
   for (double right : {0, 2}) {
     frames.push_back(ordinary.expose(light_of(spots, 2, {{1, right, 0}}), random));
@@ -72,7 +72,7 @@ void it_stacks_well(const std::string &name, Session session, void (*mark)(Marke
     misfound += !camera.is_found_by(calibration);
     passed += camera.empty_frames_passed(calibration, session.background, random);
 
-    std::vector<Spot> spots = scatter(session.spots, session.peak, random);
+    Spots spots = scatter(session.spots, session.peak, random);
     stacker::Stacker stacker({side, side}, {}, calibration);
     for (int frame = 0; frame < session_frames; frame++) {
       stacker.push(camera.expose(creeping(spots, session.background, frame), random));
@@ -111,7 +111,7 @@ void a_shadow_is_no_detail_and_hides_no_clear_sample() {
       stacker::Calibration calibration = camera.calibrate(10, 3000, random);
       count += camera.empty_frames_passed(calibration, log_between(0.01, 30, random), random);
 
-      std::vector<Spot> spots = scatter(100, 100, random);
+      Spots spots = clear_sample(random);
       stacker::Stacker stacker({side, side}, {}, calibration);
       for (int frame = 0; frame < 8; frame++) stacker.push(camera.expose(creeping(spots, 2, frame), random));
       lost += frames_followed(stacker) != 8;
@@ -129,8 +129,8 @@ void marks_hide_no_jolt_and_no_change_of_view() {
     Marked camera;
     camera.uneven_offsets(random).hot_pixels(random).uneven_gains(random).dust(random).falloff();
     stacker::Stacker stacker({side, side}, {}, camera.calibrate(10, 10000, random));
-    std::vector<Spot> first = scatter(100, 100, random), second = scatter(100, 100, random);
-    auto push = [&](const std::vector<Spot> &spots, const std::vector<Stay> &stays) {
+    Spots first = clear_sample(random), second = clear_sample(random);
+    auto push = [&](const Spots &spots, const std::vector<Stay> &stays) {
       return stacker.push(camera.expose(light_of(spots, 30, stays), random));
     };
 
@@ -156,7 +156,7 @@ void dropped_frames_leave_one_picture(int level, const std::string &odd_pixels) 
   int passed = sum_over_samples([&](Random &random) {
     Marked camera;
     stacker::Stacker stacker({side, side}, {}, camera.dust(random).calibrate(16, 5000, random));
-    Light light = light_of(scatter(100, 100, random), 2, still);
+    Light light = light_of(clear_sample(random), 2, still);
     int blank = 0;
     for (int frame = 0; frame < 14; frame++) {
       if (frame < 6 || frame > 9) {
@@ -184,7 +184,7 @@ void sparse_photons_arent_a_dropped_frame() {
   int accepted = sum_over_samples([](Random &random) {
     Marked camera{Sensor{1}};
     stacker::Stacker stacker({side, side}, {}, camera.dust(random).calibrate(16, 5000, random));
-    std::vector<Spot> spots = scatter(40, 3, random);
+    Spots spots = scatter(40, 3, random);
     for (int frame = 0; frame < 20; frame++) stacker.push(camera.expose(creeping(spots, 0.01, frame), random));
     return frames_followed(stacker);
   });

@@ -9,7 +9,7 @@
 
 constexpr int session_frames = 30;
 
-int frames_stacked(const std::vector<Spot> &spots, double background, const Sensor &camera,
+int frames_stacked(const Spots &spots, double background, const Sensor &camera,
                    Random random) {
   stacker::Stacker stacker({side, side});
   for (int frame = 0; frame < session_frames; frame++) {
@@ -20,7 +20,7 @@ int frames_stacked(const std::vector<Spot> &spots, double background, const Sens
 
 void a_dark_session_stacks_well(const std::string &name, Sensor sensor, double peak, int stuck = 0) {
   expect_to_stack_well(name, session_frames, [&](Random &random) {
-    std::vector<Spot> spots = scatter(40, peak, random);
+    Spots spots = scatter(40, peak, random);
     Sensor camera = sensor.with_stuck_pixels(stuck, side, random);
     return frames_stacked(spots, 0.01, camera, random);
   });
@@ -30,10 +30,9 @@ void a_dark_session_stacks_well(const std::string &name, Sensor sensor, double p
 void what_stacks_at_a_gain_of_one_stacks_at_any() {
   std::atomic<int> tried{0};
   int lost = sum_over_samples([&](Random &random) {
-    auto between = [&](double least, double most) { return log_between(least, most, random); };
-    int in_view = between(10, 100);
-    std::vector<Spot> spots = scatter(in_view, between(2, 6), random);
-    double background = between(0.001, 0.3), gain = between(1.5, 2500);
+    int in_view = log_between(10, 100, random);
+    Spots spots = scatter(in_view, log_between(2, 6, random), random);
+    double background = log_between(0.001, 0.3, random), gain = log_between(1.5, 2500, random);
     if (frames_stacked(spots, background, {1}, random) < 0.9 * session_frames) return false;
     tried++;
     return frames_stacked(spots, background, {gain}, random) < 0.9 * session_frames;
@@ -60,7 +59,7 @@ void an_empty_dark_view_has_no_detail(const std::string &name, Sensor sensor) {
 
 void another_dark_sample_gets_its_own_picture() {
   int passed = sum_over_samples([](Random &random) {
-    std::vector<Spot> first = scatter(40, 2, random), second = scatter(40, 2, random);
+    Spots first = scatter(40, 2, random), second = scatter(40, 2, random);
     stacker::Stacker stacker({side, side});
     for (int frame = 0; frame < session_frames; frame++) {
       stacker.push(Sensor{16}.expose(creeping(frame < 15 ? first : second, 0.01, frame), random));
@@ -75,15 +74,13 @@ void another_dark_sample_gets_its_own_picture() {
 }
 
 // Draws strokes, from round spots to fibers that cross the view, which lie more or less side by side.
-std::vector<Spot> strokes(Random &random) {
-  auto between = [&](double least, double most) {
-    return std::uniform_real_distribution<double>(least, most)(random);
-  };
-  double heading = between(0, 3.14), spread = between(0.3, 0.6), peak = between(15, 40);
-  double length = std::min(between(-20, 400), 200.0);
-  std::vector<Spot> spots;
+Spots strokes(Random &random) {
+  double heading = between(0, 3.14, random), spread = between(0.3, 0.6, random);
+  double peak = between(15, 40, random);
+  double length = std::min(between(-20, 400, random), 200.0);
+  Spots spots;
   for (Spot middle : scatter(20, peak, random)) {
-    double turned = heading + between(-spread, spread);
+    double turned = heading + between(-spread, spread, random);
     spots.push_back(middle);
     for (double along = 2; along < length / 2; along += 2) {
       for (double to : {along, -along}) {
@@ -99,15 +96,14 @@ void a_clear_sample_of_any_shape_is_placed_to_a_pixel() {
   int added = sum_over_samples([&](Random &random) {
     int count = 0;
     for (int sample = 0; sample < 4; sample++) {
-      std::vector<Spot> spots = strokes(random);
+      Spots spots = strokes(random);
       stacker::Stacker stacker({side, side});
       for (int frame = 0, first = 0; frame < 10; frame++) {
         stacker::Outcome outcome = stacker.push(ordinary.expose(creeping(spots, 2, frame), random));
         if (outcome.kind == stacker_Outcome_started) first = frame;
         if (outcome.kind != stacker_Outcome_added) continue;
         count++;
-        misplaced += std::abs(outcome.added.x - 0.3 * (frame - first)) > 1 ||
-                     std::abs(outcome.added.y + 0.2 * (frame - first)) > 1;
+        misplaced += !is_within_a_pixel(outcome.added, usual_creep.times(frame - first));
       }
     }
     return count;
@@ -142,7 +138,7 @@ void listed_pixels_dont_sway_a_striped_camera() {
         return pixels;
       };
 
-      std::vector<Spot> spots = scatter(100, 30, random);
+      Spots spots = scatter(100, 30, random);
       stacker::Stacker stacker({side, side}, listed);
       count += stacker.push(expose(Light(side * side, 20))).kind != stacker_Outcome_rejected;
       stacker.push(expose(light_of(spots, 20, {{1, 0, 0}})));
@@ -164,22 +160,23 @@ void listed_pixels_dont_sway_a_striped_camera() {
 void a_jump_only_goes_on_in_the_same_view() {
   std::atomic<int> split{0};
   int mixed = sum_over_samples([&](Random &random) {
-    auto between = [&](double least, double most) { return log_between(least, most, random); };
     int count = 0;
     for (int trial = 0; trial < 4; trial++) {
-      double peak = between(20, 100);
-      std::vector<Spot> specks(random() % 4);
-      for (Spot &speck : specks) speck = {between(60, 190), between(60, 190), peak * between(5, 100)};
-      auto draw_view = [&, in_view = between(20, 200)] {
-        std::vector<Spot> spots = scatter(in_view, peak, random);
-        for (Spot &spot : spots) spot.peak *= between(0.5, 2);
+      double peak = log_between(20, 100, random);
+      Spots specks(random() % 4);
+      for (Spot &speck : specks) {
+        speck = {log_between(60, 190, random), log_between(60, 190, random), peak * log_between(5, 100, random)};
+      }
+      auto draw_view = [&, in_view = log_between(20, 200, random)] {
+        Spots spots = scatter(in_view, peak, random);
+        for (Spot &spot : spots) spot.peak *= log_between(0.5, 2, random);
         spots.insert(spots.end(), specks.begin(), specks.end());
         return spots;
       };
 
-      std::vector<Spot> first = draw_view(), second = draw_view();
-      Stay jumped{1, between(6, 40), 20 - between(1, 40)};
-      auto goes_on_with = [&](const std::vector<Spot> &spots) {
+      Spots first = draw_view(), second = draw_view();
+      Stay jumped{1, log_between(6, 40, random), 20 - log_between(1, 40, random)};
+      auto goes_on_with = [&](const Spots &spots) {
         stacker::Stacker stacker({side, side});
         for (int frame = 0; frame < 5; frame++) {
           Light light = frame < 2 ? light_of(first, 2, {{1, 0, 0}}) : light_of(spots, 2, {jumped});
@@ -204,11 +201,11 @@ bool is_added_in_place(const stacker::Outcome &outcome) {
 
 // A stack of five good frames of a clear, still sample.
 struct ClearSession {
-  std::vector<Spot> spots;
+  Spots spots;
   Random &random;
   stacker::Stacker stacker{{side, side}};
 
-  ClearSession(const std::vector<Spot> &spots, Random &random) : spots(spots), random(random) {
+  ClearSession(const Spots &spots, Random &random) : spots(spots), random(random) {
     for (int frame = 0; frame < 5; frame++) push(still);
   }
 
@@ -230,7 +227,7 @@ struct ClearSession {
 
 void a_double_image_is_rejected(const std::string &name, Stay twin) {
   int passed = sum_over_samples([&](Random &random) {
-    ClearSession session(scatter(100, 100, random), random);
+    ClearSession session(clear_sample(random), random);
     return session.rejects_as_jolted({{1 - twin.share, 0, 0}, twin});
   });
 
@@ -239,22 +236,22 @@ void a_double_image_is_rejected(const std::string &name, Stay twin) {
 
 void a_single_image_is_added(const std::string &name, const std::vector<Stay> &stays) {
   int passed = sum_over_samples([&](Random &random) {
-    ClearSession session(scatter(100, 100, random), random);
+    ClearSession session(clear_sample(random), random);
     return session.push(stays).kind == stacker_Outcome_added;
   });
 
   expect(passed == samples, name + " is added");
 }
 
-std::vector<Spot> in_pairs(const std::vector<Spot> &spots) {
-  std::vector<Spot> pairs = spots;
+Spots in_pairs(const Spots &spots) {
+  Spots pairs = spots;
   for (Spot spot : spots) pairs.push_back({spot.x + 12, spot.y, spot.peak * 2 / 3});
   return pairs;
 }
 
 void a_sample_of_pairs_isnt_jolted() {
   int passed = sum_over_samples([](Random &random) {
-    ClearSession session(in_pairs(scatter(100, 100, random)), random);
+    ClearSession session(in_pairs(clear_sample(random)), random);
     for (int frame = 5; frame < 7; frame++) session.push(still);
     std::vector<stacker::DriftPoint> drift = session.stacker.picture()->drift;
     return drift.size() == 7 && std::all_of(drift.begin(), drift.end(), [](auto point) {
@@ -267,19 +264,16 @@ void a_sample_of_pairs_isnt_jolted() {
 
 // Draws an exposure in which 30% to 70% of the light is 8 to 40 pixels from the rest.
 std::vector<Stay> knocked(Random &random) {
-  auto between = [&](double least, double most) {
-    return std::uniform_real_distribution<double>(least, most)(random);
-  };
-  double share = random() % 2 ? 0.3 : between(0.3, 0.7);
-  double distance = std::clamp(between(0, 48), 8.0, 40.0);
-  double along = random() % 2 ? distance : -distance, aside = between(-distance, distance);
+  double share = random() % 2 ? 0.3 : between(0.3, 0.7, random);
+  double distance = std::clamp(between(0, 48, random), 8.0, 40.0);
+  double along = random() % 2 ? distance : -distance, aside = between(-distance, distance, random);
   Stay twin = random() % 2 ? Stay{share, along, aside} : Stay{share, aside, along};
   return {{1 - share, 0, 0}, twin};
 }
 
 void every_knock_within_the_limit_is_rejected() {
   int missed = sum_over_samples([](Random &random) {
-    std::vector<Spot> spots = scatter(100, 100, random);
+    Spots spots = clear_sample(random);
     int count = 0;
     for (bool is_paired : {false, true}) {
       ClearSession session(is_paired ? in_pairs(spots) : spots, random);
@@ -295,7 +289,7 @@ void every_knock_within_the_limit_is_rejected() {
 // Frames that were doubled in different ways don't agree, so they aren't taken for a new view.
 void a_ringing_bench_doesnt_end_the_stack() {
   int passed = sum_over_samples([](Random &random) {
-    ClearSession session(scatter(100, 100, random), random);
+    ClearSession session(clear_sample(random), random);
     for (Stay twin : {Stay{0.3, 30, 4}, {0.3, -22, -3}, {0.3, 15, 2}, {0.3, -9, 0}}) {
       if (session.push({{0.7, 0, 0}, twin}).kind != stacker_Outcome_rejected) return false;
     }
@@ -308,7 +302,7 @@ void a_ringing_bench_doesnt_end_the_stack() {
 // Nothing shows that it was knocked until a good frame comes.
 void a_knocked_first_frame_is_left_by_itself() {
   int passed = sum_over_samples([](Random &random) {
-    std::vector<Spot> spots = scatter(100, 100, random);
+    Spots spots = clear_sample(random);
     stacker::Stacker stacker({side, side});
     for (int frame = 0; frame < 5; frame++) {
       stacker.push(ordinary.expose(light_of(spots, 2, frame ? still : knocked(random)), random));

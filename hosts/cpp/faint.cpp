@@ -3,95 +3,62 @@
 #include <functional>
 #include <memory>
 
-#include "stacker.hpp"
-#include "trials.hpp"
+#include "spots.hpp"
 
 constexpr int session_frames = 20;
 
-struct Spot {
-  double x, y, radius, brightness;
-};
-
-// A view in which a spot of brightness 1 peaks at `peak` photons.
 struct Scene {
-  int side;
-  std::vector<Spot> spots;
-  double peak, background;
-
-  Light light(double right, double down) const {
-    Light levels(side * side, background);
-    for (Spot spot : spots) {
-      auto [left, across] = profile(spot.x + right, spot.radius);
-      auto [top, along] = profile(spot.y + down, spot.radius);
-      for (size_t y = 0; y < along.size(); y++) {
-        for (size_t x = 0; x < across.size(); x++) {
-          levels[(top + y) * side + left + x] += peak * spot.brightness * along[y] * across[x];
-        }
-      }
-    }
-    return levels;
-  }
-
-  // Returns the first row or column that a spot lights, and how brightly from there on.
-  std::pair<int, std::vector<double>> profile(double middle, double radius) const {
-    int first = std::max(0.0, middle - 4 * radius);
-    std::vector<double> levels;
-    for (int at = first; at < side && at <= middle + 4 * radius; at++) {
-      levels.push_back(std::exp(-0.5 * std::pow((at - middle) / radius, 2)));
-    }
-    return {first, levels};
-  }
+  Canvas canvas;
+  Spots spots;
+  double background;
 };
 
-double between(double least, double most, Random &random) {
-  return least + (most - least) * (random() / 4294967296.0);
-}
+// The limits were measured with spots that are drawn this many radii each way.
+constexpr double spot_reach = 4;
 
 // Eight soft bodies, each with spots and filaments, in 512 by 512 pixels.
 Scene cells(double peak, double background, Random &random) {
-  auto near = [&](double middle, double reach) { return middle + between(-reach, reach, random); };
-  std::vector<Spot> spots;
+  auto near = [&](double middle, double reach) { return middle + coarsely_between(-reach, reach, random); };
+  Spots spots;
   for (int cell = 0; cell < 8; cell++) {
-    Spot body{near(256, 200), near(256, 200), near(24, 6), 0.5};
+    Spot body{near(256, 200), near(256, 200), 0.5 * peak, near(24, 6)};
     spots.push_back(body);
     for (int i = 0; i < 12; i++) {
-      spots.push_back({near(body.x, 30), near(body.y, 30), near(2.25, 0.75), near(1, 0.3)});
+      double x = near(body.x, 30), y = near(body.y, 30), radius = near(2.25, 0.75);
+      spots.push_back({x, y, near(1, 0.3) * peak, radius});
     }
     for (int filament = 0; filament < 4; filament++) {
       double x = near(body.x, 24), y = near(body.y, 24), heading = near(0, 3.14), turn = near(0, 0.03);
       for (int step = 0; step < 50; step++, heading += turn) {
-        spots.push_back({x += std::cos(heading), y += std::sin(heading), 1.5, 0.19});
+        spots.push_back({x += std::cos(heading), y += std::sin(heading), 0.19 * peak, 1.5});
       }
     }
   }
-  return {512, spots, peak, background};
+  return {{512, spot_reach}, spots, background};
 }
 
 // Forty round spots, in 256 by 256 pixels.
 Scene beads(double peak, double background, Random &random) {
-  std::vector<Spot> spots(40);
-  for (Spot &spot : spots) spot = {between(20, 236, random), between(20, 236, random), 2, 1};
-  return {256, spots, peak, background};
+  Spots spots(40);
+  for (Spot &spot : spots) {
+    spot = {coarsely_between(20, 236, random), coarsely_between(20, 236, random), peak};
+  }
+  return {{256, spot_reach}, spots, background};
 }
 
 // Shows the same photons of a creeping sample to each camera. For each, it returns how many frames
 // were added to the last stack, with a shift that's right to a pixel.
 std::vector<int> frames_stacked(const Scene &scene, const std::vector<Sensor> &cameras, Random &random) {
   std::vector<std::unique_ptr<stacker::Stacker>> stackers(cameras.size());
-  for (auto &each : stackers) each.reset(new stacker::Stacker({scene.side, scene.side}));
+  for (auto &each : stackers) each.reset(new stacker::Stacker({scene.canvas.size, scene.canvas.size}));
   for (int frame = 0; frame < session_frames; frame++) {
-    std::vector<uint16_t> photons = Sensor{1}.expose(scene.light(0.3 * frame, -0.2 * frame), random);
+    Light light = creeping(scene.spots, scene.background, frame, scene.canvas);
+    std::vector<uint16_t> photons = Sensor{1}.expose(light, random);
     for (size_t i = 0; i < cameras.size(); i++) stackers[i]->push(cameras[i].read(photons, random));
   }
 
   std::vector<int> counts;
-  for (auto &each : stackers) {
-    auto drift = each->picture().value_or(stacker::Picture{}).drift;
-    counts.push_back(std::count_if(drift.begin(), drift.end(), [&](stacker::DriftPoint point) {
-      int frames = point.frame - drift[0].frame;
-      return std::abs(point.shift.x - 0.3 * frames) <= 1 && std::abs(point.shift.y + 0.2 * frames) <= 1;
-    }));
-  }
+  for (auto &each : stackers) counts.push_back(frames_in_place(*each));
   return counts;
 }
 
@@ -100,7 +67,7 @@ void gain_loses_no_cells(double background, double dimmest, double brightest) {
   std::vector<Sensor> cameras{{1}, {16}, {2.7}, {1000}};
   std::atomic<int> lost{0};
   int stacked = sum_over_samples([&](Random &random) {
-    Scene scene = cells(between(dimmest, brightest, random), background, random);
+    Scene scene = cells(coarsely_between(dimmest, brightest, random), background, random);
     std::vector<int> counts = frames_stacked(scene, cameras, random);
     if (counts[0] < 0.9 * session_frames) return false;
     for (int count : counts) lost += count < counts[0] - 2;
@@ -126,7 +93,7 @@ struct Limit {
 void samples_stack_down_to(const Limit &limit) {
   std::vector<std::atomic<int>> totals(limit.cameras.size());
   int lost = sum_over_samples([&](Random &random) {
-    double peak = limit.peak * std::max(1.0, between(0, 2, random));
+    double peak = limit.peak * std::max(1.0, coarsely_between(0, 2, random));
     std::vector<int> counts = frames_stacked(limit.draw(peak, limit.background, random), limit.cameras, random);
     for (size_t i = 0; i < counts.size(); i++) totals[i] += counts[i];
     return *std::min_element(counts.begin(), counts.end()) < 0.75 * session_frames;
@@ -146,7 +113,7 @@ int main() {
   gain_loses_no_cells(3, 2, 2.6);
 
   std::vector<Sensor> counting{{1}, {16}, {100, 300, 3}};
-  std::vector<Sensor> multiplying{{60, 500, 10, true}, {1000, 500, 10, true}};
+  std::vector<Sensor> multiplying_ones{multiplying, {1000, 500, 10, true}};
   samples_stack_down_to({"cells", cells, 0.01, 1.3, counting});
   samples_stack_down_to({"cells", cells, 0.1, 1.2, counting});
   samples_stack_down_to({"cells", cells, 0.3, 1.2, counting});
@@ -155,9 +122,9 @@ int main() {
   samples_stack_down_to({"beads", beads, 0.1, 1.8, counting});
   samples_stack_down_to({"beads", beads, 1, 3.5, counting});
   samples_stack_down_to({"beads", beads, 10, 11, counting});
-  samples_stack_down_to({"multiplied beads", beads, 0.01, 1.6, multiplying});
+  samples_stack_down_to({"multiplied beads", beads, 0.01, 1.6, multiplying_ones});
 
   // These are bright enough for cleaning to smooth them, and its traces mustn't be aligned by.
-  samples_stack_down_to({"brighter multiplied beads", beads, 0.01, 3, multiplying});
+  samples_stack_down_to({"brighter multiplied beads", beads, 0.01, 3, multiplying_ones});
   return has_failed;
 }

@@ -6,7 +6,7 @@ List border(int width) {
 }
 
 List scattered(double share, Random &random) {
-  return list_of([&](int, int) { return random() / 4294967296.0 < share; });
+  return list_of([&](int, int) { return fraction(random) < share; });
 }
 
 void empty_frames_are_rejected(const std::string &name, std::function<List(Random &)> draw_list) {
@@ -28,7 +28,7 @@ void empty_frames_are_rejected(const std::string &name, std::function<List(Rando
 
 void a_faint_sample_stacks_well(const std::string &name, const List &list) {
   expect_to_stack_well(name, 20, [&](Random &random) {
-    std::vector<Spot> spots = scatter(100, 8, random);
+    Spots spots = scatter(100, 8, random);
     stacker::Stacker stacker({side, side}, list);
     for (int frame = 0; frame < 20; frame++) {
       stacker.push(ordinary.expose(creeping(spots, 2, frame), random));
@@ -107,7 +107,7 @@ void listing_an_edge_is_as_good_as_cropping_it() {
     for (bool is_round : {false, true}) {
       int inset = 30 + random() % 40, inside = side - 2 * inset;
       List list = is_round ? field_stop(inside / std::sqrt(2)) : border(inset);
-      std::vector<Spot> spots = scatter(100, log_between(5, 12, random), random);
+      Spots spots = scatter(100, log_between(5, 12, random), random);
       stacker::Stacker listed({side, side}, list), cropped({inside, inside});
       for (int frame = 0; frame < 20; frame++) {
         std::vector<uint16_t> pixels = ordinary.expose(creeping(spots, 2, frame), random), crop;
@@ -137,7 +137,7 @@ void a_clear_sample_is_followed_past_what_is_listed() {
       bool is_grid;
       List list = any_list(random, &is_grid);
       while (list.size() > side * side / 3) list = any_list(random, &is_grid);
-      std::vector<Spot> spots = scatter(100, 100, random);
+      Spots spots = clear_sample(random);
       stacker::Stacker stacker({side, side}, list);
       for (int frame = 0; frame < 8; frame++) {
         stacker.push(ordinary.expose(creeping(spots, 2, frame), random));
@@ -154,7 +154,7 @@ void a_clear_sample_is_followed_past_what_is_listed() {
 // The edge of the stop is in another part of the sample after the jump.
 void a_field_stop_hides_no_jolt_and_makes_none() {
   int passed = sum_over_samples([](Random &random) {
-    std::vector<Spot> spots = scatter(100, 100, random);
+    Spots spots = clear_sample(random);
     stacker::Stacker stacker({side, side}, field_stop(110));
     auto push = [&](const std::vector<Stay> &stays) {
       return stacker.push(ordinary.expose(light_of(spots, 2, stays), random));

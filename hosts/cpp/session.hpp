@@ -5,37 +5,6 @@
 
 #include "marks.hpp"
 
-using Spots = std::vector<Spot>;
-
-struct Place {
-  double x = 0, y = 0;
-
-  Place plus(Place other) const { return {x + other.x, y + other.y}; }
-  Place times(double factor) const { return {factor * x, factor * y}; }
-};
-
-// The sample reaches a whole frame beyond the view, each way.
-inline Spots wide_sample(Random &random, double in_view = 100) {
-  std::uniform_real_distribution<double> place(-side, 2 * side);
-  Spots spots(9 * in_view);
-  for (Spot &spot : spots) spot = {place(random), place(random), 100};
-  return spots;
-}
-
-inline Light light_at(const Spots &spots, Place at, double background = 2) {
-  return light_of(spots, background, {{1, at.x, at.y}});
-}
-
-// Each spot keeps its light.
-inline Spots defocused(Spots spots, double deviation) {
-  for (Spot &spot : spots) {
-    double radius = std::hypot(spot.radius, deviation);
-    spot.peak *= std::pow(spot.radius / radius, 2);
-    spot.radius = radius;
-  }
-  return spots;
-}
-
 // Frames that are smaller than `side` show the middle of the light.
 struct Session {
   Session(Random &random, stacker::Settings settings = {side, side}, const List &listed = {})
@@ -49,12 +18,11 @@ struct Session {
 
   // Pushes a frame whose sample is at `truth`, or one that has no right place.
   void show(Light light, std::optional<Place> truth) {
-    Light of_marker = light_of(marker ? Spots{*marker} : Spots{}, 0, still), seen;
+    if (marker) light = with(std::move(light), *marker);
+    Light seen;
     int left = (side - settings.width) / 2, top = (side - settings.height) / 2;
     for (int y = top; y < top + settings.height; y++) {
-      for (int x = left; x < left + settings.width; x++) {
-        seen.push_back(light[y * side + x] + of_marker[y * side + x]);
-      }
+      for (int x = left; x < left + settings.width; x++) seen.push_back(light[y * side + x]);
     }
     push(camera.expose(seen, random), truth);
   }
@@ -87,7 +55,7 @@ struct Session {
   // If a stack's first frame has no right place, the others only have to agree with each other.
   bool is_in_place(stacker_Shift shift, Place truth) {
     if (!origin) origin = Place{truth.x - shift.x, truth.y - shift.y};
-    return std::abs(origin->x + shift.x - truth.x) <= 1 && std::abs(origin->y + shift.y - truth.y) <= 1;
+    return is_within_a_pixel(shift, {truth.x - origin->x, truth.y - origin->y});
   }
 
   Random &random;

@@ -1,21 +1,6 @@
 // Tests the built library on samples with a speck that's far brighter than the rest.
 #include "spots.hpp"
 
-using Spots = std::vector<Spot>;
-
-Spots clear_sample(Random &random) { return scatter(100, 100, random); }
-
-Spots with(Spots spots, Spot speck) {
-  spots.push_back(speck);
-  return spots;
-}
-
-Light with(Light light, Spot speck) {
-  Light more = light_of({speck}, 0, still);
-  for (size_t at = 0; at < light.size(); at++) light[at] += more[at];
-  return light;
-}
-
 void a_wandering_particle_isnt_followed(int peak) {
   expect_to_stack_well("a particle of " + std::to_string(peak), 20, [&](Random &random) {
     Spots spots = clear_sample(random);

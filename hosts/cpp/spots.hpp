@@ -1,4 +1,4 @@
-// Samples of round spots in frames of 256 by 256 pixels, for the tests of whole sessions.
+// Samples of round spots, and the light that they give.
 #pragma once
 
 #include <atomic>
@@ -7,50 +7,121 @@
 #include "stacker.hpp"
 #include "trials.hpp"
 
+// Frames have this many pixels each way, unless a test says otherwise.
 constexpr int side = 256;
 
+// `radius` is its standard deviation.
 struct Spot {
   double x, y, peak, radius = 2;
 };
 
-inline double between(double least, double most, Random &random) {
-  return std::uniform_real_distribution<double>(least, most)(random);
-}
+using Spots = std::vector<Spot>;
 
-inline std::vector<Spot> scatter(int in_view, double peak, Random &random) {
+// The spots reach a quarter of a frame beyond the view, each way.
+inline Spots scatter(int in_view, double peak, Random &random) {
   std::uniform_real_distribution<double> place(-side / 4, side + side / 4);
-  std::vector<Spot> spots(in_view * 9 / 4);
+  Spots spots(in_view * 9 / 4);
   for (Spot &spot : spots) spot = {place(random), place(random), peak};
   return spots;
 }
+
+// This is what README.md calls a clear sample.
+inline Spots clear_sample(Random &random) { return scatter(100, 100, random); }
+
+// A clear sample that reaches a whole frame beyond the view, so that it can drift far.
+inline Spots wide_sample(Random &random, double in_view = 100) {
+  std::uniform_real_distribution<double> place(-side, 2 * side);
+  Spots spots(9 * in_view);
+  for (Spot &spot : spots) spot = {place(random), place(random), 100};
+  return spots;
+}
+
+inline Spots with(Spots spots, Spot speck) {
+  spots.push_back(speck);
+  return spots;
+}
+
+// Each spot keeps its light.
+inline Spots defocused(Spots spots, double deviation) {
+  for (Spot &spot : spots) {
+    double radius = std::hypot(spot.radius, deviation);
+    spot.peak *= std::pow(spot.radius / radius, 2);
+    spot.radius = radius;
+  }
+  return spots;
+}
+
+struct Place {
+  double x = 0, y = 0;
+
+  Place plus(Place other) const { return {x + other.x, y + other.y}; }
+  Place times(double factor) const { return {factor * x, factor * y}; }
+};
 
 // A share of the exposure, and where the sample was during it.
 struct Stay {
   double share, x, y;
 };
 
-inline Light light_of(const std::vector<Spot> &spots, double background,
-                      const std::vector<Stay> &stays) {
-  Light light(side * side, background);
+const std::vector<Stay> still{{1, 0, 0}};
+
+// The square that light falls on. A spot lights it for `reach` times its radius, each way.
+struct Canvas {
+  int size = side;
+  double reach = 5;
+
+  void draw(Spot spot, Light &light) const {
+    auto [left, across] = profile(spot.x, spot.radius);
+    auto [top, down] = profile(spot.y, spot.radius);
+    for (size_t y = 0; y < down.size(); y++) {
+      for (size_t x = 0; x < across.size(); x++) {
+        light[(top + y) * size + left + x] += spot.peak * down[y] * across[x];
+      }
+    }
+  }
+
+  // Returns the first row or column that a spot lights, and how brightly from there on.
+  std::pair<int, std::vector<double>> profile(double middle, double radius) const {
+    int first = std::max(0.0, middle - reach * radius);
+    std::vector<double> levels;
+    for (int at = first; at < size && at < middle + reach * radius; at++) {
+      levels.push_back(std::exp(-0.5 * std::pow((at - middle) / radius, 2)));
+    }
+    return {first, levels};
+  }
+};
+
+inline Light light_of(const Spots &spots, double background, const std::vector<Stay> &stays,
+                      Canvas canvas = {}) {
+  Light light(canvas.size * canvas.size, background);
   for (Stay stay : stays) {
     for (Spot spot : spots) {
-      double middle_x = spot.x + stay.x, middle_y = spot.y + stay.y;
-      double reach = 5 * spot.radius, spread = 2 * spot.radius * spot.radius;
-      for (int y = std::max(0.0, middle_y - reach); y < std::min<double>(side, middle_y + reach); y++) {
-        for (int x = std::max(0.0, middle_x - reach); x < std::min<double>(side, middle_x + reach); x++) {
-          double squared = (x - middle_x) * (x - middle_x) + (y - middle_y) * (y - middle_y);
-          light[y * side + x] += stay.share * spot.peak * std::exp(-squared / spread);
-        }
-      }
+      canvas.draw({spot.x + stay.x, spot.y + stay.y, stay.share * spot.peak, spot.radius}, light);
     }
   }
   return light;
 }
 
-const std::vector<Stay> still{{1, 0, 0}};
+inline Light light_at(const Spots &spots, Place at, double background = 2) {
+  return light_of(spots, background, {{1, at.x, at.y}});
+}
 
-inline Light creeping(const std::vector<Spot> &spots, double background, int frame) {
-  return light_of(spots, background, {{1, 0.3 * frame, -0.2 * frame}});
+// Adds a speck that doesn't move with the sample.
+inline Light with(Light light, Spot speck) {
+  Canvas{}.draw(speck, light);
+  return light;
+}
+
+// How far a creeping sample moves in each frame.
+constexpr Place usual_creep{0.3, -0.2};
+
+inline Light creeping(const Spots &spots, double background, int frame, Canvas canvas = {}) {
+  Place at = usual_creep.times(frame);
+  return light_of(spots, background, {{1, at.x, at.y}}, canvas);
+}
+
+inline bool is_within_a_pixel(stacker_Shift shift, Place truth) {
+  return std::abs(shift.x - truth.x) <= 1 && std::abs(shift.y - truth.y) <= 1;
 }
 
 using List = std::vector<stacker::Pixel>;
@@ -85,17 +156,21 @@ inline char letter_of(const stacker::Outcome &outcome) {
   return outcome.rejected.kind == stacker_Rejection_different_view ? 'd' : 'o';
 }
 
+// Returns how many frames of a creeping sample are in the current picture, with the right shift.
+inline int frames_in_place(const stacker::Stacker &stacker) {
+  auto drift = stacker.picture().value_or(stacker::Picture{}).drift;
+  return std::count_if(drift.begin(), drift.end(), [&](stacker::DriftPoint point) {
+    return is_within_a_pixel(point.shift, usual_creep.times(point.frame - drift[0].frame));
+  });
+}
+
 // Returns how many frames of a creeping sample were accepted, or 0 unless they form one stack with
 // every shift right.
 inline int frames_followed(stacker::Stacker &stacker) {
   auto picture = stacker.picture();
   if (!picture || !stacker.take_finished().empty()) return 0;
-  for (stacker::DriftPoint point : picture->drift) {
-    int frames = point.frame - picture->drift[0].frame;
-    if (std::abs(point.shift.x - 0.3 * frames) > 1) return 0;
-    if (std::abs(point.shift.y + 0.2 * frames) > 1) return 0;
-  }
-  return picture->drift.size();
+  int accepted = picture->drift.size();
+  return frames_in_place(stacker) == accepted ? accepted : 0;
 }
 
 // `session` draws a sample, pushes that many frames of it, and returns their `frames_followed`.

@@ -5,15 +5,12 @@
 
 using Frame = std::vector<uint16_t>;
 using Pictures = std::vector<stacker::Picture>;
-using Spots = std::vector<Spot>;
 
 stacker::Settings with_limit(int64_t frames_per_picture) {
   stacker::Settings settings{side, side};
   settings.frames_per_picture = frames_per_picture;
   return settings;
 }
-
-Spots clear_sample(Random &random) { return scatter(100, 100, random); }
 
 // In frame i the sample has moved by (i, 0).
 std::vector<Frame> moving_sample(int count, Random &random) {

@@ -10,7 +10,8 @@
 #include <string>
 #include <vector>
 
-using Random = std::mt19937;
+#include "draws.hpp"
+
 using Light = std::vector<double>;
 
 constexpr int samples = 20;
@@ -36,11 +37,6 @@ int sum_over_samples(Trial trial) {
   int sum = 0;
   for (auto &result : results) sum += result.get();
   return sum;
-}
-
-// Draws a number that's as likely to be in one doubling as in another.
-inline double log_between(double least, double most, Random &random) {
-  return least * std::pow(most / least, random() / 4294967296.0);
 }
 
 struct Sensor {
@@ -85,7 +81,7 @@ struct Sensor {
   static int photons(double mean, Random &random) {
     if (mean > 500) return photons(mean / 2, random) + photons(mean / 2, random);  // exp underflows.
     int count = 0;
-    double chance = std::exp(-mean), rest = random() / 4294967296.0;
+    double chance = std::exp(-mean), rest = fraction(random);
     while ((rest -= chance) >= 0) chance *= mean / ++count;
     return count;
   }

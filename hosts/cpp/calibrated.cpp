@@ -12,7 +12,7 @@ bool are_identical(const stacker::Picture &a, const stacker::Picture &b) {
 
 void each_reading_is_corrected_for_the_pixel_that_took_it() {
   const int row = 10 * side;
-  std::vector<uint16_t> dark(side * side, 100), flat(side * side, 1100);
+  Frame dark(side * side, 100), flat(side * side, 1100);
   dark[row + 10] = 140, flat[row + 10] = 640, flat[row + 20] = 349;
   stacker::Calibrator calibrator(side, side);
   for (int i = 0; i < 10; i++) calibrator.add_dark(dark), calibrator.add_flat(flat);
@@ -21,7 +21,7 @@ void each_reading_is_corrected_for_the_pixel_that_took_it() {
 
   Random random(1);
   Spots spots = clear_sample(random);
-  std::vector<std::vector<uint16_t>> frames;
+  std::vector<Frame> frames;
   for (double right : {0, 2}) {
     frames.push_back(ordinary.expose(light_of(spots, 2, {{1, right, 0}}), random));
     frames.back()[row + 10] = 130;
@@ -56,26 +56,28 @@ void each_reading_is_corrected_for_the_pixel_that_took_it() {
   expect(are_identical(second, flickering.picture().value()), "a found pixel changes no picture");
 }
 
-struct Session {
+// How the sample and the flat frames are lit, and how many of each there are.
+struct Conditions {
   double peak, background, flat_light;
   int calibration_frames = 32, spots = 100;
 };
 
 // Also expects just the right pixels to be found, and empty frames to be rejected.
-void it_stacks_well(const std::string &name, Session session, void (*mark)(Marked &, Random &),
+void it_stacks_well(const std::string &name, Conditions conditions, void (*mark)(Marked &, Random &),
                     Sensor sensor = ordinary) {
   std::atomic<int> misfound{0}, passed{0};
   expect_to_stack_well(name, session_frames, [&](Random &random) {
     Marked camera{sensor};
     mark(camera, random);
-    stacker::Calibration calibration = camera.calibrate(session.calibration_frames, session.flat_light, random);
+    stacker::Calibration calibration =
+        camera.calibrate(conditions.calibration_frames, conditions.flat_light, random);
     misfound += !camera.is_found_by(calibration);
-    passed += camera.empty_frames_passed(calibration, session.background, random);
+    passed += camera.empty_frames_passed(calibration, conditions.background, random);
 
-    Spots spots = scatter(session.spots, session.peak, random);
+    Spots spots = scatter(conditions.spots, conditions.peak, random);
     stacker::Stacker stacker({side, side}, {}, calibration);
     for (int frame = 0; frame < session_frames; frame++) {
-      stacker.push(camera.expose(creeping(spots, session.background, frame), random));
+      stacker.push(camera.expose(creeping(spots, conditions.background, frame), random));
     }
     return frames_followed(stacker);
   });
@@ -164,7 +166,7 @@ void dropped_frames_leave_one_picture(int level, const std::string &odd_pixels) 
         continue;
       }
 
-      std::vector<uint16_t> pixels(side * side, level);
+      Frame pixels(side * side, level);
       if (odd_pixels == "a counter") pixels[0] = frame + 1;
       for (int i = 0; i < 16 && odd_pixels != "a counter"; i++) {
         int at = odd_pixels == "a header" ? i : random() % (side * side);

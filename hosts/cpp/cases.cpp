@@ -131,7 +131,7 @@ void listed_pixels_dont_sway_a_striped_camera() {
       std::vector<int> offsets(2 * side);
       for (int &offset : offsets) offset = stripe(random);
       auto expose = [&](const Light &light) {
-        std::vector<uint16_t> pixels = Sensor{1, 500, 3}.expose(light, random);
+        Frame pixels = Sensor{1, 500, 3}.expose(light, random);
         for (int at = 0; at < side * side; at++) {
           pixels[at] += offsets[at % side] + offsets[side + at / side];
         }

@@ -24,7 +24,7 @@ void dropped_frames_dont_interrupt_a_new_view() {
     Session session(random);
     session.marker.reset();
     for (int frame = 0; frame < 12; frame++) {
-      std::vector<uint16_t> dropped(side * side, 0);
+      Frame dropped(side * side, 0);
       dropped[0] = frame;
       if (frame == 7 || frame == 8) session.push(dropped, std::nullopt);
       else session.show(views[frame >= 6], {});

@@ -53,7 +53,7 @@ std::vector<int> frames_stacked(const Scene &scene, const std::vector<Sensor> &c
   for (auto &each : stackers) each.reset(new stacker::Stacker({scene.canvas.size, scene.canvas.size}));
   for (int frame = 0; frame < session_frames; frame++) {
     Light light = creeping(scene.spots, scene.background, frame, scene.canvas);
-    std::vector<uint16_t> photons = Sensor{1}.expose(light, random);
+    Frame photons = Sensor{1}.expose(light, random);
     for (size_t i = 0; i < cameras.size(); i++) stackers[i]->push(cameras[i].read(photons, random));
   }
 

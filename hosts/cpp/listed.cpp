@@ -85,7 +85,7 @@ void an_empty_frame_is_rejected_whatever_is_listed() {
 
       stacker::Stacker stacker({side, side}, list);
       for (int frame = 0; frame < 4; frame++) {
-        std::vector<uint16_t> pixels = camera.expose(light, random);
+        Frame pixels = camera.expose(light, random);
         for (int at = 0; at < side * side; at++) {
           pixels[at] += offsets[at % side] + offsets[side + at / side];
         }
@@ -110,7 +110,7 @@ void listing_an_edge_is_as_good_as_cropping_it() {
       Spots spots = scatter(100, log_between(5, 12, random), random);
       stacker::Stacker listed({side, side}, list), cropped({inside, inside});
       for (int frame = 0; frame < 20; frame++) {
-        std::vector<uint16_t> pixels = ordinary.expose(creeping(spots, 2, frame), random), crop;
+        Frame pixels = ordinary.expose(creeping(spots, 2, frame), random), crop;
         for (int y = inset; y < side - inset; y++) {
           crop.insert(crop.end(), &pixels[y * side + inset], &pixels[y * side + side - inset]);
         }

@@ -5,7 +5,7 @@
 
 #include "spots.hpp"
 
-// It begins with no marks, and each method that follows `expose` adds some.
+// A sensor with marks. It begins with none, and each method that follows `expose` adds some.
 struct Marked {
   Sensor sensor = ordinary;
   std::vector<double> offsets = std::vector<double>(side * side, 0);
@@ -17,23 +17,19 @@ struct Marked {
   // The mean photons that a pixel gets with the shutter closed.
   double dark_light = 0;
 
-  std::vector<uint16_t> expose(const Light &light, Random &random) const {
-    std::normal_distribution<double> normal;
-    std::vector<uint16_t> pixels(light.size());
+  Frame expose(const Light &light, Random &random) const {
+    Normal normal;
+    Frame pixels(light.size());
     for (size_t at = 0; at < light.size(); at++) {
-      // So many photons would take long to draw one by one, and are as good as Gaussian.
-      double mean = light[at] * factors[at];
-      double photons = mean > 100 ? std::round(mean + std::sqrt(mean) * normal(random))
-                                  : Sensor::photons(mean, random);
-      double noise = sensor.read_noise > 0 ? sensor.read_noise * normal(random) : 0;
-      double level = sensor.offset + offsets[at] + sensor.gain * photons + noise;
-      pixels[at] = is_hot[at] ? 4000 : std::clamp(std::round(level), 0.0, 65535.0);
+      int photons = quick_poisson(light[at] * factors[at], normal, random);
+      double dark = sensor.dark_level(normal, random) + offsets[at];
+      pixels[at] = is_hot[at] ? 4000 : sensor.read_pixel(dark, photons, random);
     }
     return pixels;
   }
 
   Marked &uneven_offsets(Random &random, double deviation = 8) {
-    std::normal_distribution<double> normal(0, deviation);
+    Normal normal(0, deviation);
     for (double &offset : offsets) offset += normal(random);
     return *this;
   }
@@ -48,7 +44,7 @@ struct Marked {
   }
 
   Marked &uneven_gains(Random &random, double deviation = 0.03) {
-    std::normal_distribution<double> normal(1, deviation);
+    Normal normal(1, deviation);
     for (double &factor : factors) factor *= normal(random);
     return *this;
   }

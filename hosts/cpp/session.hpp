@@ -27,7 +27,7 @@ struct Session {
     push(camera.expose(seen, random), truth);
   }
 
-  void push(const std::vector<uint16_t> &pixels, std::optional<Place> truth) {
+  void push(const Frame &pixels, std::optional<Place> truth) {
     stacker::Outcome outcome = stacker.push(pixels);
     if (outcome.kind == stacker_Outcome_started) origin = truth;
     bool is_misplaced = outcome.kind == stacker_Outcome_added && truth && !is_in_place(outcome.added, *truth);

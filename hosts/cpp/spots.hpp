@@ -4,6 +4,7 @@
 #include <atomic>
 #include <functional>
 
+#include "sensor.hpp"
 #include "stacker.hpp"
 #include "trials.hpp"
 
@@ -137,9 +138,6 @@ inline List list_of(const std::function<bool(int, int)> &is_listed) {
 inline List field_stop(double radius, double middle_x = 127.5, double middle_y = 127.5) {
   return list_of([=](int x, int y) { return std::hypot(x - middle_x, y - middle_y) > radius; });
 }
-
-const Sensor ordinary{1, 100, 3};
-const Sensor multiplying{60, 500, 10, true};
 
 inline bool has_too_little_detail(const stacker::Outcome &outcome) {
   return outcome.kind == stacker_Outcome_rejected &&

@@ -3,7 +3,6 @@
 
 #include "spots.hpp"
 
-using Frame = std::vector<uint16_t>;
 using Pictures = std::vector<stacker::Picture>;
 
 stacker::Settings with_limit(int64_t frames_per_picture) {

@@ -1,14 +1,7 @@
 // Tests the built library on calibrated sessions, each with 20 drawn cameras and samples.
-#include <cstring>
-
 #include "marks.hpp"
 
 constexpr int session_frames = 30;
-
-bool are_identical(const stacker::Picture &a, const stacker::Picture &b) {
-  return a.counts == b.counts &&
-         std::memcmp(a.mean.data(), b.mean.data(), a.mean.size() * sizeof(float)) == 0;
-}
 
 void each_reading_is_corrected_for_the_pixel_that_took_it() {
   const int row = 10 * side;
@@ -32,8 +25,7 @@ void each_reading_is_corrected_for_the_pixel_that_took_it() {
   stacker::Picture first = stacker.picture().value();
   stacker::Outcome outcome = stacker.push(frames[1]);
   stacker::Picture second = stacker.picture().value();
-  expect(outcome.kind == stacker_Outcome_added && outcome.added.x == 2 && outcome.added.y == 0,
-         "the second frame is added at (2, 0)");
+  expect(text_of(outcome) == "a2", "the second frame is added at (2, 0)");
   expect(second.mean[row + 8] == (first.mean[row + 8] - 20) / 2, "the weak pixel's reading moves with it");
 
   int wrong = 0;
@@ -142,12 +134,11 @@ void marks_hide_no_jolt_and_no_change_of_view() {
     push(first, still);
     for (int frame = 0; frame < 3; frame++) push(second, still);
 
-    std::vector<int> reasons;
-    for (stacker::RejectedFrame rejected : stacker.rejections()) reasons.push_back(rejected.reason.kind);
+    std::string reasons;
+    for (stacker::RejectedFrame rejected : stacker.rejections()) reasons += letter_of(rejected.reason);
     std::vector<stacker::Picture> finished = stacker.take_finished();
-    return reasons == std::vector<int>{stacker_Rejection_jolted, stacker_Rejection_blurred,
-                                       stacker_Rejection_different_view, stacker_Rejection_different_view} &&
-           finished.size() == 1 && finished[0].drift.size() == 4 && stacker.picture()->drift[0].frame == 8;
+    return reasons == "jbdd" && finished.size() == 1 && finished[0].drift.size() == 4 &&
+           stacker.picture()->drift[0].frame == 8;
   });
 
   expect(passed == samples, "a jolt, a double image and a new view are noticed behind marks");
@@ -172,7 +163,7 @@ void dropped_frames_leave_one_picture(int level, const std::string &odd_pixels) 
         int at = odd_pixels == "a header" ? i : random() % (side * side);
         pixels[at] = random() % 256;
       }
-      blank += has_too_little_detail(stacker.push(pixels));
+      blank += letter_of(stacker.push(pixels)) == 't';
     }
     return blank == 4 && stacker.take_finished().empty() && stacker.picture()->drift.size() == 10;
   });

@@ -5,7 +5,7 @@
 #include <cstdio>
 #include <random>
 
-#include "spots.hpp"
+#include "outcomes.hpp"
 
 constexpr int session_frames = 30;
 
@@ -48,8 +48,7 @@ void an_empty_dark_view_has_no_detail(const std::string &name, Sensor sensor) {
     stacker::Stacker stacker({side, side});
     for (int frame = 0; frame < session_frames; frame++) {
       stacker::Outcome outcome = stacker.push(camera.expose(Light(side * side, 0.05), random));
-      if (outcome.kind != stacker_Outcome_rejected) return false;
-      if (outcome.rejected.kind != stacker_Rejection_too_little_detail) return false;
+      if (letter_of(outcome) != 't') return false;
     }
     return !stacker.picture();
   });
@@ -100,8 +99,8 @@ void a_clear_sample_of_any_shape_is_placed_to_a_pixel() {
       stacker::Stacker stacker({side, side});
       for (int frame = 0, first = 0; frame < 10; frame++) {
         stacker::Outcome outcome = stacker.push(ordinary.expose(creeping(spots, 2, frame), random));
-        if (outcome.kind == stacker_Outcome_started) first = frame;
-        if (outcome.kind != stacker_Outcome_added) continue;
+        if (letter_of(outcome) == 's') first = frame;
+        if (letter_of(outcome) != 'a') continue;
         count++;
         misplaced += !is_within_a_pixel(outcome.added, usual_creep.times(frame - first));
       }
@@ -140,13 +139,12 @@ void listed_pixels_dont_sway_a_striped_camera() {
 
       Spots spots = scatter(100, 30, random);
       stacker::Stacker stacker({side, side}, listed);
-      count += stacker.push(expose(Light(side * side, 20))).kind != stacker_Outcome_rejected;
+      count += !is_rejected(stacker.push(expose(Light(side * side, 20))));
       stacker.push(expose(light_of(spots, 20, {{1, 0, 0}})));
       for (int frame = 1; frame < 6; frame++) {
         Stay crept{1, 1.0 * frame, -1.0 * frame};
         stacker::Outcome outcome = stacker.push(expose(light_of(spots, 20, {crept})));
-        count += outcome.kind != stacker_Outcome_added || outcome.added.x != frame ||
-                 outcome.added.y != -frame;
+        count += text_of(outcome) != added_at(frame, -frame);
       }
     }
     return count;
@@ -195,17 +193,13 @@ void a_jump_only_goes_on_in_the_same_view() {
   expect(split == 0, "a view that jumped goes on, but " + std::to_string(split) + " didn't");
 }
 
-bool is_added_in_place(const stacker::Outcome &outcome) {
-  return outcome.kind == stacker_Outcome_added && outcome.added.x == 0 && outcome.added.y == 0;
-}
-
 // A stack of five good frames of a clear, still sample.
-struct ClearSession {
+struct StillStack {
   Spots spots;
   Random &random;
   stacker::Stacker stacker{{side, side}};
 
-  ClearSession(const Spots &spots, Random &random) : spots(spots), random(random) {
+  StillStack(const Spots &spots, Random &random) : spots(spots), random(random) {
     for (int frame = 0; frame < 5; frame++) push(still);
   }
 
@@ -215,20 +209,17 @@ struct ClearSession {
 
   bool rejects_as_jolted(const std::vector<Stay> &stays) {
     stacker::Picture before = *stacker.picture();
-    stacker::Outcome outcome = push(stays);
+    char letter = letter_of(push(stays));
     stacker::Picture after = *stacker.picture();
-    return outcome.kind == stacker_Outcome_rejected &&
-           (outcome.rejected.kind == stacker_Rejection_blurred ||
-            outcome.rejected.kind == stacker_Rejection_jolted) &&
-           after.mean == before.mean && after.counts == before.counts &&
-           is_added_in_place(push(still));
+    return (letter == 'b' || letter == 'j') && after.mean == before.mean && after.counts == before.counts &&
+           text_of(push(still)) == "a0";
   }
 };
 
 void a_double_image_is_rejected(const std::string &name, Stay twin) {
   int passed = sum_over_samples([&](Random &random) {
-    ClearSession session(clear_sample(random), random);
-    return session.rejects_as_jolted({{1 - twin.share, 0, 0}, twin});
+    StillStack stack(clear_sample(random), random);
+    return stack.rejects_as_jolted({{1 - twin.share, 0, 0}, twin});
   });
 
   expect(passed == samples, name + " is rejected, and not just " + std::to_string(passed) + " times");
@@ -236,8 +227,8 @@ void a_double_image_is_rejected(const std::string &name, Stay twin) {
 
 void a_single_image_is_added(const std::string &name, const std::vector<Stay> &stays) {
   int passed = sum_over_samples([&](Random &random) {
-    ClearSession session(clear_sample(random), random);
-    return session.push(stays).kind == stacker_Outcome_added;
+    StillStack stack(clear_sample(random), random);
+    return letter_of(stack.push(stays)) == 'a';
   });
 
   expect(passed == samples, name + " is added");
@@ -251,12 +242,9 @@ Spots in_pairs(const Spots &spots) {
 
 void a_sample_of_pairs_isnt_jolted() {
   int passed = sum_over_samples([](Random &random) {
-    ClearSession session(in_pairs(clear_sample(random)), random);
-    for (int frame = 5; frame < 7; frame++) session.push(still);
-    std::vector<stacker::DriftPoint> drift = session.stacker.picture()->drift;
-    return drift.size() == 7 && std::all_of(drift.begin(), drift.end(), [](auto point) {
-             return point.shift.x == 0 && point.shift.y == 0;
-           });
+    StillStack stack(in_pairs(clear_sample(random)), random);
+    for (int frame = 5; frame < 7; frame++) stack.push(still);
+    return drift_of(stack.stacker).size() == 7 && has_stayed_put(stack.stacker);
   });
 
   expect(passed == samples, "a sample of pairs forms one stack");
@@ -276,9 +264,9 @@ void every_knock_within_the_limit_is_rejected() {
     Spots spots = clear_sample(random);
     int count = 0;
     for (bool is_paired : {false, true}) {
-      ClearSession session(is_paired ? in_pairs(spots) : spots, random);
-      for (int knock = 0; knock < 6; knock++) count += !session.rejects_as_jolted(knocked(random));
-      count += !session.rejects_as_jolted({{0.7, 0, 0}, {0.3, 12, 0}});
+      StillStack stack(is_paired ? in_pairs(spots) : spots, random);
+      for (int knock = 0; knock < 6; knock++) count += !stack.rejects_as_jolted(knocked(random));
+      count += !stack.rejects_as_jolted({{0.7, 0, 0}, {0.3, 12, 0}});
     }
     return count;
   });
@@ -289,11 +277,11 @@ void every_knock_within_the_limit_is_rejected() {
 // Frames that were doubled in different ways don't agree, so they aren't taken for a new view.
 void a_ringing_bench_doesnt_end_the_stack() {
   int passed = sum_over_samples([](Random &random) {
-    ClearSession session(clear_sample(random), random);
+    StillStack stack(clear_sample(random), random);
     for (Stay twin : {Stay{0.3, 30, 4}, {0.3, -22, -3}, {0.3, 15, 2}, {0.3, -9, 0}}) {
-      if (session.push({{0.7, 0, 0}, twin}).kind != stacker_Outcome_rejected) return false;
+      if (!is_rejected(stack.push({{0.7, 0, 0}, twin}))) return false;
     }
-    return is_added_in_place(session.push(still));
+    return text_of(stack.push(still)) == "a0";
   });
 
   expect(passed == samples, "a ringing bench doesn't end the stack");

@@ -3,7 +3,7 @@
 #include <functional>
 #include <memory>
 
-#include "spots.hpp"
+#include "outcomes.hpp"
 
 constexpr int session_frames = 20;
 

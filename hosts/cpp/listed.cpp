@@ -15,7 +15,7 @@ void empty_frames_are_rejected(const std::string &name, std::function<List(Rando
       stacker::Stacker stacker({side, side}, draw_list(random));
       for (int frame = 0; frame < 10; frame++) {
         Light empty(side * side, background);
-        if (!has_too_little_detail(stacker.push(ordinary.expose(empty, random)))) return false;
+        if (letter_of(stacker.push(ordinary.expose(empty, random))) != 't') return false;
       }
       return !stacker.picture();
     });
@@ -89,7 +89,7 @@ void an_empty_frame_is_rejected_whatever_is_listed() {
         for (int at = 0; at < side * side; at++) {
           pixels[at] += offsets[at % side] + offsets[side + at / side];
         }
-        count += !has_too_little_detail(stacker.push(pixels));
+        count += letter_of(stacker.push(pixels)) != 't';
       }
     }
     return count;
@@ -142,8 +142,7 @@ void a_clear_sample_is_followed_past_what_is_listed() {
       for (int frame = 0; frame < 8; frame++) {
         stacker.push(ordinary.expose(creeping(spots, 2, frame), random));
       }
-      auto drift = stacker.picture().value_or(stacker::Picture{}).drift;
-      count += (is_grid ? int(drift.size()) : frames_followed(stacker)) != 8;
+      count += (is_grid ? int(drift_of(stacker).size()) : frames_followed(stacker)) != 8;
     }
     return count;
   });
@@ -161,11 +160,11 @@ void a_field_stop_hides_no_jolt_and_makes_none() {
     };
 
     for (int frame = 0; frame < 3; frame++) push(still);
-    if (push({{0.7, 0, 0}, {0.3, 30, -12}}).kind != stacker_Outcome_rejected) return false;
+    if (!is_rejected(push({{0.7, 0, 0}, {0.3, 30, -12}}))) return false;
     push(still);
     for (int frame = 0; frame < 3; frame++) push({{1, 35, -25}});
     std::vector<stacker::DriftPoint> drift = stacker.picture()->drift;
-    return drift.size() == 5 && drift[4].shift.x == 35 && drift[4].shift.y == -25;
+    return drift.size() == 5 && text_of(drift[4].shift) == "35,-25";
   });
 
   expect(passed == samples, "behind a field stop, a knock is rejected and a jump goes on");
@@ -181,7 +180,7 @@ void a_working_square_gives(const std::string &expected, int size) {
     for (int frame = 0; frame < 5; frame++) session.show(spots, {});
     if (session.letters != expected) return session.letters;
 
-    int pictured = session.stacker.picture().value_or(stacker::Picture{}).drift.size();
+    int pictured = drift_of(session.stacker).size();
     return pictured == session.count("sa") ? "" : std::to_string(pictured) + " frames in the picture";
   });
 }

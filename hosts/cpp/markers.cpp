@@ -48,10 +48,7 @@ void a_sample_may_appear_around_a_marker() {
     Session session(random);
     for (int frame = 0; frame < 12; frame++) session.show(frame < 6 ? Spots{} : spots, {});
     if (session.letters != "saaaaaaaaaaa") return session.letters;
-
-    std::vector<stacker::DriftPoint> drift = session.stacker.picture()->drift;
-    auto has_moved = [](stacker::DriftPoint point) { return point.shift.x != 0 || point.shift.y != 0; };
-    return std::string(std::any_of(drift.begin(), drift.end(), has_moved) ? "a shift isn't (0, 0)" : "");
+    return std::string(has_stayed_put(session.stacker) ? "" : "a shift isn't (0, 0)");
   });
 }
 

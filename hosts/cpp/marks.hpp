@@ -3,7 +3,7 @@
 
 #include <functional>
 
-#include "spots.hpp"
+#include "outcomes.hpp"
 
 // A sensor with marks. It begins with none, and each method that follows `expose` adds some.
 struct Marked {
@@ -102,7 +102,7 @@ struct Marked {
     stacker::Stacker stacker({side, side}, {}, calibration);
     int passed = 0;
     for (int frame = 0; frame < 10; frame++) {
-      passed += !has_too_little_detail(stacker.push(expose(Light(side * side, background), random)));
+      passed += letter_of(stacker.push(expose(Light(side * side, background), random))) != 't';
     }
     return passed;
   }

@@ -3,6 +3,7 @@
 
 #include <optional>
 
+#include "lists.hpp"
 #include "marks.hpp"
 
 // Frames that are smaller than `side` show the middle of the light.
@@ -29,9 +30,9 @@ struct Session {
 
   void push(const Frame &pixels, std::optional<Place> truth) {
     stacker::Outcome outcome = stacker.push(pixels);
-    if (outcome.kind == stacker_Outcome_started) origin = truth;
-    bool is_misplaced = outcome.kind == stacker_Outcome_added && truth && !is_in_place(outcome.added, *truth);
-    letters += is_misplaced ? 'x' : letter_of(outcome);
+    char letter = letter_of(outcome);
+    if (letter == 's') origin = truth;
+    letters += letter == 'a' && truth && !is_in_place(outcome.added, *truth) ? 'x' : letter;
   }
 
   void show(const Spots &spots, Place at) { show(light_at(spots, at), at); }
@@ -82,16 +83,4 @@ inline stacker::Settings any_settings(Random &random, int size = side) {
   stacker::Settings settings{size, size};
   settings.frames_per_picture = random() % 2 ? 0 : 1 + random() % 8;
   return settings;
-}
-
-// `trial` returns nothing if all went well, and otherwise what it saw.
-template <typename Trial>
-void expect_of_each_sample(const std::string &what, Trial trial) {
-  int failed = sum_over_samples([&](Random &random) {
-    std::string seen = trial(random);
-    if (!seen.empty()) std::printf("  %s\n", seen.c_str());
-    return !seen.empty();
-  });
-
-  expect(failed == 0, what + ", but not in " + std::to_string(failed) + " samples");
 }

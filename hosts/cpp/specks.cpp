@@ -1,5 +1,5 @@
 // Tests the built library on samples with a speck that's far brighter than the rest.
-#include "spots.hpp"
+#include "outcomes.hpp"
 
 void a_wandering_particle_isnt_followed(int peak) {
   expect_to_stack_well("a particle of " + std::to_string(peak), 20, [&](Random &random) {
@@ -44,8 +44,7 @@ std::string outcomes_of_jump(const Spots &spots, int right, int down, Random &ra
   for (int frame = 6; frame < 9; frame++) {
     Light light = light_of(spots, 2, {{1, 1.0 * right, 1.0 * down}});
     stacker::Outcome outcome = stacker.push(ordinary.expose(light, random));
-    bool is_misplaced =
-        outcome.kind == stacker_Outcome_added && (outcome.added.x != right || outcome.added.y != down);
+    bool is_misplaced = letter_of(outcome) == 'a' && text_of(outcome) != added_at(right, down);
     outcomes += is_misplaced ? 'x' : letter_of(outcome);
   }
   return outcomes;
@@ -127,12 +126,6 @@ struct Particle {
   }
 };
 
-std::string text_of(const stacker::Outcome &outcome) {
-  if (outcome.kind == stacker_Outcome_started) return "started";
-  if (outcome.kind == stacker_Outcome_rejected) return stacker::describe(outcome.rejected);
-  return "added at " + std::to_string(outcome.added.x) + ", " + std::to_string(outcome.added.y);
-}
-
 // The sample creeps, and may be jolted, be knocked during an exposure, or jump and stay. What
 // becomes of each frame is known from that alone.
 void no_particle_changes_what_becomes_of_a_frame() {
@@ -149,17 +142,17 @@ void no_particle_changes_what_becomes_of_a_frame() {
       };
       auto at = [&](int right, int down) { return std::vector<Stay>{{1, 1.0 * x + right, 1.0 * y + down}}; };
 
-      show(still, "started");
+      show(still, "s");
       while (frame < 12) {
         int event = random() % 10;
-        if (event == 0) show(at(-9, 6), "jolted");
-        if (event == 1) show({{0.6, 1.0 * x, 1.0 * y}, {0.4, x + 14.0, y + 5.0}}, "blurred");
+        if (event == 0) show(at(-9, 6), "j");
+        if (event == 1) show({{0.6, 1.0 * x, 1.0 * y}, {0.4, x + 14.0, y + 5.0}}, "b");
         if (event == 2) {
           x += 11, y -= 7;
-          for (int i = 0; i < 2; i++) show(at(0, 0), "jolted");
+          for (int i = 0; i < 2; i++) show(at(0, 0), "j");
         }
         x += int(random() % 3) - 1, y += int(random() % 3) - 1;
-        show(at(0, 0), "added at " + std::to_string(x) + ", " + std::to_string(y));
+        show(at(0, 0), added_at(x, y));
       }
     }
     return count;

@@ -1,12 +1,7 @@
 // Samples of round spots, and the light that they give.
 #pragma once
 
-#include <atomic>
-#include <functional>
-
 #include "sensor.hpp"
-#include "stacker.hpp"
-#include "trials.hpp"
 
 // Frames have this many pixels each way, unless a test says otherwise.
 constexpr int side = 256;
@@ -119,70 +114,4 @@ constexpr Place usual_creep{0.3, -0.2};
 inline Light creeping(const Spots &spots, double background, int frame, Canvas canvas = {}) {
   Place at = usual_creep.times(frame);
   return light_of(spots, background, {{1, at.x, at.y}}, canvas);
-}
-
-inline bool is_within_a_pixel(stacker_Shift shift, Place truth) {
-  return std::abs(shift.x - truth.x) <= 1 && std::abs(shift.y - truth.y) <= 1;
-}
-
-using List = std::vector<stacker::Pixel>;
-
-inline List list_of(const std::function<bool(int, int)> &is_listed) {
-  List list;
-  for (int at = 0; at < side * side; at++) {
-    if (is_listed(at % side, at / side)) list.push_back({at % side, at / side});
-  }
-  return list;
-}
-
-inline List field_stop(double radius, double middle_x = 127.5, double middle_y = 127.5) {
-  return list_of([=](int x, int y) { return std::hypot(x - middle_x, y - middle_y) > radius; });
-}
-
-inline bool has_too_little_detail(const stacker::Outcome &outcome) {
-  return outcome.kind == stacker_Outcome_rejected &&
-         outcome.rejected.kind == stacker_Rejection_too_little_detail;
-}
-
-// Writes a letter for each outcome: started, added, or rejected as jolted, blurred, a different view,
-// having too little detail, or other.
-inline char letter_of(const stacker::Outcome &outcome) {
-  if (outcome.kind != stacker_Outcome_rejected) return outcome.kind == stacker_Outcome_added ? 'a' : 's';
-  if (outcome.rejected.kind == stacker_Rejection_jolted) return 'j';
-  if (outcome.rejected.kind == stacker_Rejection_blurred) return 'b';
-  if (has_too_little_detail(outcome)) return 't';
-  return outcome.rejected.kind == stacker_Rejection_different_view ? 'd' : 'o';
-}
-
-// Returns how many frames of a creeping sample are in the current picture, with the right shift.
-inline int frames_in_place(const stacker::Stacker &stacker) {
-  auto drift = stacker.picture().value_or(stacker::Picture{}).drift;
-  return std::count_if(drift.begin(), drift.end(), [&](stacker::DriftPoint point) {
-    return is_within_a_pixel(point.shift, usual_creep.times(point.frame - drift[0].frame));
-  });
-}
-
-// Returns how many frames of a creeping sample were accepted, or 0 unless they form one stack with
-// every shift right.
-inline int frames_followed(stacker::Stacker &stacker) {
-  auto picture = stacker.picture();
-  if (!picture || !stacker.take_finished().empty()) return 0;
-  int accepted = picture->drift.size();
-  return frames_in_place(stacker) == accepted ? accepted : 0;
-}
-
-// `session` draws a sample, pushes that many frames of it, and returns their `frames_followed`.
-template <typename Session>
-void expect_to_stack_well(const std::string &name, int frames, Session session) {
-  std::atomic<int> spoiled{0};
-  int accepted = sum_over_samples([&](Random &random) {
-    int followed = session(random);
-    if (followed == 0) spoiled++;
-    return followed;
-  });
-
-  expect(spoiled == 0, name + ": each sample gives one stack, with every shift within a pixel, but " +
-                           std::to_string(spoiled) + " didn't");
-  expect(accepted >= 0.9 * samples * frames,
-         name + ": 90% of frames are accepted, and not just " + std::to_string(accepted));
 }

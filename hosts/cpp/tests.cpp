@@ -1,47 +1,25 @@
 // Tests the built library through its C++ wrapper, on frames of a real camera's size.
 #include <chrono>
 #include <cstdio>
-#include <cstring>
 #include <ctime>
 #include <thread>
 
 #include "camera.hpp"
-#include "stacker.hpp"
-
-#define EXPECT(condition) expect(condition, #condition, __LINE__)
-
-void expect(bool is_true, const char *text, int line) {
-  if (is_true) return;
-  std::printf("tests.cpp:%d: failed: %s\n", line, text);
-  std::exit(1);
-}
+#include "outcomes.hpp"
 
 template <typename Call>
-bool is_refused(Call call) try {
-  call();
-  return false;
-} catch (const std::invalid_argument &) {
-  return true;
-}
-
-bool is_rejected(const stacker::Outcome &outcome, int reason) {
-  return outcome.kind == stacker_Outcome_rejected && outcome.rejected.kind == reason;
-}
-
-bool is_added(const stacker::Outcome &outcome, int x, int y) {
-  return outcome.kind == stacker_Outcome_added && outcome.added.x == x && outcome.added.y == y;
-}
+bool is_refused(Call call) { return !refusal_of(call).empty(); }
 
 void bad_arguments_throw() {
-  EXPECT(is_refused([] { stacker::Stacker({10, 100}); }));
-  EXPECT(is_refused([] { stacker::Stacker({100, 100, 0}); }));
-  EXPECT(is_refused([] { stacker::Stacker({100, 100, 4, 1}); }));
-  EXPECT(is_refused([] { stacker::Stacker({100, 100}, {{100, 0}}); }));
+  REQUIRE(is_refused([] { stacker::Stacker({10, 100}); }));
+  REQUIRE(is_refused([] { stacker::Stacker({100, 100, 0}); }));
+  REQUIRE(is_refused([] { stacker::Stacker({100, 100, 4, 1}); }));
+  REQUIRE(is_refused([] { stacker::Stacker({100, 100}, {{100, 0}}); }));
 
   stacker::Stacker stacker({100, 100});
-  EXPECT(is_refused([&] { stacker.push(nullptr, 0); }));
-  EXPECT(!stacker.picture() && stacker.take_finished().empty() && stacker.rejections().empty());
-  EXPECT(is_rejected(stacker.push(std::vector<uint16_t>(10000)), stacker_Rejection_too_little_detail));
+  REQUIRE(is_refused([&] { stacker.push(nullptr, 0); }));
+  REQUIRE(!stacker.picture() && stacker.take_finished().empty() && stacker.rejections().empty());
+  REQUIRE(letter_of(stacker.push(Frame(10000))) == 't');
 }
 
 void rejected_frames_change_nothing() {
@@ -50,27 +28,31 @@ void rejected_frames_change_nothing() {
   Camera camera(width, height, 1);
   stacker::Stacker stacker({width, height});
   auto push = [&](const std::vector<float> &light) { return stacker.push(camera.expose(light)); };
-  EXPECT(push(sample.light(0, 0)).kind == stacker_Outcome_started);
-  EXPECT(is_added(push(sample.light(2, -1)), 2, -1));
+  REQUIRE(letter_of(push(sample.light(0, 0))) == 's');
+  REQUIRE(text_of(push(sample.light(2, -1))) == "a2,-1");
   stacker::Picture before = *stacker.picture();
 
   stacker::Outcome jolt = push(sample.light(-30, 17));
-  EXPECT(is_rejected(jolt, stacker_Rejection_jolted));
-  EXPECT(jolt.rejected.jolted.x == -30 && jolt.rejected.jolted.y == 17);
-  EXPECT(is_rejected(push(sample.light(2, -1, 8)), stacker_Rejection_blurred));
-  EXPECT(is_rejected(push(dark.light(0, 0)), stacker_Rejection_too_little_detail));
-  EXPECT(is_rejected(push(other.light(0, 0)), stacker_Rejection_different_view));
+  REQUIRE(letter_of(jolt) == 'j');
+  REQUIRE(text_of(jolt.rejected.jolted) == "-30,17");
+  REQUIRE(letter_of(push(sample.light(2, -1, 8))) == 'b');
+  REQUIRE(letter_of(push(dark.light(0, 0))) == 't');
+  REQUIRE(letter_of(push(other.light(0, 0))) == 'd');
 
   stacker::Picture after = *stacker.picture();
-  EXPECT(after.mean == before.mean && after.counts == before.counts && after.drift.size() == 2);
+  REQUIRE(after.mean == before.mean && after.counts == before.counts && after.drift.size() == 2);
   std::vector<stacker::RejectedFrame> rejections = stacker.rejections();
-  EXPECT(rejections.size() == 4 && rejections[1].frame == 3);
-  EXPECT(rejections[1].reason.kind == stacker_Rejection_blurred);
+  REQUIRE(rejections.size() == 4 && rejections[1].frame == 3);
+  REQUIRE(letter_of(rejections[1].reason) == 'b');
+
+  std::string reasons;
+  for (stacker::RejectedFrame rejected : rejections) reasons += stacker::describe(rejected.reason) + std::string(";");
+  REQUIRE(reasons == "jolted;blurred;too little detail;different view;");
 
   push(other.light(0, 0));
-  EXPECT(push(other.light(0, 0)).kind == stacker_Outcome_started);
+  REQUIRE(letter_of(push(other.light(0, 0))) == 's');
   std::vector<stacker::Picture> finished = stacker.take_finished();
-  EXPECT(finished.size() == 1 && finished[0].mean == before.mean);
+  REQUIRE(finished.size() == 1 && finished[0].mean == before.mean);
 }
 
 // How many more times `new` works before it fails once. If it's negative, it always works.
@@ -120,8 +102,8 @@ void running_out_of_memory_loses_no_picture() {
     show(4);
     for (const stacker::Picture &picture : stacker.take_finished()) taken.push_back(picture);
     taken.push_back(*stacker.picture());
-    EXPECT(taken.size() == 4 && stacker.rejections().size() == 6);
-    for (size_t i = 0; i < taken.size(); i++) EXPECT(taken[i].mean == shown[i].mean);
+    REQUIRE(taken.size() == 4 && stacker.rejections().size() == 6);
+    for (size_t i = 0; i < taken.size(); i++) REQUIRE(taken[i].mean == shown[i].mean);
   }
 }
 
@@ -137,11 +119,11 @@ double stack_exactly(int width, int height, int frames, unsigned seed) {
 
   for (int frame = 0; frame < frames; frame++) {
     int right = -frame, down = frame / 2;
-    std::vector<uint16_t> pixels = camera.expose(sample.light(right, down));
+    Frame pixels = camera.expose(sample.light(right, down));
     auto start = std::chrono::steady_clock::now();
     stacker::Outcome outcome = stacker.push(pixels);
     spent += std::chrono::steady_clock::now() - start;
-    EXPECT(frame == 0 ? outcome.kind == stacker_Outcome_started : is_added(outcome, right, down));
+    REQUIRE(text_of(outcome) == (frame == 0 ? "s" : added_at(right, down)));
 
     for (int y = down; y < height; y++) {
       for (int x = 0; x < width + right; x++) {
@@ -155,10 +137,10 @@ double stack_exactly(int width, int height, int frames, unsigned seed) {
   }
 
   stacker::Picture picture = *stacker.picture();
-  EXPECT(picture.width == width && picture.height == height && picture.counts == counts);
+  REQUIRE(picture.width == width && picture.height == height && picture.counts == counts);
   for (size_t at = 0; at < sums.size(); at++) {
     float mean = picture.mean[at];
-    EXPECT(counts[at] == 0 ? std::isnan(mean) : mean == float(sums[at] / counts[at]));
+    REQUIRE(counts[at] == 0 ? std::isnan(mean) : mean == float(sums[at] / counts[at]));
   }
   return spent.count() / frames;
 }
@@ -169,47 +151,39 @@ void each_camera_can_have_a_thread() {
   for (std::thread &thread : threads) thread.join();
 }
 
-template <typename Call>
-std::string refusal_of(Call call) try {
-  call();
-  return "";
-} catch (const std::invalid_argument &refusal) {
-  return refusal.what();
-}
-
 void a_refused_calibration_says_why() {
   using stacker::Calibration;
   auto says = [](const char *words, auto call) { return refusal_of(call).find(words) != std::string::npos; };
-  EXPECT(says("width", [] { stacker::Calibrator(63, 64); }));
+  REQUIRE(says("width", [] { stacker::Calibrator(63, 64); }));
 
   stacker::Calibrator calibrator(64, 65);
-  std::vector<uint16_t> dark(64 * 65, 100), dim(64 * 65, 199), flat(64 * 65, 1100);
+  Frame dark(64 * 65, 100), dim(64 * 65, 199), flat(64 * 65, 1100);
   flat[70] = 349;
   for (int i = 0; i < 9; i++) calibrator.add_dark(dark);
-  EXPECT(says("4160 pixels, not 4159", [&] { calibrator.add_dark(dark.data(), 4159); }));
-  EXPECT(says("4160 pixels, not 0", [&] { calibrator.add_flat({}); }));
-  EXPECT(says("10 dark", [&] { calibrator.calibration(); }));
+  REQUIRE(says("4160 pixels, not 4159", [&] { calibrator.add_dark(dark.data(), 4159); }));
+  REQUIRE(says("4160 pixels, not 0", [&] { calibrator.add_flat({}); }));
+  REQUIRE(says("10 dark", [&] { calibrator.calibration(); }));
   calibrator.add_dark(dark);
-  EXPECT(says("margin", [&] { calibrator.calibration(-1); }));
+  REQUIRE(says("margin", [&] { calibrator.calibration(-1); }));
   for (int i = 0; i < 9; i++) calibrator.add_flat(flat);
-  EXPECT(says("10 flat", [&] { calibrator.calibration(); }));
+  REQUIRE(says("10 flat", [&] { calibrator.calibration(); }));
   calibrator.add_flat(flat);
 
   Calibration made = calibrator.calibration();
   std::vector<double> levels = made.dark_levels(), shares = made.sensitivities();
   std::vector<stacker::Pixel> found = made.found();
-  EXPECT(made.width() == 64 && made.height() == 65 && levels == std::vector<double>(64 * 65, 100));
-  EXPECT(shares[69] == 1 && shares[70] == 0.249 && found.size() == 1 && found[0].x == 6 && found[0].y == 1);
-  EXPECT(says("another size", [&] { stacker::Stacker({65, 64}, {}, made); }));
-  EXPECT(says("each pixel", [&] { Calibration(64, 65, {}, shares, found); }));
-  EXPECT(says("outside", [&] { Calibration(64, 65, levels, shares, {{64, 0}}); }));
-  EXPECT(says("sensitivity isn't", [&] { Calibration(64, 65, levels, shares, {}); }));
+  REQUIRE(made.width() == 64 && made.height() == 65 && levels == std::vector<double>(64 * 65, 100));
+  REQUIRE(shares[69] == 1 && shares[70] == 0.249 && found.size() == 1 && found[0].x == 6 && found[0].y == 1);
+  REQUIRE(says("another size", [&] { stacker::Stacker({65, 64}, {}, made); }));
+  REQUIRE(says("each pixel", [&] { Calibration(64, 65, {}, shares, found); }));
+  REQUIRE(says("outside", [&] { Calibration(64, 65, levels, shares, {{64, 0}}); }));
+  REQUIRE(says("sensitivity isn't", [&] { Calibration(64, 65, levels, shares, {}); }));
   levels[9] = NAN;
-  EXPECT(says("dark level isn't", [&] { Calibration(64, 65, levels, shares, found); }));
+  REQUIRE(says("dark level isn't", [&] { Calibration(64, 65, levels, shares, found); }));
 
   for (int i = 0; i < 200; i++) calibrator.add_flat(dim);
   for (int i = 0; i < 200; i++) calibrator.add_dark(dim);
-  EXPECT(says("under 100", [&] { calibrator.calibration(); }));
+  REQUIRE(says("under 100", [&] { calibrator.calibration(); }));
 }
 
 // Each thread makes its own stacker, and one of them outlives the calibration that it was made from.
@@ -218,7 +192,7 @@ void one_calibration_serves_several_threads() {
   Sample sample(width, height, 6, 1);
   Camera camera(width, height, 1);
   stacker::Calibrator calibrator(width, height);
-  std::vector<std::vector<uint16_t>> frames;
+  std::vector<Frame> frames;
   for (int i = 0; i < 10; i++) {
     calibrator.add_dark(camera.expose(std::vector<float>(width * height, 0)));
     calibrator.add_flat(camera.expose(std::vector<float>(width * height, 5000)));
@@ -234,15 +208,15 @@ void one_calibration_serves_several_threads() {
                                i > 0 ? shared
                                      : stacker::Calibration(width, height, shared.dark_levels(),
                                                             shared.sensitivities(), shared.found()));
-      for (const std::vector<uint16_t> &frame : frames) stacker.push(frame);
+      for (const Frame &frame : frames) stacker.push(frame);
       pictures[i] = *stacker.picture();
     });
   }
 
   for (std::thread &thread : threads) thread.join();
   for (const stacker::Picture &picture : pictures) {
-    EXPECT(picture.drift.size() == 10 && picture.drift[9].shift.x == 9);
-    EXPECT(std::memcmp(picture.mean.data(), pictures[0].mean.data(), width * height * sizeof(float)) == 0);
+    REQUIRE(picture.drift.size() == 10 && picture.drift[9].shift.x == 9);
+    REQUIRE(are_identical(picture, pictures[0]));
   }
 }
 
@@ -252,7 +226,7 @@ void a_large_blank_frame_has_no_detail() {
   Camera camera(side, side, 1);
   stacker::Stacker stacker({side, side}, camera.stuck());
   stacker::Outcome outcome = stacker.push(camera.expose(std::vector<float>(side * side)));
-  EXPECT(is_rejected(outcome, stacker_Rejection_too_little_detail));
+  REQUIRE(letter_of(outcome) == 't');
 }
 
 // A coarse band sees a fine lattice as a moire pattern, whose best peak may be a whole period off.
@@ -262,18 +236,18 @@ void a_lattice_is_never_misplaced() {
     stacker::Stacker stacker({side, side});
     for (int frame = 0; frame < 4; frame++) {
       double right = 1.31 * frame, down = -0.77 * frame, turn = 6.283 / period;
-      std::vector<uint16_t> pixels(side * side);
+      Frame pixels(side * side);
       for (int at = 0; at < side * side; at++) {
         double x = at % side - right, y = at / side - down;
         pixels[at] = 40 * std::exp(std::cos(turn * x) + std::cos(turn * y));
       }
 
       stacker::Outcome outcome = stacker.push(pixels);
-      EXPECT(!is_rejected(outcome, stacker_Rejection_jolted));
-      if (outcome.kind != stacker_Outcome_added) continue;
+      REQUIRE(letter_of(outcome) != 'j');
+      if (letter_of(outcome) != 'a') continue;
       int first = stacker.picture()->drift[0].frame;
-      EXPECT(std::abs(outcome.added.x - 1.31 * (frame - first)) < 1);
-      EXPECT(std::abs(outcome.added.y + 0.77 * (frame - first)) < 1);
+      REQUIRE(std::abs(outcome.added.x - 1.31 * (frame - first)) < 1);
+      REQUIRE(std::abs(outcome.added.y + 0.77 * (frame - first)) < 1);
     }
   }
 }
@@ -310,7 +284,7 @@ std::pair<stacker::Outcome, double> timed_step(Texture texture, int max_step, in
     for (size_t at = 0; at < light.size(); at++) {
       light[at] = texture(at % texture_side - frame * right, at / texture_side - frame * down);
     }
-    std::vector<uint16_t> pixels = camera.expose(light);
+    Frame pixels = camera.expose(light);
     std::clock_t start = std::clock();
     result.first = stacker.push(pixels);
     result.second += std::clock() - start;
@@ -331,9 +305,8 @@ void a_wide_search_is_quick() {
   for (auto texture : {fine_texture, fine_patch, fine_lattice}) {
     int right = int(random() % 201) - 100, down = int(random() % 201) - 100;
     auto [outcome, time] = timed_step(texture, 100, right, down);
-    EXPECT(texture == fine_lattice ? is_rejected(outcome, stacker_Rejection_ambiguous)
-                                   : is_added(outcome, right, down));
-    EXPECT(time < 40 * timed_step(fine_texture, 4, 1, 0).second);
+    REQUIRE(text_of(outcome) == (texture == fine_lattice ? "m" : added_at(right, down)));
+    REQUIRE(time < 40 * timed_step(fine_texture, 4, 1, 0).second);
   }
 }
 

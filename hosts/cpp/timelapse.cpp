@@ -1,7 +1,7 @@
 // Tests the built library with a set number of frames per picture, each time on 20 drawn samples.
 #include <cstring>
 
-#include "spots.hpp"
+#include "outcomes.hpp"
 
 using Pictures = std::vector<stacker::Picture>;
 
@@ -19,16 +19,8 @@ std::vector<Frame> moving_sample(int count, Random &random) {
   return frames;
 }
 
-// Writes a shift along x as that number.
-std::string text_of(stacker_Shift shift) { return shift.y == 0 ? std::to_string(shift.x) : "?"; }
-
-std::string text_of(const stacker::Outcome &outcome) {
-  if (outcome.kind == stacker_Outcome_started) return "start";
-  return outcome.kind == stacker_Outcome_added ? text_of(outcome.added) : stacker::describe(outcome.rejected);
-}
-
 // Writes each picture in brackets, and each of its frames as its number and its shift.
-std::string text_of(const Pictures &pictures) {
+std::string frames_of(const Pictures &pictures) {
   std::string text;
   for (const stacker::Picture &picture : pictures) {
     text += "[";
@@ -40,7 +32,7 @@ std::string text_of(const Pictures &pictures) {
 
 std::string current_of(const stacker::Stacker &stacker) {
   auto picture = stacker.picture();
-  return picture ? text_of(Pictures{*picture}) : "none";
+  return picture ? frames_of(Pictures{*picture}) : "none";
 }
 
 // Returns the outcomes, with a bar after each frame that leaves no current picture.
@@ -53,33 +45,20 @@ std::string push_all(stacker::Stacker &stacker, const std::vector<Frame> &frames
   return text;
 }
 
-bool are_identical(const stacker::Picture &a, const stacker::Picture &b) {
-  return a.counts == b.counts &&
-         std::memcmp(a.mean.data(), b.mean.data(), a.mean.size() * sizeof(float)) == 0;
-}
-
 stacker::Picture picture_from(stacker::Stacker &&fresh, const std::vector<Frame> &frames, int first, int last) {
   for (int i = first; i <= last; i++) fresh.push(frames[i]);
   return fresh.picture().value();
 }
 
-template <typename Call>
-std::string refusal_of(Call call) try {
-  call();
-  return "";
-} catch (const std::invalid_argument &refusal) {
-  return refusal.what();
-}
-
 bool every_fourth_frame_finishes_a_picture(Random &random) {
   std::vector<Frame> frames = moving_sample(10, random);
   stacker::Stacker stacker(with_limit(4));
-  if (push_all(stacker, frames) != "start 1 2 3| start 1 2 3| start 1") return false;
+  if (push_all(stacker, frames) != "s a1 a2 a3| s a1 a2 a3| s a1") return false;
 
   Pictures finished = stacker.take_finished();
   std::vector<uint32_t> counts;
   for (int at = 0; at < side * side; at++) counts.push_back(std::min(4, side - at % side));
-  return text_of(finished) == "[0@0 1@1 2@2 3@3][4@0 5@1 6@2 7@3]" && current_of(stacker) == "[8@0 9@1]" &&
+  return frames_of(finished) == "[0@0 1@1 2@2 3@3][4@0 5@1 6@2 7@3]" && current_of(stacker) == "[8@0 9@1]" &&
          finished[0].counts == counts && finished[1].counts == counts && stacker.take_finished().empty() &&
          are_identical(finished[1], picture_from(stacker::Stacker({side, side}), frames, 4, 7));
 }
@@ -94,23 +73,23 @@ bool only_accepted_frames_count(Random &random) {
   }
 
   std::vector<stacker::RejectedFrame> rejections = stacker.rejections();
-  return text_of(stacker.take_finished()) == "[0@0 1@1 3@3 4@4]" && current_of(stacker) == "[5@0 6@1 7@2]" &&
+  return frames_of(stacker.take_finished()) == "[0@0 1@1 3@3 4@4]" && current_of(stacker) == "[5@0 6@1 7@2]" &&
          rejections.size() == 1 && rejections[0].frame == 2 &&
-         rejections[0].reason.kind == stacker_Rejection_too_little_detail;
+         letter_of(rejections[0].reason) == 't';
 }
 
 bool a_new_view_begins_the_count_again(Random &random) {
   std::vector<Frame> first = moving_sample(3, random), frames = moving_sample(10, random);
   std::copy(first.begin(), first.end(), frames.begin());
   stacker::Stacker stacker(with_limit(5));
-  return push_all(stacker, frames) == "start 1 2 different view different view start 1 2 3 4|" &&
-         text_of(stacker.take_finished()) == "[0@0 1@1 2@2][5@0 6@1 7@2 8@3 9@4]";
+  return push_all(stacker, frames) == "s a1 a2 d d s a1 a2 a3 a4|" &&
+         frames_of(stacker.take_finished()) == "[0@0 1@1 2@2][5@0 6@1 7@2 8@3 9@4]";
 }
 
 bool one_frame_can_be_a_picture(Random &random) {
   stacker::Stacker stacker(with_limit(1));
   for (const Frame &frame : moving_sample(3, random)) {
-    if (push_all(stacker, {frame}) != "start|") return false;
+    if (push_all(stacker, {frame}) != "s|") return false;
     Pictures finished = stacker.take_finished();
     if (finished.size() != 1 || finished[0].mean != std::vector<float>(frame.begin(), frame.end()) ||
         finished[0].counts != std::vector<uint32_t>(side * side, 1)) {
@@ -137,7 +116,7 @@ bool no_limit_or_the_greatest_leaves_one_stack(Random &random) {
   stacker::Picture whole = picture_from(stacker::Stacker({side, side}), frames, 0, 9);
   for (stacker::Settings settings : {with_limit(0), with_limit(65535), stacker::Settings{side, side}}) {
     stacker::Stacker stacker(settings);
-    if (push_all(stacker, frames) != "start 1 2 3 4 5 6 7 8 9" || !stacker.take_finished().empty() ||
+    if (push_all(stacker, frames) != "s a1 a2 a3 a4 a5 a6 a7 a8 a9" || !stacker.take_finished().empty() ||
         !are_identical(*stacker.picture(), whole)) {
       return false;
     }
@@ -153,8 +132,8 @@ bool a_jolt_cant_begin_a_picture(Random &random) {
   }
 
   stacker::Stacker stacker(with_limit(2));
-  return push_all(stacker, frames) == "start 0| jolted| blurred| start 0|" &&
-         text_of(stacker.take_finished()) == "[0@0 1@0][4@0 5@0]";
+  return push_all(stacker, frames) == "s a0| j| b| s a0|" &&
+         frames_of(stacker.take_finished()) == "[0@0 1@0][4@0 5@0]";
 }
 
 bool a_marker_hides_no_change_of_view_in_a_short_stack(Random &random) {
@@ -164,7 +143,7 @@ bool a_marker_hides_no_change_of_view_in_a_short_stack(Random &random) {
   for (int i = 0; i < 12; i++) frames.push_back(ordinary.expose(light_of(views[i / 6], 2, still), random));
 
   stacker::Stacker stacker(with_limit(4));
-  return push_all(stacker, frames) == "start 0 0 0| start 0 different view different view start 0 0 0|";
+  return push_all(stacker, frames) == "s a0 a0 a0| s a0 d d s a0 a0 a0|";
 }
 
 // The frames are as small as can be, and so bright that their sums need all of 32 bits.

@@ -2,6 +2,7 @@
 #pragma once
 
 #include <cstdio>
+#include <cstdlib>
 #include <future>
 #include <string>
 #include <vector>
@@ -18,6 +19,15 @@ inline void expect(bool is_true, const std::string &what) {
   has_failed = true;
 }
 
+// Stops the program at once, for a test that can't go on after a failure.
+#define REQUIRE(condition) require(condition, #condition, __FILE__, __LINE__)
+
+inline void require(bool is_true, const char *text, const char *file, int line) {
+  if (is_true) return;
+  std::printf("%s:%d: failed: %s\n", file, line, text);
+  std::exit(1);
+}
+
 // Runs a trial for each sample, and returns the sum of what they give.
 template <typename Trial>
 int sum_over_samples(Trial trial) {
@@ -31,4 +41,16 @@ int sum_over_samples(Trial trial) {
   int sum = 0;
   for (auto &result : results) sum += result.get();
   return sum;
+}
+
+// `trial` returns nothing if all went well, and otherwise what it saw.
+template <typename Trial>
+void expect_of_each_sample(const std::string &what, Trial trial) {
+  int failed = sum_over_samples([&](Random &random) {
+    std::string seen = trial(random);
+    if (!seen.empty()) std::printf("  %s\n", seen.c_str());
+    return !seen.empty();
+  });
+
+  expect(failed == 0, what + ", but not in " + std::to_string(failed) + " samples");
 }

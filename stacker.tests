@@ -40,16 +40,25 @@ fn fully_covered(picture: Picture, frames: Int) -> List<Int> {
   List.filled_by(picture.counts.size, at => at).filter(at => picture.counts[at] == frames)
 }
 
+// Expects an empty frame to be rejected, and then a sample to start a stack and be followed. The
+// camera makes each frame what `flawed` returns.
+fn expect_followed(take fresh: Stacker, view: Int, seed: Int, flawed: fn([u16]) -> List<u16>) {
+  var stacker = fresh
+  expect stacker.push(flawed(expose(light([]), 30.0, seed))) == :rejected(:too_little_detail)
+  expect stacker.push(flawed(frame_of(view, 0, 0, 1))) == :started
+  expect stacker.push(flawed(frame_of(view, 3, -2, 2))) == :added(Shift { x: 3, y: -2 })
+}
+
+fn with_stuck(frame: [u16], stuck: [(Pixel, u16)]) -> List<u16> {
+  var pixels = copy frame
+  for (pixel, reading) in stuck { pixels[pixel.y * width + pixel.x] = reading }
+  pixels
+}
+
 test "a listed block of stuck pixels isn't detail, and doesn't pin the sample" (seed: u8) {
   block = List.filled_by(100, i => Pixel { x: 40 + i % 10, y: 30 + i / 10 })
-  var stacker = Stacker(settings, block)
-  frames = [expose(light([]), 30.0, seed), frame_of(seed, 0, 0, 1), frame_of(seed, 3, -2, 2)]
-  expected: [Outcome] = [:rejected(:too_little_detail), :started, :added(Shift { x: 3, y: -2 })]
-  for i, frame in frames {
-    var pixels = copy frame
-    for pixel in block { pixels[pixel.y * width + pixel.x] = 65_535 }
-    expect stacker.push(pixels) == expected[i]
-  }
+  stuck = block.map(pixel => (pixel, u16(65_535)))
+  expect_followed(Stacker(settings, block), seed, seed, frame => with_stuck(frame, stuck))
 }
 
 test "nor does one on a camera whose rows and columns have offsets" {
@@ -126,14 +135,7 @@ test "a listed pixel that flickers changes neither an outcome nor the picture" (
 
 // Expects a good sample to be followed although these pixels are stuck, and nobody has listed them.
 fn expect_ignored(stuck: [(Pixel, u16)], seed: Int) {
-  var stacker = Stacker(settings, [])
-  frames = [expose(light([]), 30.0, seed), frame_of(seed, 0, 0, 1), frame_of(seed, 3, -2, 2)]
-  expected: [Outcome] = [:rejected(:too_little_detail), :started, :added(Shift { x: 3, y: -2 })]
-  for i, frame in frames {
-    var pixels = copy frame
-    for (pixel, reading) in stuck { pixels[pixel.y * width + pixel.x] = reading }
-    expect stacker.push(pixels) == expected[i]
-  }
+  expect_followed(Stacker(settings, []), seed, seed, frame => with_stuck(frame, stuck))
 }
 
 test "an unlisted patch in a corner isn't detail, and doesn't hide or pin the sample" {
@@ -417,12 +419,8 @@ test "a sample is followed though its corrected readings are all negative, or fa
   (dark, sensitivity) = each((65_535.0, 0.25), (0.0, 0.25), (60_000.0, 4.0))
   size = width * height
   known = Calibration(width, height, List.filled(size, dark), List.filled(size, sensitivity), [])
-  var stacker = Stacker.calibrated(settings, [], known)
-  frames = [expose(light([]), 30.0, 0), frame_of(1, 0, 0, 1), frame_of(1, 3, -2, 2)]
-  expected: [Outcome] = [:rejected(:too_little_detail), :started, :added(Shift { x: 3, y: -2 })]
-  for i, frame in frames {
-    expect stacker.push(frame.map(pixel => pixel + 50_000)) == expected[i]
-  }
+  stacker = Stacker.calibrated(settings, [], known)
+  expect_followed(stacker, view: 1, seed: 0, flawed: frame => frame.map(pixel => pixel + 50_000))
 }
 
 test "a frame that's all black or all saturated isn't given a calibration's marks" {

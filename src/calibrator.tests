@@ -8,7 +8,9 @@ fn frame_of(usual: u16, first: [u16] = []) -> List<u16> {
   List.filled_by(size, at => first.get(at) else usual)
 }
 
-// These are the ticket's ten frames of each kind.
+// Ten frames of each kind, from a camera whose first few pixels try each rule. Pixels 1 and 8 have
+// one wild reading, 2 and 3 are on each side of the hot margin, and 4 to 7 are on each side of the
+// limits on sensitivity.
 fn dark_frame(i: Int) -> List<u16> {
   frame_of(100, [100, if i == 9 { 5000 } else { u16(100 + i) }, 300, 301])
 }
@@ -26,7 +28,7 @@ fn calibrator_with(darks: Int, flats: Int) -> Calibrator {
 
 fn in_top_row(columns: [Int]) -> List<Pixel> { columns.map(x => Pixel { x, y: 0 }) }
 
-fn expect_tickets_answer(made: Calibration) {
+fn expect_known_camera(made: Calibration) {
   expect made.dark_levels()[..4] == [100.0, 104.5, 300.0, 301.0]
   expect made.dark_levels()[4..].all(level => level == 100.0)
   expect made.sensitivities()[..8] == [1.0, 0.9955, 0.8, 0.799, 0.25, 0.249, 4.0, 4.001]
@@ -34,7 +36,7 @@ fn expect_tickets_answer(made: Calibration) {
   expect made.found() == in_top_row([3, 5, 7])
 }
 
-test "twenty frames give the ticket's answer in any order" (seed: u8) {
+test "twenty frames give the camera's calibration in any order" (seed: u8) {
   var order = List.filled_by(20, i => i), rng = random.new(seed)
   rng.shuffle(edit order)
   var calibrator = Calibrator(side, side)
@@ -46,7 +48,7 @@ test "twenty frames give the ticket's answer in any order" (seed: u8) {
     }
   }
 
-  expect_tickets_answer(calibrator.calibration())
+  expect_known_camera(calibrator.calibration())
 }
 
 test "with no flat frames every sensitivity is 1, and only a hot pixel is found" {
@@ -68,7 +70,7 @@ test "nine dark frames are refused until a tenth of the right size is added" {
   expect calibrator.add_dark(dark_frame(9)[1..]) fails WrongSize { expected: 4096, given: 4095 }
   expect calibrator.calibration() fails :too_few_dark_frames
   calibrator.add_dark(dark_frame(9))
-  expect_tickets_answer(calibrator.calibration())
+  expect_known_camera(calibrator.calibration())
 }
 
 test "so are one to nine flat frames" {
@@ -77,7 +79,7 @@ test "so are one to nine flat frames" {
   expect calibrator.add_flat(flat_frame(9) + [0]) fails WrongSize { expected: 4096, given: 4097 }
   expect calibrator.calibration() fails :too_few_flat_frames
   for i in flats..10 { calibrator.add_flat(flat_frame(i)) }
-  expect_tickets_answer(calibrator.calibration())
+  expect_known_camera(calibrator.calibration())
 }
 
 test "flat frames have to be 100 counts above the dark" {

@@ -1,10 +1,5 @@
-import ./microscope { Spot, expose, light, marker, sample, width }
+import ./microscope { frame_of, marker, sample }
 import ./placement { Voters }
-import ./cleaning
-
-fn frame_of(spots: [Spot], noise: F64 = 5.0) -> Frame {
-  Frame.of(cleaning.clean(expose(light(spots), noise, 1), width))
-}
 
 // Returns the frames of `current` and of `earlier`, and `unseen`, after a sample behind a marker
 // has been in two frames and then these have been added.
@@ -24,12 +19,12 @@ test "each sighting makes the move that the table gives" {
   expect state_after([(others, :whole)]) == (1, 2, 1)
   expect state_after([(others, :whole), (same, :earlier)]) == (3, none, 0)
   expect state_after([(frame_of(marker), :whole)]) == (0, 2, 1)
-  expect state_after([(frame_of(marker, 200.0), :whole)]) == (2, none, 1)
+  expect state_after([(frame_of(marker, noise: 200.0), :whole)]) == (2, none, 1)
 }
 
 test "the features are gone at the fifth frame in a row that lacks them, even in glare" {
   (noise, before) = each((5.0, (0, some(2), 4)), (200.0, (2, none, 4)))
-  lacking = (frame_of(marker, noise), Voters.whole)
+  lacking = (frame_of(marker, noise: noise), Voters.whole)
   expect state_after(List.filled(4, lacking)) == before
   expect state_after(List.filled(5, lacking)) == (0, none, 5)
 }

@@ -3,6 +3,7 @@
 import random
 import ./cleaning
 import ./detail { Pyramid }
+import ./specks { Frame }
 
 pub const width = 112
 pub const height = 100
@@ -98,6 +99,10 @@ pub fn Sensor.expose(self, levels: [F64], background: F64, gain: F64, seed: Int)
 fn exponential(edit rng: random.Rng) -> F64 { -(1.0 - rng.float()).ln() }
 
 pub fn pyramid(pixels: [u16]) -> Pyramid { cleaning.clean(pixels, width).pyramid() }
+
+pub fn frame_of(spots: [Spot], seed: Int = 1, noise: F64 = 5.0) -> Frame {
+  Frame.of(cleaning.clean(expose(light(spots), noise, seed), width))
+}
 
 // The light of spots that slid by (x, y) during the exposure, and were in place halfway through.
 pub fn smeared(spots: [Spot], x: F64, y: F64) -> List<F64> {

@@ -1,8 +1,4 @@
-import ./microscope { Spot, expose, light, sample, width }
-
-fn frame_of(spots: [Spot], seed: Int) -> Frame {
-  Frame.of(cleaning.clean(expose(light(spots), 5.0, seed), width))
-}
+import ./microscope { Spot, frame_of, sample }
 
 type Left = Int where 1 <= it < 111
 type Top = Int where 1 <= it < 99

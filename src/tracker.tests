@@ -1,4 +1,4 @@
-import ./microscope { Spot, doubled, expose, light, pattern, sample, smeared, width }
+import ./microscope { Spot, doubled, expose, light, marker, pattern, sample, smeared, width }
 
 // Returns what becomes of each exposure, in a new tracker. The stack is closed for those whose
 // numbers are in `closed`.
@@ -84,7 +84,6 @@ test "a bright speck in each of two views doesn't make them one that moved" {
 }
 
 test "a marker that has bleached along with the sample can take over from it" {
-  marker = [Spot { x: 50.0, y: 50.0, brightness: 20_000.0 }]
   exposures = List.filled_by(70, i => {
     rest = sample(1).map(spot => Spot { ..spot, brightness: spot.brightness * (0.96).powi(i) })
     light(rest + marker).map(level => level * (0.97).powi(i))
@@ -94,14 +93,12 @@ test "a marker that has bleached along with the sample can take over from it" {
 }
 
 test "behind a marker, a sample that's replaced is a new view once it has held for five frames" {
-  marker = [Spot { x: 50.0, y: 50.0, brightness: 20_000.0 }]
   (first, second) = (light(sample(1) + marker), light(sample(2) + marker))
   expect outcomes(List.filled(4, first) + [second], 5.0)[4] == added(0)
   expect outcomes(List.filled(5, first) + [second], 5.0)[5] == different
 }
 
 test "behind a marker that stays put, the frames after an odd one go where the sample is" {
-  marker = [Spot { x: 50.0, y: 50.0, brightness: 20_000.0 }]
   moved = List.filled_by(4, x => sample(1).map(spot => Spot { ..spot, x: spot.x + F64(2 * x) }))
   odd = each(List<Spot>(), sample(2))
   exposures = [moved[0], odd, moved[1], moved[2], moved[3]].map(spots => light(spots + marker))
@@ -110,9 +107,8 @@ test "behind a marker that stays put, the frames after an odd one go where the s
 }
 
 test "a marker places a lattice" {
-  marker = Spot { x: 50.0, y: 50.0, brightness: 20_000.0 }
   lattice = List.filled_by(100, i => Spot { x: F64(12 * (i % 10)), y: F64(12 * (i / 10)) })
-  expect outcomes(List.filled_by(8, x => light(lattice + [marker], F64(x))), 5.0)
+  expect outcomes(List.filled_by(8, x => light(lattice + marker, F64(x))), 5.0)
     == [Outcome.started] + List.filled_by(7, i => added(i + 1))
 }
 
@@ -179,7 +175,6 @@ test "a lasting jump or a new view follows one once it has settled" {
 }
 
 test "behind a marker, the five frames that a sample has to hold run on across closed stacks" {
-  marker = [Spot { x: 50.0, y: 50.0, brightness: 20_000.0 }]
   (first, second) = (light(sample(1) + marker), light(sample(2) + marker))
   closed = each([3], [2, 4], [1, 2, 3, 4, 5])
   expect outcomes(List.filled(4, first) + [second], 5.0, closed: closed)[4] is not :rejected(_)
@@ -187,7 +182,6 @@ test "behind a marker, the five frames that a sample has to hold run on across c
 }
 
 test "and a sample that's new in every frame never holds" {
-  marker = [Spot { x: 50.0, y: 50.0, brightness: 20_000.0 }]
   exposures = List.filled_by(8, i => light(sample(i) + marker))
   expect outcomes(exposures, 5.0, closed: List.filled_by(8, i => i))
     == List.filled(8, Outcome.started)

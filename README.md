@@ -9,14 +9,14 @@ and it aligns and averages them. It rejects jolted frames, and starts afresh whe
 
 The demo stacks a simulated session, and says which frames it rejected and why. Compare
 dist/frame-0.pgm with dist/stack-0.pgm. Then it calibrates a dusty, uneven camera, whose frames can't
-be stacked otherwise, and writes dist/calibrated-0.pgm. The other programs in dist/ are the C++ tests.
+be stacked otherwise, and writes dist/calibrated-0.pgm. The C++ tests are in hosts/cpp/tests/.
 `stet test --scripts` runs them, except for the one in slow/.
 
 ## Use it
 ```cpp
 #include <cstdio>
 
-#include "camera.hpp"  // A simulation. Use your own camera here.
+#include "demo/camera.hpp"  // A simulation. Use your own camera here.
 #include "stacker.hpp"
 
 int main() {
@@ -104,7 +104,7 @@ or 0 for no limit, which is the default. Any other value throws `std::invalid_ar
 ```cpp
 #include <cstdio>
 
-#include "camera.hpp"
+#include "demo/camera.hpp"
 #include "stacker.hpp"
 
 int main() {
@@ -139,7 +139,7 @@ picture, and a third longer with 1.
 ```cpp
 #include <cstdio>
 
-#include "camera.hpp"
+#include "demo/camera.hpp"
 #include "stacker.hpp"
 
 int main() {

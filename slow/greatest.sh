@@ -1,3 +1,3 @@
 #!/bin/sh
 # Fills a picture with 65,535 frames, which takes about a minute.
-exec hosts/cpp/run.sh timelapse greatest
+exec hosts/cpp/tests/run.sh timelapse greatest

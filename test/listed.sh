@@ -1,2 +1,2 @@
 #!/bin/sh
-exec hosts/cpp/run.sh listed
+exec hosts/cpp/tests/run.sh listed

@@ -1,2 +1,2 @@
 #!/bin/sh
-exec hosts/cpp/run.sh markers
+exec hosts/cpp/tests/run.sh markers

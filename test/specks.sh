@@ -1,2 +1,2 @@
 #!/bin/sh
-exec hosts/cpp/run.sh specks
+exec hosts/cpp/tests/run.sh specks

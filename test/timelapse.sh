@@ -1,2 +1,2 @@
 #!/bin/sh
-exec hosts/cpp/run.sh timelapse
+exec hosts/cpp/tests/run.sh timelapse

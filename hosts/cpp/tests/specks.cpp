@@ -1,5 +1,5 @@
 // Tests the built library on samples with a speck that's far brighter than the rest.
-#include "outcomes.hpp"
+#include "support/outcomes.hpp"
 
 void a_wandering_particle_isnt_followed(int peak) {
   expect_to_stack_well("a particle of " + std::to_string(peak), 20, [&](Random &random) {

@@ -5,7 +5,7 @@
 #include <cstdio>
 #include <random>
 
-#include "outcomes.hpp"
+#include "support/outcomes.hpp"
 
 constexpr int session_frames = 30;
 

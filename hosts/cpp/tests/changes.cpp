@@ -1,5 +1,5 @@
 // Tests lasting changes that start a new stack: of focus, of brightness, of view, and by drift.
-#include "session.hpp"
+#include "support/session.hpp"
 
 Spots brightened(Spots spots, double factor) {
   for (Spot &spot : spots) spot.peak *= factor;

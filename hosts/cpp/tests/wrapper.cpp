@@ -4,8 +4,8 @@
 #include <ctime>
 #include <thread>
 
-#include "camera.hpp"
-#include "outcomes.hpp"
+#include "demo/camera.hpp"
+#include "support/outcomes.hpp"
 
 template <typename Call>
 bool is_refused(Call call) { return !refusal_of(call).empty(); }

@@ -3,7 +3,7 @@
 #include <functional>
 #include <memory>
 
-#include "outcomes.hpp"
+#include "support/outcomes.hpp"
 
 constexpr int session_frames = 20;
 

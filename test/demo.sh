@@ -1,10 +1,9 @@
 #!/bin/sh
-# Runs the tests of the C++ wrapper, and the demo.
+# Runs the demo, and checks what it prints.
 set -eu
 
-hosts/cpp/run.sh tests
-
-hosts/cpp/run.sh acquire dist > dist/acquire.txt
+mkdir -p dist
+hosts/cpp/tests/run.sh acquire dist > dist/acquire.txt
 diff - dist/acquire.txt <<END
 frame 20 rejected: jolted
 frame 35 rejected: too little detail

@@ -1,7 +1,7 @@
 // Tests the built library on sessions with a marker, and flashes of even light.
 #include <set>
 
-#include "session.hpp"
+#include "support/session.hpp"
 
 void a_flash_misplaces_no_frame(double creep) {
   expect_of_each_sample("a flash misplaces no frame at a creep of " + std::to_string(creep), [&](Random &random) {

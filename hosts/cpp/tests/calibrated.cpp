@@ -1,5 +1,5 @@
 // Tests the built library on calibrated sessions, each with 20 drawn cameras and samples.
-#include "marks.hpp"
+#include "support/marks.hpp"
 
 constexpr int session_frames = 30;
 

@@ -1,5 +1,5 @@
 // Tests the built library on sessions with a marker, which mostly stays put over a clear sample.
-#include "session.hpp"
+#include "support/session.hpp"
 
 // Frame 65 has drifted over a quarter of the view, and starts a stack.
 void a_new_view_is_noticed_just_after_drift_starts_a_stack(int change) {

@@ -1,7 +1,7 @@
 // Tests the built library with a set number of frames per picture, each time on 20 drawn samples.
 #include <cstring>
 
-#include "outcomes.hpp"
+#include "support/outcomes.hpp"
 
 using Pictures = std::vector<stacker::Picture>;
 

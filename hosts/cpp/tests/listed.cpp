@@ -1,5 +1,5 @@
 // Tests the built library on cameras with much of the frame listed as stuck.
-#include "session.hpp"
+#include "support/session.hpp"
 
 List border(int width) {
   return list_of([=](int x, int y) { return std::min({x, y, side - 1 - x, side - 1 - y}) < width; });

@@ -170,6 +170,46 @@ void a_field_stop_hides_no_jolt_and_makes_none() {
   expect(passed == samples, "behind a field stop, a knock is rejected and a jump goes on");
 }
 
+// Draws the listed blocks and lines, and the strength of the camera's stripes, up to three times the
+// noise. An empty view comes first, and then a faint sample.
+void listed_pixels_dont_sway_a_striped_camera() {
+  int wrong = sum_over_samples([](Random &random) {
+    int count = 0;
+    for (int trial = 0; trial < 3; trial++) {
+      std::vector<stacker::Pixel> listed;
+      for (int blocks = 1 + random() % 4; blocks > 0; blocks--) {
+        int wide = 1 + random() % 50, tall = 1 + random() % 50;
+        int left = random() % (side - wide), top = random() % (side - tall);
+        for (int i = 0; i < wide * tall; i++) listed.push_back({left + i % wide, top + i / wide});
+      }
+
+      std::normal_distribution<double> stripe(0, 1 + random() % 16);
+      std::vector<int> offsets(2 * side);
+      for (int &offset : offsets) offset = stripe(random);
+      auto expose = [&](const Light &light) {
+        Frame pixels = Sensor{1, 500, 3}.expose(light, random);
+        for (int at = 0; at < side * side; at++) {
+          pixels[at] += offsets[at % side] + offsets[side + at / side];
+        }
+        return pixels;
+      };
+
+      Spots spots = scatter(100, 30, random);
+      stacker::Stacker stacker({side, side}, listed);
+      count += !is_rejected(stacker.push(expose(Light(side * side, 20))));
+      stacker.push(expose(light_of(spots, 20, {{1, 0, 0}})));
+      for (int frame = 1; frame < 6; frame++) {
+        Stay crept{1, 1.0 * frame, -1.0 * frame};
+        stacker::Outcome outcome = stacker.push(expose(light_of(spots, 20, {crept})));
+        count += text_of(outcome) != added_at(frame, -frame);
+      }
+    }
+    return count;
+  });
+
+  expect(wrong == 0, "listed pixels sway no frame, but " + std::to_string(wrong) + " went wrong");
+}
+
 // Every pixel is listed, but for one square. It takes 1,024 working pixels to show any detail.
 void a_working_square_gives(const std::string &expected, int size) {
   List listed = list_of([=](int x, int y) { return std::min(x, y) < 100 || std::max(x, y) >= 100 + size; });
@@ -195,6 +235,7 @@ int main() {
   listing_an_edge_is_as_good_as_cropping_it();
   a_clear_sample_is_followed_past_what_is_listed();
   a_field_stop_hides_no_jolt_and_makes_none();
+  listed_pixels_dont_sway_a_striped_camera();
   a_working_square_gives("ttttt", 31);
   a_working_square_gives("saaaa", 64);
   return has_failed;

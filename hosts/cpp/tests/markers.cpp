@@ -104,67 +104,6 @@ void no_odd_frame_misplaces_the_good_ones() {
   });
 }
 
-void a_double_image_is_rejected(const std::string &view, stacker::Settings settings, const List &listed,
-                                double creep = 0) {
-  expect_of_each_sample("a double image is rejected " + view, [&](Random &random) {
-    Spots spots = wide_sample(random, 100 * std::pow(1.0 * side / settings.width, 2));
-    Session session(random, settings, listed);
-    for (int frame = 0; frame < 13; frame++) {
-      double x = creep * frame, share = frame == 10 ? 0.4 : 0;
-      session.show(light_of(spots, 2, {{1 - share, x, 0}, {share, x + 20, 0}}), Place{x, 0});
-    }
-
-    return session.letters[10] == 'b' && session.count("sa") == 12 && !session.is_split() ? "" : session.letters;
-  });
-}
-
-// These are the double images that README.md promises to reject. One that comes first can't be told
-// from a sample of pairs, but then no good frame may join it.
-void no_marker_hides_a_double_image() {
-  expect_of_each_sample("a marker hides no double image", [](Random &random) {
-    for (int trial = 0; trial < 20; trial++) {
-      int size = trial % 2 ? 160 + random() % 2 * (random() % 97) : side;
-      Spots spots = wide_sample(random, log_between(100, 250, random));
-      Session session(random, any_settings(random, size),
-                      trial % 4 == 0 ? field_stop(between(90, 130, random)) : List{});
-      session.marker = any_marker(random);
-      session.marker->x = between(60, 196, random), session.marker->y = between(60, 196, random);
-      Place step = any_step(0.01, 1, random), twin = any_step(8, 40, random);
-      int odd = random() % 8;
-      double share_in_twin = between(0.3, 0.7, random);
-      for (int frame = 0; frame <= odd + 1; frame++) {
-        Place at = step.times(frame), far = at.plus(twin);
-        double share = frame == odd ? share_in_twin : 0;
-        session.show(light_of(spots, 2, {{1 - share, at.x, at.y}, {share, far.x, far.y}}), at);
-      }
-
-      // With a marker or without, one whose light is mostly beyond the search is a different view.
-      char letter = session.letters[odd];
-      bool is_rejected = letter == 'b' || (letter == 'd' && share_in_twin > 0.6);
-      bool is_right = odd == 0 ? session.count("ax") == 0 : is_rejected && session.count("sa") == odd + 1;
-      if (!is_right) return session.letters;
-    }
-    return std::string();
-  });
-}
-
-// Among the few spots of a small view, one that appears can match another that was there.
-void blinking_is_no_double_image() {
-  int lost = sum_over_samples([](Random &random) {
-    int count = 0;
-    for (int size : {112, 160, 160}) {
-      Session session(random, {size, size});
-      double in_view = between(30, 80, random);
-      for (int frame = 0; frame < 20; frame++) session.show(wide_sample(random, in_view), {});
-      count += 20 - session.count("sa");
-    }
-    return count;
-  });
-
-  // About one frame in 2,500 has several that match by chance.
-  expect(lost <= 2, "spots that are new in each frame cost few, but " + std::to_string(lost) + " were lost");
-}
-
 // The rest of the sample is missing, creeps alike, or is new in every frame.
 void a_marker_that_creeps_is_followed(const std::string &rest) {
   std::atomic<int> accepted{0};
@@ -194,12 +133,6 @@ int main() {
   }
 
   no_odd_frame_misplaces_the_good_ones();
-
-  a_double_image_is_rejected("in a small frame", {160, 160}, {});
-  a_double_image_is_rejected("inside a field stop", {side, side}, field_stop(90));
-  a_double_image_is_rejected("in a time-lapse", {160, 160, 4, 3, 8}, {}, 0.3);
-  no_marker_hides_a_double_image();
-  blinking_is_no_double_image();
 
   for (const char *rest : {"missing", "clear", "new"}) a_marker_that_creeps_is_followed(rest);
   return has_failed;

@@ -1,5 +1,66 @@
-// Tests the built library on sessions with a marker, which mostly stays put over a clear sample.
+// Tests samples with a marker: that it hides no change of view, and places frames when it has to.
+// doubles.cpp, flashes.cpp and odd_frames.cpp show bad frames behind one.
 #include "support/session.hpp"
+
+void a_marker_hides_no_change_of_view(int peak) {
+  int passed = sum_over_samples([&](Random &random) {
+    Spots views[] = {clear_sample(random), clear_sample(random)};
+    stacker::Stacker stacker({side, side});
+    std::string outcomes;
+    for (int frame = 0; frame < 12; frame++) {
+      Light light = light_of(with(views[frame / 6], {100, 140, 1.0 * peak}), 2, still);
+      outcomes += letter_of(stacker.push(ordinary.expose(light, random)));
+    }
+
+    std::vector<stacker::Picture> finished = stacker.take_finished();
+    return outcomes == "saaaaaddsaaa" && finished.size() == 1 && finished[0].drift.size() == 6 &&
+           stacker.picture()->drift.size() == 4;
+  });
+
+  expect(passed == samples, "a new view behind a marker of " + std::to_string(peak) +
+                                " starts a stack, and not just " + std::to_string(passed) + " times");
+}
+
+// A clear sample holds for five frames or more, and may have blinked or been missing before that.
+// Then it's replaced by a sample of any kind, or by nothing, for a frame or for good.
+void no_marker_hides_a_change_of_view() {
+  int wrong = sum_over_samples([](Random &random) {
+    int count = 0;
+    for (int trial = 0; trial < 5; trial++) {
+      Spot marker{between(30, 226, random), between(30, 226, random), log_between(3000, 10000, random),
+                  log_between(2, 4, random)};
+      stacker::Stacker stacker({side, side});
+      int frame = 0;
+      auto show = [&](const Spots &spots, int frames) {
+        std::string outcomes;
+        for (int i = 0; i < frames; i++) {
+          Light light = creeping(with(spots, marker), 2, frame++);
+          outcomes += letter_of(stacker.push(ordinary.expose(light, random)));
+        }
+        return outcomes;
+      };
+
+      for (int before = random() % 4; before > 0; before--) show(scatter(random() % 2 * 100, 100, random), 1);
+      Spots first = clear_sample(random);
+      Spots second = scatter(random() % 4 ? log_between(3, 300, random) : 0,
+                             log_between(10, 200, random), random);
+
+      // A broad marker may not outweigh a sample that appears, which then has to settle first.
+      int lost = 0;
+      for (char letter : show(first, 5 + random() % 2 * 3)) lost += letter != 'a' && letter != 's';
+      show(first, lost);
+
+      if (random() % 2) {
+        count += show(second, 1) != "d";
+        count += show(first, 1) != "a";
+      }
+      count += show(second, 4) != "ddsa";
+    }
+    return count;
+  });
+
+  expect(wrong == 0, "no marker hides a change of view, but " + std::to_string(wrong) + " did");
+}
 
 // Frame 65 has drifted over a quarter of the view, and starts a stack.
 void a_new_view_is_noticed_just_after_drift_starts_a_stack(int change) {
@@ -52,88 +113,78 @@ void a_sample_may_appear_around_a_marker() {
   });
 }
 
-void one_bad_early_frame_misplaces_no_other(const std::string &fault, int bad) {
-  std::string name = "frame " + std::to_string(bad) + ", which is " + fault + ", misplaces no other";
-  expect_of_each_sample(name, [&](Random &random) {
-    Spots spots = wide_sample(random);
-    Spots spoiled = fault == "dark" ? Spots{} : defocused(spots, fault == "blurred" ? 5 : 0);
-    Session session(random);
-    for (int frame = 0; frame < 20; frame++) {
-      Place at{1.0 * frame, 0};
-      if (frame != bad) session.show(spots, at);
-      else session.show(light_at(spoiled, at.plus({fault == "jolted" ? 70.0 : 0, 0})), std::nullopt);
-    }
+// What there is besides a marker that creeps. A clear sample creeps with it.
+enum class Rest { missing, clear, new_in_every_frame };
 
-    int good_ones_added = session.count("a") - (session.letters[bad] == 'a');
-    return session.count("sx") == 1 && good_ones_added >= 16 ? "" : session.letters;
-  });
-}
+void a_marker_that_creeps_is_followed(const std::string &name, Rest rest) {
+  struct Creep {
+    Spot marker;
+    Place step;
+  };
 
-// Draws the light of a frame in which something has gone wrong with the sample.
-Light any_odd_frame(const Spots &spots, Place at, Random &random) {
-  Place far = at.plus(any_step(5, 100, random));
-  double share = between(0, 0.7, random);
-  switch (random() % 6) {
-    case 0: return light_at({}, at);
-    case 1: return light_at(spots, far);
-    case 2: return light_at(defocused(spots, log_between(2, 10, random)), at);
-    case 3: return light_at(wide_sample(random, log_between(10, 200, random)), at);
-    case 4: return light_of(spots, 2, {{share, at.x, at.y}});
-    default: return light_of(spots, 2, {{share, at.x, at.y}, {1 - share, far.x, far.y}});
+  for (Creep creep : {Creep{middle_marker, {0.3, 0}}, Creep{{100, 140, 2000}, usual_creep},
+                      Creep{{100, 140, 10000}, usual_creep}}) {
+    std::string what = "a creeping marker of " + std::to_string(creep.marker.peak) + " " + name;
+    std::atomic<int> accepted{0};
+    expect_of_each_sample(what + " is followed", [&](Random &random) {
+      Spots spots = rest == Rest::missing ? Spots{} : wide_sample(random);
+      Session session(random);
+      session.marker = creep.marker;
+      for (int frame = 0; frame < 20; frame++) {
+        if (rest == Rest::new_in_every_frame) spots = wide_sample(random);
+        session.show(spots, creep.step.times(frame));
+        session.marker->x += creep.step.x, session.marker->y += creep.step.y;
+      }
+
+      accepted += session.count("sa");
+      return session.count("sx") == 1 ? "" : session.letters;
+    });
+
+    expect(accepted >= 0.97 * samples * 20, what + " has 97% of its frames accepted");
   }
 }
 
-// It may come before the sample has held or after, and may be the first or last of a picture.
-void no_odd_frame_misplaces_the_good_ones() {
-  expect_of_each_sample("the good frames after an odd one are in place", [](Random &random) {
-    for (int trial = 0; trial < 12; trial++) {
-      Spots spots = wide_sample(random);
-      Session session(random, any_settings(random));
-      session.marker = any_marker(random);
-      Place step = any_step(0.2, 3, random);
-      int odd = 1 + random() % 6;
-      for (int frame = 0; frame <= odd + 5; frame++) {
-        Place at = step.times(frame);
-        if (frame != odd) session.show(spots, at);
-        else session.show(any_odd_frame(spots, at, random), std::nullopt);
+// The dimmer spots are few or many and of uneven brightness. Any part of them is replaced in each
+// frame, or they fade away. None of that is a reason to lose the marker.
+void a_marker_holds_an_unsteady_sample_together() {
+  int lost = sum_over_samples([](Random &random) {
+    int count = 0;
+    for (bool fades : {false, false, true}) {
+      auto draw = [&, in_view = log_between(5, 150, random)] {
+        Spots spots = scatter(in_view, 100, random);
+        for (Spot &spot : spots) spot.peak *= log_between(0.3, 1.5, random);
+        return spots;
+      };
+
+      Spots spots = draw();
+      double turnover = fades ? 0 : log_between(0.03, 1, random), peak = log_between(4000, 10000, random);
+      stacker::Stacker stacker({side, side});
+      for (int frame = 0; frame < 20; frame++) {
+        Spots fresh = draw();
+        for (size_t i = 0; i < spots.size(); i++) {
+          if (between(0, 1, random) < turnover) spots[i] = fresh[i];
+          if (fades) spots[i].peak *= 0.88;
+        }
+        stacker.push(ordinary.expose(creeping(with(spots, {100, 140, peak}), 2, frame), random));
       }
-
-      if (session.count("x") > 0 || session.count("sa", odd + 1) < 3 || session.is_split()) return session.letters;
+      count += 20 - frames_followed(stacker);
     }
-    return std::string();
-  });
-}
-
-// The rest of the sample is missing, creeps alike, or is new in every frame.
-void a_marker_that_creeps_is_followed(const std::string &rest) {
-  std::atomic<int> accepted{0};
-  expect_of_each_sample("a marker that creeps is followed with the rest " + rest, [&](Random &random) {
-    Spots spots = rest == "missing" ? Spots{} : wide_sample(random);
-    Session session(random);
-    for (int frame = 0; frame < 20; frame++) {
-      if (rest == "new") spots = wide_sample(random);
-      session.show(spots, {0.3 * frame, 0});
-      session.marker->x += 0.3;
-    }
-
-    accepted += session.count("sa");
-    return session.count("sx") == 1 ? "" : session.letters;
+    return count;
   });
 
-  expect(accepted >= 0.97 * samples * 20, "97% of its frames are accepted with the rest " + rest);
+  expect(lost == 0, "a marker places every frame, but " + std::to_string(lost) + " were lost");
 }
 
 int main() {
+  for (int peak : {2000, 10000}) a_marker_hides_no_change_of_view(peak);
+  no_marker_hides_a_change_of_view();
   for (int change : {66, 67, 68, 69}) a_new_view_is_noticed_just_after_drift_starts_a_stack(change);
   a_sample_that_has_held_still_has_in_the_next_stack();
   a_sample_may_appear_around_a_marker();
 
-  for (const char *fault : {"dark", "jolted", "blurred"}) {
-    for (int bad : {1, 2, 3, 4}) one_bad_early_frame_misplaces_no_other(fault, bad);
-  }
-
-  no_odd_frame_misplaces_the_good_ones();
-
-  for (const char *rest : {"missing", "clear", "new"}) a_marker_that_creeps_is_followed(rest);
+  a_marker_that_creeps_is_followed("alone", Rest::missing);
+  a_marker_that_creeps_is_followed("with a clear sample", Rest::clear);
+  a_marker_that_creeps_is_followed("among new spots", Rest::new_in_every_frame);
+  a_marker_holds_an_unsteady_sample_together();
   return has_failed;
 }

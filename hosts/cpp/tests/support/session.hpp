@@ -6,13 +6,15 @@
 #include "lists.hpp"
 #include "marks.hpp"
 
+constexpr Spot middle_marker{127.5, 127.5, 3000, 3};
+
 // Frames that are smaller than `side` show the middle of the light.
 struct Session {
   Session(Random &random, stacker::Settings settings = {side, side}, const List &listed = {})
       : stacker(settings, listed), random(random), settings(settings) {}
 
   stacker::Stacker stacker;
-  std::optional<Spot> marker = Spot{127.5, 127.5, 3000, 3};
+  std::optional<Spot> marker = middle_marker;
 
   // It has a `letter_of` for each frame, or an x for one that was added over a pixel out of place.
   std::string letters;

@@ -1,0 +1,63 @@
+// Tests that one odd frame behind a marker misplaces none of the good frames after it.
+#include "support/session.hpp"
+
+void one_bad_early_frame_misplaces_no_other(const std::string &fault, int bad) {
+  std::string name = "frame " + std::to_string(bad) + ", which is " + fault + ", misplaces no other";
+  expect_of_each_sample(name, [&](Random &random) {
+    Spots spots = wide_sample(random);
+    Spots spoiled = fault == "dark" ? Spots{} : defocused(spots, fault == "blurred" ? 5 : 0);
+    Session session(random);
+    for (int frame = 0; frame < 20; frame++) {
+      Place at{1.0 * frame, 0};
+      if (frame != bad) session.show(spots, at);
+      else session.show(light_at(spoiled, at.plus({fault == "jolted" ? 70.0 : 0, 0})), std::nullopt);
+    }
+
+    int good_ones_added = session.count("a") - (session.letters[bad] == 'a');
+    return session.count("sx") == 1 && good_ones_added >= 16 ? "" : session.letters;
+  });
+}
+
+// Draws the light of a frame in which something has gone wrong with the sample.
+Light any_odd_frame(const Spots &spots, Place at, Random &random) {
+  Place far = at.plus(any_step(5, 100, random));
+  double share = between(0, 0.7, random);
+  switch (random() % 6) {
+    case 0: return light_at({}, at);
+    case 1: return light_at(spots, far);
+    case 2: return light_at(defocused(spots, log_between(2, 10, random)), at);
+    case 3: return light_at(wide_sample(random, log_between(10, 200, random)), at);
+    case 4: return light_of(spots, 2, {{share, at.x, at.y}});
+    default: return light_of(spots, 2, {{share, at.x, at.y}, {1 - share, far.x, far.y}});
+  }
+}
+
+// It may come before the sample has held or after, and may be the first or last of a picture.
+void no_odd_frame_misplaces_the_good_ones() {
+  expect_of_each_sample("the good frames after an odd one are in place", [](Random &random) {
+    for (int trial = 0; trial < 12; trial++) {
+      Spots spots = wide_sample(random);
+      Session session(random, any_settings(random));
+      session.marker = any_marker(random);
+      Place step = any_step(0.2, 3, random);
+      int odd = 1 + random() % 6;
+      for (int frame = 0; frame <= odd + 5; frame++) {
+        Place at = step.times(frame);
+        if (frame != odd) session.show(spots, at);
+        else session.show(any_odd_frame(spots, at, random), std::nullopt);
+      }
+
+      if (session.count("x") > 0 || session.count("sa", odd + 1) < 3 || session.is_split()) return session.letters;
+    }
+    return std::string();
+  });
+}
+
+int main() {
+  for (const char *fault : {"dark", "jolted", "blurred"}) {
+    for (int bad : {1, 2, 3, 4}) one_bad_early_frame_misplaces_no_other(fault, bad);
+  }
+
+  no_odd_frame_misplaces_the_good_ones();
+  return has_failed;
+}

@@ -1,2 +1,0 @@
-#!/bin/sh
-exec hosts/cpp/tests/run.sh specks

@@ -144,8 +144,22 @@ void marks_hide_no_jolt_and_no_change_of_view() {
   expect(passed == samples, "a jolt, a double image and a new view are noticed behind marks");
 }
 
-// Frames 6 to 9 read `level`, but for a counter in the first pixel, or 16 pixels that read anything.
-void dropped_frames_leave_one_picture(int level, const std::string &odd_pixels) {
+// Each of these writes in a dropped frame, whose number is `frame`.
+void write_counter(Frame &pixels, int frame, Random &) { pixels[0] = frame + 1; }
+
+void write_header(Frame &pixels, int, Random &random) {
+  for (int at = 0; at < 16; at++) pixels[at] = random() % 256;
+}
+
+void write_strays(Frame &pixels, int, Random &random) {
+  for (int i = 0; i < 16; i++) {
+    int at = random() % (side * side);
+    pixels[at] = random() % 256;
+  }
+}
+
+// Frames 6 to 9 read `level`, but for what `write` puts in them.
+void dropped_frames_leave_one_picture(int level, const std::string &name, void (*write)(Frame &, int, Random &)) {
   int passed = sum_over_samples([&](Random &random) {
     Marked camera;
     stacker::Stacker stacker({side, side}, {}, camera.dust(random).calibrate(16, 5000, random));
@@ -158,17 +172,13 @@ void dropped_frames_leave_one_picture(int level, const std::string &odd_pixels) 
       }
 
       Frame pixels(side * side, level);
-      if (odd_pixels == "a counter") pixels[0] = frame + 1;
-      for (int i = 0; i < 16 && odd_pixels != "a counter"; i++) {
-        int at = odd_pixels == "a header" ? i : random() % (side * side);
-        pixels[at] = random() % 256;
-      }
+      write(pixels, frame, random);
       blank += letter_of(stacker.push(pixels)) == 't';
     }
     return blank == 4 && stacker.take_finished().empty() && stacker.picture()->drift.size() == 10;
   });
 
-  expect(passed == samples, "frames of " + std::to_string(level) + " with " + odd_pixels +
+  expect(passed == samples, "frames of " + std::to_string(level) + " with " + name +
                                 " have too little detail, and not just in " + std::to_string(passed) + " sessions");
 }
 
@@ -226,7 +236,9 @@ int main() {
   a_shadow_is_no_detail_and_hides_no_clear_sample();
 
   for (int level : {0, 65535}) {
-    for (const char *odd_pixels : {"a counter", "a header", "strays"}) dropped_frames_leave_one_picture(level, odd_pixels);
+    dropped_frames_leave_one_picture(level, "a counter", write_counter);
+    dropped_frames_leave_one_picture(level, "a header", write_header);
+    dropped_frames_leave_one_picture(level, "strays", write_strays);
   }
 
   sparse_photons_arent_a_dropped_frame();

@@ -1,16 +1,21 @@
 // Tests that one odd frame behind a marker misplaces none of the good frames after it.
 #include "support/session.hpp"
 
-void one_bad_early_frame_misplaces_no_other(const std::string &fault, int bad) {
+// Each of these gives the light of a bad frame, whose sample should have been `at`.
+Light dark(const Spots &, Place at) { return light_at({}, at); }
+Light jolted(const Spots &spots, Place at) { return light_at(spots, at.plus({70, 0})); }
+Light blurred(const Spots &spots, Place at) { return light_at(defocused(spots, 5), at); }
+
+void one_bad_early_frame_misplaces_no_other(int bad, const std::string &fault,
+                                            Light (*spoiled)(const Spots &, Place)) {
   std::string name = "frame " + std::to_string(bad) + ", which is " + fault + ", misplaces no other";
   expect_of_each_sample(name, [&](Random &random) {
     Spots spots = wide_sample(random);
-    Spots spoiled = fault == "dark" ? Spots{} : defocused(spots, fault == "blurred" ? 5 : 0);
     Session session(random);
     for (int frame = 0; frame < 20; frame++) {
       Place at{1.0 * frame, 0};
       if (frame != bad) session.show(spots, at);
-      else session.show(light_at(spoiled, at.plus({fault == "jolted" ? 70.0 : 0, 0})), std::nullopt);
+      else session.show(spoiled(spots, at), std::nullopt);
     }
 
     int good_ones_added = session.count("a") - (session.letters[bad] == 'a');
@@ -54,8 +59,10 @@ void no_odd_frame_misplaces_the_good_ones() {
 }
 
 int main() {
-  for (const char *fault : {"dark", "jolted", "blurred"}) {
-    for (int bad : {1, 2, 3, 4}) one_bad_early_frame_misplaces_no_other(fault, bad);
+  for (int bad : {1, 2, 3, 4}) {
+    one_bad_early_frame_misplaces_no_other(bad, "dark", dark);
+    one_bad_early_frame_misplaces_no_other(bad, "jolted", jolted);
+    one_bad_early_frame_misplaces_no_other(bad, "blurred", blurred);
   }
 
   no_odd_frame_misplaces_the_good_ones();

@@ -26,19 +26,19 @@ pub fn Cleaned.pyramid(self) -> Pyramid {
   Pyramid.of(@plane, @filling, @residue, @fine_residue, @photon)
 }
 
-// Returns the frame without specks or stripes, and without its outermost pixels. If any pixels have
-// been filled in, `working` says which haven't. Marks are found in whole counts, since a camera
-// reads nothing finer, but the other pixels aren't rounded.
+// Returns the frame without stray pixels or stripes, and without its outermost pixels. If any
+// pixels have been filled in, `working` says which haven't. Marks are found in whole counts, since
+// a camera reads nothing finer, but the other pixels aren't rounded.
 pub fn clean<T: Level>(take pixels: List<T>, width: Int, working: [Bool] = []) -> Cleaned {
-  Grain { limit, background_limit, photon, is_crowded } = Grain.of(pixels, width, working)
+  Grain { limit, background_limit, photon, has_many_strays } = Grain.of(pixels, width, working)
   var flattened = pixels
   for y in 0..flattened.size / width {
     flatten_clumps(edit flattened[y * width..(y + 1) * width], 1, limit)
   }
 
   flatten_clumps(edit flattened, width, limit)
-  if is_crowded { thin_out_specks(edit flattened, width, limit) }
-  var plane = despeckled(flattened, width, limit)
+  if has_many_strays { thin_out_strays(edit flattened, width, limit) }
+  var plane = without_strays(flattened, width, limit)
   remove_stripes(edit plane)
   Cleaned { plane, residue: residue_of(background_limit), fine_residue: residue_of(limit), photon }
 }
@@ -152,9 +152,9 @@ fn Edge.is_cliff(self, least_slope: Int, limit: Int) -> Bool {
   (cliff_steepness * slope + limit) * max(rise, (@inner - @foot).abs()) < rise * rise
 }
 
-// Where specks are common, a few meet by chance and outvote a median, and what's left of them
+// Where stray pixels are common, a few meet by chance and outvote a median, and what's left of them
 // looks like a bead. This first takes away those that lie on flat ground, as a bead's top doesn't.
-fn thin_out_specks<T: Level>(edit pixels: [T], width: Int, limit: Int) {
+fn thin_out_strays<T: Level>(edit pixels: [T], width: Int, limit: Int) {
   var medians = List.filled(width - 2, T.of_steps(0))
   for y in 0..pixels.size / width - 2 {
     find_medians(pixels[y * width..(y + 3) * width], edit medians)
@@ -169,14 +169,14 @@ fn thin_out_specks<T: Level>(edit pixels: [T], width: Int, limit: Int) {
   }
 }
 
-// Replaces each pixel that's far from the median of the nine around it. The others are kept,
-// since in a faint frame a median would lose most of the photons.
-fn despeckled<T: Level>(pixels: [T], width: Int, limit: Int) -> Plane {
+// Replaces each stray pixel, which is one that's far from the median of the nine around it. The
+// others are kept, since in a faint frame a median would lose most of the photons.
+fn without_strays<T: Level>(pixels: [T], width: Int, limit: Int) -> Plane {
   var plane = Plane.new(width - 2, pixels.size / width - 2)
   var medians = List.filled(plane.width, T.of_steps(0))
   for y in 0..plane.height {
     find_medians(pixels[y * width..(y + 3) * width], edit medians)
-    replace_specks(inner_row(pixels, width, y), medians, F32(limit), edit plane.row(y))
+    replace_strays(inner_row(pixels, width, y), medians, F32(limit), edit plane.row(y))
   }
 
   plane
@@ -198,11 +198,11 @@ data Grain {
   photon: Int,
 
   // Whether more than one pixel in fifty is beyond the limit.
-  is_crowded: Bool,
+  has_many_strays: Bool,
 }
 
 fn Grain.of<T: Level>(pixels: [T], width: Int, working: [Bool] = []) -> Grain {
-  // It's a percentile, so that the specks themselves can't raise it.
+  // It's a percentile, so that the stray pixels themselves can't raise it.
   distances = sorted_distances(pixels, width, working)
   spread = distances[distances.size * 9 / 10]
 
@@ -211,14 +211,14 @@ fn Grain.of<T: Level>(pixels: [T], width: Int, working: [Bool] = []) -> Grain {
 
   // In a dark frame the spread is only the camera's own noise, and the dips show the light's.
   dips = find_dips(pixels, width, 3 * spread)
-  strays = if spread == 0 { 0 } else { stray_dips + pixels.size / pixels_per_stray_dip }
+  by_chance = if spread == 0 { 0 } else { chance_dips + pixels.size / pixels_per_chance_dip }
   depths = largest_first(dips.map(dip => dip.depth))
-  deep_dip = depths.get(max(strays, dips.size / 3)) else 0
-  shallow_dip = depths.get(max(strays, dips.size * 3 / 4)) else 0
+  deep_dip = depths.get(max(by_chance, dips.size / 3)) else 0
+  shallow_dip = depths.get(max(by_chance, dips.size * 3 / 4)) else 0
   limit = 3 * max(spread + step, deep_dip)
 
   // Dips deepen as a sample brightens, and this allows for that.
-  gain = largest_first(dips.map(dip => dip.gain())).get(max(strays, dips.size / 3)) else 0
+  gain = largest_first(dips.map(dip => dip.gain())).get(max(by_chance, dips.size / 3)) else 0
   background_limit = 3 * max(spread + step, gain)
 
   // A photon errs low, so that no gain asks more of a sample than one count per photon does. The
@@ -228,7 +228,12 @@ fn Grain.of<T: Level>(pixels: [T], width: Int, working: [Bool] = []) -> Grain {
 
   // If photons make the spread, only the deepest dips are seen, and they're two or three photons.
   photon = if estimate > 2 * spread + step { estimate } else { 1 }
-  Grain { limit, background_limit, photon, is_crowded: distances[distances.size * 49 / 50] > limit }
+  Grain {
+    limit,
+    background_limit,
+    photon,
+    has_many_strays: distances[distances.size * 49 / 50] > limit,
+  }
 }
 
 fn largest_first(take values: List<Int>) -> List<Int> {
@@ -262,8 +267,8 @@ fn sorted_distances<T: Level>(pixels: [T], width: Int, working: [Bool]) -> List<
 
 // Stuck pixels can surround a working one by chance, so a few dips show nothing. That matters when
 // a sample can hide in the camera's noise, and has no dips of its own to outnumber them.
-const stray_dips = 5
-const pixels_per_stray_dip = 200_000
+const chance_dips = 5
+const pixels_per_chance_dip = 200_000
 
 const enough_dips = 500
 
@@ -370,7 +375,7 @@ inline fn in_order<T: Level>(a: T, b: T, c: T) -> (T, T, T) {
 
 inline fn median<T: Level>(a: T, b: T, c: T) -> T { max(min(a, b), min(max(a, b), c)) }
 
-simd fn replace_specks<T: Level>(pixels: [T], medians: [T], limit: F32, edit out: [F32]) {
+simd fn replace_strays<T: Level>(pixels: [T], medians: [T], limit: F32, edit out: [F32]) {
   require pixels.size == out.size, medians.size == out.size
 
   for x in 0..out.size {

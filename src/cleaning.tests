@@ -124,10 +124,10 @@ test "offsets of rows and columns vanish" {
   expect is_flat(clean(frame_of((x, y) => 1000 + x * 7 % 5 + y * 5 % 3), side))
 }
 
-test "sparse photons aren't taken for specks" {
+test "sparse photons aren't taken for stray pixels" {
   var rng = random.new(1)
   pixels = List.filled_by(side * side, _ => u16(Int(rng.chance(0.05))))
-  plane = despeckled(pixels, side, Grain.of(pixels, side).limit)
+  plane = without_strays(pixels, side, Grain.of(pixels, side).limit)
   for y in 0..plane.height {
     expect plane.row(y) == inner_row(pixels, side, y).map(pixel => F32(pixel))
   }
@@ -174,7 +174,7 @@ test "a dark frame keeps its photons, and loses the stuck pixels that are far ab
   }
 
   plane = clean(pixels, microscope.width).plane
-  var truth = despeckled(photons, microscope.width, 65_535)
+  var truth = without_strays(photons, microscope.width, 65_535)
   remove_stripes(edit truth)
   expect plane.values.all(value => F64(value) < 100.0 + 20.0 * F64(gain))
 

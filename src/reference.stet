@@ -109,12 +109,12 @@ fn Reference.verdict_on_poor_match(self, frame: Frame, found: Match, reason: Rej
     return :rejected(why)
   }
 
-  least = if frame.is_crowded() { real_likeness_among_many } else { real_likeness }
+  least = if frame.has_many_features() { real_likeness_among_many } else { real_likeness }
   is_real = @dim.have_held() or found.likeness() >= least
   if not (has_changed and is_real) {
     // A speck can place a lattice, a sample that's too faint, or one that only matched by chance.
     if @dim.have_left_specks { :rejected(reason) } else { :undecided }
-  } else if frame.is_crowded() and known.is_suddenly_blurred(seen, found) {
+  } else if frame.has_many_features() and known.is_suddenly_blurred(seen, found) {
     // It takes many features, since among a few, one that blinks can pass for a double image.
     :rejected(:blurred)
   } else {
@@ -158,7 +158,8 @@ pub fn Reference.may_be_another_view(self, frame: Frame, placement: Placement) -
   fit = placement.fit
   (whole, dim) = (frame.whole.pyramid, frame.dim().pyramid)
   match placement.by {
-    :whole => @whole.differs(whole, fit, frame.is_crowded()) or @whole.shares_little(whole, fit)
+    :whole =>
+      @whole.differs(whole, fit, frame.has_many_features()) or @whole.shares_little(whole, fit)
 
     // Specks that moved with the rest count as spots, and those that didn't mustn't drown it.
     :dim | :earlier => {

@@ -58,7 +58,7 @@ pub fn Frame.noise(self) -> F64 { @dim().pyramid.bands[0].detail.noise }
 pub fn Frame.is_rich(self) -> Bool { @features >= rich_rank and @dim().pyramid.has_detail() }
 
 // Returns whether there are so many features that one which blinks or moves makes no difference.
-pub fn Frame.is_crowded(self) -> Bool { @features >= 44 }
+pub fn Frame.has_many_features(self) -> Bool { @features >= 44 }
 
 // A speck at the edge can leave a streak that outshines the sample.
 pub fn Frame.has_detail(self) -> Bool { @is_rich() or @whole.pyramid.has_detail() }

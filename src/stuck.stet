@@ -85,7 +85,7 @@ type Window {
 
   // Whether over one shown pixel in a hundred is filled in, or pixels with as much of the noise.
   // Fewer hardly change it.
-  is_crowded: Bool,
+  is_much_filled: Bool,
 }
 
 fn Window.new(width: Int, usable: [Bool], sensitivity: [F64]) -> Window {
@@ -110,11 +110,11 @@ fn Window.new(width: Int, usable: [Bool], sensitivity: [F64]) -> Window {
     for bridge in redrawn { shown.values[bridge.at] = 1 }
   }
 
-  is_crowded = not redrawn.is_empty() and noise.share(measured, shown) < 0.99
-  if not is_crowded { redrawn.retain(bridge => bridge.is_long()) }
+  is_much_filled = not redrawn.is_empty() and noise.share(measured, shown) < 0.99
+  if not is_much_filled { redrawn.retain(bridge => bridge.is_long()) }
 
   mask = if shown.values.has(0) { some(shown) } else { none }
-  Window { area, working, bridges, noise, mask, redrawn, is_crowded }
+  Window { area, working, bridges, noise, mask, redrawn, is_much_filled }
 }
 
 // A filled pixel lies among noise like that at the ends of its bridge.
@@ -170,7 +170,7 @@ fn Window.measure_filling(self) -> Filling {
   shown = @mask else Mask.new(@area.width - 2, @area.height - 2)
   evenness = @noise.evenness(shown)
   var filling = Filling.new(evenness)
-  if not @is_crowded { return filling }
+  if not @is_much_filled { return filling }
 
   var measured = copy shown, narrow = Mask.new(shown.width, shown.height), used = copy shown
   for bridge in @redrawn {

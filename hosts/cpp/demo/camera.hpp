@@ -102,7 +102,7 @@ class DustyCamera {
       gains_.push_back(1 + 0.03 * normal(random));
     }
 
-    for (int speck = 0; speck < 8; speck++) {
+    for (int mote = 0; mote < 8; mote++) {
       int x = random() % width, y = random() % height;
       for (int at = 0; at < width * height; at++) {
         gains_[at] *= 1 - 0.3 * std::exp(-std::pow(std::hypot(at % width - x, at / width - y), 2) / 32);

@@ -70,9 +70,9 @@ void a_lattice_is_never_misplaced() {
 
 constexpr int texture_side = 1024;
 
-// Specks with dark halos, as in phase contrast. The halos cancel them in every band but the finest.
+// Dots with dark halos, as in phase contrast. The halos cancel them in every band but the finest.
 double fine_texture(int x, int y) {
-  auto speck = [](int x, int y) {
+  auto has_dot = [](int x, int y) {
     uint64_t bits = uint64_t(y + 1000) * 4096 + x + 1000;
     for (int round = 0; round < 3; round++) bits = (bits ^ bits >> 29) * 0xbf58476d1ce4e5b9;
     return (bits >> 40) % 16 == 0;
@@ -81,7 +81,7 @@ double fine_texture(int x, int y) {
   for (int down = -3; down <= 3; down++) {
     for (int right = -3; right <= 3; right++) {
       static const double wide[] = {1, 6, 15, 20, 15, 6, 1}, narrow[] = {0, 0, 16, 32, 16, 0, 0};
-      if (!speck(x + right, y + down)) continue;
+      if (!has_dot(x + right, y + down)) continue;
       level += (narrow[right + 3] * narrow[down + 3] - wide[right + 3] * wide[down + 3]) / 30;
     }
   }

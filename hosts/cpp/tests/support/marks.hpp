@@ -57,9 +57,9 @@ struct Marked {
     return *this;
   }
 
-  Marked &dust(Random &random, int specks = 8, double depth = 0.3, double radius = 4) {
+  Marked &dust(Random &random, int motes = 8, double depth = 0.3, double radius = 4) {
     std::uniform_real_distribution<double> place(0, side);
-    for (int i = 0; i < specks; i++) {
+    for (int i = 0; i < motes; i++) {
       double x = place(random), y = place(random);
       shade(x, y, [=](double far) { return 1 - depth * std::exp(-0.5 * std::pow(far / radius, 2)); });
     }

@@ -71,8 +71,8 @@ pub type Stacker {
   // The pictures that have been taken, oldest first.
   handed_over: ProofOnly<List<Picture>> = proof_only([]),
 }
-  claim @repairs.usable == @stack.usable
-  claim if @stack.calibration is some(known) { known.dark.size == @stack.usable.size }
+  claim @repairs.works == @stack.works
+  claim if @stack.calibration is some(known) { known.dark.size == @stack.works.size }
   claim @stack.exposures.size == @stack.drift.size
   claim @tracker.position() == @last_accepted()?.shift
 
@@ -154,13 +154,13 @@ export fn Stacker.new(settings: Settings, stuck: [Pixel]) -> Stacker fails BadSe
 
   // Only the listed pixels are left out of the pictures.
   claim if succeeds {
-    every at, works in result.stack.usable {
-      works == not stuck.any(pixel => pixel.y * settings.width + pixel.x == at)
+    every at, pixel_works in result.stack.works {
+      pixel_works == not stuck.any(pixel => pixel.y * settings.width + pixel.x == at)
     }
   }
 
-  (width, height, usable) = checked(settings, stuck)
-  Stacker.around(Stack.new(width, height, usable), settings)
+  (width, height, works) = checked(settings, stuck)
+  Stacker.around(Stack.new(width, height, works), settings)
 }
 
 // Makes a stacker that corrects each raw frame that it's given. It keeps a copy of the calibration,
@@ -180,8 +180,8 @@ export fn Stacker.calibrated(settings: Settings, stuck: [Pixel], known: Calibrat
 
   // Only the listed pixels and the found ones are left out of the pictures.
   claim if succeeds {
-    every at, works in result.stack.usable {
-      works
+    every at, pixel_works in result.stack.works {
+      pixel_works
         == (known.works[at] and not stuck.any(pixel => pixel.y * settings.width + pixel.x == at))
     }
   }
@@ -189,8 +189,8 @@ export fn Stacker.calibrated(settings: Settings, stuck: [Pixel], known: Calibrat
   (width, height, unlisted) = checked(settings, stuck)
   if known.width != width or known.height != height { fail :calibration_size }
 
-  usable = List.filled_by(unlisted.size, at => unlisted[at] and known.works[at])
-  Stacker.around(Stack.new(width, height, usable, Frozen.of(known)), settings)
+  works = List.filled_by(unlisted.size, at => unlisted[at] and known.works[at])
+  Stacker.around(Stack.new(width, height, works, Frozen.of(known)), settings)
 }
 
 // Returns the frame's size, and which of its pixels aren't listed.
@@ -201,23 +201,23 @@ fn checked(settings: Settings, stuck: [Pixel]) -> (Side, Side, List<Bool>) fails
   if settings.settle_frames < 2 { fail :settle_frames }
   if not 0 <= settings.frames_per_picture <= 65_535 { fail :frames_per_picture }
 
-  var usable = List.filled(width * height, true)
+  var works = List.filled(width * height, true)
   for pixel in stuck {
     if not (0 <= pixel.x < width and 0 <= pixel.y < height) { fail :stuck_pixel_outside_frame }
-    usable[pixel.y * width + pixel.x] = false
+    works[pixel.y * width + pixel.x] = false
   }
 
-  (width, height, usable)
+  (width, height, works)
 }
 
 inline fn Stacker.around(take empty: Stack, settings: Settings) -> Stacker {
   proved require empty.drift.is_empty() and empty.exposures.size == 0
   proved require settings.frames_per_picture >= 0
-  proved require if empty.calibration is some(known) { known.dark.size == empty.usable.size }
+  proved require if empty.calibration is some(known) { known.dark.size == empty.works.size }
 
   repairs = match empty.calibration {
-    some(known) => Repairs.new(empty.width, empty.usable, known.sensitivity)
-    none => Repairs.new(empty.width, empty.usable)
+    some(known) => Repairs.new(empty.width, empty.works, known.sensitivity)
+    none => Repairs.new(empty.width, empty.works)
   }
 
   Stacker {
@@ -234,12 +234,12 @@ inline fn Stacker.around(take empty: Stack, settings: Settings) -> Stacker {
 export fn Stacker.push(edit self, pixels: [u16]) -> Outcome fails WrongSize {
   claim fails == (pixels.size != old @stack.width * old @stack.height)
   claim if fails { identical(self, old self) } else { @frames == old @frames + 1 }
-  claim @stack.usable == old @stack.usable and @stack.width == old @stack.width
+  claim @stack.works == old @stack.works and @stack.width == old @stack.width
   claim @stack.height == old @stack.height and identical(@stack.calibration, old @stack.calibration)
   claim @frames_per_picture == old @frames_per_picture and identical(@handed_over, old @handed_over)
 
   spec was_open = not (old @stack).drift.is_empty()
-  spec is_uniform = dropped.is_uniform(pixels, old @stack.usable)
+  spec is_uniform = dropped.is_uniform(pixels, old @stack.works)
 
   // Unless the frame was dropped, the outcome is the tracker's, so all that's proved of that holds.
   claim if succeeds and not is_uniform {
@@ -302,11 +302,11 @@ export fn Stacker.push(edit self, pixels: [u16]) -> Outcome fails WrongSize {
     result == :rejected(:too_little_detail) and identical(@tracker, old @tracker)
   }
 
-  expected = @stack.usable.size
+  expected = @stack.works.size
   if pixels.size != expected { fail WrongSize { expected, given: pixels.size } }
 
   // A dropped frame has no marks, and correcting it would draw them in.
-  outcome = if dropped.was_dropped(pixels, @stack.usable) {
+  outcome = if dropped.was_dropped(pixels, @stack.works) {
     Outcome.rejected(:too_little_detail)
   } else {
     @tracker.follow(@cleaned(pixels), is_open: not @stack.drift.is_empty())
@@ -331,15 +331,15 @@ fn finish(edit ended: Stack) -> Picture {
   claim identical(result, (old ended).picture())
   claim ended.exposures.size == 0 and ended.drift.is_empty()
   claim ended.width == old ended.width and ended.height == old ended.height
-  claim ended.usable == old ended.usable and identical(ended.calibration, old ended.calibration)
+  claim ended.works == old ended.works and identical(ended.calibration, old ended.calibration)
 
   picture = ended.picture()
-  ended = Stack.new(ended.width, ended.height, ended.usable, ended.calibration)
+  ended = Stack.new(ended.width, ended.height, ended.works, ended.calibration)
   picture
 }
 
 fn Stacker.cleaned(self, pixels: [u16]) -> cleaning.Cleaned {
-  proved require pixels.size == @stack.usable.size
+  proved require pixels.size == @stack.works.size
 
   if @stack.calibration is some(known) {
     @repairs.cleaned(@repairs.apply(known.corrected_frame(pixels)))
@@ -377,11 +377,11 @@ export fn Stacker.rejections(self) -> List<RejectedFrame> {
 // What a listed or found pixel reads can't change a frame's outcome, the pictures, or anything that
 // later frames are judged by. This is only here to be proved, on two copies of any stacker.
 fn ignores_listed_pixels(stacker: Stacker, a: [u16], b: [u16]) -> ProofOnly<Bool> fails WrongSize {
-  proved require stuck.read_alike(a, b, stacker.stack.usable)
+  proved require stuck.read_alike(a, b, stacker.stack.works)
   claim succeeds and result
 
   proof stuck.repairs_alike(stacker.repairs, a, b)
-  proof dropped.judged_alike(a, b, stacker.stack.usable)
+  proof dropped.judged_alike(a, b, stacker.stack.works)
   if stacker.stack.calibration is some(known) {
     (from_a, from_b) = (known.corrected_frame(a), known.corrected_frame(b))
     proof stuck.repairs_alike(stacker.repairs, from_a, from_b)
@@ -389,7 +389,7 @@ fn ignores_listed_pixels(stacker: Stacker, a: [u16], b: [u16]) -> ProofOnly<Bool
 
   var first = copy stacker, second = copy stacker
   (one, other) = (first.push(a), second.push(b))
-  prove if not dropped.is_uniform(a, stacker.stack.usable) {
+  prove if not dropped.is_uniform(a, stacker.stack.works) {
     identical(stacker.cleaned(a), stacker.cleaned(b))
   }
 

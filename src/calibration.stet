@@ -65,7 +65,7 @@ export fn Calibration.new(
       and result.height == height
       and identical(result.dark, levels)
       and identical(result.sensitivity, shares)
-      and every at, works in result.works { works == not is_among(found, width, at) }
+      and every at, pixel_works in result.works { pixel_works == not is_among(found, width, at) }
   }
 
   across = Side.of(width) else fail :frame_size
@@ -99,11 +99,11 @@ export fn Calibration.sensitivities(self) -> [F64] { @sensitivity }
 // Returns the pixels that were found stuck, row by row.
 export fn Calibration.found(self) -> List<Pixel> {
   claim result.all(pixel => 0 <= pixel.x < @width and 0 <= pixel.y < @height)
-  claim every at, works in @works { works == not is_among(result, @width, at) }
+  claim every at, pixel_works in @works { pixel_works == not is_among(result, @width, at) }
 
   var found = List<Pixel>()
-  for at, works in @works {
-    if not works { found.push(Pixel { x: at % @width, y: at / @width }) }
+  for at, pixel_works in @works {
+    if not pixel_works { found.push(Pixel { x: at % @width, y: at / @width }) }
   }
 
   found

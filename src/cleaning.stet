@@ -27,10 +27,10 @@ pub fn Cleaned.pyramid(self) -> Pyramid {
 }
 
 // Returns the frame without stray pixels or stripes, and without its outermost pixels. If any
-// pixels have been filled in, `working` says which haven't. Marks are found in whole counts, since
+// pixels have been filled in, `works` says which haven't. Marks are found in whole counts, since
 // a camera reads nothing finer, but the other pixels aren't rounded.
-pub fn clean<T: Level>(take pixels: List<T>, width: Int, working: [Bool] = []) -> Cleaned {
-  Grain { limit, background_limit, photon, has_many_strays } = Grain.of(pixels, width, working)
+pub fn clean<T: Level>(take pixels: List<T>, width: Int, works: [Bool] = []) -> Cleaned {
+  Grain { limit, background_limit, photon, has_many_strays } = Grain.of(pixels, width, works)
   var flattened = pixels
   for y in 0..flattened.size / width {
     flatten_clumps(edit flattened[y * width..(y + 1) * width], 1, limit)
@@ -201,9 +201,9 @@ data Grain {
   has_many_strays: Bool,
 }
 
-fn Grain.of<T: Level>(pixels: [T], width: Int, working: [Bool] = []) -> Grain {
+fn Grain.of<T: Level>(pixels: [T], width: Int, works: [Bool] = []) -> Grain {
   // It's a percentile, so that the stray pixels themselves can't raise it.
-  distances = sorted_distances(pixels, width, working)
+  distances = sorted_distances(pixels, width, works)
   spread = distances[distances.size * 9 / 10]
 
   // A camera that counts photons reads in steps of its gain.
@@ -243,14 +243,14 @@ fn largest_first(take values: List<Int>) -> List<Int> {
 }
 
 // Returns how far the working pixels of some rows are from their medians, least first.
-fn sorted_distances<T: Level>(pixels: [T], width: Int, working: [Bool]) -> List<Int> {
+fn sorted_distances<T: Level>(pixels: [T], width: Int, works: [Bool]) -> List<Int> {
   rows = pixels.size / width - 2
   var medians = List.filled(width - 2, T.of_steps(0)), distances = List<Int>()
   for first in 0..rows / 16 {
     for y in first..rows by rows / 16 {
       find_medians(pixels[y * width..(y + 3) * width], edit medians)
       for x, pixel in inner_row(pixels, width, y) {
-        if working.is_empty() or working[(y + 1) * width + x + 1] {
+        if works.is_empty() or works[(y + 1) * width + x + 1] {
           distances.push((pixel.counts() - medians[x].counts()).abs())
         }
       }

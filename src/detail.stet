@@ -43,7 +43,7 @@ pub data Texture {
   unit: Moments = unit_noise,
 
   // The part of the pixels that work, and so have noise of their own.
-  working: F64 = 1.0,
+  working_share: F64 = 1.0,
 
   // It's under 1 if correcting has made some pixels noisier than others. Those then decide a sum,
   // as if there were only this part of the samples.
@@ -103,7 +103,7 @@ pub fn Pyramid.of(
 }
 
 // Measures one band's texture from frames that hold nothing but noise.
-pub fn Texture.of(empty: [Detail], working: F64, evenness: F64) -> Texture {
+pub fn Texture.of(empty: [Detail], working_share: F64, evenness: F64) -> Texture {
   noise = empty.sum(detail => detail.noise)
   if noise == 0.0 { return Texture { evenness } }
 
@@ -114,7 +114,7 @@ pub fn Texture.of(empty: [Detail], working: F64, evenness: F64) -> Texture {
     uv: empty.sum(detail => detail.signal.uv) / noise,
   }
 
-  Texture { unit, working, evenness }
+  Texture { unit, working_share, evenness }
 }
 
 pub fn Pyramid.has_detail(self) -> Bool { @bands.any(band => band.detail.can_align()) }
@@ -313,7 +313,7 @@ fn Detail.of(
     noise,
     texture,
     floor,
-    samples: shown * texture.working * texture.evenness * samples_in(area),
+    samples: shown * texture.working_share * texture.evenness * samples_in(area),
     cell,
   }
 }
@@ -340,7 +340,7 @@ pub fn Detail.is_clear(self) -> Bool {
   (weakest, strongest) = @signal.slopes()
 
   // A texture is only right for Gaussian noise, so the more that's filled in, the more we ask.
-  least = least_signal(@samples) / @texture.working
+  least = least_signal(@samples) / @texture.working_share
   weakest > least * max(@noise, @floor) * @texture.slope() and weakest > min_evenness * strongest
 }
 

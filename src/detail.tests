@@ -56,17 +56,17 @@ type Flaw = flawless | clumps | listed_block
 // A view with no sample, only stray photons that land on `percent` of the pixels.
 fn stray_photons(sensor: Sensor, gain: Int, percent: Int, flaw: Flaw, seed: Int) -> Pyramid {
   var pixels = sensor.expose(light([]), F64(percent) / 100.0, F64(gain), seed)
-  var usable = List.filled(width * height, true)
+  var works = List.filled(width * height, true)
   for at in 0..pixels.size {
     (x, y) = (at % width, at / width)
     match flaw {
       :flawless => {}
       :clumps => if 8 <= x % 16 < 12 and 8 <= y % 16 < 12 { pixels[at] = 65_535 }
-      :listed_block => if 40 <= x < 52 and 30 <= y < 42 { usable[at] = false }
+      :listed_block => if 40 <= x < 52 and 30 <= y < 42 { works[at] = false }
     }
   }
 
-  pyramid(Repairs.new(width, usable).apply(pixels))
+  pyramid(Repairs.new(width, works).apply(pixels))
 }
 
 test "photons that meet by chance aren't detail" {

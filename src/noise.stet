@@ -11,9 +11,9 @@ pub data Noise { variances: Plane? = none }
 
 // It goes by the camera's own noise, which is raised more than the light's. A pixel that doesn't
 // work gets none.
-pub fn Noise.of(width: Int, sensitivity: [F64], working: [Bool]) -> Noise {
-  values = List.filled_by(working.size, at => {
-    if working[at] { F32(1.0 / (sensitivity[at] * sensitivity[at])) } else { 0.0 }
+pub fn Noise.of(width: Int, sensitivity: [F64], works: [Bool]) -> Noise {
+  values = List.filled_by(works.size, at => {
+    if works[at] { F32(1.0 / (sensitivity[at] * sensitivity[at])) } else { 0.0 }
   })
 
   Noise { variances: Plane { width, height: values.size / width, values } }

@@ -29,7 +29,7 @@ pub type Stack {
   pub readonly height: Side,
 
   // Which of the camera's pixels work.
-  pub readonly usable: List<Bool>,
+  pub readonly works: List<Bool>,
 
   // If there is one, the sums are of corrected readings, in steps.
   pub readonly calibration: Frozen<Calibration>?,
@@ -37,19 +37,19 @@ pub type Stack {
   counts: List<u32>,
   pub readonly drift: List<DriftPoint> = [],
   pub readonly exposures: ProofOnly<List<Exposure>> = proof_only([]),
-} where usable.size == width * height and sums.size == usable.size and counts.size == usable.size
+} where works.size == width * height and sums.size == works.size and counts.size == works.size
   claim every at in 0..@sums.size {
-    @sums[at] == total(@exposures, @width, @usable, @calibration, at)
-      and @counts[at] == coverage(@exposures, @width, @usable, at)
+    @sums[at] == total(@exposures, @width, @works, @calibration, at)
+      and @counts[at] == coverage(@exposures, @width, @works, at)
   }
 
 // Returns the camera's pixel that saw the picture's pixel `at`, or none if the frame didn't cover
 // it.
-pub spec fn seen_by(exposure: Exposure, width: Side, usable: [Bool], at: Int) -> Int? {
+pub spec fn seen_by(exposure: Exposure, width: Side, works: [Bool], at: Int) -> Int? {
   x = at % width + exposure.shift.x
   y = at / width + exposure.shift.y
   source = y * width + x
-  if 0 <= x < width and usable.get(source) == true and source < exposure.pixels.size {
+  if 0 <= x < width and works.get(source) == true and source < exposure.pixels.size {
     source
   } else {
     none
@@ -61,11 +61,11 @@ pub spec fn seen_by(exposure: Exposure, width: Side, usable: [Bool], at: Int) ->
 pub spec fn reading(
   exposure: Exposure,
   width: Side,
-  usable: [Bool],
+  works: [Bool],
   calibration: Frozen<Calibration>?,
   at: Int,
 ) -> Int {
-  source = seen_by(exposure, width, usable, at) else return 0
+  source = seen_by(exposure, width, works, at) else return 0
   known = calibration else return exposure.pixels[source]
   if source < known.dark.size { known.corrected(source, exposure.pixels[source]) } else { 0 }
 }
@@ -73,40 +73,40 @@ pub spec fn reading(
 pub spec fn total(
   exposures: [Exposure],
   width: Side,
-  usable: [Bool],
+  works: [Bool],
   calibration: Frozen<Calibration>?,
   at: Int,
 ) -> Int {
-  exposures.sum(exposure => reading(exposure, width, usable, calibration, at))
+  exposures.sum(exposure => reading(exposure, width, works, calibration, at))
 }
 
-pub spec fn coverage(exposures: [Exposure], width: Side, usable: [Bool], at: Int) -> Int {
-  exposures.count(exposure => seen_by(exposure, width, usable, at) is not none)
+pub spec fn coverage(exposures: [Exposure], width: Side, works: [Bool], at: Int) -> Int {
+  exposures.count(exposure => seen_by(exposure, width, works, at) is not none)
 }
 
 pub fn Stack.new(
   width: Side,
   height: Side,
-  usable: [Bool],
+  works: [Bool],
   take calibration: Frozen<Calibration>? = none,
 ) -> Stack {
-  require usable.size == width * height
-  claim result.width == width and result.height == height and result.usable == usable
+  require works.size == width * height
+  claim result.width == width and result.height == height and result.works == works
   claim identical(result.calibration, old calibration)
   claim result.exposures.size == 0 and result.drift.is_empty()
 
   Stack {
     width,
     height,
-    usable,
+    works,
     calibration,
-    sums: List.filled(usable.size, 0),
-    counts: List.filled(usable.size, u32(0)),
+    sums: List.filled(works.size, 0),
+    counts: List.filled(works.size, u32(0)),
   }
 }
 
 pub fn Stack.add(edit self, frame: Int, pixels: [u16], shift: Shift) {
-  require pixels.size == @usable.size
+  require pixels.size == @works.size
   claim @exposures == old @exposures + [Exposure { pixels, shift }]
   claim @drift == old @drift + [DriftPoint { frame, shift }]
 
@@ -116,8 +116,8 @@ pub fn Stack.add(edit self, frame: Int, pixels: [u16], shift: Shift) {
   var corrected = List.filled(max(0, right - left), i32(0))
   for y in 0..@height {
     invariant every at in 0..@sums.size {
-      is_seen = at < y * @width and seen_by(exposure, @width, @usable, at) is not none
-      level = if is_seen { reading(exposure, @width, @usable, @calibration, at) } else { 0 }
+      is_seen = at < y * @width and seen_by(exposure, @width, @works, at) is not none
+      level = if is_seen { reading(exposure, @width, @works, @calibration, at) } else { 0 }
       @sums[at] == (old @sums)[at] + level and @counts[at] == (old @counts)[at] + Int(is_seen)
     }
 
@@ -128,12 +128,12 @@ pub fn Stack.add(edit self, frame: Int, pixels: [u16], shift: Shift) {
     if left >= right or not 0 <= y + shift.y < @height { continue }
     (start, end) = (y * @width + left, y * @width + right)
     offset = shift.y * @width + shift.x
-    (raw, usable) = (pixels[start + offset..end + offset], @usable[start + offset..end + offset])
+    (raw, works) = (pixels[start + offset..end + offset], @works[start + offset..end + offset])
     if @calibration is some(known) {
       known.correct(start + offset, raw, edit corrected)
-      add_run(edit @sums[start..end], edit @counts[start..end], corrected, usable)
+      add_run(edit @sums[start..end], edit @counts[start..end], corrected, works)
     } else {
-      add_run(edit @sums[start..end], edit @counts[start..end], raw, usable)
+      add_run(edit @sums[start..end], edit @counts[start..end], raw, works)
     }
   }
 
@@ -141,16 +141,16 @@ pub fn Stack.add(edit self, frame: Int, pixels: [u16], shift: Shift) {
   @exposures = proof_only(@exposures + [Exposure { pixels, shift }])
 }
 
-simd fn add_run<T: Level>(edit sums: [Int], edit counts: [u32], pixels: [T], usable: [Bool]) {
-  require counts.size == sums.size, pixels.size == sums.size, usable.size == sums.size
+simd fn add_run<T: Level>(edit sums: [Int], edit counts: [u32], pixels: [T], works: [Bool]) {
+  require counts.size == sums.size, pixels.size == sums.size, works.size == sums.size
   claim every i in 0..sums.size {
-    sums[i] == (old sums)[i] + if usable[i] { pixels[i].steps() } else { 0 }
-      and counts[i] == (old counts)[i] + Int(usable[i])
+    sums[i] == (old sums)[i] + if works[i] { pixels[i].steps() } else { 0 }
+      and counts[i] == (old counts)[i] + Int(works[i])
   }
 
   for i in 0..sums.size {
-    sums[i] += if usable[i] { pixels[i].steps() } else { 0 }
-    counts[i] += if usable[i] { 1 } else { 0 }
+    sums[i] += if works[i] { pixels[i].steps() } else { 0 }
+    counts[i] += if works[i] { 1 } else { 0 }
   }
 }
 
@@ -177,11 +177,11 @@ pub spec fn Stack.would_give(
   picture.width == @width
     and picture.height == @height
     and picture.drift == drift
-    and picture.mean.size == @usable.size
-    and picture.counts.size == @usable.size
-    and every at in 0..@usable.size {
-      count = coverage(exposures, @width, @usable, at)
-      sum = total(exposures, @width, @usable, @calibration, at)
+    and picture.mean.size == @works.size
+    and picture.counts.size == @works.size
+    and every at in 0..@works.size {
+      count = coverage(exposures, @width, @works, at)
+      sum = total(exposures, @width, @works, @calibration, at)
       divisor = if @calibration is none { count } else { count * steps_per_count }
       picture.counts[at] == count
         and Int.min_value() <= sum <= Int.max_value()
@@ -201,30 +201,30 @@ fn average(sum: Int, count: u32, per_count: Int) -> F32 {
 pub proof fn never_darkens(
   exposures: [Exposure],
   width: Side,
-  usable: [Bool],
+  works: [Bool],
   calibration: Frozen<Calibration>?,
   at: Int,
   least: Int,
 ) {
   require every exposure in exposures {
-    if seen_by(exposure, width, usable, at) is not none {
-      reading(exposure, width, usable, calibration, at) >= least
+    if seen_by(exposure, width, works, at) is not none {
+      reading(exposure, width, works, calibration, at) >= least
     }
   }
 
-  claim total(exposures, width, usable, calibration, at)
-    >= least * coverage(exposures, width, usable, at)
+  claim total(exposures, width, works, calibration, at)
+    >= least * coverage(exposures, width, works, at)
 }
 
 // Two stacks give one picture if they differ only in what stuck pixels read in their last frames.
 pub proof fn pictures_alike(a: Stack, b: Stack) {
   last = a.exposures.size - 1
 
-  require a.width == b.width, a.height == b.height, a.usable == b.usable, a.drift == b.drift
+  require a.width == b.width, a.height == b.height, a.works == b.works, a.drift == b.drift
   require identical(a.calibration, b.calibration), last >= 0, b.exposures.size == last + 1
   require a.exposures[..last] == b.exposures[..last]
   require a.exposures[last].shift == b.exposures[last].shift
-  require read_alike(a.exposures[last].pixels, b.exposures[last].pixels, a.usable)
+  require read_alike(a.exposures[last].pixels, b.exposures[last].pixels, a.works)
 
   claim identical(a.picture(), b.picture())
 
@@ -242,9 +242,9 @@ pub proof fn finished_alike(
   one: Picture,
   other: Picture,
 ) {
-  require a.width == b.width, a.height == b.height, a.usable == b.usable
+  require a.width == b.width, a.height == b.height, a.works == b.works
   require identical(a.calibration, b.calibration)
-  require from_a.shift == from_b.shift, read_alike(from_a.pixels, from_b.pixels, a.usable)
+  require from_a.shift == from_b.shift, read_alike(from_a.pixels, from_b.pixels, a.works)
   require a.would_give(earlier + [from_a], one.drift, one)
   require b.would_give(earlier + [from_b], one.drift, other)
 

@@ -3,12 +3,12 @@ import random
 
 const width = 67
 const height = 64
-const all_usable = List.filled(width * height, true)
+const all_work = List.filled(width * height, true)
 
 fn flat(level: u16) -> List<u16> { List.filled(width * height, level) }
 
 test "the edges are as bright as the middle" {
-  var stack = Stack.new(width, height, all_usable)
+  var stack = Stack.new(width, height, all_work)
   stack.add(0, flat(65_535), Shift {})
   stack.add(1, flat(65_535), Shift { x: 5, y: -3 })
   picture = stack.picture()
@@ -19,9 +19,9 @@ test "the edges are as bright as the middle" {
 }
 
 test "a pixel that only a stuck one has seen has no value until the sample moves" {
-  var usable = copy all_usable
-  usable[10] = false
-  var stack = Stack.new(width, height, usable)
+  var works = copy all_work
+  works[10] = false
+  var stack = Stack.new(width, height, works)
   stack.add(0, flat(100), Shift {})
   expect stack.picture().mean[10].is_nan() and stack.picture().counts[10] == 0
   stack.add(1, flat(300), Shift { x: 1 })
@@ -33,15 +33,15 @@ type Moves = List<(Offset, Offset)> where it.size <= 5
 
 test "a picture matches a plain list of each pixel's readings" (seed: u8, moves: Moves) {
   var rng = random.new(seed)
-  usable = List.filled_by(width * height, _ => rng.chance(0.9))
-  var stack = Stack.new(width, height, usable)
+  works = List.filled_by(width * height, _ => rng.chance(0.9))
+  var stack = Stack.new(width, height, works)
   var readings = List.filled(width * height, List<Int>())
   for frame, (right, down) in moves {
     pixels = List.filled_by(width * height, _ => u16(rng.below(65_536)))
     stack.add(frame, pixels, Shift { x: right, y: down })
     for at, pixel in pixels {
       (x, y) = (at % width - right, at / width - down)
-      if usable[at] and 0 <= x < width and 0 <= y < height { readings[y * width + x].push(pixel) }
+      if works[at] and 0 <= x < width and 0 <= y < height { readings[y * width + x].push(pixel) }
     }
   }
 
@@ -55,18 +55,18 @@ test "a picture matches a plain list of each pixel's readings" (seed: u8, moves:
 // Levels are often at the ends of their ranges, where large readings of each sign nearly cancel.
 test "with a calibration, it's the mean of their corrected readings" (seed: u8, moves: Moves) {
   var rng = random.new(seed)
-  usable = List.filled_by(width * height, _ => rng.chance(0.9))
-  dark = usable.map(_ => (3.0 * rng.float() - 1.0).clamp(0.0, 1.0) * 65_535.0)
-  sensitivity = usable.map(_ => (2.0).pow(8.0 * rng.float() - 5.0).clamp(0.25, 4.0))
+  works = List.filled_by(width * height, _ => rng.chance(0.9))
+  dark = works.map(_ => (3.0 * rng.float() - 1.0).clamp(0.0, 1.0) * 65_535.0)
+  sensitivity = works.map(_ => (2.0).pow(8.0 * rng.float() - 5.0).clamp(0.25, 4.0))
   known = Calibration(width, height, dark, sensitivity, [])
-  var stack = Stack.new(width, height, usable, Frozen.of(known))
+  var stack = Stack.new(width, height, works, Frozen.of(known))
   var readings = List.filled(width * height, List<F64>())
   for frame, (right, down) in moves {
-    pixels = usable.map(_ => u16(rng.between(-30_000, 95_000).clamp(0, 65_535)))
+    pixels = works.map(_ => u16(rng.between(-30_000, 95_000).clamp(0, 65_535)))
     stack.add(frame, pixels, Shift { x: right, y: down })
     for at, pixel in pixels {
       (x, y) = (at % width - right, at / width - down)
-      if usable[at] and 0 <= x < width and 0 <= y < height {
+      if works[at] and 0 <= x < width and 0 <= y < height {
         readings[y * width + x].push((F64(pixel) - dark[at]) / sensitivity[at])
       }
     }

@@ -54,28 +54,28 @@ pub type Repairs {
   width: Int,
   window: Window,
   filling: Filling,
-  pub readonly usable: ProofOnly<List<Bool>>,
+  pub readonly works: ProofOnly<List<Bool>>,
 }
-  claim every at in @stuck { 0 <= at < @usable.size and not @usable[at] }
-  claim every at, works in @usable { works or @stuck.has(at) }
+  claim every at in @stuck { 0 <= at < @works.size and not @works[at] }
+  claim every at, pixel_works in @works { pixel_works or @stuck.has(at) }
 
 // If readings are corrected, `sensitivity` has what each pixel's is divided by.
-pub fn Repairs.new(width: Int, usable: [Bool], sensitivity: [F64] = []) -> Repairs {
-  claim result.usable == usable
+pub fn Repairs.new(width: Int, works: [Bool], sensitivity: [F64] = []) -> Repairs {
+  claim result.works == works
 
   var stuck = List<Int>()
-  for at, works in usable {
-    if not works { stuck.push(at) }
+  for at, pixel_works in works {
+    if not pixel_works { stuck.push(at) }
   }
 
-  window = Window.new(width, usable, sensitivity)
-  Repairs { stuck, width, filling: window.measure_filling(), window, usable: proof_only(usable) }
+  window = Window.new(width, works, sensitivity)
+  Repairs { stuck, width, filling: window.measure_filling(), window, works: proof_only(works) }
 }
 
 // The part of a frame that's aligned. Its pixels are counted from its own corner.
 type Window {
   area: Area,
-  working: List<Bool>,
+  works: List<Bool>,
   bridges: List<Bridge>,
   noise: Noise,
 
@@ -88,25 +88,25 @@ type Window {
   is_much_filled: Bool,
 }
 
-fn Window.new(width: Int, usable: [Bool], sensitivity: [F64]) -> Window {
-  area = working_area(width, usable)
-  working = cropped(usable, width, area)
-  bridges = choose_bridges(area.width, working)
+fn Window.new(width: Int, frame_works: [Bool], sensitivity: [F64]) -> Window {
+  area = working_area(width, frame_works)
+  works = cropped(frame_works, width, area)
+  bridges = choose_bridges(area.width, works)
   noise = if sensitivity.is_empty() {
     Noise {}
   } else {
-    filled_in(Noise.of(area.width, cropped(sensitivity, width, area), working), bridges)
+    filled_in(Noise.of(area.width, cropped(sensitivity, width, area), works), bridges)
   }
 
   inner = Area { left: 1, top: 1, width: area.width - 2, height: area.height - 2 }
-  works = cropped(working, area.width, inner)
-  measured = Mask.of(inner.width, works)
+  inner_works = cropped(works, area.width, inner)
+  measured = Mask.of(inner.width, inner_works)
   var shown = copy measured, redrawn = List<Bridge>()
   if shown.shown() < detail.min_cells {
     // Among so few pixels, one stray photon would be drawn out into a feature.
     shown.values.fill(0)
   } else {
-    redrawn = choose_bridges(inner.width, works).filter(bridge => not bridge.is_too_long())
+    redrawn = choose_bridges(inner.width, inner_works).filter(bridge => not bridge.is_too_long())
     for bridge in redrawn { shown.values[bridge.at] = 1 }
   }
 
@@ -114,7 +114,7 @@ fn Window.new(width: Int, usable: [Bool], sensitivity: [F64]) -> Window {
   if not is_much_filled { redrawn.retain(bridge => bridge.is_long()) }
 
   mask = if shown.values.has(0) { some(shown) } else { none }
-  Window { area, working, bridges, noise, mask, redrawn, is_much_filled }
+  Window { area, works, bridges, noise, mask, redrawn, is_much_filled }
 }
 
 // A filled pixel lies among noise like that at the ends of its bridge.
@@ -131,11 +131,11 @@ fn redraw(bridges: [Bridge], edit plane: Plane) {
 }
 
 // Returns the least area that holds every working pixel, and is large enough to be a frame.
-fn working_area(width: Int, usable: [Bool]) -> Area {
-  rows = usable.chunks(width).map(row => row.has(true))
+fn working_area(width: Int, works: [Bool]) -> Area {
+  rows = works.chunks(width).map(row => row.has(true))
   var columns = List.filled(width, false)
-  for row in usable.chunks(width) {
-    for x, works in row { columns[x] = columns[x] or works }
+  for row in works.chunks(width) {
+    for x, pixel_works in row { columns[x] = columns[x] or pixel_works }
   }
 
   ((left, across), (top, down)) = (working_span(columns), working_span(rows))
@@ -145,7 +145,7 @@ fn working_area(width: Int, usable: [Bool]) -> Area {
 // Returns the first line to keep, and how many.
 fn working_span(has_working: [Bool]) -> (Int, Int) {
   first = has_working.find(true) else 0
-  last = has_working.find_last_where(works => works) else 0
+  last = has_working.find_last_where(it => it) else 0
   size = min(max(last + 1 - first, min_side), has_working.size)
   (min(first, has_working.size - size), size)
 }
@@ -178,12 +178,12 @@ fn Window.measure_filling(self) -> Filling {
     if bridge.is_broad() { (narrow.values[bridge.at], used.values[bridge.at]) = (0, 0) }
   }
 
-  working = @noise.share(measured, used)
+  working_share = @noise.share(measured, used)
   if narrow.values.has(0) { filling.narrow = Frozen.of(narrow) }
 
   var rng = random.new(0)
   frames = List.filled_by(min(texture_pixels.ceil_div(@area.size()), max_texture_frames), _ => {
-    noise = List.filled_by(@working.size, at => {
+    noise = List.filled_by(@works.size, at => {
       u16((30_000.0 + 100.0 * @noise.deviation(at) * rng.normal()).to_int_clamped(0, 65_535))
     })
 
@@ -191,20 +191,20 @@ fn Window.measure_filling(self) -> Filling {
   })
 
   for level in 0..frames[0].size {
-    filling.textures[level] = Texture.of(frames.map(bands => bands[level]), working, evenness)
+    filling.textures[level] = Texture.of(frames.map(bands => bands[level]), working_share, evenness)
   }
 
   filling
 }
 
 // Chooses a bridge for each stuck pixel, along its row or its column.
-fn choose_bridges(width: Int, usable: [Bool]) -> List<Bridge> {
-  var known = copy usable, bridges = List<Bridge>()
+fn choose_bridges(width: Int, works: [Bool]) -> List<Bridge> {
+  var known = copy works, bridges = List<Bridge>()
 
   // A pixel whose whole row and column are stuck has to wait until its neighbors are repaired.
   for _ in 0..2 {
     var best = Map<Int, Bridge>()
-    height = usable.size / width
+    height = works.size / width
     for y in 0..height { bridge_line(known, y * width, 1, width, edit best) }
     for x in 0..width { bridge_line(known, x, width, height, edit best) }
     for at, bridge in best {
@@ -247,10 +247,10 @@ fn Bridge.cost(self) -> (Bool, Int) { (@from == @to, @before + @after) }
 
 // Returns the part of a frame that's aligned, in which nothing depends on what stuck pixels read.
 pub fn Repairs.apply<T: Level>(self, take pixels: List<T>) -> List<T> {
-  proved require pixels.size == @usable.size
+  proved require pixels.size == @works.size
 
   var kept = @blanked(pixels)
-  if @window.working.size < kept.size { kept = cropped(kept, @width, @window.area) }
+  if @window.works.size < kept.size { kept = cropped(kept, @width, @window.area) }
   bridged(kept, @window.bridges)
 }
 
@@ -260,17 +260,17 @@ pub fn Repairs.cleaned<T: Level>(self, take repaired: List<T>) -> Cleaned {
 }
 
 fn Window.cleaned<T: Level>(self, take repaired: List<T>, filling: Filling) -> Cleaned {
-  var cleaned = cleaning.clean(repaired, @area.width, @working)
+  var cleaned = cleaning.clean(repaired, @area.width, @works)
   @mend_stripes(edit cleaned.plane)
   Cleaned { ..cleaned, filling }
 }
 
 // The stuck readings are wiped first, so they can't get through even if a bridge is misplaced.
 fn Repairs.blanked<T: Level>(self, take pixels: List<T>) -> List<T> {
-  proved require pixels.size == @usable.size
+  proved require pixels.size == @works.size
   claim result.size == (old pixels).size
   claim every at, pixel in old pixels {
-    result[at] == if @usable[at] { pixel } else { 0 }
+    result[at] == if @works[at] { pixel } else { 0 }
   }
 
   var blank = pixels
@@ -323,13 +323,13 @@ fn Window.mend_stripes(self, edit plane: Plane) {
 }
 
 // Says that two frames differ only in what the stuck pixels read.
-pub spec fn read_alike<T: Exact + Equal>(a: [T], b: [T], usable: [Bool]) -> Bool {
-  a.size == usable.size and b.size == usable.size and every at, works in usable {
-    if works { a[at] == b[at] }
+pub spec fn read_alike<T: Exact + Equal>(a: [T], b: [T], works: [Bool]) -> Bool {
+  a.size == works.size and b.size == works.size and every at, pixel_works in works {
+    if pixel_works { a[at] == b[at] }
   }
 }
 
 pub proof fn repairs_alike<T: Level>(repairs: Repairs, a: [T], b: [T]) {
-  require read_alike(a, b, repairs.usable), a.size <= Size.max_items()
+  require read_alike(a, b, repairs.works), a.size <= Size.max_items()
   claim repairs.apply(a) == repairs.apply(b)
 }

@@ -61,7 +61,7 @@ pub fn best_match(frame: Pyramid, reference: Pyramid, level: Int, recent: Fit, r
   found
 }
 
-pub fn Match.offset(self) -> Offset { @best.top.times(F64(@seen.cell)) }
+pub fn Match.offset(self) -> Offset { @best.top.in_pixels(@seen.cell) }
 
 pub fn Match.likeness(self) -> F64 {
   share = @seen.signal_share() * @known.signal_share()
@@ -103,7 +103,7 @@ fn rejection_for(doubled: Doubled) -> Rejection? {
 // there.
 pub fn would_show(frame: Pyramid, reference: Pyramid, recent: Fit) -> Bool {
   for level, band in frame.bands {
-    shift = recent.offset.times(1.0 / F64(band.detail.cell)).rounded()
+    shift = recent.offset.in_cells(band.detail.cell).rounded()
     (seen, known) = detail.in_overlap(band, reference.bands[level], shift)
     signal = known.signal.scaled(max_fall * max_fall * recent.contrast)
     faded = Detail { ..seen, signal }

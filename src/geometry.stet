@@ -31,6 +31,15 @@ pub fn Offset.minus(self, other: Offset) -> Offset { Offset { x: @x - other.x, y
 
 pub fn Offset.times(self, factor: F64) -> Offset { Offset { x: factor * @x, y: factor * @y } }
 
+// Turns camera pixels into cells that are `cell` pixels each way, as a band's are.
+pub fn Offset.in_cells(self, cell: Int) -> Offset { @times(1.0 / F64(cell)) }
+
+// Turns such cells back into camera pixels.
+pub fn Offset.in_pixels(self, cell: Int) -> Offset { @times(F64(cell)) }
+
+// Returns the larger of its lengths along x and along y.
+pub fn Offset.longest_side(self) -> F64 { max(@x.abs(), @y.abs()) }
+
 pub fn Offset.rounded(self) -> Shift { Shift { x: nearest(@x), y: nearest(@y) } }
 
 fn nearest(x: F64) -> Int {

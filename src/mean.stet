@@ -131,16 +131,19 @@ pub fn Mean.has_twin_in_place(self, frame: Pyramid) -> Bool {
   twins.which_is_plainly_doubled(frame, @image.pyramid, 0, @recent.offset) is not :neither
 }
 
+// A poorer peak than this is no evidence of where the frame lies.
+const min_disputing_score = 0.5
+
 // Returns whether this would put a frame over half a pixel from `fit`. To save time, it only looks
 // from there, and from where a speck that stays put would be.
 pub fn Mean.disputes(self, frame: Pyramid, fit: Fit) -> Bool {
   level = min(1, frame.bands.size - 1)
   (seen, known) = (frame.bands[level], @image.pyramid.bands[level])
-  (offset, cell) = (fit.offset.minus(@offset()), F64(seen.detail.cell))
-  starts = [offset.times(1.0 / cell).rounded(), Shift {}]
+  (offset, cell) = (fit.offset.minus(@offset()), seen.detail.cell)
+  starts = [offset.in_cells(cell).rounded(), Shift {}]
   best = search.climb(seen.plane, known.plane, starts).first() else return false
-  apart = best.top.times(cell).minus(offset)
-  best.score >= 0.5 and max(apart.x.abs(), apart.y.abs()) > 0.5
+  apart = best.top.in_pixels(cell).minus(offset)
+  best.score >= min_disputing_score and apart.longest_side() > 0.5
 }
 
 pub fn Mean.differs(self, frame: Pyramid, fit: Fit, many_fit: Bool) -> Bool {

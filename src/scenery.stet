@@ -124,7 +124,7 @@ fn corners(plane: Plane) -> Plane {
 
 // Returns the parts of two bands that show the same part of the sample.
 fn lined_up(seen: Band, known: Band, offset: Offset) -> (Plane, Plane) {
-  shift = offset.times(1.0 / F64(seen.detail.cell)).rounded()
+  shift = offset.in_cells(seen.detail.cell).rounded()
   area = known.plane.overlap(shift)
   in_common(seen.plane, area.moved(shift), known.plane, area)
 }

@@ -58,7 +58,7 @@ pub fn find_peaks(
     peaks.retain(peak => peak.score >= least)
 
     // Coarse bands can miss the peak where the sample is expected, so each band tries there too.
-    resting = Offset.of(expected).times(1.0 / F64(frame.bands[level].detail.cell))
+    resting = Offset.of(expected).in_cells(frame.bands[level].detail.cell)
     starts = peaks.map(peak => peak.top.times(2.0).rounded()) + [resting.rounded()]
     peaks = climb(frame.bands[level].plane, reference.bands[level].plane, starts)
   }

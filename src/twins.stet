@@ -112,7 +112,7 @@ data Rest {
 
 fn Rest.of(image: Band, original: Band, offset: Offset) -> Rest {
   cell = original.detail.cell
-  in_cells = offset.times(1.0 / F64(cell))
+  in_cells = offset.in_cells(cell)
   shift = in_cells.rounded()
   area = original.plane.overlap(shift)
 
@@ -165,7 +165,7 @@ fn Rest.find_twin(self, standard: Standard) -> Peak? {
   is_twin = twin.score >= standard.score
     and light_in_twin >= least_light
     and twin.score * samples_in(@original.overlap(twin.cell)).sqrt() >= significance
-    and max(twin.top.x.abs(), twin.top.y.abs()) * F64(@cell) >= F64(nearest)
+    and twin.top.in_pixels(@cell).longest_side() >= F64(nearest)
   if is_twin { twin } else { none }
 }
 

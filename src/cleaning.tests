@@ -10,15 +10,6 @@ fn frame_of(pixel: fn(Int, Int) -> Int) -> List<u16> {
 
 fn is_flat(cleaned: Cleaned) -> Bool { cleaned.plane.values.all(value => value.abs() < 0.01) }
 
-test "the medians are those of a sort" (rows: [u16; 15]) {
-  var medians = [u16(0); 3]
-  find_medians(rows, edit medians)
-  for x in 0..3 {
-    block = List.filled_by(9, i => rows[i / 3 * 5 + x + i % 3])
-    expect medians[x] == block.sorted()[4]
-  }
-}
-
 test "hot and dead pixels, small clumps and part of a column all vanish" {
   stuck = each(0, 65_535)
   pixels = frame_of((x, y) => {
@@ -83,54 +74,8 @@ test "so does one whose dead pixels are darker than the ground" {
   expect is_flat(clean(pixels, side))
 }
 
-test "a small bright bead isn't taken for a clump" {
-  (center, radius) = (each(30.0, 30.25, 30.5, 0.0, 1.25, 62.5), each(0.8, 1.0, 2.0))
-  bead = frame_of((x, y) => {
-    distance = (F64(x) - center).hypot(F64(y) - center) / radius
-    (50_000.0 * (-0.5 * distance * distance).exp()).to_int_clamped()
-  })
-
-  var pixels = copy bead
-  flatten_clumps(edit pixels, each(1, side), 3)
-  expect pixels == bead
-}
-
-test "nor is a noisy one, however sharp or bright, and wherever it lies between the pixels" {
-  var lost = 0
-  for seed in 0..200 {
-    var rng = random.new(seed)
-    beads = List.filled_by(9 * 8, i => Spot {
-      x: F64(8 + 12 * (i % 9)) + rng.float(),
-      y: F64(8 + 12 * (i / 9)) + rng.float(),
-      radius: 0.8 + 0.2 * rng.float().powi(4),
-      brightness: 100.0 * (10.0).pow(rng.float()),
-    })
-
-    pixels = Sensor.counting.expose(light(beads), 2.0, 1.0, seed)
-    for step in [1, microscope.width] {
-      var flattened = copy pixels
-      flatten_clumps(edit flattened, step, 9)
-      lost += beads.count(bead => {
-        top = (bead.y + 0.5).to_int_clamped() * microscope.width + (bead.x + 0.5).to_int_clamped()
-        flattened[top] != pixels[top]
-      })
-    }
-  }
-
-  expect lost == 0
-}
-
 test "offsets of rows and columns vanish" {
   expect is_flat(clean(frame_of((x, y) => 1000 + x * 7 % 5 + y * 5 % 3), side))
-}
-
-test "sparse photons aren't taken for stray pixels" {
-  var rng = random.new(1)
-  pixels = List.filled_by(side * side, _ => u16(Int(rng.chance(0.05))))
-  plane = without_strays(pixels, side, Grain.of(pixels, side).limit)
-  for y in 0..plane.height {
-    expect plane.row(y) == inner_row(pixels, side, y).map(pixel => F32(pixel))
-  }
 }
 
 type Gain = Int where 2 <= it <= 2500

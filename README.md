@@ -242,7 +242,7 @@ flickers now and then.
 | calibrator, calibration | Measure each pixel from dark and flat frames, and correct its readings |
 | dropped | Notice a frame whose pixels nearly all read the same |
 | level, noise | Hold raw and corrected readings alike, and say where correcting has raised the noise |
-| stuck | Keep listed pixels out of the alignment |
+| stuck, window, bridge | Keep listed pixels out of the alignment, by cropping, hiding or filling them in |
 | grain, medians | Measure a frame's noise, and what a photon reads |
 | cleaning, clumps, strays | Remove unlisted stuck pixels and camera stripes, and keep the photons |
 | mask | Say which pixels of a frame are left out of the alignment |

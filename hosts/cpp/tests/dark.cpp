@@ -3,8 +3,7 @@
 
 constexpr int session_frames = 30;
 
-int frames_stacked(const Spots &spots, double background, const Sensor &camera,
-                   Random random) {
+int frames_stacked(const Spots &spots, double background, const Sensor &camera, Random random) {
   stacker::Stacker stacker({side, side});
   for (int frame = 0; frame < session_frames; frame++) {
     stacker.push(camera.expose(creeping(spots, background, frame), random));

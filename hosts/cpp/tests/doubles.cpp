@@ -111,8 +111,8 @@ void a_knocked_first_frame_is_left_by_itself() {
   expect(passed == samples, "good frames aren't mixed with a knocked first one");
 }
 
-void a_marker_hides_no_twin(const std::string &view, stacker::Settings settings, const List &listed,
-                            double creep = 0) {
+void one_knock_is_rejected_behind_a_marker(const std::string &view, stacker::Settings settings,
+                                           const List &listed, double creep = 0) {
   expect_of_each_sample("a double image is rejected " + view, [&](Random &random) {
     Spots spots = wide_sample(random, 100 * std::pow(1.0 * side / settings.width, 2));
     Session session(random, settings, listed);
@@ -184,9 +184,9 @@ int main() {
   a_ringing_bench_doesnt_end_the_stack();
   a_knocked_first_frame_is_left_by_itself();
 
-  a_marker_hides_no_twin("in a small frame", {160, 160}, {});
-  a_marker_hides_no_twin("inside a field stop", {side, side}, field_stop(90));
-  a_marker_hides_no_twin("in a time-lapse", {160, 160, 4, 3, 8}, {}, 0.3);
+  one_knock_is_rejected_behind_a_marker("in a small frame", {160, 160}, {});
+  one_knock_is_rejected_behind_a_marker("inside a field stop", {side, side}, field_stop(90));
+  one_knock_is_rejected_behind_a_marker("in a time-lapse", {160, 160, 4, 3, 8}, {}, 0.3);
   no_marker_hides_a_double_image();
   blinking_is_no_double_image();
   return has_failed;

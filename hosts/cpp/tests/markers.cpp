@@ -2,7 +2,7 @@
 // doubles.cpp, flashes.cpp and odd_frames.cpp show bad frames behind one.
 #include "support/session.hpp"
 
-void a_marker_hides_no_change_of_view(int peak) {
+void a_new_view_starts_a_stack_behind_a_marker(int peak) {
   int passed = sum_over_samples([&](Random &random) {
     Spots views[] = {clear_sample(random), clear_sample(random)};
     stacker::Stacker stacker({side, side});
@@ -176,7 +176,7 @@ void a_marker_holds_an_unsteady_sample_together() {
 }
 
 int main() {
-  for (int peak : {2000, 10000}) a_marker_hides_no_change_of_view(peak);
+  for (int peak : {2000, 10000}) a_new_view_starts_a_stack_behind_a_marker(peak);
   no_marker_hides_a_change_of_view();
   for (int change : {66, 67, 68, 69}) a_new_view_is_noticed_just_after_drift_starts_a_stack(change);
   a_sample_that_has_held_still_has_in_the_next_stack();

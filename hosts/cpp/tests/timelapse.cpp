@@ -24,7 +24,9 @@ std::string frames_of(const Pictures &pictures) {
   std::string text;
   for (const stacker::Picture &picture : pictures) {
     text += "[";
-    for (stacker::DriftPoint point : picture.drift) text += std::to_string(point.frame) + "@" + text_of(point.shift) + " ";
+    for (stacker::DriftPoint point : picture.drift) {
+      text += std::to_string(point.frame) + "@" + text_of(point.shift) + " ";
+    }
     text.back() = ']';
   }
   return text;

@@ -45,7 +45,9 @@ void rejected_frames_change_nothing() {
   REQUIRE(letter_of(rejections[1].reason) == 'b');
 
   std::string reasons;
-  for (stacker::RejectedFrame rejected : rejections) reasons += stacker::describe(rejected.reason) + std::string(";");
+  for (stacker::RejectedFrame rejected : rejections) {
+    reasons += stacker::describe(rejected.reason) + std::string(";");
+  }
   REQUIRE(reasons == "jolted;blurred;too little detail;different view;");
 
   push(other.light(0, 0));

@@ -1,0 +1,2 @@
+#!/bin/sh
+exec hosts/cpp/tests/run.sh dropped
